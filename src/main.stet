@@ -1,0 +1,88 @@
+// The command line. `frames serve` is the daemon, and every other command sends it one request.
+import cli
+import error
+import io
+import settings
+import sockets
+import system
+import ./client
+import ./daemon
+import ./protocol { Request }
+import ./shots { FrameRange, Order, Priority, ShotName }
+
+// A render queue that has something to watch by the morning review.
+data Frames {
+  queue: cli.File?,  // the queue's folder, if it isn't the one in FRAMES_QUEUE
+  command: Action,
+}
+
+Frames is cli.Cli { queue as "--queue FOLDER", command as "COMMAND" }
+
+type Action =
+  | serve                                        // run the daemon
+  | submit(shot: ShotName, scene: Text, Submit)  // queue a shot, or replace it with a new version
+
+data Submit {
+  frames: FrameRange,       // the frames to render, such as 1001-1240
+  by: Moment,               // when the shot will be reviewed
+  priority: Priority = 50,  // from 0 to 100, where higher is more important
+  every_frame: Bool,        // never thin this shot
+}
+
+Submit is cli.Cli { frames as "--frames RANGE", by as "--by TIME" }
+
+const exit_refused: u8 = 1
+const exit_usage: u8 = 2
+const exit_no_daemon: u8 = 3
+
+fn report(exit_code: u8, message: Str) -> u8 {
+  io.report(exit_code, "frames: {system.unquoted_line(message)}")
+}
+
+fn serve(folder: Path) -> u8 {
+  (exit_code, received) = sockets.until_signal([:int, :term, :hup], 30s, () => {
+    daemon.run(folder) catch e { return report(exit_refused, "{e}") }
+    0
+  })
+
+  if received is some(signal) { Signals.exit_with_signal(signal) }
+  exit_code
+}
+
+fn send(folder: Path, request: Request) -> u8 {
+  reply = client.ask(folder, request) catch failure {
+    return report(exit_no_daemon, match failure {
+      error.Error(e) => "can't reach the daemon in {folder.display()}: {e}"
+      client.NoReply(_) => "the daemon didn't reply, so check whether it did what you asked"
+    })
+  }
+
+  match reply {
+    :refused(reason) => return report(exit_refused, reason)
+    :accepted(version) => Console.print("queued as version {version}")
+  }
+
+  0
+}
+
+fn main() -> u8 {
+  options = cli.read<Frames>("frames") catch e { return cli.report(e) }
+  folder = options.queue?.path()
+    else settings.path("FRAMES_QUEUE")
+    else return report(exit_usage, "name the queue's folder with --queue or FRAMES_QUEUE")
+  match options.command {
+    :serve => serve(folder)
+    :submit(name, scene, Submit { frames, by, priority, every_frame }) => {
+      order = Order {
+        name,
+        scene,
+        range: frames,
+        priority,
+        deadline: by,
+        needs_every_frame: every_frame,
+      }
+
+      send(folder, :submit(order))
+    }
+  }
+}

@@ -1,0 +1,78 @@
+// These tests run the real daemon and its clients on a simulated machine, whose clock starts at
+// 09:00 UTC on 2027-03-01.
+import net
+import tasks
+import server/scenarios {
+  CommandResult, HostProcess, becomes_true, main_host, run_command, start_command,
+}
+
+with scenarios
+
+fn with_machine(scene: fn()) {
+  scenarios.run(main, autostart: false, settings: ["FRAMES_QUEUE=q"], scene)
+}
+
+fn start_daemon() -> HostProcess {
+  process = start_command("serve")
+  expect becomes_true(10s, () => process.stderr().contains("listening"))
+  process
+}
+
+// Returns what a command prints, and expects it to succeed.
+fn frames(arguments: Str) -> Text {
+  outcome = run_command(arguments)
+  expect outcome.stderr == "" and outcome.exit_code == 0
+  outcome.stdout
+}
+
+// Sends text straight to the socket, and returns all that comes back.
+fn send_raw(pieces: [Text]) -> Text {
+  main_host().run_function(() => {
+    var received = List<u8>()
+    {
+      connection = net.connect_at("q/socket")
+      for piece in pieces {
+        connection.add(piece)
+        _ = tasks.sleep(1s)
+      }
+
+      while connection.next() is some(bytes) { received.append(bytes) }
+    } catch e {
+      panic("the connection failed: {e}")
+    }
+
+    received.utf8_lossy()
+  })
+}
+
+test "submitting a name again makes a new version" {
+  with_machine(() => {
+    _ = start_daemon()
+    for version in 1..=2 {
+      expect frames("submit a a.scene --frames 1-9 --by 2027-03-02T09:00:00Z")
+        == "queued as version {version}\n"
+    }
+  })
+}
+
+test "each kind of failure has its exit code" {
+  with_machine(() => {
+    expect run_command("submit a a.scene --frames 1-9 --by 2027-03-02T09:00:00Z").exit_code == 3
+    _ = start_daemon()
+    expect run_command("submit a a.scene --frames 9-1 --by 2027-03-02T09:00:00Z").exit_code == 2
+    expect run_command("submit a a.scene --frames 1-9 --by 2027-03-01T08:00:00Z")
+      == CommandResult { exit_code: 1, stderr: "frames: that deadline has already passed\n" }
+  })
+}
+
+test "a request can arrive in pieces, and a bad one is refused" {
+  with_machine(() => {
+    _ = start_daemon()
+    head = `{"submit":{"name":"a","scene":"a.scene","range":"1-9",`
+    tail = `"priority":50,"deadline":"2027-03-02T09:00:00Z"}}` + "\n"
+    expect send_raw([head, tail]) == `{"accepted":1}` + "\n"
+    expect send_raw([head.replace(`"a"`, `"../a"`), tail]).contains("can't be read")
+    expect send_raw(["hello\n"]).contains("can't be read")
+    expect send_raw(["x".repeat(70_000)]).contains("too long")
+  })
+}

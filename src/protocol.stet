@@ -1,0 +1,12 @@
+// What goes over the socket. A client sends one request as a line of JSON, and the daemon sends one
+// reply in the same way and closes the connection.
+import json { Json }
+import ./shots { Order }
+
+pub const max_request_bytes = 64 << 10
+
+pub type Request = submit(Order)
+pub Request is Json
+
+pub type Reply = accepted(version: Int) | refused(Text)
+pub Reply is Json

@@ -1,0 +1,47 @@
+// Who may ask for what. Each function here either refuses a request or returns the change to make.
+import ./shots { Order, Shot, User }
+import ./state { Change, Queue, Submission }
+
+// These keep a slip of the finger from using up the daemon's memory or time.
+const max_shots = 2000
+const max_frames = 1_000_000
+
+// The operator is root, or the user that the daemon runs as.
+pub data Caller { user: User, is_operator: Bool = false }
+
+pub type Refusal = not_yours(owner: Text) | deadline_passed | too_many_shots | too_many_frames
+
+pub fn Refusal.message(self) -> Text {
+  match self {
+    :not_yours(owner) => "that shot belongs to {owner}"
+    :deadline_passed => "that deadline has already passed"
+    :too_many_shots => "the queue holds at most {max_shots.with_commas()} shots"
+    :too_many_frames => "the queue holds at most {max_frames.with_commas()} frames"
+  }
+}
+
+fn check_owner(shot: Shot, caller: Caller) {
+  if not caller.is_operator and caller.user.id != shot.owner.id {
+    fail Refusal.not_yours(shot.owner.name)
+  }
+}
+
+// A shot that's being replaced gives up its room.
+fn check_room(queue: Queue, order: Order) {
+  var shots_after = 1, frames_after: Int = order.range.size()
+  for name, shot in queue.shots {
+    if name == order.name { continue }
+    shots_after += 1
+    frames_after += shot.order.range.size()
+  }
+
+  if shots_after > max_shots { fail Refusal.too_many_shots }
+  if frames_after > max_frames { fail Refusal.too_many_frames }
+}
+
+pub fn submit(queue: Queue, caller: Caller, order: Order, now: Moment) -> Change {
+  if queue.shots.get(order.name) is some(earlier) { check_owner(earlier, caller) }
+  if order.deadline <= now { fail Refusal.deadline_passed }
+  check_room(queue, order)
+  :submitted(Submission { order, owner: caller.user, at: now })
+}
