@@ -5,8 +5,10 @@ import io
 import settings
 import sockets
 import system
+import zone
 import ./client
 import ./daemon
+import ./deadlines { Deadline }
 import ./protocol { Request }
 import ./shots { FrameRange, Order, Priority, ShotName }
 
@@ -23,10 +25,10 @@ type Action =
   | submit(shot: ShotName, scene: Text, Submit)  // queue a shot, or replace it with a new version
 
 data Submit {
-  frames: FrameRange,       // the frames to render, such as 1001-1240
-  by: Moment,               // when the shot will be reviewed
+  frames: FrameRange,  // the frames to render, such as 1001-1240
+  by: Deadline,  // when the shot will be reviewed, such as 09:00, 8h or 2027-03-02T09:00:00Z
   priority: Priority = 50,  // from 0 to 100, where higher is more important
-  every_frame: Bool,        // never thin this shot
+  every_frame: Bool,  // never thin this shot
 }
 
 Submit is cli.Cli { frames as "--frames RANGE", by as "--by TIME" }
@@ -65,6 +67,11 @@ fn send(folder: Path, request: Request) -> u8 {
   0
 }
 
+fn moment_of(deadline: Deadline) -> Moment {
+  deadline.moment(Clock.now(), zone.local(system.time_zone()))
+    else fail error.other("that deadline is too far away")
+}
+
 fn main() -> u8 {
   options = cli.read<Frames>("frames") catch e { return cli.report(e) }
   folder = options.queue?.path()
@@ -73,12 +80,13 @@ fn main() -> u8 {
   match options.command {
     :serve => serve(folder)
     :submit(name, scene, Submit { frames, by, priority, every_frame }) => {
+      deadline = moment_of(by)
       order = Order {
         name,
         scene,
         range: frames,
         priority,
-        deadline: by,
+        deadline,
         needs_every_frame: every_frame,
       }
 

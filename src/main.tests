@@ -49,17 +49,16 @@ test "submitting a name again makes a new version" {
   with_machine(() => {
     _ = start_daemon()
     for version in 1..=2 {
-      expect frames("submit a a.scene --frames 1-9 --by 2027-03-02T09:00:00Z")
-        == "queued as version {version}\n"
+      expect frames("submit a a.scene --frames 1-9 --by 08:00") == "queued as version {version}\n"
     }
   })
 }
 
 test "each kind of failure has its exit code" {
   with_machine(() => {
-    expect run_command("submit a a.scene --frames 1-9 --by 2027-03-02T09:00:00Z").exit_code == 3
+    expect run_command("submit a a.scene --frames 1-9 --by 08:00").exit_code == 3
     _ = start_daemon()
-    expect run_command("submit a a.scene --frames 9-1 --by 2027-03-02T09:00:00Z").exit_code == 2
+    expect run_command("submit a a.scene --frames 9-1 --by 08:00").exit_code == 2
     expect run_command("submit a a.scene --frames 1-9 --by 2027-03-01T08:00:00Z")
       == CommandResult { exit_code: 1, stderr: "frames: that deadline has already passed\n" }
   })

@@ -19,4 +19,4 @@ trap 'kill $daemon 2> /dev/null || true' EXIT
 wait_for grep -q listening daemon.log
 test "$(stat -c %a q/socket)" = 660
 
-"$PROGRAM" submit a a.scene --frames 1-9 --by 2999-01-01T09:00:00Z | grep -q 'version 1'
+"$PROGRAM" submit a a.scene --frames 1-9 --by 1h | grep -q 'version 1'
