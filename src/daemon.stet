@@ -2,6 +2,7 @@
 import io
 import tasks
 import ./protocol { Reply, Request }
+import ./reports
 import ./requests { Caller }
 import ./sessions { Sessions }
 import ./state { Queue }
@@ -33,5 +34,10 @@ fn Daemon.answer(edit self, caller: Caller, request: Request) -> Reply {
       @queue.apply(requests.submit(@queue, caller, order, Clock.now()))
       :accepted(version)
     }
+    :overview => {
+      summaries = @queue.shots.map((_, shot) => reports.summary(shot))
+      :overview(summaries.sorted_by(summary => summary.order.name[..]))
+    }
+    :list(name) => :listing(reports.listing(requests.find(@queue, name)))
   }
 }

@@ -11,6 +11,7 @@ import ./daemon
 import ./deadlines { Deadline }
 import ./protocol { Request }
 import ./shots { FrameRange, Order, Priority, ShotName }
+import ./views
 
 // A render queue that has something to watch by the morning review.
 data Frames {
@@ -23,6 +24,7 @@ Frames is cli.Cli { queue as "--queue FOLDER", command as "COMMAND" }
 type Action =
   | serve                                        // run the daemon
   | submit(shot: ShotName, scene: Text, Submit)  // queue a shot, or replace it with a new version
+  | status(shot: ShotName?)                      // list the shots, or every frame of one
 
 data Submit {
   frames: FrameRange,  // the frames to render, such as 1001-1240
@@ -51,6 +53,8 @@ fn serve(folder: Path) -> u8 {
   exit_code
 }
 
+fn local_zone() -> zone.Zone { zone.local(system.time_zone()) }
+
 fn send(folder: Path, request: Request) -> u8 {
   reply = client.ask(folder, request) catch failure {
     return report(exit_no_daemon, match failure {
@@ -62,14 +66,15 @@ fn send(folder: Path, request: Request) -> u8 {
   match reply {
     :refused(reason) => return report(exit_refused, reason)
     :accepted(version) => Console.print("queued as version {version}")
+    :overview(summaries) => io.write_stdout(views.overview(summaries, local_zone()))
+    :listing(listing) => io.write_stdout(views.listing(listing, local_zone()))
   }
 
   0
 }
 
 fn moment_of(deadline: Deadline) -> Moment {
-  deadline.moment(Clock.now(), zone.local(system.time_zone()))
-    else fail error.other("that deadline is too far away")
+  deadline.moment(Clock.now(), local_zone()) else fail error.other("that deadline is too far away")
 }
 
 fn main() -> u8 {
@@ -79,6 +84,7 @@ fn main() -> u8 {
     else return report(exit_usage, "name the queue's folder with --queue or FRAMES_QUEUE")
   match options.command {
     :serve => serve(folder)
+    :status(shot) => send(folder, if shot is some(name) { :list(name) } else { :overview })
     :submit(name, scene, Submit { frames, by, priority, every_frame }) => {
       deadline = moment_of(by)
       order = Order {

@@ -9,7 +9,8 @@ import server/scenarios {
 with scenarios
 
 fn with_machine(scene: fn()) {
-  scenarios.run(main, autostart: false, settings: ["FRAMES_QUEUE=q"], scene)
+  files: [(Str, [u8])] = [("/etc/passwd", "root:x:0:0::/root:/bin/sh\n")]
+  scenarios.run(main, autostart: false, settings: ["FRAMES_QUEUE=q"], files: files, scene)
 }
 
 fn start_daemon() -> HostProcess {
@@ -73,5 +74,22 @@ test "a request can arrive in pieces, and a bad one is refused" {
     expect send_raw([head.replace(`"a"`, `"../a"`), tail]).contains("can't be read")
     expect send_raw(["hello\n"]).contains("can't be read")
     expect send_raw(["x".repeat(70_000)]).contains("too long")
+  })
+}
+
+test "status lists the shots, or the frames of one" {
+  with_machine(() => {
+    _ = start_daemon()
+    expect frames("status") == "The queue is empty.\n"
+    _ = frames("submit b a.scene --frames 1-100 --by 2h --priority 90")
+    _ = frames("submit a a.scene --frames 9-11 --by 08:00")
+    expect frames("status") == """
+      SHOT  VERSION  OWNER  PRIORITY  DUE               FINISHED  RUNNING  WAITING  FAILED
+      a     1        root   50        2027-03-02 08:00  0         0        3        0
+      b     1        root   90        2027-03-01 11:00  0         0        100      0
+
+      """
+    expect frames("status a").ends_with("\n\n9   waiting\n10  waiting\n11  waiting\n")
+    expect run_command("status c").stderr == "frames: there's no shot of that name\n"
   })
 }

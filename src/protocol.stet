@@ -1,12 +1,13 @@
 // What goes over the socket. A client sends one request as a line of JSON, and the daemon sends one
 // reply in the same way and closes the connection.
 import json { Json }
-import ./shots { Order }
+import ./reports { Listing, Summary }
+import ./shots { Order, ShotName }
 
 pub const max_request_bytes = 64 << 10
 
-pub type Request = submit(Order)
+pub type Request = submit(Order) | overview | list(ShotName)
 pub Request is Json
 
-pub type Reply = accepted(version: Int) | refused(Text)
+pub type Reply = accepted(version: Int) | overview(List<Summary>) | listing(Listing) | refused(Text)
 pub Reply is Json

@@ -9,15 +9,25 @@ const max_frames = 1_000_000
 // The operator is root, or the user that the daemon runs as.
 pub data Caller { user: User, is_operator: Bool = false }
 
-pub type Refusal = not_yours(owner: Text) | deadline_passed | too_many_shots | too_many_frames
+pub type Refusal =
+  | no_such_shot
+  | not_yours(owner: Text)
+  | deadline_passed
+  | too_many_shots
+  | too_many_frames
 
 pub fn Refusal.message(self) -> Text {
   match self {
+    :no_such_shot => "there's no shot of that name"
     :not_yours(owner) => "that shot belongs to {owner}"
     :deadline_passed => "that deadline has already passed"
     :too_many_shots => "the queue holds at most {max_shots.with_commas()} shots"
     :too_many_frames => "the queue holds at most {max_frames.with_commas()} frames"
   }
+}
+
+pub fn find(queue: Queue, name: Str) -> read Shot {
+  queue.shots.get(name) else fail Refusal.no_such_shot
 }
 
 fn check_owner(shot: Shot, caller: Caller) {

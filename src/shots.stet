@@ -1,4 +1,5 @@
 // A shot: what its owner asked for, and what has become of each of its frames.
+import time
 
 // A name is also a folder's name and a command's argument, so it has few characters to choose from.
 pub type ShotName = Text
@@ -46,13 +47,83 @@ pub data Order {
   needs_every_frame: Bool = false,
 }
 
+// How long a render took.
+pub type RenderTime = time.Milliseconds where it >= 0s
+
+pub type Failure =
+  | exited(code: Int)
+  | killed(signal: Int)
+  | timed_out(after: RenderTime)
+  | left_processes
+  | no_output
+  | not_saved(reason: Text)
+
+pub fn Failure.message(self) -> Text {
+  match self {
+    :exited(code) => "the render command exited with {code}"
+    :killed(signal) => "the render command was killed by signal {signal}"
+    :timed_out(_) => "the render command took too long"
+    :left_processes => "the render command left a process running"
+    :no_output => "the render command wrote no frame"
+    :not_saved(reason) => "the frame couldn't be saved: {reason}"
+  }
+}
+
+// How a render ended. If it was interrupted, that's no fault of the frame's, which waits again.
+pub type Outcome = finished(took: RenderTime) | failed(Failure) | interrupted
+
+pub type Frame = pending | running(since: Moment) | finished(took: RenderTime) | failed(Failure)
+
+// What a frame is listed as.
+pub type Status = finished | running | waiting | failed
+
+// One version of a shot. A frame's offset is how far it is from the first one.
 pub type Shot {
   pub readonly order: Order,
   pub readonly owner: User,
   pub readonly version: Int,
   pub readonly submitted: Moment,
+  pub readonly frames: List<Frame>,
 }
+  // No frame is ever left off the list.
+  claim @frames.size == @order.range.last - @order.range.first + 1
 
 pub fn Shot.new(take order: Order, take owner: User, version: Int, submitted: Moment) -> Shot {
-  Shot { order, owner, version, submitted }
+  frames = List.filled(order.range.size(), Frame.pending)
+  Shot { order, owner, version, submitted, frames }
+}
+
+pub fn Shot.frame_number(self, offset: Size) -> FrameNumber { @order.range.first + offset }
+
+pub fn Shot.status(self, offset: Size) -> Status {
+  match @frames[offset] {
+    :pending => :waiting
+    :running(_) => :running
+    :finished(_) => :finished
+    :failed(_) => :failed
+  }
+}
+
+pub fn Shot.count(self, status: Status) -> Size {
+  var total = 0
+  for offset in 0..@frames.size {
+    if @status(offset) == status { total += 1 }
+  }
+
+  total
+}
+
+// Only a waiting frame can start.
+pub fn Shot.start(edit self, offset: Size, now: Moment) {
+  if offset < @frames.size and @status(offset) is :waiting { @frames[offset] = :running(now) }
+}
+
+// Only a running frame can end.
+pub fn Shot.end(edit self, offset: Size, outcome: Outcome) {
+  if @frames.get(offset) is not some(:running(_)) { return }
+  @frames[offset] = match outcome {
+    :finished(took) => :finished(took)
+    :failed(failure) => :failed(failure)
+    :interrupted => :pending
+  }
 }

@@ -1,21 +1,32 @@
 // All that the daemon knows about its shots, and the one path by which that changes.
-import ./shots { Order, Shot, User }
+import ./shots { Order, Outcome, Shot, User }
 
 pub type Queue { pub readonly shots: Map<Text, Shot> = Map() }
 
 pub data Submission { order: Order, owner: User, at: Moment }
 
-pub type Change = submitted(Submission)
+// One frame of one version of a shot.
+pub data Job { name: Text, version: Int, offset: Size }
+
+pub type Change =
+  | submitted(Submission)
+  | started(job: Job, at: Moment)
+  | ended(job: Job, outcome: Outcome)
 
 pub fn Queue.new() -> Queue { Queue {} }
 
 // The version that a shot gets if it's submitted now.
 pub fn Queue.next_version(self, name: Str) -> Int { (@shots.get(name)?.version else 0) + 1 }
 
+// Returns false if the job's version of its shot has been replaced.
+pub fn Queue.is_current(self, job: Job) -> Bool { @shots.get(job.name)?.version == job.version }
+
 pub fn Queue.apply(edit self, change: Change) {
   match change {
     :submitted(Submission { order, owner, at }) => {
       @shots[order.name] = Shot.new(order, owner, @next_version(order.name), at)
     }
+    :started(job, at) => if @is_current(job) { @shots[job.name].start(job.offset, at) }
+    :ended(job, outcome) => if @is_current(job) { @shots[job.name].end(job.offset, outcome) }
   }
 }

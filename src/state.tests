@@ -1,0 +1,40 @@
+import ./samples { ann, evening, order }
+import ./shots { Status }
+
+fn submission(name: Str, frames: Int) -> Change {
+  :submitted(Submission { order: order(name, frames), owner: ann(), at: evening })
+}
+
+fn job(version: Int, offset: Size) -> Job { Job { name: "a", version, offset } }
+
+fn statuses(changes: [Change]) -> List<Status> {
+  var queue = Queue.new()
+  for change in changes { queue.apply(change) }
+  shot = queue.shots["a"]
+  List.filled_by(shot.frames.size, offset => shot.status(offset))
+}
+
+test "a frame waits, runs, and then finishes, fails or waits again" {
+  expect statuses([
+    submission("a", 5),
+    :started(job(1, 0), evening),
+    :started(job(1, 1), evening),
+    :started(job(1, 2), evening),
+    :started(job(1, 3), evening),
+    :ended(job(1, 0), :finished(1s)),
+    :ended(job(1, 1), :failed(:no_output)),
+    :ended(job(1, 2), :interrupted),
+  ]) == [:finished, :failed, :waiting, :running, :waiting]
+}
+
+test "a replaced version's frames don't count, even if they finish later" {
+  expect statuses([
+    submission("a", 2),
+    :started(job(1, 0), evening),
+    :started(job(1, 1), evening),
+    :ended(job(1, 0), :finished(1s)),
+    submission("a", 2),
+    :started(job(2, 1), evening),
+    :ended(job(1, 1), :finished(1s)),
+  ]) == [:waiting, :running]
+}

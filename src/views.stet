@@ -1,0 +1,50 @@
+// Lays out the daemon's replies for a person to read.
+import unicode { Align }
+import zone { Zone }
+import ./reports { FrameLine, Listing, Summary }
+
+pub fn overview(summaries: [Summary], local: Zone) -> Text {
+  if summaries.is_empty() { return "The queue is empty.\n" }
+  header: List<Text> = [
+    "SHOT", "VERSION", "OWNER", "PRIORITY", "DUE", "FINISHED", "RUNNING", "WAITING", "FAILED",
+  ]
+  lay_out([header] + summaries.map(summary => summary_row(summary, local)))
+}
+
+fn summary_row(summary: Summary, local: Zone) -> List<Text> {
+  Summary { order, owner, version, counts } = summary
+  [
+    order.name,
+    "{version}",
+    owner,
+    "{order.priority}",
+    local.format("%Y-%m-%d %H:%M", order.deadline),
+    "{counts.finished}",
+    "{counts.running}",
+    "{counts.waiting}",
+    "{counts.failed}",
+  ]
+}
+
+pub fn listing(shot: Listing, local: Zone) -> Text {
+  frames = lay_out(shot.frames.map(frame_row))
+  "{overview([shot.summary], local)}\n{frames}"
+}
+
+fn frame_row(line: FrameLine) -> List<Text> {
+  detail = if line.took is some(took) { length_of_time(took) } else { line.problem else "" }
+  ["{line.frame}", line.status.name, detail]
+}
+
+fn lay_out(rows: [List<Text>]) -> Text {
+  unicode.format_table(rows, List.filled(rows[0].size, Align.left))
+}
+
+fn length_of_time(span: Duration) -> Text {
+  seconds = span.seconds()
+  if seconds < 60 { return "{span.float_seconds().to_fixed(1)}s" }
+  if seconds < 3600 { return "{seconds / 60}m{(seconds % 60).zero_pad(2)}s" }
+  "{seconds / 3600}h{(seconds / 60 % 60).zero_pad(2)}m"
+}
+
+expect [1.5s, 65s, 26h + 5m].map(length_of_time) == ["1.5s", "1m05s", "26h05m"]
