@@ -45,7 +45,13 @@ fn report(exit_code: u8, message: Str) -> u8 {
 
 fn serve(folder: Path) -> u8 {
   (exit_code, received) = sockets.until_signal([:int, :term, :hup], 30s, () => {
-    daemon.run(folder) catch e { return report(exit_refused, "{e}") }
+    daemon.run(folder) catch failure {
+      return report(exit_refused, match failure {
+        error.Error(e) => e.operator_message()
+        io.Error(e) => "{e}"
+      })
+    }
+
     0
   })
 

@@ -93,3 +93,45 @@ test "status lists the shots, or the frames of one" {
     expect run_command("status c").stderr == "frames: there's no shot of that name\n"
   })
 }
+
+test "an accepted shot outlasts a power cut" {
+  with_machine(() => {
+    _ = start_daemon()
+    _ = frames("submit a a.scene --frames 1-9 --by 08:00")
+    before = frames("status a")
+    scenarios.power_loss()
+    _ = start_daemon()
+    expect frames("status a") == before
+  })
+}
+
+test "a shot that can't be saved is refused" {
+  with_machine(() => {
+    _ = start_daemon()
+    scenarios.set_disk_fault(:full)
+    outcome = run_command("submit a a.scene --frames 1-9 --by 08:00")
+    expect outcome.exit_code == 1 and outcome.stderr.contains("can't be saved")
+    scenarios.set_disk_fault(:ok)
+    expect frames("status") == "The queue is empty.\n"
+  })
+}
+
+test "a second daemon refuses to start, and leaves the first one working" {
+  with_machine(() => {
+    _ = start_daemon()
+    second = run_command("serve")
+    expect second.exit_code == 1 and second.stderr.contains("another daemon is using")
+    expect frames("status") == "The queue is empty.\n"
+  })
+}
+
+test "animators who submit at once each get a version of their own" {
+  with_machine(() => {
+    _ = start_daemon()
+    replies = simulate(only: [], () => {
+      tasks.map_index(3, _ => frames("submit a a.scene --frames 1-9 --by 08:00"))
+    })
+
+    expect replies.sorted() == [1, 2, 3].map(version => "queued as version {version}\n")
+  })
+}

@@ -1,4 +1,5 @@
 // A shot: what its owner asked for, and what has become of each of its frames.
+import bytes { Bytes }
 import time
 
 // A name is also a folder's name and a command's argument, so it has few characters to choose from.
@@ -87,6 +88,8 @@ pub type Shot {
 }
   // No frame is ever left off the list.
   claim @frames.size == @order.range.last - @order.range.first + 1
+
+pub Shot is Bytes
 
 pub fn Shot.new(take order: Order, take owner: User, version: Int, submitted: Moment) -> Shot {
   frames = List.filled(order.range.size(), Frame.pending)

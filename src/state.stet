@@ -1,4 +1,5 @@
 // All that the daemon knows about its shots, and the one path by which that changes.
+import bytes { Bytes }
 import ./shots { Order, Outcome, Shot, User }
 
 pub type Queue { pub readonly shots: Map<Text, Shot> = Map() }
@@ -12,6 +13,9 @@ pub type Change =
   | submitted(Submission)
   | started(job: Job, at: Moment)
   | ended(job: Job, outcome: Outcome)
+  | restored(Shot)  // only in a checkpoint of the journal
+
+pub Change is Bytes { is_saved = true }
 
 pub fn Queue.new() -> Queue { Queue {} }
 
@@ -28,5 +32,9 @@ pub fn Queue.apply(edit self, change: Change) {
     }
     :started(job, at) => if @is_current(job) { @shots[job.name].start(job.offset, at) }
     :ended(job, outcome) => if @is_current(job) { @shots[job.name].end(job.offset, outcome) }
+    :restored(shot) => @shots[shot.order.name] = shot
   }
 }
+
+// Returns the changes that make this queue from an empty one.
+pub fn Queue.as_changes(self) -> List<Change> { @shots.map((_, shot) => Change.restored(shot)) }

@@ -1,0 +1,29 @@
+// Keeps the queue on the disk, as a journal of its changes.
+import bytes
+import server/wal
+import ./state { Change, Queue }
+
+pub type Store { pub readonly queue: Queue, journal: wal.BlockingLog }
+
+// Fails with the cause `busy` if another daemon has the journal open.
+pub fn Store.open(folder: Path) -> Store {
+  var queue = Queue.new()
+  journal = wal.open_blocking(folder, "journal", record => {
+    queue.apply(bytes.try_decode<Change>(record) else return false)
+    true
+  })
+
+  Store { queue, journal }
+}
+
+// The change is on the disk before anyone can see it. If this fails, the queue is as it was.
+pub fn Store.record(edit self, change: Change) {
+  claim before Queue.apply(_, _) { wal.BlockingLog.append returned _ }
+
+  _ = @journal.repair()  // If it's still broken, the append says why.
+  @journal.append(bytes.encode(change))
+  @queue.apply(change)
+  @journal.checkpoint_if_due(
+    put => for restoring in @queue.as_changes() { put(bytes.encode(restoring)) }
+  )
+}

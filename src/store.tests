@@ -1,0 +1,26 @@
+import system { FakeDisk }
+import ./samples { ann, evening, order }
+import ./state { Job, Submission }
+
+with Fs, Disk, FileInfo, FileControl = FakeDisk.new()
+
+// Returns the queue that was saved, which took many checkpoints.
+fn save_a_night() -> Queue {
+  var store = Store.open("q")
+  store.journal.set_checkpoint_size(1)
+  for version in 1..=3 {
+    store.record(:submitted(Submission { order: order("a", 20), owner: ann(), at: evening }))
+    for offset in 0..15 {
+      job = Job { name: "a", version, offset }
+      store.record(:started(job, evening))
+      store.record(:ended(job, if offset == 3 { :failed(:exited(1)) } else { :finished(2s) }))
+    }
+  }
+
+  store.queue
+}
+
+test "the queue reads back the same after checkpoints" {
+  saved = save_a_night()
+  expect Store.open("q").queue == saved
+}
