@@ -1,0 +1,37 @@
+import ./samples { ann, evening, order }
+import ./shots { Order }
+import ./state { Submission }
+
+// The shot and the offset of each frame, in the order that they start.
+fn starts(orders: [Order], now: Moment = evening) -> Text {
+  var queue = Queue.new(), started = List<Text>()
+  for each_order in orders {
+    queue.apply(:submitted(Submission { order: each_order, owner: ann(), at: evening }))
+  }
+
+  while next_job(queue, now) is some(job) {
+    started.push("{job.name}{job.offset}")
+    queue.apply(:started(job, now))
+  }
+
+  started.join(" ")
+}
+
+test "tonight's shots are all sampled first, and then the earlier deadline goes first" {
+  later = Order { ..order("b", 5), deadline: evening + 11h, priority: 90 }
+  expect starts([later, order("a", 5)]) == "a0 a4 b0 b4 a2 a1 a3 b2 b1 b3"
+}
+
+test "next week's samples wait for tonight's shot" {
+  next_week = Order { ..order("b", 2), deadline: evening + 168h }
+  expect starts([next_week, order("a", 3)]) == "a0 a2 a1 b0 b1"
+}
+
+test "shots that are equally important fill in together" {
+  expect starts([order("a", 4), order("b", 4)]) == "a0 b0 a2 b2 a1 a3 b1 b3"
+}
+
+test "a shot that has missed its review goes last" {
+  tomorrow = Order { ..order("b", 2), deadline: evening + 34h }
+  expect starts([order("a", 2), tomorrow], evening + 11h) == "b0 b1 a0 a1"
+}
