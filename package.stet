@@ -2,7 +2,8 @@ stet 55 sha384:26ddffcae810c9e652173bd82c143449b901fbec22662ef3d37be99e9c436ea6b
 
 // All that this program may access. If its code needs more, stet check says what to add.
 limits src/main.stet
-  may read /etc/passwd, /etc/localtime, /usr/share/zoneinfo
+  may read $--scenes, /etc/passwd, /etc/localtime, /usr/share/zoneinfo
   may connect to $--queue, $FRAMES_QUEUE
   may listen on $--queue, $FRAMES_QUEUE
   may edit $--queue, $FRAMES_QUEUE
+  may run $--render *

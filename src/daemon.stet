@@ -1,17 +1,33 @@
-// The event loop, which owns the queue.
+// The event loop, which owns the queue. It waits for clients and for renders at the same time.
 import error
 import io
 import tasks
+import ./frame_files
 import ./protocol { Reply, Request }
+import ./renders { Renders, Setup }
 import ./reports
 import ./requests { Caller }
+import ./schedule
 import ./sessions { Sessions }
+import ./state { Change }
 import ./store { Store }
 
-type Daemon { store: Store, sessions: Sessions }
+// The longest that the daemon sleeps, and how long it starts nothing after the machine has let it
+// down. A full disk or a missing renderer would otherwise fail the whole night's frames in seconds.
+const tick = 30s
+
+type Daemon {
+  store: Store,
+  sessions: Sessions,
+  renders: Renders,
+  // The ends of frames that the journal hasn't taken yet. Until then they're listed as running.
+  unsaved: Deque<Change> = Deque(),
+  paused_until: MonotonicTime,
+}
 
 // Serves until the task is canceled.
-pub fn run(folder: Path) {
+pub fn run(setup: Setup) {
+  folder = setup.folder
   io.make_folders(folder)
 
   // The journal's lock comes first, so that a second daemon leaves the first one's files alone.
@@ -19,11 +35,68 @@ pub fn run(folder: Path) {
     fail error.other("another daemon is using {folder.display()}")
   }
 
-  var daemon = Daemon { store, sessions: Sessions.listen("{folder}/socket") }
+  frame_files.clear_drafts(folder) catch e { Log.line("can't remove the old drafts: {e}") }
+  var daemon = Daemon {
+    store,
+    sessions: Sessions.listen("{folder}/socket"),
+    renders: Renders.new(setup),
+    paused_until: Clock.monotonic(),
+  }
+
+  for job in daemon.store.queue.running_jobs() {
+    daemon.unsaved.push_back(:ended(job, :interrupted))
+  }
+
   Log.line("listening at {folder.display()}/socket")
-  while not tasks.is_canceled() {
-    daemon.sessions.wait()
-    daemon.answer_calls()
+  daemon.serve()
+  daemon.renders.stop_all()
+}
+
+fn Daemon.serve(edit self) {
+  loop {
+    @advance() catch e {
+      if not tasks.is_canceled() { Log.line("starting nothing for {tick}: {e}") }
+      @pause()
+    }
+
+    tasks.limit_waits(tick, () => {
+      tasks.cancel_when_with(edit @renders, () => @sessions.wait(), (edit all) => all.wait())
+    })
+
+    // The signal that stops the daemon may have killed its renders too, which isn't their fault.
+    if tasks.is_canceled() { return }
+    @answer_calls()
+    @renders.stop_outdated(@store.queue)
+    @collect_renders()
+  }
+}
+
+fn Daemon.pause(edit self) { @paused_until = Clock.monotonic() + tick }
+
+fn Daemon.collect_renders(edit self) {
+  while @renders.next_ended(@store.queue) is some((job, outcome)) {
+    if not @store.queue.is_current(job) { continue }
+    if outcome is :interrupted { @pause() }
+    @unsaved.push_back(:ended(job, outcome))
+  }
+}
+
+// Saves what has happened, and gives each free worker a frame.
+fn Daemon.advance(edit self) {
+  while @unsaved.first() is some(change) {
+    @store.record(change)
+    _ = @unsaved.pop_front()
+  }
+
+  if Clock.monotonic() < @paused_until { return }
+  while @renders.has_free_worker() and not tasks.is_canceled() {
+    now = Clock.now()
+    job = schedule.next_job(@store.queue, now) else return
+    @store.record(:started(job, now))
+    @renders.start(@store.queue, job) catch e {
+      @unsaved.push_back(:ended(job, :interrupted))
+      fail e
+    }
   }
 }
 

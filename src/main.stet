@@ -1,6 +1,7 @@
 // The command line. `frames serve` is the daemon, and every other command sends it one request.
 import cli
 import error
+import exec
 import io
 import settings
 import sockets
@@ -9,8 +10,10 @@ import zone
 import ./client
 import ./daemon
 import ./deadlines { Deadline }
+import ./frame_files { Extension }
 import ./protocol { Request }
-import ./shots { FrameRange, Order, Priority, ShotName }
+import ./renders { Setup, Workers }
+import ./shots { FrameRange, Order, Priority, SceneName, ShotName }
 import ./views
 
 // A render queue that has something to watch by the morning review.
@@ -22,9 +25,22 @@ data Frames {
 Frames is cli.Cli { queue as "--queue FOLDER", command as "COMMAND" }
 
 type Action =
-  | serve                                        // run the daemon
-  | submit(shot: ShotName, scene: Text, Submit)  // queue a shot, or replace it with a new version
-  | status(shot: ShotName?)                      // list the shots, or every frame of one
+  | serve(Serve)  // run the daemon
+  // queue a shot, or replace it with a new version
+  | submit(shot: ShotName, scene: SceneName, Submit)
+  | status(shot: ShotName?)  // list the shots, or every frame of one
+
+data Serve {
+  render: cli.Setting,  // the render command, which is given a scene, a frame and a file to write
+  scenes: cli.File,  // the folder that has the animators' scenes
+  workers: Workers = 1,  // how many frames to render at once
+  extension: Extension = "exr",  // what each frame's file name ends with
+  timeout: Timeout?,  // fail a frame that takes longer than this
+}
+
+Serve is cli.Cli { render as "--render PROGRAM", scenes as "--scenes FOLDER" }
+
+type Timeout = Duration where it > 0s
 
 data Submit {
   frames: FrameRange,  // the frames to render, such as 1001-1240
@@ -43,9 +59,20 @@ fn report(exit_code: u8, message: Str) -> u8 {
   io.report(exit_code, "frames: {system.unquoted_line(message)}")
 }
 
-fn serve(folder: Path) -> u8 {
+fn serve(folder: Path, options: Serve) -> u8 {
+  program = options.render.setting()
+  exec.check_exists("{program}") catch e { return report(exit_usage, "can't run {program}: {e}") }
+  setup = Setup {
+    folder,
+    scenes: options.scenes.path(),
+    program,
+    extension: options.extension,
+    workers: options.workers,
+    time_limit: options.timeout else forever,
+  }
+
   (exit_code, received) = sockets.until_signal([:int, :term, :hup], 30s, () => {
-    daemon.run(folder) catch failure {
+    daemon.run(setup) catch failure {
       return report(exit_refused, match failure {
         error.Error(e) => e.operator_message()
         io.Error(e) => "{e}"
@@ -89,7 +116,7 @@ fn main() -> u8 {
     else settings.path("FRAMES_QUEUE")
     else return report(exit_usage, "name the queue's folder with --queue or FRAMES_QUEUE")
   match options.command {
-    :serve => serve(folder)
+    :serve(serving) => serve(folder, serving)
     :status(shot) => send(folder, if shot is some(name) { :list(name) } else { :overview })
     :submit(name, scene, Submit { frames, by, priority, every_frame }) => {
       deadline = moment_of(by)

@@ -1,30 +1,10 @@
-// These tests run the real daemon and its clients on a simulated machine, whose clock starts at
-// 09:00 UTC on 2027-03-01.
+// These tests run the real daemon and its clients on a simulated machine.
 import net
 import tasks
-import server/scenarios {
-  CommandResult, HostProcess, becomes_true, main_host, run_command, start_command,
-}
+import server/scenarios { CommandResult, main_host, run_command }
+import ./studio { frames, serve_arguments, start_daemon, with_machine }
 
 with scenarios
-
-fn with_machine(scene: fn()) {
-  files: [(Str, [u8])] = [("/etc/passwd", "root:x:0:0::/root:/bin/sh\n")]
-  scenarios.run(main, autostart: false, settings: ["FRAMES_QUEUE=q"], files: files, scene)
-}
-
-fn start_daemon() -> HostProcess {
-  process = start_command("serve")
-  expect becomes_true(10s, () => process.stderr().contains("listening"))
-  process
-}
-
-// Returns what a command prints, and expects it to succeed.
-fn frames(arguments: Str) -> Text {
-  outcome = run_command(arguments)
-  expect outcome.stderr == "" and outcome.exit_code == 0
-  outcome.stdout
-}
 
 // Sends text straight to the socket, and returns all that comes back.
 fn send_raw(pieces: [Text]) -> Text {
@@ -86,7 +66,7 @@ test "status lists the shots, or the frames of one" {
     expect frames("status") == """
       SHOT  VERSION  OWNER  PRIORITY  DUE               FINISHED  RUNNING  WAITING  FAILED
       a     1        root   50        2027-03-02 08:00  0         0        3        0
-      b     1        root   90        2027-03-01 11:00  0         0        100      0
+      b     1        root   90        2027-03-01 11:00  0         1        99       0
 
       """
     expect frames("status a").ends_with("\n\n9   waiting\n10  waiting\n11  waiting\n")
@@ -98,9 +78,11 @@ test "an accepted shot outlasts a power cut" {
   with_machine(() => {
     _ = start_daemon()
     _ = frames("submit a a.scene --frames 1-9 --by 08:00")
+    scenarios.wait(1s)
     before = frames("status a")
     scenarios.power_loss()
     _ = start_daemon()
+    scenarios.wait(1s)
     expect frames("status a") == before
   })
 }
@@ -119,7 +101,7 @@ test "a shot that can't be saved is refused" {
 test "a second daemon refuses to start, and leaves the first one working" {
   with_machine(() => {
     _ = start_daemon()
-    second = run_command("serve")
+    second = run_command(serve_arguments)
     expect second.exit_code == 1 and second.stderr.contains("another daemon is using")
     expect frames("status") == "The queue is empty.\n"
   })

@@ -14,6 +14,14 @@ fn is_shot_name(name: Str) -> Bool {
     and name.bytes.all(byte => byte.is_letter() or byte.is_digit() or byte is '.' | '-' | '_')
 }
 
+// A file in the daemon's folder of scenes.
+pub type SceneName = Text
+  where is_scene_name(it), "has to be a path inside the folder of scenes, such as seq1/sh010.blend"
+
+fn is_scene_name(path: Str) -> Bool {
+  not path.has(0) and path.split('/').all(name => name is not "" | "." | "..")
+}
+
 pub type FrameNumber = Int where 0 <= it <= 999_999_999
 pub type Priority = Int where 0 <= it <= 100
 
@@ -41,7 +49,7 @@ pub data User { id: Int, name: Text }
 // What an animator asks for.
 pub data Order {
   name: ShotName,
-  scene: Text,
+  scene: SceneName,
   range: FrameRange,
   priority: Priority,
   deadline: Moment,
@@ -55,6 +63,7 @@ pub type Failure =
   | exited(code: Int)
   | killed(signal: Int)
   | timed_out(after: RenderTime)
+  | needs_terminal
   | left_processes
   | no_output
   | not_saved(reason: Text)
@@ -64,6 +73,7 @@ pub fn Failure.message(self) -> Text {
     :exited(code) => "the render command exited with {code}"
     :killed(signal) => "the render command was killed by signal {signal}"
     :timed_out(_) => "the render command took too long"
+    :needs_terminal => "the render command tried to use the terminal"
     :left_processes => "the render command left a process running"
     :no_output => "the render command wrote no frame"
     :not_saved(reason) => "the frame couldn't be saved: {reason}"

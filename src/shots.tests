@@ -9,3 +9,8 @@ test "a name can't leave its folder or pass for an option" {
   expect not is_shot_name(each("", "..", ".a", "-a", "a/b", "a b", "a\n"))
   expect is_shot_name("a".repeat(100)) and not is_shot_name("a".repeat(101))
 }
+
+test "a scene can't be outside the folder of scenes" {
+  expect is_scene_name(each("a.blend", "seq 1/-a.blend"))
+  expect not is_scene_name(each("", "/etc/passwd", "../a", "a/../../b", "a//b", "a/", "a\0"))
+}

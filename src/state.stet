@@ -38,3 +38,14 @@ pub fn Queue.apply(edit self, change: Change) {
 
 // Returns the changes that make this queue from an empty one.
 pub fn Queue.as_changes(self) -> List<Change> { @shots.map((_, shot) => Change.restored(shot)) }
+
+pub fn Queue.running_jobs(self) -> List<Job> {
+  var jobs = List<Job>()
+  for name, shot in @shots {
+    for offset, frame in shot.frames {
+      if frame is :running(_) { jobs.push(Job { name, version: shot.version, offset }) }
+    }
+  }
+
+  jobs
+}

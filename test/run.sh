@@ -13,7 +13,9 @@ wait_for() {
   exit 1
 }
 
-"$PROGRAM" serve 2> daemon.log &
+mkdir scenes
+echo 1 > scenes/a.scene
+"$PROGRAM" serve --render true --scenes scenes 2> daemon.log &
 daemon=$!
 trap 'kill $daemon 2> /dev/null || true' EXIT
 wait_for grep -q listening daemon.log

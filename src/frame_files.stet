@@ -1,0 +1,57 @@
+// Where frames are written. A render writes a draft in a folder of its own, and only a rename gives
+// the draft a finished frame's name, so nobody finds half a frame there.
+import codec
+import io
+import ./shots { FrameNumber, Shot }
+
+pub type Extension = Text
+  where not it.is_empty() and it.bytes.all(byte => byte.is_letter() or byte.is_digit()),
+    "has to be letters and digits, such as exr"
+
+// The folder that has one version's finished frames. No other version's ever go there.
+pub fn finished_folder(top: Path, name: Str, version: Int) -> Path {
+  "{top}/frames/{name}/v{version}"
+}
+
+// Removes the drafts that an earlier daemon left.
+pub fn clear_drafts(top: Path) { io.remove_tree("{top}/drafts") }
+
+// The files of one attempt at one frame.
+pub type Draft {
+  pub readonly file: Path,
+  pub readonly log: Path,
+  folder: Path,
+  destination: Path,
+  file_name: Text,
+}
+
+pub fn Draft.create(top: Path, shot: Shot, frame: FrameNumber, extension: Extension) -> Draft {
+  name = shot.order.name
+  logs: Path = "{top}/logs/{name}/v{shot.version}"
+  io.make_folders(logs, durable: false)
+
+  // The name is random, since a killed daemon's render may still be writing its own draft.
+  folder: Path = "{top}/drafts/{codec.hex(Random.bytes(16))}"
+  io.make_folders(folder, durable: false)
+
+  stem = "{name}.{frame.zero_pad(4)}"
+  file_name = "{stem}.{extension}"
+  Draft {
+    file: "{folder}/{file_name}",
+    log: "{logs}/{stem}.log",
+    folder,
+    destination: finished_folder(top, name, shot.version),
+    file_name,
+  }
+}
+
+// Returns false if the render wrote nothing. Otherwise the frame will now outlast a power cut.
+pub fn Draft.publish(self) -> Bool {
+  written = io.stat_no_follow(@file) else return false
+  if written.kind is not :file or written.size == 0 { return false }
+  io.make_folders(@destination)
+  io.rename(@file, "{@destination}/{@file_name}")
+  true
+}
+
+pub fn Draft.discard(self) { io.remove_tree(@folder, durable: false) }

@@ -1,0 +1,82 @@
+// Scenes in which the daemon renders frames.
+import unix
+import server/scenarios { read_file, wait, write_file }
+import ./studio { files_in, frames, start_daemon, strip, with_machine }
+
+with scenarios
+
+test "widely spaced frames come first, and a frame only gets its name when it's whole" {
+  with_machine(() => {
+    _ = start_daemon("--workers 2 --extension png")
+    _ = frames("submit a a.scene --frames 1-9 --by 8h")
+    wait(90s)
+    expect strip("a") == "fwrwrwwwf"
+    expect files_in("frames/a/v1") == ["a.0001.png", "a.0009.png"]
+    wait(4m)
+    expect strip("a") == "fffffffff" and files_in("drafts").is_empty()
+    expect read_file("q/frames/a/v1/a.0002.png") == "frame 2 of 1m"
+  })
+}
+
+table Trouble | message: Str {
+  crashes     | "exited with 7"
+  hangs       | "took too long"
+  empty       | "wrote no frame"
+  missing     | "wrote no frame"
+}
+
+test "a frame that goes wrong fails, leaves no file and doesn't hold up the rest" {
+  trouble = each(Trouble.all)
+  with_machine(() => {
+    write_file("scenes/bad.scene", "1s {trouble.name}")
+    _ = start_daemon("--timeout 10s")
+    _ = frames("submit a bad.scene --frames 1-4 --by 8h")
+    wait(30s)
+    expect strip("a") == "fxff" and frames("status a").contains(trouble.message)
+    expect files_in("frames/a/v1") == ["a.0001.exr", "a.0003.exr", "a.0004.exr"]
+  })
+}
+
+test "a new version stops the old one's render, and starts from nothing" {
+  with_machine(() => {
+    write_file("scenes/new.scene", "5s")
+    _ = start_daemon()
+    _ = frames("submit a a.scene --frames 1-3 --by 8h")
+    wait(90s)
+    _ = frames("submit a new.scene --frames 1-3 --by 8h")
+    wait(1s)
+    expect strip("a") == "rww"
+    wait(1m)
+    expect strip("a") == "fff" and files_in("frames/a/v1") == ["a.0001.exr"]
+    expect read_file("q/frames/a/v2/a.0003.exr") == "frame 3 of 5s"
+  })
+}
+
+test "a frame that was running when the daemon stopped is rendered again" {
+  signal = each(unix.SignalKind.term, unix.SignalKind.kill)
+  with_machine(() => {
+    first = start_daemon()
+    _ = frames("submit a a.scene --frames 1-3 --by 8h")
+    wait(90s)
+    first.signal(signal)
+    expect first.wait_for_exit(10s) is not none
+    _ = start_daemon()
+    wait(1s)
+    expect strip("a") == "fwr" and files_in("drafts").size == 1
+    wait(3m)
+    expect strip("a") == "fff"
+  })
+}
+
+test "a full disk only fails the frame that was being written" {
+  with_machine(() => {
+    _ = start_daemon()
+    _ = frames("submit a a.scene --frames 1-3 --by 8h")
+    wait(1s)
+    scenarios.set_disk_fault(:full)
+    wait(5m)
+    scenarios.set_disk_fault(:ok)
+    wait(4m)
+    expect strip("a") == "xff"
+  })
+}

@@ -1,0 +1,112 @@
+// Runs the render command, and judges how each run ended.
+import children { Children }
+import exec
+import system
+import tasks
+import ./frame_files { Draft, Extension }
+import ./shots { Outcome, RenderTime }
+import ./state { Job, Queue }
+
+pub type Workers = Int where 1 <= it <= 1024
+
+pub data Setup {
+  folder: Path,
+  scenes: Path,
+  program: Setting,
+  extension: Extension,
+  workers: Workers,
+  time_limit: Duration,
+}
+
+// How long a command has to clean up, between SIGTERM and SIGKILL.
+const grace = 5s
+
+pub type Renders { setup: Setup, commands: Children<Job>, attempts: Map<Job, Attempt> = Map() }
+
+type Attempt { draft: Draft, began: MonotonicTime }
+
+pub fn Renders.new(take setup: Setup) -> Renders {
+  Renders { setup, commands: Children<Job>.new(max_queued_bytes: 0) }
+}
+
+// A render that's being stopped keeps its worker until it has gone.
+pub fn Renders.has_free_worker(self) -> Bool { @attempts.size < @setup.workers }
+
+// If this succeeds, `next_ended` will return the job, even if the command didn't start.
+pub fn Renders.start(edit self, queue: Queue, job: Job) {
+  shot = queue.shots[job.name]
+  frame = shot.frame_number(job.offset)
+  draft = Draft.create(@setup.folder, shot, frame, @setup.extension)
+  scene =
+    @setup.scenes.inside(shot.order.scene) else panic("a scene is checked when it's submitted")
+  options = exec.Start {
+    output: :file(draft.log, :truncate),
+    error: :same_as_output,
+    // A tree has only ended once all of its processes have, so none can still be writing the draft.
+    group: :tree(grace),
+  }
+
+  began = Clock.monotonic()
+  started = exec.start(
+    "{@setup.program} {exec.any_argument(scene)} {frame} {exec.any_argument(draft.file)}",
+    options,
+  )
+  if not @commands.add(job, started, @setup.time_limit, exec.StopOptions { grace }) {
+    panic("a frame only runs once at a time")
+  }
+
+  @attempts[job] = Attempt { draft, began }
+}
+
+// Canceling this loses nothing.
+pub fn Renders.wait(edit self) { @commands.wait() }
+
+// Stops the renders whose frames could no longer count.
+pub fn Renders.stop_outdated(edit self, queue: Queue) {
+  for job, _ in @attempts {
+    if not queue.is_current(job) { @commands.stop(job) }
+  }
+}
+
+pub fn Renders.stop_all(edit self) { @commands.stop_all() }
+
+// Returns the next render that has ended. If it finished, its frame is in place.
+pub fn Renders.next_ended(edit self, queue: Queue) -> (Job, Outcome)? {
+  while @commands.next() is some(event) {
+    :exited(job, run) = event else continue
+    attempt = @attempts.swap_remove(job) else panic("every command has an attempt")
+    took = Clock.monotonic() - attempt.began
+    outcome = if queue.is_current(job) { conclude(attempt.draft, run, took) } else { :interrupted }
+    attempt.draft.discard() catch e { Log.line("can't remove a draft: {e}") }
+    return (job, outcome)
+  }
+
+  none
+}
+
+fn conclude(draft: Draft, run: exec.RunResult, took: RenderTime) -> Outcome {
+  match run.status {
+    // A process that had to be killed may have been the one that was writing the frame.
+    :exited(0) if not run.complete => :failed(:left_processes)
+    :exited(0) => {
+      was_written = draft.publish() catch e {
+        return if tasks.is_canceled() { :interrupted } else { :failed(:not_saved("{e.reason}")) }
+      }
+
+      if was_written { :finished(took) } else { :failed(:no_output) }
+    }
+    :exited(code) => :failed(:exited(code))
+    :killed(signal) => :failed(:killed(signal))
+    :timed_out => :failed(:timed_out(took))
+    :needs_terminal => :failed(:needs_terminal)
+    :canceled => :interrupted
+    :not_runnable => not_started("it isn't a program")
+    :failed(reason) => not_started("{reason}")
+    :too_large => panic("a render's output goes to a file, which has no limit")
+  }
+}
+
+fn not_started(reason: LogLine) -> Outcome {
+  Log.line("can't start the render command: {reason}")
+  :interrupted
+}

@@ -1,0 +1,74 @@
+// A simulated machine with the program and a renderer on it. Its clock starts at 09:00 UTC on
+// 2027-03-01.
+import io
+import system
+import tasks
+import time
+import server/scenarios { HostProcess, becomes_true, run_command, start_command }
+import ./main
+
+pub const serve_arguments = "serve --render render --scenes scenes"
+
+// A scene's file says how long each frame takes, and may then say what goes wrong with frame 2.
+// The renderer writes half of the frame when it starts, and the rest when it's done.
+fn render() -> u8 {
+  [scene, frame, output] = Env.args() else return 2
+  text = io.read_text("{scene}")
+  (length, fault) = text.cut(' ')
+  trouble = if frame == "2" { fault else "" } else { "" }
+  _ = Fs.write("{output}", "half")
+  _ = tasks.sleep(if trouble == "hangs" { forever } else { time.parse_duration(length) else 0s })
+  match trouble {
+    "crashes" => return 7
+    "empty" => { _ = Fs.write("{output}", "") }
+    "missing" => io.remove("{output}")
+    else => if Fs.write("{output}", "frame {frame} of {text}") is not :done { return 1 }
+  }
+
+  0
+}
+
+pub fn with_machine(scene: fn()) {
+  files: [(Str, [u8])] = [("/etc/passwd", "root:x:0:0::/root:/bin/sh\n"), ("scenes/a.scene", "1m")]
+  scenarios.run(
+    main.main,
+    autostart: false,
+    settings: ["FRAMES_QUEUE=q"],
+    files: files,
+    other_programs: _ => render() catch _ { 1 },
+    scene,
+  )
+}
+
+pub fn start_daemon(options: Str = "") -> HostProcess {
+  process = start_command("{serve_arguments} {options}")
+  expect becomes_true(10s, () => process.stderr().contains("listening"))
+  process
+}
+
+// Returns what a command prints, and expects it to succeed.
+pub fn frames(arguments: Str) -> Text {
+  outcome = run_command(arguments)
+  expect outcome.stderr == "" and outcome.exit_code == 0
+  outcome.stdout
+}
+
+// A letter for each frame that `status` lists, where x is a failed one.
+pub fn strip(shot: Str) -> Text {
+  listing = frames("status {shot}")
+  var letters = ""
+  for line in listing.lines() {
+    [number, status, ..] = line.words().list() else continue
+    if number.to_int() is none { continue }
+    letters += if status == "failed" { "x" } else { status[..1] }
+  }
+
+  letters
+}
+
+// The names in a folder of the queue's.
+pub fn files_in(folder: Str) -> List<Text> {
+  prefix = "q/{folder}/"
+  paths = scenarios.main_host().edit_disk(disk => disk.files.keys())
+  paths.filter_map(path => copy path.strip_prefix(prefix)).sorted()
+}
