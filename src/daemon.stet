@@ -7,9 +7,10 @@ import ./protocol { Reply, Request }
 import ./renders { Renders, Setup }
 import ./reports
 import ./requests { Caller }
+import ./scenes
 import ./schedule
 import ./sessions { Sessions }
-import ./state { Change }
+import ./state { Change, Job }
 import ./store { Store }
 
 // The longest that the daemon sleeps, and how long it starts nothing after the machine has let it
@@ -91,12 +92,19 @@ fn Daemon.advance(edit self) {
   if Clock.monotonic() < @paused_until { return }
   while @renders.has_free_worker() and not tasks.is_canceled() {
     now = Clock.now()
-    job = schedule.next_job(@store.queue, now) else return
-    @store.record(:started(job, now))
-    @renders.start(@store.queue, job) catch e {
-      @unsaved.push_back(:ended(job, :interrupted))
-      fail e
-    }
+    @start(schedule.next_job(@store.queue, now) else return, now)
+  }
+}
+
+fn Daemon.start(edit self, job: Job, now: Moment) {
+  if scenes.problem(@renders.setup.scenes, @store.queue.shots[job.name]) is some(failure) {
+    return @store.record(:abandoned(job.name, failure))
+  }
+
+  @store.record(:started(job, now))
+  @renders.start(@store.queue, job) catch e {
+    @unsaved.push_back(:ended(job, :interrupted))
+    fail e
   }
 }
 
@@ -116,8 +124,12 @@ fn Daemon.answer_calls(edit self) {
 fn Daemon.answer(edit self, caller: Caller, request: Request) -> Reply {
   match request {
     :submit(order) => {
+      stamp = scenes.stamp_of(@renders.setup.scenes, order.scene) catch e {
+        return :refused("the scene {order.scene} can't be read: {e.reason}")
+      }
+
       version = @store.queue.next_version(order.name)
-      @store.record(requests.submit(@store.queue, caller, order, Clock.now()))
+      @store.record(requests.submit(@store.queue, caller, order, stamp, Clock.now()))
       :accepted(version)
     }
     :overview => {

@@ -80,3 +80,29 @@ test "a full disk only fails the frame that was being written" {
     expect strip("a") == "xff"
   })
 }
+
+test "no frame finishes once its scene has been saved over or removed" {
+  is_removed = each(false, true)
+  with_machine(() => {
+    _ = start_daemon()
+    _ = frames("submit a a.scene --frames 1-3 --by 8h")
+    wait(90s)
+    if is_removed {
+      scenarios.remove_file("scenes/a.scene")
+    } else {
+      write_file("scenes/a.scene", "2m")
+    }
+
+    wait(1m)
+    expect strip("a") == "fxx" and files_in("frames/a/v1") == ["a.0001.exr"]
+    expect frames("status a").contains(if is_removed { "can't be read" } else { "has changed" })
+  })
+}
+
+test "a scene has to exist when it's submitted" {
+  with_machine(() => {
+    _ = start_daemon()
+    expect scenarios.run_command("submit a typo.scene --frames 1 --by 8h").stderr
+      == "frames: the scene typo.scene can't be read: no such file or folder\n"
+  })
+}

@@ -4,7 +4,8 @@ import exec
 import system
 import tasks
 import ./frame_files { Draft, Extension }
-import ./shots { Outcome, RenderTime }
+import ./scenes
+import ./shots { Failure, Outcome, RenderTime }
 import ./state { Job, Queue }
 
 pub type Workers = Int where 1 <= it <= 1024
@@ -21,7 +22,11 @@ pub data Setup {
 // How long a command has to clean up, between SIGTERM and SIGKILL.
 const grace = 5s
 
-pub type Renders { setup: Setup, commands: Children<Job>, attempts: Map<Job, Attempt> = Map() }
+pub type Renders {
+  pub readonly setup: Setup,
+  commands: Children<Job>,
+  attempts: Map<Job, Attempt> = Map(),
+}
 
 type Attempt { draft: Draft, began: MonotonicTime }
 
@@ -37,8 +42,7 @@ pub fn Renders.start(edit self, queue: Queue, job: Job) {
   shot = queue.shots[job.name]
   frame = shot.frame_number(job.offset)
   draft = Draft.create(@setup.folder, shot, frame, @setup.extension)
-  scene =
-    @setup.scenes.inside(shot.order.scene) else panic("a scene is checked when it's submitted")
+  scene = scenes.path_of(@setup.scenes, shot.order.scene)
   options = exec.Start {
     output: :file(draft.log, :truncate),
     error: :same_as_output,
@@ -76,7 +80,12 @@ pub fn Renders.next_ended(edit self, queue: Queue) -> (Job, Outcome)? {
     :exited(job, run) = event else continue
     attempt = @attempts.swap_remove(job) else panic("every command has an attempt")
     took = Clock.monotonic() - attempt.began
-    outcome = if queue.is_current(job) { conclude(attempt.draft, run, took) } else { :interrupted }
+    outcome = if queue.is_current(job) {
+      conclude(attempt.draft, run, took, scenes.problem(@setup.scenes, queue.shots[job.name]))
+    } else {
+      :interrupted
+    }
+
     attempt.draft.discard() catch e { Log.line("can't remove a draft: {e}") }
     return (job, outcome)
   }
@@ -84,11 +93,17 @@ pub fn Renders.next_ended(edit self, queue: Queue) -> (Job, Outcome)? {
   none
 }
 
-fn conclude(draft: Draft, run: exec.RunResult, took: RenderTime) -> Outcome {
+fn conclude(
+  draft: Draft,
+  run: exec.RunResult,
+  took: RenderTime,
+  scene_problem: Failure?,
+) -> Outcome {
   match run.status {
     // A process that had to be killed may have been the one that was writing the frame.
     :exited(0) if not run.complete => :failed(:left_processes)
     :exited(0) => {
+      if scene_problem is some(failure) { return :failed(failure) }
       was_written = draft.publish() catch e {
         return if tasks.is_canceled() { :interrupted } else { :failed(:not_saved("{e.reason}")) }
       }

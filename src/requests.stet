@@ -1,6 +1,6 @@
 // Who may ask for what. Each function here either refuses a request or returns the change to make.
-import ./shots { Order, Shot, User }
-import ./state { Change, Queue, Submission }
+import ./shots { Order, SceneStamp, Shot, Submission, User }
+import ./state { Change, Queue }
 
 // These keep a slip of the finger from using up the daemon's memory or time.
 const max_shots = 2000
@@ -49,9 +49,15 @@ fn check_room(queue: Queue, order: Order) {
   if frames_after > max_frames { fail Refusal.too_many_frames }
 }
 
-pub fn submit(queue: Queue, caller: Caller, order: Order, now: Moment) -> Change {
+pub fn submit(
+  queue: Queue,
+  caller: Caller,
+  order: Order,
+  stamp: SceneStamp,
+  now: Moment,
+) -> Change {
   if queue.shots.get(order.name) is some(earlier) { check_owner(earlier, caller) }
   if order.deadline <= now { fail Refusal.deadline_passed }
   check_room(queue, order)
-  :submitted(Submission { order, owner: caller.user, at: now })
+  :submitted(Submission { order, owner: caller.user, stamp, at: now })
 }

@@ -1,20 +1,20 @@
-import ./samples { ann, bo, evening, order }
+import ./samples { ann, bo, evening, order, stamp, submission }
 
 fn queue_with(orders: [Order]) -> Queue {
   var queue = Queue.new()
-  for each_order in orders {
-    queue.apply(:submitted(Submission { order: each_order, owner: ann(), at: evening }))
-  }
+  for each_order in orders { queue.apply(:submitted(submission(each_order))) }
 
   queue
 }
 
 test "only a shot's owner or the operator can replace it" {
   queue = queue_with([order("a", 10)])
-  expect submit(queue, Caller { user: bo() }, order("a", 5), evening) fails :not_yours("ann")
-  _ = submit(queue, Caller { user: bo() }, order("b", 5), evening)
-  _ = submit(queue, Caller { user: ann() }, order("a", 5), evening)
-  _ = submit(queue, Caller { user: bo(), is_operator: true }, order("a", 5), evening)
+  expect submit(queue, Caller { user: bo() }, order("a", 5), stamp(), evening) fails :not_yours(
+    "ann"
+  )
+  _ = submit(queue, Caller { user: bo() }, order("b", 5), stamp(), evening)
+  _ = submit(queue, Caller { user: ann() }, order("a", 5), stamp(), evening)
+  _ = submit(queue, Caller { user: bo(), is_operator: true }, order("a", 5), stamp(), evening)
 }
 
 test "a deadline has to be in the future" {
@@ -22,6 +22,7 @@ test "a deadline has to be in the future" {
     Queue.new(),
     Caller { user: ann() },
     order("a", 5),
+    stamp(),
     evening + 10h,
   ) fails :deadline_passed
 }
@@ -29,11 +30,11 @@ test "a deadline has to be in the future" {
 test "a full queue refuses a new shot, but takes a new version" {
   caller = Caller { user: ann() }
   long = queue_with([order("a", 999_999)])
-  _ = submit(long, caller, order("b", 1), evening)
-  _ = submit(long, caller, order("a", 1_000_000), evening)
-  expect submit(long, caller, order("b", 2), evening) fails :too_many_frames
+  _ = submit(long, caller, order("b", 1), stamp(), evening)
+  _ = submit(long, caller, order("a", 1_000_000), stamp(), evening)
+  expect submit(long, caller, order("b", 2), stamp(), evening) fails :too_many_frames
 
   many = queue_with(List.filled_by(2000, i => order("s{i}", 1)))
-  _ = submit(many, caller, order("s0", 1), evening)
-  expect submit(many, caller, order("b", 1), evening) fails :too_many_shots
+  _ = submit(many, caller, order("s0", 1), stamp(), evening)
+  expect submit(many, caller, order("b", 1), stamp(), evening) fails :too_many_shots
 }

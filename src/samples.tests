@@ -1,5 +1,6 @@
 // Values that the tests of several modules start from.
-import ./shots { FrameRange, Order, User }
+import system
+import ./shots { FrameRange, Order, SceneStamp, Submission, User }
 
 pub const evening = Moment.epoch() + 18h
 
@@ -15,4 +16,12 @@ pub fn order(name: Str, frames: Int) -> Order {
     priority: 50,
     deadline: evening + 10h,
   }
+}
+
+pub fn stamp() -> SceneStamp {
+  SceneStamp { size: 1, modified: system.FileTime.from_seconds(0) }
+}
+
+pub fn submission(wanted: Order) -> Submission {
+  Submission { order: wanted, owner: ann(), stamp: stamp(), at: evening }
 }

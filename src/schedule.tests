@@ -1,13 +1,10 @@
-import ./samples { ann, evening, order }
+import ./samples { evening, order, submission }
 import ./shots { Order }
-import ./state { Submission }
 
 // The shot and the offset of each frame, in the order that they start.
 fn starts(orders: [Order], now: Moment = evening) -> Text {
   var queue = Queue.new(), started = List<Text>()
-  for each_order in orders {
-    queue.apply(:submitted(Submission { order: each_order, owner: ann(), at: evening }))
-  }
+  for each_order in orders { queue.apply(:submitted(submission(each_order))) }
 
   while next_job(queue, now) is some(job) {
     started.push("{job.name}{job.offset}")

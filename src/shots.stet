@@ -1,5 +1,6 @@
 // A shot: what its owner asked for, and what has become of each of its frames.
 import bytes { Bytes }
+import system
 import time
 
 // A name is also a folder's name and a command's argument, so it has few characters to choose from.
@@ -56,6 +57,11 @@ pub data Order {
   needs_every_frame: Bool = false,
 }
 
+// What the scene's file looked like when it was submitted.
+pub data SceneStamp { size: Int, modified: system.FileTime }
+
+pub data Submission { order: Order, owner: User, stamp: SceneStamp, at: Moment }
+
 // How long a render took.
 pub type RenderTime = time.Milliseconds where it >= 0s
 
@@ -66,6 +72,8 @@ pub type Failure =
   | needs_terminal
   | left_processes
   | no_output
+  | scene_changed
+  | scene_unreadable(reason: Text)
   | not_saved(reason: Text)
 
 pub fn Failure.message(self) -> Text {
@@ -76,6 +84,8 @@ pub fn Failure.message(self) -> Text {
     :needs_terminal => "the render command tried to use the terminal"
     :left_processes => "the render command left a process running"
     :no_output => "the render command wrote no frame"
+    :scene_changed => "the scene has changed since it was submitted, so submit it again"
+    :scene_unreadable(reason) => "the scene can't be read: {reason}"
     :not_saved(reason) => "the frame couldn't be saved: {reason}"
   }
 }
@@ -92,6 +102,7 @@ pub type Status = finished | running | waiting | failed
 pub type Shot {
   pub readonly order: Order,
   pub readonly owner: User,
+  pub readonly stamp: SceneStamp,
   pub readonly version: Int,
   pub readonly submitted: Moment,
   pub readonly frames: List<Frame>,
@@ -101,9 +112,10 @@ pub type Shot {
 
 pub Shot is Bytes
 
-pub fn Shot.new(take order: Order, take owner: User, version: Int, submitted: Moment) -> Shot {
+pub fn Shot.new(take submission: Submission, version: Int) -> Shot {
+  Submission { order, owner, stamp, at } = take submission
   frames = List.filled(order.range.size(), Frame.pending)
-  Shot { order, owner, version, submitted, frames }
+  Shot { order, owner, stamp, version, submitted: at, frames }
 }
 
 pub fn Shot.frame_number(self, offset: Size) -> FrameNumber { @order.range.first + offset }
@@ -138,5 +150,12 @@ pub fn Shot.end(edit self, offset: Size, outcome: Outcome) {
     :finished(took) => :finished(took)
     :failed(failure) => :failed(failure)
     :interrupted => :pending
+  }
+}
+
+// Fails every frame that hasn't started.
+pub fn Shot.abandon(edit self, failure: Failure) {
+  for offset in 0..@frames.size {
+    if @frames[offset] is :pending { @frames[offset] = :failed(failure) }
   }
 }

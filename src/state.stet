@@ -1,10 +1,8 @@
 // All that the daemon knows about its shots, and the one path by which that changes.
 import bytes { Bytes }
-import ./shots { Order, Outcome, Shot, User }
+import ./shots { Failure, Outcome, Shot, Submission }
 
 pub type Queue { pub readonly shots: Map<Text, Shot> = Map() }
-
-pub data Submission { order: Order, owner: User, at: Moment }
 
 // One frame of one version of a shot.
 pub data Job { name: Text, version: Int, offset: Size }
@@ -13,6 +11,7 @@ pub type Change =
   | submitted(Submission)
   | started(job: Job, at: Moment)
   | ended(job: Job, outcome: Outcome)
+  | abandoned(name: Text, failure: Failure)
   | restored(Shot)  // only in a checkpoint of the journal
 
 pub Change is Bytes { is_saved = true }
@@ -27,11 +26,13 @@ pub fn Queue.is_current(self, job: Job) -> Bool { @shots.get(job.name)?.version 
 
 pub fn Queue.apply(edit self, change: Change) {
   match change {
-    :submitted(Submission { order, owner, at }) => {
-      @shots[order.name] = Shot.new(order, owner, @next_version(order.name), at)
+    :submitted(submission) => {
+      name = submission.order.name
+      @shots[name] = Shot.new(submission, @next_version(name))
     }
     :started(job, at) => if @is_current(job) { @shots[job.name].start(job.offset, at) }
     :ended(job, outcome) => if @is_current(job) { @shots[job.name].end(job.offset, outcome) }
+    :abandoned(name, failure) => if edit @shots.get(name) is some(shot) { shot.abandon(failure) }
     :restored(shot) => @shots[shot.order.name] = shot
   }
 }

@@ -1,9 +1,7 @@
-import ./samples { ann, evening, order }
+import ./samples { evening, order, submission }
 import ./shots { Status }
 
-fn submission(name: Str, frames: Int) -> Change {
-  :submitted(Submission { order: order(name, frames), owner: ann(), at: evening })
-}
+fn submit(name: Str, frames: Int) -> Change { :submitted(submission(order(name, frames))) }
 
 fn job(version: Int, offset: Size) -> Job { Job { name: "a", version, offset } }
 
@@ -16,7 +14,7 @@ fn statuses(changes: [Change]) -> List<Status> {
 
 test "a frame waits, runs, and then finishes, fails or waits again" {
   expect statuses([
-    submission("a", 5),
+    submit("a", 5),
     :started(job(1, 0), evening),
     :started(job(1, 1), evening),
     :started(job(1, 2), evening),
@@ -29,11 +27,11 @@ test "a frame waits, runs, and then finishes, fails or waits again" {
 
 test "a replaced version's frames don't count, even if they finish later" {
   expect statuses([
-    submission("a", 2),
+    submit("a", 2),
     :started(job(1, 0), evening),
     :started(job(1, 1), evening),
     :ended(job(1, 0), :finished(1s)),
-    submission("a", 2),
+    submit("a", 2),
     :started(job(2, 1), evening),
     :ended(job(1, 1), :finished(1s)),
   ]) == [:waiting, :running]

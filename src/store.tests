@@ -1,6 +1,6 @@
 import system { FakeDisk }
-import ./samples { ann, evening, order }
-import ./state { Job, Submission }
+import ./samples { evening, order, submission }
+import ./state { Job }
 
 with Fs, Disk, FileInfo, FileControl = FakeDisk.new()
 
@@ -9,7 +9,7 @@ fn save_a_night() -> Queue {
   var store = Store.open("q")
   store.journal.set_checkpoint_size(1)
   for version in 1..=3 {
-    store.record(:submitted(Submission { order: order("a", 20), owner: ann(), at: evening }))
+    store.record(:submitted(submission(order("a", 20))))
     for offset in 0..15 {
       job = Job { name: "a", version, offset }
       store.record(:started(job, evening))

@@ -1,0 +1,21 @@
+// Notices when a scene's file is no longer the one that was submitted. The file isn't copied, since
+// a scene finds its textures and caches by paths from where it is.
+import io
+import ./shots { Failure, SceneName, SceneStamp, Shot }
+
+pub fn path_of(scenes: Path, scene: SceneName) -> Path {
+  scenes.inside(scene) else panic("a scene's name stays inside its folder")
+}
+
+pub fn stamp_of(scenes: Path, scene: SceneName) -> SceneStamp {
+  path = path_of(scenes, scene)
+  found = io.stat(path) else fail io.error(path, :missing)
+  if found.kind is not :file { fail io.error(path, :not_file) }
+  SceneStamp { size: found.size, modified: found.modified }
+}
+
+// Returns why a frame that's rendered now might not be of this version of the shot.
+pub fn problem(scenes: Path, shot: Shot) -> Failure? {
+  stamp = stamp_of(scenes, shot.order.scene) catch e { return :scene_unreadable("{e.reason}") }
+  if stamp == shot.stamp { none } else { :scene_changed }
+}
