@@ -136,6 +136,6 @@ fn Daemon.answer(edit self, caller: Caller, request: Request) -> Reply {
       summaries = @store.queue.shots.map((_, shot) => reports.summary(shot))
       :overview(summaries.sorted_by(summary => summary.order.name[..]))
     }
-    :list(name) => :listing(reports.listing(requests.find(@store.queue, name)))
+    :list(name) => :listing(reports.listing(requests.find(@store.queue, name), Clock.now()))
   }
 }

@@ -11,6 +11,7 @@ test "widely spaced frames come first, and a frame only gets its name when it's 
     _ = frames("submit a a.scene --frames 1-9 --by 8h")
     wait(90s)
     expect strip("a") == "fwrwrwwwf"
+    expect frames("status a").contains("\n1  finished  1m00s\n2  waiting   about 1m00s\n")
     expect files_in("frames/a/v1") == ["a.0001.png", "a.0009.png"]
     wait(4m)
     expect strip("a") == "fffffffff" and files_in("drafts").is_empty()

@@ -1,4 +1,5 @@
 // What the daemon says about its shots.
+import ./estimates
 import ./shots { FrameNumber, Order, RenderTime, Shot, Status }
 
 pub data Counts { finished: Size, running: Size, waiting: Size, failed: Size }
@@ -9,6 +10,7 @@ pub data FrameLine {
   frame: FrameNumber,
   status: Status,
   took: RenderTime? = none,
+  estimate: RenderTime? = none,
   problem: Text? = none,
 }
 
@@ -25,18 +27,28 @@ pub fn summary(shot: Shot) -> Summary {
   Summary { order: shot.order, owner: shot.owner.name, version: shot.version, counts }
 }
 
-pub fn listing(shot: Shot) -> Listing {
+pub fn listing(shot: Shot, now: Moment) -> Listing {
+  // The time that a frame has run for so far is too rough an estimate to show.
+  times = if estimates.has_timed_frame(shot.frames) {
+    estimates.frame_times(shot.frames, now)
+  } else {
+    none
+  }
+
   var frames = List<FrameLine>()
-  for offset in 0..shot.frames.size { frames.push(frame_line(shot, offset)) }
+  for offset in 0..shot.frames.size {
+    frames.push(frame_line(shot, offset, times.map(all => all[offset])))
+  }
+
   Listing { summary: summary(shot), frames }
 }
 
-fn frame_line(shot: Shot, offset: Size) -> FrameLine {
+fn frame_line(shot: Shot, offset: Size, estimate: RenderTime?) -> FrameLine {
   var line = FrameLine { frame: shot.frame_number(offset), status: shot.status(offset) }
   match shot.frames[offset] {
     :finished(took) => line.took = took
     :failed(failure) => line.problem = failure.message()
-    :pending | :running(_) => {}
+    :pending | :running(_) => line.estimate = estimate
   }
 
   line

@@ -32,7 +32,10 @@ pub fn listing(shot: Listing, local: Zone) -> Text {
 }
 
 fn frame_row(line: FrameLine) -> List<Text> {
-  detail = if line.took is some(took) { length_of_time(took) } else { line.problem else "" }
+  detail = line.problem
+    else line.took.map(length_of_time)
+    else line.estimate.map(estimate => "about {length_of_time(estimate)}")
+    else ""
   ["{line.frame}", line.status.name, detail]
 }
 
