@@ -1,0 +1,149 @@
+// Shares out the time before each deadline.
+//
+// First every shot is given the least that it can be reviewed with, which is every fourth frame, or
+// all of them if it needs that. Then the shots are filled in, most important first, for as long as
+// that leaves every deadline met.
+import ./plans { Plan, Stride }
+import ./shots { Priority }
+
+// The share of the time before a deadline that's held back for bad estimates. A better plan needs
+// more room than one that the owner already has, so that a close call doesn't flip back and forth.
+const percent_held_to_keep = 5
+const percent_held_to_improve = 10
+
+// Some frames that haven't started.
+pub data Work { frames: Size = 0, time: Duration = 0s, longest: Duration = 0s }
+
+pub fn Work.add_frame(edit self, time: Duration) {
+  self = @plus(Work { frames: 1, time, longest: time })
+}
+
+fn Work.plus(self, other: Work) -> Work {
+  Work {
+    frames: @frames + other.frames,
+    time: @time + other.time,
+    longest: max(@longest, other.longest),
+  }
+}
+
+// What one shot has left to do. Each frame is in the first of the four passes that has it.
+pub data Demand {
+  priority: Priority,
+  deadline: Moment,
+  needs_every_frame: Bool,
+  current: Plan,
+  samples_due: Moment,
+  samples: Work = Work {},
+  fourths: Work = Work {},
+  seconds: Work = Work {},
+  rest: Work = Work {},
+}
+
+// `running` has the time that each running frame has left.
+pub data Machine { now: Moment, workers: Int, running: List<Duration> = [] }
+
+// Returns a plan for each demand. Of two that are equally important, the earlier one is favored.
+pub fn plan(demands: [Demand], machine: Machine) -> List<Plan> {
+  var budget = Budget.new(demands, machine)
+  var chosen = demands.map(demand => Plan { stride: thinnest(demand) })
+  ranked = List.filled_by(demands.size, at => at).sorted_by(at => -demands[at].priority)
+  for at in ranked {
+    if not budget.admit(demands[at]) { chosen[at].outlook = :crowded_out }
+  }
+
+  // Equally important shots all get every second frame before any of them gets every frame.
+  for equals in ranked.chunks_by(at => demands[at].priority) {
+    for at in equals {
+      if chosen[at].is_late() and budget.give_remainder(demands[at]) { chosen[at].outlook = :late }
+    }
+
+    for at in equals { budget.fill_in(demands[at], edit chosen[at], :every_fourth) }
+    for at in equals { budget.fill_in(demands[at], edit chosen[at], :every_second) }
+  }
+
+  chosen
+}
+
+fn thinnest(demand: Demand) -> Stride {
+  if demand.needs_every_frame { :every_frame } else { :every_fourth }
+}
+
+// The least that a shot can be reviewed with. Its samples' time is taken from the budget at the
+// start, because they're rendered whatever the plan is.
+fn essentials(demand: Demand) -> Work {
+  least = Work { ..demand.samples, time: 0s }.plus(demand.fourths)
+  if demand.needs_every_frame { least.plus(demand.seconds).plus(demand.rest) } else { least }
+}
+
+// All the workers' time before one deadline, and how much of it nothing has been planned for.
+type Window { end: Moment, total: Duration, unplanned: Duration }
+
+type Budget { now: Moment, windows: List<Window> }
+
+fn Budget.new(demands: [Demand], machine: Machine) -> Budget {
+  windows = Set.of(demands.map(demand => demand.deadline)).map(end => {
+    span = end - machine.now
+    total = span * machine.workers
+    var unplanned = total
+    for left in machine.running { unplanned -= min(left, span) }
+    Window { end, total, unplanned }
+  })
+
+  var budget = Budget { now: machine.now, windows }
+  for demand in demands { budget.spend(demand.samples.time, demand.samples_due) }
+  budget
+}
+
+// Work that's due at one deadline also uses up the time before every later one.
+fn Budget.spend(edit self, time: Duration, due: Moment) {
+  for edit window in @windows {
+    if window.end >= due { window.unplanned -= time }
+  }
+}
+
+fn Budget.spare(self, deadline: Moment, percent_held: Int) -> Duration {
+  var least = forever
+  for window in @windows {
+    if window.end >= deadline {
+      least = min(least, window.unplanned - window.total / 100 * percent_held)
+    }
+  }
+
+  least
+}
+
+// Spends the work's time if it fits. A frame can't be split between workers, so each has to fit
+// too.
+fn Budget.try_spend(edit self, work: Work, deadline: Moment, is_improvement: Bool) -> Bool {
+  if work.frames == 0 { return true }
+  percent_held = if is_improvement { percent_held_to_improve } else { percent_held_to_keep }
+  if work.longest > deadline - @now or work.time > @spare(deadline, percent_held) { return false }
+  @spend(work.time, deadline)
+  true
+}
+
+fn Budget.admit(edit self, demand: Demand) -> Bool {
+  @try_spend(essentials(demand), demand.deadline, is_improvement: demand.current.is_late())
+}
+
+// Sets aside what's left for a shot that will be late, unless that's too little for a frame.
+fn Budget.give_remainder(edit self, demand: Demand) -> Bool {
+  work = essentials(demand)
+  spare = @spare(demand.deadline, percent_held_to_keep)
+  if spare * work.frames < work.time { return false }
+  @spend(min(spare, work.time), demand.deadline)
+  true
+}
+
+// If the shot is planned at the stride `from`, halves that if the frames in between fit.
+fn Budget.fill_in(edit self, demand: Demand, edit chosen: Plan, from: Stride) {
+  if chosen.is_late() or chosen.stride != from { return }
+  (finer, work) = match from {
+    :every_fourth => (Stride.every_second, demand.seconds)
+    :every_second => (Stride.every_frame, demand.rest)
+    :every_frame => return
+  }
+
+  is_improvement = finer.step < demand.current.stride.step
+  if @try_spend(work, demand.deadline, is_improvement) { chosen.stride = finer }
+}
