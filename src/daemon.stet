@@ -2,6 +2,7 @@
 import error
 import io
 import tasks
+import ./forecast
 import ./frame_files
 import ./protocol { Reply, Request }
 import ./renders { Renders, Setup }
@@ -82,11 +83,15 @@ fn Daemon.collect_renders(edit self) {
   }
 }
 
-// Saves what has happened, and gives each free worker a frame.
+// Saves what has happened, brings the plans up to date, and gives each free worker a frame.
 fn Daemon.advance(edit self) {
   while @unsaved.first() is some(change) {
     @store.record(change)
     _ = @unsaved.pop_front()
+  }
+
+  for change in forecast.replans(@store.queue, @renders.setup.workers, Clock.now()) {
+    @store.record(change)
   }
 
   if Clock.monotonic() < @paused_until { return }

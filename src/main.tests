@@ -64,9 +64,9 @@ test "status lists the shots, or the frames of one" {
     _ = frames("submit b a.scene --frames 1-100 --by 2h --priority 90")
     _ = frames("submit a a.scene --frames 9-11 --by 08:00")
     expect frames("status") == """
-      SHOT  VERSION  OWNER  PRIORITY  DUE               FINISHED  RUNNING  WAITING  FAILED
-      a     1        root   50        2027-03-02 08:00  0         0        3        0
-      b     1        root   90        2027-03-01 11:00  0         1        99       0
+      SHOT  VERSION  OWNER  PRIORITY  DUE               FINISHED  RUNNING  WAITING  FAILED  SKIPPED  PLAN
+      a     1        root   50        2027-03-02 08:00  0         0        3        0       0        every frame
+      b     1        root   90        2027-03-01 11:00  0         1        99       0       0        every frame
 
       """
     expect frames("status a").ends_with("\n\n9   waiting\n10  waiting\n11  waiting\n")

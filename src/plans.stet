@@ -1,9 +1,9 @@
 // What the queue intends for a shot.
 
 pub table Stride | step: Int | words: Str {
-  every_frame | 1 | "every frame"
-  every_second | 2 | "every second frame"
-  every_fourth | 4 | "every fourth frame"
+  every_frame    | 1         | "every frame"
+  every_second   | 2         | "every second frame"
+  every_fourth   | 4         | "every fourth frame"
 }
 
 // Whether the frame at this offset from the shot's first is rendered.
@@ -11,7 +11,7 @@ pub fn Stride.includes(self, offset: Size) -> Bool { offset % @step == 0 }
 
 pub type Outlook =
   | on_time
-  | late  // it won't be done, but some of the night is set aside for it
+  | late         // it won't be done, but some of the night is set aside for it
   | crowded_out  // it won't be done, and only runs when no other shot can
 
 pub data Plan { stride: Stride = :every_frame, outlook: Outlook = :on_time }

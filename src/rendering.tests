@@ -107,3 +107,14 @@ test "a scene has to exist when it's submitted" {
       == "frames: the scene typo.scene can't be read: no such file or folder\n"
   })
 }
+
+test "a short night leaves the less important shot with evenly spaced frames" {
+  with_machine(() => {
+    _ = start_daemon()
+    _ = frames("submit crowd a.scene --frames 1-13 --by 10m --priority 10")
+    _ = frames("submit hero a.scene --frames 1-4 --by 10m --priority 90")
+    wait(10m)
+    expect strip("hero") == "ffff" and strip("crowd") == "fsssfsssfsssf"
+    expect frames("status").contains("9        every fourth frame\n")
+  })
+}

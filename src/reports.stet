@@ -1,10 +1,11 @@
 // What the daemon says about its shots.
 import ./estimates
+import ./plans { Plan }
 import ./shots { FrameNumber, Order, RenderTime, Shot, Status }
 
-pub data Counts { finished: Size, running: Size, waiting: Size, failed: Size }
+pub data Counts { finished: Size, running: Size, waiting: Size, failed: Size, skipped: Size }
 
-pub data Summary { order: Order, owner: Text, version: Int, counts: Counts }
+pub data Summary { order: Order, owner: Text, version: Int, plan: Plan, counts: Counts }
 
 pub data FrameLine {
   frame: FrameNumber,
@@ -22,9 +23,16 @@ pub fn summary(shot: Shot) -> Summary {
     running: shot.count(:running),
     waiting: shot.count(:waiting),
     failed: shot.count(:failed),
+    skipped: shot.count(:skipped),
   }
 
-  Summary { order: shot.order, owner: shot.owner.name, version: shot.version, counts }
+  Summary {
+    order: shot.order,
+    owner: shot.owner.name,
+    version: shot.version,
+    plan: shot.plan,
+    counts,
+  }
 }
 
 pub fn listing(shot: Shot, now: Moment) -> Listing {

@@ -1,4 +1,5 @@
 // Chooses the frame that a free worker renders next.
+import ./plans { Stride }
 import ./shots { Shot }
 import ./spacing
 import ./state { Job, Queue }
@@ -12,7 +13,9 @@ pub fn samples_due(shot: Shot) -> Moment {
 // A shot's next frame, and its place in line. The fields are compared in order, and less is sooner.
 type Turn {
   is_overdue: Bool,  // a review that has been missed mustn't cost anyone else theirs
+  is_crowded_out: Bool,
   due: Moment,
+  is_optional: Bool,  // if the estimates are wrong, it's these frames that go short
   unimportance: Int,
   closeness: Int,
   submitted: Moment,
@@ -25,9 +28,13 @@ Turn is Ordered
 
 fn turn_of(shot: Shot, now: Moment) -> Turn? {
   offset = try spacing.next_frame(shot)
+  is_sample = spacing.is_sample(shot, offset)
+  is_essential = shot.order.needs_every_frame or Stride.every_fourth.includes(offset)
   Turn {
     is_overdue: shot.order.deadline <= now,
-    due: if spacing.is_sample(shot, offset) { samples_due(shot) } else { shot.order.deadline },
+    is_crowded_out: shot.plan.outlook is :crowded_out and not is_sample,
+    due: if is_sample { samples_due(shot) } else { shot.order.deadline },
+    is_optional: shot.plan.is_late() or not is_essential,
     unimportance: -shot.order.priority,
     closeness: -spacing.widest(offset),
     submitted: shot.submitted,

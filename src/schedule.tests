@@ -32,3 +32,8 @@ test "a shot that has missed its review goes last" {
   tomorrow = Order { ..order("b", 2), deadline: evening + 34h }
   expect starts([order("a", 2), tomorrow], evening + 11h) == "b0 b1 a0 a1"
 }
+
+test "every shot gets what it needs for review before any is filled in" {
+  whole = Order { ..order("b", 3), priority: 10, needs_every_frame: true }
+  expect starts([order("a", 3), whole]) == "a0 b0 b2 b1 a2 a1"
+}

@@ -2,6 +2,7 @@
 import bytes { Bytes }
 import system
 import time
+import ./plans { Plan }
 
 // A name is also a folder's name and a command's argument, so it has few characters to choose from.
 pub type ShotName = Text
@@ -96,7 +97,7 @@ pub type Outcome = finished(took: RenderTime) | failed(Failure) | interrupted
 pub type Frame = pending | running(since: Moment) | finished(took: RenderTime) | failed(Failure)
 
 // What a frame is listed as.
-pub type Status = finished | running | waiting | failed
+pub type Status = finished | running | waiting | failed | skipped
 
 // One version of a shot. A frame's offset is how far it is from the first one.
 pub type Shot {
@@ -106,9 +107,12 @@ pub type Shot {
   pub readonly version: Int,
   pub readonly submitted: Moment,
   pub readonly frames: List<Frame>,
+  pub readonly plan: Plan = Plan {},
 }
   // No frame is ever left off the list.
   claim @frames.size == @order.range.last - @order.range.first + 1
+  // A shot that needs every frame is never thinned.
+  claim if @order.needs_every_frame { @plan.stride is :every_frame }
 
 pub Shot is Bytes
 
@@ -121,8 +125,11 @@ pub fn Shot.new(take submission: Submission, version: Int) -> Shot {
 pub fn Shot.frame_number(self, offset: Size) -> FrameNumber { @order.range.first + offset }
 
 pub fn Shot.status(self, offset: Size) -> Status {
+  claim if @order.needs_every_frame { result is not :skipped }
+  claim (result is :finished) == (@frames[offset] is :finished(_))
+
   match @frames[offset] {
-    :pending => :waiting
+    :pending => if @plan.stride.includes(offset) { :waiting } else { :skipped }
     :running(_) => :running
     :finished(_) => :finished
     :failed(_) => :failed
@@ -157,5 +164,14 @@ pub fn Shot.end(edit self, offset: Size, outcome: Outcome) {
 pub fn Shot.abandon(edit self, failure: Failure) {
   for offset in 0..@frames.size {
     if @frames[offset] is :pending { @frames[offset] = :failed(failure) }
+  }
+}
+
+// Whatever the planner proposes, a shot that needs every frame keeps them.
+pub fn Shot.adopt(edit self, proposed: Plan) {
+  @plan = if @order.needs_every_frame {
+    Plan { ..proposed, stride: :every_frame }
+  } else {
+    proposed
   }
 }

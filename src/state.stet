@@ -1,5 +1,6 @@
 // All that the daemon knows about its shots, and the one path by which that changes.
 import bytes { Bytes }
+import ./plans { Plan }
 import ./shots { Failure, Outcome, Shot, Submission }
 
 pub type Queue { pub readonly shots: Map<Text, Shot> = Map() }
@@ -12,6 +13,7 @@ pub type Change =
   | started(job: Job, at: Moment)
   | ended(job: Job, outcome: Outcome)
   | abandoned(name: Text, failure: Failure)
+  | planned(name: Text, plan: Plan, at: Moment)
   | restored(Shot)  // only in a checkpoint of the journal
 
 pub Change is Bytes { is_saved = true }
@@ -33,6 +35,7 @@ pub fn Queue.apply(edit self, change: Change) {
     :started(job, at) => if @is_current(job) { @shots[job.name].start(job.offset, at) }
     :ended(job, outcome) => if @is_current(job) { @shots[job.name].end(job.offset, outcome) }
     :abandoned(name, failure) => if edit @shots.get(name) is some(shot) { shot.abandon(failure) }
+    :planned(name, plan, _) => if edit @shots.get(name) is some(shot) { shot.adopt(plan) }
     :restored(shot) => @shots[shot.order.name] = shot
   }
 }

@@ -7,12 +7,14 @@ pub fn overview(summaries: [Summary], local: Zone) -> Text {
   if summaries.is_empty() { return "The queue is empty.\n" }
   header: List<Text> = [
     "SHOT", "VERSION", "OWNER", "PRIORITY", "DUE", "FINISHED", "RUNNING", "WAITING", "FAILED",
+    "SKIPPED", "PLAN",
   ]
   lay_out([header] + summaries.map(summary => summary_row(summary, local)))
 }
 
 fn summary_row(summary: Summary, local: Zone) -> List<Text> {
-  Summary { order, owner, version, counts } = summary
+  Summary { order, owner, version, plan, counts } = summary
+  is_late = plan.is_late() and counts.waiting + counts.running > 0
   [
     order.name,
     "{version}",
@@ -23,6 +25,8 @@ fn summary_row(summary: Summary, local: Zone) -> List<Text> {
     "{counts.running}",
     "{counts.waiting}",
     "{counts.failed}",
+    "{counts.skipped}",
+    if is_late { "{plan.stride.words}, late" } else { plan.stride.words },
   ]
 }
 

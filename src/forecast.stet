@@ -1,0 +1,91 @@
+// Sums up the queue's estimates for the planner, and turns its answers into changes.
+import ./estimates
+import ./planner { Demand, Machine }
+import ./plans { Stride }
+import ./schedule
+import ./shots { RenderTime, Shot }
+import ./spacing
+import ./state { Change, Queue }
+
+// Returns a change for each shot whose plan should now be different.
+pub fn replans(queue: Queue, workers: Int, now: Moment) -> List<Change> {
+  if is_sampling(queue, now) { return [] }
+  var machine = Machine { now, workers }, demands = List<Demand>(), names = List<Text>()
+  for name, shot in queue.shots {
+    if not shot.frames.any(frame => frame is :pending | :running(_)) { continue }
+
+    // A shot that there's nothing to go by yet takes nothing from the others.
+    times =
+      estimates.frame_times(shot.frames, now) else List<RenderTime>.filled(shot.frames.size, 0s)
+    machine.running.append(time_left_running(shot, times, now))
+    if is_open(shot, now) {
+      demands.push(demand_of(shot, times))
+      names.push(name)
+    }
+  }
+
+  var changes = List<Change>()
+  for at, plan in planner.plan(demands, machine) {
+    if plan != demands[at].current { changes.push(:planned(names[at], plan, now)) }
+  }
+
+  changes
+}
+
+// Whether there's anything left to decide about a shot.
+fn is_open(shot: Shot, now: Moment) -> Bool {
+  now < shot.order.deadline and shot.frames.has(:pending)
+}
+
+// While samples are next in line, a new plan would change nothing that's rendered, and each sample
+// might overturn it. So the plans wait for them, unless they're taking longer than their share.
+fn is_sampling(queue: Queue, now: Moment) -> Bool {
+  open =
+    queue.shots.filter_map((_, shot) => if is_open(shot, now) { shot.order.deadline } else { none })
+  first_deadline = open.min() else return false
+  queue.shots.any(
+    (_, shot) => now < schedule.samples_due(shot) <= first_deadline and lacks_samples(shot)
+  )
+}
+
+fn lacks_samples(shot: Shot) -> Bool {
+  if spacing.next_frame(shot) is some(offset) and spacing.is_sample(shot, offset) { return true }
+  shot.count(:running) > 0 and not estimates.has_timed_frame(shot.frames)
+}
+
+// A frame that has run over its estimate is expected to run over by as much again.
+fn time_left_running(shot: Shot, times: [RenderTime], now: Moment) -> List<Duration> {
+  var left = List<Duration>()
+  for offset, frame in shot.frames {
+    if frame is :running(since) { left.push((times[offset] - (now - since)).abs()) }
+  }
+
+  left
+}
+
+fn demand_of(shot: Shot, times: [RenderTime]) -> Demand {
+  var demand = Demand {
+    priority: shot.order.priority,
+    deadline: shot.order.deadline,
+    needs_every_frame: shot.order.needs_every_frame,
+    current: shot.plan,
+    samples_due: schedule.samples_due(shot),
+  }
+
+  for offset, frame in shot.frames {
+    if frame is not :pending { continue }
+    edit pass = if spacing.is_sample(shot, offset) {
+      demand.samples
+    } else if Stride.every_fourth.includes(offset) {
+      demand.fourths
+    } else if Stride.every_second.includes(offset) {
+      demand.seconds
+    } else {
+      demand.rest
+    }
+
+    pass.add_frame(times[offset])
+  }
+
+  demand
+}

@@ -1,0 +1,127 @@
+// Whole nights, in which the real planner and schedule are given frames of known lengths.
+import ./samples { evening, order, submission }
+import ./shots { Order }
+import ./state { Job }
+
+// A shot whose frames take `first` at its start, `last` at its end, and up to 20% more or less.
+data Costed { order: Order, first: Duration, last: Duration }
+
+fn costed(name: Str, frames: Int, priority: Int, each_takes: Duration) -> Costed {
+  Costed { order: Order { ..order(name, frames), priority }, first: each_takes, last: each_takes }
+}
+
+fn Costed.time_of(self, offset: Size) -> Duration {
+  smooth = @first + (@last - @first) * offset / @order.range.size()
+  smooth * (80 + offset * offset * 7919 % 1009 % 41) / 100
+}
+
+type Night { queue: Queue = Queue.new(), plan_changes: Int = 0 }
+
+fn play(costs: [Costed], workers: Int, until: Moment = evening + 10h) -> Night {
+  var night = Night {}, now = evening, running = List<(Moment, Duration, Job)>()
+  for cost in costs { night.queue.apply(:submitted(submission(cost.order))) }
+  while now < until {
+    for change in replans(night.queue, workers, now) {
+      night.queue.apply(change)
+      night.plan_changes += 1
+    }
+
+    while running.size < workers and schedule.next_job(night.queue, now) is some(job) {
+      cost = costs.first_where(one => one.order.name == job.name) else panic("it was submitted")
+      night.queue.apply(:started(job, now))
+      running.push((now + cost.time_of(job.offset), cost.time_of(job.offset), job))
+    }
+
+    now = min(now + 10m, running.map(((ends, _, _)) => ends).min() else until)
+    for (ends, took, job) in running {
+      if ends <= now <= until { night.queue.apply(:ended(job, :finished(took))) }
+    }
+
+    running.retain(((ends, _, _)) => ends > now)
+  }
+
+  night
+}
+
+// The closest even spacing at which all of a shot's frames are finished.
+fn Night.spacing_of(self, name: Str) -> Int? {
+  frames = @queue.shots[name].frames
+  copy [1, 2, 4].first_where(step => frames.chunks(step).all(chunk => chunk[0] is :finished(_)))
+}
+
+test "a night that's long enough thins nothing" {
+  workers = each(1, 4)
+  night = play([costed("a", 100, 90, 2m * workers), costed("b", 150, 10, 2m * workers)], workers)
+  expect night.spacing_of("a") == 1 and night.spacing_of("b") == 1 and night.plan_changes == 0
+}
+
+test "a short night thins the less important shots, and decides that once" {
+  workers = each(1, 4)
+  night = play(
+    [
+      costed("crowd", 200, 10, 2m * workers),
+      costed("walk", 120, 50, 2m * workers),
+      costed("hero", 140, 90, 2m * workers),
+    ],
+    workers,
+  )
+  expect ["hero", "walk", "crowd"].map(name => night.spacing_of(name) else 0) == [1, 2, 4]
+  expect night.queue.shots["crowd"].count(:skipped) == 150 and night.plan_changes == 2
+}
+
+test "a shot that gets heavier is seen to from its samples" {
+  explosion = Costed { ..costed("explosion", 200, 90, 10s), last: 4m }
+  night = play([costed("walk", 120, 10, 2m), explosion], 1)
+  expect night.spacing_of("explosion") == 1 and night.spacing_of("walk") == 2
+}
+
+test "a shot that needs every frame keeps them all, even if it can't be done" {
+  var long = costed("long", 500, 90, 2m)
+  long.order.needs_every_frame = true
+  night = play([long, costed("walk", 120, 10, 2m)], 1)
+  shot = night.queue.shots["long"]
+  expect shot.plan.is_late() and shot.count(:skipped) == 0
+  expect night.spacing_of("long") == 2 and night.spacing_of("walk") == 4
+}
+
+type Percent = Int where 0 <= it <= 100
+
+data Sketch {
+  priority: Percent,
+  frames: Percent,
+  first: Percent,
+  last: Percent,
+  whole: Bool,
+  is_early: Bool,
+}
+
+test "whenever there's time for it, every shot has something to watch" (
+  sketches: [Sketch; 4],
+  is_parallel: Bool,
+) {
+  workers = if is_parallel { 3 } else { 1 }
+  var costs = List<Costed>(), needed = 0s
+  for at, sketch in sketches {
+    var cost = costed("s{at}", 1 + sketch.frames, sketch.priority, 30s + 6s * sketch.first)
+    cost.last = 30s + 6s * sketch.last
+    cost.order.needs_every_frame = sketch.whole
+    if sketch.is_early { cost.order.deadline = evening + 8h }
+    for offset in 0..=sketch.frames {
+      if sketch.whole or offset % 4 == 0 { needed += cost.time_of(offset) }
+    }
+
+    costs.push(cost)
+  }
+
+  for deadline in [evening + 8h, evening + 10h] {
+    night = play(costs, workers, deadline)
+    for cost in costs.filter(one => one.order.deadline == deadline) {
+      name = cost.order.name
+      if cost.order.needs_every_frame { expect night.queue.shots[name].count(:skipped) == 0 }
+      if needed <= 7h * workers {
+        expect night.spacing_of(name) is some(step)
+          and (step == 1 or not cost.order.needs_every_frame)
+      }
+    }
+  }
+}
