@@ -11,6 +11,7 @@ import ./requests { Caller }
 import ./scenes
 import ./schedule
 import ./sessions { Sessions }
+import ./shots { Outcome }
 import ./state { Change, Job }
 import ./store { Store }
 
@@ -45,9 +46,7 @@ pub fn run(setup: Setup) {
     paused_until: Clock.monotonic(),
   }
 
-  for job in daemon.store.queue.running_jobs() {
-    daemon.unsaved.push_back(:ended(job, :interrupted))
-  }
+  for job in daemon.store.queue.running_jobs() { daemon.note_end(job, :interrupted) }
 
   Log.line("listening at {folder.display()}/socket")
   daemon.serve()
@@ -75,11 +74,15 @@ fn Daemon.serve(edit self) {
 
 fn Daemon.pause(edit self) { @paused_until = Clock.monotonic() + tick }
 
+fn Daemon.note_end(edit self, job: Job, outcome: Outcome) {
+  @unsaved.push_back(:ended(job, outcome, Clock.now()))
+}
+
 fn Daemon.collect_renders(edit self) {
   while @renders.next_ended(@store.queue) is some((job, outcome)) {
     if not @store.queue.is_current(job) { continue }
     if outcome is :interrupted { @pause() }
-    @unsaved.push_back(:ended(job, outcome))
+    @note_end(job, outcome)
   }
 }
 
@@ -103,12 +106,12 @@ fn Daemon.advance(edit self) {
 
 fn Daemon.start(edit self, job: Job, now: Moment) {
   if scenes.problem(@renders.setup.scenes, @store.queue.shots[job.name]) is some(failure) {
-    return @store.record(:abandoned(job.name, failure))
+    return @store.record(:abandoned(job.name, failure, now))
   }
 
   @store.record(:started(job, now))
   @renders.start(@store.queue, job) catch e {
-    @unsaved.push_back(:ended(job, :interrupted))
+    @note_end(job, :interrupted)
     fail e
   }
 }
@@ -141,6 +144,7 @@ fn Daemon.answer(edit self, caller: Caller, request: Request) -> Reply {
       summaries = @store.queue.shots.map((_, shot) => reports.summary(shot))
       :overview(summaries.sorted_by(summary => summary.order.name[..]))
     }
+    :notices => :notices(reports.notices_for(@store.queue, caller.user))
     :list(name) => :listing(reports.listing(requests.find(@store.queue, name), Clock.now()))
   }
 }

@@ -34,7 +34,7 @@ fn play(costs: [Costed], workers: Int, until: Moment = evening + 10h) -> Night {
 
     now = min(now + 10m, running.map(((ends, _, _)) => ends).min() else until)
     for (ends, took, job) in running {
-      if ends <= now <= until { night.queue.apply(:ended(job, :finished(took))) }
+      if ends <= now <= until { night.queue.apply(:ended(job, :finished(took), now)) }
     }
 
     running.retain(((ends, _, _)) => ends > now)

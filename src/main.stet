@@ -29,6 +29,7 @@ type Action =
   // queue a shot, or replace it with a new version
   | submit(shot: ShotName, scene: SceneName, Submit)
   | status(shot: ShotName?)  // list the shots, or every frame of one
+  | notices                  // show what has happened to your shots
 
 data Serve {
   render: cli.Setting,  // the render command, which is given a scene, a frame and a file to write
@@ -100,6 +101,7 @@ fn send(folder: Path, request: Request) -> u8 {
     :refused(reason) => return report(exit_refused, reason)
     :accepted(version) => Console.print("queued as version {version}")
     :overview(summaries) => io.write_stdout(views.overview(summaries, local_zone()))
+    :notices(lines) => io.write_stdout(views.notices(lines, local_zone()))
     :listing(listing) => io.write_stdout(views.listing(listing, local_zone()))
   }
 
@@ -117,6 +119,7 @@ fn main() -> u8 {
     else return report(exit_usage, "name the queue's folder with --queue or FRAMES_QUEUE")
   match options.command {
     :serve(serving) => serve(folder, serving)
+    :notices => send(folder, :notices)
     :status(shot) => send(folder, if shot is some(name) { :list(name) } else { :overview })
     :submit(name, scene, Submit { frames, by, priority, every_frame }) => {
       deadline = moment_of(by)

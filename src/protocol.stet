@@ -1,13 +1,19 @@
 // What goes over the socket. A client sends one request as a line of JSON, and the daemon sends one
 // reply in the same way and closes the connection.
 import json { Json }
-import ./reports { Listing, Summary }
+import ./reports { Listing, NoticeLine, Summary }
 import ./shots { Order, ShotName }
 
 pub const max_request_bytes = 64 << 10
 
-pub type Request = submit(Order) | overview | list(ShotName)
+pub type Request = submit(Order) | overview | list(ShotName) | notices
 pub Request is Json
 
-pub type Reply = accepted(version: Int) | overview(List<Summary>) | listing(Listing) | refused(Text)
+pub type Reply =
+  | accepted(version: Int)
+  | overview(List<Summary>)
+  | listing(Listing)
+  | notices(List<NoticeLine>)
+  | refused(Text)
+
 pub Reply is Json

@@ -1,7 +1,8 @@
 // What the daemon says about its shots.
 import ./estimates
 import ./plans { Plan }
-import ./shots { FrameNumber, Order, RenderTime, Shot, Status }
+import ./shots { FrameNumber, Notice, Order, RenderTime, Shot, Status, User }
+import ./state { Queue }
 
 pub data Counts { finished: Size, running: Size, waiting: Size, failed: Size, skipped: Size }
 
@@ -60,4 +61,19 @@ fn frame_line(shot: Shot, offset: Size, estimate: RenderTime?) -> FrameLine {
   }
 
   line
+}
+
+pub data NoticeLine { at: Moment, shot: Text, version: Int, message: Text }
+
+// The notices about one user's shots, oldest first.
+pub fn notices_for(queue: Queue, user: User) -> List<NoticeLine> {
+  var lines = List<NoticeLine>()
+  for name, shot in queue.shots {
+    if shot.owner.id != user.id { continue }
+    for Notice { at, news } in shot.notices {
+      lines.push(NoticeLine { at, shot: name, version: shot.version, message: news.message() })
+    }
+  }
+
+  lines.sorted_by(line => line.at)
 }

@@ -99,6 +99,21 @@ pub type Frame = pending | running(since: Moment) | finished(took: RenderTime) |
 // What a frame is listed as.
 pub type Status = finished | running | waiting | failed | skipped
 
+pub type News = replanned(Plan) | failed(frame: FrameNumber, failure: Failure)
+
+// Something that a shot's owner should know.
+pub data Notice { at: Moment, news: News }
+
+pub fn News.message(self) -> Text {
+  match self {
+    :replanned(plan) if plan.is_late() =>
+      "{plan.stride.words} is planned, but won't be done by the deadline"
+    :replanned(Plan { stride: :every_frame, .. }) => "there's now time for every frame"
+    :replanned(plan) => "thinned to {plan.stride.words}, which should be done by the deadline"
+    :failed(frame, failure) => "frame {frame} failed, and others may: {failure.message()}"
+  }
+}
+
 // One version of a shot. A frame's offset is how far it is from the first one.
 pub type Shot {
   pub readonly order: Order,
@@ -108,11 +123,16 @@ pub type Shot {
   pub readonly submitted: Moment,
   pub readonly frames: List<Frame>,
   pub readonly plan: Plan = Plan {},
+  pub readonly notices: List<Notice> = [],
 }
   // No frame is ever left off the list.
   claim @frames.size == @order.range.last - @order.range.first + 1
   // A shot that needs every frame is never thinned.
   claim if @order.needs_every_frame { @plan.stride is :every_frame }
+  // Nobody's shot is thinned without a notice that says how.
+  claim @plan.stride is :every_frame or any notice in @notices {
+    notice.news is :replanned(told) and told.stride == @plan.stride
+  }
 
 pub Shot is Bytes
 
@@ -151,27 +171,47 @@ pub fn Shot.start(edit self, offset: Size, now: Moment) {
 }
 
 // Only a running frame can end.
-pub fn Shot.end(edit self, offset: Size, outcome: Outcome) {
+pub fn Shot.end(edit self, offset: Size, outcome: Outcome, now: Moment) {
   if @frames.get(offset) is not some(:running(_)) { return }
-  @frames[offset] = match outcome {
-    :finished(took) => :finished(took)
-    :failed(failure) => :failed(failure)
-    :interrupted => :pending
+  match outcome {
+    :finished(took) => @frames[offset] = :finished(took)
+    :interrupted => @frames[offset] = :pending
+    :failed(failure) => {
+      @announce_failure(offset, failure, now)
+      @frames[offset] = :failed(failure)
+    }
   }
 }
 
 // Fails every frame that hasn't started.
-pub fn Shot.abandon(edit self, failure: Failure) {
-  for offset in 0..@frames.size {
+pub fn Shot.abandon(edit self, failure: Failure, now: Moment) {
+  first = @frames.find(:pending) else return
+  @announce_failure(first, failure, now)
+  for offset in first..@frames.size {
     if @frames[offset] is :pending { @frames[offset] = :failed(failure) }
   }
 }
 
-// Whatever the planner proposes, a shot that needs every frame keeps them.
-pub fn Shot.adopt(edit self, proposed: Plan) {
-  @plan = if @order.needs_every_frame {
-    Plan { ..proposed, stride: :every_frame }
-  } else {
-    proposed
+// A broken scene fails every frame in the same way, and its owner only needs to hear that once.
+fn Shot.announce_failure(edit self, offset: Size, failure: Failure, now: Moment) {
+  if @frames.any(frame => frame is :failed(earlier) and earlier.message() == failure.message()) {
+    return
   }
+
+  @notices.push(Notice { at: now, news: :failed(@frame_number(offset), failure) })
+}
+
+// Whatever the planner proposes, a shot that needs every frame keeps them.
+pub fn Shot.adopt(edit self, proposed: Plan, now: Moment) {
+  claim @plan.stride == proposed.stride or @order.needs_every_frame
+  claim if @plan.stride != (old @plan).stride or @plan.is_late() != (old @plan).is_late() {
+    @notices == old @notices + [Notice { at: now, news: :replanned(@plan) }]
+  }
+
+  plan = if @order.needs_every_frame { Plan { ..proposed, stride: :every_frame } } else { proposed }
+  if plan.stride != @plan.stride or plan.is_late() != @plan.is_late() {
+    @notices.push(Notice { at: now, news: :replanned(plan) })
+  }
+
+  @plan = plan
 }

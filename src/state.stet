@@ -11,8 +11,8 @@ pub data Job { name: Text, version: Int, offset: Size }
 pub type Change =
   | submitted(Submission)
   | started(job: Job, at: Moment)
-  | ended(job: Job, outcome: Outcome)
-  | abandoned(name: Text, failure: Failure)
+  | ended(job: Job, outcome: Outcome, at: Moment)
+  | abandoned(name: Text, failure: Failure, at: Moment)
   | planned(name: Text, plan: Plan, at: Moment)
   | restored(Shot)  // only in a checkpoint of the journal
 
@@ -33,9 +33,13 @@ pub fn Queue.apply(edit self, change: Change) {
       @shots[name] = Shot.new(submission, @next_version(name))
     }
     :started(job, at) => if @is_current(job) { @shots[job.name].start(job.offset, at) }
-    :ended(job, outcome) => if @is_current(job) { @shots[job.name].end(job.offset, outcome) }
-    :abandoned(name, failure) => if edit @shots.get(name) is some(shot) { shot.abandon(failure) }
-    :planned(name, plan, _) => if edit @shots.get(name) is some(shot) { shot.adopt(plan) }
+    :ended(job, outcome, at) => if @is_current(job) {
+      @shots[job.name].end(job.offset, outcome, at)
+    }
+    :abandoned(name, failure, at) => if edit @shots.get(name) is some(shot) {
+      shot.abandon(failure, at)
+    }
+    :planned(name, plan, at) => if edit @shots.get(name) is some(shot) { shot.adopt(plan, at) }
     :restored(shot) => @shots[shot.order.name] = shot
   }
 }

@@ -19,9 +19,9 @@ test "a frame waits, runs, and then finishes, fails or waits again" {
     :started(job(1, 1), evening),
     :started(job(1, 2), evening),
     :started(job(1, 3), evening),
-    :ended(job(1, 0), :finished(1s)),
-    :ended(job(1, 1), :failed(:no_output)),
-    :ended(job(1, 2), :interrupted),
+    :ended(job(1, 0), :finished(1s), evening),
+    :ended(job(1, 1), :failed(:no_output), evening),
+    :ended(job(1, 2), :interrupted, evening),
   ]) == [:finished, :failed, :waiting, :running, :waiting]
 }
 
@@ -30,9 +30,9 @@ test "a replaced version's frames don't count, even if they finish later" {
     submit("a", 2),
     :started(job(1, 0), evening),
     :started(job(1, 1), evening),
-    :ended(job(1, 0), :finished(1s)),
+    :ended(job(1, 0), :finished(1s), evening),
     submit("a", 2),
     :started(job(2, 1), evening),
-    :ended(job(1, 1), :finished(1s)),
+    :ended(job(1, 1), :finished(1s), evening),
   ]) == [:waiting, :running]
 }

@@ -13,7 +13,9 @@ fn save_a_night() -> Queue {
     for offset in 0..15 {
       job = Job { name: "a", version, offset }
       store.record(:started(job, evening))
-      store.record(:ended(job, if offset == 3 { :failed(:exited(1)) } else { :finished(2s) }))
+      store.record(
+        :ended(job, if offset == 3 { :failed(:exited(1)) } else { :finished(2s) }, evening)
+      )
     }
   }
 

@@ -1,7 +1,9 @@
 // Lays out the daemon's replies for a person to read.
 import unicode { Align }
 import zone { Zone }
-import ./reports { FrameLine, Listing, Summary }
+import ./reports { FrameLine, Listing, NoticeLine, Summary }
+
+const date_and_time = "%Y-%m-%d %H:%M"
 
 pub fn overview(summaries: [Summary], local: Zone) -> Text {
   if summaries.is_empty() { return "The queue is empty.\n" }
@@ -20,7 +22,7 @@ fn summary_row(summary: Summary, local: Zone) -> List<Text> {
     "{version}",
     owner,
     "{order.priority}",
-    local.format("%Y-%m-%d %H:%M", order.deadline),
+    local.format(date_and_time, order.deadline),
     "{counts.finished}",
     "{counts.running}",
     "{counts.waiting}",
@@ -41,6 +43,15 @@ fn frame_row(line: FrameLine) -> List<Text> {
     else line.estimate.map(estimate => "about {length_of_time(estimate)}")
     else ""
   ["{line.frame}", line.status.name, detail]
+}
+
+pub fn notices(lines: [NoticeLine], local: Zone) -> Text {
+  if lines.is_empty() { return "There are no notices for you.\n" }
+  lay_out(lines.map(line => [
+    local.format(date_and_time, line.at),
+    "{line.shot} v{line.version}",
+    line.message,
+  ]))
 }
 
 fn lay_out(rows: [List<Text>]) -> Text {
