@@ -1,6 +1,6 @@
 // Sums up the queue's estimates for the planner, and turns its answers into changes.
 import ./estimates
-import ./planner { Demand, Machine }
+import ./planner { Demand, Machine, Sample }
 import ./plans { Stride }
 import ./schedule
 import ./shots { RenderTime, Shot }
@@ -19,7 +19,8 @@ pub fn replans(queue: Queue, workers: Int, now: Moment) -> List<Change> {
       estimates.frame_times(shot.frames, now) else List<RenderTime>.filled(shot.frames.size, 0s)
     machine.running.append(time_left_running(shot, times, now))
     if is_open(shot, now) {
-      demands.push(demand_of(shot, times))
+      machine.samples.append(waiting_samples(shot, times, now))
+      demands.push(demand_of(shot, times, now))
       names.push(name)
     }
   }
@@ -44,7 +45,7 @@ fn is_sampling(queue: Queue, now: Moment) -> Bool {
     queue.shots.filter_map((_, shot) => if is_open(shot, now) { shot.order.deadline } else { none })
   first_deadline = open.min() else return false
   queue.shots.any(
-    (_, shot) => now < schedule.samples_due(shot) <= first_deadline and lacks_samples(shot)
+    (_, shot) => now < schedule.sampling_ends(shot) <= first_deadline and lacks_samples(shot)
   )
 }
 
@@ -63,18 +64,28 @@ fn time_left_running(shot: Shot, times: [RenderTime], now: Moment) -> List<Durat
   left
 }
 
-fn demand_of(shot: Shot, times: [RenderTime]) -> Demand {
+fn waiting_samples(shot: Shot, times: [RenderTime], now: Moment) -> List<Sample> {
+  var samples = List<Sample>()
+  for offset, frame in shot.frames {
+    if frame is :pending and schedule.sample_due(shot, offset, now) is some(due) {
+      samples.push(Sample { due, time: times[offset] })
+    }
+  }
+
+  samples
+}
+
+fn demand_of(shot: Shot, times: [RenderTime], now: Moment) -> Demand {
   var demand = Demand {
     priority: shot.order.priority,
     deadline: shot.order.deadline,
     needs_every_frame: shot.order.needs_every_frame,
     current: shot.plan,
-    samples_due: schedule.samples_due(shot),
   }
 
   for offset, frame in shot.frames {
     if frame is not :pending { continue }
-    edit pass = if spacing.is_sample(shot, offset) {
+    edit pass = if schedule.sample_due(shot, offset, now) is not none {
       demand.samples
     } else if Stride.every_fourth.includes(offset) {
       demand.fourths

@@ -84,6 +84,13 @@ test "a shot that needs every frame keeps them all, even if it can't be done" {
   expect night.spacing_of("long") == 2 and night.spacing_of("walk") == 4
 }
 
+test "sampling many heavy shots leaves each a frame, and time for the important one" {
+  heavy = List.filled_by(20, i => costed("heavy{i}", 32, 10, 10m))
+  night = play(heavy + [costed("hero", 100, 90, 5m)], 1)
+  expect night.spacing_of("hero") is not none
+  expect night.queue.shots.all((_, shot) => shot.count(:finished) > 0)
+}
+
 type Percent = Int where 0 <= it <= 100
 
 data Sketch {

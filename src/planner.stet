@@ -32,15 +32,22 @@ pub data Demand {
   deadline: Moment,
   needs_every_frame: Bool,
   current: Plan,
-  samples_due: Moment,
   samples: Work = Work {},
   fourths: Work = Work {},
   seconds: Work = Work {},
   rest: Work = Work {},
 }
 
+// A frame that goes ahead of all the work that's due later, whatever the plan is.
+pub data Sample { due: Moment, time: Duration }
+
 // `running` has the time that each running frame has left.
-pub data Machine { now: Moment, workers: Int, running: List<Duration> = [] }
+pub data Machine {
+  now: Moment,
+  workers: Int,
+  running: List<Duration> = [],
+  samples: List<Sample> = [],
+}
 
 // Returns a plan for each demand. Of two that are equally important, the earlier one is favored.
 pub fn plan(demands: [Demand], machine: Machine) -> List<Plan> {
@@ -68,8 +75,8 @@ fn thinnest(demand: Demand) -> Stride {
   if demand.needs_every_frame { :every_frame } else { :every_fourth }
 }
 
-// The least that a shot can be reviewed with. Its samples' time is taken from the budget at the
-// start, because they're rendered whatever the plan is.
+// The least that a shot can be reviewed with. The time for its samples is already counted among the
+// machine's.
 fn essentials(demand: Demand) -> Work {
   least = Work { ..demand.samples, time: 0s }.plus(demand.fourths)
   if demand.needs_every_frame { least.plus(demand.seconds).plus(demand.rest) } else { least }
@@ -90,7 +97,7 @@ fn Budget.new(demands: [Demand], machine: Machine) -> Budget {
   })
 
   var budget = Budget { now: machine.now, windows }
-  for demand in demands { budget.spend(demand.samples.time, demand.samples_due) }
+  for sample in machine.samples { budget.spend(sample.time, sample.due) }
   budget
 }
 

@@ -13,7 +13,6 @@ fn shot(hours: Int, priority: Int = 50) -> Demand {
     deadline: evening + 10h,
     needs_every_frame: false,
     current: Plan {},
-    samples_due: evening,
     fourths: work(hours * 15, 1m),
     seconds: work(hours * 15, 1m),
     rest: work(hours * 30, 1m),
@@ -24,8 +23,13 @@ fn whole_shot(hours: Int, priority: Int = 50) -> Demand {
   Demand { ..shot(hours, priority), needs_every_frame: true }
 }
 
-fn decide(demands: [Demand], workers: Int = 1, running: [Duration] = []) -> Text {
-  chosen = plan(demands, Machine { now: evening, workers, running })
+fn decide(
+  demands: [Demand],
+  workers: Int = 1,
+  running: [Duration] = [],
+  samples: [Sample] = [],
+) -> Text {
+  chosen = plan(demands, Machine { now: evening, workers, running, samples })
   chosen.map(one => if one.is_late() { one.outlook.name } else { "{one.stride.step}" }).join(" ")
 }
 
@@ -59,8 +63,8 @@ test "an early shot makes room for a more important one that's due later" {
 
 test "running frames and samples take time too" {
   expect decide([shot(9)], running: [1h]) == "2"
-  sampling = Demand { ..shot(0), deadline: evening + 30h, samples: work(2, 30m) }
-  expect decide([shot(9), sampling]) == "2 1"
+  expect decide([shot(9)], samples: [Sample { due: evening + 1h, time: 1h }]) == "2"
+  expect decide([shot(9)], samples: [Sample { due: evening + 11h, time: 1h }]) == "1"
 }
 
 test "more workers don't help a frame that's longer than the night" {
@@ -91,7 +95,6 @@ fn drawn(sketch: Sketch) -> Demand {
     deadline: evening + 1h * (1 + sketch.hours_away * 2),
     needs_every_frame: sketch.whole,
     current: sketch.current,
-    samples_due: evening,
     fourths: work(sketch.size, frame_time),
     seconds: work(sketch.size, frame_time),
     rest: work(sketch.size * 2, frame_time),

@@ -117,8 +117,7 @@ test "a short night leaves the less important shot with evenly spaced frames" {
     expect strip("hero") == "ffff" and strip("crowd") == "fsssfsssfsssf"
     expect frames("status").contains("9        every fourth frame\n")
     expect frames("notices") == """
-      2027-03-01 09:02  crowd v1  thinned to every second frame, which should be done by the deadline
-      2027-03-01 09:05  crowd v1  thinned to every fourth frame, which should be done by the deadline
+      2027-03-01 09:02  crowd v1  thinned to every fourth frame, which should be done by the deadline
 
       """
   })

@@ -4,10 +4,21 @@ import ./shots { Shot }
 import ./spacing
 import ./state { Job, Queue }
 
-// A shot's samples are due a quarter of the way to its deadline. So tonight's shots are all sampled
-// before any is filled in, but a shot for next week doesn't hold up one that's wanted in an hour.
-pub fn samples_due(shot: Shot) -> Moment {
+// A shot is sampled in the first quarter of its time. After that its frames compete by priority, so
+// that sampling many heavy shots can't use up the night.
+pub fn sampling_ends(shot: Shot) -> Moment {
   shot.submitted + (shot.order.deadline - shot.submitted) / 4
+}
+
+// Returns when a frame is due, if it goes ahead of the plan as a sample. The wider a sample's
+// spacing, the sooner it's due. So tonight's shots take turns, and a shot for next week doesn't
+// hold up one that's wanted in an hour. The first frame always goes ahead, since a plan needs one
+// time.
+pub fn sample_due(shot: Shot, offset: Size, now: Moment) -> Moment? {
+  ends = sampling_ends(shot)
+  if not spacing.is_sample(shot, offset) or (now >= ends and offset > 0) { return none }
+  gaps = spacing.widest(offset) / spacing.between_samples(shot.frames.size)
+  shot.submitted + (ends - shot.submitted) / min(gaps, spacing.max_samples)
 }
 
 // A shot's next frame, and its place in line. The fields are compared in order, and less is sooner.
@@ -28,12 +39,12 @@ Turn is Ordered
 
 fn turn_of(shot: Shot, now: Moment) -> Turn? {
   offset = try spacing.next_frame(shot)
-  is_sample = spacing.is_sample(shot, offset)
+  due_as_sample = sample_due(shot, offset, now)
   is_essential = shot.order.needs_every_frame or Stride.every_fourth.includes(offset)
   Turn {
     is_overdue: shot.order.deadline <= now,
-    is_crowded_out: shot.plan.outlook is :crowded_out and not is_sample,
-    due: if is_sample { samples_due(shot) } else { shot.order.deadline },
+    is_crowded_out: shot.plan.outlook is :crowded_out and due_as_sample is none,
+    due: due_as_sample else shot.order.deadline,
     is_optional: shot.plan.is_late() or not is_essential,
     unimportance: -shot.order.priority,
     closeness: -spacing.widest(offset),

@@ -16,12 +16,13 @@ fn starts(orders: [Order], now: Moment = evening) -> Text {
 
 test "tonight's shots are all sampled first, and then the earlier deadline goes first" {
   later = Order { ..order("b", 5), deadline: evening + 11h, priority: 90 }
-  expect starts([later, order("a", 5)]) == "a0 a4 b0 b4 a2 a1 a3 b2 b1 b3"
+  expect starts([later, order("a", 5)]) == "a0 b0 a4 b4 a2 a1 a3 b2 b1 b3"
 }
 
-test "next week's samples wait for tonight's shot" {
+test "next week's samples wait for a shot that's wanted in an hour" {
   next_week = Order { ..order("b", 2), deadline: evening + 168h }
-  expect starts([next_week, order("a", 3)]) == "a0 a2 a1 b0 b1"
+  urgent = Order { ..order("a", 3), deadline: evening + 1h }
+  expect starts([next_week, urgent]) == "a0 a2 a1 b0 b1"
 }
 
 test "shots that are equally important fill in together" {

@@ -2,7 +2,7 @@
 // halfway between those. Each pass includes all the earlier ones, so thinning wastes no sample.
 import ./shots { Shot }
 
-const max_samples = 8
+pub const max_samples = 8
 
 // The widest spacing, among the powers of two, that has the frame at this offset.
 pub fn widest(offset: Size) -> Int {
@@ -10,7 +10,7 @@ pub fn widest(offset: Size) -> Int {
 }
 
 // Samples are never closer than every fourth frame, which is as thin as a shot gets.
-fn between_samples(frame_count: Size) -> Int {
+pub fn between_samples(frame_count: Size) -> Int {
   var gap = 4
   while gap * max_samples < frame_count { gap *= 2 }
   gap
