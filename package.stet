@@ -6,4 +6,4 @@ limits src/main.stet
   may connect to $--queue, $FRAMES_QUEUE
   may listen on $--queue, $FRAMES_QUEUE
   may edit $--queue, $FRAMES_QUEUE
-  may run $--render *
+  may run $--render *, $--notify *

@@ -1,9 +1,11 @@
 // The event loop, which owns the queue. It waits for clients and for renders at the same time.
 import error
 import io
+import system
 import tasks
 import ./forecast
 import ./frame_files
+import ./notifier { Notifier }
 import ./protocol { Reply, Request }
 import ./renders { Renders, Setup }
 import ./reports
@@ -23,13 +25,15 @@ type Daemon {
   store: Store,
   sessions: Sessions,
   renders: Renders,
-  // The ends of frames that the journal hasn't taken yet. Until then they're listed as running.
+  notifier: Notifier,
+  // What has happened that the journal hasn't taken yet. Until it has, a frame is listed as
+  // running.
   unsaved: Deque<Change> = Deque(),
   paused_until: MonotonicTime,
 }
 
 // Serves until the task is canceled.
-pub fn run(setup: Setup) {
+pub fn run(setup: Setup, notify_program: Setting?) {
   folder = setup.folder
   io.make_folders(folder)
 
@@ -43,6 +47,7 @@ pub fn run(setup: Setup) {
     store,
     sessions: Sessions.listen("{folder}/socket"),
     renders: Renders.new(setup),
+    notifier: Notifier.new(notify_program),
     paused_until: Clock.monotonic(),
   }
 
@@ -60,16 +65,23 @@ fn Daemon.serve(edit self) {
       @pause()
     }
 
-    tasks.limit_waits(tick, () => {
-      tasks.cancel_when_with(edit @renders, () => @sessions.wait(), (edit all) => all.wait())
-    })
+    tasks.limit_waits(tick, () => wait_for_any(edit @sessions, edit @renders, edit @notifier))
 
     // The signal that stops the daemon may have killed its renders too, which isn't their fault.
     if tasks.is_canceled() { return }
     @answer_calls()
     @renders.stop_outdated(@store.queue)
     @collect_renders()
+    if @notifier.collect() is some(change) { @unsaved.push_back(change) }
   }
+}
+
+fn wait_for_any(edit clients: Sessions, edit running: Renders, edit sending: Notifier) {
+  tasks.cancel_when_with(
+    edit sending,
+    () => tasks.cancel_when_with(edit running, () => clients.wait(), (edit all) => all.wait()),
+    (edit one) => one.wait(),
+  )
 }
 
 fn Daemon.pause(edit self) { @paused_until = Clock.monotonic() + tick }
@@ -97,6 +109,7 @@ fn Daemon.advance(edit self) {
     @store.record(change)
   }
 
+  @notifier.send_next(@store.queue)
   if Clock.monotonic() < @paused_until { return }
   while @renders.has_free_worker() and not tasks.is_canceled() {
     now = Clock.now()

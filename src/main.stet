@@ -37,9 +37,12 @@ data Serve {
   workers: Workers = 1,  // how many frames to render at once
   extension: Extension = "exr",  // what each frame's file name ends with
   timeout: Timeout?,  // fail a frame that takes longer than this
+  notify: cli.Setting?,  // a command that sends notices, which is given a user and a message
 }
 
-Serve is cli.Cli { render as "--render PROGRAM", scenes as "--scenes FOLDER" }
+Serve is cli.Cli {
+  render as "--render PROGRAM", scenes as "--scenes FOLDER", notify as "--notify PROGRAM"
+}
 
 type Timeout = Duration where it > 0s
 
@@ -63,6 +66,11 @@ fn report(exit_code: u8, message: Str) -> u8 {
 fn serve(folder: Path, options: Serve) -> u8 {
   program = options.render.setting()
   exec.check_exists("{program}") catch e { return report(exit_usage, "can't run {program}: {e}") }
+  notify = options.notify?.setting()
+  if notify is some(sender) {
+    exec.check_exists("{sender}") catch e { return report(exit_usage, "can't run {sender}: {e}") }
+  }
+
   setup = Setup {
     folder,
     scenes: options.scenes.path(),
@@ -73,7 +81,7 @@ fn serve(folder: Path, options: Serve) -> u8 {
   }
 
   (exit_code, received) = sockets.until_signal([:int, :term, :hup], 30s, () => {
-    daemon.run(setup) catch failure {
+    daemon.run(setup, notify) catch failure {
       return report(exit_refused, match failure {
         error.Error(e) => e.operator_message()
         io.Error(e) => "{e}"

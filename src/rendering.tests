@@ -122,3 +122,23 @@ test "a short night leaves the less important shot with evenly spaced frames" {
       """
   })
 }
+
+test "a notice is sent once, after the mail has been down and the daemon restarted" {
+  with_machine(() => {
+    write_file("mail-is-down", "")
+    _ = start_daemon("--notify mail")
+    _ = frames("submit a a.scene --frames 1-8 --by 6m")
+    wait(3m)
+    scenarios.power_loss()
+    _ = start_daemon("--notify mail")
+    wait(1m)
+    expect read_file("mailbox") is none
+    scenarios.remove_file("mail-is-down")
+    wait(6m)
+    scenarios.power_loss()
+    _ = start_daemon("--notify mail")
+    wait(1m)
+    expect read_file("mailbox")
+      == "to root: a v1: thinned to every second frame, which should be done by the deadline\n"
+  })
+}

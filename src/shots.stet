@@ -124,6 +124,7 @@ pub type Shot {
   pub readonly frames: List<Frame>,
   pub readonly plan: Plan = Plan {},
   pub readonly notices: List<Notice> = [],
+  pub readonly notices_sent: Size = 0,
 }
   // No frame is ever left off the list.
   claim @frames.size == @order.range.last - @order.range.first + 1
@@ -214,4 +215,8 @@ pub fn Shot.adopt(edit self, proposed: Plan, now: Moment) {
   }
 
   @plan = plan
+}
+
+pub fn Shot.mark_sent(edit self, index: Size) {
+  if index == @notices_sent and index < @notices.size { @notices_sent += 1 }
 }

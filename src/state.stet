@@ -8,12 +8,15 @@ pub type Queue { pub readonly shots: Map<Text, Shot> = Map() }
 // One frame of one version of a shot.
 pub data Job { name: Text, version: Int, offset: Size }
 
+pub data NoticeId { name: Text, version: Int, index: Size }
+
 pub type Change =
   | submitted(Submission)
   | started(job: Job, at: Moment)
   | ended(job: Job, outcome: Outcome, at: Moment)
   | abandoned(name: Text, failure: Failure, at: Moment)
   | planned(name: Text, plan: Plan, at: Moment)
+  | notice_sent(NoticeId)
   | restored(Shot)  // only in a checkpoint of the journal
 
 pub Change is Bytes { is_saved = true }
@@ -40,6 +43,9 @@ pub fn Queue.apply(edit self, change: Change) {
       shot.abandon(failure, at)
     }
     :planned(name, plan, at) => if edit @shots.get(name) is some(shot) { shot.adopt(plan, at) }
+    :notice_sent(id) => if edit @shots.get(id.name) is some(shot) and shot.version == id.version {
+      shot.mark_sent(id.index)
+    }
     :restored(shot) => @shots[shot.order.name] = shot
   }
 }

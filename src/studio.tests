@@ -28,6 +28,14 @@ fn render() -> u8 {
   0
 }
 
+// Adds a line to the file "mailbox", unless there's a file "mail-is-down".
+fn mail() -> u8 {
+  [user, message] = Env.args() else return 2
+  if io.exists("mail-is-down") { return 1 }
+  io.append_lines("mailbox", "to {user}: {message}\n")
+  0
+}
+
 pub fn with_machine(scene: fn()) {
   files: [(Str, [u8])] = [("/etc/passwd", "root:x:0:0::/root:/bin/sh\n"), ("scenes/a.scene", "1m")]
   scenarios.run(
@@ -35,7 +43,7 @@ pub fn with_machine(scene: fn()) {
     autostart: false,
     settings: ["FRAMES_QUEUE=q"],
     files: files,
-    other_programs: _ => render() catch _ { 1 },
+    other_programs: name => (if name == "mail" { mail() } else { render() }) catch _ { 1 },
     scene,
   )
 }
