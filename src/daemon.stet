@@ -153,6 +153,10 @@ fn Daemon.answer(edit self, caller: Caller, request: Request) -> Reply {
       @store.record(requests.submit(@store.queue, caller, order, stamp, Clock.now()))
       :accepted(version)
     }
+    :amend(name, amendment) =>
+      @carry_out(requests.amend(@store.queue, caller, name, amendment, Clock.now()))
+    :retry(name) => @carry_out(requests.retry(@store.queue, caller, name))
+    :remove(name) => @carry_out(requests.remove(@store.queue, caller, name))
     :overview => {
       summaries = @store.queue.shots.map((_, shot) => reports.summary(shot))
       :overview(summaries.sorted_by(summary => summary.order.name[..]))
@@ -160,4 +164,9 @@ fn Daemon.answer(edit self, caller: Caller, request: Request) -> Reply {
     :notices => :notices(reports.notices_for(@store.queue, caller.user))
     :list(name) => :listing(reports.listing(requests.find(@store.queue, name), Clock.now()))
   }
+}
+
+fn Daemon.carry_out(edit self, change: Change) -> Reply {
+  @store.record(change)
+  :done
 }

@@ -13,7 +13,7 @@ import ./deadlines { Deadline }
 import ./frame_files { Extension }
 import ./protocol { Request }
 import ./renders { Setup, Workers }
-import ./shots { FrameRange, Order, Priority, SceneName, ShotName }
+import ./shots { Amendment, FrameRange, Order, Priority, SceneName, ShotName }
 import ./views
 
 // A render queue that has something to watch by the morning review.
@@ -28,8 +28,11 @@ type Action =
   | serve(Serve)  // run the daemon
   // queue a shot, or replace it with a new version
   | submit(shot: ShotName, scene: SceneName, Submit)
-  | status(shot: ShotName?)  // list the shots, or every frame of one
-  | notices                  // show what has happened to your shots
+  | amend(shot: ShotName, Amend)  // change a shot's terms, and keep its frames
+  | retry(shot: ShotName)         // render a shot's failed frames again
+  | remove(shot: ShotName)        // take a shot off the queue, and leave its files
+  | status(shot: ShotName?)       // list the shots, or every frame of one
+  | notices                       // show what has happened to your shots
 
 data Serve {
   render: cli.Setting,  // the render command, which is given a scene, a frame and a file to write
@@ -54,6 +57,15 @@ data Submit {
 }
 
 Submit is cli.Cli { frames as "--frames RANGE", by as "--by TIME" }
+
+data Amend {
+  by: Deadline?,        // a new deadline
+  priority: Priority?,  // a new priority
+  every_frame: Bool,    // never thin this shot
+  may_thin: Bool,       // undo --every-frame
+} where not (every_frame and may_thin), "--every-frame and --may-thin contradict each other"
+
+Amend is cli.Cli { by as "--by TIME" }
 
 const exit_refused: u8 = 1
 const exit_usage: u8 = 2
@@ -108,6 +120,7 @@ fn send(folder: Path, request: Request) -> u8 {
   match reply {
     :refused(reason) => return report(exit_refused, reason)
     :accepted(version) => Console.print("queued as version {version}")
+    :done => {}
     :overview(summaries) => io.write_stdout(views.overview(summaries, local_zone()))
     :notices(lines) => io.write_stdout(views.notices(lines, local_zone()))
     :listing(listing) => io.write_stdout(views.listing(listing, local_zone()))
@@ -120,27 +133,44 @@ fn moment_of(deadline: Deadline) -> Moment {
   deadline.moment(Clock.now(), local_zone()) else fail error.other("that deadline is too far away")
 }
 
+fn order_of(name: ShotName, scene: SceneName, options: Submit) -> Order {
+  Order {
+    name,
+    scene,
+    range: options.frames,
+    priority: options.priority,
+    deadline: moment_of(options.by),
+    needs_every_frame: options.every_frame,
+  }
+}
+
+fn amendment_of(options: Amend) -> Amendment {
+  Amendment {
+    priority: options.priority,
+    deadline: options.by.map(by => moment_of(by)),
+    needs_every_frame: if options.every_frame or options.may_thin {
+      options.every_frame
+    } else {
+      none
+    },
+  }
+}
+
 fn main() -> u8 {
   options = cli.read<Frames>("frames") catch e { return cli.report(e) }
   folder = options.queue?.path()
     else settings.path("FRAMES_QUEUE")
     else return report(exit_usage, "name the queue's folder with --queue or FRAMES_QUEUE")
-  match options.command {
-    :serve(serving) => serve(folder, serving)
-    :notices => send(folder, :notices)
-    :status(shot) => send(folder, if shot is some(name) { :list(name) } else { :overview })
-    :submit(name, scene, Submit { frames, by, priority, every_frame }) => {
-      deadline = moment_of(by)
-      order = Order {
-        name,
-        scene,
-        range: frames,
-        priority,
-        deadline,
-        needs_every_frame: every_frame,
-      }
-
-      send(folder, :submit(order))
-    }
+  request: Request = match options.command {
+    :serve(serving) => return serve(folder, serving)
+    :submit(name, scene, terms) => :submit(order_of(name, scene, terms))
+    :amend(name, terms) => :amend(name, amendment_of(terms))
+    :retry(name) => :retry(name)
+    :remove(name) => :remove(name)
+    :status(some(name)) => :list(name)
+    :status(none) => :overview
+    :notices => :notices
   }
+
+  send(folder, request)
 }

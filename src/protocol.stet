@@ -2,15 +2,24 @@
 // reply in the same way and closes the connection.
 import json { Json }
 import ./reports { Listing, NoticeLine, Summary }
-import ./shots { Order, ShotName }
+import ./shots { Amendment, Order, ShotName }
 
 pub const max_request_bytes = 64 << 10
 
-pub type Request = submit(Order) | overview | list(ShotName) | notices
+pub type Request =
+  | submit(Order)
+  | amend(shot: ShotName, amendment: Amendment)
+  | retry(ShotName)
+  | remove(ShotName)
+  | overview
+  | list(ShotName)
+  | notices
+
 pub Request is Json
 
 pub type Reply =
   | accepted(version: Int)
+  | done
   | overview(List<Summary>)
   | listing(Listing)
   | notices(List<NoticeLine>)

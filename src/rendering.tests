@@ -142,3 +142,42 @@ test "a notice is sent once, after the mail has been down and the daemon restart
       == "to root: a v1: thinned to every second frame, which should be done by the deadline\n"
   })
 }
+
+test "an amended shot keeps its frames, and gets the ones that were skipped" {
+  amendment = each("--by 1h", "--every-frame")
+  with_machine(() => {
+    _ = start_daemon()
+    _ = frames("submit a a.scene --frames 1-8 --by 6m")
+    wait(7m)
+    expect strip("a") == "fsfsfsfs"
+    _ = frames("amend a {amendment}")
+    wait(90s)
+    expect strip("a") == "fffrfwfw"
+  })
+}
+
+test "retry renders just the failed frames" {
+  with_machine(() => {
+    write_file("scenes/bad.scene", "1m crashes")
+    _ = start_daemon()
+    _ = frames("submit a bad.scene --frames 1-3 --by 8h")
+    wait(4m)
+    _ = frames("retry a")
+    wait(1s)
+    expect strip("a") == "frf"
+  })
+}
+
+test "a removed shot stops rendering, and its version is never used again" {
+  with_machine(() => {
+    _ = start_daemon()
+    _ = frames("submit a a.scene --frames 1-3 --by 8h")
+    wait(90s)
+    _ = frames("remove a")
+    wait(2m)
+    expect frames("status") == "The queue is empty.\n" and files_in("frames/a/v1") == ["a.0001.exr"]
+    scenarios.power_loss()
+    _ = start_daemon()
+    expect frames("submit a a.scene --frames 1-3 --by 8h") == "queued as version 2\n"
+  })
+}

@@ -1,5 +1,5 @@
 // Who may ask for what. Each function here either refuses a request or returns the change to make.
-import ./shots { Order, SceneStamp, Shot, Submission, User }
+import ./shots { Amendment, Order, SceneStamp, Shot, Submission, User }
 import ./state { Change, Queue }
 
 // These keep a slip of the finger from using up the daemon's memory or time.
@@ -21,8 +21,10 @@ pub fn Refusal.message(self) -> Text {
     :no_such_shot => "there's no shot of that name"
     :not_yours(owner) => "that shot belongs to {owner}"
     :deadline_passed => "that deadline has already passed"
-    :too_many_shots => "the queue holds at most {max_shots.with_commas()} shots"
-    :too_many_frames => "the queue holds at most {max_frames.with_commas()} frames"
+    :too_many_shots =>
+      "the queue holds at most {max_shots.with_commas()} shots, so remove an old one"
+    :too_many_frames =>
+      "the queue holds at most {max_frames.with_commas()} frames, so remove an old shot"
   }
 }
 
@@ -60,4 +62,21 @@ pub fn submit(
   if order.deadline <= now { fail Refusal.deadline_passed }
   check_room(queue, order)
   :submitted(Submission { order, owner: caller.user, stamp, at: now })
+}
+
+pub fn amend(queue: Queue, caller: Caller, name: Str, amendment: Amendment, now: Moment) -> Change {
+  check_owner(find(queue, name), caller)
+  if amendment.deadline is some(deadline) and deadline <= now { fail Refusal.deadline_passed }
+  :amended(name, amendment)
+}
+
+pub fn retry(queue: Queue, caller: Caller, name: Str) -> Change {
+  check_owner(find(queue, name), caller)
+  :retried(name)
+}
+
+pub fn remove(queue: Queue, caller: Caller, name: Str) -> Change {
+  shot = find(queue, name)
+  check_owner(shot, caller)
+  :removed(name, shot.version)
 }

@@ -38,3 +38,22 @@ test "a full queue refuses a new shot, but takes a new version" {
   _ = submit(many, caller, order("s0", 1), stamp(), evening)
   expect submit(many, caller, order("b", 1), stamp(), evening) fails :too_many_shots
 }
+
+test "nobody else can amend, retry or remove a shot" {
+  (queue, stranger) = (queue_with([order("a", 10)]), Caller { user: bo() })
+  expect amend(queue, stranger, "a", Amendment { priority: 0 }, evening) fails :not_yours("ann")
+  expect retry(queue, stranger, "a") fails :not_yours("ann")
+  expect remove(queue, stranger, "a") fails :not_yours("ann")
+  expect remove(queue, stranger, "b") fails :no_such_shot
+}
+
+test "a deadline can't be moved into the past" {
+  queue = queue_with([order("a", 10)])
+  expect amend(
+    queue,
+    Caller { user: ann() },
+    "a",
+    Amendment { deadline: evening },
+    evening,
+  ) fails :deadline_passed
+}

@@ -58,6 +58,13 @@ pub data Order {
   needs_every_frame: Bool = false,
 }
 
+// The parts of an order that can change without making a new version. None leaves a part as it is.
+pub data Amendment {
+  priority: Priority? = none,
+  deadline: Moment? = none,
+  needs_every_frame: Bool? = none,
+}
+
 // What the scene's file looked like when it was submitted.
 pub data SceneStamp { size: Int, modified: system.FileTime }
 
@@ -219,4 +226,17 @@ pub fn Shot.adopt(edit self, proposed: Plan, now: Moment) {
 
 pub fn Shot.mark_sent(edit self, index: Size) {
   if index == @notices_sent and index < @notices.size { @notices_sent += 1 }
+}
+
+pub fn Shot.retry_failed(edit self) {
+  for offset in 0..@frames.size {
+    if @frames[offset] is :failed(_) { @frames[offset] = :pending }
+  }
+}
+
+pub fn Shot.amend(edit self, amendment: Amendment) {
+  @order.priority = amendment.priority else @order.priority
+  @order.deadline = amendment.deadline else @order.deadline
+  @order.needs_every_frame = amendment.needs_every_frame else @order.needs_every_frame
+  if @order.needs_every_frame { @plan.stride = :every_frame }
 }

@@ -1,9 +1,13 @@
 // All that the daemon knows about its shots, and the one path by which that changes.
 import bytes { Bytes }
 import ./plans { Plan }
-import ./shots { Failure, Outcome, Shot, Submission }
+import ./shots { Amendment, Failure, Outcome, Shot, Submission }
 
-pub type Queue { pub readonly shots: Map<Text, Shot> = Map() }
+pub type Queue {
+  pub readonly shots: Map<Text, Shot> = Map(),
+  // A removed shot's frames stay on the disk, so its name mustn't get the same version again.
+  removed_versions: Map<Text, Int> = Map(),
+}
 
 // One frame of one version of a shot.
 pub data Job { name: Text, version: Int, offset: Size }
@@ -17,6 +21,9 @@ pub type Change =
   | abandoned(name: Text, failure: Failure, at: Moment)
   | planned(name: Text, plan: Plan, at: Moment)
   | notice_sent(NoticeId)
+  | retried(name: Text)
+  | amended(name: Text, amendment: Amendment)
+  | removed(name: Text, version: Int)
   | restored(Shot)  // only in a checkpoint of the journal
 
 pub Change is Bytes { is_saved = true }
@@ -24,7 +31,9 @@ pub Change is Bytes { is_saved = true }
 pub fn Queue.new() -> Queue { Queue {} }
 
 // The version that a shot gets if it's submitted now.
-pub fn Queue.next_version(self, name: Str) -> Int { (@shots.get(name)?.version else 0) + 1 }
+pub fn Queue.next_version(self, name: Str) -> Int {
+  max(@shots.get(name)?.version else 0, @removed_versions.get(name) else 0) + 1
+}
 
 // Returns false if the job's version of its shot has been replaced.
 pub fn Queue.is_current(self, job: Job) -> Bool { @shots.get(job.name)?.version == job.version }
@@ -46,12 +55,21 @@ pub fn Queue.apply(edit self, change: Change) {
     :notice_sent(id) => if edit @shots.get(id.name) is some(shot) and shot.version == id.version {
       shot.mark_sent(id.index)
     }
+    :retried(name) => if edit @shots.get(name) is some(shot) { shot.retry_failed() }
+    :amended(name, amendment) => if edit @shots.get(name) is some(shot) { shot.amend(amendment) }
+    :removed(name, version) => {
+      @shots.retain((other, _) => other != name)
+      @removed_versions[name] = version
+    }
     :restored(shot) => @shots[shot.order.name] = shot
   }
 }
 
 // Returns the changes that make this queue from an empty one.
-pub fn Queue.as_changes(self) -> List<Change> { @shots.map((_, shot) => Change.restored(shot)) }
+pub fn Queue.as_changes(self) -> List<Change> {
+  removals = @removed_versions.map((name, version) => Change.removed(name, version))
+  removals + @shots.map((_, shot) => Change.restored(shot))
+}
 
 pub fn Queue.running_jobs(self) -> List<Job> {
   var jobs = List<Job>()

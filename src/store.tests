@@ -8,7 +8,8 @@ with Fs, Disk, FileInfo, FileControl = FakeDisk.new()
 fn save_a_night() -> Queue {
   var store = Store.open("q")
   store.journal.set_checkpoint_size(1)
-  for version in 1..=3 {
+  store.record(:removed("a", 1))
+  for version in 2..=4 {
     store.record(:submitted(submission(order("a", 20))))
     for offset in 0..15 {
       job = Job { name: "a", version, offset }
