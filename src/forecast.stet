@@ -35,15 +35,17 @@ pub fn replans(queue: Queue, workers: Int, now: Moment) -> List<Change> {
 
 // Whether there's anything left to decide about a shot.
 fn is_open(shot: Shot, now: Moment) -> Bool {
-  now < shot.order.deadline and shot.frames.has(:pending)
+  if now < shot.order.deadline { shot.frames.has(:pending) } else { shot.count(:waiting) > 0 }
 }
 
 // While samples are next in line, a new plan would change nothing that's rendered, and each sample
 // might overturn it. So the plans wait for them, unless they're taking longer than their share.
 fn is_sampling(queue: Queue, now: Moment) -> Bool {
-  open =
-    queue.shots.filter_map((_, shot) => if is_open(shot, now) { shot.order.deadline } else { none })
-  first_deadline = open.min() else return false
+  deadlines = queue.shots.filter_map((_, shot) => {
+    if now < shot.order.deadline and is_open(shot, now) { shot.order.deadline } else { none }
+  })
+
+  first_deadline = deadlines.min() else return false
   queue.shots.any(
     (_, shot) => now < schedule.sampling_ends(shot) <= first_deadline and lacks_samples(shot)
   )

@@ -91,6 +91,13 @@ test "sampling many heavy shots leaves each a frame, and time for the important 
   expect night.queue.shots.all((_, shot) => shot.count(:finished) > 0)
 }
 
+test "after the review, a late shot is completed and skipped frames stay skipped" {
+  var long = costed("long", 500, 90, 2m)
+  long.order.needs_every_frame = true
+  night = play([long, costed("walk", 120, 10, 2m)], 1, evening + 30h)
+  expect night.spacing_of("long") == 1 and night.queue.shots["walk"].count(:skipped) == 90
+}
+
 type Percent = Int where 0 <= it <= 100
 
 data Sketch {

@@ -2,8 +2,9 @@
 //
 // First every shot is given the least that it can be reviewed with, which is every fourth frame, or
 // all of them if it needs that. Then the shots are filled in, most important first, for as long as
-// that leaves every deadline met.
-import ./plans { Plan, Stride }
+// that leaves every deadline met. A shot that has missed its deadline keeps its stride, and gets
+// only what nobody else needs.
+import ./plans { Outlook, Plan, Stride }
 import ./shots { Priority }
 
 // The share of the time before a deadline that's held back for bad estimates. A better plan needs
@@ -54,18 +55,23 @@ pub fn plan(demands: [Demand], machine: Machine) -> List<Plan> {
   var budget = Budget.new(demands, machine)
   var chosen = demands.map(demand => Plan { stride: thinnest(demand) })
   ranked = List.filled_by(demands.size, at => at).sorted_by(at => -demands[at].priority)
-  for at in ranked {
+  live = ranked.filter(at => demands[at].deadline > machine.now)
+  for at in live {
     if not budget.admit(demands[at]) { chosen[at].outlook = :crowded_out }
   }
 
   // Equally important shots all get every second frame before any of them gets every frame.
-  for equals in ranked.chunks_by(at => demands[at].priority) {
+  for equals in live.chunks_by(at => demands[at].priority) {
     for at in equals {
-      if chosen[at].is_late() and budget.give_remainder(demands[at]) { chosen[at].outlook = :late }
+      if chosen[at].is_late() { chosen[at].outlook = budget.give_remainder(demands[at]) }
     }
 
     for at in equals { budget.fill_in(demands[at], edit chosen[at], :every_fourth) }
     for at in equals { budget.fill_in(demands[at], edit chosen[at], :every_second) }
+  }
+
+  for at in ranked.filter(at => demands[at].deadline <= machine.now) {
+    chosen[at] = Plan { ..demands[at].current, outlook: budget.catch_up(demands[at]) }
   }
 
   chosen
@@ -75,12 +81,18 @@ fn thinnest(demand: Demand) -> Stride {
   if demand.needs_every_frame { :every_frame } else { :every_fourth }
 }
 
-// The least that a shot can be reviewed with. The time for its samples is already counted among the
-// machine's.
-fn essentials(demand: Demand) -> Work {
+// The time for a shot's samples is left out, since it's counted among the machine's.
+fn work_at(demand: Demand, stride: Stride) -> Work {
   least = Work { ..demand.samples, time: 0s }.plus(demand.fourths)
-  if demand.needs_every_frame { least.plus(demand.seconds).plus(demand.rest) } else { least }
+  match stride {
+    :every_fourth => least
+    :every_second => least.plus(demand.seconds)
+    :every_frame => least.plus(demand.seconds).plus(demand.rest)
+  }
 }
+
+// The least that a shot can be reviewed with.
+fn essentials(demand: Demand) -> Work { work_at(demand, thinnest(demand)) }
 
 // All the workers' time before one deadline, and how much of it nothing has been planned for.
 type Window { end: Moment, total: Duration, unplanned: Duration }
@@ -88,7 +100,8 @@ type Window { end: Moment, total: Duration, unplanned: Duration }
 type Budget { now: Moment, windows: List<Window> }
 
 fn Budget.new(demands: [Demand], machine: Machine) -> Budget {
-  windows = Set.of(demands.map(demand => demand.deadline)).map(end => {
+  ends = demands.map(demand => demand.deadline).filter(end => end > machine.now)
+  windows = Set.of(ends).map(end => {
     span = end - machine.now
     total = span * machine.workers
     var unplanned = total
@@ -133,13 +146,21 @@ fn Budget.admit(edit self, demand: Demand) -> Bool {
   @try_spend(essentials(demand), demand.deadline, is_improvement: demand.current.is_late())
 }
 
-// Sets aside what's left for a shot that will be late, unless that's too little for a frame.
-fn Budget.give_remainder(edit self, demand: Demand) -> Bool {
-  work = essentials(demand)
-  spare = @spare(demand.deadline, percent_held_to_keep)
-  if spare * work.frames < work.time { return false }
-  @spend(min(spare, work.time), demand.deadline)
-  true
+fn Budget.give_remainder(edit self, demand: Demand) -> Outlook {
+  @set_aside(essentials(demand), demand.deadline, percent_held_to_keep)
+}
+
+fn Budget.catch_up(edit self, demand: Demand) -> Outlook {
+  work = work_at(demand, demand.current.stride)
+  @set_aside(work, @now + plans.catch_up_time, percent_held_to_improve)
+}
+
+// Sets aside what's left for work that will be late, unless that's too little for a frame.
+fn Budget.set_aside(edit self, work: Work, due: Moment, percent_held: Int) -> Outlook {
+  spare = @spare(due, percent_held)
+  if spare * work.frames < work.time { return :crowded_out }
+  @spend(min(spare, work.time), due)
+  :late
 }
 
 // If the shot is planned at the stride `from`, halves that if the frames in between fit.

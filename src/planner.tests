@@ -71,6 +71,14 @@ test "more workers don't help a frame that's longer than the night" {
   expect decide([Demand { ..shot(1), rest: work(1, 11h) }], workers: 8) == "2"
 }
 
+test "an overdue shot keeps its stride, and only gets time that nobody else needs" {
+  overdue = Demand { ..shot(4, 90), deadline: evening, current: Plan { stride: :every_second } }
+  expect plan([overdue], Machine { now: evening, workers: 1 })
+    == [Plan { stride: :every_second, outlook: :late }]
+  expect decide([overdue, Demand { ..shot(80, 10), deadline: evening + 100h }]) == "late 1"
+  expect decide([overdue, Demand { ..shot(92, 10), deadline: evening + 100h }]) == "crowded_out 1"
+}
+
 test "a close call leaves the plan as it is" {
   close = Demand { ..shot(9), rest: work(290, 1m) }
   expect decide([close]) == "1"

@@ -14,6 +14,10 @@ pub type Outlook =
   | late         // it won't be done, but some of the night is set aside for it
   | crowded_out  // it won't be done, and only runs when no other shot can
 
+// What's left of a shot that has missed its deadline is ranked as if it were due in this long. So
+// it waits for tonight's shots, but not for next week's.
+pub const catch_up_time = 24h
+
 pub data Plan { stride: Stride = :every_frame, outlook: Outlook = :on_time }
 
 pub fn Plan.is_late(self) -> Bool { @outlook is not :on_time }

@@ -12,18 +12,18 @@ pub fn sampling_ends(shot: Shot) -> Moment {
 
 // Returns when a frame is due, if it goes ahead of the plan as a sample. The wider a sample's
 // spacing, the sooner it's due. So tonight's shots take turns, and a shot for next week doesn't
-// hold up one that's wanted in an hour. The first frame always goes ahead, since a plan needs one
-// time.
+// hold up one that's wanted in an hour. The first frame goes ahead until the deadline, since a plan
+// needs one time.
 pub fn sample_due(shot: Shot, offset: Size, now: Moment) -> Moment? {
   ends = sampling_ends(shot)
-  if not spacing.is_sample(shot, offset) or (now >= ends and offset > 0) { return none }
+  cutoff = if offset == 0 { shot.order.deadline } else { ends }
+  if not spacing.is_sample(shot, offset) or now >= cutoff { return none }
   gaps = spacing.widest(offset) / spacing.between_samples(shot.frames.size)
   shot.submitted + (ends - shot.submitted) / min(gaps, spacing.max_samples)
 }
 
 // A shot's next frame, and its place in line. The fields are compared in order, and less is sooner.
 type Turn {
-  is_overdue: Bool,  // a review that has been missed mustn't cost anyone else theirs
   is_crowded_out: Bool,
   due: Moment,
   is_optional: Bool,  // if the estimates are wrong, it's these frames that go short
@@ -37,14 +37,18 @@ type Turn {
 
 Turn is Ordered
 
+// A review that has been missed mustn't cost anyone else theirs.
+fn due(shot: Shot, now: Moment) -> Moment {
+  if now < shot.order.deadline { shot.order.deadline } else { now + plans.catch_up_time }
+}
+
 fn turn_of(shot: Shot, now: Moment) -> Turn? {
   offset = try spacing.next_frame(shot)
   due_as_sample = sample_due(shot, offset, now)
   is_essential = shot.order.needs_every_frame or Stride.every_fourth.includes(offset)
   Turn {
-    is_overdue: shot.order.deadline <= now,
     is_crowded_out: shot.plan.outlook is :crowded_out and due_as_sample is none,
-    due: due_as_sample else shot.order.deadline,
+    due: due_as_sample else due(shot, now),
     is_optional: shot.plan.is_late() or not is_essential,
     unimportance: -shot.order.priority,
     closeness: -spacing.widest(offset),

@@ -29,9 +29,11 @@ test "shots that are equally important fill in together" {
   expect starts([order("a", 4), order("b", 4)]) == "a0 b0 a2 b2 a1 a3 b1 b3"
 }
 
-test "a shot that has missed its review goes last" {
+test "a shot that has missed its review waits for tomorrow's, but not for next week's" {
   tomorrow = Order { ..order("b", 2), deadline: evening + 34h }
   expect starts([order("a", 2), tomorrow], evening + 11h) == "b0 b1 a0 a1"
+  next_week = Order { ..order("b", 2), deadline: evening + 168h }
+  expect starts([order("a", 2), next_week], evening + 11h) == "b0 a0 a1 b1"
 }
 
 test "every shot gets what it needs for review before any is filled in" {
