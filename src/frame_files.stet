@@ -47,6 +47,14 @@ pub fn Draft.create(top: Path, shot: Shot, frame: FrameNumber, extension: Extens
 
 // Returns false if the render wrote nothing. Otherwise the frame will now outlast a power cut.
 pub fn Draft.publish(self) -> Bool {
+  claim if succeeds and result { io.rename returned _ }
+  claim before io.rename(_, _, durable) {
+    durable
+      and last io.stat_no_follow returned some(found)
+      and found.kind is :file
+      and found.size != 0
+  }
+
   written = io.stat_no_follow(@file) else return false
   if written.kind is not :file or written.size == 0 { return false }
   io.make_folders(@destination)

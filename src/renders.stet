@@ -99,6 +99,13 @@ fn conclude(
   took: RenderTime,
   scene_problem: Failure?,
 ) -> Outcome {
+  // Only a render that ended cleanly, and whose scene is unchanged, can leave a finished frame.
+  claim before Draft.publish(_) {
+    run.status is :exited(0) and run.complete and scene_problem is none
+  }
+
+  claim (result is :finished(_)) == (Draft.publish returned true)
+
   match run.status {
     // A process that had to be killed may have been the one that was writing the frame.
     :exited(0) if not run.complete => :failed(:left_processes)

@@ -37,6 +37,12 @@ pub fn summary(shot: Shot) -> Summary {
 }
 
 pub fn listing(shot: Shot, now: Moment) -> Listing {
+  // Each frame of the range is listed once, in order, with its status.
+  claim result.frames.size == shot.order.range.last - shot.order.range.first + 1
+  claim every offset, line in result.frames {
+    line.frame == shot.order.range.first + offset and line.status == shot.status(offset)
+  }
+
   // The time that a frame has run for so far is too rough an estimate to show.
   times = if estimates.has_timed_frame(shot.frames) {
     estimates.frame_times(shot.frames, now)

@@ -32,6 +32,11 @@ pub fn find(queue: Queue, name: Str) -> read Shot {
   queue.shots.get(name) else fail Refusal.no_such_shot
 }
 
+spec fn may_change(queue: Queue, caller: Caller, name: Str) -> Bool {
+  shot = queue.shots.get(name) else return true
+  caller.is_operator or shot.owner.id == caller.user.id
+}
+
 fn check_owner(shot: Shot, caller: Caller) {
   if not caller.is_operator and caller.user.id != shot.owner.id {
     fail Refusal.not_yours(shot.owner.name)
@@ -58,6 +63,8 @@ pub fn submit(
   stamp: SceneStamp,
   now: Moment,
 ) -> Change {
+  claim if succeeds { may_change(queue, caller, order.name) }
+
   if queue.shots.get(order.name) is some(earlier) { check_owner(earlier, caller) }
   if order.deadline <= now { fail Refusal.deadline_passed }
   check_room(queue, order)
@@ -65,17 +72,23 @@ pub fn submit(
 }
 
 pub fn amend(queue: Queue, caller: Caller, name: Str, amendment: Amendment, now: Moment) -> Change {
+  claim if succeeds { may_change(queue, caller, name) }
+
   check_owner(find(queue, name), caller)
   if amendment.deadline is some(deadline) and deadline <= now { fail Refusal.deadline_passed }
   :amended(name, amendment)
 }
 
 pub fn retry(queue: Queue, caller: Caller, name: Str) -> Change {
+  claim if succeeds { may_change(queue, caller, name) }
+
   check_owner(find(queue, name), caller)
   :retried(name)
 }
 
 pub fn remove(queue: Queue, caller: Caller, name: Str) -> Change {
+  claim if succeeds { may_change(queue, caller, name) }
+
   shot = find(queue, name)
   check_owner(shot, caller)
   :removed(name, shot.version)

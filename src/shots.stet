@@ -154,6 +154,9 @@ pub fn Shot.frame_number(self, offset: Size) -> FrameNumber { @order.range.first
 
 pub fn Shot.status(self, offset: Size) -> Status {
   claim if @order.needs_every_frame { result is not :skipped }
+
+  // Thinning never leaves a gap of more than three frames.
+  claim if offset % 4 == 0 { result is not :skipped }
   claim (result is :finished) == (@frames[offset] is :finished(_))
 
   match @frames[offset] {

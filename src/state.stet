@@ -38,7 +38,37 @@ pub fn Queue.next_version(self, name: Str) -> Int {
 // Returns false if the job's version of its shot has been replaced.
 pub fn Queue.is_current(self, job: Job) -> Bool { @shots.get(job.name)?.version == job.version }
 
+spec fn is_finished(queue: Queue, job: Job) -> Bool {
+  queue.shots.get(job.name) is some(shot)
+    and shot.version == job.version
+    and job.offset < shot.frames.size
+    and shot.frames[job.offset] is :finished(_)
+}
+
 pub fn Queue.apply(edit self, change: Change) {
+  // A frame only becomes finished when a render of that very frame and version does.
+  claim every job: Job {
+    if is_finished(self, job) and not is_finished(old self, job) {
+      change is :restored(_) or (change is :ended(ended, :finished(_), _) and ended == job)
+    }
+  }
+
+  // It then stays finished until its shot is replaced or removed.
+  claim every job: Job {
+    if is_finished(old self, job) and not is_finished(self, job) {
+      change is :restored(_)
+        or (change is :submitted(submission) and submission.order.name == job.name)
+        or (change is :removed(name, _) and name == job.name)
+    }
+  }
+
+  // A new version has a new number, and starts with every frame to do.
+  claim if change is :submitted(submission) {
+    @shots.get(submission.order.name) is some(shot)
+      and shot.version > ((old @shots).get(submission.order.name)?.version else 0)
+      and every frame in shot.frames { frame is :pending }
+  }
+
   match change {
     :submitted(submission) => {
       name = submission.order.name
