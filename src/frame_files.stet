@@ -22,6 +22,7 @@ pub type Draft {
   pub readonly log: Path,
   folder: Path,
   destination: Path,
+  above_destination: List<Path>,
   file_name: Text,
 }
 
@@ -41,6 +42,7 @@ pub fn Draft.create(top: Path, shot: Shot, frame: FrameNumber, extension: Extens
     log: "{logs}/{stem}.log",
     folder,
     destination: finished_folder(top, name, shot.version),
+    above_destination: [top, "{top}/frames", "{top}/frames/{name}"],
     file_name,
   }
 }
@@ -57,7 +59,10 @@ pub fn Draft.publish(self) -> Bool {
 
   written = io.stat_no_follow(@file) else return false
   if written.kind is not :file or written.size == 0 { return false }
-  io.make_folders(@destination)
+
+  // An earlier attempt may have made these folders and then failed to sync them.
+  io.make_folders(@destination, durable: false)
+  io.sync_all(@above_destination)
   io.rename(@file, "{@destination}/{@file_name}")
   true
 }
