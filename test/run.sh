@@ -1,24 +1,94 @@
 #!/bin/sh
-# Tests the built program, $PROGRAM, with a real socket. It runs in an empty folder.
+# Tests the built program, $PROGRAM, with real processes, signals and files. It runs in an empty
+# folder.
 set -eu
 export FRAMES_QUEUE=q
 
-# wait_for TEST...: waits up to 30 seconds for the test to pass.
+# wait_for TEST...: waits up to 60 seconds for the test to pass.
 wait_for() {
-  for _ in $(seq 300); do
+  for _ in $(seq 600); do
     if "$@"; then return; fi
     sleep 0.1
   done
   echo "still not true: $*"
+  "$PROGRAM" status
+  cat daemon.log
   exit 1
 }
 
-mkdir scenes
-echo 1 > scenes/a.scene
-"$PROGRAM" serve --render true --scenes scenes 2> daemon.log &
-daemon=$!
-trap 'kill $daemon 2> /dev/null || true' EXIT
-wait_for grep -q listening daemon.log
-test "$(stat -c %a q/socket)" = 660
+# lists SHOT PATTERN: whether the shot's status has a line that matches.
+lists() { "$PROGRAM" status "$1" > listing && grep -qE "$2" listing; }
+is_gone() { ! grep -qs '^State:.*[RSD] (' "/proc/$1/status"; }
 
-"$PROGRAM" submit a a.scene --frames 1-9 --by 1h | grep -q 'version 1'
+start_daemon() {
+  : > daemon.log
+  "$PROGRAM" serve --render ./render --scenes scenes --workers 2 --notify ./notify 2>> daemon.log &
+  daemon=$!
+  wait_for grep -q listening daemon.log
+}
+
+# Each scene is a shell script that's given the frame and the file to write.
+cat > render <<'END'
+#!/bin/sh
+exec sh "$@"
+END
+cat > notify <<'END'
+#!/bin/sh
+echo "to $1: $2" >> mailbox
+END
+chmod +x render notify
+mkdir scenes
+echo 'echo "frame $1" > "$2"' > scenes/quick
+echo 'echo half > "$2"; echo "out of memory" >&2; kill -KILL $$' > scenes/crashes
+echo 'echo half > "$2"; sleep 100 &' > scenes/forks
+echo 'ln -s /etc/passwd "$2"' > scenes/links
+echo 'sleep 1; echo "frame $1" > "$2"' > scenes/second
+cat > scenes/stalls <<'END'
+echo half > "$2"
+if [ ! -e go ]; then sleep 100 & echo $! > pid.new; mv pid.new pid; wait; fi
+echo whole > "$2"
+END
+
+trap 'kill ${daemon:-} 2> /dev/null || true' EXIT
+start_daemon
+test "$(stat -c %a q/socket)" = 660
+if "$PROGRAM" serve --render ./render --scenes scenes; then echo "a second daemon started"; exit 1; fi
+
+# Only a whole frame is finished.
+for scene in quick crashes forks links; do "$PROGRAM" submit $scene $scene --frames 7 --by 1h; done
+wait_for lists quick '^7 +finished'
+wait_for lists crashes '^7 +failed .*signal 9'
+wait_for lists forks '^7 +failed .*left a process'
+wait_for lists links '^7 +failed .*wrote no frame'
+test "$(find q/frames ! -type d)" = q/frames/quick/v1/quick.0007.exr
+test "$(cat q/frames/quick/v1/quick.0007.exr)" = "frame 7"
+grep -q "out of memory" q/logs/crashes/v1/crashes.0007.log
+
+# A render, and all that it started, ends with its version.
+"$PROGRAM" submit walk stalls --frames 1 --by 1h
+wait_for test -e pid
+"$PROGRAM" submit walk quick --frames 1 --by 1h
+wait_for is_gone "$(cat pid)"
+wait_for lists walk '^1 +finished'
+test ! -e q/frames/walk/v1
+rm pid
+
+# It also ends with the daemon, and the next daemon renders its frame again.
+"$PROGRAM" submit run stalls --frames 1 --by 1h
+for signal in TERM KILL; do
+  wait_for test -e pid
+  kill -$signal $daemon
+  wait $daemon || true
+  wait_for is_gone "$(cat pid)"
+  test ! -e q/frames/run
+  rm pid
+  if [ $signal = KILL ]; then touch go; fi
+  start_daemon
+done
+wait_for lists run '^1 +finished'
+test "$(cat q/frames/run/v1/run.0001.exr)" = whole
+
+# Two workers can't render 4,000 one-second frames in a quarter of an hour, so the owner is told.
+"$PROGRAM" submit crowd second --frames 1-4000 --by 15m
+wait_for grep -qs "^to $(id -un): crowd v1: .*every fourth frame" mailbox
+lists crowd '^2 +skipped'
