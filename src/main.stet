@@ -52,7 +52,7 @@ type Timeout = Duration where it > 0s
 data Submit {
   frames: FrameRange,  // the frames to render, such as 1001-1240
   by: Deadline,  // when the shot will be reviewed, such as 09:00, 8h or 2027-03-02T09:00:00Z
-  priority: Priority = 50,  // from 0 to 100, where higher is more important
+  priority: Priority = 50,  // higher is more important
   every_frame: Bool,  // never thin this shot
 }
 
@@ -123,7 +123,11 @@ fn send(folder: Path, request: Request) -> u8 {
     :done => {}
     :overview(summaries) => io.write_stdout(views.overview(summaries, local_zone()))
     :notices(lines) => io.write_stdout(views.notices(lines, local_zone()))
-    :listing(listing) => io.write_stdout(views.listing(listing, local_zone()))
+    :listing(listing) => {
+      finished =
+        frame_files.finished_folder(folder, listing.summary.order.name, listing.summary.version)
+      io.write_stdout(views.listing(listing, finished.display(), local_zone()))
+    }
   }
 
   0

@@ -69,7 +69,7 @@ test "status lists the shots, or the frames of one" {
       b     1        root   90        2027-03-01 11:00  0         1        99       0       0        every frame
 
       """
-    expect frames("status a").ends_with("\n\n9   waiting\n10  waiting\n11  waiting\n")
+    expect frames("status a").ends_with(" q/frames/a/v1\n\n9   waiting\n10  waiting\n11  waiting\n")
     expect run_command("status c").stderr == "frames: there's no shot of that name\n"
   })
 }

@@ -32,9 +32,9 @@ fn summary_row(summary: Summary, local: Zone) -> List<Text> {
   ]
 }
 
-pub fn listing(shot: Listing, local: Zone) -> Text {
+pub fn listing(shot: Listing, folder: Str, local: Zone) -> Text {
   frames = lay_out(shot.frames.map(frame_row))
-  "{overview([shot.summary], local)}\n{frames}"
+  "{overview([shot.summary], local)}\nFinished frames go in {folder}\n\n{frames}"
 }
 
 fn frame_row(line: FrameLine) -> List<Text> {
