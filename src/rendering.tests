@@ -1,4 +1,5 @@
 // Scenes in which the daemon renders frames.
+import exec { Script }
 import unix
 import server/scenarios { read_file, wait, write_file }
 import ./studio { files_in, frames, start_daemon, strip, with_machine }
@@ -179,5 +180,43 @@ test "a removed shot stops rendering, and its version is never used again" {
     scenarios.power_loss()
     _ = start_daemon()
     expect frames("submit a a.scene --frames 1-3 --by 8h") == "queued as version 2\n"
+  })
+}
+
+test "a shot that needs every frame is late and not thinned, until its owner allows that" {
+  with_machine(() => {
+    _ = start_daemon()
+    _ = frames("submit a a.scene --frames 1-12 --by 8m --every-frame")
+    wait(150s)
+    expect strip("a") == "fwwwrwwwfwww" and frames("status").contains("every frame, late")
+    expect frames("notices")
+      .ends_with("every frame is planned, but won't be done by the deadline\n")
+    _ = frames("amend a --may-thin")
+    wait(5m)
+    expect strip("a") == "fsfsfsfsfsfs"
+  })
+}
+
+test "a render command that won't start fails no frames" {
+  with_machine(() => {
+    daemon = start_daemon()
+    Exec.register("render", Script { runnable: false })
+    _ = frames("submit a a.scene --frames 1-2 --by 8h")
+    wait(100s)
+    expect strip("a") == "ww" and daemon.stderr().count("can't start") == 4
+    Exec.scripts.clear()
+    wait(3m)
+    expect strip("a") == "ff"
+  })
+}
+
+test "a deadline can be thousands of years away, and the clock can be set back" {
+  with_machine(() => {
+    _ = start_daemon("--workers 1024")
+    _ = frames("submit a a.scene --frames 1-3 --by 9999-12-31T23:59:59Z")
+    wait(10s)
+    scenarios.move_clock(-48h)
+    wait(1m)
+    expect strip("a") == "fff" and frames("status a").contains("1  finished  1m00s")
   })
 }
