@@ -155,6 +155,8 @@ pub fn Shot.frame_number(self, offset: Size) -> FrameNumber { @order.range.first
 pub fn Shot.status(self, offset: Size) -> Status {
   claim if @order.needs_every_frame { result is not :skipped }
 
+  claim if result is :skipped { @plan.stride is not :every_frame }
+
   // Thinning never leaves a gap of more than three frames.
   claim if offset % 4 == 0 { result is not :skipped }
   claim (result is :finished) == (@frames[offset] is :finished(_))
