@@ -29,7 +29,7 @@ pub Deadline is Shown, FromText {
 pub fn Deadline.moment(self, now: Moment, local: Zone) -> Moment? {
   match self {
     :at(moment) => moment
-    :after(span) => now + span
+    :after(span) => if (now + span).ms() <= time.max_millis { now + span } else { none }
     :time_of_day(clock_time) => {
       today = local.to_local(now).date
       moment = earliest(local, today, clock_time)

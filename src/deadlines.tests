@@ -19,3 +19,7 @@ test "a deadline can be a length of time or a moment" {
   expect in_berlin("2027-03-05T10:00:00+01:00", "2027-03-01T18:00:00Z") == "2027-03-05T09:00:00Z"
   expect Deadline.read(each("", "9", "25:00", "tomorrow")) is none
 }
+
+test "a deadline that can't be written as a date is refused" {
+  expect in_berlin("99999999h", "2027-03-01T18:00:00Z") is none
+}
