@@ -43,6 +43,7 @@ echo 'echo half > "$2"; echo "out of memory" >&2; kill -KILL $$' > scenes/crashe
 echo 'echo half > "$2"; sleep 100 &' > scenes/forks
 echo 'ln -s /etc/passwd "$2"' > scenes/links
 echo 'sleep 1; echo "frame $1" > "$2"' > scenes/second
+echo 'trap "" TERM; echo $$ > pid.new; mv pid.new pid; sleep 100' > scenes/stubborn
 cat > scenes/stalls <<'END'
 echo half > "$2"
 if [ ! -e go ]; then sleep 100 & echo $! > pid.new; mv pid.new pid; wait; fi
@@ -73,7 +74,15 @@ wait_for lists walk '^1 +finished'
 test ! -e q/frames/walk/v1
 rm pid
 
-# It also ends with the daemon, and the next daemon renders its frame again.
+# One that ignores SIGTERM is killed, however busy the daemon is kept meanwhile.
+is_gone_while_busy() { "$PROGRAM" status > listing && is_gone "$1"; }
+"$PROGRAM" submit jump stubborn --frames 1 --by 1h
+wait_for test -e pid
+"$PROGRAM" remove jump
+wait_for is_gone_while_busy "$(cat pid)"
+rm pid
+
+# A render also ends with the daemon, and the next daemon renders its frame again.
 "$PROGRAM" submit run stalls --frames 1 --by 1h
 for signal in TERM KILL; do
   wait_for test -e pid
