@@ -50,9 +50,11 @@ pub fn Draft.create(top: Path, shot: Shot, frame: FrameNumber, extension: Extens
 // Returns false if the render wrote nothing. Otherwise the frame will now outlast a power cut.
 pub fn Draft.publish(self) -> Bool {
   claim if succeeds and result { io.rename returned _ }
-  claim before io.rename(_, _, durable) {
+  claim before io.rename(from, _, durable) {
     durable
-      and last io.stat_no_follow returned some(found)
+      and from.bytes == @file.bytes
+      and last io.stat_no_follow(looked_at) returned some(found)
+      and looked_at.bytes == @file.bytes
       and found.kind is :file
       and found.size != 0
   }
