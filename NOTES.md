@@ -14,3 +14,21 @@
 5. My shot is only thinned when the night looks too short, to every second or fourth frame, and never to give a less important shot more than it needs for review.
 6. If my shot is thinned, I'm told.
 7. Once the queue has accepted my shot or listed a frame as finished, a crash or a power cut doesn't lose it, and no other animator can replace or remove it.
+
+## Other rules
+- Of two equally important shots, both get every second frame before either gets every frame, and then the one whose name was queued first is favored.
+- Spacing counts from a shot's first frame, so a thinned shot's last frame may be skipped.
+- A less important shot may still get every frame, if that fits in time that's too short to be of use to a more important one.
+- A plan is kept while it leaves 5% of the time before each deadline spare. A finer one needs 10%.
+- Plans don't change while samples are next in line, for at most the first quarter of a shot's time.
+- A shot whose least won't fit is late. It gets what's left after the other shots' least and the more important shots' extra frames.
+- After its deadline a shot's spacing is fixed. Its waiting frames rank as if due in 24 hours, and get only spare time.
+- A render is never stopped to make way for another, and has no time limit unless the operator sets one.
+- A failed frame stays failed until `retry`. Its owner is told once for each kind of failure in a shot.
+- If the render command won't start or the journal can't be written, no frame fails for it. The daemon starts nothing for 30 seconds, and tries again.
+- A scene counts as changed if its size or modification time has. Changes to the files that it refers to aren't noticed.
+- A notice that the operator's command fails to send within a minute is tried again after five, and may arrive twice after a crash. Replacing or removing a shot drops its notices.
+- Whoever submits a version owns it, even if that's the operator replacing someone's shot. A user who isn't in /etc/passwd is named by number.
+- A time of day is read in the client's time zone. If a change of the clocks makes it ambiguous, the earlier reading is taken.
+- Frame numbers run from 0 to 999,999,999. The queue holds 2,000 shots and 1,000,000 frames, counting finished ones until they're removed.
+- No finished frame or log is ever deleted, even of a replaced or removed shot. A frame that someone deletes by hand is still listed as finished.
