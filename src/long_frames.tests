@@ -1,0 +1,56 @@
+// Scenes in which a frame runs long.
+import server/scenarios { read_file, wait, write_file }
+import ./studio { frames, start_daemon, strip, with_machine }
+
+with scenarios
+
+// What the notify command has been given, oldest first.
+fn mail() -> List<Text> {
+  mailbox = read_file("mailbox") else ""
+  mailbox.lines().map(line => copy line.trim_prefix("to root: "))
+}
+
+// The last column of a shot's status.
+fn plan_of(shot: Str) -> Text {
+  listing = frames("status {shot}")
+  row = listing.lines()[1]
+  row[(row.find_bytes("every ") else panic("a plan has a spacing"))..]
+}
+
+fn thinned(shot: Str, spacing: Str) -> Text {
+  "{shot} v1: thinned to every {spacing} frame, which should be done by the deadline"
+}
+
+test "a slow still doesn't cost the important shot its frames" {
+  set_time_limit(120s)
+  has_poster = each(true, false)
+  with_machine(() => {
+    write_file("scenes/slow", "90s")
+    write_file("scenes/quick", "1s")
+    _ = start_daemon("--workers 4 --notify mail")
+    if has_poster {
+      _ = frames("submit poster slow --frames 1 --by 200s --priority 1")
+    }
+
+    _ = frames("submit crowd quick --frames 1-360 --by 50s --priority 10")
+    _ = frames("submit hero quick --frames 1-64 --by 60s --priority 90")
+    wait(15s)
+    expect mail() == [thinned("crowd", "fourth")]
+    wait(45s)
+    expect strip("hero") == "f".repeat(64) and strip("crowd") == "fsss".repeat(90)
+    expect plan_of("crowd") == "every fourth frame" and mail() == [thinned("crowd", "fourth")]
+    if has_poster { expect strip("poster") == "r" }
+  })
+}
+
+test "the other shots are planned as soon as a still has started" {
+  with_machine(() => {
+    write_file("scenes/slow", "90s")
+    write_file("scenes/walk", "2s")
+    _ = start_daemon("--notify mail")
+    _ = frames("submit walk walk --frames 1-4 --by 6s")
+    _ = frames("submit poster slow --frames 1 --by 20s")
+    wait(3s)
+    expect mail() == [thinned("walk", "second")] and strip("poster") == "r"
+  })
+}
