@@ -17,18 +17,64 @@ fn Costed.time_of(self, offset: Size) -> Duration {
 
 type Night { queue: Queue = Queue.new(), plan_changes: Int = 0 }
 
+// The least time that a shot's waiting frames can take, going by those that have finished.
+fn least_time_needed(shot: Shot) -> Duration {
+  times = shot.frames.filter_map(frame => if frame is :finished(took) { took } else { none })
+  (times.min() else 0s) * shot.count(:waiting)
+}
+
+// Whether the workers have time for all that's listed as on time, going by what the queue knows.
+fn promises_fit(queue: Queue, workers: Int, now: Moment) -> Bool {
+  promised = queue.shots.values().filter(shot => {
+    now < shot.order.deadline and not shot.plan.is_late() and least_time_needed(shot) > 0s
+  })
+
+  promised.all(shot => {
+    var needed = 0s
+    for other in promised {
+      if other.order.deadline <= shot.order.deadline { needed += least_time_needed(other) }
+    }
+
+    needed <= (shot.order.deadline - now) * workers
+  })
+}
+
+fn has_waiting_sample(shot: Shot) -> Bool {
+  spacing.next_frame(shot) is some(offset) and spacing.is_sample(shot, offset)
+}
+
+fn Night.replan(edit self, workers: Int, now: Moment) {
+  for change in replans(@queue, workers, now) {
+    @queue.apply(change)
+    @plan_changes += 1
+  }
+
+  // Only a sample that hasn't started is a reason to leave a promise that can't be kept.
+  if not @queue.shots.any((_, shot) => has_waiting_sample(shot)) {
+    expect promises_fit(@queue, workers, now)
+  }
+}
+
+fn Night.start(edit self, job: Job, workers: Int, now: Moment) {
+  // No shot gets more than it needs for review out of time that another has been promised.
+  shot = @queue.shots[job.name]
+  if not shot.order.needs_every_frame and job.offset % 4 != 0 {
+    expect promises_fit(@queue, workers, now)
+  }
+
+  is_sample = spacing.is_sample(shot, job.offset)
+  @queue.apply(:started(job, now))
+  if is_sample { @replan(workers, now) }
+}
+
 fn play(costs: [Costed], workers: Int, until: Moment = evening + 10h) -> Night {
   var night = Night {}, now = evening, running = List<(Moment, Duration, Job)>()
   for cost in costs { night.queue.apply(:submitted(submission(cost.order))) }
   while now < until {
-    for change in replans(night.queue, workers, now) {
-      night.queue.apply(change)
-      night.plan_changes += 1
-    }
-
+    night.replan(workers, now)
     while running.size < workers and schedule.next_job(night.queue, now) is some(job) {
       cost = costs.first_where(one => one.order.name == job.name) else panic("it was submitted")
-      night.queue.apply(:started(job, now))
+      night.start(job, workers, now)
       running.push((now + cost.time_of(job.offset), cost.time_of(job.offset), job))
     }
 
@@ -138,4 +184,28 @@ test "whenever there's time for it, every shot has something to watch" (
       }
     }
   }
+}
+
+data Still { priority: Percent, length: Percent, due: Percent }
+
+// `play` looks at every plan and at every frame that starts.
+test "whatever else is running, no shot is promised or given time that another needs" (
+  sketches: [Sketch; 3],
+  stills: [Still; 2],
+) {
+  var costs = List<Costed>()
+  for at, still in stills {
+    var cost = costed("still{at}", 1, still.priority, 1h + 12m * still.length)
+    cost.order.deadline = evening + 2h + 30m * still.due
+    costs.push(cost)
+  }
+
+  for at, sketch in sketches {
+    var cost = costed("s{at}", 20 + sketch.frames, sketch.priority, 5m + 12s * sketch.first)
+    cost.order.needs_every_frame = sketch.whole
+    if sketch.is_early { cost.order.deadline = evening + 8h }
+    costs.push(cost)
+  }
+
+  _ = play(costs, workers: 3)
 }
