@@ -20,7 +20,7 @@
 - Spacing counts from a shot's first frame, so a thinned shot's last frame may be skipped.
 - A less important shot may still get every frame, if that fits in time that's too short to be of use to a more important one.
 - A plan is kept while it leaves 5% of the time before each deadline spare. A finer one needs 10%.
-- Plans don't change while samples are next in line, for at most the first quarter of a shot's time.
+- Plans don't change while samples are next in line, for at most the first quarter of a shot's time. Samples that have started hold up no other shot. In that quarter, their own shot's plan waits until one has been timed or a worker is free.
 - A shot whose least won't fit is late. It gets what's left after the other shots' least and the more important shots' extra frames.
 - After its deadline a shot's spacing is fixed. Its waiting frames rank as if due in 24 hours, and get only spare time.
 - A render is never stopped to make way for another, and has no time limit unless the operator sets one.

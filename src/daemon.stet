@@ -14,6 +14,7 @@ import ./scenes
 import ./schedule
 import ./sessions { Sessions }
 import ./shots { Outcome }
+import ./spacing
 import ./state { Change, Job }
 import ./store { Store }
 
@@ -105,16 +106,24 @@ fn Daemon.advance(edit self) {
     _ = @unsaved.pop_front()
   }
 
+  @replan()
+  if Clock.monotonic() < @paused_until { return }
+  while @renders.has_free_worker() and not tasks.is_canceled() {
+    now = Clock.now()
+    job = schedule.next_job(@store.queue, now) else return
+    @start(job, now)
+
+    // The plans may have been waiting for this frame to start.
+    if spacing.is_sample(@store.queue.shots[job.name], job.offset) { @replan() }
+  }
+}
+
+fn Daemon.replan(edit self) {
   for change in forecast.replans(@store.queue, @renders.setup.workers, Clock.now()) {
     @store.record(change)
   }
 
   @notifier.send_next(@store.queue)
-  if Clock.monotonic() < @paused_until { return }
-  while @renders.has_free_worker() and not tasks.is_canceled() {
-    now = Clock.now()
-    @start(schedule.next_job(@store.queue, now) else return, now)
-  }
 }
 
 fn Daemon.start(edit self, job: Job, now: Moment) {

@@ -27,7 +27,9 @@ pub fn replans(queue: Queue, workers: Int, now: Moment) -> List<Change> {
 
   var changes = List<Change>()
   for at, plan in planner.plan(demands, machine) {
-    if plan != demands[at].current { changes.push(:planned(names[at], plan, now)) }
+    shot = queue.shots[names[at]]
+    if plan == shot.plan or awaits_first_time(shot, machine) { continue }
+    changes.push(:planned(names[at], plan, now))
   }
 
   changes
@@ -47,13 +49,21 @@ fn is_sampling(queue: Queue, now: Moment) -> Bool {
 
   first_deadline = deadlines.min() else return false
   queue.shots.any(
-    (_, shot) => now < schedule.sampling_ends(shot) <= first_deadline and lacks_samples(shot)
+    (_, shot) => now < schedule.sampling_ends(shot) <= first_deadline and has_sample_next(shot)
   )
 }
 
-fn lacks_samples(shot: Shot) -> Bool {
-  if spacing.next_frame(shot) is some(offset) and spacing.is_sample(shot, offset) { return true }
-  shot.count(:running) > 0 and not estimates.has_timed_frame(shot.frames)
+fn has_sample_next(shot: Shot) -> Bool {
+  spacing.next_frame(shot) is some(offset) and spacing.is_sample(shot, offset)
+}
+
+// Until one of a shot's frames has been timed, its estimates keep growing, and it would be thinned
+// a step at a time. So its own plan waits, but not once a worker is free to act on it.
+fn awaits_first_time(shot: Shot, machine: Machine) -> Bool {
+  machine.running.size >= machine.workers
+    and machine.now < schedule.sampling_ends(shot)
+    and shot.count(:running) > 0
+    and not estimates.has_timed_frame(shot.frames)
 }
 
 // A frame that has run over its estimate is expected to run over by as much again.

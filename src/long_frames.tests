@@ -54,3 +54,13 @@ test "the other shots are planned as soon as a still has started" {
     expect mail() == [thinned("walk", "second")] and strip("poster") == "r"
   })
 }
+
+test "a shot whose samples take all the workers is thinned once, when one has been timed" {
+  with_machine(() => {
+    write_file("scenes/slow", "3m")
+    _ = start_daemon("--workers 8 --notify mail")
+    _ = frames("submit walk slow --frames 1-128 --by 14m")
+    wait(4m)
+    expect mail() == [thinned("walk", "fourth")]
+  })
+}
