@@ -64,3 +64,18 @@ test "a shot whose samples take all the workers is thinned once, when one has be
     expect mail() == [thinned("walk", "fourth")]
   })
 }
+
+test "a still that has held its worker for long isn't expected to give it up at once" {
+  with_machine(() => {
+    write_file("scenes/slow", "90s")
+    write_file("scenes/walk", "300ms")
+    _ = start_daemon("--workers 2 --notify mail")
+    _ = frames("submit poster slow --frames 1 --by 1h")
+    wait(30s)
+    _ = frames("submit walk walk --frames 1-100 --by 24s")
+    wait(4s)
+    expect mail() == [thinned("walk", "second")]
+    wait(20s)
+    expect strip("walk") == "fs".repeat(50) and mail() == [thinned("walk", "second")]
+  })
+}
