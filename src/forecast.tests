@@ -23,6 +23,17 @@ fn least_time_needed(shot: Shot) -> Duration {
   (times.min() else 0s) * shot.count(:waiting)
 }
 
+// How much of the workers' time before `end` is held by a shot of which no frame has been timed.
+fn time_held_untimed(shot: Shot, now: Moment, end: Moment) -> Duration {
+  if shot.count(:finished) > 0 { return 0s }
+  var held = 0s
+  for frame in shot.frames {
+    if frame is :running(since) { held += min(now + (now - since), end) - now }
+  }
+
+  held
+}
+
 // Whether the workers have time for all that's listed as on time, going by what the queue knows.
 fn promises_fit(queue: Queue, workers: Int, now: Moment) -> Bool {
   promised = queue.shots.values().filter(shot => {
@@ -35,6 +46,7 @@ fn promises_fit(queue: Queue, workers: Int, now: Moment) -> Bool {
       if other.order.deadline <= shot.order.deadline { needed += least_time_needed(other) }
     }
 
+    for _, other in queue.shots { needed += time_held_untimed(other, now, shot.order.deadline) }
     needed <= (shot.order.deadline - now) * workers
   })
 }
