@@ -46,7 +46,7 @@ The exit code is 1 if the daemon refused, 2 for a wrong command line, and 3 if t
 Other programs can use the socket too. Each connection carries one line of JSON each way, as src/protocol.stet declares.
 
 ## How it decides
-Each shot starts with up to eight widely spaced frames, and then the gaps are halved, so no sample is wasted if it's thinned. A frame's time is estimated from the nearest timed frames on either side. Every shot is first given what it needs for review, which is every fourth frame, or all of them with `--every-frame`. The rest of the night goes to the most important shots first. The plan is made again as frames finish, so a thinned shot can get its frames back. NOTES.md has the finer rules.
+Each shot starts with up to eight widely spaced frames, and then the gaps are halved, so no sample is wasted if it's thinned. A frame's time is estimated from the nearest timed frames on either side. Nobody can know how long a frame will take while none of its shot's frames has been timed, so the queue guesses: it expects such a frame to keep its worker for as long again as it has run so far. Every shot is first given what it needs for review, which is every fourth frame, or all of them with `--every-frame`. The rest of the night goes to the most important shots first. The plan is made again as frames finish, so a thinned shot can get its frames back. NOTES.md has the finer rules.
 
 ## What's proved
 - A shot's listing has each frame of its range once, in order, with one of the five statuses.

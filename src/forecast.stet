@@ -66,11 +66,15 @@ fn awaits_first_time(shot: Shot, machine: Machine) -> Bool {
     and not estimates.has_timed_frame(shot.frames)
 }
 
-// A frame that has run over its estimate is expected to run over by as much again.
+// A frame that has run over its estimate is expected to run over by as much again. If none of its
+// shot's frames has been timed, it's expected to run for as long again as it has so far.
 fn time_left_running(shot: Shot, times: [RenderTime], now: Moment) -> List<Duration> {
+  is_timed = estimates.has_timed_frame(shot.frames)
   var left = List<Duration>()
   for offset, frame in shot.frames {
-    if frame is :running(since) { left.push((times[offset] - (now - since)).abs()) }
+    :running(since) = frame else continue
+    so_far = now - since  // This is negative if the clock has been set back.
+    left.push(if is_timed { (times[offset] - so_far).abs() } else { max(so_far, 0s) })
   }
 
   left
