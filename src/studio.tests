@@ -9,17 +9,24 @@ import ./main
 
 pub const serve_arguments = "serve --render render --scenes scenes"
 
-// A scene's file says how long each frame takes, and may then say what goes wrong with frame 2.
-// The renderer writes half of the frame when it starts, and the rest when it's done.
+// A scene's file says how long each frame takes, and may then say what goes wrong with one of
+// them, and which, if it isn't frame 2. The renderer writes half of the frame when it starts, and
+// the rest when it's done.
 fn render() -> u8 {
   [scene, frame, output] = Env.args() else return 2
   text = io.read_text("{scene}")
-  (length, fault) = text.cut(' ')
-  trouble = if frame == "2" { fault else "" } else { "" }
+  words = text.words().list()
+  trouble = if frame == (words.get(2) else "2") { words.get(1) else "" } else { "" }
   _ = Fs.write("{output}", "half")
-  _ = tasks.sleep(if trouble == "hangs" { forever } else { time.parse_duration(length) else 0s })
+  _ = tasks.sleep(match trouble {
+    "hangs" => forever
+    "drags" => 10m
+    else => time.parse_duration(words.first() else "") else 0s
+  })
+
   match trouble {
     "crashes" => return 7
+    "quits" => return 3
     "empty" => { _ = Fs.write("{output}", "") }
     "missing" => io.remove("{output}")
     else => if Fs.write("{output}", "frame {frame} of {text}") is not :done { return 1 }
