@@ -167,3 +167,79 @@ test "a late shot isn't called on time just because its last frame has started" 
     expect mail() == [late("walk", "every fourth frame")]
   })
 }
+
+type Few = Int where 1 <= it <= 9
+type Workers = Int where 1 <= it <= 3
+type Trouble = nothing | drags | crashes
+
+data Sketch { frames: Few, length: Few, due: Few, priority: Few, trouble: Trouble, whole: Bool }
+
+fn submit(name: Str, sketch: Sketch, due: Duration) {
+  write_file("scenes/{name}", "{sketch.length * 2}s {sketch.trouble.name}")
+  terms = "--frames 1-{sketch.frames} --by {due.ms()}ms --priority {sketch.priority}"
+  _ = frames("submit {name} {name} {terms} {if sketch.whole { "--every-frame" } else { "" }}")
+}
+
+fn plan_notices() -> List<Text> {
+  mail().filter(line => line.starts_with("a v1") and not line.contains("failed"))
+}
+
+// The spacing that a's owner was last told of.
+fn told_step() -> Int {
+  told = plan_notices().last() else ""
+  if told.contains("fourth") { 4 } else if told.contains("second") { 2 } else { 1 }
+}
+
+fn lists_frames_left() -> Bool {
+  strip("a").bytes.chunks(told_step()).any(letters => letters[0] is 'r' | 'w')
+}
+
+// Whether a planned frame has neither finished nor failed. This asks the daemon nothing, since that
+// would wake it.
+fn lacks_frames(frame_count: Int) -> Bool {
+  for frame in 1..=frame_count by told_step() {
+    has_failed = mail().any(line => line.starts_with("a v1: frame {frame} failed"))
+    if not has_failed and read_file("q/frames/a/v1/a.000{frame}.exr") is none { return true }
+  }
+
+  false
+}
+
+test "whatever else is queued, a shot is late just if it lacks a frame at its deadline" (
+  sketch: Sketch,
+  other: Sketch,
+  is_other_due_soon: Bool,
+  workers: Workers,
+) {
+  with_machine(() => {
+    options = "--workers {workers} --notify mail"
+    daemon = start_daemon(options)
+    submit("b", other, if is_other_due_soon { 4s * other.due } else { 1h })
+    due = 4s * sketch.due + 0.9s
+    submit("a", sketch, due)
+
+    // The test doesn't know the deadline to the millisecond, so it looks on both sides.
+    wait(due - 0.2s)
+    (was_ready, told_before) = (not lacks_frames(sketch.frames), plan_notices())
+    wait(0.4s)
+    has_missed = lacks_frames(sketch.frames)
+    wait(34s)
+    told = plan_notices()
+    if has_missed {
+      expect told.last() is some(last) and last.contains("won't be done")
+    }
+
+    if was_ready { expect told == told_before }
+    for at in 1..told.size { expect told[at] != told[at - 1] }
+
+    // A frame may end between two of these requests.
+    (had_left, plan, has_left) = (lists_frames_left(), plan_of("a"), lists_frames_left())
+    expect if plan.ends_with("late") { had_left } else { not has_left }
+
+    daemon.signal(:kill)
+    expect daemon.wait_for_exit(10s) is not none
+    _ = start_daemon(options)
+    wait(35s)
+    expect plan_notices() == told
+  })
+}
