@@ -5,15 +5,18 @@
 - **How can a half-written frame be recognized?** The queue doesn't read pictures. It takes a frame as whole if the render command exited with 0, left no process running, and wrote a regular file that isn't empty. A renderer that exits with 0 on a short file needs a wrapper that checks it.
 - **May a less important shot that needs every frame cause a more important one to be thinned?** Yes. Each shot first gets the least that it can be reviewed with, and priority shares out the rest.
 - **Should skipped frames be rendered once the machine is idle?** They aren't, unless the whole of the next finer spacing fits before the deadline. A few more frames would make the spacing uneven.
+- **Is a shot still listed as late once its planned frames have all ended?** It isn't, since there's nothing more to wait for. Its notice stays.
+- **What if a shot that's already late is thinned?** The notice of its new spacing says again that it won't be done, since a thinned shot's owner is always told.
 
 ## Rules that must always hold
 1. Every frame of my shot is listed, as exactly one of finished, running, waiting, failed or skipped.
 2. If I said that my shot needs every frame, none of its frames is ever skipped.
 3. A half-written frame never counts as finished.
 4. A frame from a version that I've replaced never counts as finished.
-5. My shot is only thinned when the night looks too short, to every second or fourth frame, and never to give a less important shot more than it needs for review.
+5. My shot is only thinned when the night looks too short, to every second or fourth frame, and never to give a less important shot more than it needs for review, going by what the queue knows at the time, whatever else is running.
 6. If my shot is thinned, I'm told.
 7. Once the queue has accepted my shot or listed a frame as finished, a crash or a power cut doesn't lose it, and no other animator can replace or remove it.
+8. If my shot's planned frames are still running or waiting at its deadline, it's listed as late, and I'm told.
 
 ## Other rules
 - Of two equally important shots, both get every second frame before either gets every frame, and then the one whose name was queued first is favored.
@@ -22,6 +25,9 @@
 - A plan is kept while it leaves 5% of the time before each deadline spare. A finer one needs 10%.
 - Plans don't change while samples are next in line, for at most the first quarter of a shot's time. Samples that have started hold up no other shot. In that quarter, their own shot's plan waits until one has been timed or a worker is free.
 - A shot whose least won't fit is late. It gets what's left after the other shots' least and the more important shots' extra frames.
+- A shot that misses its deadline is late from that moment, even while samples are next in line. Failed frames don't make it late, and nor does a running frame that its spacing leaves out.
+- Before its deadline, a shot isn't found to be late for its own running frames. But one that's already late stays so while they're all that's left, unless a finer spacing fits.
+- An owner is told once that a shot is late, also across a restart, unless it has been on time in between.
 - After its deadline a shot's spacing is fixed. Its waiting frames rank as if due in 24 hours, and get only spare time.
 - A render is never stopped to make way for another, and has no time limit unless the operator sets one.
 - A failed frame stays failed until `retry`. Its owner is told once for each kind of failure in a shot.

@@ -15,7 +15,7 @@ import ./schedule
 import ./sessions { Sessions }
 import ./shots { Outcome }
 import ./spacing
-import ./state { Change, Job }
+import ./state { Change, Job, Queue }
 import ./store { Store }
 
 // The longest that the daemon sleeps, and how long it starts nothing after the machine has let it
@@ -61,12 +61,14 @@ pub fn run(setup: Setup, notify_program: Setting?) {
 
 fn Daemon.serve(edit self) {
   loop {
+    began = Clock.now()
     @advance() catch e {
       if not tasks.is_canceled() { Log.line("starting nothing for {tick}: {e}") }
       @pause()
     }
 
-    tasks.limit_waits(tick, () => wait_for_any(edit @sessions, edit @renders, edit @notifier))
+    limit = time_to_sleep(@store.queue, began, Clock.now())
+    tasks.limit_waits(limit, () => wait_for_any(edit @sessions, edit @renders, edit @notifier))
 
     // The signal that stops the daemon may have killed its renders too, which isn't their fault.
     if tasks.is_canceled() { return }
@@ -75,6 +77,16 @@ fn Daemon.serve(edit self) {
     @collect_renders()
     if @notifier.collect() is some(change) { @unsaved.push_back(change) }
   }
+}
+
+// The daemon wakes at each deadline that hadn't passed when it last looked.
+fn time_to_sleep(queue: Queue, looked: Moment, now: Moment) -> Duration {
+  var limit = tick
+  for _, shot in queue.shots {
+    if shot.order.deadline > looked { limit = min(limit, max(shot.order.deadline - now, 0s)) }
+  }
+
+  limit
 }
 
 fn wait_for_any(edit clients: Sessions, edit running: Renders, edit sending: Notifier) {
@@ -101,7 +113,9 @@ fn Daemon.collect_renders(edit self) {
 
 // Saves what has happened, brings the plans up to date, and gives each free worker a frame.
 fn Daemon.advance(edit self) {
-  while @unsaved.first() is some(change) {
+  while copy @unsaved.first() is some(change) {
+    // A frame that ends after the deadline was still running at it.
+    if change is :ended(_, _, at) { @record_missed_reviews(at) }
     @store.record(change)
     _ = @unsaved.pop_front()
   }
@@ -118,8 +132,14 @@ fn Daemon.advance(edit self) {
   }
 }
 
+fn Daemon.record_missed_reviews(edit self, now: Moment) {
+  for change in forecast.missed_reviews(@store.queue, now) { @store.record(change) }
+}
+
 fn Daemon.replan(edit self) {
-  for change in forecast.replans(@store.queue, @renders.setup.workers, Clock.now()) {
+  now = Clock.now()
+  @record_missed_reviews(now)
+  for change in forecast.replans(@store.queue, @renders.setup.workers, now) {
     @store.record(change)
   }
 

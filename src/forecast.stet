@@ -1,11 +1,37 @@
 // Sums up the queue's estimates for the planner, and turns its answers into changes.
 import ./estimates
 import ./planner { Demand, Machine, Sample }
-import ./plans { Stride }
+import ./plans { Plan, Stride }
 import ./schedule
 import ./shots { RenderTime, Shot }
 import ./spacing
 import ./state { Change, Queue }
+
+// Returns a change for each shot that has missed its review and isn't yet known to be late. That
+// takes no estimates, so it doesn't wait for samples.
+pub fn missed_reviews(queue: Queue, now: Moment) -> List<Change> {
+  queue.shots.filter_map((name, shot) => {
+    plan_if_missed(shot, now).map(plan => Change.planned(name, plan, now))
+  })
+}
+
+fn plan_if_missed(shot: Shot, now: Moment) -> Plan? {
+  // Past its deadline, a shot with planned frames to go is never left as on time.
+  claim if shot.order.deadline <= now and shot.has_planned_frames_left() {
+    (result else shot.plan).is_late()
+  }
+
+  // No other shot is made late, no owner is told twice, and nothing is thinned.
+  claim if result is some(plan) {
+    shot.order.deadline <= now
+      and shot.has_planned_frames_left()
+      and not shot.plan.is_late()
+      and plan.stride == shot.plan.stride
+  }
+
+  if now < shot.order.deadline or shot.plan.is_late() { return none }
+  if shot.has_planned_frames_left() { Plan { ..shot.plan, outlook: :late } } else { none }
+}
 
 // Returns a change for each shot whose plan should now be different.
 pub fn replans(queue: Queue, workers: Int, now: Moment) -> List<Change> {
@@ -28,11 +54,20 @@ pub fn replans(queue: Queue, workers: Int, now: Moment) -> List<Change> {
   var changes = List<Change>()
   for at, plan in planner.plan(demands, machine) {
     shot = queue.shots[names[at]]
-    if plan == shot.plan or awaits_first_time(shot, machine) { continue }
+    if plan == shot.plan or awaits_first_time(shot, machine) or stays_late(shot, plan) { continue }
     changes.push(:planned(names[at], plan, now))
   }
 
   changes
+}
+
+// The planner only weighs frames that haven't started, so it finds time for a late shot as soon as
+// the last of them has, however long those will take.
+fn stays_late(shot: Shot, proposed: Plan) -> Bool {
+  shot.plan.is_late()
+    and proposed.stride == shot.plan.stride
+    and shot.count(:waiting) == 0
+    and shot.has_planned_frames_left()
 }
 
 // Whether there's anything left to decide about a shot.

@@ -1,4 +1,5 @@
 // Whole nights, in which the real planner and schedule are given frames of known lengths.
+import ./reports
 import ./samples { evening, order, submission }
 import ./shots { Order }
 import ./state { Job }
@@ -56,6 +57,7 @@ fn has_waiting_sample(shot: Shot) -> Bool {
 }
 
 fn Night.replan(edit self, workers: Int, now: Moment) {
+  for change in missed_reviews(@queue, now) { @queue.apply(change) }
   for change in replans(@queue, workers, now) {
     @queue.apply(change)
     @plan_changes += 1
@@ -220,4 +222,17 @@ test "whatever else is running, no shot is promised or given time that another n
   }
 
   _ = play(costs, workers: 3)
+}
+
+test "a running frame that the planned spacing leaves out doesn't make a shot late" {
+  outlook = each(plans.Outlook.on_time, plans.Outlook.late)
+  var queue = Queue.new()
+  queue.apply(:submitted(submission(order("a", 2))))
+  first = Job { name: "a", version: 1, offset: 0 }
+  for job in [first, Job { ..first, offset: 1 }] { queue.apply(:started(job, evening)) }
+  queue.apply(:planned("a", Plan { stride: :every_second, outlook }, evening))
+  queue.apply(:ended(first, :finished(1m), evening + 1m))
+  expect missed_reviews(queue, evening + 11h).is_empty()
+  expect replans(queue, 2, evening + 11h).is_empty()
+  expect not reports.summary(queue.shots["a"]).is_late
 }

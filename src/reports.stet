@@ -6,7 +6,14 @@ import ./state { Queue }
 
 pub data Counts { finished: Size, running: Size, waiting: Size, failed: Size, skipped: Size }
 
-pub data Summary { order: Order, owner: Text, version: Int, plan: Plan, counts: Counts }
+pub data Summary {
+  order: Order,
+  owner: Text,
+  version: Int,
+  plan: Plan,
+  is_late: Bool = false,  // its plan is late, and some planned frames are still to go
+  counts: Counts,
+}
 
 pub data FrameLine {
   frame: FrameNumber,
@@ -32,6 +39,7 @@ pub fn summary(shot: Shot) -> Summary {
     owner: shot.owner.name,
     version: shot.version,
     plan: shot.plan,
+    is_late: shot.plan.is_late() and shot.has_planned_frames_left(),
     counts,
   }
 }

@@ -178,6 +178,19 @@ pub fn Shot.count(self, status: Status) -> Size {
   total
 }
 
+// Whether a frame of the planned spacing is running or waiting.
+pub fn Shot.has_planned_frames_left(self) -> Bool {
+  claim result == any offset in 0..@frames.size {
+    offset % @plan.stride.step == 0 and @status(offset) is :running | :waiting
+  }
+
+  for offset, frame in @frames {
+    if frame is :pending | :running(_) and @plan.stride.includes(offset) { return true }
+  }
+
+  false
+}
+
 // Only a waiting frame can start.
 pub fn Shot.start(edit self, offset: Size, now: Moment) {
   if offset < @frames.size and @status(offset) is :waiting { @frames[offset] = :running(now) }

@@ -15,8 +15,7 @@ pub fn overview(summaries: [Summary], local: Zone) -> Text {
 }
 
 fn summary_row(summary: Summary, local: Zone) -> List<Text> {
-  Summary { order, owner, version, plan, counts } = summary
-  is_late = plan.is_late() and counts.waiting + counts.running > 0
+  Summary { order, owner, version, plan, is_late, counts } = summary
   [
     order.name,
     "{version}",
