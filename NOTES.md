@@ -27,6 +27,7 @@
 - A shot whose least won't fit is late. It gets what's left after the other shots' least and the more important shots' extra frames.
 - A shot that misses its deadline is late from that moment, even while samples are next in line. Failed frames don't make it late, and nor does a running frame that its spacing leaves out.
 - Before its deadline, a shot isn't found to be late for its own running frames. But one that's already late stays so while they're all that's left, unless a finer spacing fits.
+- A late shot that's given a later deadline is judged afresh at once, even while samples are next in line. If all that's left is running, it's on time unless its timed frames say that it will end too late.
 - An owner is told once that a shot is late, also across a restart, unless it has been on time in between.
 - After its deadline a shot's spacing is fixed. Its waiting frames rank as if due in 24 hours, and get only spare time.
 - A render is never stopped to make way for another, and has no time limit unless the operator sets one.

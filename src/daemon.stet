@@ -30,6 +30,8 @@ type Daemon {
   // What has happened that the journal hasn't taken yet. Until it has, a frame is listed as
   // running.
   unsaved: Deque<Change> = Deque(),
+  // The late shots that have been given a later deadline since the plans were last made.
+  postponed: List<Text> = [],
   paused_until: MonotonicTime,
 }
 
@@ -139,10 +141,11 @@ fn Daemon.record_missed_reviews(edit self, now: Moment) {
 fn Daemon.replan(edit self) {
   now = Clock.now()
   @record_missed_reviews(now)
-  for change in forecast.replans(@store.queue, @renders.setup.workers, now) {
+  for change in forecast.replans(@store.queue, @renders.setup.workers, now, @postponed) {
     @store.record(change)
   }
 
+  @postponed.clear()
   @notifier.send_next(@store.queue)
 }
 
@@ -182,8 +185,13 @@ fn Daemon.answer(edit self, caller: Caller, request: Request) -> Reply {
       @store.record(requests.submit(@store.queue, caller, order, stamp, Clock.now()))
       :accepted(version)
     }
-    :amend(name, amendment) =>
-      @carry_out(requests.amend(@store.queue, caller, name, amendment, Clock.now()))
+    :amend(name, amendment) => {
+      change = requests.amend(@store.queue, caller, name, amendment, Clock.now())
+      is_postponed = @store.queue.shots[name].is_postponed_by(amendment)
+      @store.record(change)
+      if is_postponed { @postponed.push_unique(name) }
+      :done
+    }
     :retry(name) => @carry_out(requests.retry(@store.queue, caller, name))
     :remove(name) => @carry_out(requests.remove(@store.queue, caller, name))
     :overview => {

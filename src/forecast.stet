@@ -33,9 +33,11 @@ fn plan_if_missed(shot: Shot, now: Moment) -> Plan? {
   if shot.has_planned_frames_left() { Plan { ..shot.plan, outlook: :late } } else { none }
 }
 
-// Returns a change for each shot whose plan should now be different.
-pub fn replans(queue: Queue, workers: Int, now: Moment) -> List<Change> {
-  if is_sampling(queue, now) { return [] }
+// Returns a change for each shot whose plan should now be different. `postponed` names the late
+// shots that have just been given a later deadline, which are judged afresh whatever is running.
+pub fn replans(queue: Queue, workers: Int, now: Moment, postponed: [Text] = []) -> List<Change> {
+  waits_for_samples = is_sampling(queue, now)
+  if waits_for_samples and postponed.is_empty() { return [] }
   var machine = Machine { now, workers }, demands = List<Demand>(), names = List<Text>()
   for name, shot in queue.shots {
     if not shot.frames.any(frame => frame is :pending | :running(_)) { continue }
@@ -44,7 +46,7 @@ pub fn replans(queue: Queue, workers: Int, now: Moment) -> List<Change> {
     times =
       estimates.frame_times(shot.frames, now) else List<RenderTime>.filled(shot.frames.size, 0s)
     machine.running.append(time_left_running(shot, times, now))
-    if is_open(shot, now) {
+    if is_open(shot, now) or postponed.has(name) {
       machine.samples.append(waiting_samples(shot, times, now))
       demands.push(demand_of(shot, times, now))
       names.push(name)
@@ -54,8 +56,14 @@ pub fn replans(queue: Queue, workers: Int, now: Moment) -> List<Change> {
   var changes = List<Change>()
   for at, plan in planner.plan(demands, machine) {
     shot = queue.shots[names[at]]
-    if plan == shot.plan or awaits_first_time(shot, machine) or stays_late(shot, plan) { continue }
-    changes.push(:planned(names[at], plan, now))
+    if plan == shot.plan { continue }
+    keeps_plan = if postponed.has(names[at]) {
+      stays_late(shot, plan) and is_known_to_overrun(shot, now)
+    } else {
+      stays_late(shot, plan) or waits_for_samples or awaits_first_time(shot, machine)
+    }
+
+    if not keeps_plan { changes.push(:planned(names[at], plan, now)) }
   }
 
   changes
@@ -68,6 +76,20 @@ fn stays_late(shot: Shot, proposed: Plan) -> Bool {
     and proposed.stride == shot.plan.stride
     and shot.count(:waiting) == 0
     and shot.has_planned_frames_left()
+}
+
+// Whether a planned frame that's running is estimated to end after the deadline. The guess that a
+// frame will run for as long again isn't reason enough to call a shot late.
+fn is_known_to_overrun(shot: Shot, now: Moment) -> Bool {
+  times = estimates.frame_times(shot.frames, now) else return false
+  for offset, frame in shot.frames {
+    :running(since) = frame else continue
+    if shot.plan.stride.includes(offset) and since + times[offset] > shot.order.deadline {
+      return true
+    }
+  }
+
+  false
 }
 
 // Whether there's anything left to decide about a shot.

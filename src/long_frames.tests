@@ -168,6 +168,54 @@ test "a late shot isn't called on time just because its last frame has started" 
   })
 }
 
+const on_time_again = "walk v1: there's now time for every frame"
+
+test "a later deadline has a shot judged afresh, when all that's left is running" {
+  is_sampling = each(false, true)
+  with_machine(() => {
+    _ = start_walk("drags")
+    if is_sampling { _ = frames("submit crowd a.scene --frames 1-40 --by 4h") }
+    _ = frames("amend walk --by 8h")
+    wait(2s)
+    expect plan_of("walk") == "every frame" and strip("walk") == "fffffrffffffffffffff"
+    expect mail() == [late("walk"), on_time_again]
+  })
+}
+
+test "a later deadline is acted on while the shot's own samples are waiting" {
+  with_machine(() => {
+    _ = start_daemon("--notify mail")
+    _ = frames("submit walk a.scene --frames 1-20 --by 10s --every-frame")
+    wait(20s)
+    _ = frames("amend walk --by 8h")
+    wait(2s)
+    expect plan_of("walk") == "every frame" and mail() == [late("walk"), on_time_again]
+  })
+}
+
+test "an owner is told again if a shot misses its later deadline too" {
+  with_machine(() => {
+    _ = start_walk("drags")
+    _ = frames("amend walk --by 20s")
+    wait(21s)
+    expect mail() == [late("walk"), on_time_again, late("walk")]
+  })
+}
+
+test "a shot stays late unless it's given a later deadline that its running frame should meet" {
+  amendment = each("--by 30s", "--by 5s", "--priority 90")
+  with_machine(() => {
+    _ = start_daemon("--notify mail")
+    _ = frames("submit walk a.scene --frames 1-2 --by 80s --every-frame")
+    wait(70s)
+    _ = frames("amend walk {amendment}")
+    wait(2s)
+    expect strip("walk") == "fr" and plan_of("walk") == "every frame, late"
+    wait(2m)
+    expect mail() == [late("walk")]
+  })
+}
+
 type Few = Int where 1 <= it <= 9
 type Workers = Int where 1 <= it <= 3
 type Trouble = nothing | drags | crashes

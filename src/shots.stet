@@ -252,6 +252,11 @@ pub fn Shot.retry_failed(edit self) {
   }
 }
 
+// Whether this gives a late shot more time.
+pub fn Shot.is_postponed_by(self, amendment: Amendment) -> Bool {
+  @plan.is_late() and amendment.deadline is some(deadline) and deadline > @order.deadline
+}
+
 pub fn Shot.amend(edit self, amendment: Amendment) {
   @order.priority = amendment.priority else @order.priority
   @order.deadline = amendment.deadline else @order.deadline
