@@ -14,7 +14,6 @@ import ./scenes
 import ./schedule
 import ./sessions { Sessions }
 import ./shots { Outcome }
-import ./spacing
 import ./state { Change, Job, Queue }
 import ./store { Store }
 
@@ -127,10 +126,9 @@ fn Daemon.advance(edit self) {
   while @renders.has_free_worker() and not tasks.is_canceled() {
     now = Clock.now()
     job = schedule.next_job(@store.queue, now) else return
+    were_plans_waiting = forecast.is_sampling(@store.queue, now)
     @start(job, now)
-
-    // The plans may have been waiting for this frame to start.
-    if spacing.is_sample(@store.queue.shots[job.name], job.offset) { @replan() }
+    if were_plans_waiting { @replan() }  // That may have been the last sample.
   }
 }
 

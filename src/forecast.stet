@@ -99,7 +99,7 @@ fn is_open(shot: Shot, now: Moment) -> Bool {
 
 // While samples are next in line, a new plan would change nothing that's rendered, and each sample
 // might overturn it. So the plans wait for them, unless they're taking longer than their share.
-fn is_sampling(queue: Queue, now: Moment) -> Bool {
+pub fn is_sampling(queue: Queue, now: Moment) -> Bool {
   deadlines = queue.shots.filter_map((_, shot) => {
     if now < shot.order.deadline and is_open(shot, now) { shot.order.deadline } else { none }
   })
@@ -110,8 +110,13 @@ fn is_sampling(queue: Queue, now: Moment) -> Bool {
   )
 }
 
+// Samples are a shot's most widely spaced frames, so one that's waiting goes before its others.
 fn has_sample_next(shot: Shot) -> Bool {
-  spacing.next_frame(shot) is some(offset) and spacing.is_sample(shot, offset)
+  for offset in 0..shot.frames.size by spacing.between_samples(shot.frames.size) {
+    if shot.status(offset) is :waiting { return true }
+  }
+
+  false
 }
 
 // Until one of a shot's frames has been timed, its estimates keep growing, and it would be thinned

@@ -76,9 +76,9 @@ fn Night.start(edit self, job: Job, workers: Int, now: Moment) {
     expect promises_fit(@queue, workers, now)
   }
 
-  is_sample = spacing.is_sample(shot, job.offset)
+  were_plans_waiting = is_sampling(@queue, now)
   @queue.apply(:started(job, now))
-  if is_sample { @replan(workers, now) }
+  if were_plans_waiting { @replan(workers, now) }
 }
 
 fn play(costs: [Costed], workers: Int, until: Moment = evening + 10h) -> Night {
