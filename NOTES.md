@@ -30,6 +30,7 @@
 - A late shot that's given a later deadline is judged afresh at once, even while samples are next in line. If all that's left is running, it's on time unless its timed frames say that it will end too late.
 - An owner is told once that a shot is late, also across a restart, unless it has been on time in between.
 - After its deadline a shot's spacing is fixed. Its waiting frames rank as if due in 24 hours, and get only spare time.
+- A restart forgets how long the running frames had taken. So a shot with no timed frame that was only expected to be late may be called on time again for a while.
 - A render is never stopped to make way for another, and has no time limit unless the operator sets one.
 - A failed frame stays failed until `retry`. Its owner is told once for each kind of failure in a shot.
 - If the render command won't start or the journal can't be written, no frame fails for it. The daemon starts nothing for 30 seconds, and tries again.

@@ -97,6 +97,13 @@ done
 wait_for lists run '^1 +finished'
 test "$(cat q/frames/run/v1/run.0001.exr)" = whole
 
+# A frame that's still running at the deadline is reported, with no request to wake the daemon.
+echo 'sleep 100' > scenes/hangs
+"$PROGRAM" submit poster hangs --frames 1 --by 3s
+wait_for grep -qs "poster v1: .*won't be done by the deadline" mailbox
+lists poster 'every frame, late'
+"$PROGRAM" remove poster
+
 # Two workers can't render 4,000 one-second frames in a quarter of an hour, so the owner is told.
 "$PROGRAM" submit crowd second --frames 1-4000 --by 15m
 wait_for grep -qs "^to $(id -un): crowd v1: .*every fourth frame" mailbox
