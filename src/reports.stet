@@ -81,13 +81,21 @@ pub data NoticeLine { at: Moment, shot: Text, version: Int, message: Text }
 
 // The notices about one user's shots, oldest first.
 pub fn notices_for(queue: Queue, user: User) -> List<NoticeLine> {
+  // An owner is shown every notice of every shot of theirs.
+  claim every name, shot in queue.shots {
+    shot.owner.id != user.id
+      or every notice in shot.notices { result.has(notice_line(name, shot.version, notice)) }
+  }
+
   var lines = List<NoticeLine>()
   for name, shot in queue.shots {
     if shot.owner.id != user.id { continue }
-    for Notice { at, news } in shot.notices {
-      lines.push(NoticeLine { at, shot: name, version: shot.version, message: news.message() })
-    }
+    for notice in shot.notices { lines.push(notice_line(name, shot.version, notice)) }
   }
 
   lines.sorted_by(line => line.at)
+}
+
+fn notice_line(name: Str, version: Int, notice: Notice) -> NoticeLine {
+  NoticeLine { at: notice.at, shot: name, version, message: notice.news.message() }
 }

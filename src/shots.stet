@@ -111,6 +111,12 @@ pub type News = replanned(Plan) | failed(frame: FrameNumber, failure: Failure)
 // Something that a shot's owner should know.
 pub data Notice { at: Moment, news: News }
 
+// The plan that an owner expects after reading these notices.
+pub spec fn last_told(notices: [Notice]) -> Plan {
+  latest = notices.last_where(notice => notice.news is :replanned(_))
+  if latest?.news is some(:replanned(plan)) { plan } else { Plan {} }
+}
+
 pub fn News.message(self) -> Text {
   match self {
     :replanned(plan) if plan.is_late() =>
@@ -137,10 +143,12 @@ pub type Shot {
   claim @frames.size == @order.range.last - @order.range.first + 1
   // A shot that needs every frame is never thinned.
   claim if @order.needs_every_frame { @plan.stride is :every_frame }
-  // Nobody's shot is thinned without a notice that says how.
-  claim @plan.stride is :every_frame or any notice in @notices {
-    notice.news is :replanned(told) and told.stride == @plan.stride
-  }
+  // If a shot is thinned, the latest notice of its plan says how.
+  claim @plan.stride is :every_frame or last_told(@notices).stride == @plan.stride
+  // That notice says that it's late just if it is.
+  claim last_told(@notices).is_late() == @plan.is_late()
+  // No notice is ever changed or dropped.
+  claim every method { (old @notices).is_prefix_of(@notices) }
 
 pub Shot is Bytes
 
