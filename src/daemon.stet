@@ -192,10 +192,7 @@ fn Daemon.answer(edit self, caller: Caller, request: Request) -> Reply {
     }
     :retry(name) => @carry_out(requests.retry(@store.queue, caller, name))
     :remove(name) => @carry_out(requests.remove(@store.queue, caller, name))
-    :overview => {
-      summaries = @store.queue.shots.map((_, shot) => reports.summary(shot))
-      :overview(summaries.sorted_by(summary => summary.order.name[..]))
-    }
+    :overview => :overview(reports.overview(@store.queue, Clock.now()))
     :notices => :notices(reports.notices_for(@store.queue, caller.user))
     :list(name) => :listing(reports.listing(requests.find(@store.queue, name), Clock.now()))
   }

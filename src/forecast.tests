@@ -234,5 +234,5 @@ test "a running frame that the planned spacing leaves out doesn't make a shot la
   queue.apply(:ended(first, :finished(1m), evening + 1m))
   expect missed_reviews(queue, evening + 11h).is_empty()
   expect replans(queue, 2, evening + 11h).is_empty()
-  expect not reports.summary(queue.shots["a"]).is_late
+  expect not reports.summary(queue.shots["a"], evening + 11h).is_late
 }

@@ -156,6 +156,46 @@ test "a shot is late even if its frame ends before the journal can take that" {
   })
 }
 
+test "a missed deadline is listed while the disk is full, and told once there's room" {
+  with_machine(() => {
+    write_file("scenes/jump", "5m")
+    _ = start_daemon("--notify mail")
+    _ = frames("submit jump jump --frames 1 --by 10s")
+    wait(5s)
+    scenarios.set_disk_fault(:full)
+    wait(1m)
+    expect plan_of("jump") == "every frame, late"
+    scenarios.set_disk_fault(:ok)
+    wait(1m)
+    expect mail() == [late("jump")]
+  })
+}
+
+test "the first status after the clock has jumped past a deadline says late" {
+  command = each("status", "status jump")
+  with_machine(() => {
+    _ = start_daemon()
+    _ = frames("submit jump a.scene --frames 1 --by 1h")
+    wait(5s)
+    scenarios.move_clock(2h)
+    expect frames(command).contains("every frame, late")
+  })
+}
+
+test "every shot that missed its deadline while the daemon was down is late when it's back" {
+  with_machine(() => {
+    _ = start_daemon("--notify mail")
+    names = ["a", "b", "c"]
+    for name in names { _ = frames("submit {name} a.scene --frames 1 --by 1h") }
+    scenarios.power_loss()
+    scenarios.move_clock(2h)
+    _ = start_daemon("--notify mail")
+    wait(5s)
+    expect mail() == names.map(name => late(name))
+    expect frames("status").count("every frame, late") == 3
+  })
+}
+
 test "a late shot isn't called on time just because its last frame has started" {
   with_machine(() => {
     write_file("scenes/walk", "40s")

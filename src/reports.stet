@@ -11,7 +11,7 @@ pub data Summary {
   owner: Text,
   version: Int,
   plan: Plan,
-  is_late: Bool = false,  // its plan is late, and some planned frames are still to go
+  is_late: Bool = false,  // some planned frames are still to go, and won't be done by the deadline
   counts: Counts,
 }
 
@@ -25,7 +25,30 @@ pub data FrameLine {
 
 pub data Listing { summary: Summary, frames: List<FrameLine> }
 
-pub fn summary(shot: Shot) -> Summary {
+// A shot with planned frames to go is listed as late from its deadline on, and before that if its
+// owner has been told so.
+pub spec fn describes(listed: Summary, shot: Shot, now: Moment) -> Bool {
+  is_behind = shot.order.deadline <= now or shots.last_told(shot.notices).is_late()
+  listed.order == shot.order
+    and listed.version == shot.version
+    and listed.plan == shot.plan
+    and listed.is_late == (is_behind and shot.has_planned_frames_left())
+}
+
+// Every shot, in order of name.
+pub fn overview(queue: Queue, now: Moment) -> List<Summary> {
+  claim result.size == queue.shots.size
+  claim every _, shot in queue.shots {
+    any listed in result { describes(listed, shot, now) }
+  }
+
+  summaries = queue.shots.map((_, shot) => summary(shot, now))
+  summaries.sorted_by(listed => listed.order.name[..])
+}
+
+pub fn summary(shot: Shot, now: Moment) -> Summary {
+  claim describes(result, shot, now)
+
   counts = Counts {
     finished: shot.count(:finished),
     running: shot.count(:running),
@@ -39,12 +62,15 @@ pub fn summary(shot: Shot) -> Summary {
     owner: shot.owner.name,
     version: shot.version,
     plan: shot.plan,
-    is_late: shot.plan.is_late() and shot.has_planned_frames_left(),
+    // The plan only says so once the journal has taken that, which a full disk can hold up.
+    is_late: (shot.plan.is_late() or shot.order.deadline <= now) and shot.has_planned_frames_left(),
     counts,
   }
 }
 
 pub fn listing(shot: Shot, now: Moment) -> Listing {
+  claim describes(result.summary, shot, now)
+
   // Each frame of the range is listed once, in order, with its status.
   claim result.frames.size == shot.order.range.last - shot.order.range.first + 1
   claim every offset, line in result.frames {
@@ -63,7 +89,7 @@ pub fn listing(shot: Shot, now: Moment) -> Listing {
     frames.push(frame_line(shot, offset, times.map(all => all[offset])))
   }
 
-  Listing { summary: summary(shot), frames }
+  Listing { summary: summary(shot, now), frames }
 }
 
 fn frame_line(shot: Shot, offset: Size, estimate: RenderTime?) -> FrameLine {
