@@ -6,6 +6,7 @@ import tasks
 import ./forecast
 import ./frame_files
 import ./notifier { Notifier }
+import ./plans { Plan }
 import ./protocol { Reply, Request }
 import ./renders { Renders, Setup }
 import ./reports
@@ -61,6 +62,9 @@ pub fn run(setup: Setup, notify_program: Setting?) {
 }
 
 fn Daemon.serve(edit self) {
+  // The daemon never goes back to sleep without trying to bring the queue up to date.
+  claim before wait_for_any(_, _, _) { Daemon.advance.calls.size > wait_for_any.calls.size }
+
   loop {
     began = Clock.now()
     @advance() catch e {
@@ -82,6 +86,10 @@ fn Daemon.serve(edit self) {
 
 // The daemon wakes at each deadline that hadn't passed when it last looked.
 fn time_to_sleep(queue: Queue, looked: Moment, now: Moment) -> Duration {
+  claim every _, shot in queue.shots {
+    if shot.order.deadline > looked { result <= max(shot.order.deadline - now, 0s) }
+  }
+
   var limit = tick
   for _, shot in queue.shots {
     if shot.order.deadline > looked { limit = min(limit, max(shot.order.deadline - now, 0s)) }
@@ -114,6 +122,9 @@ fn Daemon.collect_renders(edit self) {
 
 // Saves what has happened, brings the plans up to date, and gives each free worker a frame.
 fn Daemon.advance(edit self) {
+  // Nothing but a failure puts off the look for missed reviews.
+  claim if succeeds { Daemon.replan returned _ }
+
   while copy @unsaved.first() is some(change) {
     // A frame that ends after the deadline was still running at it.
     if change is :ended(_, _, at) { @record_missed_reviews(at) }
@@ -121,25 +132,48 @@ fn Daemon.advance(edit self) {
     _ = @unsaved.pop_front()
   }
 
-  @replan()
+  @replan(Clock.now())
   if Clock.monotonic() < @paused_until { return }
   while @renders.has_free_worker() and not tasks.is_canceled() {
     now = Clock.now()
     job = schedule.next_job(@store.queue, now) else return
     were_plans_waiting = forecast.is_sampling(@store.queue, now)
     @start(job, now)
-    if were_plans_waiting { @replan() }  // That may have been the last sample.
+    if were_plans_waiting { @replan(Clock.now()) }  // That may have been the last sample.
   }
 }
 
 fn Daemon.record_missed_reviews(edit self, now: Moment) {
-  for change in forecast.missed_reviews(@store.queue, now) { @store.record(change) }
+  // No shot in the queue is overlooked.
+  claim if succeeds {
+    every _, shot in @store.queue.shots { not forecast.has_missed_unnoticed(shot, now) }
+  }
+
+  changes = forecast.missed_reviews(@store.queue, now)
+  for at, change in changes {
+    invariant every name, shot in @store.queue.shots {
+      if forecast.has_missed_unnoticed(shot, now) {
+        changes[at..].has(:planned(name, Plan { ..shot.plan, outlook: :late }, now))
+      }
+    }
+
+    @store.record(change)
+  }
 }
 
-fn Daemon.replan(edit self) {
-  now = Clock.now()
+fn Daemon.replan(edit self, now: Moment) {
+  // A new plan never takes back the notice of a missed review.
+  claim if succeeds {
+    every _, shot in @store.queue.shots { not forecast.has_missed_unnoticed(shot, now) }
+  }
+
   @record_missed_reviews(now)
+  spec planned = @store.queue
   for change in forecast.replans(@store.queue, @renders.setup.workers, now, @postponed) {
+    invariant every name, shot in @store.queue.shots {
+      planned.shots.get(name)?.order == shot.order and not forecast.has_missed_unnoticed(shot, now)
+    }
+
     @store.record(change)
   }
 

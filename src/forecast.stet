@@ -7,9 +7,30 @@ import ./shots { RenderTime, Shot }
 import ./spacing
 import ./state { Change, Queue }
 
+// Whether a shot is past its deadline with planned frames to go, and its latest notice doesn't say
+// so.
+pub spec fn has_missed_unnoticed(shot: Shot, now: Moment) -> Bool {
+  shot.order.deadline <= now
+    and not shots.last_told(shot.notices).is_late()
+    and shot.has_planned_frames_left()
+}
+
 // Returns a change for each shot that has missed its review and isn't yet known to be late. That
 // takes no estimates, so it doesn't wait for samples.
 pub fn missed_reviews(queue: Queue, now: Moment) -> List<Change> {
+  claim every name, shot in queue.shots {
+    if has_missed_unnoticed(shot, now) {
+      result.has(:planned(name, Plan { ..shot.plan, outlook: :late }, now))
+    }
+  }
+
+  claim every change in result {
+    change is :planned(name, plan, _)
+      and queue.shots.get(name) is some(shot)
+      and has_missed_unnoticed(shot, now)
+      and plan == Plan { ..shot.plan, outlook: :late }
+  }
+
   queue.shots.filter_map((name, shot) => {
     plan_if_missed(shot, now).map(plan => Change.planned(name, plan, now))
   })
@@ -36,10 +57,24 @@ fn plan_if_missed(shot: Shot, now: Moment) -> Plan? {
 // Returns a change for each shot whose plan should now be different. `postponed` names the late
 // shots that have just been given a later deadline, which are judged afresh whatever is running.
 pub fn replans(queue: Queue, workers: Int, now: Moment, postponed: [Text] = []) -> List<Change> {
+  // A shot that's past its deadline is never called on time again, or given another spacing.
+  claim every change in result {
+    change is :planned(name, plan, _)
+      and queue.shots.get(name) is some(shot)
+      and (now < shot.order.deadline or (plan.is_late() and plan.stride == shot.plan.stride))
+  }
+
   waits_for_samples = is_sampling(queue, now)
   if waits_for_samples and postponed.is_empty() { return [] }
   var machine = Machine { now, workers }, demands = List<Demand>(), names = List<Text>()
   for name, shot in queue.shots {
+    invariant demands.size == names.size
+    invariant every at, demand in demands {
+      queue.shots.get(names[at]) is some(source)
+        and demand.deadline == source.order.deadline
+        and demand.current == source.plan
+    }
+
     if not shot.frames.any(frame => frame is :pending | :running(_)) { continue }
 
     // A shot that there's nothing to go by yet takes nothing from the others.

@@ -52,9 +52,21 @@ pub data Machine {
 
 // Returns a plan for each demand. Of two that are equally important, the earlier one is favored.
 pub fn plan(demands: [Demand], machine: Machine) -> List<Plan> {
+  claim result.size == demands.size
+
+  // After its deadline, a shot is late and its spacing is fixed.
+  claim every at, demand in demands {
+    if demand.deadline <= machine.now {
+      result[at].is_late() and result[at].stride == demand.current.stride
+    }
+  }
+
   var budget = Budget.new(demands, machine)
   var chosen = demands.map(demand => Plan { stride: thinnest(demand) })
-  ranked = List.filled_by(demands.size, at => at).sorted_by(at => -demands[at].priority)
+  positions = List.filled_by(demands.size, at => at)
+  prove every at in 0..demands.size { positions[at] == at and positions.has(at) }
+  ranked = positions.sorted_by(at => -demands[at].priority)
+  prove every at in 0..demands.size { ranked.has(at) }
   live = ranked.filter(at => demands[at].deadline > machine.now)
   for at in live {
     if not budget.admit(demands[at]) { chosen[at].outlook = :crowded_out }
@@ -70,7 +82,14 @@ pub fn plan(demands: [Demand], machine: Machine) -> List<Plan> {
     for at in equals { budget.fill_in(demands[at], edit chosen[at], :every_second) }
   }
 
-  for at in ranked.filter(at => demands[at].deadline <= machine.now) {
+  overdue = ranked.filter(at => demands[at].deadline <= machine.now)
+  prove every at, demand in demands { demand.deadline > machine.now or overdue.has(at) }
+  for done, at in overdue {
+    invariant chosen.size == demands.size
+    invariant every earlier in overdue[..done] {
+      chosen[earlier].is_late() and chosen[earlier].stride == demands[earlier].current.stride
+    }
+
     chosen[at] = Plan { ..demands[at].current, outlook: budget.catch_up(demands[at]) }
   }
 

@@ -28,6 +28,18 @@ pub type Change =
 
 pub Change is Bytes { is_saved = true }
 
+// The name of the shot that a change is for.
+pub spec fn subject(change: Change) -> Str {
+  match change {
+    :submitted(submission) => submission.order.name
+    :started(job, _) | :ended(job, _, _) => job.name
+    :notice_sent(id) => id.name
+    :abandoned(name, _, _) | :planned(name, _, _) => name
+    :retried(name) | :amended(name, _) | :removed(name, _) => name
+    :restored(shot) => shot.order.name
+  }
+}
+
 pub fn Queue.new() -> Queue { Queue {} }
 
 // The version that a shot gets if it's submitted now.

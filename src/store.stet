@@ -19,6 +19,16 @@ pub fn Store.open(folder: Path) -> Store {
 // The change is on the disk before anyone can see it. If this fails, the queue is as it was.
 pub fn Store.record(edit self, change: Change) {
   claim before Queue.apply(_, _) { wal.BlockingLog.append returned _ }
+  claim if fails { identical(@queue, old @queue) }
+
+  // A change leaves every other shot alone.
+  claim every name: Text {
+    name == state.subject(change) or @queue.shots.get(name) == (old @queue).shots.get(name)
+  }
+
+  claim if succeeds and change is :planned(name, plan, _) and @queue.shots.get(name) is some(shot) {
+    shot.plan.outlook == plan.outlook and shot.order == (old @queue).shots.get(name)?.order
+  }
 
   _ = @journal.repair()  // If it's still broken, the append says why.
   @journal.append(bytes.encode(change))
