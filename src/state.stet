@@ -8,6 +8,7 @@ pub type Queue {
   // A removed shot's frames stay on the disk, so its name mustn't get the same version again.
   removed_versions: Map<Text, Int> = Map(),
 }
+  claim every name, shot in @shots { shot.order.name == name }
 
 // One frame of one version of a shot.
 pub data Job { name: Text, version: Int, offset: Size }
@@ -42,10 +43,15 @@ pub spec fn subject(change: Change) -> Str {
 
 pub fn Queue.new() -> Queue { Queue {} }
 
-// The version that a shot gets if it's submitted now.
-pub fn Queue.next_version(self, name: Str) -> Int {
-  max(@shots.get(name)?.version else 0, @removed_versions.get(name) else 0) + 1
+// The highest version that a name has had, or 0.
+fn Queue.last_version(self, name: Str) -> Int {
+  claim if @shots.get(name) is some(shot) { result >= shot.version }
+
+  max(@shots.get(name)?.version else 0, @removed_versions.get(name) else 0)
 }
+
+// The version that a shot gets if it's submitted now.
+pub fn Queue.next_version(self, name: Str) -> Int { @last_version(name) + 1 }
 
 // Returns false if the job's version of its shot has been replaced.
 pub fn Queue.is_current(self, job: Job) -> Bool { @shots.get(job.name)?.version == job.version }
@@ -74,10 +80,14 @@ pub fn Queue.apply(edit self, change: Change) {
     }
   }
 
-  // A new version has a new number, and starts with every frame to do.
+  // A name's highest version is never forgotten, even when its shot is removed.
+  claim change is :restored(_)
+    or every name: Text { @last_version(name) >= (old self).last_version(name) }
+
+  // A new version has a higher number than that, and starts with every frame to do.
   claim if change is :submitted(submission) {
     @shots.get(submission.order.name) is some(shot)
-      and shot.version > ((old @shots).get(submission.order.name)?.version else 0)
+      and shot.version > (old self).last_version(submission.order.name)
       and every frame in shot.frames { frame is :pending }
   }
 
@@ -100,8 +110,8 @@ pub fn Queue.apply(edit self, change: Change) {
     :retried(name) => if edit @shots.get(name) is some(shot) { shot.retry_failed() }
     :amended(name, amendment) => if edit @shots.get(name) is some(shot) { shot.amend(amendment) }
     :removed(name, version) => {
+      @removed_versions[name] = max(version, @last_version(name))
       @shots.retain((other, _) => other != name)
-      @removed_versions[name] = version
     }
     :restored(shot) => @shots[shot.order.name] = shot
   }
@@ -109,8 +119,51 @@ pub fn Queue.apply(edit self, change: Change) {
 
 // Returns the changes that make this queue from an empty one.
 pub fn Queue.as_changes(self) -> List<Change> {
+  claim every name, version in @removed_versions { result.has(:removed(name, version)) }
+  claim every _, shot in @shots { result.has(:restored(shot)) }
+
+  // The removals come first, since a removed name may have been submitted again.
+  claim every at, change in result {
+    if at < @removed_versions.size {
+      change is :removed(name, _) and @removed_versions.has(name)
+    } else {
+      change is :restored(shot) and @shots.get(shot.order.name) == shot
+    }
+  }
+
   removals = @removed_versions.map((name, version) => Change.removed(name, version))
   removals + @shots.map((_, shot) => Change.restored(shot))
+}
+
+// What a restart makes of a checkpoint. It's here for its claims, since a lemma can't edit a queue.
+pub fn Queue.after_checkpoint(self) -> Queue {
+  // A checkpoint loses no shot, and no removed shot's version.
+  claim every name: Text { result.shots.get(name) == @shots.get(name) }
+  claim every name: Text { result.last_version(name) >= @last_version(name) }
+
+  var rebuilt = Queue.new()
+  changes = @as_changes()
+  for at, change in changes {
+    invariant every name, shot in rebuilt.shots { @shots.get(name) == shot }
+    invariant every name, _ in rebuilt.removed_versions { @removed_versions.has(name) }
+    invariant every earlier in 0..at {
+      if changes[earlier] is :restored(shot) { rebuilt.shots.has(shot.order.name) }
+    }
+
+    invariant every earlier in 0..at {
+      if changes[earlier] is :removed(name, version) {
+        rebuilt.removed_versions.get(name) is some(kept) and kept >= version
+      }
+    }
+
+    rebuilt.apply(change)
+  }
+
+  prove every name, version in @removed_versions {
+    rebuilt.removed_versions.get(name) is some(kept) and kept >= version
+  }
+
+  rebuilt
 }
 
 pub fn Queue.running_jobs(self) -> List<Job> {
