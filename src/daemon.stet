@@ -182,6 +182,8 @@ fn Daemon.replan(edit self, now: Moment) {
 }
 
 fn Daemon.start(edit self, job: Job, now: Moment) {
+  proved require @store.queue.is_current(job)
+
   if scenes.problem(@renders.setup.scenes, @store.queue.shots[job.name]) is some(failure) {
     return @store.record(:abandoned(job.name, failure, now))
   }

@@ -13,6 +13,10 @@ pub fn finished_folder(top: Path, name: Str, version: Int) -> Path {
   "{top}/frames/{name}/v{version}"
 }
 
+test "each version of each shot has a folder of its own" (shot: Size, version: Size) {
+  expect finished_folder("q", "sh{shot}", version).display() == "q/frames/sh{shot}/v{version}"
+}
+
 // Removes the drafts that an earlier daemon left.
 pub fn clear_drafts(top: Path) { io.remove_tree("{top}/drafts") }
 
@@ -26,7 +30,14 @@ pub type Draft {
   file_name: Text,
 }
 
+// Whether publishing a draft puts it in the folder of this version of a shot.
+pub spec fn Draft.is_for(self, top: Path, name: Str, version: Int) -> Bool {
+  @destination.bytes == finished_folder(top, name, version).bytes
+}
+
 pub fn Draft.create(top: Path, shot: Shot, frame: FrameNumber, extension: Extension) -> Draft {
+  claim if succeeds { result.is_for(top, shot.order.name, shot.version) }
+
   name = shot.order.name
   logs: Path = "{top}/logs/{name}/v{shot.version}"
   io.make_folders(logs, durable: false)
@@ -47,11 +58,15 @@ pub fn Draft.create(top: Path, shot: Shot, frame: FrameNumber, extension: Extens
   }
 }
 
+// This is only for the claim below, which can't write out a path itself.
+fn file_in(folder: Path, name: Str) -> Path { "{folder}/{name}" }
+
 // Returns false if the render wrote nothing. Otherwise the frame will now outlast a power cut.
 pub fn Draft.publish(self) -> Bool {
   claim if succeeds and result { io.rename returned _ }
-  claim before io.rename(from, _, durable) {
+  claim before io.rename(from, to, durable) {
     durable
+      and to.bytes == file_in(@destination, @file_name).bytes
       and from.bytes == @file.bytes
       and last io.stat_no_follow(looked_at) returned some(found)
       and looked_at.bytes == @file.bytes

@@ -27,6 +27,10 @@ pub type Renders {
   commands: Children<Job>,
   attempts: Map<Job, Attempt> = Map(),
 }
+  // Each render's frame is bound for the folder of the version that it was started for.
+  claim every job, attempt in @attempts {
+    attempt.draft.is_for(@setup.folder, job.name, job.version)
+  }
 
 type Attempt { draft: Draft, began: MonotonicTime }
 
@@ -39,6 +43,8 @@ pub fn Renders.has_free_worker(self) -> Bool { @attempts.size < @setup.workers }
 
 // If this succeeds, `next_ended` will return the job, even if the command didn't start.
 pub fn Renders.start(edit self, queue: Queue, job: Job) {
+  proved require queue.is_current(job)
+
   shot = queue.shots[job.name]
   frame = shot.frame_number(job.offset)
   draft = Draft.create(@setup.folder, shot, frame, @setup.extension)
@@ -76,9 +82,21 @@ pub fn Renders.stop_all(edit self) { @commands.stop_all() }
 
 // Returns the next render that has ended. If it finished, its frame is in place.
 pub fn Renders.next_ended(edit self, queue: Queue) -> (Job, Outcome)? {
+  // A render only finishes if its version is still queued, and its frame is in that one's folder.
+  claim if result is some((_, :finished(_))) { Draft.publish returned true }
+  claim every Draft.publish(draft) returned _ {
+    result is some((job, _))
+      and queue.is_current(job)
+      and draft.is_for(@setup.folder, job.name, job.version)
+  }
+
   while @commands.next() is some(event) {
+    invariant Draft.publish never called
+    invariant identical(@setup, old @setup) and identical(@attempts, old @attempts)
+
     :exited(job, run) = event else continue
     attempt = @attempts.swap_remove(job) else panic("every command has an attempt")
+    prove attempt.draft.is_for(@setup.folder, job.name, job.version)
     took = Clock.monotonic() - attempt.began
     outcome = if queue.is_current(job) {
       conclude(attempt.draft, run, took, scenes.problem(@setup.scenes, queue.shots[job.name]))
@@ -104,6 +122,7 @@ fn conclude(
     run.status is :exited(0) and run.complete and scene_problem is none
   }
 
+  claim every Draft.publish(published) returned _ { identical(published, draft) }
   claim (result is :finished(_)) == (Draft.publish returned true)
 
   match run.status {

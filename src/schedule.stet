@@ -60,6 +60,8 @@ fn turn_of(shot: Shot, now: Moment) -> Turn? {
 }
 
 pub fn next_job(queue: Queue, now: Moment) -> Job? {
+  claim if result is some(job) { queue.is_current(job) }
+
   turns = queue.shots.filter_map((_, shot) => turn_of(shot, now))
   turn = try turns.min()
   Job { name: turn.name, version: turn.version, offset: turn.offset }
