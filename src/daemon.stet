@@ -208,7 +208,38 @@ fn Daemon.answer_calls(edit self) {
   }
 }
 
+spec fn is_asked_for(change: Change, request: Request) -> Bool {
+  match request {
+    :submit(order) => change is :submitted(submission) and submission.order == order
+    :amend(name, amendment) => change == :amended(name, amendment)
+    :retry(name) => change == :retried(name)
+    :remove(name) => change is :removed(removed, _) and removed == name
+    :overview | :notices | :list(_) => false
+  }
+}
+
 fn Daemon.answer(edit self, caller: Caller, request: Request) -> Reply {
+  // Whatever is asked, nobody else's shot is touched, unless the operator asks.
+  claim every name, shot in old @store.queue.shots {
+    caller.is_operator or shot.owner.id == caller.user.id or @store.queue.shots.get(name) == shot
+  }
+
+  // Nothing is written to the journal but a change to the shot that was named and checked.
+  claim before Store.record(store, change) {
+    is_asked_for(change, request)
+      and requests.may_change(store.queue, caller, state.subject(change))
+  }
+
+  // A request is only reported as carried out once it has been saved.
+  claim if succeeds and result is :accepted(_) | :done { Store.record returned _ }
+  claim if succeeds and result is :accepted(version) {
+    request is :submit(order)
+      and @store.queue.shots.get(order.name) is some(shot)
+      and shot.order == order
+      and shot.owner == caller.user
+      and shot.version == version
+  }
+
   match request {
     :submit(order) => {
       stamp = scenes.stamp_of(@renders.setup.scenes, order.scene) catch e {

@@ -32,7 +32,7 @@ pub fn find(queue: Queue, name: Str) -> read Shot {
   queue.shots.get(name) else fail Refusal.no_such_shot
 }
 
-spec fn may_change(queue: Queue, caller: Caller, name: Str) -> Bool {
+pub spec fn may_change(queue: Queue, caller: Caller, name: Str) -> Bool {
   shot = queue.shots.get(name) else return true
   caller.is_operator or shot.owner.id == caller.user.id
 }
@@ -64,6 +64,11 @@ pub fn submit(
   now: Moment,
 ) -> Change {
   claim if succeeds { may_change(queue, caller, order.name) }
+  claim if succeeds {
+    result == :submitted(Submission { order, owner: caller.user, stamp, at: now })
+  }
+
+  claim (fails :not_yours(_)) == not may_change(queue, caller, order.name)
 
   if queue.shots.get(order.name) is some(earlier) { check_owner(earlier, caller) }
   if order.deadline <= now { fail Refusal.deadline_passed }
@@ -73,6 +78,8 @@ pub fn submit(
 
 pub fn amend(queue: Queue, caller: Caller, name: Str, amendment: Amendment, now: Moment) -> Change {
   claim if succeeds { may_change(queue, caller, name) }
+  claim if succeeds { result == :amended(name, amendment) }
+  claim (fails :not_yours(_)) == not may_change(queue, caller, name)
 
   check_owner(find(queue, name), caller)
   if amendment.deadline is some(deadline) and deadline <= now { fail Refusal.deadline_passed }
@@ -81,6 +88,8 @@ pub fn amend(queue: Queue, caller: Caller, name: Str, amendment: Amendment, now:
 
 pub fn retry(queue: Queue, caller: Caller, name: Str) -> Change {
   claim if succeeds { may_change(queue, caller, name) }
+  claim if succeeds { result == :retried(name) }
+  claim if queue.shots.has(name) and may_change(queue, caller, name) { succeeds }
 
   check_owner(find(queue, name), caller)
   :retried(name)
@@ -88,6 +97,8 @@ pub fn retry(queue: Queue, caller: Caller, name: Str) -> Change {
 
 pub fn remove(queue: Queue, caller: Caller, name: Str) -> Change {
   claim if succeeds { may_change(queue, caller, name) }
+  claim if succeeds { result is :removed(removed, _) and removed == name }
+  claim if queue.shots.has(name) and may_change(queue, caller, name) { succeeds }
 
   shot = find(queue, name)
   check_owner(shot, caller)
