@@ -7,6 +7,14 @@ import ./requests { Caller }
 import ./shots { User }
 
 pub fn identify(connection: net.Conn) -> Caller? {
+  claim if result is some(caller) {
+    last Sockets.peer_credentials returned :known(peer) and caller.user.id == peer.user
+  }
+
+  claim if result is some(caller) and caller.is_operator {
+    caller.user.id == 0 or (last Process.user returned own and caller.user.id == own)
+  }
+
   :known(peer) = Sockets.peer_credentials(connection) else return none
 
   // The name is only shown, so a user who can't be looked up goes by their number.

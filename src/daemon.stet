@@ -34,6 +34,7 @@ type Daemon {
   postponed: List<Text> = [],
   paused_until: MonotonicTime,
 }
+  claim every change in @unsaved { state.is_progress(change) }
 
 // Serves until the task is canceled.
 pub fn run(setup: Setup, notify_program: Setting?) {
@@ -125,6 +126,9 @@ fn Daemon.advance(edit self) {
   // Nothing but a failure puts off the look for missed reviews.
   claim if succeeds { Daemon.replan returned _ }
 
+  // Unless someone asks, the daemon records nothing but progress.
+  claim before Store.record(_, change) { state.is_progress(change) }
+
   while copy @unsaved.first() is some(change) {
     // A frame that ends after the deadline was still running at it.
     if change is :ended(_, _, at) { @record_missed_reviews(at) }
@@ -196,6 +200,13 @@ fn Daemon.start(edit self, job: Job, now: Moment) {
 }
 
 fn Daemon.answer_calls(edit self) {
+  // A request is answered for the caller that it came from.
+  claim before Daemon.answer(_, caller, request) {
+    last Sessions.next_call returned some(call)
+      and call.caller == caller
+      and call.request == request
+  }
+
   while @sessions.next_call() is some(call) {
     reply = @answer(call.caller, call.request) catch failure {
       :refused(match failure {

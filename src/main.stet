@@ -14,7 +14,14 @@ import ./frame_files { Extension }
 import ./protocol { Request }
 import ./renders { Setup, Workers }
 import ./shots { Amendment, FrameRange, Order, Priority, SceneName, ShotName }
+import ./state
+import ./store
 import ./views
+
+// The queue only changes where there's a claim about who may change it.
+claim never uses store.Store.record except [daemon.Daemon.answer, daemon.Daemon.advance]
+claim never uses daemon.Daemon.answer except [daemon.Daemon.answer_calls]
+claim never uses state.Queue.apply except [store.Store.record, store.Store.open]
 
 // A render queue that has something to watch by the morning review.
 data Frames {

@@ -41,6 +41,15 @@ pub spec fn subject(change: Change) -> Str {
   }
 }
 
+// Whether a change only records how the work on a shot is going.
+pub spec fn is_progress(change: Change) -> Bool {
+  change is :started(_, _)
+    | :ended(_, _, _)
+    | :abandoned(_, _, _)
+    | :planned(_, _, _)
+    | :notice_sent(_)
+}
+
 pub fn Queue.new() -> Queue { Queue {} }
 
 // The highest version that a name has had, or 0.
@@ -89,6 +98,14 @@ pub fn Queue.apply(edit self, change: Change) {
     @shots.get(submission.order.name) is some(shot)
       and shot.version > (old self).last_version(submission.order.name)
       and every frame in shot.frames { frame is :pending }
+  }
+
+  // Progress never removes or replaces a shot, or changes its owner or what they asked for.
+  claim not is_progress(change) or every name, was in old @shots {
+    @shots.get(name) is some(shot)
+      and shot.version == was.version
+      and shot.owner == was.owner
+      and shot.order == was.order
   }
 
   match change {
