@@ -43,6 +43,10 @@ fn mail() -> u8 {
   0
 }
 
+pub fn run_other_program(name: Str) -> u8 {
+  (if name == "mail" { mail() } else { render() }) catch _ { 1 }
+}
+
 pub fn with_machine(scene: fn()) {
   files: [(Str, [u8])] = [("/etc/passwd", "root:x:0:0::/root:/bin/sh\n"), ("scenes/a.scene", "1m")]
   scenarios.run(
@@ -50,7 +54,7 @@ pub fn with_machine(scene: fn()) {
     autostart: false,
     settings: ["FRAMES_QUEUE=q"],
     files: files,
-    other_programs: name => (if name == "mail" { mail() } else { render() }) catch _ { 1 },
+    other_programs: run_other_program,
     scene,
   )
 }
