@@ -55,3 +55,58 @@ test "whatever fails, an accepted shot is kept, and only whole frames of it are 
     expect listed_version() == 2 or (listed_version() == 1 and not is_accepted)
   })
 }
+
+// Remembers each frame of the shot `a` that has been listed as finished, with how many times it had
+// been rendered by then.
+type Witness { renders: Map<Int, Int> = Map() }
+
+fn times_rendered(frame: Int) -> Int { scenarios.count_writes_containing("frame {frame} of") }
+
+fn Witness.see(edit self, listing: Str) {
+  for offset, letter in studio.letters_of(listing).bytes {
+    frame = offset + 1
+    if @renders.get(frame) is some(before) {
+      expect letter == 'f' and times_rendered(frame) == before
+      expect read_file("q/frames/a/v1/a.000{frame}.exr") == "frame {frame} of 1s"
+    } else if letter == 'f' {
+      @renders[frame] = times_rendered(frame)
+      expect @renders[frame] > 0
+    }
+  }
+}
+
+// What a daemon that may still be starting lists, as soon as it answers.
+fn first_listing() -> Text {
+  scenarios.wait_for(10s, () => run_command("status a").exit_code == 0)
+  frames("status a")
+}
+
+test "whatever fails, a frame that was listed as finished stays so, and isn't rendered again" {
+  set_time_limit(120s)
+  with_machine(() => {
+    write_file("scenes/a.scene", "1s")
+    scenarios.main_host().start_service("{serve_arguments} --timeout 30s")
+    wait(1s)
+    _ = frames("submit a a.scene --frames 1-3 --by 8h")
+
+    var witness = Witness {}
+    simulate(
+      () => for _ in 0..3 {
+        wait(1.1s)
+        status = run_command("status a")
+        if status.exit_code == 0 { witness.see(status.stdout) }
+      }
+    )
+
+    witness.see(first_listing())
+    scenarios.power_loss()
+    scenarios.main_host().start()
+    witness.see(first_listing())
+
+    wait(2m)
+    _ = frames("retry a")
+    wait(10s)
+    witness.see(frames("status a"))
+    expect witness.renders.size == 3
+  })
+}

@@ -18,7 +18,8 @@ pub fn Store.open(folder: Path) -> Store {
 
 // The change is on the disk before anyone can see it. If this fails, the queue is as it was.
 pub fn Store.record(edit self, change: Change) {
-  claim before Queue.apply(_, _) { wal.BlockingLog.append returned _ }
+  claim before Queue.apply(_, applied) { applied == change and wal.BlockingLog.append returned _ }
+  claim before wal.BlockingLog.append(_, record) { record == bytes.encode(change) }
   claim if fails { identical(@queue, old @queue) }
 
   // A change leaves every other shot alone.

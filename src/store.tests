@@ -1,4 +1,5 @@
-import system { FakeDisk }
+import sim
+import system { FakeDisk, FakeLog }
 import ./samples { evening, order, submission }
 import ./state { Job }
 
@@ -42,4 +43,39 @@ test "a removed shot's version isn't used again after a checkpoint" {
   save_a_removal()
   store = Store.open("q")
   expect not store.queue.shots.has("a") and store.queue.next_version("a") == 3
+}
+
+// Logs "finished" for each frame that the journal has taken, and stops at the first failure.
+fn finish_frames() {
+  var store = Store.open("q")
+  store.journal.set_checkpoint_size(1)
+  for offset in 0..2 {
+    job = Job { name: "a", version: 1, offset }
+    store.record(:started(job, evening))
+    store.record(:ended(job, :finished(2s), evening))
+    Log.line("finished")
+  }
+}
+
+fn save_a_shot() {
+  var store = Store.open("q")
+  store.record(:submitted(submission(order("a", 2))))
+}
+
+// The daemon's scenes never write enough for a checkpoint.
+test "whatever fails during a checkpoint, no finished frame is lost" with Log = FakeLog.new() {
+  save_a_shot()
+  simulate(() => sim.with_crashes(() => {
+    // Nothing is done again after a crash, since that would hide a loss.
+    if Log.lines.has("began") { return }
+    Log.line("began")
+    finish_frames() catch _ {}
+  }))
+
+  Disk.restart(each(0, 1, 2))
+  store = Store.open("q")
+  frames = store.queue.shots["a"].frames
+  for offset in 0..Log.lines.count(line => line == "finished") {
+    expect frames[offset] == :finished(2s)
+  }
 }

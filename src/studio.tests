@@ -73,8 +73,9 @@ pub fn frames(arguments: Str) -> Text {
 }
 
 // A letter for each frame that `status` lists, where x is a failed one.
-pub fn strip(shot: Str) -> Text {
-  listing = frames("status {shot}")
+pub fn strip(shot: Str) -> Text { letters_of(frames("status {shot}")) }
+
+pub fn letters_of(listing: Str) -> Text {
   var letters = ""
   for line in listing.lines() {
     [number, status, ..] = line.words().list() else continue
