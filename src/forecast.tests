@@ -3,6 +3,7 @@ import ./reports
 import ./samples { evening, order, submission }
 import ./shots { Order }
 import ./state { Job }
+import ./thinning { is_needlessly_thin, is_timed }
 
 // A shot whose frames take `first` at its start, `last` at its end, and up to 20% more or less.
 data Costed { order: Order, first: Duration, last: Duration }
@@ -58,14 +59,21 @@ fn has_waiting_sample(shot: Shot) -> Bool {
 
 fn Night.replan(edit self, workers: Int, now: Moment) {
   for change in missed_reviews(@queue, now) { @queue.apply(change) }
+  steps_before = Map.of_pairs(@queue.shots.map((name, shot) => (copy name, shot.plan.stride.step)))
   for change in replans(@queue, workers, now) {
     @queue.apply(change)
     @plan_changes += 1
   }
 
   // Only a sample that hasn't started is a reason to leave a promise that can't be kept.
-  if not @queue.shots.any((_, shot) => has_waiting_sample(shot)) {
-    expect promises_fit(@queue, workers, now)
+  is_sampled = not @queue.shots.any((_, shot) => has_waiting_sample(shot))
+  if is_sampled { expect promises_fit(@queue, workers, now) }
+
+  // A shot is never thinned needlessly, and only stays so while plans are waiting for samples.
+  for name, shot in @queue.shots {
+    if shot.plan.stride.step > steps_before[name] or (is_sampled and is_timed(shot)) {
+      expect not is_needlessly_thin(@queue, shot, workers, now)
+    }
   }
 }
 
