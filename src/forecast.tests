@@ -1,12 +1,20 @@
 // Whole nights, in which the real planner and schedule are given frames of known lengths.
+import random
 import ./reports
 import ./samples { evening, order, submission }
-import ./shots { Order }
+import ./shots { Order, Submission }
 import ./state { Job }
 import ./thinning { is_needlessly_thin, is_timed }
 
-// A shot whose frames take `first` at its start, `last` at its end, and up to 20% more or less.
-data Costed { order: Order, first: Duration, last: Duration }
+// A shot whose frames take `first` at its start and `last` at its end. Unless it's steady, each
+// takes up to 20% more or less.
+data Costed {
+  order: Order,
+  first: Duration,
+  last: Duration,
+  is_steady: Bool = false,
+  submitted: Moment = evening,
+}
 
 fn costed(name: Str, frames: Int, priority: Int, each_takes: Duration) -> Costed {
   Costed { order: Order { ..order(name, frames), priority }, first: each_takes, last: each_takes }
@@ -14,6 +22,7 @@ fn costed(name: Str, frames: Int, priority: Int, each_takes: Duration) -> Costed
 
 fn Costed.time_of(self, offset: Size) -> Duration {
   smooth = @first + (@last - @first) * offset / @order.range.size()
+  if @is_steady { return smooth }
   smooth * (80 + offset * offset * 7919 % 1009 % 41) / 100
 }
 
@@ -91,8 +100,11 @@ fn Night.start(edit self, job: Job, workers: Int, now: Moment) {
 
 fn play(costs: [Costed], workers: Int, until: Moment = evening + 10h) -> Night {
   var night = Night {}, now = evening, running = List<(Moment, Duration, Job)>()
-  for cost in costs { night.queue.apply(:submitted(submission(cost.order))) }
   while now < until {
+    for cost in costs.filter(one => one.submitted == now) {
+      night.queue.apply(:submitted(Submission { ..submission(cost.order), at: now }))
+    }
+
     night.replan(workers, now)
     while running.size < workers and schedule.next_job(night.queue, now) is some(job) {
       cost = costs.first_where(one => one.order.name == job.name) else panic("it was submitted")
@@ -100,7 +112,8 @@ fn play(costs: [Costed], workers: Int, until: Moment = evening + 10h) -> Night {
       running.push((now + cost.time_of(job.offset), cost.time_of(job.offset), job))
     }
 
-    now = min(now + 10m, running.map(((ends, _, _)) => ends).min() else until)
+    arrivals = costs.map(cost => cost.submitted).filter(arrival => arrival > now)
+    now = min(now + 10m, (arrivals + running.map(((ends, _, _)) => ends)).min() else until)
     for (ends, took, job) in running {
       if ends <= now <= until { night.queue.apply(:ended(job, :finished(took), now)) }
     }
@@ -230,6 +243,69 @@ test "whatever else is running, no shot is promised or given time that another n
   }
 
   _ = play(costs, workers: 3)
+}
+
+test "an important shot that comes later takes the extra frames of one that was whole" {
+  hero = Costed { ..costed("hero", 150, 90, 2m), submitted: evening + 2h }
+  night = play([costed("crowd", 240, 10, 2m), hero], 1)
+  expect night.spacing_of("hero") == 1 and night.spacing_of("crowd") == 2
+}
+
+// Two to five shots that come in the first three hours, and mostly want more than the night has.
+// They're drawn from a seed, since generated numbers tend to be too small to fill it.
+fn busy_evening(seed: u32, workers: Int, is_steady: Bool) -> List<Costed> {
+  var dice = random.new(seed), costs = List<Costed>()
+  for at in 0..2 + dice.below(4) {
+    each_takes = 10s * (3 + dice.below(18)) * workers
+    var cost = costed("s{at}", 1 + dice.below(160), 30 * dice.below(4), each_takes)
+    cost.is_steady = is_steady
+    cost.submitted = evening + 10m * dice.below(19)
+    cost.order.deadline = evening + [8h, 10h, 10h, 12h][dice.below(4)]
+    cost.order.needs_every_frame = dice.below(5) == 0
+    costs.push(cost)
+  }
+
+  costs
+}
+
+type Workers = Int where 1 <= it <= 3
+
+// `play` looks at every plan and at every frame that starts.
+test "whenever the shots come, none is promised too much or thinned too far" (
+  seed: u32,
+  workers: Workers,
+) {
+  _ = play(busy_evening(seed, workers, is_steady: false), workers, evening + 12h)
+}
+
+// The time for every `step`th frame of one shot, all of the others that are at least as important,
+// and what the rest need for review.
+fn time_to_give(step: Int, favored: Order, costs: [Costed]) -> Duration {
+  var total = 0s
+  for cost in costs {
+    is_whole = cost.order.needs_every_frame or cost.order.priority >= favored.priority
+    own_step = if cost.order == favored { step } else if is_whole { 1 } else { 4 }
+    for offset in 0..cost.order.range.size() by own_step { total += cost.time_of(offset) }
+  }
+
+  total
+}
+
+test "by its review, no shot has lost frames to a less important one's extra frames" (
+  seed: u32,
+  workers: Workers,
+) {
+  costs = busy_evening(seed, workers, is_steady: true)
+  last_arrival = costs.map(cost => cost.submitted).max() else evening
+  for Costed { order: wanted, .. } in costs.filter(cost => not cost.order.needs_every_frame) {
+    night = play(costs, workers, wanted.deadline)
+
+    // A tenth is held back, and a twentieth covers the frames that had already started.
+    usable = (wanted.deadline - last_arrival) * workers * 85 / 100
+    for step in [1, 2, 4].filter(one => time_to_give(one, wanted, costs) <= usable) {
+      expect night.spacing_of(wanted.name) is some(got) and got <= step
+    }
+  }
 }
 
 test "a running frame that the planned spacing leaves out doesn't make a shot late" {

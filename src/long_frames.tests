@@ -47,6 +47,26 @@ test "a slow still doesn't cost the important shot its frames" {
   })
 }
 
+test "a shot is thinned for a later, more important one only while that's queued" {
+  with_machine(() => {
+    write_file("scenes/quick", "2s")
+    _ = start_daemon("--workers 2 --notify mail")
+    _ = frames("submit crowd quick --frames 1-80 --by 100s --priority 10")
+    wait(10s)
+    expect mail().is_empty()
+    hero = "submit hero quick --frames 1-40 --priority 90"
+    _ = frames("{hero} --by 90s")
+    wait(10s)
+    _ = frames("remove hero")
+    wait(2s)
+    _ = frames("{hero} --by 78s")
+    wait(78s)
+    expect strip("hero") == "f".repeat(40) and strip("crowd") == "fs".repeat(40)
+    restored = "crowd v1: there's now time for every frame"
+    expect mail() == [thinned("crowd", "second"), restored, thinned("crowd", "second")]
+  })
+}
+
 test "the other shots are planned as soon as a still has started" {
   with_machine(() => {
     write_file("scenes/slow", "90s")
