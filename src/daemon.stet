@@ -38,6 +38,12 @@ type Daemon {
 
 // Serves until the task is canceled.
 pub fn run(setup: Setup, notify_program: Setting?) {
+  // A frame is only noted as finished or failed with the outcome of its own render.
+  claim before Daemon.note_end(_, job, outcome) {
+    outcome is :interrupted
+      or (last Renders.next_ended returned some(ended) and ended == (job, outcome))
+  }
+
   folder = setup.folder
   io.make_folders(folder)
 

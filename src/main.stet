@@ -156,6 +156,9 @@ fn order_of(name: ShotName, scene: SceneName, options: Submit) -> Order {
 }
 
 fn amendment_of(options: Amend) -> Amendment {
+  claim if succeeds { (result.needs_every_frame == false) == options.may_thin }
+  claim if succeeds { (result.needs_every_frame == true) == options.every_frame }
+
   Amendment {
     priority: options.priority,
     deadline: options.by.map(by => moment_of(by)),

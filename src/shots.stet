@@ -178,6 +178,8 @@ pub fn Shot.status(self, offset: Size) -> Status {
 }
 
 pub fn Shot.count(self, status: Status) -> Size {
+  claim result == range_list(0, @frames.size).count(offset => @status(offset) == status)
+
   var total = 0
   for offset in 0..@frames.size {
     if @status(offset) == status { total += 1 }
@@ -266,6 +268,10 @@ pub fn Shot.is_postponed_by(self, amendment: Amendment) -> Bool {
 }
 
 pub fn Shot.amend(edit self, amendment: Amendment) {
+  // A shot that needs every frame goes on needing them, unless the amendment says otherwise.
+  claim @order.needs_every_frame
+    == (amendment.needs_every_frame else (old @order).needs_every_frame)
+
   @order.priority = amendment.priority else @order.priority
   @order.deadline = amendment.deadline else @order.deadline
   @order.needs_every_frame = amendment.needs_every_frame else @order.needs_every_frame
