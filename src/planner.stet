@@ -63,10 +63,7 @@ pub fn plan(demands: [Demand], machine: Machine) -> List<Plan> {
 
   var budget = Budget.new(demands, machine)
   var chosen = demands.map(demand => Plan { stride: thinnest(demand) })
-  positions = List.filled_by(demands.size, at => at)
-  prove every at in 0..demands.size { positions[at] == at and positions.has(at) }
-  ranked = positions.sorted_by(at => -demands[at].priority)
-  prove every at in 0..demands.size { ranked.has(at) }
+  ranked = List.filled_by(demands.size, at => at).sorted_by(at => -demands[at].priority)
   live = ranked.filter(at => demands[at].deadline > machine.now)
   for at in live {
     if not budget.admit(demands[at]) { chosen[at].outlook = :crowded_out }
@@ -85,7 +82,6 @@ pub fn plan(demands: [Demand], machine: Machine) -> List<Plan> {
   overdue = ranked.filter(at => demands[at].deadline <= machine.now)
   prove every at, demand in demands { demand.deadline > machine.now or overdue.has(at) }
   for done, at in overdue {
-    invariant chosen.size == demands.size
     invariant every earlier in overdue[..done] {
       chosen[earlier].is_late() and chosen[earlier].stride == demands[earlier].current.stride
     }

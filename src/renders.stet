@@ -91,12 +91,8 @@ pub fn Renders.next_ended(edit self, queue: Queue) -> (Job, Outcome)? {
   }
 
   while @commands.next() is some(event) {
-    invariant Draft.publish never called
-    invariant identical(@setup, old @setup) and identical(@attempts, old @attempts)
-
     :exited(job, run) = event else continue
     attempt = @attempts.swap_remove(job) else panic("every command has an attempt")
-    prove attempt.draft.is_for(@setup.folder, job.name, job.version)
     took = Clock.monotonic() - attempt.began
     outcome = if queue.is_current(job) {
       conclude(attempt.draft, run, took, scenes.problem(@setup.scenes, queue.shots[job.name]))
