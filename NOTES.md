@@ -26,6 +26,7 @@
 - Plans don't change while samples are next in line, for at most the first quarter of a shot's time. Samples that have started hold up no other shot. In that quarter, their own shot's plan waits until one has been timed or a worker is free.
 - A shot whose least won't fit is late. It gets what's left after the other shots' least and the more important shots' extra frames.
 - A shot that misses its deadline is late from that moment, even while samples are next in line. Failed frames don't make it late, and nor does a running frame that its spacing leaves out.
+- While the journal can't be written, a shot that misses its deadline is listed as late, but its notice waits until it can be saved.
 - Before its deadline, a shot isn't found to be late for its own running frames. But one that's already late stays so while they're all that's left, unless a finer spacing fits.
 - A late shot that's given a later deadline is judged afresh at once, even while samples are next in line. If all that's left is running, it's on time unless its timed frames say that it will end too late.
 - An owner is told once that a shot is late, also across a restart, unless it has been on time in between.
@@ -34,6 +35,8 @@
 - A render is never stopped to make way for another, and has no time limit unless the operator sets one.
 - A failed frame stays failed until `retry`. Its owner is told once for each kind of failure in a shot.
 - If the render command won't start or the journal can't be written, no frame fails for it. The daemon starts nothing for 30 seconds, and tries again.
+- A request that's refused because the disk failed may still have reached the journal, and take effect if the daemon restarts before the disk works again.
+- `amend --every-frame` gives a thinned shot its frames back without a notice.
 - A scene counts as changed if its size or modification time has. Changes to the files that it refers to aren't noticed.
 - A notice that the operator's command fails to send within a minute is tried again after five, and may arrive twice after a crash. Replacing or removing a shot drops its notices.
 - Whoever submits a version owns it, even if that's the operator replacing someone's shot. A user who isn't in /etc/passwd is named by number.

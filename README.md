@@ -51,18 +51,30 @@ Each shot starts with up to eight widely spaced frames, and then the gaps are ha
 A shot is late if a frame of its planned spacing is still running or waiting at its deadline, and sooner than that if the estimates say that the least it needs won't fit. `status` then says "late" until those frames have ended, and its owner gets a notice. No render is stopped for a deadline. NOTES.md has the finer rules.
 
 ## What's proved
-- A shot's listing has each frame of its range once, in order, with one of the five statuses.
-- A shot that needs every frame has no skipped frame, and no shot skips its first frame or every fourth one after it.
-- A shot only has skipped frames if it also has a notice of that spacing, and each new plan that changes the spacing adds one.
-- When a shot is looked at after its deadline, it's found late if a frame of its planned spacing is running or waiting. That look finds it late in no other case, and leaves its spacing alone. That the daemon looks at every shot in time is only tested.
-- A render only counts as finished if it exited with 0, left no process behind and had no problem found with its scene, and its file was regular, wasn't empty and has been durably renamed.
-- A frame only becomes finished when a render of that frame and that version of the shot does, or when it's read back from the journal. It stays finished until the shot is replaced or removed. A new version has a higher number than the one it replaces, and no finished frames.
-- A request to replace, amend, retry or remove a shot is refused unless it's from the owner or the operator.
-- While the daemon serves, a change is written to the journal before it's applied.
+The numbers are those of the rules in NOTES.md.
+
+1. **Listing.** A shot's listing has each frame of its range once, in order, with one of the five statuses.
+2. **Every frame.** A shot that needs every frame has no skipped frame, and only `--may-thin` amends that need away.
+3. **Whole frames.** A render only counts as finished if it exited with 0, left no process behind and had no problem found with its scene, and its file was regular, wasn't empty and has been durably renamed. Noticing a changed scene is only tested.
+4. **Versions.**
+   - A render only finishes while its version is queued, and its file is renamed into that version's folder. That the folder's name is frames/SHOT/vN, and so differs for each version, is only tested.
+   - A frame only becomes finished when a render of that frame and that version of the shot does, or when it's read back from the journal.
+   - A new version has no finished frames, and a higher number than any that its name has had, even if the shot was removed.
+5. **Thinning.** No shot skips its first frame or every fourth one after it, and the planner never changes a shot's spacing after its deadline. Which shots are thinned, and how far, is only tested.
+6. **Notices.** A shot only has skipped frames if the latest notice of its plan gives that spacing. A version keeps all of its notices, and the list of an owner's notices leaves none out. Their wording, and passing them to `--notify`, are only tested.
+7. **Keeping a shot.**
+   - While the daemon serves, a change is written to the journal before it's applied, and a request is only reported as carried out after that. A finished frame stays finished until its shot is replaced or removed.
+   - The changes that make up a checkpoint of the journal rebuild every shot, and forget no version number. Writing a checkpoint, and reading the journal back, are only tested.
+   - A request changes only the shot that it names, and nobody else's unless it's from the operator. A shot's owner is never refused as a stranger. Nothing but a request replaces, amends, retries or removes a shot.
+   - A caller is the account that the kernel reports, and only root or the daemon's user is the operator. That each request stays with its own connection's caller is only tested.
+8. **Deadlines.**
+   - `status` has every shot. It lists one as late just if a frame of its planned spacing is running or waiting, and either its deadline has come or the latest notice of its plan says that it's late.
+   - Each time that the daemon has made and saved its plans, every shot that's past its deadline with such a frame has that notice. The look for missed deadlines makes no other shot late.
+   - The daemon tries to do that before each sleep, and the sleep that it works out ends by the next deadline. That it really wakes then is only tested.
 
 ## What's only tested
-- The estimates, the order of frames and the planner: that what's promised fits, also beside frames that run long, that a shot isn't thinned needlessly or for a less important one's extra frames, and that simulated nights end with something to watch. A deadline can still be missed if the estimates are wrong.
-- That a missed deadline is listed and told in time, and only once, and that a later deadline is judged afresh.
-- The event loop that joins the proved parts, the layout of what's printed, noticing a changed scene, and sending notices.
-- Recovery from kills, power cuts and disk errors, on a simulated machine. test/ also runs real processes and signals, and a full queue.
-- Telling who a caller is, and that only with a single account.
+- The estimates, the order of frames and the planner, alone and in drawn nights whose shots come at different times. What's promised fits, also beside frames that run long. A shot isn't thinned, or left thinned, needlessly or for a less important one's extra frames. The nights end with something to watch. Those nights use a copy of the daemon's loop, and a few fixed ones use the daemon. A deadline can still be missed if the estimates are wrong.
+- That a missed deadline is told in time, and only once, and that a later deadline is judged afresh.
+- The rest of the event loop that joins the proved parts, the socket's JSON and the layout of what's printed.
+- Recovery from kills, power cuts and disk errors, on a simulated machine: an accepted shot is kept, and a frame that was listed as finished stays so and isn't rendered again. test/ also runs real processes and signals, and a full queue.
+- Several accounts on one socket, also at the same time, with a stand-in for the kernel's report of who they are. The real kernel is only tried with one account.
