@@ -351,3 +351,19 @@ test "whatever else is queued, a shot is late just if it lacks a frame at its de
     expect plan_notices() == told
   })
 }
+
+test "next week's samples don't cost tonight's shot its review" {
+  priority = each(0, 50)
+  with_machine(() => {
+    write_file("scenes/quick", "5s")
+    write_file("scenes/heavy", "20s")
+    _ = start_daemon("--notify mail")
+    _ = frames("submit hero quick --frames 1-20 --by 150s --every-frame")
+    for at in 1..=6 {
+      _ = frames("submit week{at} heavy --frames 1-9 --by 28m --priority {priority}")
+    }
+
+    wait(150s)
+    expect strip("hero") == "f".repeat(20) and mail().is_empty()
+  })
+}
