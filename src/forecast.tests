@@ -291,14 +291,12 @@ fn time_to_give(step: Int, favored: Order, costs: [Costed]) -> Duration {
   total
 }
 
-test "by its review, no shot has lost frames to a less important one's extra frames" (
-  seed: u32,
-  workers: Workers,
-) {
-  costs = busy_evening(seed, workers, is_steady: true)
+// Plays `costs` and `others` together, and expects each of `costs` to have all that there's time
+// for by its review, as if the others weren't there.
+fn check_reviews(costs: [Costed], workers: Int, others: [Costed] = []) {
   last_arrival = costs.map(cost => cost.submitted).max() else evening
   for Costed { order: wanted, .. } in costs.filter(cost => not cost.order.needs_every_frame) {
-    night = play(costs, workers, wanted.deadline)
+    night = play(costs + others, workers, wanted.deadline)
 
     // A tenth is held back, and a twentieth covers the frames that had already started.
     usable = (wanted.deadline - last_arrival) * workers * 85 / 100
@@ -306,6 +304,39 @@ test "by its review, no shot has lost frames to a less important one's extra fra
       expect night.spacing_of(wanted.name) is some(got) and got <= step
     }
   }
+}
+
+test "by its review, no shot has lost frames to a less important one's extra frames" (
+  seed: u32,
+  workers: Workers,
+) {
+  check_reviews(busy_evening(seed, workers, is_steady: true), workers)
+}
+
+test "no shot loses frames to ones that are no more important, and can wait for days" (
+  seed: u32,
+  workers: Workers,
+) {
+  var dice = random.new(seed), later = List<Costed>()
+  for at in 0..1 + dice.below(12) {
+    var cost = costed("later{at}", 1 + dice.below(12), 0, 10m * (1 + dice.below(3)) * workers)
+    cost.order.deadline = evening + 24h * (4 + dice.below(4))
+    later.push(cost)
+  }
+
+  tonight = busy_evening(seed, workers, is_steady: true)
+  check_reviews(tonight.map(cost => Costed { ..cost, submitted: evening }), workers, later)
+}
+
+test "an important shot that's due days later doesn't lose frames to tonight's extra ones" (
+  seed: u32,
+  workers: Workers,
+) {
+  var dice = random.new(seed)
+  var hero = costed("hero", 80 + dice.below(80), 90, 10m * workers)
+  hero.order.deadline = evening + 24h + 1h * dice.below(12)
+  crowd = costed("crowd", 40 + dice.below(40), 10, 7m * workers)
+  check_reviews([hero, crowd].map(cost => Costed { ..cost, is_steady: true }), workers)
 }
 
 test "a running frame that the planned spacing leaves out doesn't make a shot late" {
