@@ -135,14 +135,16 @@ fn is_open(shot: Shot, now: Moment) -> Bool {
 // While samples are next in line, a new plan would change nothing that's rendered, and each sample
 // might overturn it. So the plans wait for them, unless they're taking longer than their share.
 pub fn is_sampling(queue: Queue, now: Moment) -> Bool {
-  deadlines = queue.shots.filter_map((_, shot) => {
-    if now < shot.order.deadline and is_open(shot, now) { shot.order.deadline } else { none }
+  dues = queue.shots.filter_map((_, shot) => {
+    if is_open(shot, now) { schedule.due(shot, now) } else { none }
   })
 
-  first_deadline = deadlines.min() else return false
-  queue.shots.any(
-    (_, shot) => now < schedule.sampling_ends(shot) <= first_deadline and has_sample_next(shot)
-  )
+  first_due = dues.min() else return false
+  queue.shots.any((_, shot) => {
+    now < schedule.sampling_ends(shot)
+      and schedule.samples_due(shot) <= first_due
+      and has_sample_next(shot)
+  })
 }
 
 // Samples are a shot's most widely spaced frames, so one that's waiting goes before its others.

@@ -72,8 +72,8 @@ test "the other shots are planned as soon as a still has started" {
     write_file("scenes/slow", "90s")
     write_file("scenes/walk", "2s")
     _ = start_daemon("--notify mail")
-    _ = frames("submit walk walk --frames 1-4 --by 6s")
-    _ = frames("submit poster slow --frames 1 --by 20s")
+    _ = frames("submit walk walk --frames 1-4 --by 7s")
+    _ = frames("submit poster slow --frames 1 --by 9s")
     wait(3s)
     expect mail() == [thinned("walk", "second")] and strip("poster") == "r"
   })

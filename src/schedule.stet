@@ -4,22 +4,24 @@ import ./shots { Shot }
 import ./spacing
 import ./state { Job, Queue }
 
+fn quarter(shot: Shot) -> Duration { (shot.order.deadline - shot.submitted) / 4 }
+
 // A shot is sampled in the first quarter of its time. After that its frames compete by priority, so
 // that sampling many heavy shots can't use up the night.
-pub fn sampling_ends(shot: Shot) -> Moment {
-  shot.submitted + (shot.order.deadline - shot.submitted) / 4
-}
+pub fn sampling_ends(shot: Shot) -> Moment { shot.submitted + quarter(shot) }
+
+// Samples are due in the third quarter of a shot's time. So they go ahead of the other shots for
+// the same review, but not of those for one that's over while this shot still has half of its time.
+pub fn samples_due(shot: Shot) -> Moment { shot.order.deadline - quarter(shot) }
 
 // Returns when a frame is due, if it goes ahead of the plan as a sample. The wider a sample's
-// spacing, the sooner it's due. So tonight's shots take turns, and a shot for next week doesn't
-// hold up one that's wanted in an hour. The first frame goes ahead until the deadline, since a plan
-// needs one time.
+// spacing, the sooner it's due, so tonight's shots take turns. The first frame goes ahead until the
+// deadline, since a plan needs one time.
 pub fn sample_due(shot: Shot, offset: Size, now: Moment) -> Moment? {
-  ends = sampling_ends(shot)
-  cutoff = if offset == 0 { shot.order.deadline } else { ends }
+  cutoff = if offset == 0 { shot.order.deadline } else { sampling_ends(shot) }
   if not spacing.is_sample(shot, offset) or now >= cutoff { return none }
   gaps = spacing.widest(offset) / spacing.between_samples(shot.frames.size)
-  shot.submitted + (ends - shot.submitted) / min(gaps, spacing.max_samples)
+  samples_due(shot) - quarter(shot) + quarter(shot) / min(gaps, spacing.max_samples)
 }
 
 // A shot's next frame, and its place in line. The fields are compared in order, and less is sooner.
@@ -33,12 +35,13 @@ type Turn {
   name: Text,
   version: Int,
   offset: Size,
+  is_overdue: Bool,
 }
 
 Turn is Ordered
 
 // A review that has been missed mustn't cost anyone else theirs.
-fn due(shot: Shot, now: Moment) -> Moment {
+pub fn due(shot: Shot, now: Moment) -> Moment {
   if now < shot.order.deadline { shot.order.deadline } else { now + plans.catch_up_time }
 }
 
@@ -56,13 +59,23 @@ fn turn_of(shot: Shot, now: Moment) -> Turn? {
     name: shot.order.name,
     version: shot.version,
     offset,
+    is_overdue: shot.order.deadline <= now,
   }
+}
+
+// A shot of which nothing has started may turn out to need all the time that there is, however far
+// off its review. So its first frame goes before any that the planner would then give up for it.
+fn Turn.gives_way_to(self, other: Turn) -> Bool {
+  other.offset == 0
+    and not other.is_overdue
+    and (@is_overdue or (@is_optional and other.unimportance < @unimportance))
 }
 
 pub fn next_job(queue: Queue, now: Moment) -> Job? {
   claim if result is some(job) { queue.is_current(job) }
 
   turns = queue.shots.filter_map((_, shot) => turn_of(shot, now))
-  turn = try turns.min()
+  next = try turns.min()
+  turn = turns.filter(other => next.gives_way_to(other)).min() else next
   Job { name: turn.name, version: turn.version, offset: turn.offset }
 }

@@ -25,6 +25,13 @@ test "next week's samples wait for a shot that's wanted in an hour" {
   expect starts([next_week, urgent]) == "a0 a2 a1 b0 b1"
 }
 
+test "next week's first frame only goes before tonight's extra ones if it's more important" {
+  next_week = Order { ..order("b", 5), deadline: evening + 168h }
+  expect starts([next_week, order("a", 5)]) == "a0 a4 a2 a1 a3 b0 b4 b2 b1 b3"
+  important = Order { ..next_week, priority: 90 }
+  expect starts([important, order("a", 5)]) == "a0 a4 b0 a2 a1 a3 b4 b2 b1 b3"
+}
+
 test "shots that are equally important fill in together" {
   expect starts([order("a", 4), order("b", 4)]) == "a0 b0 a2 b2 a1 a3 b1 b3"
 }
