@@ -367,3 +367,15 @@ test "next week's samples don't cost tonight's shot its review" {
     expect strip("hero") == "f".repeat(20) and mail().is_empty()
   })
 }
+
+test "a shot whose frames all crash after a while doesn't take the important shot's night" {
+  with_machine(() => {
+    write_file("scenes/quick", "2s")
+    write_file("scenes/broken", "4s crashes all")
+    _ = start_daemon("--notify mail")
+    _ = frames("submit hero quick --frames 1-40 --by 160s --priority 90")
+    _ = frames("submit broken broken --frames 1-40 --by 150s --priority 10")
+    wait(160s)
+    expect strip("hero") == "f".repeat(40) and not mail().any(line => line.starts_with("hero"))
+  })
+}

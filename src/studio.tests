@@ -10,13 +10,14 @@ import ./main
 pub const serve_arguments = "serve --render render --scenes scenes"
 
 // A scene's file says how long each frame takes, and may then say what goes wrong with one of
-// them, and which, if it isn't frame 2. The renderer writes half of the frame when it starts, and
-// the rest when it's done.
+// them, and which, if it isn't frame 2, or "all". The renderer writes half of the frame when it
+// starts, and the rest when it's done.
 fn render() -> u8 {
   [scene, frame, output] = Env.args() else return 2
   text = io.read_text("{scene}")
   words = text.words().list()
-  trouble = if frame == (words.get(2) else "2") { words.get(1) else "" } else { "" }
+  troubled = words.get(2) else "2"
+  trouble = if frame == troubled or troubled == "all" { words.get(1) else "" } else { "" }
   _ = Fs.write("{output}", "half")
   _ = tasks.sleep(match trouble {
     "hangs" => forever
