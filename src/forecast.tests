@@ -2,18 +2,21 @@
 import random
 import ./reports
 import ./samples { evening, order, submission }
-import ./shots { Order, Submission }
+import ./shots { Order, Outcome, Submission }
 import ./state { Job }
 import ./thinning { is_needlessly_thin, is_timed }
 
 // A shot whose frames take `first` at its start and `last` at its end. Unless it's steady, each
-// takes up to 20% more or less.
+// takes up to 20% more or less. If it's broken, each crashes at the end of that time. But a blank
+// first frame finishes in a second.
 data Costed {
   order: Order,
   first: Duration,
   last: Duration,
   is_steady: Bool = false,
   submitted: Moment = evening,
+  is_broken: Bool = false,
+  starts_blank: Bool = false,
 }
 
 fn costed(name: Str, frames: Int, priority: Int, each_takes: Duration) -> Costed {
@@ -21,9 +24,15 @@ fn costed(name: Str, frames: Int, priority: Int, each_takes: Duration) -> Costed
 }
 
 fn Costed.time_of(self, offset: Size) -> Duration {
+  if @starts_blank and offset == 0 { return 1s }
   smooth = @first + (@last - @first) * offset / @order.range.size()
   if @is_steady { return smooth }
   smooth * (80 + offset * offset * 7919 % 1009 % 41) / 100
+}
+
+fn Costed.outcome_of(self, offset: Size) -> Outcome {
+  crashes = @is_broken and not (@starts_blank and offset == 0)
+  if crashes { :failed(:killed(9)) } else { :finished(@time_of(offset)) }
 }
 
 type Night { queue: Queue = Queue.new(), plan_changes: Int = 0 }
@@ -99,7 +108,7 @@ fn Night.start(edit self, job: Job, workers: Int, now: Moment) {
 }
 
 fn play(costs: [Costed], workers: Int, until: Moment = evening + 10h) -> Night {
-  var night = Night {}, now = evening, running = List<(Moment, Duration, Job)>()
+  var night = Night {}, now = evening, running = List<(Moment, Outcome, Job)>()
   while now < until {
     for cost in costs.filter(one => one.submitted == now) {
       night.queue.apply(:submitted(Submission { ..submission(cost.order), at: now }))
@@ -109,13 +118,13 @@ fn play(costs: [Costed], workers: Int, until: Moment = evening + 10h) -> Night {
     while running.size < workers and schedule.next_job(night.queue, now) is some(job) {
       cost = costs.first_where(one => one.order.name == job.name) else panic("it was submitted")
       night.start(job, workers, now)
-      running.push((now + cost.time_of(job.offset), cost.time_of(job.offset), job))
+      running.push((now + cost.time_of(job.offset), cost.outcome_of(job.offset), job))
     }
 
     arrivals = costs.map(cost => cost.submitted).filter(arrival => arrival > now)
     now = min(now + 10m, (arrivals + running.map(((ends, _, _)) => ends)).min() else until)
-    for (ends, took, job) in running {
-      if ends <= now <= until { night.queue.apply(:ended(job, :finished(took), now)) }
+    for (ends, outcome, job) in running {
+      if ends <= now <= until { night.queue.apply(:ended(job, outcome, now)) }
     }
 
     running.retain(((ends, _, _)) => ends > now)
@@ -295,7 +304,8 @@ fn time_to_give(step: Int, favored: Order, costs: [Costed]) -> Duration {
 // for by its review, as if the others weren't there.
 fn check_reviews(costs: [Costed], workers: Int, others: [Costed] = []) {
   last_arrival = costs.map(cost => cost.submitted).max() else evening
-  for Costed { order: wanted, .. } in costs.filter(cost => not cost.order.needs_every_frame) {
+  thinnable = costs.filter(cost => not cost.order.needs_every_frame and not cost.is_broken)
+  for Costed { order: wanted, .. } in thinnable {
     night = play(costs + others, workers, wanted.deadline)
 
     // A tenth is held back, and a twentieth covers the frames that had already started.
@@ -311,6 +321,19 @@ test "by its review, no shot has lost frames to a less important one's extra fra
   workers: Workers,
 ) {
   check_reviews(busy_evening(seed, workers, is_steady: true), workers)
+}
+
+test "a shot whose frames crash takes no more from the others than if they'd finished" (
+  seed: u32,
+  workers: Workers,
+  starts_blank: Bool,
+) {
+  var dice = random.new(seed)
+  var broken = costed("broken", 60 + dice.below(100), 0, 1m * (2 + dice.below(4)) * workers)
+  broken.order.deadline = evening + [8h, 10h][dice.below(2)]
+  hero = costed("hero", 60 + dice.below(100), 90, 2m * workers)
+  costs = [hero, Costed { ..broken, is_broken: true, starts_blank }]
+  check_reviews(costs.map(cost => Costed { ..cost, is_steady: true }), workers)
 }
 
 test "no shot loses frames to ones that are no more important, and can wait for days" (
