@@ -34,6 +34,7 @@
 - After its deadline a shot's spacing is fixed. Its waiting frames rank as if due in 24 hours, and get only spare time.
 - A restart forgets how long the running frames had taken. So a shot with no timed frame that was only expected to be late may be called on time again for a while.
 - A render is never stopped to make way for another, and has no time limit unless the operator sets one.
+- The time that a frame ran before it failed counts toward the estimates, if it's longer than the shot's other frames suggest.
 - A failed frame stays failed until `retry`. Its owner is told once for each kind of failure in a shot.
 - If the render command won't start or the journal can't be written, no frame fails for it. The daemon starts nothing for 30 seconds, and tries again.
 - A request that's refused because the disk failed may still have reached the journal, and take effect if the daemon restarts before the disk works again.

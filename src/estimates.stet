@@ -3,12 +3,17 @@ import ./shots { Frame, RenderTime }
 
 type Timing { offset: Size, took: RenderTime }
 
-// A frame that crashed says nothing about its neighbors, but one that ran out of time does.
+// A frame that crashed might have gone on for any time, but one that ran out of time couldn't.
 fn measured_time(frame: Frame) -> RenderTime? {
   match frame {
-    :finished(took) | :failed(:timed_out(took)) => took
-    :pending | :running(_) | :failed(_) => none
+    :finished(took) | :failed(:timed_out(took)) | :failed_after(:timed_out(took), _) => took
+    :pending | :running(_) | :failed(_) | :failed_after(_, _) => none
   }
+}
+
+fn time_to_crash(frame: Frame) -> RenderTime? {
+  :failed_after(failure, took) = frame else return none
+  if failure is :timed_out(_) { none } else { took }
 }
 
 fn time_so_far(frame: Frame, now: Moment) -> RenderTime? {
@@ -30,10 +35,22 @@ pub fn has_timed_frame(frames: [Frame]) -> Bool {
 }
 
 // Returns a time for every frame, or none if there's nothing to go by. Until a frame has finished,
-// the running ones give a lower bound.
+// the running ones give a lower bound. So does a frame that crashed, which counts if it took longer
+// than the others suggest.
 pub fn frame_times(frames: [Frame], now: Moment) -> List<RenderTime>? {
   var known = timings(frames, measured_time)
   if known.is_empty() { known = timings(frames, frame => time_so_far(frame, now)) }
+  times = spread(known, frames.size)
+  slow_crashes = timings(frames, time_to_crash).filter(crash => {
+    times is not some(expected) or crash.took > expected[crash.offset]
+  })
+
+  if slow_crashes.is_empty() { return times }
+  spread((known + slow_crashes).sorted_by(timing => timing.offset), frames.size)
+}
+
+// Fills in the times around those that are known, which are in order.
+fn spread(known: [Timing], frame_count: Size) -> List<RenderTime>? {
   var previous = copy try known.first()
   var times = List.filled(previous.offset, previous.took)
   for next in known {
@@ -42,7 +59,7 @@ pub fn frame_times(frames: [Frame], now: Moment) -> List<RenderTime>? {
     previous = next
   }
 
-  times.grow_to(frames.size, previous.took)
+  times.grow_to(frame_count, previous.took)
   times
 }
 

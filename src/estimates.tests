@@ -20,7 +20,16 @@ test "running frames are used only until one has finished" {
 }
 
 test "a frame that timed out makes its neighbors look slow" {
-  expect frame_times([:failed(:timed_out(1h)), :pending], evening) == [1h, 1h]
+  timed_out = each(Frame.failed(:timed_out(1h)), Frame.failed_after(:timed_out(1h), 61m))
+  expect frame_times([timed_out, :pending], evening) == [1h, 1h]
+}
+
+test "a frame that crashed can only make its neighbors look slower" {
+  crashed = Frame.failed_after(:killed(9), 5m)
+  expect frame_times([crashed, :pending], evening) == [5m, 5m]
+  expect frame_times([:finished(1m), :pending, crashed], evening) == [1m, 3m, 5m]
+  expect frame_times([:finished(9m), :pending, crashed], evening) == [9m, 9m, 9m]
+  expect frame_times([crashed, :pending, :running(evening - 9m)], evening) == [9m, 9m, 9m]
 }
 
 test "matches a plain model, to the microsecond" (seconds: List<u16?>) {

@@ -96,7 +96,7 @@ fn frame_line(shot: Shot, offset: Size, estimate: RenderTime?) -> FrameLine {
   var line = FrameLine { frame: shot.frame_number(offset), status: shot.status(offset) }
   match shot.frames[offset] {
     :finished(took) => line.took = took
-    :failed(failure) => line.problem = failure.message()
+    :failed(failure) | :failed_after(failure, _) => line.problem = failure.message()
     :pending | :running(_) => line.estimate = estimate
   }
 

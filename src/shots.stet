@@ -101,7 +101,19 @@ pub fn Failure.message(self) -> Text {
 // How a render ended. If it was interrupted, that's no fault of the frame's, which waits again.
 pub type Outcome = finished(took: RenderTime) | failed(Failure) | interrupted
 
-pub type Frame = pending | running(since: Moment) | finished(took: RenderTime) | failed(Failure)
+pub type Frame =
+  | pending
+  | running(since: Moment)
+  | finished(took: RenderTime)
+  | failed(Failure)  // it never started, or its time wasn't saved
+  | failed_after(Failure, took: RenderTime)
+
+fn Frame.failure(self) -> read Failure? {
+  match self {
+    :failed(failure) | :failed_after(failure, _) => failure
+    :pending | :running(_) | :finished(_) => none
+  }
+}
 
 // What a frame is listed as.
 pub type Status = finished | running | waiting | failed | skipped
@@ -173,7 +185,7 @@ pub fn Shot.status(self, offset: Size) -> Status {
     :pending => if @plan.stride.includes(offset) { :waiting } else { :skipped }
     :running(_) => :running
     :finished(_) => :finished
-    :failed(_) => :failed
+    :failed(_) | :failed_after(_, _) => :failed
   }
 }
 
@@ -208,13 +220,14 @@ pub fn Shot.start(edit self, offset: Size, now: Moment) {
 
 // Only a running frame can end.
 pub fn Shot.end(edit self, offset: Size, outcome: Outcome, now: Moment) {
-  if @frames.get(offset) is not some(:running(_)) { return }
+  some(:running(since)) = @frames.get(offset) else return
   match outcome {
     :finished(took) => @frames[offset] = :finished(took)
     :interrupted => @frames[offset] = :pending
     :failed(failure) => {
       @announce_failure(offset, failure, now)
-      @frames[offset] = :failed(failure)
+      took = max(now - since, 0s)  // The clock may have been set back.
+      @frames[offset] = :failed_after(failure, took)
     }
   }
 }
@@ -230,9 +243,7 @@ pub fn Shot.abandon(edit self, failure: Failure, now: Moment) {
 
 // A broken scene fails every frame in the same way, and its owner only needs to hear that once.
 fn Shot.announce_failure(edit self, offset: Size, failure: Failure, now: Moment) {
-  if @frames.any(frame => frame is :failed(earlier) and earlier.message() == failure.message()) {
-    return
-  }
+  if @frames.any(frame => frame.failure()?.message() == failure.message()) { return }
 
   @notices.push(Notice { at: now, news: :failed(@frame_number(offset), failure) })
 }
@@ -258,7 +269,7 @@ pub fn Shot.mark_sent(edit self, index: Size) {
 
 pub fn Shot.retry_failed(edit self) {
   for offset in 0..@frames.size {
-    if @frames[offset] is :failed(_) { @frames[offset] = :pending }
+    if @frames[offset].failure() is not none { @frames[offset] = :pending }
   }
 }
 

@@ -11,7 +11,9 @@ fn slowest(shot: Shot, now: Moment) -> Duration {
   finished = shot.frames.filter_map(frame => if frame is :finished(took) { took } else { none })
   running =
     shot.frames.filter_map(frame => if frame is :running(since) { now - since } else { none })
-  finished.max() else running.max() else 0s
+  failed =
+    shot.frames.filter_map(frame => if frame is :failed_after(_, took) { took } else { none })
+  max(finished.max() else running.max() else 0s, failed.max() else 0s)
 }
 
 // The most time that some of a shot's frames can take, leaving out those that have started.
