@@ -379,3 +379,17 @@ test "a shot whose frames all crash after a while doesn't take the important sho
     expect strip("hero") == "f".repeat(40) and not mail().any(line => line.starts_with("hero"))
   })
 }
+
+test "extra frames leave an important shot time for its long frames, which workers can't share" {
+  set_time_limit(120s)
+  with_machine(() => {
+    write_file("scenes/slow", "60s")
+    write_file("scenes/quick", "6s")
+    _ = start_daemon("--workers 4 --notify mail")
+    _ = frames("submit hero slow --frames 1-7 --by 240s --priority 90")
+    _ = frames("submit crowd quick --frames 1-80 --by 190s --priority 10")
+    wait(240s)
+    expect strip("hero") == "fffffff" and not mail().any(line => line.starts_with("hero"))
+    expect strip("crowd").bytes.chunks(2).all(letters => letters[0] == 'f')
+  })
+}
