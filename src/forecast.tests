@@ -336,6 +336,28 @@ test "a shot whose frames crash takes no more from the others than if they'd fin
   check_reviews(costs.map(cost => Costed { ..cost, is_steady: true }), workers)
 }
 
+test "however long its frames are, a shot doesn't lose them to a less important one's extra frames" (
+  seed: u32,
+  is_whole: Bool,
+) {
+  var dice = random.new(seed)
+  (workers, frames, each_takes) =
+    (2 + dice.below(5), 2 + dice.below(14), 15m * (2 + dice.below(10)))
+  var hero = costed("hero", frames, 90, each_takes)
+  hero.order.needs_every_frame = is_whole
+
+  // There's time to time one frame, to render all of them side by side, and for the crowd's least.
+  span = each_takes * (1 + frames.ceil_div(workers)) * 3 / 2
+  hero.order.deadline = evening + span
+  crowd_frames = 20 + dice.below(100)
+  crowd_time = span * workers * (40 + dice.below(40)) / 100
+  var crowd = costed("crowd", crowd_frames, 10, crowd_time / crowd_frames)
+  crowd.order.deadline = evening + span * (60 + dice.below(40)) / 100
+
+  costs = [hero, crowd].map(cost => Costed { ..cost, is_steady: true })
+  expect play(costs, workers, hero.order.deadline).spacing_of("hero") == 1
+}
+
 test "no shot loses frames to ones that are no more important, and can wait for days" (
   seed: u32,
   workers: Workers,
