@@ -77,6 +77,7 @@ pub fn plan(demands: [Demand], machine: Machine) -> List<Plan> {
 
     for at in equals { budget.fill_in(demands[at], edit chosen[at], :every_fourth) }
     for at in equals { budget.fill_in(demands[at], edit chosen[at], :every_second) }
+    for at in equals { budget.hold_tail(demands[at], chosen[at]) }
   }
 
   overdue = ranked.filter(at => demands[at].deadline <= machine.now)
@@ -110,9 +111,10 @@ fn work_at(demand: Demand, stride: Stride) -> Work {
 fn essentials(demand: Demand) -> Work { work_at(demand, thinnest(demand)) }
 
 // All the workers' time before one deadline, and how much of it nothing has been planned for.
-type Window { end: Moment, total: Duration, unplanned: Duration }
+// `tail` is how much may be lost at the end, while one worker is on the last frame.
+type Window { end: Moment, total: Duration, unplanned: Duration, tail: Duration = 0s }
 
-type Budget { now: Moment, windows: List<Window> }
+type Budget { now: Moment, workers: Int, windows: List<Window> }
 
 fn Budget.new(demands: [Demand], machine: Machine) -> Budget {
   ends = demands.map(demand => demand.deadline).filter(end => end > machine.now)
@@ -124,7 +126,7 @@ fn Budget.new(demands: [Demand], machine: Machine) -> Budget {
     Window { end, total, unplanned }
   })
 
-  var budget = Budget { now: machine.now, windows }
+  var budget = Budget { now: machine.now, workers: machine.workers, windows }
   for sample in machine.samples { budget.spend(sample.time, sample.due) }
   budget
 }
@@ -136,12 +138,22 @@ fn Budget.spend(edit self, time: Duration, due: Moment) {
   }
 }
 
+// Work that's due sooner goes first. So what's planned after this shot, which is less important,
+// has to leave time for its longest frame to run on alone.
+fn Budget.hold_tail(edit self, demand: Demand, chosen: Plan) {
+  if chosen.is_late() { return }
+  tail = work_at(demand, chosen.stride).longest * (@workers - 1)
+  for edit window in @windows {
+    if window.end == demand.deadline { window.tail = max(window.tail, tail) }
+  }
+}
+
 fn Budget.spare(self, deadline: Moment, percent_held: Int) -> Duration {
   var least = forever
   for window in @windows {
-    if window.end >= deadline {
-      least = min(least, window.unplanned - window.total / 100 * percent_held)
-    }
+    if window.end < deadline { continue }
+    tail = if window.end > deadline { window.tail } else { 0s }
+    least = min(least, window.unplanned - window.total / 100 * percent_held - tail)
   }
 
   least

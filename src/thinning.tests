@@ -66,11 +66,29 @@ fn time_needed(queue: Queue, thinned: Shot, now: Moment, end: Moment) -> Duratio
   needed
 }
 
+// The longest that one worker may be left with a more important shot's frame that's due at `end`,
+// because the thinned shot's frames went first.
+fn last_frame_time(queue: Queue, thinned: Shot, now: Moment, end: Moment) -> Duration {
+  times = queue.shots.filter_map((_, shot) => {
+    is_behind = shot.order.deadline == end and end > thinned.order.deadline
+    if is_behind and shot.order.priority > thinned.order.priority and shot.frames.has(:pending) {
+      slowest(shot, now)
+    } else {
+      none
+    }
+  })
+
+  times.max() else 0s
+}
+
 // Whether the next finer spacing would leave a tenth of the time spare, before this shot's deadline
 // and each later one, if the less important shots only had what they need for review.
 pub fn is_needlessly_thin(queue: Queue, shot: Shot, workers: Int, now: Moment) -> Bool {
   deadline = shot.order.deadline
   if shot.plan.stride is :every_frame or now + slowest(shot, now) >= deadline { return false }
   ends = Set.of(queue.shots.map((_, other) => max(other.order.deadline, deadline)))
-  ends.all(end => time_needed(queue, shot, now, end) * 10 <= (end - now) * workers * 9)
+  ends.all(end => {
+    idle = last_frame_time(queue, shot, now, end) * (workers - 1)
+    (time_needed(queue, shot, now, end) + idle) * 10 <= (end - now) * workers * 9
+  })
 }
