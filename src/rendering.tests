@@ -1,5 +1,6 @@
 // Scenes in which the daemon renders frames.
 import exec { Script }
+import io
 import unix
 import server/scenarios { read_file, wait, write_file }
 import ./studio { files_in, frames, start_daemon, strip, with_machine }
@@ -218,5 +219,37 @@ test "a deadline can be thousands of years away, and the clock can be set back" 
     scenarios.move_clock(-48h)
     wait(1m)
     expect strip("a") == "fff" and frames("status a").contains("1  finished  1m00s")
+  })
+}
+
+// Takes the scenes away for a while. If their folder is the mount point, it stays behind, empty.
+fn without_scenes(is_mount_point: Bool, meanwhile: fn()) {
+  rename("scenes", "away")
+  if is_mount_point {
+    scenarios.main_host().edit_disk(disk => disk.folders["scenes"] = true)
+  }
+
+  meanwhile()
+  rename("away", "scenes")
+}
+
+fn rename(from: Path, to: Path) {
+  scenarios.main_host()
+    .run_function(() => io.rename(from, to) catch e { panic("the folder can't be renamed: {e}") })
+}
+
+test "no frame fails because the volume of scenes isn't mounted yet after a power cut" {
+  with_machine(() => {
+    _ = start_daemon()
+    for name in ["a", "b"] { _ = frames("submit {name} a.scene --frames 1-3 --by 8h") }
+    wait(90s)
+    scenarios.power_loss()
+    without_scenes(is_mount_point: true, () => {
+      _ = start_daemon()
+      wait(5s)
+    })
+
+    wait(10m)
+    expect strip("a") == "fff" and strip("b") == "fff"
   })
 }
