@@ -253,3 +253,21 @@ test "no frame fails because the volume of scenes isn't mounted yet after a powe
     expect strip("a") == "fff" and strip("b") == "fff"
   })
 }
+
+type Seconds = Int where 0 <= it <= 200
+
+test "whenever all the scenes are out of reach, and for however long, it costs only time" (
+  begins: Seconds,
+  lasts: Seconds,
+  is_mount_point: Bool,
+) {
+  with_machine(() => {
+    _ = start_daemon("--workers 2")
+    for name in ["a", "b"] { _ = frames("submit {name} a.scene --frames 1-3 --by 8h") }
+    wait(1s * begins)
+    without_scenes(is_mount_point, () => wait(1s * lasts))
+    wait(6m)
+    expect strip("a") == "fff" and strip("b") == "fff"
+    expect frames("notices") == "There are no notices for you.\n"
+  })
+}
