@@ -37,9 +37,10 @@
 - A render is never stopped to make way for another, and has no time limit unless the operator sets one.
 - The time that a frame ran before it failed counts toward the estimates, if it's longer than the shot's other frames suggest.
 - A failed frame stays failed until `retry`. Its owner is told once for each kind of failure in a shot.
-- If the render command won't start or the journal can't be written, no frame fails for it. The daemon starts nothing for 30 seconds, and tries again.
+- If the render command won't start, the journal can't be written, or the folder of scenes is missing or empty, no frame fails for it. The daemon starts nothing for 30 seconds, and tries again.
 - A request that's refused because the disk failed may still have reached the journal, and take effect if the daemon restarts before the disk works again.
 - `amend --every-frame` gives a thinned shot its frames back without a notice.
+- If just one scene can't be read, even briefly, its shot's remaining frames fail, including the skipped ones.
 - A scene counts as changed if its size or modification time has. Changes to the files that it refers to aren't noticed.
 - A notice that the operator's command fails to send within a minute is tried again after five, and may arrive twice after a crash. Replacing or removing a shot drops its notices.
 - Whoever submits a version owns it, even if that's the operator replacing someone's shot. A user who isn't in /etc/passwd is named by number.

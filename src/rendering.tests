@@ -87,6 +87,7 @@ test "a full disk only fails the frame that was being written" {
 test "no frame finishes once its scene has been saved over or removed" {
   is_removed = each(false, true)
   with_machine(() => {
+    write_file("scenes/other.scene", "1m")
     _ = start_daemon()
     _ = frames("submit a a.scene --frames 1-3 --by 8h")
     wait(90s)

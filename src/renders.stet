@@ -95,7 +95,11 @@ pub fn Renders.next_ended(edit self, queue: Queue) -> (Job, Outcome)? {
     attempt = @attempts.swap_remove(job) else panic("every command has an attempt")
     took = Clock.monotonic() - attempt.began
     outcome = if queue.is_current(job) {
-      conclude(attempt.draft, run, took, scenes.problem(@setup.scenes, queue.shots[job.name]))
+      shot = queue.shots[job.name]
+      conclude(attempt.draft, run, took, scenes.problem(@setup.scenes, shot)) catch e {
+        Log.line("can't check a frame's scene: {e}")
+        :interrupted
+      }
     } else {
       :interrupted
     }

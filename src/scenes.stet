@@ -14,8 +14,13 @@ pub fn stamp_of(scenes: Path, scene: SceneName) -> SceneStamp {
   SceneStamp { size: found.size, modified: found.modified }
 }
 
-// Returns why a frame that's rendered now might not be of this version of the shot.
+// Returns why a frame that's rendered now might not be of this version of the shot. Fails if the
+// whole folder is out of reach, as it is until its volume is mounted, since that's no shot's fault.
 pub fn problem(scenes: Path, shot: Shot) -> Failure? {
-  stamp = stamp_of(scenes, shot.order.scene) catch e { return :scene_unreadable("{e.reason}") }
+  stamp = stamp_of(scenes, shot.order.scene) catch e {
+    if io.list_names(scenes).is_empty() { fail e }
+    return :scene_unreadable("{e.reason}")
+  }
+
   if stamp == shot.stamp { none } else { :scene_changed }
 }
