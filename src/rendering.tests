@@ -272,3 +272,25 @@ test "whenever all the scenes are out of reach, and for however long, it costs o
     expect frames("notices") == "There are no notices for you.\n"
   })
 }
+
+// Sends a signal to frame 2's render, which has left its process id in a file.
+fn signal_render(signal: unix.SignalKind) {
+  pid = read_file("pid")?.to_int() else panic("frame 2 has started")
+  scenarios.process_with_pid(pid).signal(signal)
+}
+
+test "a frame doesn't fail because a shutdown reached its render just before the daemon" {
+  with_machine(() => {
+    write_file("scenes/a.scene", "1m signs")
+    first = start_daemon()
+    _ = frames("submit a a.scene --frames 1-2 --by 8h")
+    wait(90s)
+    signal_render(:term)
+    wait(20ms)
+    first.signal(:term)
+    expect first.wait_for_exit(10s) is not none
+    _ = start_daemon()
+    wait(2m)
+    expect strip("a") == "ff"
+  })
+}

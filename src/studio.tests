@@ -4,6 +4,7 @@ import io
 import system
 import tasks
 import time
+import unix
 import server/scenarios { HostProcess, becomes_true, run_command, start_command }
 import ./main
 
@@ -19,6 +20,7 @@ fn render() -> u8 {
   troubled = words.get(2) else "2"
   trouble = if frame == troubled or troubled == "all" { words.get(1) else "" } else { "" }
   _ = Fs.write("{output}", "half")
+  if trouble == "signs" { _ = Fs.write("pid", "{Process.pid()}") }
   _ = tasks.sleep(match trouble {
     "hangs" => forever
     "drags" => 10m

@@ -97,6 +97,19 @@ done
 wait_for lists run '^1 +finished'
 test "$(cat q/frames/run/v1/run.0001.exr)" = whole
 
+# A shutdown signals every process, and the daemon may be the last to notice. No frame fails for it.
+echo 'if [ ! -e back ]; then echo $$ > pid.new; mv pid.new pid; exec sleep 100; fi; echo 1 > "$2"' > scenes/cut
+"$PROGRAM" submit cut cut --frames 1 --by 1h
+wait_for test -e pid
+touch back
+kill "$(cat pid)"
+sleep 0.02
+kill $daemon
+wait $daemon || true
+start_daemon
+wait_for lists cut '^1 +(finished|failed)'
+lists cut '^1 +finished'
+
 # A frame that's still running at the deadline is reported, with no request to wake the daemon.
 echo 'sleep 100' > scenes/hangs
 "$PROGRAM" submit poster hangs --frames 1 --by 3s
