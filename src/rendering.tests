@@ -294,3 +294,29 @@ test "a frame doesn't fail because a shutdown reached its render just before the
     expect strip("a") == "ff"
   })
 }
+
+type Lag = Int where 0 <= it <= 50
+
+test "a render that's signaled fails just if the daemon isn't stopped along with it" (
+  lag_ms: Lag,
+  is_stopped: Bool,
+) {
+  signal =
+    each(unix.SignalKind.term, unix.SignalKind.int, unix.SignalKind.hup, unix.SignalKind.kill)
+  with_machine(() => {
+    write_file("scenes/a.scene", "1m signs")
+    first = start_daemon("--workers 2")
+    _ = frames("submit a a.scene --frames 1-3 --by 8h")
+    wait(90s)
+    signal_render(signal)
+    wait(1ms * lag_ms)
+    if is_stopped {
+      first.signal(signal)
+      expect first.wait_for_exit(10s) is not none
+      _ = start_daemon()
+    }
+
+    wait(2m)
+    expect strip("a") == if is_stopped { "fff" } else { "fxf" }
+  })
+}
