@@ -36,6 +36,7 @@
 - A restart forgets how long the running frames had taken. So a shot with no timed frame that was only expected to be late may be called on time again for a while.
 - A render is never stopped to make way for another, and has no time limit unless the operator sets one.
 - The time that a frame ran before it failed counts toward the estimates, if it's longer than the shot's other frames suggest.
+- A render that dies within a tenth of a second before the daemon is told to stop doesn't fail its frame. The daemon waits that long after each failure.
 - A failed frame stays failed until `retry`. Its owner is told once for each kind of failure in a shot.
 - If the render command won't start, the journal can't be written, or the folder of scenes is missing or empty, no frame fails for it. The daemon starts nothing for 30 seconds, and tries again.
 - A request that's refused because the disk failed may still have reached the journal, and take effect if the daemon restarts before the disk works again.

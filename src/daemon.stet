@@ -22,6 +22,9 @@ import ./store { Store }
 // down. A full disk or a missing renderer would otherwise fail the whole night's frames in seconds.
 const tick = 30s
 
+// How long after its renders the daemon may hear of a shutdown.
+const shutdown_lag = 100ms
+
 type Daemon {
   store: Store,
   sessions: Sessions,
@@ -81,12 +84,13 @@ fn Daemon.serve(edit self) {
 
     limit = time_to_sleep(@store.queue, began, Clock.now())
     tasks.limit_waits(limit, () => wait_for_any(edit @sessions, edit @renders, edit @notifier))
-
-    // The signal that stops the daemon may have killed its renders too, which isn't their fault.
     if tasks.is_canceled() { return }
     @answer_calls()
     @renders.stop_outdated(@store.queue)
-    @collect_renders()
+    has_failure = @collect_renders()
+
+    // The signal that stops the daemon may have killed its renders too, which isn't their fault.
+    if has_failure and tasks.sleep(shutdown_lag) is not :woke { return }
     if @notifier.collect() is some(change) { @unsaved.push_back(change) }
   }
 }
@@ -119,12 +123,17 @@ fn Daemon.note_end(edit self, job: Job, outcome: Outcome) {
   @unsaved.push_back(:ended(job, outcome, Clock.now()))
 }
 
-fn Daemon.collect_renders(edit self) {
+// Returns whether a render failed.
+fn Daemon.collect_renders(edit self) -> Bool {
+  var has_failure = false
   while @renders.next_ended(@store.queue) is some((job, outcome)) {
     if not @store.queue.is_current(job) { continue }
     if outcome is :interrupted { @pause() }
+    if outcome is :failed(_) { has_failure = true }
     @note_end(job, outcome)
   }
+
+  has_failure
 }
 
 // Saves what has happened, brings the plans up to date, and gives each free worker a frame.
