@@ -320,3 +320,19 @@ test "a render that's signaled fails just if the daemon isn't stopped along with
     expect strip("a") == if is_stopped { "fff" } else { "fxf" }
   })
 }
+
+// Submits a shot whose only frame fails, so that it has a notice.
+fn submit_failing(name: Str) {
+  write_file("scenes/bad.scene", "1s crashes")
+  _ = frames("submit {name} bad.scene --frames 2 --by 8h")
+}
+
+test "six notices that hang don't keep a seventh from being sent" {
+  with_machine(() => {
+    _ = start_daemon("--notify mail")
+    for at in 1..=6 { submit_failing("stuck{at}") }
+    submit_failing("walk")
+    wait(1h)
+    expect read_file("mailbox")?.starts_with("to root: walk v1: frame 2 failed") == true
+  })
+}

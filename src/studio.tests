@@ -38,9 +38,11 @@ fn render() -> u8 {
   0
 }
 
-// Adds a line to the file "mailbox", unless there's a file "mail-is-down".
+// Adds a line to the file "mailbox", unless there's a file "mail-is-down". It hangs on any
+// notice about a shot whose name begins with "stuck".
 fn mail() -> u8 {
   [user, message] = Env.args() else return 2
+  if "{message}".starts_with("stuck") { _ = tasks.sleep(forever) }
   if io.exists("mail-is-down") { return 1 }
   io.append_lines("mailbox", "to {user}: {message}\n")
   0
