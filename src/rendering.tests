@@ -336,3 +336,22 @@ test "six notices that hang don't keep a seventh from being sent" {
     expect read_file("mailbox")?.starts_with("to root: walk v1: frame 2 failed") == true
   })
 }
+
+type Few = Int where 0 <= it <= 12
+
+test "however many notices hang, each delays the others by at most its minute" (
+  before: Few,
+  after: Few,
+  minutes_later: Few,
+) {
+  with_machine(() => {
+    _ = start_daemon("--notify mail")
+    for at in 0..before { submit_failing("stuck{at}") }
+    _ = frames("submit walk a.scene --frames 1 --by 8h")
+    for at in 0..after { submit_failing("stuck{before + at}") }
+    wait(1m * (2 + minutes_later))
+    submit_failing("walk")
+    wait(1m * (before + after + 1))
+    expect read_file("mailbox")?.starts_with("to root: walk v2: frame 2 failed") == true
+  })
+}
