@@ -43,7 +43,7 @@
 - `amend --every-frame` gives a thinned shot its frames back without a notice.
 - If just one scene can't be read, even briefly, its shot's remaining frames fail, including the skipped ones.
 - A scene counts as changed if its size or modification time has. Changes to the files that it refers to aren't noticed.
-- A notice that the operator's command fails to send within a minute is tried again after five, and may arrive twice after a crash. Replacing or removing a shot drops its notices.
+- A notice that the operator's command fails to send within a minute is tried again after five, once the others have had their turn, and may arrive twice after a crash. Replacing or removing a shot drops its notices.
 - Whoever submits a version owns it, even if that's the operator replacing someone's shot. A user who isn't in /etc/passwd is named by number.
 - A time of day is read in the client's time zone. If a change of the clocks makes it ambiguous, the earlier reading is taken.
 - Frame numbers run from 0 to 999,999,999. The queue holds 2,000 shots and 1,000,000 frames, counting finished ones until they're removed.

@@ -25,19 +25,22 @@ pub fn Notifier.send_next(edit self, queue: Queue) {
   program = @program else return
   if not @commands.is_empty() { return }
   now = Clock.monotonic()
-  @delayed.retain((_, until) => now < until)
-  for name, shot in queue.shots {
-    if @delayed.has(name) { continue }
-    notice = shot.notices.get(shot.notices_sent) else continue
-    message = "{name} v{shot.version}: {notice.news.message()}"
-    started = exec.start(
-      "{program} {any_argument(shot.owner.name)} {any_argument(message)}",
-      exec.Start { error: :inherit, group: :tree_until_exit },
-    )
-    id = NoticeId { name, version: shot.version, index: shot.notices_sent }
-    if not @commands.add(id, started, time_limit) { panic("notices are sent one at a time") }
-    return
-  }
+  @delayed.retain((name, _) => queue.shots.has(name))
+  ready = queue.shots.filter_map((name, shot) => {
+    is_ready = shot.notices_sent < shot.notices.size and (@delayed.get(name) else now) <= now
+    if is_ready { copy name } else { none }
+  })
+
+  // First tries go first, and then the longest overdue, so notices that hang can't shut one out.
+  name = ready.min_by(one => (@delayed.has(one), @delayed.get(one) else now)) else return
+  shot = queue.shots[name]
+  message = "{name} v{shot.version}: {shot.notices[shot.notices_sent].news.message()}"
+  started = exec.start(
+    "{program} {any_argument(shot.owner.name)} {any_argument(message)}",
+    exec.Start { error: :inherit, group: :tree_until_exit },
+  )
+  id = NoticeId { name, version: shot.version, index: shot.notices_sent }
+  if not @commands.add(id, started, time_limit) { panic("notices are sent one at a time") }
 }
 
 // Canceling this loses nothing.
@@ -46,7 +49,11 @@ pub fn Notifier.wait(edit self) { @commands.wait() }
 // Returns the change that records a notice as sent, once it has been.
 pub fn Notifier.collect(edit self) -> Change? {
   some(:exited(id, run)) = @commands.next() else return none
-  if run.status is :exited(0) { return :notice_sent(id) }
+  if run.status is :exited(0) {
+    _ = @delayed.swap_remove(id.name)
+    return :notice_sent(id)
+  }
+
   Log.line("can't send a notice about {id.name}, so trying again in {retry_delay}: {run.status}")
   @delayed[id.name] = Clock.monotonic() + retry_delay
   none
