@@ -336,14 +336,17 @@ test "a shot whose frames crash takes no more from the others than if they'd fin
   check_reviews(costs.map(cost => Costed { ..cost, is_steady: true }), workers)
 }
 
-test "however long its frames are, a shot doesn't lose them to a less important one's extra frames" (
+test "however long its frames are, a shot doesn't lose those that come before another's extra ones" (
   seed: u32,
   is_whole: Bool,
 ) {
   var dice = random.new(seed)
   (workers, frames, each_takes) =
     (2 + dice.below(5), 2 + dice.below(14), 15m * (2 + dice.below(10)))
-  var hero = costed("hero", frames, 90, each_takes)
+
+  // What a shot needs for review comes first, however unimportant it is.
+  priority = if is_whole { [0, 10, 90][dice.below(3)] } else { 90 }
+  var hero = costed("hero", frames, priority, each_takes)
   hero.order.needs_every_frame = is_whole
 
   // There's time to time one frame, to render all of them side by side, and for the crowd's least.
