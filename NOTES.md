@@ -23,7 +23,7 @@
 - Spacing counts from a shot's first frame, so a thinned shot's last frame may be skipped.
 - A less important shot may still get every frame, if that fits in time that's too short to be of use to a more important one.
 - A plan is kept while it leaves 5% of the time before each deadline spare. A finer one needs 10%.
-- Workers can't share a frame. So a shot's extra frames also have to leave time for the longest frame of a more important shot that's due later to run alone.
+- Workers can't share a frame. So a shot's extra frames also have to leave time for the longest frame of a shot that's due later to run alone, if that shot is more important or needs the frame for review.
 - A shot's samples go ahead of other shots' frames, but not of those that are due in the first half of its time. Its first frame still goes before a less important shot's extra frames, and before a shot that has missed its deadline.
 - Plans don't change while samples are next in line, for at most the first quarter of a shot's time. Samples that have started hold up no other shot. In that quarter, their own shot's plan waits until one has been timed or a worker is free.
 - A shot whose least won't fit is late. It gets what's left after the other shots' least and the more important shots' extra frames.

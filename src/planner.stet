@@ -69,6 +69,8 @@ pub fn plan(demands: [Demand], machine: Machine) -> List<Plan> {
     if not budget.admit(demands[at]) { chosen[at].outlook = :crowded_out }
   }
 
+  for at in live { budget.hold_tail(demands[at], chosen[at]) }
+
   // Equally important shots all get every second frame before any of them gets every frame.
   for equals in live.chunks_by(at => demands[at].priority) {
     for at in equals {
@@ -138,8 +140,8 @@ fn Budget.spend(edit self, time: Duration, due: Moment) {
   }
 }
 
-// Work that's due sooner goes first. So what's planned after this shot, which is less important,
-// has to leave time for its longest frame to run on alone.
+// Work that's due sooner goes first. So whatever is planned from now on has to leave time for the
+// longest frame that this shot has been given to run on alone.
 fn Budget.hold_tail(edit self, demand: Demand, chosen: Plan) {
   if chosen.is_late() { return }
   tail = work_at(demand, chosen.stride).longest * (@workers - 1)

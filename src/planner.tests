@@ -71,12 +71,14 @@ test "more workers don't help a frame that's longer than the night" {
   expect decide([Demand { ..shot(1), rest: work(1, 11h) }], workers: 8) == "2"
 }
 
-test "only a less important shot that's due sooner leaves time for a long frame to run alone" {
+test "a shot that's due sooner leaves time for a long frame that outranks its extra ones" {
   long = Demand { ..shot(0), rest: work(3, 4h) }
   sooner = Demand { ..shot(20, 10), deadline: evening + 8h }
   expect decide([long, sooner], workers: 4) == "1 2"
   expect decide([long, Demand { ..sooner, deadline: long.deadline }], workers: 4) == "1 1"
-  expect decide([long, Demand { ..sooner, priority: 90 }], workers: 4) == "1 1"
+  important = Demand { ..sooner, priority: 90 }
+  expect decide([long, important], workers: 4) == "1 1"
+  expect decide([Demand { ..long, needs_every_frame: true }, important], workers: 4) == "1 2"
 }
 
 test "an overdue shot keeps its stride, and only gets time that nobody else needs" {

@@ -66,19 +66,18 @@ fn time_needed(queue: Queue, thinned: Shot, now: Moment, end: Moment) -> Duratio
   needed
 }
 
-// The longest that one worker may be left with a more important shot's frame that's due at `end`,
-// because the thinned shot's frames went first.
+// The longest that one worker may be left with a frame that's due at `end`, because the thinned
+// shot's extra frames went before it. A shot that's no more important is only owed its least.
 fn last_frame_time(queue: Queue, thinned: Shot, now: Moment, end: Moment) -> Duration {
-  times = queue.shots.filter_map((_, shot) => {
-    is_behind = shot.order.deadline == end and end > thinned.order.deadline
-    if is_behind and shot.order.priority > thinned.order.priority and shot.frames.has(:pending) {
-      slowest(shot, now)
-    } else {
-      none
-    }
-  })
+  if end == thinned.order.deadline { return 0s }
+  var longest = 0s
+  for _, shot in queue.shots {
+    is_whole = shot.order.needs_every_frame or shot.order.priority > thinned.order.priority
+    owed = time_for(shot, now, offset => is_whole or offset % 4 == 0)
+    if shot.order.deadline == end and owed > 0s { longest = max(longest, slowest(shot, now)) }
+  }
 
-  times.max() else 0s
+  longest
 }
 
 // Whether the next finer spacing would leave a tenth of the time spare, before this shot's deadline
