@@ -7,6 +7,11 @@
 - **Should skipped frames be rendered once the machine is idle?** They aren't, unless the whole of the next finer spacing fits before the deadline. A few more frames would make the spacing uneven.
 - **Is a shot still listed as late once its planned frames have all ended?** It isn't, since there's nothing more to wait for. Its notice stays.
 - **What if a shot that's already late is thinned?** The notice of its new spacing says again that it won't be done, since a thinned shot's owner is always told.
+- **Should a scene be compared by its contents?** It isn't, since that means reading all of it for each frame. So if a scene is replaced by one of the same size and modification time, or a file that it refers to changes, old and new frames are mixed, and all count as finished.
+- **How soon should a shot for a later review be sampled?** After the work that's due in the first half of its time, so it may be found too long only once that's done. But if it's more important, its first frame goes before tonight's extra ones, and many such shots can thin tonight's.
+- **Should a frame that hangs be stopped by default?** It isn't, since no limit suits every studio. With one worker and no `--timeout`, it costs every shot its review.
+- **Should a scene that's briefly missing be waited for?** Only if the whole folder of scenes is. Otherwise its shot's remaining frames fail, including the skipped ones, until `retry`.
+- **Should a shot be passed over if its folder of logs can't be written?** It isn't. That counts as a render command that won't start, and holds up every shot behind it until the operator mends it.
 
 ## Rules that must always hold
 1. Every frame of my shot is listed, as exactly one of finished, running, waiting, failed or skipped.
@@ -37,14 +42,13 @@
 - A render is never stopped to make way for another, and has no time limit unless the operator sets one.
 - The time that a frame ran before it failed counts toward the estimates, if it's longer than the shot's other frames suggest.
 - A render that dies within a tenth of a second before the daemon is told to stop doesn't fail its frame. The daemon waits that long after each failure.
-- A failed frame stays failed until `retry`. Its owner is told once for each kind of failure in a shot.
+- A failed frame stays failed until `retry`, after which it's skipped if its shot's spacing leaves it out. Its owner is told once for each kind of failure in a shot.
 - If the render command won't start, the journal can't be written, or the folder of scenes is missing or empty, no frame fails for it. The daemon starts nothing for 30 seconds, and tries again.
 - A request that's refused because the disk failed may still have reached the journal, and take effect if the daemon restarts before the disk works again.
 - `amend --every-frame` gives a thinned shot its frames back without a notice.
-- If just one scene can't be read, even briefly, its shot's remaining frames fail, including the skipped ones.
 - A scene counts as changed if its size or modification time has. Changes to the files that it refers to aren't noticed.
 - A notice that the operator's command fails to send within a minute is tried again after five, once the others have had their turn, and may arrive twice after a crash. Replacing or removing a shot drops its notices.
 - Whoever submits a version owns it, even if that's the operator replacing someone's shot. A user who isn't in /etc/passwd is named by number.
 - A time of day is read in the client's time zone. If a change of the clocks makes it ambiguous, the earlier reading is taken.
 - Frame numbers run from 0 to 999,999,999. The queue holds 2,000 shots and 1,000,000 frames, counting finished ones until they're removed.
-- No finished frame or log is ever deleted, even of a replaced or removed shot. A frame that someone deletes by hand is still listed as finished.
+- No finished frame or log is ever deleted, even of a replaced or removed shot, but a frame's log is only of its latest render. A frame that someone deletes by hand is still listed as finished, and `retry` doesn't render it again.

@@ -46,7 +46,7 @@ The exit code is 1 if the daemon refused, 2 for a wrong command line, and 3 if t
 Other programs can use the socket too. Each connection carries one line of JSON each way, as src/protocol.stet declares.
 
 ## How it decides
-Each shot starts with up to eight widely spaced frames, and then the gaps are halved, so no sample is wasted if it's thinned. A frame's time is estimated from the nearest timed frames on either side. Nobody can know how long a frame will take while none of its shot's frames has been timed, so the queue guesses: it expects such a frame to keep its worker for as long again as it has run so far. Every shot is first given what it needs for review, which is every fourth frame, or all of them with `--every-frame`. The rest of the night goes to the most important shots first. The plan is made again as frames finish, so a thinned shot can get its frames back.
+Each shot starts with up to eight widely spaced frames, and then the gaps are halved, so no sample is wasted if it's thinned. A shot that isn't due for days is sampled after tonight's. A frame's time is estimated from the nearest timed frames on either side. Nobody can know how long a frame will take while none of its shot's frames has been timed, so the queue guesses: it expects such a frame to keep its worker for as long again as it has run so far. Every shot is first given what it needs for review, which is every fourth frame, or all of them with `--every-frame`. The rest of the night goes to the most important shots first. The plan is made again as frames finish, so a thinned shot can get its frames back.
 
 A shot is late if a frame of its planned spacing is still running or waiting at its deadline, and sooner than that if the estimates say that the least it needs won't fit. `status` then says "late" until those frames have ended, and its owner gets a notice. No render is stopped for a deadline. NOTES.md has the finer rules.
 
@@ -73,8 +73,9 @@ The numbers are those of the rules in NOTES.md.
    - The daemon tries to do that before each sleep, and the sleep that it works out ends by the next deadline. That it really wakes then is only tested.
 
 ## What's only tested
-- The estimates, the order of frames and the planner, alone and in drawn nights whose shots come at different times. What's promised fits, also beside frames that run long. A shot isn't thinned, or left thinned, needlessly or for a less important one's extra frames. The nights end with something to watch. Those nights use a copy of the daemon's loop, and a few fixed ones use the daemon. A deadline can still be missed if the estimates are wrong.
+- The estimates, the order of frames and the planner, alone and in drawn nights whose shots come at different times. What's promised fits, also beside frames that run long. A shot isn't thinned, or left thinned, needlessly or for a less important one's extra frames. The nights end with something to watch. Those nights use a copy of the daemon's loop, and a few fixed ones use the daemon. Some have a shot whose frames crash or take hours, or shots that aren't due for days. A deadline can still be missed if the estimates are wrong, or if the long frames that shots need for review don't divide evenly among the workers.
+- That notices that hang don't shut out the others.
 - That a missed deadline is told in time, and only once, and that a later deadline is judged afresh.
 - The rest of the event loop that joins the proved parts, the socket's JSON and the layout of what's printed.
-- Recovery from kills, power cuts and disk errors, on a simulated machine: an accepted shot is kept, and a frame that was listed as finished stays so and isn't rendered again. test/ also runs real processes and signals, and a full queue.
+- Recovery from kills, power cuts and disk errors, on a simulated machine: an accepted shot is kept, and a frame that was listed as finished stays so and isn't rendered again. Nor does a frame fail for a shutdown that signals its render too, or while the folder of scenes is away. test/ also runs real processes and signals, and a full queue.
 - Several accounts on one socket, also at the same time, with a stand-in for the kernel's report of who they are. The real kernel is only tried with one account.
