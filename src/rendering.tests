@@ -257,20 +257,28 @@ test "no frame fails because the volume of scenes isn't mounted yet after a powe
 
 type Seconds = Int where 0 <= it <= 200
 
+fn check_outage(begins: Duration, lasts: Duration, is_mount_point: Bool) {
+  with_machine(() => {
+    _ = start_daemon("--workers 2")
+    for name in ["a", "b"] { _ = frames("submit {name} a.scene --frames 1-3 --by 8h") }
+    wait(begins)
+    without_scenes(is_mount_point, () => wait(lasts))
+    wait(6m)
+    expect strip("a") == "fff" and strip("b") == "fff"
+    expect frames("notices") == "There are no notices for you.\n"
+  })
+}
+
 test "whenever all the scenes are out of reach, and for however long, it costs only time" (
   begins: Seconds,
   lasts: Seconds,
   is_mount_point: Bool,
 ) {
-  with_machine(() => {
-    _ = start_daemon("--workers 2")
-    for name in ["a", "b"] { _ = frames("submit {name} a.scene --frames 1-3 --by 8h") }
-    wait(1s * begins)
-    without_scenes(is_mount_point, () => wait(1s * lasts))
-    wait(6m)
-    expect strip("a") == "fff" and strip("b") == "fff"
-    expect frames("notices") == "There are no notices for you.\n"
-  })
+  check_outage(1s * begins, 1s * lasts, is_mount_point)
+}
+
+test "the scenes can come back just as the daemon is looking for one" {
+  check_outage(0s, 90s + 1ms * each(0..30), is_mount_point: false)
 }
 
 // Sends a signal to frame 2's render, which has left its process id in a file.

@@ -19,7 +19,9 @@ pub fn stamp_of(scenes: Path, scene: SceneName) -> SceneStamp {
 pub fn problem(scenes: Path, shot: Shot) -> Failure? {
   stamp = stamp_of(scenes, shot.order.scene) catch e {
     if io.list_names(scenes).is_empty() { fail e }
-    return :scene_unreadable("{e.reason}")
+
+    // The folder may have only just come back.
+    stamp_of(scenes, shot.order.scene) catch again { return :scene_unreadable("{again.reason}") }
   }
 
   if stamp == shot.stamp { none } else { :scene_changed }
