@@ -3,7 +3,7 @@ import ./shots { Frame, RenderTime }
 
 type Timing { offset: Size, took: RenderTime }
 
-// A frame that crashed might have gone on for any time, but one that ran out of time couldn't.
+// A frame that ran out of time was slow, but one that crashed may have done so at once.
 fn measured_time(frame: Frame) -> RenderTime? {
   match frame {
     :finished(took) | :failed(:timed_out(took)) | :failed_after(:timed_out(took), _) => took

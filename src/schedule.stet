@@ -63,7 +63,7 @@ fn turn_of(shot: Shot, now: Moment) -> Turn? {
   }
 }
 
-// A shot of which nothing has started may turn out to need all the time that there is, however far
+// A shot whose first frame is waiting may turn out to need all the time that there is, however far
 // off its review. So its first frame goes before any that the planner would then give up for it.
 fn Turn.gives_way_to(self, other: Turn) -> Bool {
   other.offset == 0
