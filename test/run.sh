@@ -102,9 +102,7 @@ echo 'if [ ! -e back ]; then echo $$ > pid.new; mv pid.new pid; exec sleep 100; 
 "$PROGRAM" submit cut cut --frames 1 --by 1h
 wait_for test -e pid
 touch back
-kill "$(cat pid)"
-sleep 0.02
-kill $daemon
+kill "$(cat pid)" $daemon
 wait $daemon || true
 start_daemon
 wait_for lists cut '^1 +(finished|failed)'
