@@ -1,9 +1,8 @@
 // Scenes in which the daemon renders frames.
 import exec { Script }
-import io
 import unix
 import server/scenarios { read_file, wait, write_file }
-import ./studio { files_in, frames, start_daemon, strip, with_machine }
+import ./studio { files_in, frames, rename, start_daemon, strip, with_machine }
 
 with scenarios
 
@@ -232,11 +231,6 @@ fn without_scenes(is_mount_point: Bool, meanwhile: fn()) {
 
   meanwhile()
   rename("away", "scenes")
-}
-
-fn rename(from: Path, to: Path) {
-  scenarios.main_host()
-    .run_function(() => io.rename(from, to) catch e { panic("the folder can't be renamed: {e}") })
 }
 
 test "no frame fails because the volume of scenes isn't mounted yet after a power cut" {

@@ -38,6 +38,17 @@ fn render() -> u8 {
   0
 }
 
+// A renderer that copies its scene to its output, between two waits. It first adds the output's
+// name to the file "rendered".
+fn copy_scene(before: Duration, after: Duration) -> u8 {
+  [scene, _, output] = Env.args() else return 2
+  io.append_lines("rendered", "{"{output}".cut_last('/').1 else ""}\n")
+  _ = tasks.sleep(before)
+  if Fs.write("{output}", io.read("{scene}")) is not :done { return 1 }
+  _ = tasks.sleep(after)
+  0
+}
+
 // Adds a line to the file "mailbox", unless there's a file "mail-is-down". It hangs on any
 // notice about a shot whose name begins with "stuck".
 fn mail() -> u8 {
@@ -49,7 +60,14 @@ fn mail() -> u8 {
 }
 
 pub fn run_other_program(name: Str) -> u8 {
-  (if name == "mail" { mail() } else { render() }) catch _ { 1 }
+  match name {
+    "mail" => mail()
+    "copy" => copy_scene(0s, 1s)
+    "slow-copy" => copy_scene(2s, 2s)
+    else => render()
+  } catch _ {
+    1
+  }
 }
 
 pub fn with_machine(scene: fn()) {
@@ -64,8 +82,8 @@ pub fn with_machine(scene: fn()) {
   )
 }
 
-pub fn start_daemon(options: Str = "") -> HostProcess {
-  process = start_command("{serve_arguments} {options}")
+pub fn start_daemon(options: Str = "", renderer: Str = "render") -> HostProcess {
+  process = start_command("serve --render {renderer} --scenes scenes {options}")
   expect becomes_true(10s, () => process.stderr().contains("listening"))
   process
 }
@@ -96,4 +114,9 @@ pub fn files_in(folder: Str) -> List<Text> {
   prefix = "q/{folder}/"
   paths = scenarios.main_host().edit_disk(disk => disk.files.keys())
   paths.filter_map(path => copy path.strip_prefix(prefix)).sorted()
+}
+
+pub fn rename(from: Path, to: Path) {
+  scenarios.main_host()
+    .run_function(() => io.rename(from, to) catch e { panic("it can't be renamed: {e}") })
 }

@@ -1,0 +1,59 @@
+// What becomes of a shot whose scene is touched or saved over.
+import server/scenarios { wait, write_file }
+import ./studio { frames, start_daemon, strip }
+import ./walk {
+  Saving, notices, pictures, rendered, save_over, start_midway, touch, with_red_scenes,
+}
+
+with scenarios
+
+test "a scene with other contents has changed, even if its size and time haven't" {
+  (how, is_stopped) = (each(Saving.all), each(false, true))
+  with_red_scenes(() => {
+    daemon = start_midway()
+    if is_stopped { walk.stop(daemon) }
+    save_over("scenes/a", "tan", how)
+    if is_stopped { _ = start_daemon(renderer: "copy") }
+    wait(10s)
+    expect strip("walk") == "fxxxfx" and pictures() == ["red", "red"]
+    expect notices() is [notice] and notice.contains("the scene has changed")
+  })
+}
+
+test "a scene that's only touched, or replaced by a copy, hasn't changed" {
+  is_replaced = each(false, true)
+  with_red_scenes(() => {
+    _ = start_midway()
+    if is_replaced { save_over("scenes/a", "red", :by_rename) }
+    touch("scenes/a")
+    wait(10s)
+    expect strip("walk") == "ffffff" and notices().is_empty()
+  })
+}
+
+test "a shot can be retried once its scene's contents have been put back" {
+  with_red_scenes(() => {
+    _ = start_midway()
+    write_file("scenes/a", "blue")
+    wait(1s)
+    expect strip("walk") == "fxxxfx"
+    write_file("scenes/a", "red")
+    _ = frames("retry walk")
+    wait(5s)
+    expect strip("walk") == "ffffff" and pictures() == List.filled(6, "red")
+    expect rendered() == [1, 5, 3, 3, 2, 4, 6]
+  })
+}
+
+test "a frame is rendered again if its scene had other contents for a part of its render" {
+  with_red_scenes(() => {
+    _ = start_daemon(renderer: "slow-copy")
+    _ = frames("submit walk a --frames 1 --by 10m")
+    wait(1s)
+    save_over("scenes/a", "tan")
+    wait(2s)
+    save_over("scenes/a", "red")
+    wait(42s)
+    expect strip("walk") == "f" and pictures() == ["red"]
+  })
+}
