@@ -57,3 +57,43 @@ test "a frame is rendered again if its scene had other contents for a part of it
     expect strip("walk") == "f" and pictures() == ["red"]
   })
 }
+
+type Color = red | tan | blue
+type Accident = touched | written(Color) | disguised(Color, Saving) | restarted | retried
+type Tenths = Int where 0 <= it <= 50
+type Accidents = List<(Tenths, Accident)> where it.size <= 8
+
+test "whatever is done to a scene, only its submitted contents finish, and only others fail" (
+  accidents: Accidents,
+  is_parallel: Bool,
+) {
+  with_red_scenes(() => {
+    options = if is_parallel { "--workers 2" } else { "" }
+    var daemon = start_daemon(options, "slow-copy"), has_differed = false
+    _ = frames("submit walk a --frames 1-6 --by 1h")
+    for (tenths, accident) in accidents {
+      wait(100ms * tenths)
+      match accident {
+        :touched => touch("scenes/a")
+        :written(color) => write_file("scenes/a", color.name)
+        :disguised(color, how) => save_over("scenes/a", color.name, how)
+        :retried => { _ = frames("retry walk") }
+        :restarted => {
+          walk.stop(daemon)
+          daemon = start_daemon(options, "slow-copy")
+        }
+      }
+
+      if scenarios.read_file("scenes/a") != "red" { has_differed = true }
+    }
+
+    wait(40s)
+    expect pictures() == List.filled(strip("walk").count("f"), "red")
+    expect has_differed or (strip("walk") == "ffffff" and notices().is_empty())
+
+    write_file("scenes/a", "red")
+    _ = frames("retry walk")
+    wait(40s)
+    expect strip("walk") == "ffffff" and pictures() == List.filled(6, "red")
+  })
+}
