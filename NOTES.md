@@ -7,7 +7,6 @@
 - **Should skipped frames be rendered once the machine is idle?** They aren't, unless the whole of the next finer spacing fits before the deadline. A few more frames would make the spacing uneven.
 - **Is a shot still listed as late once its planned frames have all ended?** It isn't, since there's nothing more to wait for. Its notice stays.
 - **What if a shot that's already late is thinned?** The notice of its new spacing says again that it won't be done, since a thinned shot's owner is always told.
-- **Should a scene be compared by its contents?** It isn't, since that means reading all of it for each frame. So if a scene is replaced by one of the same size and modification time, or a file that it refers to changes, old and new frames are mixed, and all count as finished.
 - **How soon should a shot for a later review be sampled?** After the work that's due in the first half of its time, so it may be found too long only once that's done. But if it's more important, its first frame goes before tonight's extra ones, and many such shots can thin tonight's.
 - **Should a frame that hangs be stopped by default?** It isn't, since no limit suits every studio. With one worker and no `--timeout`, it costs every shot its review.
 - **Should a scene that's briefly missing be waited for?** Only if the whole folder of scenes is. Otherwise its shot's remaining frames fail, including the skipped ones, until `retry`.
@@ -22,6 +21,7 @@
 6. If my shot is thinned, I'm told.
 7. Once the queue has accepted my shot or listed a frame as finished, a crash or a power cut doesn't lose it, and no other animator can replace or remove it.
 8. If my shot's planned frames are still running or waiting at its deadline, it's listed as late, and I'm told.
+9. A frame that was rendered from other contents than the scene that I submitted never counts as finished.
 
 ## Other rules
 - Of two equally important shots, both get every second frame before either gets every frame, and then the one whose name was queued first is favored.
@@ -46,7 +46,8 @@
 - If the render command won't start, the journal can't be written, or the folder of scenes is missing or empty, no frame fails for it. The daemon starts nothing for 30 seconds, and tries again.
 - A request that's refused because the disk failed may still have reached the journal, and take effect if the daemon restarts before the disk works again.
 - `amend --every-frame` gives a thinned shot its frames back without a notice.
-- A scene counts as changed if its size or modification time has. Changes to the files that it refers to aren't noticed.
+- A scene is read when it's submitted, once after a restart, and again whenever its file has been touched: written to, renamed, replaced, or given other times or permissions. A frame that was being rendered just then is rendered again, however its render ended.
+- A shot that an earlier build queued, before contents were compared, is judged by its scene's size and modification time until it's submitted again.
 - A notice that the operator's command fails to send within a minute is tried again after five, once the others have had their turn, and may arrive twice after a crash. Replacing or removing a shot drops its notices.
 - Whoever submits a version owns it, even if that's the operator replacing someone's shot. A user who isn't in /etc/passwd is named by number.
 - A time of day is read in the client's time zone. If a change of the clocks makes it ambiguous, the earlier reading is taken.

@@ -8,10 +8,10 @@ import ./frame_files
 import ./notifier { Notifier }
 import ./plans { Plan }
 import ./protocol { Reply, Request }
-import ./renders { Renders, Setup }
+import ./renders { Ended, Renders, Setup }
 import ./reports
 import ./requests { Caller }
-import ./scenes
+import ./scenes { Scenes }
 import ./schedule
 import ./sessions { Sessions }
 import ./shots { Outcome }
@@ -29,6 +29,7 @@ type Daemon {
   store: Store,
   sessions: Sessions,
   renders: Renders,
+  scenes: Scenes,
   notifier: Notifier,
   // What has happened that the journal hasn't taken yet. Until it has, a frame is listed as
   // running.
@@ -44,7 +45,9 @@ pub fn run(setup: Setup, notify_program: Setting?) {
   // A frame is only noted as finished or failed with the outcome of its own render.
   claim before Daemon.note_end(_, job, outcome) {
     outcome is :interrupted
-      or (last Renders.next_ended returned some(ended) and ended == (job, outcome))
+      or (last Renders.next_ended returned some(ended)
+        and ended.job == job
+        and ended.outcome == outcome)
   }
 
   folder = setup.folder
@@ -60,6 +63,7 @@ pub fn run(setup: Setup, notify_program: Setting?) {
     store,
     sessions: Sessions.listen("{folder}/socket"),
     renders: Renders.new(setup),
+    scenes: Scenes.new(setup.scenes),
     notifier: Notifier.new(notify_program),
     paused_until: Clock.monotonic(),
   }
@@ -86,6 +90,7 @@ fn Daemon.serve(edit self) {
     tasks.limit_waits(limit, () => wait_for_any(edit @sessions, edit @renders, edit @notifier))
     if tasks.is_canceled() { return }
     @answer_calls()
+    @scenes.forget_unused(@store.queue)
     @renders.stop_outdated(@store.queue)
     has_failure = @collect_renders()
 
@@ -126,9 +131,9 @@ fn Daemon.note_end(edit self, job: Job, outcome: Outcome) {
 // Returns whether a render failed.
 fn Daemon.collect_renders(edit self) -> Bool {
   var has_failure = false
-  while @renders.next_ended(@store.queue) is some((job, outcome)) {
+  while @renders.next_ended(@store.queue, edit @scenes) is some(Ended { job, outcome, has_run }) {
     if not @store.queue.is_current(job) { continue }
-    if outcome is :interrupted { @pause() }
+    if not has_run { @pause() }
     if outcome is :failed(_) { has_failure = true }
     @note_end(job, outcome)
   }
@@ -203,12 +208,13 @@ fn Daemon.replan(edit self, now: Moment) {
 fn Daemon.start(edit self, job: Job, now: Moment) {
   proved require @store.queue.is_current(job)
 
-  if scenes.problem(@renders.setup.scenes, @store.queue.shots[job.name]) is some(failure) {
-    return @store.record(:abandoned(job.name, failure, now))
+  mark = match @scenes.check(@store.queue.shots[job.name]) {
+    :as_submitted(found) => found
+    :unfit(failure) => return @store.record(:abandoned(job.name, failure, now))
   }
 
   @store.record(:started(job, now))
-  @renders.start(@store.queue, job) catch e {
+  @renders.start(@store.queue, job, mark) catch e {
     @note_end(job, :interrupted)
     fail e
   }
@@ -268,7 +274,7 @@ fn Daemon.answer(edit self, caller: Caller, request: Request) -> Reply {
 
   match request {
     :submit(order) => {
-      stamp = scenes.stamp_of(@renders.setup.scenes, order.scene) catch e {
+      stamp = @scenes.stamp_of(order.scene) catch e {
         return :refused("the scene {order.scene} can't be read: {e.reason}")
       }
 

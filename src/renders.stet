@@ -4,8 +4,9 @@ import exec
 import system
 import tasks
 import ./frame_files { Draft, Extension }
-import ./scenes
-import ./shots { Failure, Outcome, RenderTime }
+import ./marks { Mark }
+import ./scenes { Scenes }
+import ./shots { Failure, Outcome, RenderTime, Shot }
 import ./state { Job, Queue }
 
 pub type Workers = Int where 1 <= it <= 1024
@@ -32,7 +33,10 @@ pub type Renders {
     attempt.draft.is_for(@setup.folder, job.name, job.version)
   }
 
-type Attempt { draft: Draft, began: MonotonicTime }
+type Attempt { draft: Draft, began: MonotonicTime, scene_mark: Mark }
+
+// `has_run` is false if the command couldn't be started.
+pub data Ended { job: Job, outcome: Outcome, has_run: Bool }
 
 pub fn Renders.new(take setup: Setup) -> Renders {
   Renders { setup, commands: Children<Job>.new(max_queued_bytes: 0) }
@@ -42,7 +46,7 @@ pub fn Renders.new(take setup: Setup) -> Renders {
 pub fn Renders.has_free_worker(self) -> Bool { @attempts.size < @setup.workers }
 
 // If this succeeds, `next_ended` will return the job, even if the command didn't start.
-pub fn Renders.start(edit self, queue: Queue, job: Job) {
+pub fn Renders.start(edit self, queue: Queue, job: Job, scene_mark: Mark) {
   proved require queue.is_current(job)
 
   shot = queue.shots[job.name]
@@ -65,7 +69,7 @@ pub fn Renders.start(edit self, queue: Queue, job: Job) {
     panic("a frame only runs once at a time")
   }
 
-  @attempts[job] = Attempt { draft, began }
+  @attempts[job] = Attempt { draft, began, scene_mark }
 }
 
 // Canceling this loses nothing.
@@ -81,11 +85,11 @@ pub fn Renders.stop_outdated(edit self, queue: Queue) {
 pub fn Renders.stop_all(edit self) { @commands.stop_all() }
 
 // Returns the next render that has ended. If it finished, its frame is in place.
-pub fn Renders.next_ended(edit self, queue: Queue) -> (Job, Outcome)? {
+pub fn Renders.next_ended(edit self, queue: Queue, edit sources: Scenes) -> Ended? {
   // A render only finishes if its version is still queued, and its frame is in that one's folder.
-  claim if result is some((_, :finished(_))) { Draft.publish returned true }
+  claim if result?.outcome is some(:finished(_)) { Draft.publish returned true }
   claim every Draft.publish(draft) returned _ {
-    result is some((job, _))
+    result?.job is some(job)
       and queue.is_current(job)
       and draft.is_for(@setup.folder, job.name, job.version)
   }
@@ -95,8 +99,7 @@ pub fn Renders.next_ended(edit self, queue: Queue) -> (Job, Outcome)? {
     attempt = @attempts.swap_remove(job) else panic("every command has an attempt")
     took = Clock.monotonic() - attempt.began
     outcome = if queue.is_current(job) {
-      shot = queue.shots[job.name]
-      conclude(attempt.draft, run, took, scenes.problem(@setup.scenes, shot)) catch e {
+      attempt.judge(run, took, queue.shots[job.name], edit sources) catch e {
         Log.line("can't check a frame's scene: {e}")
         :interrupted
       }
@@ -105,10 +108,25 @@ pub fn Renders.next_ended(edit self, queue: Queue) -> (Job, Outcome)? {
     }
 
     attempt.draft.discard() catch e { Log.line("can't remove a draft: {e}") }
-    return (job, outcome)
+    return Ended { job, outcome, has_run: run.status is not :not_runnable | :failed(_) }
   }
 
   none
+}
+
+fn Attempt.judge(
+  self,
+  run: exec.RunResult,
+  took: RenderTime,
+  shot: Shot,
+  edit sources: Scenes,
+) -> Outcome {
+  match sources.check(shot) {
+    :as_submitted(mark) if mark == @scene_mark => conclude(@draft, run, took, none)
+    // There's no telling what the scene held when the render read it.
+    :as_submitted(_) => :interrupted
+    :unfit(failure) => conclude(@draft, run, took, failure)
+  }
 }
 
 fn conclude(

@@ -1,28 +1,51 @@
-// Notices when a scene's file is no longer the one that was submitted. The file isn't copied, since
-// a scene finds its textures and caches by paths from where it is.
+// Notices when a scene's file no longer holds what was submitted. The file isn't copied, since a
+// scene finds its textures and caches by paths from where it is.
+import file_details
 import io
+import ./digests { Digests }
+import ./marks { Mark }
 import ./shots { Failure, SceneName, SceneStamp, Shot }
+import ./state { Queue }
+
+pub type Scenes { folder: Path, digests: Digests = Digests.new() }
+
+// What a look at a shot's scene finds.
+pub type Verdict = as_submitted(Mark) | unfit(Failure)
+
+pub fn Scenes.new(take folder: Path) -> Scenes { Scenes { folder } }
 
 pub fn path_of(scenes: Path, scene: SceneName) -> Path {
   scenes.inside(scene) else panic("a scene's name stays inside its folder")
 }
 
-pub fn stamp_of(scenes: Path, scene: SceneName) -> SceneStamp {
-  path = path_of(scenes, scene)
+fn Scenes.look(edit self, scene: SceneName, needs_digest: Bool) -> (SceneStamp, Mark) {
+  path = path_of(@folder, scene)
   found = io.stat(path) else fail io.error(path, :missing)
   if found.kind is not :file { fail io.error(path, :not_file) }
-  SceneStamp { size: found.size, modified: found.modified }
+  file = file_details.open_regular_file(path)
+  mark = Mark.of(file)
+  digest = if needs_digest { @digests.of(scene, file, mark) } else { none }
+  (SceneStamp { size: mark.size, modified: mark.modified, digest }, mark)
 }
 
-// Returns why a frame that's rendered now might not be of this version of the shot. Fails if the
-// whole folder is out of reach, as it is until its volume is mounted, since that's no shot's fault.
-pub fn problem(scenes: Path, shot: Shot) -> Failure? {
-  stamp = stamp_of(scenes, shot.order.scene) catch e {
-    if io.list_names(scenes).is_empty() { fail e }
+pub fn Scenes.stamp_of(edit self, scene: SceneName) -> SceneStamp { @look(scene, true).0 }
+
+// Fails if the whole folder is out of reach, as it is until its volume is mounted, since that's no
+// shot's fault.
+pub fn Scenes.check(edit self, shot: Shot) -> Verdict {
+  needs_digest = shot.stamp.digest is not none
+  (stamp, mark) = @look(shot.order.scene, needs_digest) catch e {
+    if io.list_names(@folder).is_empty() { fail e }
 
     // The folder may have only just come back.
-    stamp_of(scenes, shot.order.scene) catch again { return :scene_unreadable("{again.reason}") }
+    @look(shot.order.scene, needs_digest) catch again {
+      return :unfit(:scene_unreadable("{again.reason}"))
+    }
   }
 
-  if stamp == shot.stamp { none } else { :scene_changed }
+  if shot.stamp.matches(stamp) { :as_submitted(mark) } else { :unfit(:scene_changed) }
+}
+
+pub fn Scenes.forget_unused(edit self, queue: Queue) {
+  @digests.keep_only(Set.of(queue.shots.map((_, shot) => Text(shot.order.scene))))
 }

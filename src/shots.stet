@@ -2,6 +2,7 @@
 import bytes { Bytes }
 import system
 import time
+import ./digests { Digest }
 import ./plans { Plan }
 
 // A name is also a folder's name and a command's argument, so it has few characters to choose from.
@@ -65,8 +66,14 @@ pub data Amendment {
   needs_every_frame: Bool? = none,
 }
 
-// What the scene's file looked like when it was submitted.
-pub data SceneStamp { size: Int, modified: system.FileTime }
+// What the scene's file was like when it was submitted. Earlier builds saved no digest.
+pub data SceneStamp { size: Int, modified: system.FileTime, digest: Digest? = none }
+
+// Whether a scene that was submitted like this is still the same.
+pub fn SceneStamp.matches(self, found: SceneStamp) -> Bool {
+  if @digest is not none { return found.digest == @digest }
+  found.size == @size and found.modified == @modified
+}
 
 pub data Submission { order: Order, owner: User, stamp: SceneStamp, at: Moment }
 

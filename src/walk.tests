@@ -50,7 +50,7 @@ fn modified(path: Path) -> FileTime {
   found?.modified else panic("the file is there")
 }
 
-fn set_modified(path: Path, time: FileTime) {
+pub fn set_modified(path: Path, time: FileTime) {
   main_host().run_function(() => {
     file_details.set_times(path, time, time) catch e { panic("its time can't be set: {e}") }
   })

@@ -1,0 +1,39 @@
+// A queue that was saved before scenes had digests. In it, `crowd` was thinned, amended to need
+// every frame, late, finished and retried, and its notices were sent. `walk` is midway.
+import system { FileTime }
+import server/scenarios { wait, write_file }
+import ./studio { frames, start_daemon, strip }
+import ./walk { save_over, touch, with_red_scenes }
+
+with scenarios
+
+// The first file is kept without the zeros at its end.
+const journal_0: [u8] = embed "old_queue/journal.0"
+const journal_0_size = 69_632
+const journal_1: [u8] = embed "old_queue/journal.1"
+
+fn with_old_queue(scene: fn()) {
+  with_red_scenes(() => {
+    var padded = copy journal_0
+    padded.grow_to(journal_0_size, 0)
+    write_file("q/state/journal.0", padded)
+    write_file("q/state/journal.1", journal_1)
+    walk.set_modified("scenes/a", FileTime.from_seconds(1_700_000_000))
+    scene()
+  })
+}
+
+test "an old queue's shot is judged by size and time, until it's submitted again" {
+  is_touched = each(false, true)
+  with_old_queue(() => {
+    if is_touched { touch("scenes/a") } else { save_over("scenes/a", "tan") }
+    _ = start_daemon(renderer: "copy")
+    wait(10s)
+    expect strip("walk") == if is_touched { "fxxxfx" } else { "ffffff" }
+
+    _ = frames("submit walk a --frames 1-2 --by 10m")
+    if is_touched { touch("scenes/a") } else { save_over("scenes/a", "red") }
+    wait(10s)
+    expect strip("walk") == if is_touched { "ff" } else { "xx" }
+  })
+}
