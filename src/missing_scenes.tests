@@ -35,3 +35,48 @@ test "a shot fails once its scene has been away for five minutes" {
     expect notices() is [notice] and notice.contains("the scene can't be read")
   })
 }
+
+type Trouble = moved | forbidden | folder_in_its_place
+
+fn Trouble.set(self, is_on: Bool) {
+  if is_on and self is not :forbidden { rename("scenes/a", "away") }
+  scenarios.main_host().edit_disk(disk => match self {
+    :moved => {}
+    :forbidden => disk.denied = if is_on { ["scenes/a"] } else { [] }
+    :folder_in_its_place if is_on => disk.folders["scenes/a"] = true
+    :folder_in_its_place => { _ = disk.folders.swap_remove("scenes/a") }
+  })
+
+  if not is_on and self is not :forbidden { rename("away", "scenes/a") }
+}
+
+type Tenths = Int where 0 <= it <= 100
+type Spell = Int where 0 <= it <= 9
+
+test "whenever a scene is out of reach, only its own shot waits, and fails after five minutes" (
+  trouble: Trouble,
+  begins: Tenths,
+  spell: Spell,
+  is_parallel: Bool,
+) {
+  with_red_scenes(() => {
+    _ = start_daemon(if is_parallel { "--workers 2" } else { "" }, "slow-copy")
+    _ = frames("submit walk a --frames 1-6 --by 1h --priority 90")
+    _ = frames("submit hero b --frames 1-4 --by 8h")
+    wait(100ms * begins)
+    trouble.set(true)
+
+    // That's time for the render that was running, and for all of hero's.
+    wait(21s)
+    expect strip("hero") == "ffff"
+    wait(50s * spell)
+    trouble.set(false)
+    wait(35s + 6 * 4s)
+    if 21s + 50s * spell < 5m {
+      expect strip("walk") == "ffffff" and notices().is_empty()
+    } else {
+      expect strip("walk").has('x') and not strip("walk").has('w')
+      expect notices() is [notice] and notice.contains("the scene can't be read")
+    }
+  })
+}
