@@ -9,7 +9,6 @@
 - **What if a shot that's already late is thinned?** The notice of its new spacing says again that it won't be done, since a thinned shot's owner is always told.
 - **How soon should a shot for a later review be sampled?** After the work that's due in the first half of its time, so it may be found too long only once that's done. But if it's more important, its first frame goes before tonight's extra ones, and many such shots can thin tonight's.
 - **Should a frame that hangs be stopped by default?** It isn't, since no limit suits every studio. With one worker and no `--timeout`, it costs every shot its review.
-- **Should a scene that's briefly missing be waited for?** Only if the whole folder of scenes is. Otherwise its shot's remaining frames fail, including the skipped ones, until `retry`.
 - **Should a shot be passed over if its folder of logs can't be written?** It isn't. That counts as a render command that won't start, and holds up every shot behind it until the operator mends it.
 
 ## Rules that must always hold
@@ -22,6 +21,7 @@
 7. Once the queue has accepted my shot or listed a frame as finished, a crash or a power cut doesn't lose it, and no other animator can replace or remove it.
 8. If my shot's planned frames are still running or waiting at its deadline, it's listed as late, and I'm told.
 9. A frame that was rendered from other contents than the scene that I submitted never counts as finished.
+10. Trouble with one shot's scene or logs never keeps a free worker from another shot.
 
 ## Other rules
 - Of two equally important shots, both get every second frame before either gets every frame, and then the one whose name was queued first is favored.
@@ -43,10 +43,12 @@
 - The time that a frame ran before it failed counts toward the estimates, if it's longer than the shot's other frames suggest.
 - A render that dies within a tenth of a second before the daemon is told to stop doesn't fail its frame. The daemon waits that long after each failure.
 - A failed frame stays failed until `retry`, after which it's skipped if its shot's spacing leaves it out. Its owner is told once for each kind of failure in a shot.
-- If the render command won't start, the journal can't be written, or the folder of scenes is missing or empty, no frame fails for it. The daemon starts nothing for 30 seconds, and tries again.
+- If the render command won't start or the journal can't be written, no frame fails for it. The daemon starts nothing for 30 seconds, and tries again.
+- A scene is found to be missing or unreadable when one of its frames starts or ends, and is then looked for each second. Its five minutes begin afresh after a restart, and after a `retry` of a shot that had no frame left. While the folder of scenes is missing or empty they don't begin, even if that's because its only scene was removed.
+- A shot that's waiting for its scene keeps its share of the night, and can be thinned or become late. No plan waits for its samples.
 - A request that's refused because the disk failed may still have reached the journal, and take effect if the daemon restarts before the disk works again.
 - `amend --every-frame` gives a thinned shot its frames back without a notice.
-- A scene is read when it's submitted, once after a restart, and again whenever its file has been touched: written to, renamed, replaced, or given other times or permissions. A frame that was being rendered just then is rendered again, however its render ended.
+- A scene is read when it's submitted, once after a restart, and again whenever its file has been touched: written to, renamed, replaced, or given other times or permissions. A frame that was being rendered just then is rendered again, however its render ended. Its shot first sits out a second, so that it can't keep a worker from the others.
 - A shot that an earlier build queued, before contents were compared, is judged by its scene's size and modification time until it's submitted again.
 - A notice that the operator's command fails to send within a minute is tried again after five, once the others have had their turn, and may arrive twice after a crash. Replacing or removing a shot drops its notices.
 - Whoever submits a version owns it, even if that's the operator replacing someone's shot. A user who isn't in /etc/passwd is named by number.

@@ -34,7 +34,7 @@ That's 160 one-second frames and 100 seconds to render them in, so `hero` is fin
 
 Name the queue's folder with `--queue` or FRAMES_QUEUE. Frames go in frames/SHOT/vN/ there, and what each render printed in logs/SHOT/vN/.
 
-If a queued scene's contents change, its remaining frames fail. Submit it again, or put the old contents back and `retry`. Touching it only costs the frames that are running, which are rendered again. The files that a scene refers to, such as textures, aren't checked.
+If a queued scene's contents change, its remaining frames fail. Submit it again, or put the old contents back and `retry`. Touching it only costs the frames that are running, which are rendered again. A scene that's missing or can't be read is waited for, for five minutes, while other shots use the workers. The files that a scene refers to, such as textures, aren't checked.
 
 The exit code is 1 if the daemon refused, 2 for a wrong command line, and 3 if there was no reply.
 

@@ -5,6 +5,7 @@ import system
 import tasks
 import ./forecast
 import ./frame_files
+import ./holds { Holds }
 import ./notifier { Notifier }
 import ./plans { Plan }
 import ./protocol { Reply, Request }
@@ -30,6 +31,7 @@ type Daemon {
   sessions: Sessions,
   renders: Renders,
   scenes: Scenes,
+  holds: Holds = Holds.new(),
   notifier: Notifier,
   // What has happened that the journal hasn't taken yet. Until it has, a frame is listed as
   // running.
@@ -86,7 +88,8 @@ fn Daemon.serve(edit self) {
       @pause()
     }
 
-    limit = time_to_sleep(@store.queue, began, Clock.now())
+    var limit = time_to_sleep(@store.queue, began, Clock.now())
+    if not @holds.is_empty() { limit = min(limit, holds.look_interval) }
     tasks.limit_waits(limit, () => wait_for_any(edit @sessions, edit @renders, edit @notifier))
     if tasks.is_canceled() { return }
     @answer_calls()
@@ -133,7 +136,10 @@ fn Daemon.collect_renders(edit self) -> Bool {
   var has_failure = false
   while @renders.next_ended(@store.queue, edit @scenes) is some(Ended { job, outcome, has_run }) {
     if not @store.queue.is_current(job) { continue }
-    if not has_run { @pause() }
+    if outcome is :interrupted {
+      if has_run { @holds.add(@store.queue.shots[job.name]) } else { @pause() }
+    }
+
     if outcome is :failed(_) { has_failure = true }
     @note_end(job, outcome)
   }
@@ -156,12 +162,14 @@ fn Daemon.advance(edit self) {
     _ = @unsaved.pop_front()
   }
 
+  for change in @holds.review(@store.queue, edit @scenes) { @store.record(change) }
+
   @replan(Clock.now())
   if Clock.monotonic() < @paused_until { return }
   while @renders.has_free_worker() and not tasks.is_canceled() {
-    now = Clock.now()
-    job = schedule.next_job(@store.queue, now) else return
-    were_plans_waiting = forecast.is_sampling(@store.queue, now)
+    (now, held) = (Clock.now(), @holds.names())
+    job = schedule.next_job(@store.queue, now, held) else return
+    were_plans_waiting = forecast.is_sampling(@store.queue, now, held)
     @start(job, now)
     if were_plans_waiting { @replan(Clock.now()) }  // That may have been the last sample.
   }
@@ -193,7 +201,8 @@ fn Daemon.replan(edit self, now: Moment) {
 
   @record_missed_reviews(now)
   spec planned = @store.queue
-  for change in forecast.replans(@store.queue, @renders.setup.workers, now, @postponed) {
+  held = @holds.names()
+  for change in forecast.replans(@store.queue, @renders.setup.workers, now, @postponed, held) {
     invariant every name, shot in @store.queue.shots {
       planned.shots.get(name)?.order == shot.order and not forecast.has_missed_unnoticed(shot, now)
     }
@@ -208,9 +217,11 @@ fn Daemon.replan(edit self, now: Moment) {
 fn Daemon.start(edit self, job: Job, now: Moment) {
   proved require @store.queue.is_current(job)
 
-  mark = match @scenes.check(@store.queue.shots[job.name]) {
+  shot = @store.queue.shots[job.name]
+  mark = match @scenes.check(shot) {
     :as_submitted(found) => found
-    :unfit(failure) => return @store.record(:abandoned(job.name, failure, now))
+    :changed => return @store.record(:abandoned(job.name, :scene_changed, now))
+    :unreadable(_) => return @holds.add(shot)
   }
 
   @store.record(:started(job, now))

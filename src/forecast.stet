@@ -56,7 +56,14 @@ fn plan_if_missed(shot: Shot, now: Moment) -> Plan? {
 
 // Returns a change for each shot whose plan should now be different. `postponed` names the late
 // shots that have just been given a later deadline, which are judged afresh whatever is running.
-pub fn replans(queue: Queue, workers: Int, now: Moment, postponed: [Text] = []) -> List<Change> {
+// `held` names those that are waiting for their scenes, and so aren't in line.
+pub fn replans(
+  queue: Queue,
+  workers: Int,
+  now: Moment,
+  postponed: [Text] = [],
+  held: Set<Text> = Set(),
+) -> List<Change> {
   // A shot that's past its deadline is never called on time again, or given another spacing.
   claim every change in result {
     change is :planned(name, plan, _)
@@ -64,7 +71,7 @@ pub fn replans(queue: Queue, workers: Int, now: Moment, postponed: [Text] = []) 
       and (now < shot.order.deadline or (plan.is_late() and plan.stride == shot.plan.stride))
   }
 
-  waits_for_samples = is_sampling(queue, now)
+  waits_for_samples = is_sampling(queue, now, held)
   if waits_for_samples and postponed.is_empty() { return [] }
   var machine = Machine { now, workers }, demands = List<Demand>(), names = List<Text>()
   for name, shot in queue.shots {
@@ -134,14 +141,15 @@ fn is_open(shot: Shot, now: Moment) -> Bool {
 
 // While samples are next in line, a new plan would change nothing that's rendered, and each sample
 // might overturn it. So the plans wait for them, unless they're taking longer than their share.
-pub fn is_sampling(queue: Queue, now: Moment) -> Bool {
-  dues = queue.shots.filter_map((_, shot) => {
-    if is_open(shot, now) { schedule.due(shot, now) } else { none }
+pub fn is_sampling(queue: Queue, now: Moment, held: Set<Text> = Set()) -> Bool {
+  dues = queue.shots.filter_map((name, shot) => {
+    if not held.has(name) and is_open(shot, now) { schedule.due(shot, now) } else { none }
   })
 
   first_due = dues.min() else return false
-  queue.shots.any((_, shot) => {
-    now < schedule.sampling_ends(shot)
+  queue.shots.any((name, shot) => {
+    not held.has(name)
+      and now < schedule.sampling_ends(shot)
       and schedule.samples_due(shot) <= first_due
       and has_sample_next(shot)
   })

@@ -1,5 +1,5 @@
 // What becomes of a shot whose scene is out of reach, and of the others meanwhile.
-import server/scenarios { wait }
+import server/scenarios { wait, write_file }
 import ./studio { frames, rename, start_daemon, strip }
 import ./walk { notices, with_red_scenes }
 
@@ -33,6 +33,61 @@ test "a shot fails once its scene has been away for five minutes" {
     wait(10s)
     expect strip("walk") == "fxxxfx"
     expect notices() is [notice] and notice.contains("the scene can't be read")
+  })
+}
+
+test "the five minutes begin afresh after a return, a retry or an outage of the whole folder" {
+  between = each("return", "retry", "outage")
+  with_red_scenes(() => {
+    move_away_midway()
+    _ = frames("amend walk --by 1h")  // Otherwise it would be thinned as its deadline came.
+    wait(4m)
+    match between {
+      "return" => {
+        rename("away", "scenes/a")
+        wait(3s)
+        rename("scenes/a", "away")
+      }
+      "retry" => {
+        wait(2m)
+        _ = frames("retry walk")
+      }
+      else => {
+        rename("scenes", "unmounted")
+        wait(6m)
+        rename("unmounted", "scenes")
+      }
+    }
+
+    wait(295s)
+    expect strip("walk").has('w') and not strip("walk").has('x')
+    wait(10s)
+    expect strip("walk").has('x') and not strip("walk").has('w')
+  })
+}
+
+test "the other shots' plans don't wait for the samples of one whose scene is away" {
+  with_red_scenes(() => {
+    _ = start_daemon(renderer: "copy")
+    _ = frames("submit walk a --frames 1-40 --by 60s")
+    rename("scenes/a", "away")
+    _ = frames("submit hero b --frames 1-80 --by 60s")
+    wait(10s)
+    expect frames("notices").contains("hero v1  thinned to every second frame")
+  })
+}
+
+test "a scene that's touched during every render doesn't keep the worker from another shot" {
+  with_red_scenes(() => {
+    _ = start_daemon(renderer: "copy")
+    _ = frames("submit walk a --frames 1-6 --by 10m --priority 90")
+    _ = frames("submit hero b --frames 1-4 --by 1h")
+    for _ in 0..30 {
+      walk.touch("scenes/a")
+      wait(0.4s)
+    }
+
+    expect strip("hero") == "ffff" and notices().is_empty()
   })
 }
 

@@ -96,7 +96,7 @@ test "no frame finishes once its scene has been saved over or removed" {
       write_file("scenes/a.scene", "2m")
     }
 
-    wait(1m)
+    wait(if is_removed { 6m } else { 1m })
     expect strip("a") == "fxx" and files_in("frames/a/v1") == ["a.0001.exr"]
     expect frames("status a").contains(if is_removed { "can't be read" } else { "has changed" })
   })

@@ -99,10 +99,7 @@ pub fn Renders.next_ended(edit self, queue: Queue, edit sources: Scenes) -> Ende
     attempt = @attempts.swap_remove(job) else panic("every command has an attempt")
     took = Clock.monotonic() - attempt.began
     outcome = if queue.is_current(job) {
-      attempt.judge(run, took, queue.shots[job.name], edit sources) catch e {
-        Log.line("can't check a frame's scene: {e}")
-        :interrupted
-      }
+      attempt.judge(run, took, queue.shots[job.name], edit sources)
     } else {
       :interrupted
     }
@@ -123,9 +120,9 @@ fn Attempt.judge(
 ) -> Outcome {
   match sources.check(shot) {
     :as_submitted(mark) if mark == @scene_mark => conclude(@draft, run, took, none)
-    // There's no telling what the scene held when the render read it.
-    :as_submitted(_) => :interrupted
-    :unfit(failure) => conclude(@draft, run, took, failure)
+    :changed => conclude(@draft, run, took, :scene_changed)
+    // There's no telling what the render read, or whether it failed for lack of its scene.
+    :as_submitted(_) | :unreadable(_) => :interrupted
   }
 }
 

@@ -4,13 +4,13 @@ import file_details
 import io
 import ./digests { Digests }
 import ./marks { Mark }
-import ./shots { Failure, SceneName, SceneStamp, Shot }
+import ./shots { SceneName, SceneStamp, Shot }
 import ./state { Queue }
 
 pub type Scenes { folder: Path, digests: Digests = Digests.new() }
 
 // What a look at a shot's scene finds.
-pub type Verdict = as_submitted(Mark) | unfit(Failure)
+pub type Verdict = as_submitted(Mark) | changed | unreadable(reason: Text)
 
 pub fn Scenes.new(take folder: Path) -> Scenes { Scenes { folder } }
 
@@ -30,20 +30,17 @@ fn Scenes.look(edit self, scene: SceneName, needs_digest: Bool) -> (SceneStamp, 
 
 pub fn Scenes.stamp_of(edit self, scene: SceneName) -> SceneStamp { @look(scene, true).0 }
 
-// Fails if the whole folder is out of reach, as it is until its volume is mounted, since that's no
-// shot's fault.
 pub fn Scenes.check(edit self, shot: Shot) -> Verdict {
-  needs_digest = shot.stamp.digest is not none
-  (stamp, mark) = @look(shot.order.scene, needs_digest) catch e {
-    if io.list_names(@folder).is_empty() { fail e }
-
-    // The folder may have only just come back.
-    @look(shot.order.scene, needs_digest) catch again {
-      return :unfit(:scene_unreadable("{again.reason}"))
-    }
+  (stamp, mark) = @look(shot.order.scene, needs_digest: shot.stamp.digest is not none) catch e {
+    return :unreadable("{e.reason}")
   }
 
-  if shot.stamp.matches(stamp) { :as_submitted(mark) } else { :unfit(:scene_changed) }
+  if shot.stamp.matches(stamp) { :as_submitted(mark) } else { :changed }
+}
+
+// Whether the whole folder is out of reach, as it is until its volume is mounted.
+pub fn Scenes.is_folder_away(self) -> Bool {
+  io.list_names(@folder).is_empty() catch _ { true }
 }
 
 pub fn Scenes.forget_unused(edit self, queue: Queue) {

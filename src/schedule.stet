@@ -71,10 +71,12 @@ fn Turn.gives_way_to(self, other: Turn) -> Bool {
     and (@is_overdue or (@is_optional and other.unimportance < @unimportance))
 }
 
-pub fn next_job(queue: Queue, now: Moment) -> Job? {
+// The shots in `held` are passed over.
+pub fn next_job(queue: Queue, now: Moment, held: Set<Text> = Set()) -> Job? {
   claim if result is some(job) { queue.is_current(job) }
 
-  turns = queue.shots.filter_map((_, shot) => turn_of(shot, now))
+  turns =
+    queue.shots.filter_map((name, shot) => if held.has(name) { none } else { turn_of(shot, now) })
   next = try turns.min()
   turn = turns.filter(other => next.gives_way_to(other)).min() else next
   Job { name: turn.name, version: turn.version, offset: turn.offset }
