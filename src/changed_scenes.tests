@@ -59,7 +59,15 @@ test "a frame is rendered again if its scene had other contents for a part of it
 }
 
 type Color = red | tan | blue
-type Accident = touched | written(Color) | disguised(Color, Saving) | restarted | retried
+
+type Accident =
+  | touched
+  | written(Color)
+  | written_coarsely(Color)
+  | disguised(Color, Saving)
+  | restarted
+  | retried
+
 type Tenths = Int where 0 <= it <= 50
 type Accidents = List<(Tenths, Accident)> where it.size <= 8
 
@@ -76,6 +84,7 @@ test "whatever is done to a scene, only its submitted contents finish, and only 
       match accident {
         :touched => touch("scenes/a")
         :written(color) => write_file("scenes/a", color.name)
+        :written_coarsely(color) => studio.write_coarsely("scenes/a", color.name)
         :disguised(color, how) => save_over("scenes/a", color.name, how)
         :retried => { _ = frames("retry walk") }
         :restarted => {

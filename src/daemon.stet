@@ -79,7 +79,7 @@ pub fn run(setup: Setup, notify_program: Setting?) {
 
 fn Daemon.serve(edit self) {
   // The daemon never goes back to sleep without trying to bring the queue up to date.
-  claim before wait_for_any(_, _, _) { Daemon.advance.calls.size > wait_for_any.calls.size }
+  claim before wait_for_any(_, _, _, _) { Daemon.advance.calls.size > wait_for_any.calls.size }
 
   loop {
     began = Clock.now()
@@ -90,7 +90,10 @@ fn Daemon.serve(edit self) {
 
     var limit = time_to_sleep(@store.queue, began, Clock.now())
     if not @holds.is_empty() { limit = min(limit, holds.look_interval) }
-    tasks.limit_waits(limit, () => wait_for_any(edit @sessions, edit @renders, edit @notifier))
+    tasks.limit_waits(
+      limit,
+      () => wait_for_any(edit @sessions, edit @renders, edit @notifier, edit @scenes),
+    )
     if tasks.is_canceled() { return }
     @answer_calls()
     @scenes.forget_unused(@store.queue)
@@ -117,11 +120,20 @@ fn time_to_sleep(queue: Queue, looked: Moment, now: Moment) -> Duration {
   limit
 }
 
-fn wait_for_any(edit clients: Sessions, edit running: Renders, edit sending: Notifier) {
+fn wait_for_any(
+  edit clients: Sessions,
+  edit running: Renders,
+  edit sending: Notifier,
+  edit reading: Scenes,
+) {
   tasks.cancel_when_with(
-    edit sending,
-    () => tasks.cancel_when_with(edit running, () => clients.wait(), (edit all) => all.wait()),
-    (edit one) => one.wait(),
+    edit reading,
+    () => tasks.cancel_when_with(
+      edit sending,
+      () => tasks.cancel_when_with(edit running, () => clients.wait(), (edit all) => all.wait()),
+      (edit one) => one.wait(),
+    ),
+    (edit all) => all.wait(),
   )
 }
 
@@ -221,7 +233,7 @@ fn Daemon.start(edit self, job: Job, now: Moment) {
   mark = match @scenes.check(shot) {
     :as_submitted(found) => found
     :changed => return @store.record(:abandoned(job.name, :scene_changed, now))
-    :unreadable(_) => return @holds.add(shot)
+    :being_read | :unreadable(_) => return @holds.add(shot)
   }
 
   @store.record(:started(job, now))
@@ -239,15 +251,21 @@ fn Daemon.answer_calls(edit self) {
       and call.request == request
   }
 
+  @sessions.resume()
   while @sessions.next_call() is some(call) {
-    reply = @answer(call.caller, call.request) catch failure {
+    if @sessions.would_overtake(call.request) {
+      @sessions.defer(call)
+      continue
+    }
+
+    answer = @answer(call.caller, call.request) catch failure {
       :refused(match failure {
         requests.Refusal(refusal) => refusal.message()
         error.Error(e) => "the queue can't be saved: {e.operator_message()}"
       })
     }
 
-    @sessions.reply(call.id, reply)
+    if answer is some(reply) { @sessions.reply(call.id, reply) } else { @sessions.defer(call) }
   }
 }
 
@@ -261,7 +279,8 @@ spec fn is_asked_for(change: Change, request: Request) -> Bool {
   }
 }
 
-fn Daemon.answer(edit self, caller: Caller, request: Request) -> Reply {
+// Returns none if the request has to wait until its scene has been read.
+fn Daemon.answer(edit self, caller: Caller, request: Request) -> Reply? {
   // Whatever is asked, nobody else's shot is touched, unless the operator asks.
   claim every name, shot in old @store.queue.shots {
     caller.is_operator or shot.owner.id == caller.user.id or @store.queue.shots.get(name) == shot
@@ -274,8 +293,8 @@ fn Daemon.answer(edit self, caller: Caller, request: Request) -> Reply {
   }
 
   // A request is only reported as carried out once it has been saved.
-  claim if succeeds and result is :accepted(_) | :done { Store.record returned _ }
-  claim if succeeds and result is :accepted(version) {
+  claim if succeeds and result is some(:accepted(_) | :done) { Store.record returned _ }
+  claim if succeeds and result is some(:accepted(version)) {
     request is :submit(order)
       and @store.queue.shots.get(order.name) is some(shot)
       and shot.order == order
@@ -285,10 +304,11 @@ fn Daemon.answer(edit self, caller: Caller, request: Request) -> Reply {
 
   match request {
     :submit(order) => {
-      stamp = @scenes.stamp_of(order.scene) catch e {
+      found = @scenes.stamp_for(order) catch e {
         return :refused("the scene {order.scene} can't be read: {e.reason}")
       }
 
+      stamp = try found
       version = @store.queue.next_version(order.name)
       @store.record(requests.submit(@store.queue, caller, order, stamp, Clock.now()))
       :accepted(version)

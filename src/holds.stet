@@ -24,7 +24,7 @@ pub fn Holds.names(self) -> Set<Text> { Set.of(@by_name.keys()) }
 pub fn Holds.add(edit self, shot: Shot) {
   name = shot.order.name
   if @by_name.get(name)?.version == shot.version { return }
-  Log.line("{name} is waiting for its scene, {shot.order.scene}")
+  Log.line("waiting for the scene of {name}")
   @by_name[name] = Hold { version: shot.version, next_look: Clock.monotonic() + look_interval }
 }
 
@@ -67,7 +67,7 @@ fn Hold.note(
   @next_look = now + look_interval
   if is_folder_away { @unreadable_since = none }
   match verdict {
-    :as_submitted(_) => none
+    :as_submitted(_) | :being_read => none
     :changed => :scene_changed
     :unreadable(reason) => {
       since = @unreadable_since else now

@@ -117,3 +117,17 @@ test "animators who submit at once each get a version of their own" {
     expect replies.sorted() == [1, 2, 3].map(version => "queued as version {version}\n")
   })
 }
+
+test "while a submitted scene is being read, only the requests to change its shot wait" {
+  with_machine(() => {
+    _ = start_daemon()
+    scenarios.write_file("scenes/b.scene", "1m")
+    studio.write_coarsely("scenes/slow.scene", "1m")
+    first = scenarios.start_command("submit a slow.scene --frames 1-9 --by 8h")
+    scenarios.wait(100ms)
+    _ = frames("submit b b.scene --frames 1 --by 8h")
+    expect frames("status").lines().size == 2 and first.exit_code() is none
+    expect frames("submit a b.scene --frames 1 --by 8h") == "queued as version 2\n"
+    expect first.wait_for_exit(1s) == 0 and first.stdout() == "queued as version 1\n"
+  })
+}

@@ -17,6 +17,15 @@ pub type Request =
 
 pub Request is Json
 
+// The shot that a request would change.
+pub fn Request.subject(self) -> Str? {
+  match self {
+    :submit(order) => order.name
+    :amend(name, _) | :retry(name) | :remove(name) => name
+    :overview | :list(_) | :notices => none
+  }
+}
+
 pub type Reply =
   | accepted(version: Int)
   | done

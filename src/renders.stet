@@ -122,7 +122,7 @@ fn Attempt.judge(
     :as_submitted(mark) if mark == @scene_mark => conclude(@draft, run, took, none)
     :changed => conclude(@draft, run, took, :scene_changed)
     // There's no telling what the render read, or whether it failed for lack of its scene.
-    :as_submitted(_) | :unreadable(_) => :interrupted
+    :as_submitted(_) | :being_read | :unreadable(_) => :interrupted
   }
 }
 

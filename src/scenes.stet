@@ -4,13 +4,20 @@ import file_details
 import io
 import ./digests { Digests }
 import ./marks { Mark }
-import ./shots { SceneName, SceneStamp, Shot }
+import ./shots { Order, SceneName, SceneStamp, Shot }
 import ./state { Queue }
 
-pub type Scenes { folder: Path, digests: Digests = Digests.new() }
+pub type Scenes {
+  folder: Path,
+  digests: Digests = Digests.new(),
+  // The scenes that are being read for a submission, by the name of its shot.
+  arriving: Map<Text, Arrival> = Map(),
+}
+
+type Arrival { scene: Text, mark: Mark }
 
 // What a look at a shot's scene finds.
-pub type Verdict = as_submitted(Mark) | changed | unreadable(reason: Text)
+pub type Verdict = as_submitted(Mark) | changed | being_read | unreadable(reason: Text)
 
 pub fn Scenes.new(take folder: Path) -> Scenes { Scenes { folder } }
 
@@ -18,25 +25,48 @@ pub fn path_of(scenes: Path, scene: SceneName) -> Path {
   scenes.inside(scene) else panic("a scene's name stays inside its folder")
 }
 
-fn Scenes.look(edit self, scene: SceneName, needs_digest: Bool) -> (SceneStamp, Mark) {
-  path = path_of(@folder, scene)
+// Fails if the file can't be read.
+fn mark_of(path: Path) -> Mark {
   found = io.stat(path) else fail io.error(path, :missing)
   if found.kind is not :file { fail io.error(path, :not_file) }
-  file = file_details.open_regular_file(path)
-  mark = Mark.of(file)
-  digest = if needs_digest { @digests.of(scene, file, mark) } else { none }
-  (SceneStamp { size: mark.size, modified: mark.modified, digest }, mark)
+  Mark.of(file_details.open_regular_file(path))
 }
 
-pub fn Scenes.stamp_of(edit self, scene: SceneName) -> SceneStamp { @look(scene, true).0 }
-
-pub fn Scenes.check(edit self, shot: Shot) -> Verdict {
-  (stamp, mark) = @look(shot.order.scene, needs_digest: shot.stamp.digest is not none) catch e {
-    return :unreadable("{e.reason}")
+// Returns none if the order has to be asked about again after `wait`. Fails if its scene is touched
+// meanwhile, since what was submitted can then no longer be known.
+pub fn Scenes.stamp_for(edit self, order: Order) -> SceneStamp? {
+  earlier = @arriving.swap_remove(order.name)
+  path = path_of(@folder, order.scene)
+  mark = mark_of(path)
+  if earlier is some(arrival) and arrival.mark != mark { fail io.error(path, :changed) }
+  digest = @digests.of(order.scene, path, mark) else {
+    @arriving[order.name] = Arrival { scene: order.scene, mark }
+    return none
   }
 
-  if shot.stamp.matches(stamp) { :as_submitted(mark) } else { :changed }
+  SceneStamp { size: mark.size, modified: mark.modified, digest }
 }
+
+pub fn Scenes.check(edit self, shot: Shot) -> Verdict {
+  @compare(shot.order.scene, shot.stamp) catch e {
+    if e.reason is :changed { :being_read } else { :unreadable("{e.reason}") }
+  }
+}
+
+fn Scenes.compare(edit self, scene: SceneName, stamp: SceneStamp) -> Verdict {
+  path = path_of(@folder, scene)
+  mark = mark_of(path)
+  is_same = if stamp.digest is some(submitted) {
+    submitted == (@digests.of(scene, path, mark) else return :being_read)
+  } else {
+    mark.size == stamp.size and mark.modified == stamp.modified
+  }
+
+  if is_same { :as_submitted(mark) } else { :changed }
+}
+
+// Reads until one of the scenes is done. Canceling this loses nothing.
+pub fn Scenes.wait(edit self) { @digests.wait() }
 
 // Whether the whole folder is out of reach, as it is until its volume is mounted.
 pub fn Scenes.is_folder_away(self) -> Bool {
@@ -44,5 +74,6 @@ pub fn Scenes.is_folder_away(self) -> Bool {
 }
 
 pub fn Scenes.forget_unused(edit self, queue: Queue) {
-  @digests.keep_only(Set.of(queue.shots.map((_, shot) => Text(shot.order.scene))))
+  queued = queue.shots.map((_, shot) => Text(shot.order.scene))
+  @digests.keep_only(Set.of(queued + @arriving.map((_, arrival) => copy arrival.scene)))
 }

@@ -12,6 +12,8 @@ pub type Sessions {
   listener: net.Conn,
   connections: Conns<Int>,
   unread: Map<Int, Session> = Map(),  // the connections whose requests haven't fully arrived
+  deferred: List<Call> = [],          // the calls that couldn't be answered yet, oldest first
+  resumed: Deque<Call> = Deque(),
   last_id: Int = 0,
 }
 
@@ -38,8 +40,9 @@ pub fn Sessions.listen(socket: Path) -> Sessions {
 // Canceling this loses nothing.
 pub fn Sessions.wait(edit self) { @connections.wait_and_accept([@listener.id()]) }
 
-// Returns the next request that has fully arrived. Each has to be given to `reply`.
+// Returns the next request that has fully arrived. Each has to be given to `reply` or `defer`.
 pub fn Sessions.next_call(edit self) -> Call? {
+  if @resumed.pop_front() is some(call) { return call }
   while @connections.next() is some(event) {
     match take event {
       :accepted(connection, _) => @accept(connection)
@@ -59,6 +62,26 @@ pub fn Sessions.reply(edit self, id: Int, reply: Reply) {
   // A connection's first send is never refused for its size, and a client that has left needs none.
   _ = @connections.send(id, json.encode(reply) + "\n")
   @connections.close(id)
+}
+
+// Sets a call aside until `resume`. Its connection doesn't time out meanwhile.
+pub fn Sessions.defer(edit self, take call: Call) {
+  @connections.pause(call.id, true)
+  @deferred.push(call)
+}
+
+// Whether an earlier request to change the same shot has been deferred.
+pub fn Sessions.would_overtake(self, request: Request) -> Bool {
+  name = request.subject() else return false
+  @deferred.any(call => call.request.subject() == name)
+}
+
+// Has `next_call` return the deferred calls again, before any others.
+pub fn Sessions.resume(edit self) {
+  for call in replace(edit @deferred, []) {
+    @connections.pause(call.id, false)
+    @resumed.push_back(call)
+  }
 }
 
 fn Sessions.accept(edit self, take connection: net.Conn) {

@@ -69,12 +69,6 @@ pub data Amendment {
 // What the scene's file was like when it was submitted. Earlier builds saved no digest.
 pub data SceneStamp { size: Int, modified: system.FileTime, digest: Digest? = none }
 
-// Whether a scene that was submitted like this is still the same.
-pub fn SceneStamp.matches(self, found: SceneStamp) -> Bool {
-  if @digest is not none { return found.digest == @digest }
-  found.size == @size and found.modified == @modified
-}
-
 pub data Submission { order: Order, owner: User, stamp: SceneStamp, at: Moment }
 
 // How long a render took.

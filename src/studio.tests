@@ -120,3 +120,16 @@ pub fn rename(from: Path, to: Path) {
   scenarios.main_host()
     .run_function(() => io.rename(from, to) catch e { panic("it can't be renamed: {e}") })
 }
+
+// Writes a file as a disk that counts in whole seconds would. The daemon then takes a second or two
+// to read it, which no size would make it do here.
+pub fn write_coarsely(path: Path, contents: Str) {
+  // Setting an entry of `files` only gives a time to a new file.
+  scenarios.main_host()
+    .run_function(() => io.remove(path) catch e { panic("it can't be removed: {e}") })
+  nanos = Clock.now().seconds() * 1_000_000_000
+  scenarios.main_host().edit_disk(disk => {
+    disk.time = nanos
+    disk.files[path.display()] = copy contents.bytes
+  })
+}
