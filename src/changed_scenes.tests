@@ -1,6 +1,7 @@
 // What becomes of a shot whose scene is touched or saved over.
+import file_details
 import server/scenarios { wait, write_file }
-import ./studio { frames, start_daemon, strip }
+import ./studio { frames, rename, start_daemon, strip }
 import ./walk {
   Saving, notices, pictures, rendered, save_over, start_midway, touch, with_red_scenes,
 }
@@ -55,6 +56,48 @@ test "a frame is rendered again if its scene had other contents for a part of it
     save_over("scenes/a", "red")
     wait(42s)
     expect strip("walk") == "f" and pictures() == ["red"]
+  })
+}
+
+fn link(target: Path, at: Path) {
+  scenarios.main_host().run_function(() => {
+    file_details.make_symlink(target, at) catch e { panic("it can't be linked: {e}") }
+  })
+}
+
+test "a frame is rendered again if its scene's name led to another file for a while" {
+  (scene, swapped, other) =
+    each(("new/a", "new", "old"), ("to-new/a", "to-new", "to-old"), ("to-red", "to-red", "to-tan"))
+  with_red_scenes(() => {
+    write_file("scenes/new/a", "red")
+    write_file("scenes/old/a", "tan")
+    link("new", "scenes/to-new")
+    link("old", "scenes/to-old")
+    link("new/a", "scenes/to-red")
+    link("old/a", "scenes/to-tan")
+    _ = start_daemon(renderer: "slow-copy")
+    _ = frames("submit walk {scene} --frames 1 --by 10m")
+    for pause in [1s, 2s] {
+      wait(pause)
+      rename("scenes/{swapped}", "scenes/aside")
+      rename("scenes/{other}", "scenes/{swapped}")
+      rename("scenes/aside", "scenes/{other}")
+    }
+
+    wait(10s)
+    expect strip("walk") == "f" and pictures() == ["red"]
+  })
+}
+
+test "saving other files beside a scene, or above it, costs no render" {
+  with_red_scenes(() => {
+    write_file("scenes/seq/a", "red")
+    _ = start_daemon(renderer: "slow-copy")
+    _ = frames("submit walk seq/a --frames 1 --by 10m")
+    wait(1s)
+    rename("scenes/b", "scenes/seq/b")
+    wait(10s)
+    expect strip("walk") == "f" and rendered() == [1]
   })
 }
 
