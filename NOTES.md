@@ -49,6 +49,7 @@
 - A request that's refused because the disk failed may still have reached the journal, and take effect if the daemon restarts before the disk works again.
 - `amend --every-frame` gives a thinned shot its frames back without a notice.
 - A scene is read when it's submitted, once after a restart, and again whenever its file has been touched: written to, renamed, replaced, or given other times or permissions. A frame that was being rendered just then is rendered again, however its render ended. Its shot first sits out a second, so that it can't keep a worker from the others.
+- A frame is also rendered again if a folder or a link in its scene's name seems to have been moved during its render.
 - A shot is passed over while its scene is being read, if that takes more than a quarter of a second.
 - `submit` replies once the scene has been read, and is refused if it's touched meanwhile. Later requests to change that shot wait their turn. The command gives up after a minute, with exit code 3, but the shot is still queued when the reading ends.
 - A shot that an earlier build queued, before contents were compared, is judged by its scene's size and modification time until it's submitted again.

@@ -230,14 +230,14 @@ fn Daemon.start(edit self, job: Job, now: Moment) {
   proved require @store.queue.is_current(job)
 
   shot = @store.queue.shots[job.name]
-  mark = match @scenes.check(shot) {
+  sighting = match @scenes.check(shot) {
     :as_submitted(found) => found
     :changed => return @store.record(:abandoned(job.name, :scene_changed, now))
     :being_read | :unreadable(_) => return @holds.add(shot)
   }
 
   @store.record(:started(job, now))
-  @renders.start(@store.queue, job, mark) catch e {
+  @renders.start(@store.queue, job, sighting) catch e {
     @note_end(job, :interrupted)
     fail e
   }

@@ -24,3 +24,33 @@ pub fn Mark.time_to_settle(self, now: Moment) -> Duration {
   age = max(now - @changed.moment(), 0s)                        // The clock may have been set back.
   max(tick - age, 0s)
 }
+
+// A file, and the way to it. Its name can be led to another file and back without touching it.
+pub data Sighting { mark: Mark, route: List<Step> }
+
+// A folder or a link on that way.
+pub type Step { changed: FileTime, may_have_moved: Bool }
+
+// Saving a file in a folder sets both of the folder's times, but renaming the folder sets only one.
+pub fn Step.at(path: Path, follow: Bool) -> Step {
+  found = file_details.metadata(path, follow) else fail io.error(path, :missing)
+  Step {
+    changed: found.changed,
+    may_have_moved: found.kind is not :folder or found.changed != found.modified,
+  }
+}
+
+// Whether the same name has led to the same contents ever since.
+pub fn Sighting.is_undisturbed_since(self, earlier: Sighting) -> Bool {
+  claim if result { @mark == earlier.mark }
+
+  // A move changes both what's moved and the folder that it's in.
+  var has_folder_changed = false
+  for at, step in @route {
+    has_changed = step.changed != earlier.route[at].changed
+    if has_changed and has_folder_changed and step.may_have_moved { return false }
+    has_folder_changed = has_changed
+  }
+
+  @mark == earlier.mark
+}

@@ -4,7 +4,7 @@ import exec
 import system
 import tasks
 import ./frame_files { Draft, Extension }
-import ./marks { Mark }
+import ./marks { Sighting }
 import ./scenes { Scenes }
 import ./shots { Failure, Outcome, RenderTime, Shot }
 import ./state { Job, Queue }
@@ -33,7 +33,7 @@ pub type Renders {
     attempt.draft.is_for(@setup.folder, job.name, job.version)
   }
 
-type Attempt { draft: Draft, began: MonotonicTime, scene_mark: Mark }
+type Attempt { draft: Draft, began: MonotonicTime, sighting: Sighting }
 
 // `has_run` is false if the command couldn't be started.
 pub data Ended { job: Job, outcome: Outcome, has_run: Bool }
@@ -46,7 +46,7 @@ pub fn Renders.new(take setup: Setup) -> Renders {
 pub fn Renders.has_free_worker(self) -> Bool { @attempts.size < @setup.workers }
 
 // If this succeeds, `next_ended` will return the job, even if the command didn't start.
-pub fn Renders.start(edit self, queue: Queue, job: Job, scene_mark: Mark) {
+pub fn Renders.start(edit self, queue: Queue, job: Job, take sighting: Sighting) {
   proved require queue.is_current(job)
 
   shot = queue.shots[job.name]
@@ -69,7 +69,7 @@ pub fn Renders.start(edit self, queue: Queue, job: Job, scene_mark: Mark) {
     panic("a frame only runs once at a time")
   }
 
-  @attempts[job] = Attempt { draft, began, scene_mark }
+  @attempts[job] = Attempt { draft, began, sighting }
 }
 
 // Canceling this loses nothing.
@@ -119,7 +119,8 @@ fn Attempt.judge(
   edit sources: Scenes,
 ) -> Outcome {
   match sources.check(shot) {
-    :as_submitted(mark) if mark == @scene_mark => conclude(@draft, run, took, none)
+    :as_submitted(sighting) if sighting.is_undisturbed_since(@sighting) =>
+      conclude(@draft, run, took, none)
     :changed => conclude(@draft, run, took, :scene_changed)
     // There's no telling what the render read, or whether it failed for lack of its scene.
     :as_submitted(_) | :being_read | :unreadable(_) => :interrupted

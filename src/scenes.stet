@@ -3,7 +3,7 @@
 import file_details
 import io
 import ./digests { Digests }
-import ./marks { Mark }
+import ./marks { Mark, Sighting, Step }
 import ./shots { Order, SceneName, SceneStamp, Shot }
 import ./state { Queue }
 
@@ -17,7 +17,7 @@ pub type Scenes {
 type Arrival { scene: Text, mark: Mark }
 
 // What a look at a shot's scene finds.
-pub type Verdict = as_submitted(Mark) | changed | being_read | unreadable(reason: Text)
+pub type Verdict = as_submitted(Sighting) | changed | being_read | unreadable(reason: Text)
 
 pub fn Scenes.new(take folder: Path) -> Scenes { Scenes { folder } }
 
@@ -62,7 +62,17 @@ fn Scenes.compare(edit self, scene: SceneName, stamp: SceneStamp) -> Verdict {
     mark.size == stamp.size and mark.modified == stamp.modified
   }
 
-  if is_same { :as_submitted(mark) } else { :changed }
+  if is_same { :as_submitted(Sighting { mark, route: @route_to(scene) }) } else { :changed }
+}
+
+fn Scenes.route_to(self, scene: SceneName) -> List<Step> {
+  var route: List<Step> = [Step.at(@folder, follow: true)], names = List<Str>()
+  for name in scene.split('/') {
+    names.push(name)
+    route.push(Step.at(path_of(@folder, names.join("/")), follow: false))
+  }
+
+  route
 }
 
 // Reads until one of the scenes is done. Canceling this loses nothing.
