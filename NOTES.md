@@ -9,7 +9,6 @@
 - **What if a shot that's already late is thinned?** The notice of its new spacing says again that it won't be done, since a thinned shot's owner is always told.
 - **How soon should a shot for a later review be sampled?** After the work that's due in the first half of its time, so it may be found too long only once that's done. But if it's more important, its first frame goes before tonight's extra ones, and many such shots can thin tonight's.
 - **Should a frame that hangs be stopped by default?** It isn't, since no limit suits every studio. With one worker and no `--timeout`, it costs every shot its review.
-- **Should a shot be passed over if its folder of logs can't be written?** It isn't. That counts as a render command that won't start, and holds up every shot behind it until the operator mends it.
 
 ## Rules that must always hold
 1. Every frame of my shot is listed, as exactly one of finished, running, waiting, failed or skipped.

@@ -42,6 +42,7 @@ The exit code is 1 if the daemon refused, 2 for a wrong command line, and 3 if t
 - **`--render PROGRAM`** is run as `PROGRAM SCENE FRAME OUTPUT`, as the daemon's user. It has to write OUTPUT, exit with 0 only if the frame is whole, and leave nothing running. OUTPUT ends in `--extension`, which is exr by default.
 - **`--timeout 2h`** fails a frame that hangs. Without it, such a frame keeps its worker.
 - **`--notify PROGRAM`** is run as `PROGRAM USER MESSAGE` for each notice, to mail it or post it to a chat.
+- **A frame whose log can't be written** is rendered without one, and the daemon says so on its standard error.
 - **The socket** is open to its group, so give the queue's folder the animators' group and mode 2750. Most renderers run code from a scene, so trust that group as you do the daemon's user. Only a shot's owner, the daemon's user and root can change a shot.
 - **Stop the daemon** with SIGTERM. After that, a kill or a power cut, the next one renders again the frames that were running.
 

@@ -17,13 +17,27 @@ test "each version of each shot has a folder of its own" (shot: Size, version: S
   expect finished_folder("q", "sh{shot}", version).display() == "q/frames/sh{shot}/v{version}"
 }
 
+fn name_of(shot: Shot, frame: FrameNumber, extension: Str) -> Text {
+  "{shot.order.name}.{frame.zero_pad(4)}.{extension}"
+}
+
+// Returns an empty file for what a frame's render prints. Fails if that can't be written.
+pub fn make_log(top: Path, shot: Shot, frame: FrameNumber) -> Path {
+  folder: Path = "{top}/logs/{shot.order.name}/v{shot.version}"
+  io.make_folders(folder, durable: false)
+  path: Path = "{folder}/{name_of(shot, frame, "log")}"
+  file = io.open_to_write(path, durable: false)
+  file.write_at(0, "\n")  // A full disk or a pipe can still be opened.
+  file.resize(0)
+  path
+}
+
 // Removes the drafts that an earlier daemon left.
 pub fn clear_drafts(top: Path) { io.remove_tree("{top}/drafts") }
 
 // The files of one attempt at one frame.
 pub type Draft {
   pub readonly file: Path,
-  pub readonly log: Path,
   folder: Path,
   destination: Path,
   above_destination: List<Path>,
@@ -38,19 +52,14 @@ pub spec fn Draft.is_for(self, top: Path, name: Str, version: Int) -> Bool {
 pub fn Draft.create(top: Path, shot: Shot, frame: FrameNumber, extension: Extension) -> Draft {
   claim if succeeds { result.is_for(top, shot.order.name, shot.version) }
 
-  name = shot.order.name
-  logs: Path = "{top}/logs/{name}/v{shot.version}"
-  io.make_folders(logs, durable: false)
-
   // The name is random, since a killed daemon's render may still be writing its own draft.
   folder: Path = "{top}/drafts/{codec.hex(Random.bytes(16))}"
   io.make_folders(folder, durable: false)
 
-  stem = "{name}.{frame.zero_pad(4)}"
-  file_name = "{stem}.{extension}"
+  name = shot.order.name
+  file_name = name_of(shot, frame, extension)
   Draft {
     file: "{folder}/{file_name}",
-    log: "{logs}/{stem}.log",
     folder,
     destination: finished_folder(top, name, shot.version),
     above_destination: [top, "{top}/frames", "{top}/frames/{name}"],

@@ -20,9 +20,9 @@ test "a shot whose folder of logs can't be made is rendered without them, and ho
   })
 }
 
-type Obstacle = forbidden_file | forbidden_folder | pipe | link_to_itself
+type Obstacle = forbidden_file | forbidden_folder | pipe | broken_link
 
-fn Obstacle.put_at(self, path: Path, name: Str) {
+fn Obstacle.put_at(self, path: Path) {
   match self {
     :forbidden_file => {
       io.save(path, "")
@@ -30,7 +30,7 @@ fn Obstacle.put_at(self, path: Path, name: Str) {
     }
     :forbidden_folder => file_details.make_folder(path, 0o555)
     :pipe => file_details.make_pipe(path, 0o644)
-    :link_to_itself => file_details.make_symlink("./{name}", path)
+    :broken_link => file_details.make_symlink("no/such/file", path)
   }
 }
 
@@ -43,7 +43,7 @@ test "whatever is in the way of a log, at any depth, every frame is rendered wit
       for name in names[..depth] { folder = "{folder}/{name}" }
       {
         io.make_folders(folder)
-        obstacle.put_at("{folder}/{names[depth]}", names[depth])
+        obstacle.put_at("{folder}/{names[depth]}")
       } catch e {
         panic("it can't be put there: {e}")
       }

@@ -6,7 +6,7 @@ import tasks
 import ./frame_files { Draft, Extension }
 import ./marks { Sighting }
 import ./scenes { Scenes }
-import ./shots { Failure, Outcome, RenderTime, Shot }
+import ./shots { Failure, FrameNumber, Outcome, RenderTime, Shot }
 import ./state { Job, Queue }
 
 pub type Workers = Int where 1 <= it <= 1024
@@ -54,7 +54,7 @@ pub fn Renders.start(edit self, queue: Queue, job: Job, take sighting: Sighting)
   draft = Draft.create(@setup.folder, shot, frame, @setup.extension)
   scene = scenes.path_of(@setup.scenes, shot.order.scene)
   options = exec.Start {
-    output: :file(draft.log, :truncate),
+    output: log_for(@setup.folder, shot, frame),
     error: :same_as_output,
     // A tree has only ended once all of its processes have, so none can still be writing the draft.
     group: :tree(grace),
@@ -70,6 +70,15 @@ pub fn Renders.start(edit self, queue: Queue, job: Job, take sighting: Sighting)
   }
 
   @attempts[job] = Attempt { draft, began, sighting }
+}
+
+fn log_for(top: Path, shot: Shot, frame: FrameNumber) -> exec.Stdio {
+  log = frame_files.make_log(top, shot, frame) catch e {
+    Log.line("rendering frame {frame} of {shot.order.name} without a log: {e}")
+    return :discard
+  }
+
+  :file(log, :truncate)
 }
 
 // Canceling this loses nothing.
