@@ -21,3 +21,46 @@ test "retry renders a finished frame again if its file is missing or empty" {
     }
   })
 }
+
+table Fate     | is_lost: Bool {
+  kept         | false
+  painted_over | false
+  forbidden    | false
+  deleted      | true
+  emptied      | true
+  set_aside    | true
+}
+
+fn Fate.befall(self, frame: Int) {
+  stem = "walk.000{frame}"
+  match self {
+    :kept => {}
+    :painted_over => write_file(frame_file(frame), "x")
+    :forbidden => scenarios.main_host().edit_disk(disk => disk.denied.push(frame_file(frame)))
+    :deleted => remove_file(frame_file(frame))
+    :emptied => write_file(frame_file(frame), "")
+    :set_aside => studio.rename("q/frames/walk/v1/{stem}.exr", "q/frames/walk/v1/{stem}.bad")
+  }
+}
+
+test "whatever befalls the files, retry takes back just the lost ones, and for good" (
+  fates: [Fate; 6],
+  has_new_extension: Bool,
+) {
+  options = if has_new_extension { "--extension png" } else { "" }
+  with_red_scenes(() => {
+    daemon = walk.start_midway()
+    wait(5s)
+    walk.stop(daemon)
+    _ = start_daemon(options, "copy")
+    for at, fate in fates { fate.befall(at + 1) }
+    _ = frames("retry walk")
+    scenarios.kill()
+    _ = start_daemon(options, "slow-copy")
+    expect strip("walk").bytes.map(letter => letter != 'f') == fates.map(fate => fate.is_lost)
+
+    wait(30s)
+    _ = frames("retry walk")
+    expect strip("walk") == "ffffff"
+  })
+}
