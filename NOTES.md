@@ -21,6 +21,7 @@
 8. If my shot's planned frames are still running or waiting at its deadline, it's listed as late, and I'm told.
 9. A frame that was rendered from other contents than the scene that I submitted never counts as finished.
 10. Trouble with one shot's scene or logs never keeps a free worker from another shot.
+11. `retry` never takes back a finished frame whose file is there and isn't empty.
 
 ## Other rules
 - Of two equally important shots, both get every second frame before either gets every frame, and then the one whose name was queued first is favored.
@@ -56,4 +57,5 @@
 - Whoever submits a version owns it, even if that's the operator replacing someone's shot. A user who isn't in /etc/passwd is named by number.
 - A time of day is read in the client's time zone. If a change of the clocks makes it ambiguous, the earlier reading is taken.
 - Frame numbers run from 0 to 999,999,999. The queue holds 2,000 shots and 1,000,000 frames, counting finished ones until they're removed.
-- No finished frame or log is ever deleted, even of a replaced or removed shot, but a frame's log is only of its latest render. A frame that someone deletes by hand is still listed as finished, and `retry` doesn't render it again.
+- No finished frame or log is ever deleted, even of a replaced or removed shot, but a frame's log is only of its latest render.
+- `retry` looks for a frame's file under each `--extension` that its version has been rendered with. For a shot that an earlier build queued, a file with any extension will do.

@@ -29,7 +29,7 @@ That's 160 one-second frames and 100 seconds to render them in, so `hero` is fin
 | `status`, `status SHOT` | Lists the shots, or each frame of one as finished, running, waiting, failed or skipped |
 | `notices` | Shows when your shots were thinned, restored or found to be late, and why frames failed |
 | `amend SHOT` | Changes `--by`, `--priority`, `--every-frame` or `--may-thin`, and keeps the frames. A later deadline fills in skipped ones, and has a late shot judged afresh |
-| `retry SHOT` | Renders its failed frames again |
+| `retry SHOT` | Renders its failed frames again, and the finished ones whose files are missing or empty. So to redo a bad frame, delete it and run this |
 | `remove SHOT` | Takes it off the queue, and leaves its files |
 
 Name the queue's folder with `--queue` or FRAMES_QUEUE. Frames go in frames/SHOT/vN/ there, and what each render printed in logs/SHOT/vN/.

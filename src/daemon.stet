@@ -236,6 +236,8 @@ fn Daemon.start(edit self, job: Job, now: Moment) {
     :being_read | :unreadable(_) => return @holds.add(shot)
   }
 
+  extension = @renders.setup.extension
+  if not shot.extensions.has(extension) { @store.record(:extension_used(job.name, extension)) }
   @store.record(:started(job, now))
   @renders.start(@store.queue, job, sighting) catch e {
     @note_end(job, :interrupted)
@@ -273,7 +275,7 @@ spec fn is_asked_for(change: Change, request: Request) -> Bool {
   match request {
     :submit(order) => change is :submitted(submission) and submission.order == order
     :amend(name, amendment) => change == :amended(name, amendment)
-    :retry(name) => change == :retried(name)
+    :retry(name) => change is :retried_with(retried, _) and retried == name
     :remove(name) => change is :removed(removed, _) and removed == name
     :overview | :notices | :list(_) => false
   }
@@ -320,7 +322,10 @@ fn Daemon.answer(edit self, caller: Caller, request: Request) -> Reply? {
       if is_postponed { @postponed.push_unique(name) }
       :done
     }
-    :retry(name) => @carry_out(requests.retry(@store.queue, caller, name))
+    :retry(name) => {
+      lost = frame_files.lost_frames(@renders.setup.folder, requests.find(@store.queue, name))
+      @carry_out(requests.retry(@store.queue, caller, name, lost))
+    }
     :remove(name) => @carry_out(requests.remove(@store.queue, caller, name))
     :overview => :overview(reports.overview(@store.queue, Clock.now()))
     :notices => :notices(reports.notices_for(@store.queue, caller.user))

@@ -32,6 +32,33 @@ pub fn make_log(top: Path, shot: Shot, frame: FrameNumber) -> Path {
   path
 }
 
+// The offsets of a shot's finished frames whose files are missing or empty.
+pub fn lost_frames(top: Path, shot: Shot) -> List<Size> {
+  folder = finished_folder(top, shot.order.name, shot.version)
+  names = io.list_names(folder) catch e {
+    if e.reason is :missing { [] } else { return [] }
+  }
+
+  // The daemon may have had another extension when a frame was rendered.
+  endings = Set.of(names.filter_map(name => copy name.cut_last('.').1))
+  extensions = endings.keys().filter(ending => shot.may_have_used(ending))
+  var lost = List<Size>()
+  for offset, frame in shot.frames {
+    if frame is not :finished(_) { continue }
+    number = shot.frame_number(offset)
+    if extensions.all(extension => is_lost("{folder}/{name_of(shot, number, extension)}")) {
+      lost.push(offset)
+    }
+  }
+
+  lost
+}
+
+fn is_lost(file: Path) -> Bool {
+  found = io.stat(file) catch _ { return false }
+  found is not some(stat) or (stat.kind is :file and stat.size == 0)
+}
+
 // Removes the drafts that an earlier daemon left.
 pub fn clear_drafts(top: Path) { io.remove_tree("{top}/drafts") }
 

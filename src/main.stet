@@ -36,7 +36,7 @@ type Action =
   // queue a shot, or replace it with a new version
   | submit(shot: ShotName, scene: SceneName, Submit)
   | amend(shot: ShotName, Amend)  // change a shot's terms, and keep its frames
-  | retry(shot: ShotName)         // render a shot's failed frames again
+  | retry(shot: ShotName)         // render a shot's failed, missing and empty frames again
   | remove(shot: ShotName)        // take a shot off the queue, and leave its files
   | status(shot: ShotName?)       // list the shots, or every frame of one
   | notices                       // show what has happened to your shots

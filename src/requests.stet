@@ -86,13 +86,13 @@ pub fn amend(queue: Queue, caller: Caller, name: Str, amendment: Amendment, now:
   :amended(name, amendment)
 }
 
-pub fn retry(queue: Queue, caller: Caller, name: Str) -> Change {
+pub fn retry(queue: Queue, caller: Caller, name: Str, lost: [Size]) -> Change {
   claim if succeeds { may_change(queue, caller, name) }
-  claim if succeeds { result == :retried(name) }
+  claim if succeeds { result == :retried_with(name, lost) }
   claim if queue.shots.has(name) and may_change(queue, caller, name) { succeeds }
 
   check_owner(find(queue, name), caller)
-  :retried(name)
+  :retried_with(name, lost)
 }
 
 pub fn remove(queue: Queue, caller: Caller, name: Str) -> Change {

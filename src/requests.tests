@@ -42,7 +42,7 @@ test "a full queue refuses a new shot, but takes a new version" {
 test "nobody else can amend, retry or remove a shot" {
   (queue, stranger) = (queue_with([order("a", 10)]), Caller { user: bo() })
   expect amend(queue, stranger, "a", Amendment { priority: 0 }, evening) fails :not_yours("ann")
-  expect retry(queue, stranger, "a") fails :not_yours("ann")
+  expect retry(queue, stranger, "a", []) fails :not_yours("ann")
   expect remove(queue, stranger, "a") fails :not_yours("ann")
   expect remove(queue, stranger, "b") fails :no_such_shot
 }

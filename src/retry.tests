@@ -22,6 +22,37 @@ test "retry renders a finished frame again if its file is missing or empty" {
   })
 }
 
+test "every frame is lost with its folder, but not if the folder just can't be looked at" {
+  trouble = each("moved", "forbidden", "replaced by a file")
+  with_red_scenes(() => {
+    _ = walk.start_midway()
+    wait(5s)
+    if trouble == "forbidden" {
+      scenarios.main_host().edit_disk(disk => disk.denied.push("q/frames/walk/v1"))
+    } else {
+      studio.rename("q/frames/walk", "away")
+      if trouble != "moved" { write_file("q/frames/walk", "") }
+    }
+
+    _ = frames("retry walk")
+    expect strip("walk") == if trouble == "moved" { "rwwwww" } else { "ffffff" }
+  })
+}
+
+test "a lost frame is skipped if its shot's spacing now leaves it out" {
+  with_red_scenes(() => {
+    _ = start_daemon(renderer: "copy")
+    _ = frames("submit walk a --frames 1-16 --by 10m")
+    wait(9.5s)
+    _ = frames("amend walk --by 3s")
+    wait(5s)
+    expect strip("walk") == "fffffsfsfsfsfsfs"
+    for frame in [2, 3] { remove_file(frame_file(frame)) }
+    _ = frames("retry walk")
+    expect strip("walk") == "fsrffsfsfsfsfsfs"
+  })
+}
+
 table Fate     | is_lost: Bool {
   kept         | false
   painted_over | false

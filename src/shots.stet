@@ -151,6 +151,7 @@ pub type Shot {
   pub readonly plan: Plan = Plan {},
   pub readonly notices: List<Notice> = [],
   pub readonly notices_sent: Size = 0,
+  pub readonly extensions: List<Text> = [],  // those that its frames have been rendered with
 }
   // No frame is ever left off the list.
   claim @frames.size == @order.range.last - @order.range.first + 1
@@ -268,7 +269,19 @@ pub fn Shot.mark_sent(edit self, index: Size) {
   if index == @notices_sent and index < @notices.size { @notices_sent += 1 }
 }
 
-pub fn Shot.retry_failed(edit self) {
+pub fn Shot.note_extension(edit self, extension: Str) { @extensions.push_unique(extension) }
+
+// The builds that saved no digest saved no extensions either.
+pub fn Shot.may_have_used(self, extension: Str) -> Bool {
+  @stamp.digest is none or @extensions.has(extension)
+}
+
+// Takes back the failed frames, and the finished ones at the offsets in `lost`.
+pub fn Shot.retry(edit self, lost: [Size]) {
+  for offset in lost {
+    if @frames.get(offset) is some(:finished(_)) { @frames[offset] = :pending }
+  }
+
   for offset in 0..@frames.size {
     if @frames[offset].failure() is not none { @frames[offset] = :pending }
   }

@@ -22,7 +22,9 @@ pub type Change =
   | abandoned(name: Text, failure: Failure, at: Moment)
   | planned(name: Text, plan: Plan, at: Moment)
   | notice_sent(NoticeId)
-  | retried(name: Text)
+  | extension_used(name: Text, extension: Text)
+  | retried(name: Text)  // only in an earlier build's journal
+  | retried_with(name: Text, lost: List<Size>)
   | amended(name: Text, amendment: Amendment)
   | removed(name: Text, version: Int)
   | restored(Shot)  // only in a checkpoint of the journal
@@ -35,8 +37,8 @@ pub spec fn subject(change: Change) -> Str {
     :submitted(submission) => submission.order.name
     :started(job, _) | :ended(job, _, _) => job.name
     :notice_sent(id) => id.name
-    :abandoned(name, _, _) | :planned(name, _, _) => name
-    :retried(name) | :amended(name, _) | :removed(name, _) => name
+    :abandoned(name, _, _) | :planned(name, _, _) | :extension_used(name, _) => name
+    :retried(name) | :retried_with(name, _) | :amended(name, _) | :removed(name, _) => name
     :restored(shot) => shot.order.name
   }
 }
@@ -48,6 +50,7 @@ pub spec fn is_progress(change: Change) -> Bool {
     | :abandoned(_, _, _)
     | :planned(_, _, _)
     | :notice_sent(_)
+    | :extension_used(_, _)
 }
 
 pub fn Queue.new() -> Queue { Queue {} }
@@ -80,12 +83,13 @@ pub fn Queue.apply(edit self, change: Change) {
     }
   }
 
-  // It then stays finished until its shot is replaced or removed.
+  // It then stays finished until its shot is replaced or removed, or a retry names it as lost.
   claim every job: Job {
     if is_finished(old self, job) and not is_finished(self, job) {
       change is :restored(_)
         or (change is :submitted(submission) and submission.order.name == job.name)
         or (change is :removed(name, _) and name == job.name)
+        or (change is :retried_with(name, lost) and name == job.name and lost.has(job.offset))
     }
   }
 
@@ -124,7 +128,11 @@ pub fn Queue.apply(edit self, change: Change) {
     :notice_sent(id) => if edit @shots.get(id.name) is some(shot) and shot.version == id.version {
       shot.mark_sent(id.index)
     }
-    :retried(name) => if edit @shots.get(name) is some(shot) { shot.retry_failed() }
+    :extension_used(name, extension) => if edit @shots.get(name) is some(shot) {
+      shot.note_extension(extension)
+    }
+    :retried(name) => if edit @shots.get(name) is some(shot) { shot.retry([]) }
+    :retried_with(name, lost) => if edit @shots.get(name) is some(shot) { shot.retry(lost) }
     :amended(name, amendment) => if edit @shots.get(name) is some(shot) { shot.amend(amendment) }
     :removed(name, version) => {
       @removed_versions[name] = max(version, @last_version(name))

@@ -37,3 +37,13 @@ test "an old queue's shot is judged by size and time, until it's submitted again
     expect strip("walk") == if is_touched { "ff" } else { "xx" }
   })
 }
+
+test "retry finds an old queue's frames, whatever their extension was" {
+  with_old_queue(() => {
+    write_file("q/frames/walk/v1/walk.0001.png", "red")
+    _ = start_daemon(renderer: "copy")
+    wait(10s)
+    _ = frames("retry walk")
+    expect strip("walk") == "ffffrf"
+  })
+}
