@@ -1,12 +1,19 @@
 // What an owner is told when a shot gets its frames back.
 import server/scenarios { read_file, wait, write_file }
-import ./studio { frames, start_daemon, strip, with_machine }
+import ./plans { Plan }
+import ./reports
+import ./requests { Caller }
+import ./samples { ann, evening, order, submission }
+import ./shots { Amendment }
+import ./state { Job, Queue }
+import ./studio { frames, start_daemon, with_machine }
 import ./walk { notices }
 
 with scenarios
 
 const as_asked = "every frame is now planned, as asked"
 const untimed = "every frame is planned for now, but none has been timed yet"
+const has_time = "there's now time for every frame"
 const thinned = "thinned to every second frame, which should be done by the deadline"
 const late = "every fourth frame is planned, but won't be done by the deadline"
 
@@ -39,4 +46,42 @@ test "an owner isn't told that there's time before any of their frames has been 
 
     expect notices() == [late, untimed, late]
   })
+}
+
+type Step = planned(Plan) | amended(needs_every_frame: Bool?) | timed
+
+fn told(queue: Queue) -> List<Text> { reports.notices_for(queue, ann()).map(line => line.message) }
+
+test "whatever changes a plan, there's one notice of it, which is true" (steps: List<Step>) {
+  var queue = Queue.new(), is_timed = false
+  queue.apply(:submitted(submission(order("a", 8))))
+  for step in steps {
+    (before, told_before) = (queue.shots["a"].plan, told(queue))
+    match step {
+      :planned(proposed) => queue.apply(:planned("a", proposed, evening))
+      :amended(needs_every_frame) => {
+        amendment = Amendment { needs_every_frame }
+        queue.apply(requests.amend(queue, Caller { user: ann() }, "a", amendment, evening))
+      }
+      :timed => {
+        job = Job { name: "a", version: 1, offset: 0 }
+        queue.apply(:started(job, evening))
+        queue.apply(:ended(job, :finished(1s), evening))
+        is_timed = true
+      }
+    }
+
+    plan = queue.shots["a"].plan
+    if plan.stride == before.stride and plan.is_late() == before.is_late() {
+      expect told(queue) == told_before
+      continue
+    }
+
+    expect told(queue).size == told_before.size + 1
+    notice = told(queue)[told_before.size]
+    expect notice.contains(plan.stride.words) and (notice == as_asked) == (step is :amended(_))
+    if step is :planned(_) and plan == Plan {} {
+      expect notice == if is_timed { has_time } else { untimed }
+    }
+  }
 }
