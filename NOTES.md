@@ -47,7 +47,8 @@
 - A scene is found to be missing or unreadable when one of its frames starts or ends, and is then looked for each second. Its five minutes begin afresh after a restart, and after a `retry` of a shot that had no frame left. While the folder of scenes is missing or empty they don't begin, even if that's because its only scene was removed.
 - A shot that's waiting for its scene keeps its share of the night, and can be thinned or become late. No plan waits for its samples.
 - A request that's refused because the disk failed may still have reached the journal, and take effect if the daemon restarts before the disk works again.
-- `amend --every-frame` gives a thinned shot its frames back without a notice.
+- A shot that's thinned and late stays late after `amend --every-frame`, and its owner isn't told that again.
+- A frame has been timed if it's finished, or failed by `--timeout`. One that crashed hasn't.
 - A scene is read when it's submitted, once after a restart, and again whenever its file has been touched: written to, renamed, replaced, or given other times or permissions. A frame that was being rendered just then is rendered again, however its render ended. Its shot first sits out a second, so that it can't keep a worker from the others.
 - A frame is also rendered again if a folder or a link in its scene's name seems to have been moved during its render.
 - A shot is passed over while its scene is being read, if that takes more than a quarter of a second.

@@ -274,7 +274,8 @@ fn Daemon.answer_calls(edit self) {
 spec fn is_asked_for(change: Change, request: Request) -> Bool {
   match request {
     :submit(order) => change is :submitted(submission) and submission.order == order
-    :amend(name, amendment) => change == :amended(name, amendment)
+    :amend(name, amendment) =>
+      change is :amended_at(amended, terms, _) and amended == name and terms == amendment
     :retry(name) => change is :retried_with(retried, _) and retried == name
     :remove(name) => change is :removed(removed, _) and removed == name
     :overview | :notices | :list(_) => false

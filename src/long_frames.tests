@@ -249,7 +249,8 @@ test "a later deadline is acted on while the shot's own samples are waiting" {
     wait(20s)
     _ = frames("amend walk --by 8h")
     wait(2s)
-    expect plan_of("walk") == "every frame" and mail() == [late("walk"), on_time_again]
+    untimed = "walk v1: every frame is planned for now, but none has been timed yet"
+    expect plan_of("walk") == "every frame" and mail() == [late("walk"), untimed]
   })
 }
 

@@ -21,7 +21,7 @@ test "the owner, and nobody else, is told of each new plan" {
   expect messages(queue) == [
     "thinned to every second frame, which should be done by the deadline",
     "every fourth frame is planned, but won't be done by the deadline",
-    "there's now time for every frame",
+    "every frame is planned for now, but none has been timed yet",
   ]
   expect notices_for(queue, bo()).is_empty()
 }

@@ -78,12 +78,12 @@ pub fn submit(
 
 pub fn amend(queue: Queue, caller: Caller, name: Str, amendment: Amendment, now: Moment) -> Change {
   claim if succeeds { may_change(queue, caller, name) }
-  claim if succeeds { result == :amended(name, amendment) }
+  claim if succeeds { result == :amended_at(name, amendment, now) }
   claim (fails :not_yours(_)) == not may_change(queue, caller, name)
 
   check_owner(find(queue, name), caller)
   if amendment.deadline is some(deadline) and deadline <= now { fail Refusal.deadline_passed }
-  :amended(name, amendment)
+  :amended_at(name, amendment, now)
 }
 
 pub fn retry(queue: Queue, caller: Caller, name: Str, lost: [Size]) -> Change {

@@ -3,6 +3,7 @@ import bytes { Bytes }
 import system
 import time
 import ./digests { Digest }
+import ./estimates
 import ./plans { Plan }
 
 // A name is also a folder's name and a command's argument, so it has few characters to choose from.
@@ -119,15 +120,19 @@ fn Frame.failure(self) -> read Failure? {
 // What a frame is listed as.
 pub type Status = finished | running | waiting | failed | skipped
 
-pub type News = replanned(Plan) | failed(frame: FrameNumber, failure: Failure)
+pub type News =
+  | replanned(Plan)
+  | restored_as_asked(Plan)
+  | restored_untimed  // to every frame and on time, with nothing to go by
+  | failed(frame: FrameNumber, failure: Failure)
 
 // Something that a shot's owner should know.
 pub data Notice { at: Moment, news: News }
 
 // The plan that an owner expects after reading these notices.
 pub spec fn last_told(notices: [Notice]) -> Plan {
-  latest = notices.last_where(notice => notice.news is :replanned(_))
-  if latest?.news is some(:replanned(plan)) { plan } else { Plan {} }
+  latest = notices.last_where(notice => notice.news is not :failed(_, _))
+  if latest?.news is some(:replanned(plan) | :restored_as_asked(plan)) { plan } else { Plan {} }
 }
 
 pub fn News.message(self) -> Text {
@@ -136,6 +141,8 @@ pub fn News.message(self) -> Text {
       "{plan.stride.words} is planned, but won't be done by the deadline"
     :replanned(Plan { stride: :every_frame, .. }) => "there's now time for every frame"
     :replanned(plan) => "thinned to {plan.stride.words}, which should be done by the deadline"
+    :restored_as_asked(_) => "every frame is now planned, as asked"
+    :restored_untimed => "every frame is planned for now, but none has been timed yet"
     :failed(frame, failure) => "frame {frame} failed, and others may: {failure.message()}"
   }
 }
@@ -250,16 +257,24 @@ fn Shot.announce_failure(edit self, offset: Size, failure: Failure, now: Moment)
   @notices.push(Notice { at: now, news: :failed(@frame_number(offset), failure) })
 }
 
+fn news_of(plan: Plan, frames: [Frame]) -> News {
+  if plan == Plan {} and not estimates.has_timed_frame(frames) {
+    :restored_untimed
+  } else {
+    :replanned(plan)
+  }
+}
+
 // Whatever the planner proposes, a shot that needs every frame keeps them.
 pub fn Shot.adopt(edit self, proposed: Plan, now: Moment) {
   claim @plan.stride == proposed.stride or @order.needs_every_frame
   claim if @plan.stride != (old @plan).stride or @plan.is_late() != (old @plan).is_late() {
-    @notices == old @notices + [Notice { at: now, news: :replanned(@plan) }]
+    @notices == old @notices + [Notice { at: now, news: news_of(@plan, @frames) }]
   }
 
   plan = if @order.needs_every_frame { Plan { ..proposed, stride: :every_frame } } else { proposed }
   if plan.stride != @plan.stride or plan.is_late() != @plan.is_late() {
-    @notices.push(Notice { at: now, news: :replanned(plan) })
+    @notices.push(Notice { at: now, news: news_of(plan, @frames) })
   }
 
   @plan = plan
@@ -292,13 +307,26 @@ pub fn Shot.is_postponed_by(self, amendment: Amendment) -> Bool {
   @plan.is_late() and amendment.deadline is some(deadline) and deadline > @order.deadline
 }
 
-pub fn Shot.amend(edit self, amendment: Amendment) {
+// An earlier build's amendment has no time. It sent no notice, so reading it back mustn't add one.
+pub fn Shot.amend(edit self, amendment: Amendment, now: Moment?) {
   // A shot that needs every frame goes on needing them, unless the amendment says otherwise.
   claim @order.needs_every_frame
     == (amendment.needs_every_frame else (old @order).needs_every_frame)
 
+  // The owner is told just if this gives the shot its frames back.
+  claim @notices
+    == if now is some(at) and @plan.stride != (old @plan).stride {
+      old @notices + [Notice { at, news: :restored_as_asked(@plan) }]
+    } else {
+      old @notices
+    }
+
   @order.priority = amendment.priority else @order.priority
   @order.deadline = amendment.deadline else @order.deadline
   @order.needs_every_frame = amendment.needs_every_frame else @order.needs_every_frame
-  if @order.needs_every_frame { @plan.stride = :every_frame }
+  if not @order.needs_every_frame or @plan.stride is :every_frame { return }
+  @plan.stride = :every_frame
+  if now is some(at) {
+    @notices.push(Notice { at, news: :restored_as_asked(@plan) })
+  }
 }

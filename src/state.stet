@@ -25,7 +25,8 @@ pub type Change =
   | extension_used(name: Text, extension: Text)
   | retried(name: Text)  // only in an earlier build's journal
   | retried_with(name: Text, lost: List<Size>)
-  | amended(name: Text, amendment: Amendment)
+  | amended(name: Text, amendment: Amendment)  // only in an earlier build's journal
+  | amended_at(name: Text, amendment: Amendment, at: Moment)
   | removed(name: Text, version: Int)
   | restored(Shot)  // only in a checkpoint of the journal
 
@@ -38,7 +39,8 @@ pub spec fn subject(change: Change) -> Str {
     :started(job, _) | :ended(job, _, _) => job.name
     :notice_sent(id) => id.name
     :abandoned(name, _, _) | :planned(name, _, _) | :extension_used(name, _) => name
-    :retried(name) | :retried_with(name, _) | :amended(name, _) | :removed(name, _) => name
+    :retried(name) | :retried_with(name, _) | :removed(name, _) => name
+    :amended(name, _) | :amended_at(name, _, _) => name
     :restored(shot) => shot.order.name
   }
 }
@@ -133,7 +135,12 @@ pub fn Queue.apply(edit self, change: Change) {
     }
     :retried(name) => if edit @shots.get(name) is some(shot) { shot.retry([]) }
     :retried_with(name, lost) => if edit @shots.get(name) is some(shot) { shot.retry(lost) }
-    :amended(name, amendment) => if edit @shots.get(name) is some(shot) { shot.amend(amendment) }
+    :amended(name, amendment) => if edit @shots.get(name) is some(shot) {
+      shot.amend(amendment, none)
+    }
+    :amended_at(name, amendment, at) => if edit @shots.get(name) is some(shot) {
+      shot.amend(amendment, at)
+    }
     :removed(name, version) => {
       @removed_versions[name] = max(version, @last_version(name))
       @shots.retain((other, _) => other != name)

@@ -47,3 +47,11 @@ test "retry finds an old queue's frames, whatever their extension was" {
     expect strip("walk") == "ffffrf"
   })
 }
+
+test "an old queue's amendment gains no notice, and none is sent again" {
+  with_old_queue(() => {
+    _ = start_daemon("--notify mail", "copy")
+    wait(10s)
+    expect frames("notices").lines().size == 2 and scenarios.read_file("mailbox") is none
+  })
+}
