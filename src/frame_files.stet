@@ -55,6 +55,11 @@ pub fn lost_frames(top: Path, shot: Shot) -> List<Size> {
 }
 
 fn is_lost(file: Path) -> Bool {
+  // A file that's there and isn't empty, or that can't be looked at, is never taken for lost.
+  claim if result {
+    last io.stat returned seen and (seen is none or seen?.size == 0)
+  }
+
   found = io.stat(file) catch _ { return false }
   found is not some(stat) or (stat.kind is :file and stat.size == 0)
 }

@@ -103,6 +103,9 @@ pub fn Renders.next_ended(edit self, queue: Queue, edit sources: Scenes) -> Ende
       and draft.is_for(@setup.folder, job.name, job.version)
   }
 
+  // Nor does it finish without a look at its scene.
+  claim before Draft.publish(_) { last Scenes.check returned :as_submitted(_) }
+
   while @commands.next() is some(event) {
     :exited(job, run) = event else continue
     attempt = @attempts.swap_remove(job) else panic("every command has an attempt")
@@ -127,6 +130,16 @@ fn Attempt.judge(
   shot: Shot,
   edit sources: Scenes,
 ) -> Outcome {
+  // A frame only finishes if its scene is as it was submitted, and untouched since the start.
+  claim if result is :finished(_) {
+    last Scenes.check(_, checked) returned :as_submitted(sighting)
+      and identical(checked, shot)
+      and sighting.mark == @sighting.mark
+  }
+
+  // No frame fails while its scene is out of reach.
+  claim if Scenes.check returned :unreadable(_) { result is :interrupted }
+
   match sources.check(shot) {
     :as_submitted(sighting) if sighting.is_undisturbed_since(@sighting) =>
       conclude(@draft, run, took, none)

@@ -48,6 +48,19 @@ pub fn Scenes.stamp_for(edit self, order: Order) -> SceneStamp? {
 }
 
 pub fn Scenes.check(edit self, shot: Shot) -> Verdict {
+  // A scene is only as it was submitted if it has the digest that was saved, whatever its times.
+  claim if shot.stamp.digest is some(submitted) and result is :as_submitted(sighting) {
+    last Digests.of(_, name, _, mark) returned some(found)
+      and name == shot.order.scene
+      and mark == sighting.mark
+      and found == submitted
+  }
+
+  // It has only changed if it has another.
+  claim if shot.stamp.digest is some(submitted) and result is :changed {
+    last Digests.of returned some(found) and found != submitted
+  }
+
   @compare(shot.order.scene, shot.stamp) catch e {
     if e.reason is :changed { :being_read } else { :unreadable("{e.reason}") }
   }

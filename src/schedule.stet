@@ -73,7 +73,14 @@ fn Turn.gives_way_to(self, other: Turn) -> Bool {
 
 // The shots in `held` are passed over.
 pub fn next_job(queue: Queue, now: Moment, held: Set<Text> = Set()) -> Job? {
-  claim if result is some(job) { queue.is_current(job) }
+  claim if result is some(job) { queue.is_current(job) and not held.has(job.name) }
+
+  // Whichever shots are held, a worker is only left free if no other has a frame waiting.
+  claim if result is none {
+    every name, shot in queue.shots {
+      held.has(name) or every offset in 0..shot.frames.size { shot.status(offset) is not :waiting }
+    }
+  }
 
   turns =
     queue.shots.filter_map((name, shot) => if held.has(name) { none } else { turn_of(shot, now) })
