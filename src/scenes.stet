@@ -82,6 +82,8 @@ fn Scenes.route_to(self, scene: SceneName) -> List<Step> {
   var route: List<Step> = [Step.at(@folder, follow: true)], names = List<Str>()
   for name in scene.split('/') {
     names.push(name)
+
+    // allow(slow-guard): a scene's name is short
     route.push(Step.at(path_of(@folder, names.join("/")), follow: false))
   }
 
