@@ -1,14 +1,8 @@
 # Notes
 
 ## Open questions about the spec
-- **What makes a new version of a shot?** Submitting its name again does. Saving over the scene file doesn't, since that would throw away a night's work by accident. The frames that are left fail instead, so that two versions are never mixed.
-- **How can a half-written frame be recognized?** The queue doesn't read pictures. It takes a frame as whole if the render command exited with 0, left no process running, and wrote a regular file that isn't empty. A renderer that exits with 0 on a short file needs a wrapper that checks it.
-- **May a less important shot that needs every frame cause a more important one to be thinned?** Yes. Each shot first gets the least that it can be reviewed with, and priority shares out the rest.
-- **Should skipped frames be rendered once the machine is idle?** They aren't, unless the whole of the next finer spacing fits before the deadline. A few more frames would make the spacing uneven.
-- **Is a shot still listed as late once its planned frames have all ended?** It isn't, since there's nothing more to wait for. Its notice stays.
-- **What if a shot that's already late is thinned?** The notice of its new spacing says again that it won't be done, since a thinned shot's owner is always told.
-- **How soon should a shot for a later review be sampled?** After the work that's due in the first half of its time, so it may be found too long only once that's done. But if it's more important, its first frame goes before tonight's extra ones, and many such shots can thin tonight's.
-- **Should a frame that hangs be stopped by default?** It isn't, since no limit suits every studio. With one worker and no `--timeout`, it costs every shot its review.
+- **Should a scene be read again even if nothing shows that it was touched?** It isn't, since scenes can be large. So rule 9 relies on the file's inode, size and times, including the time of its last change, which can't be put back. It misses a write that moves none of them, as one through a memory map or on some network disks may. It also misses a name that's led to another file and back within one render, if that's done to the folder of scenes itself, behind a link, or to a folder that a file is then saved in.
+- **Should `submit` wait more than a minute for a very large scene?** It doesn't. It exits with 3, and the shot is still queued when the reading ends, if its deadline hasn't passed by then.
 
 ## Rules that must always hold
 1. Every frame of my shot is listed, as exactly one of finished, running, waiting, failed or skipped.
@@ -24,19 +18,23 @@
 11. `retry` never takes back a finished frame whose file is there and isn't empty.
 
 ## Other rules
+- Only submitting a shot's name again makes a new version. Saving over its scene doesn't.
+- The queue doesn't read pictures. A frame is whole if the render command exited with 0, left no process running, and wrote a regular file that isn't empty. One that then can't be saved fails.
+- A less important shot that needs every frame can cause a more important one to be thinned.
+- Skipped frames aren't rendered on an idle machine, unless the whole of the next finer spacing fits before the deadline.
 - Of two equally important shots, both get every second frame before either gets every frame, and then the one whose name was queued first is favored.
 - Spacing counts from a shot's first frame, so a thinned shot's last frame may be skipped.
 - A less important shot may still get every frame, if that fits in time that's too short to be of use to a more important one.
 - A plan is kept while it leaves 5% of the time before each deadline spare. A finer one needs 10%.
 - Workers can't share a frame. So a shot's extra frames also have to leave time for the longest frame of a shot that's due later to run alone, if that shot is more important or needs the frame for review.
-- A shot's samples go ahead of other shots' frames, but not of those that are due in the first half of its time. Its first frame still goes before a less important shot's extra frames, and before a shot that has missed its deadline.
+- A shot's samples go ahead of other shots' frames, but not of those that are due in the first half of its time. Its first frame still goes before a less important shot's extra frames, and before a shot that has missed its deadline, so many important shots for next week can thin tonight's.
 - Plans don't change while samples are next in line, for at most the first quarter of a shot's time. Samples that have started hold up no other shot. In that quarter, their own shot's plan waits until one has been timed or a worker is free.
 - A shot whose least won't fit is late. It gets what's left after the other shots' least and the more important shots' extra frames.
 - A shot that misses its deadline is late from that moment, even while samples are next in line. Failed frames don't make it late, and nor does a running frame that its spacing leaves out.
 - While the journal can't be written, a shot that misses its deadline is listed as late, but its notice waits until it can be saved.
 - Before its deadline, a shot isn't found to be late for its own running frames. But one that's already late stays so while they're all that's left, unless a finer spacing fits.
 - A late shot that's given a later deadline is judged afresh at once, even while samples are next in line. If all that's left is running, it's on time unless its timed frames say that it will end too late.
-- An owner is told once that a shot is late, also across a restart, unless it has been on time in between.
+- An owner is told once that a shot is late, also across a restart, unless it has been on time in between. But the notice of a late shot's new spacing says so again.
 - After its deadline a shot's spacing is fixed. Its waiting frames rank as if due in 24 hours, and get only spare time.
 - A restart forgets how long the running frames had taken. So a shot with no timed frame that was only expected to be late may be called on time again for a while.
 - A render is never stopped to make way for another, and has no time limit unless the operator sets one.
@@ -52,7 +50,7 @@
 - A scene is read when it's submitted, once after a restart, and again whenever its file has been touched: written to, renamed, replaced, or given other times or permissions. A frame that was being rendered just then is rendered again, however its render ended. Its shot first sits out a second, so that it can't keep a worker from the others.
 - A frame is also rendered again if a folder or a link in its scene's name seems to have been moved during its render.
 - A shot is passed over while its scene is being read, if that takes more than a quarter of a second.
-- `submit` replies once the scene has been read, and is refused if it's touched meanwhile. Later requests to change that shot wait their turn. The command gives up after a minute, with exit code 3, but the shot is still queued when the reading ends.
+- `submit` replies once the scene has been read, and is refused if it's touched meanwhile. Later requests to change that shot wait their turn.
 - A shot that an earlier build queued, before contents were compared, is judged by its scene's size and modification time until it's submitted again.
 - A notice that the operator's command fails to send within a minute is tried again after five, once the others have had their turn, and may arrive twice after a crash. Replacing or removing a shot drops its notices.
 - Whoever submits a version owns it, even if that's the operator replacing someone's shot. A user who isn't in /etc/passwd is named by number.

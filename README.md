@@ -25,7 +25,7 @@ That's 160 one-second frames and 100 seconds to render them in, so `hero` is fin
 ## For animators
 | Command | What it does |
 |-|-|
-| `submit SHOT SCENE --frames 1001-1240 --by 09:00` | Queues a shot, or replaces it with a new version. SCENE is a path inside the daemon's folder of scenes. `--priority` is 0 to 100, where higher is more important, and `--every-frame` rules out thinning |
+| `submit SHOT SCENE --frames 1001-1240 --by 09:00` | Queues a shot, or replaces it with a new version. SCENE is a path inside the daemon's folder of scenes, and the reply comes once that file has been read. `--priority` is 0 to 100, where higher is more important, and `--every-frame` rules out thinning |
 | `status`, `status SHOT` | Lists the shots, or each frame of one as finished, running, waiting, failed or skipped |
 | `notices` | Shows when your shots were thinned, restored or found to be late, and why frames failed |
 | `amend SHOT` | Changes `--by`, `--priority`, `--every-frame` or `--may-thin`, and keeps the frames. A later deadline fills in skipped ones, and has a late shot judged afresh |
@@ -58,25 +58,29 @@ The numbers are those of the rules in NOTES.md.
 
 1. **Listing.** A shot's listing has each frame of its range once, in order, with one of the five statuses.
 2. **Every frame.** A shot that needs every frame has no skipped frame, and only `--may-thin` amends that need away.
-3. **Whole frames.** A render only counts as finished if it exited with 0, left no process behind and had no problem found with its scene, and its file was regular, wasn't empty and has been durably renamed. Noticing a changed scene is only tested.
+3. **Whole frames.** A render only counts as finished if it exited with 0, left no process behind and had no problem found with its scene, and its file was regular, wasn't empty and has been durably renamed. Rule 9 says more about that.
 4. **Versions.**
    - A render only finishes while its version is queued, and its file is renamed into that version's folder. That the folder's name is frames/SHOT/vN, and so differs for each version, is only tested.
    - A frame only becomes finished when a render of that frame and that version of the shot does, or when it's read back from the journal.
    - A new version has no finished frames, and a higher number than any that its name has had, even if the shot was removed.
 5. **Thinning.** No shot skips its first frame or every fourth one after it, and the planner never changes a shot's spacing after its deadline. Which shots are thinned, and how far, is only tested.
-6. **Notices.** A shot only has skipped frames if the latest notice of its plan gives that spacing. A version keeps all of its notices, and the list of an owner's notices leaves none out. Their wording, and passing them to `--notify`, are only tested.
+6. **Notices.** A shot only has skipped frames if the latest notice of its plan gives that spacing. An amendment adds a notice just if it gives a shot its frames back. A version keeps all of its notices, and the list of an owner's notices leaves none out. Their wording, and passing them to `--notify`, are only tested.
 7. **Keeping a shot.**
-   - While the daemon serves, a change is written to the journal before it's applied, and a request is only reported as carried out after that. A finished frame stays finished until its shot is replaced or removed.
+   - While the daemon serves, a change is written to the journal before it's applied, and a request is only reported as carried out after that. A finished frame stays finished until its shot is replaced or removed, or a `retry` names it as lost. Which frames it names is only tested.
    - The changes that make up a checkpoint of the journal rebuild every shot, and forget no version number. Writing a checkpoint, and reading the journal back, are only tested.
    - A request changes only the shot that it names, and nobody else's unless it's from the operator. A shot's owner is never refused as a stranger. Nothing but a request replaces, amends, retries or removes a shot.
    - A caller is the account that the kernel reports, and only root or the daemon's user is the operator. That each request stays with its own connection's caller is only tested.
 8. **Deadlines.**
-   - `status` has every shot. It lists one as late just if a frame of its planned spacing is running or waiting, and either its deadline has come or the latest notice of its plan says that it's late.
+   - `status` has every shot. It lists one as late just if a frame of its planned spacing is running or waiting, and either its deadline has come or its owner has been told that it's late, and hasn't since been told that it's on time.
    - Each time that the daemon has made and saved its plans, every shot that's past its deadline with such a frame has that notice. The look for missed deadlines makes no other shot late.
    - The daemon tries to do that before each sleep, and the sleep that it works out ends by the next deadline. That it really wakes then is only tested.
+9. **Scenes.** A render only finishes if its scene is then found to have the digest that was submitted, and the same inode, size and times as were noted for its start. A scene is only found to have changed if it has another digest. Shots that an earlier build queued have no digest, and aren't covered. Working out a digest, knowing when to do so again, and noticing a moved folder or link are only tested. NOTES.md says which changes can't be seen.
+10. **Waiting for a scene.** A render that ends while its scene can't be read neither finishes nor fails. The choice of the next frame passes over the shots that are waiting for their scenes, and finds a frame whenever any other shot has one waiting. When a shot waits, for how long, and rendering without a log are only tested.
 
 ## What's only tested
 - The estimates, the order of frames and the planner, alone and in drawn nights whose shots come at different times. What's promised fits, also beside frames that run long. A shot isn't thinned, or left thinned, needlessly or for a less important one's extra frames. The nights end with something to watch. Those nights use a copy of the daemon's loop, and a few fixed ones use the daemon. Some have a shot whose frames crash or take hours, or shots that aren't due for days. A deadline can still be missed if the estimates are wrong, or if the long frames that shots need for review don't divide evenly among the workers.
+- Accidents with files: scenes that are touched, saved over or taken away, obstacles to a log, and finished frames that are deleted, emptied or hidden before a `retry`. test/ also tries scenes of a gigabyte and more.
+- That a queue from before scenes had digests still opens.
 - That notices that hang don't shut out the others.
 - That a missed deadline is told in time, and only once, and that a later deadline is judged afresh.
 - The rest of the event loop that joins the proved parts, the socket's JSON and the layout of what's printed.
