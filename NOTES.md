@@ -1,8 +1,7 @@
 # Notes
 
 ## Open questions about the spec
-- **Should a scene be read again even if nothing shows that it was touched?** It isn't, since scenes can be large. So rule 9 relies on the file's inode, size and times, including the time of its last change, which can't be put back. It misses a write that moves none of them, as one through a memory map or on some network disks may. It also misses a name that's led to another file and back within one render, if that's done to the folder of scenes itself, behind a link, or to a folder that a file is then saved in.
-- **Should `submit` wait more than a minute for a very large scene?** It doesn't. It exits with 3, and the shot is still queued when the reading ends, if its deadline hasn't passed by then.
+None.
 
 ## Rules that must always hold
 1. Every frame of my shot is listed, as exactly one of finished, running, waiting, failed or skipped.
@@ -16,6 +15,9 @@
 9. A frame that was rendered from other contents than the scene that I submitted never counts as finished.
 10. Trouble with one shot's scene or logs never keeps a free worker from another shot.
 11. `retry` never takes back a finished frame whose file is there and isn't empty.
+12. Every picture in a reel is a finished frame of the shot and version that it stands for, which was the current version then, and every shot in it has exactly one picture for each frame of its range.
+13. A reel is there whole or not at all, even after a kill or a power cut. Once I'm told that it's made, the queue never loses or changes it.
+14. Making a reel changes no shot, and a held frame never counts as finished for being in one.
 
 ## Other rules
 - Only submitting a shot's name again makes a new version. Saving over its scene doesn't.
@@ -48,9 +50,11 @@
 - A shot that's thinned and late stays late after `amend --every-frame`, and its owner isn't told that again.
 - A frame has been timed if it's finished, or failed by `--timeout`. One that crashed hasn't.
 - A scene is read when it's submitted, once after a restart, and again whenever its file has been touched: written to, renamed, replaced, or given other times or permissions. A frame that was being rendered just then is rendered again, however its render ended. Its shot first sits out a second, so that it can't keep a worker from the others.
+- An untouched scene isn't read again. So rule 9 relies on the file's inode, size and times, including the time of its last change, which can't be put back. It misses a write that moves none of them, as one through a memory map or on some network disks may. It also misses a name that's led to another file and back within one render, if that's done to the folder of scenes itself, behind a link, or to a folder that a file is then saved in.
 - A frame is also rendered again if a folder or a link in its scene's name seems to have been moved during its render.
 - A shot is passed over while its scene is being read, if that takes more than a quarter of a second.
 - `submit` replies once the scene has been read, and is refused if it's touched meanwhile. Later requests to change that shot wait their turn.
+- `submit` waits a minute for a very large scene, and then exits with 3. The shot is still queued when the reading ends, if its deadline hasn't passed by then.
 - A shot that an earlier build queued, before contents were compared, is judged by its scene's size and modification time until it's submitted again.
 - A notice that the operator's command fails to send within a minute is tried again after five, once the others have had their turn, and may arrive twice after a crash. Replacing or removing a shot drops its notices.
 - Whoever submits a version owns it, even if that's the operator replacing someone's shot. A user who isn't in /etc/passwd is named by number.
@@ -58,3 +62,7 @@
 - Frame numbers run from 0 to 999,999,999. The queue holds 2,000 shots and 1,000,000 frames, counting finished ones until they're removed.
 - No finished frame or log is ever deleted, even of a replaced or removed shot, but a frame's log is only of its latest render.
 - `retry` looks for a frame's file under each `--extension` that its version has been rendered with. For a shot that an earlier build queued, a file with any extension will do.
+- Reels are made one at a time, in the order that they were asked for. A reel is still made if its client leaves, or gives up after a minute.
+- A reel shows the queue as it is when the look at its frames' files ends. If one of those files then goes before it's in the reel, the reel is begun again.
+- A frame isn't usable in a reel if its name is a symbolic link, or if the daemon isn't allowed to look at it.
+- A shot that's left out of a reel doesn't count toward its 50,000 pictures.
