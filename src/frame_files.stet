@@ -17,15 +17,35 @@ test "each version of each shot has a folder of its own" (shot: Size, version: S
   expect finished_folder("q", "sh{shot}", version).display() == "q/frames/sh{shot}/v{version}"
 }
 
-fn name_of(shot: Shot, frame: FrameNumber, extension: Str) -> Text {
-  "{shot.order.name}.{frame.zero_pad(4)}.{extension}"
+fn name_of(shot: Str, frame: Int, extension: Str) -> Text {
+  "{shot}.{frame.zero_pad(4)}.{extension}"
+}
+
+pub fn finished_file(top: Path, name: Str, version: Int, frame: Int, extension: Str) -> Path {
+  "{finished_folder(top, name, version)}/{name_of(name, frame, extension)}"
+}
+
+// Whether there's a regular file here that isn't empty. Fails if the disk does.
+pub fn has_picture(file: Path) -> Bool {
+  claim if succeeds and result {
+    last io.stat_no_follow(looked_at) returned some(seen)
+      and looked_at.bytes == file.bytes
+      and seen.kind is :file
+      and seen.size != 0
+  }
+
+  found = io.stat_no_follow(file) catch e {
+    if e.reason is :denied | :not_folder | :invalid { none } else { fail e }
+  }
+
+  found is some(stat) and stat.kind is :file and stat.size != 0
 }
 
 // Returns an empty file for what a frame's render prints. Fails if that can't be written.
 pub fn make_log(top: Path, shot: Shot, frame: FrameNumber) -> Path {
   folder: Path = "{top}/logs/{shot.order.name}/v{shot.version}"
   io.make_folders(folder, durable: false)
-  path: Path = "{folder}/{name_of(shot, frame, "log")}"
+  path: Path = "{folder}/{name_of(shot.order.name, frame, "log")}"
   file = io.open_to_write(path, durable: false)
   file.write_at(0, "\n")  // A full disk or a pipe can still be opened.
   file.resize(0)
@@ -46,7 +66,9 @@ pub fn lost_frames(top: Path, shot: Shot) -> List<Size> {
   for offset, frame in shot.frames {
     if frame is not :finished(_) { continue }
     number = shot.frame_number(offset)
-    if extensions.all(extension => is_lost("{folder}/{name_of(shot, number, extension)}")) {
+    if extensions.all(
+      extension => is_lost("{folder}/{name_of(shot.order.name, number, extension)}")
+    ) {
       lost.push(offset)
     }
   }
@@ -89,7 +111,7 @@ pub fn Draft.create(top: Path, shot: Shot, frame: FrameNumber, extension: Extens
   io.make_folders(folder, durable: false)
 
   name = shot.order.name
-  file_name = name_of(shot, frame, extension)
+  file_name = name_of(name, frame, extension)
   Draft {
     file: "{folder}/{file_name}",
     folder,

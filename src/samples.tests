@@ -1,6 +1,7 @@
 // Values that the tests of several modules start from.
 import system
 import ./shots { FrameRange, Order, SceneStamp, Submission, User }
+import ./state { Job, Queue }
 
 pub const evening = Moment.epoch() + 18h
 
@@ -24,4 +25,22 @@ pub fn stamp() -> SceneStamp {
 
 pub fn submission(wanted: Order) -> Submission {
   Submission { order: wanted, owner: ann(), stamp: stamp(), at: evening }
+}
+
+// A queue of shots that have a letter for each frame: f is finished, r running, x failed and w
+// waiting.
+pub fn queue_of(strips: [(Str, Str)]) -> Queue {
+  var queue = Queue.new()
+  for (name, letters) in strips {
+    version = queue.next_version(name)
+    queue.apply(:submitted(submission(order(name, letters.size))))
+    for offset, letter in letters.bytes {
+      job = Job { name, version, offset }
+      if letter != 'w' { queue.apply(:started(job, evening)) }
+      if letter == 'f' { queue.apply(:ended(job, :finished(1s), evening)) }
+      if letter == 'x' { queue.apply(:ended(job, :failed(:no_output), evening)) }
+    }
+  }
+
+  queue
 }

@@ -1,0 +1,44 @@
+// Finds out which finished frames have files that a reel can show. That can take many turns, and
+// the queue goes on changing between them.
+import ./frame_files
+import ./shots { Shot }
+
+pub type Survey { by_version: Map<(Text, Int), List<Look>> = Map() }
+
+type Look = not_yet | found | not_found
+
+pub fn Survey.new() -> Survey { Survey {} }
+
+// Looks at a shot's finished frames, and returns false if some are left for another turn. Call it
+// in every turn, so that it notices each frame that's taken back.
+pub fn Survey.advance(
+  edit self,
+  top: Path,
+  shot: Shot,
+  extension: Str,
+  until: MonotonicTime,
+) -> Bool {
+  edit looks = @by_version.get_or_insert_by(
+    (shot.order.name, shot.version),
+    () => List.filled(shot.frames.size, Look.not_yet),
+  )
+  var is_complete = true
+  for offset, frame in shot.frames {
+    if frame is not :finished(_) {
+      looks[offset] = :not_yet
+    } else if is_complete and looks[offset] is :not_yet {
+      is_complete = Clock.monotonic() < until
+      if not is_complete { continue }
+      number = shot.frame_number(offset)
+      file = frame_files.finished_file(top, shot.order.name, shot.version, number, extension)
+      looks[offset] = if frame_files.has_picture(file) { :found } else { :not_found }
+    }
+  }
+
+  is_complete
+}
+
+// Whether a frame's file was found to be regular, and not empty.
+pub fn Survey.has_found(self, shot: Shot, offset: Size) -> Bool {
+  @by_version.get((shot.order.name, shot.version))?.get(offset) is some(:found)
+}
