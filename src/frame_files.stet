@@ -89,6 +89,13 @@ fn is_lost(file: Path) -> Bool {
 // Removes the drafts that an earlier daemon left.
 pub fn clear_drafts(top: Path) { io.remove_tree("{top}/drafts") }
 
+pub fn make_draft_folder(top: Path) -> Path {
+  // The name is random, since a killed daemon's render may still be writing its own draft.
+  folder: Path = "{top}/drafts/{codec.hex(Random.bytes(16))}"
+  io.make_folders(folder, durable: false)
+  folder
+}
+
 // The files of one attempt at one frame.
 pub type Draft {
   pub readonly file: Path,
@@ -106,10 +113,7 @@ pub spec fn Draft.is_for(self, top: Path, name: Str, version: Int) -> Bool {
 pub fn Draft.create(top: Path, shot: Shot, frame: FrameNumber, extension: Extension) -> Draft {
   claim if succeeds { result.is_for(top, shot.order.name, shot.version) }
 
-  // The name is random, since a killed daemon's render may still be writing its own draft.
-  folder: Path = "{top}/drafts/{codec.hex(Random.bytes(16))}"
-  io.make_folders(folder, durable: false)
-
+  folder = make_draft_folder(top)
   name = shot.order.name
   file_name = name_of(name, frame, extension)
   Draft {
