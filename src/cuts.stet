@@ -11,7 +11,7 @@ pub type Refusal = not_queued(shot: Text) | nothing_due | no_pictures | too_many
 pub fn Refusal.message(self) -> Text {
   match self {
     :not_queued(shot) => "there's no shot named {shot}"
-    :nothing_due => "no shot is due within {review_window} of now, so name some"
+    :nothing_due => "no shot is due within 12 hours of now, so name some"
     :no_pictures => "there's no finished frame to show"
     :too_many_pictures => "a reel holds at most {max_pictures.with_commas()} pictures"
   }

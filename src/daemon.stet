@@ -3,12 +3,14 @@ import error
 import io
 import system
 import tasks
+import ./cuts
 import ./forecast
 import ./frame_files
 import ./holds { Holds }
 import ./notifier { Notifier }
 import ./plans { Plan }
 import ./protocol { Reply, Request }
+import ./reels { Reels }
 import ./renders { Ended, Renders, Setup }
 import ./reports
 import ./requests { Caller }
@@ -33,6 +35,7 @@ type Daemon {
   scenes: Scenes,
   holds: Holds = Holds.new(),
   notifier: Notifier,
+  reels: Reels,
   // What has happened that the journal hasn't taken yet. Until it has, a frame is listed as
   // running.
   unsaved: Deque<Change> = Deque(),
@@ -67,6 +70,7 @@ pub fn run(setup: Setup, notify_program: Setting?) {
     renders: Renders.new(setup),
     scenes: Scenes.new(setup.scenes),
     notifier: Notifier.new(notify_program),
+    reels: Reels.new(folder, setup.extension),
     paused_until: Clock.monotonic(),
   }
 
@@ -90,11 +94,13 @@ fn Daemon.serve(edit self) {
 
     var limit = time_to_sleep(@store.queue, began, Clock.now())
     if not @holds.is_empty() { limit = min(limit, holds.look_interval) }
+    if @reels.needs_turn() { limit = min(limit, reels.pause) }
     tasks.limit_waits(
       limit,
       () => wait_for_any(edit @sessions, edit @renders, edit @notifier, edit @scenes),
     )
     if tasks.is_canceled() { return }
+    @reels.begin_turn()
     @answer_calls()
     @scenes.forget_unused(@store.queue)
     @renders.stop_outdated(@store.queue)
@@ -280,11 +286,11 @@ spec fn is_asked_for(change: Change, request: Request) -> Bool {
       change is :amended_at(amended, terms, _) and amended == name and terms == amendment
     :retry(name) => change is :retried_with(retried, _) and retried == name
     :remove(name) => change is :removed(removed, _) and removed == name
-    :overview | :notices | :list(_) => false
+    :overview | :notices | :list(_) | :reel(_, _) => false
   }
 }
 
-// Returns none if the request has to wait until its scene has been read.
+// Returns none if the request has to wait until its scene has been read, or its reel made.
 fn Daemon.answer(edit self, caller: Caller, request: Request) -> Reply? {
   // Whatever is asked, nobody else's shot is touched, unless the operator asks.
   claim every name, shot in old @store.queue.shots {
@@ -333,7 +339,19 @@ fn Daemon.answer(edit self, caller: Caller, request: Request) -> Reply? {
     :overview => :overview(reports.overview(@store.queue, Clock.now()))
     :notices => :notices(reports.notices_for(@store.queue, caller.user))
     :list(name) => :listing(reports.listing(requests.find(@store.queue, name), Clock.now()))
+    :reel(name, named) => @make_reel(name, named.map(shot => Text(shot)))
   }
+}
+
+fn Daemon.make_reel(edit self, name: Str, named: [Text]) -> Reply? {
+  made = @reels.make(@store.queue, name, named) catch failure {
+    return :refused(match failure {
+      cuts.Refusal(refusal) => refusal.message()
+      io.Error(e) => "the reel can't be written: {e.reason}"
+    })
+  }
+
+  :reel(try made)
 }
 
 fn Daemon.carry_out(edit self, change: Change) -> Reply {

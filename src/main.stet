@@ -12,6 +12,7 @@ import ./daemon
 import ./deadlines { Deadline }
 import ./frame_files { Extension }
 import ./protocol { Request }
+import ./reel_files
 import ./renders { Setup, Workers }
 import ./shots { Amendment, FrameRange, Order, Priority, SceneName, ShotName }
 import ./state
@@ -40,6 +41,8 @@ type Action =
   | remove(shot: ShotName)        // take a shot off the queue, and leave its files
   | status(shot: ShotName?)       // list the shots, or every frame of one
   | notices                       // show what has happened to your shots
+  // join these shots, or those due within 12 hours of now, into one sequence of pictures
+  | reel(name: ShotName, shot: List<ShotName>)
 
 data Serve {
   render: cli.Setting,  // the render command, which is given a scene, a frame and a file to write
@@ -135,6 +138,10 @@ fn send(folder: Path, request: Request) -> u8 {
         frame_files.finished_folder(folder, listing.summary.order.name, listing.summary.version)
       io.write_stdout(views.listing(listing, finished.display(), local_zone()))
     }
+    :reel(reel) => {
+      finished = reel_files.finished_folder(folder, reel.name, reel.version)
+      io.write_stdout(views.reel(reel.rows, finished.display()))
+    }
   }
 
   0
@@ -184,6 +191,7 @@ fn main() -> u8 {
     :status(some(name)) => :list(name)
     :status(none) => :overview
     :notices => :notices
+    :reel(name, named) => :reel(name, named)
   }
 
   send(folder, request)

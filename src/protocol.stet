@@ -1,6 +1,7 @@
 // What goes over the socket. A client sends one request as a line of JSON, and the daemon sends one
 // reply in the same way and closes the connection.
 import json { Json }
+import ./reels { Reel }
 import ./reports { Listing, NoticeLine, Summary }
 import ./shots { Amendment, Order, ShotName }
 
@@ -14,6 +15,7 @@ pub type Request =
   | overview
   | list(ShotName)
   | notices
+  | reel(name: ShotName, shots: List<ShotName>)
 
 pub Request is Json
 
@@ -22,7 +24,7 @@ pub fn Request.subject(self) -> Str? {
   match self {
     :submit(order) => order.name
     :amend(name, _) | :retry(name) | :remove(name) => name
-    :overview | :list(_) | :notices => none
+    :overview | :list(_) | :notices | :reel(_, _) => none
   }
 }
 
@@ -32,6 +34,7 @@ pub type Reply =
   | overview(List<Summary>)
   | listing(Listing)
   | notices(List<NoticeLine>)
+  | reel(Reel)
   | refused(Text)
 
 pub Reply is Json

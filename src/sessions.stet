@@ -70,8 +70,9 @@ pub fn Sessions.defer(edit self, take call: Call) {
   @deferred.push(call)
 }
 
-// Whether an earlier request to change the same shot has been deferred.
+// Whether an earlier request to change the same shot, or for another reel, has been deferred.
 pub fn Sessions.would_overtake(self, request: Request) -> Bool {
+  if request is :reel(_, _) { return @deferred.any(call => call.request is :reel(_, _)) }
   name = request.subject() else return false
   @deferred.any(call => call.request.subject() == name)
 }

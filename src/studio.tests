@@ -49,6 +49,17 @@ fn copy_scene(before: Duration, after: Duration) -> u8 {
   0
 }
 
+// A renderer that writes its frame's number at once. Its scene says how long it then takes, and
+// may name frames that go wrong, as in "2s fail:1 hang:3".
+fn write_number() -> u8 {
+  [scene, frame, output] = Env.args() else return 2
+  text = io.read_text("{scene}")
+  if Fs.write("{output}", "{frame}") is not :done or text.words().has("fail:{frame}") { return 1 }
+  length = time.parse_duration(text.words().first() else "") else 0s
+  _ = tasks.sleep(if text.words().has("hang:{frame}") { forever } else { length })
+  0
+}
+
 // Adds a line to the file "mailbox", unless there's a file "mail-is-down". It hangs on any
 // notice about a shot whose name begins with "stuck".
 fn mail() -> u8 {
@@ -64,6 +75,7 @@ pub fn run_other_program(name: Str) -> u8 {
     "mail" => mail()
     "copy" => copy_scene(0s, 1s)
     "slow-copy" => copy_scene(2s, 2s)
+    "number" => write_number()
     else => render()
   } catch _ {
     1

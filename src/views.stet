@@ -1,6 +1,7 @@
 // Lays out the daemon's replies for a person to read.
 import unicode { Align }
 import zone { Zone }
+import ./cuts { Row }
 import ./reports { FrameLine, Listing, NoticeLine, Summary }
 
 const date_and_time = "%Y-%m-%d %H:%M"
@@ -51,6 +52,22 @@ pub fn notices(lines: [NoticeLine], local: Zone) -> Text {
     "{line.shot} v{line.version}",
     line.message,
   ]))
+}
+
+pub fn reel(rows: [Row], folder: Str) -> Text {
+  header: List<Text> = ["SHOT", "VERSION", "START", "END", "RENDERED", "HELD"]
+  "{lay_out([header] + rows.map(reel_row))}\nThe reel is in {folder}\n"
+}
+
+fn reel_row(row: Row) -> List<Text> {
+  [
+    row.shot,
+    "{row.version}",
+    row.start.map(start => "{start}") else "-",
+    row.end.map(end => "{end}") else "-",
+    "{row.rendered}",
+    "{row.held}",
+  ]
 }
 
 fn lay_out(rows: [List<Text>]) -> Text {
