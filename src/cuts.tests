@@ -6,13 +6,13 @@ with Fs, Disk, FileInfo, FileControl = FakeDisk.new()
 
 // Each shot's first nine frames have files, whether or not they're finished.
 fn cut_of(queue: Queue, names: [Text]) -> List<Clip> {
-  var survey = Survey.new()
+  var survey = Survey.new(), time_left = 1s
   for name, shot in queue.shots {
     for frame in 1..=9 {
       Fs.write_file(frame_files.finished_file("q", name, shot.version, frame, "exr").display(), "x")
     }
 
-    expect survey.advance("q", shot, "exr", Clock.monotonic() + 1s)
+    expect survey.advance("q", shot, "exr", edit time_left)
   }
 
   clips(queue, names, survey)

@@ -2,7 +2,6 @@
 // vN folder. Its pictures are hard links, which take no room and outlast the frames' own names.
 import file_details
 import io
-import tasks
 import ./cuts { Picture }
 import ./frame_files
 
@@ -120,20 +119,20 @@ fn Draft.withdraw(edit self, destination: Path) {
   @was_withdrawn = true
 }
 
-// Removes a draft that won't be published. Returns false if that needs another turn.
-pub fn Draft.discard(self, turn: Duration) -> Bool {
+// Removes a draft that won't be published. Returns false if the time is up first.
+pub fn Draft.discard(edit self, until: MonotonicTime) -> Bool {
   // Otherwise a power cut could give it its vN folder back, with some of its pictures gone.
-  if @was_withdrawn {
+  if replace(edit @was_withdrawn, false) {
     io.sync_parent(@folder)
     io.sync(versions_folder(@top, @name))
   }
 
-  tasks.limit_waits(turn, () => {
-    io.remove_tree(@folder, durable: false) catch e {
-      if not tasks.is_canceled() { fail e }
-      return false
-    }
+  while @placed > 0 {
+    if Clock.monotonic() >= until { return false }
+    io.remove(@file_of(@placed), durable: false)
+    @placed -= 1
+  }
 
-    true
-  })
+  io.remove_tree(@folder, durable: false)
+  true
 }

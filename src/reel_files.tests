@@ -62,7 +62,8 @@ test "a frame that's no longer usable is noticed" {
   }
 
   expect draft.advance(Clock.monotonic() + 1m) is :frame_gone
-  expect draft.discard(1m) and io.list_names("q/drafts").is_empty()
+  expect not draft.discard(Clock.monotonic())
+  expect draft.discard(Clock.monotonic() + 1m) and io.list_names("q/drafts").is_empty()
 }
 
 test "whichever call fails, a reel that isn't made leaves no folder" {
@@ -73,7 +74,7 @@ test "whichever call fails, a reel that isn't made leaves no folder" {
   if failing == 100 { expect not Fs.failing_calls.is_empty() }  // Every call has had its turn.
   Fs.failing_calls = []
   if version is none {
-    expect draft.discard(1m) and contents("q/reels/r/v1") is none
+    expect draft.discard(Clock.monotonic() + 1m) and contents("q/reels/r/v1") is none
   }
 
   Disk.restart(each(0..3))

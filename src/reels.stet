@@ -5,7 +5,7 @@ import ./reel_files { Draft }
 import ./state { Queue }
 import ./surveys { Survey }
 
-const shortest_turn = 20ms
+const shortest_turn = 5ms
 const longest_turn = 250ms
 
 // How long the daemon listens for other work between two turns.
@@ -31,17 +31,12 @@ pub fn Reels.needs_turn(self) -> Bool { @stage is not none or not @abandoned.is_
 
 // A turn lasts as long as the other work since the last one did, so a busy daemon shares its time.
 pub fn Reels.begin_turn(edit self) {
-  turn = min(max(Clock.monotonic() - @turn_ends, shortest_turn), longest_turn)
-  if @abandoned.pop() is some(draft) {
-    is_done = draft.discard(turn) catch e {
-      Log.line("can't remove a draft: {e}")
-      true
-    }
+  now = Clock.monotonic()
+  @turn_ends = now + min(max(now - @turn_ends, shortest_turn), longest_turn)
 
-    if not is_done { @abandoned.push(draft) }
-  }
-
-  @turn_ends = Clock.monotonic() + turn
+  var draft = @abandoned.pop() else return
+  is_done = draft.discard(@turn_ends) catch e { return Log.line("can't remove a draft: {e}") }
+  if not is_done { @abandoned.push(draft) }
 }
 
 // Returns none if the turn ends first. The next call then has to be for the same request.
@@ -53,10 +48,11 @@ pub fn Reels.make(edit self, queue: Queue, name: Str, named: [Text]) -> Reel? {
 }
 
 fn Reels.survey(edit self, take survey: Survey, queue: Queue, name: Str, named: [Text]) -> Reel? {
+  began = Clock.monotonic()
   names = if named.is_empty() { cuts.due_for_review(queue, Clock.now()) } else { copy named }
-  var is_complete = true
+  var is_complete = true, time_left = @turn_ends - began
   for shot in Set.of(names) {
-    if not survey.advance(@top, cuts.find(queue, shot), @extension, @turn_ends) {
+    if not survey.advance(@top, cuts.find(queue, shot), @extension, edit time_left) {
       is_complete = false
     }
   }

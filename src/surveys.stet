@@ -16,7 +16,7 @@ pub fn Survey.advance(
   top: Path,
   shot: Shot,
   extension: Str,
-  until: MonotonicTime,
+  edit time_left: Duration,
 ) -> Bool {
   edit looks = @by_version.get_or_insert_by(
     (shot.order.name, shot.version),
@@ -26,12 +26,15 @@ pub fn Survey.advance(
   for offset, frame in shot.frames {
     if frame is not :finished(_) {
       looks[offset] = :not_yet
-    } else if is_complete and looks[offset] is :not_yet {
-      is_complete = Clock.monotonic() < until
+    } else if looks[offset] is :not_yet {
+      is_complete = time_left > 0s
       if not is_complete { continue }
-      number = shot.frame_number(offset)
+      (number, began) = (shot.frame_number(offset), Clock.monotonic())
       file = frame_files.finished_file(top, shot.order.name, shot.version, number, extension)
       looks[offset] = if frame_files.has_picture(file) { :found } else { :not_found }
+
+      // Only looking counts, or going over a full queue again could use up every turn.
+      time_left -= Clock.monotonic() - began
     }
   }
 

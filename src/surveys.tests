@@ -15,7 +15,8 @@ fn write(frame: Int, contents: Str = "picture") {
 // The frames of `a` that have been found, or none if the survey needs another turn.
 fn Survey.turn(edit self, queue: Queue, length: Duration = 1s) -> List<Int>? {
   shot = queue.shots["a"]
-  if not @advance("q", shot, "exr", Clock.monotonic() + length) { return none }
+  var time_left = length
+  if not @advance("q", shot, "exr", edit time_left) { return none }
   List.filled_by(shot.frames.size, at => at + 1).filter(frame => @has_found(shot, frame - 1))
 }
 

@@ -1,0 +1,51 @@
+// Reels that take many turns, while the queue and its files change.
+import io
+import system { FakeDisk }
+import ./samples { queue_of }
+
+// A clock that gains a millisecond whenever it's read, so that little fits in a turn.
+shared type HastyClock { gained: Duration = 0s }
+
+HastyClock is Clock {
+  fn monotonic(edit self) -> MonotonicTime {
+    @gained += 1ms
+    Clock.monotonic() + @gained
+  }
+
+  forward now, monotonic_micros
+}
+
+with Clock = HastyClock {}, Fs, Disk, FileInfo, FileControl = FakeDisk.new()
+
+test "a reel shows one moment, whenever its shot is replaced or its frames are moved away" {
+  (last_quiet_turn, is_replaced) = (each(0..=9), each(false, true))
+  for version in [1, 2] {
+    for frame in 1..=9 {
+      Fs.write_file("q/frames/a/v{version}/a.000{frame}.exr", "{version}")
+    }
+  }
+
+  Fs.write_file("q/frames/b/v1/b.0001.exr", "b")
+  var queue = queue_of([("b", "f"), ("a", "fffffffff")])
+  var reels = Reels.new("q", "exr"), made: Reel? = none, turns = 0
+  while made is none {
+    reels.begin_turn()
+    made = reels.make(queue, "r", ["a", "b"])
+    expect made is not none or reels.needs_turn()
+    if turns == last_quiet_turn and is_replaced {
+      queue = queue_of([("b", "f"), ("a", "f"), ("a", "fwr")])
+    } else if turns == last_quiet_turn {
+      io.rename("q/frames/a", "away")
+    }
+
+    turns += 1
+  }
+
+  played =
+    io.list_names("q/reels/r/v1")[1..].map(name => io.read_text("q/reels/r/v1/{name}")).join("")
+  (before, after) = ("111111111b", if is_replaced { "222b" } else { "b" })
+  expect (played == before and last_quiet_turn > 0) or (played == after and last_quiet_turn < 9)
+
+  while reels.needs_turn() { reels.begin_turn() }
+  expect io.list_names("q/drafts").is_empty() and io.list_names("q/reels/r") == ["v1"]
+}
