@@ -172,3 +172,13 @@ test "a stranger isn't taken for the owner or root, who are connected at the sam
       == [:done, :refused("that shot belongs to ann"), :done]
   })
 }
+
+test "anyone can make a reel of anyone's shots" {
+  with_daemon(() => {
+    _ = Account.ann.frames(submit("a"))
+    wait(3m)
+    for at, asker in Account.all {
+      expect asker.frames("reel dailies a").ends_with(" q/reels/dailies/v{at + 1}\n")
+    }
+  })
+}

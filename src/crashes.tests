@@ -1,5 +1,6 @@
 // The daemon under kills, power cuts and a failing disk, at each point in its work.
 import server/scenarios { read_file, run_command, wait, write_file }
+import ./dailies { played, versions }
 import ./studio { files_in, frames, serve_arguments, strip, with_machine }
 
 with scenarios
@@ -108,5 +109,25 @@ test "whatever fails, a frame that was listed as finished stays so, and isn't re
     wait(10s)
     witness.see(frames("status a"))
     expect witness.renders.size == 3
+  })
+}
+
+test "whatever fails, a reel is whole or not there, and one that was reported is kept" {
+  set_time_limit(120s)
+  with_machine(() => {
+    scenarios.main_host().start_service("serve --render number --scenes scenes")
+    wait(1s)
+    dailies.submit("a", "--frames 1-3 --by 8h", "0s fail:2")
+    outcome = simulate(() => run_command("reel dailies a"))
+
+    wait(1m)
+    scenarios.power_loss()
+    scenarios.main_host().start()
+    expect studio.letters_of(first_listing()) == "fxf"
+    kept = versions()
+    expect kept == ["v1"] or (kept.is_empty() and outcome.exit_code != 0)
+    _ = frames("reel dailies a")
+    for version in 1..=kept.size + 1 { expect played(version) == "1 1 3" }
+    expect files_in("drafts").is_empty()
   })
 }

@@ -57,6 +57,18 @@ test "a request can arrive in pieces, and a bad one is refused" {
   })
 }
 
+test "a reel can be asked for on the socket" {
+  with_machine(() => {
+    _ = start_daemon()
+    _ = frames("submit a a.scene --frames 1-2 --by 8h")
+    scenarios.wait(90s)
+    row = `{"shot":"a","version":1,"start":1,"end":2,"rendered":1,"held":1}`
+    request = `{"reel":["r",["a"]]}` + "\n"
+    expect send_raw([request]) == `{"reel":{"name":"r","version":1,"rows":[` + row + "]}}\n"
+    expect send_raw([request.replace(`"r"`, `"../r"`)]).contains("can't be read")
+  })
+}
+
 test "status lists the shots, or the frames of one" {
   with_machine(() => {
     _ = start_daemon()

@@ -1,5 +1,6 @@
 // `reel`, with the real daemon and its clients on a simulated machine.
 import io
+import tasks
 import server/scenarios {
   CommandResult, main_host, read_file, remove_file, run_command, wait, write_file,
 }
@@ -121,5 +122,40 @@ test "a refusal gives its reason, and leaves no folder" {
     _ = start_daemon("--extension png", "number")
     expect run_command("reel dailies hero") == refused("there's no finished frame to show")
     expect versions().is_empty()
+  })
+}
+
+test "a reel that the disk won't keep is refused, and leaves no folder" {
+  fault: scenarios.DiskFault = if each(true, false) { :full } else { :error_after(each(0..6)) }
+  with_hero(_ => {
+    scenarios.set_disk_fault(fault)
+    outcome = run_command("reel dailies hero")
+    expect outcome.exit_code == 1 and outcome.stderr.contains("the reel can't be written")
+    expect versions().is_empty()
+    scenarios.set_disk_fault(:ok)
+    _ = frames("reel dailies hero")
+    scenarios.power_loss()
+    expect played(1) == "1 2 3 4"
+  })
+}
+
+test "animators who ask at once each get their own reel, while a shot is being replaced" {
+  with_hero(_ => {
+    submit("walk", "--frames 7-8 --by 8h")
+    scenarios.set_disk_fault(:slow(100ms))  // Each reel then uses up a turn.
+    commands = [
+      "reel dailies hero",
+      "reel dailies walk walk",
+      "reel dailies hero hero",
+      "submit walk walk --frames 9 --by 8h",
+    ]
+    outcomes = simulate(only: [], () => tasks.map(commands, command => run_command(command)))
+    shown = outcomes[..3].map(outcome => {
+      version = outcome.stdout.trim().cut_last('v').1?.to_int() else return outcome.stderr
+      played(version)
+    })
+
+    expect shown[0] == "1 2 3 4" and shown[2] == "1 2 3 4 1 2 3 4"
+    expect shown[1] is "7 8 7 8" | "9 9" | "frames: there's no finished frame to show\n"
   })
 }
