@@ -303,6 +303,9 @@ fn Daemon.answer(edit self, caller: Caller, request: Request) -> Reply? {
       and requests.may_change(store.queue, caller, state.subject(change))
   }
 
+  // Making a reel changes no shot.
+  claim if request is :reel(_, _) { identical(@store.queue, old @store.queue) }
+
   // A request is only reported as carried out once it has been saved.
   claim if succeeds and result is some(:accepted(_) | :done) { Store.record returned _ }
   claim if succeeds and result is some(:accepted(version)) {

@@ -33,8 +33,12 @@ fn Draft.name_of(self, number: Int) -> Text { "{@name}.{number.zero_pad(5)}.{@ex
 
 fn Draft.file_of(self, number: Int) -> Path { "{@folder}/{@name_of(number)}" }
 
+pub spec fn Draft.is_whole(self) -> Bool { @placed >= @pictures.size }
+
 // Places pictures until they're all there, or the time is up.
 pub fn Draft.advance(edit self, until: MonotonicTime) -> Progress {
+  claim if succeeds and result is :whole { @is_whole() }
+
   while @placed < @pictures.size {
     if Clock.monotonic() >= until { return :unfinished }
     (picture, number) = (@pictures[@placed], @placed + 1)
@@ -99,6 +103,16 @@ expect next_version(["v10", "v9", "v", "v99.old", "77"]) == 11
 
 // Returns the reel's version. The reel will now outlast a power cut.
 pub fn Draft.publish(edit self) -> Int {
+  proved require @is_whole()
+
+  // A reel is only reported once it has been durably renamed to a name that was free.
+  claim if succeeds {
+    last io.rename_new(from, to, durable) returned _
+      and durable
+      and from.bytes == @folder.bytes
+      and to.bytes == finished_folder(@top, @name, result).bytes
+  }
+
   (cut_file, versions): (Path, Path) = ("{@folder}/cut.txt", versions_folder(@top, @name))
   io.save(cut_file, cut_list(@pictures), durable: false)
   io.make_folders(versions, durable: false)
