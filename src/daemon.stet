@@ -10,6 +10,7 @@ import ./holds { Holds }
 import ./notifier { Notifier }
 import ./plans { Plan }
 import ./protocol { Reply, Request }
+import ./reel_files
 import ./reels { Reels }
 import ./renders { Ended, Renders, Setup }
 import ./reports
@@ -63,7 +64,7 @@ pub fn run(setup: Setup, notify_program: Setting?) {
     fail error.other("another daemon is using {folder.display()}")
   }
 
-  frame_files.clear_drafts(folder) catch e { Log.line("can't remove the old drafts: {e}") }
+  reel_files.clear_drafts(folder) catch e { Log.line("can't remove the old drafts: {e}") }
   var daemon = Daemon {
     store,
     sessions: Sessions.listen("{folder}/socket"),

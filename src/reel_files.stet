@@ -133,14 +133,24 @@ fn Draft.withdraw(edit self, destination: Path) {
   @was_withdrawn = true
 }
 
-// Removes a draft that won't be published. Returns false if the time is up first.
-pub fn Draft.discard(edit self, until: MonotonicTime) -> Bool {
-  // Otherwise a power cut could give it its vN folder back, with some of its pictures gone.
-  if replace(edit @was_withdrawn, false) {
-    io.sync_parent(@folder)
-    io.sync(versions_folder(@top, @name))
+// Until this is done, a power cut could give a draft its vN folder back while it's being removed.
+fn settle_withdrawals(top: Path, names: [Text]) {
+  io.sync("{top}/drafts")
+  for name in names { io.sync(versions_folder(top, name)) }
+}
+
+// Removes the drafts that an earlier daemon left, of which any may be a reel that it withdrew.
+pub fn clear_drafts(top: Path) {
+  settle_withdrawals(top, io.list_names("{top}/reels")) catch e {
+    if e.reason is not :missing | :not_folder | :denied { fail e }
   }
 
+  frame_files.clear_drafts(top)
+}
+
+// Removes a draft that won't be published. Returns false if the time is up first.
+pub fn Draft.discard(edit self, until: MonotonicTime) -> Bool {
+  if replace(edit @was_withdrawn, false) { settle_withdrawals(@top, [@name]) }
   while @placed > 0 {
     if Clock.monotonic() >= until { return false }
     io.remove(@file_of(@placed), durable: false)

@@ -88,7 +88,18 @@ test "wherever the power is cut, a reel is whole or not there" {
   version: Int? = draft.finish() catch _ { none }
   if changes == 30 { expect version == 1 }
   Disk.restart(each(0..10))
-  frame_files.clear_drafts("q")
+  clear_drafts("q")
   expect io.read_text(frame_file(1)) == "1" and io.read_text(frame_file(3)) == "3"
   expect contents("q/reels/r/v1") == whole or (version is none and contents("q/reels/r/v1") is none)
+}
+
+test "a refused reel doesn't come back in part, if a restart clears it and the power then fails" {
+  var draft = new_draft()
+  Fs.syncs_before_failure = each(0..6)
+  expect draft.finish() fails io.Error { .. }
+  Fs.syncs_before_failure = none
+  Disk.power_loss_after = each(0..15)
+  clear_drafts("q") catch _ {}
+  Disk.restart(each(0..10))
+  expect contents("q/reels/r/v1") is none or contents("q/reels/r/v1") == whole
 }
