@@ -1,7 +1,7 @@
 # Notes
 
 ## Open questions about the spec
-None.
+- **Should the socket's limits grow for reels?** They haven't. A request is still at most 64 KB, which names about 630 shots with the longest names, or 9,000 like `walk`. And the daemon still serves 64 clients at once, so if that many are waiting for reels, other requests wait too.
 
 ## Rules that must always hold
 1. Every frame of my shot is listed, as exactly one of finished, running, waiting, failed or skipped.
@@ -66,3 +66,4 @@ None.
 - A reel shows the queue as it is when the look at its frames' files ends. If one of those files then goes before it's in the reel, the reel is begun again.
 - A frame isn't usable in a reel if its name is a symbolic link, or if the daemon isn't allowed to look at it.
 - A shot that's left out of a reel doesn't count toward its 50,000 pictures.
+- A reel that's refused because the disk failed at its last step may still be there, whole, if the disk won't let that step be undone either.

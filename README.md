@@ -18,9 +18,10 @@ Build it with `stet build`, which writes tmp/main, and put that on your PATH as 
     sleep 50
     frames status
     frames notices
+    frames reel dailies
     kill $!
 
-That's 160 one-second frames and 100 seconds to render them in, so `hero` is finished, `walk` gets every second frame and `crowd` every fourth.
+That's 160 one-second frames and 100 seconds to render them in, so `hero` is finished, `walk` gets every second frame and `crowd` every fourth. The reel in queue/reels/dailies/v1 plays all three at their full length.
 
 ## For animators
 | Command | What it does |
@@ -31,6 +32,7 @@ That's 160 one-second frames and 100 seconds to render them in, so `hero` is fin
 | `amend SHOT` | Changes `--by`, `--priority`, `--every-frame` or `--may-thin`, and keeps the frames. A later deadline fills in skipped ones, and has a late shot judged afresh |
 | `retry SHOT` | Renders its failed frames again, and the finished ones whose files are missing or empty. So to redo a bad frame, delete it and run this |
 | `remove SHOT` | Takes it off the queue, and leaves its files |
+| `reel NAME [SHOT...]` | Joins anyone's shots, in that order, into one sequence of pictures with no holes. With none named, it takes those due at most 12 hours before or after now, in the order of `status` |
 
 Name the queue's folder with `--queue` or FRAMES_QUEUE. Frames go in frames/SHOT/vN/ there, and what each render printed in logs/SHOT/vN/.
 
@@ -38,12 +40,18 @@ If a queued scene's contents change, its remaining frames fail. Submit it again,
 
 The exit code is 1 if the daemon refused, 2 for a wrong command line, and 3 if there was no reply.
 
+### Reels
+Each reel is a new folder, reels/NAME/vN/, with NAME.00001.exr and onward, up to 50,000 pictures. A frame shows itself if it's finished and its file, under the daemon's present `--extension`, is regular and isn't empty. Any other is held: it shows the nearest earlier such frame of its shot, or else the first. A shot with none is left out. In cut.txt, `6 walk v1 1002 1001` says that picture 6 is frame 1002 of `walk`, version 1, and shows frame 1001.
+
+The pictures are hard links to the frames. So they take no room, and a reel still plays if the queue's folder is moved, or its frames are deleted, rendered again, replaced or removed. **But writing into a frame's file changes every reel that shows it,** and writing into a picture changes its frame. To paint over one, save a new file and rename it into place.
+
 ## For the operator
 - **`--render PROGRAM`** is run as `PROGRAM SCENE FRAME OUTPUT`, as the daemon's user. It has to write OUTPUT, exit with 0 only if the frame is whole, and leave nothing running. OUTPUT ends in `--extension`, which is exr by default.
 - **`--timeout 2h`** fails a frame that hangs. Without it, such a frame keeps its worker.
 - **`--notify PROGRAM`** is run as `PROGRAM USER MESSAGE` for each notice, to mail it or post it to a chat.
 - **A frame whose log can't be written** is rendered without one, and the daemon says so on its standard error.
 - **The socket** is open to its group, so give the queue's folder the animators' group and mode 2750. Most renderers run code from a scene, so trust that group as you do the daemon's user. Only a shot's owner, the daemon's user and root can change a shot.
+- **reels/** has to be on the same file system as the rest of the queue's folder, and that needs hard links. Once a file has all that it can have (65,000 on ext4), held pictures are symbolic links inside their reel. A frame that can't be linked at all, for that reason or because it's another user's, is copied once for the reel, and the daemon waits for that copy.
 - **Stop the daemon** with SIGTERM. After that, a kill or a power cut, the next one renders again the frames that were running.
 
 Other programs can use the socket too. Each connection carries one line of JSON each way, as src/protocol.stet declares.
@@ -76,10 +84,15 @@ The numbers are those of the rules in NOTES.md.
    - The daemon tries to do that before each sleep, and the sleep that it works out ends by the next deadline. That it really wakes then is only tested.
 9. **Scenes.** A render only finishes if its scene is then found to have the digest that was submitted, and the same inode, size and times as were noted for its start. A scene is only found to have changed if it has another digest. Shots that an earlier build queued have no digest, and aren't covered. Working out a digest, knowing when to do so again, and noticing a moved folder or link are only tested. NOTES.md says which changes can't be seen.
 10. **Waiting for a scene.** A render that ends while its scene can't be read neither finishes nor fails. The choice of the next frame passes over the shots that are waiting for their scenes, and finds a frame whenever any other shot has one waiting. When a shot waits, for how long, and rendering without a log are only tested.
+11. **Retry.** A file is only taken for lost if it was found to be missing or empty. Which files are looked at is only tested.
+12. **What a reel shows.** The list of pictures that's worked out for each shot is of its current version. It has one for each frame of the range, or none just if no finished frame's file was found, and each shows a finished frame whose file was found. A reel's lists add up to between 1 and 50,000. Holes are filled from the nearest earlier frame, or else the first. The shots that are due are just those within 12 hours. Looking for the files, joining the lists, linking the right file for each picture, cut.txt and that no reel is refused needlessly are only tested.
+13. **Whole reels.** A reel is only given its vN folder once its count of placed pictures is full, and its version is only returned after a durable rename to that name, which was free. That its files then outlast a power cut, that a refusal leaves no folder and that nothing changes it later are only tested.
+14. **Reels and shots.** Answering a request for a reel leaves every shot as it was, and writes nothing to the journal.
 
 ## What's only tested
 - The estimates, the order of frames and the planner, alone and in drawn nights whose shots come at different times. What's promised fits, also beside frames that run long. A shot isn't thinned, or left thinned, needlessly or for a less important one's extra frames. The nights end with something to watch. Those nights use a copy of the daemon's loop, and a few fixed ones use the daemon. Some have a shot whose frames crash or take hours, or shots that aren't due for days. A deadline can still be missed if the estimates are wrong, or if the long frames that shots need for review don't divide evenly among the workers.
 - Accidents with files: scenes that are touched, saved over or taken away, obstacles to a log, and finished frames that are deleted, emptied or hidden before a `retry`. test/ also tries scenes of a gigabyte and more.
+- Reels whose shots are replaced or whose frames go while they're made, several asked for at once, and a failure or a power cut at each step of writing one. test/ also makes reels of 50,000 pictures, checks their time, their room and that `status` is answered meanwhile, and kills the daemon during one.
 - That a queue from before scenes had digests still opens.
 - That notices that hang don't shut out the others.
 - That a missed deadline is told in time, and only once, and that a later deadline is judged afresh.
