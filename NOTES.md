@@ -1,7 +1,7 @@
 # Notes
 
 ## Open questions about the spec
-- **Should the socket's limits grow for reels?** They haven't. A request is still at most 64 KB, which names about 630 shots with the longest names, or 9,000 like `walk`. And the daemon still serves 64 clients at once, so if that many are waiting for reels, other requests wait too.
+None.
 
 ## Rules that must always hold
 1. Every frame of my shot is listed, as exactly one of finished, running, waiting, failed or skipped.
@@ -18,6 +18,8 @@
 12. Every picture in a reel is a finished frame of the shot and version that it stands for, which was the current version then, and every shot in it has exactly one picture for each frame of its range.
 13. A reel is there whole or not at all, even after a kill or a power cut. Once I'm told that it's made, the queue never loses or changes it.
 14. Making a reel changes no shot, and a held frame never counts as finished for being in one.
+15. Changing my shot's range never costs me a finished frame that's in both the old range and the new one.
+16. An amendment takes effect whole or not at all.
 
 ## Other rules
 - Only submitting a shot's name again makes a new version. Saving over its scene doesn't.
@@ -35,14 +37,14 @@
 - A shot that misses its deadline is late from that moment, even while samples are next in line. Failed frames don't make it late, and nor does a running frame that its spacing leaves out.
 - While the journal can't be written, a shot that misses its deadline is listed as late, but its notice waits until it can be saved.
 - Before its deadline, a shot isn't found to be late for its own running frames. But one that's already late stays so while they're all that's left, unless a finer spacing fits.
-- A late shot that's given a later deadline is judged afresh at once, even while samples are next in line. If all that's left is running, it's on time unless its timed frames say that it will end too late.
+- A late shot that's given a later deadline or a shorter range is judged afresh at once, even while samples are next in line. If all that's left is running, it's on time unless its timed frames say that it will end too late.
 - An owner is told once that a shot is late, also across a restart, unless it has been on time in between. But the notice of a late shot's new spacing says so again.
 - After its deadline a shot's spacing is fixed. Its waiting frames rank as if due in 24 hours, and get only spare time.
 - A restart forgets how long the running frames had taken. So a shot with no timed frame that was only expected to be late may be called on time again for a while.
 - A render is never stopped to make way for another, and has no time limit unless the operator sets one.
 - The time that a frame ran before it failed counts toward the estimates, if it's longer than the shot's other frames suggest.
 - A render that dies within a tenth of a second before the daemon is told to stop doesn't fail its frame. The daemon waits that long after each failure.
-- A failed frame stays failed until `retry`, after which it's skipped if its shot's spacing leaves it out. Its owner is told once for each kind of failure in a shot.
+- A failed frame stays failed until `retry`, after which it's skipped if its shot's spacing leaves it out. Its owner is told, unless another frame that's still listed has failed in the same way.
 - If the render command won't start or the journal can't be written, no frame fails for it. The daemon starts nothing for 30 seconds, and tries again.
 - A scene is found to be missing or unreadable when one of its frames starts or ends, and is then looked for each second. Its five minutes begin afresh after a restart, and after a `retry` of a shot that had no frame left. While the folder of scenes is missing or empty they don't begin, even if that's because its only scene was removed.
 - A shot that's waiting for its scene keeps its share of the night, and can be thinned or become late. No plan waits for its samples.
@@ -62,6 +64,9 @@
 - Frame numbers run from 0 to 999,999,999. The queue holds 2,000 shots and 1,000,000 frames, counting finished ones until they're removed.
 - No finished frame or log is ever deleted, even of a replaced or removed shot, but a frame's log is only of its latest render.
 - `retry` looks for a frame's file under each `--extension` that its version has been rendered with. For a shot that an earlier build queued, a file with any extension will do.
+- A running frame that stays in its shot's range goes on, even if the new spacing leaves it out. One that leaves the range is stopped, and nothing comes of that render, even if the frame joins again at once.
+- A new range doesn't restart a shot's time for samples, and the frames that leave it no longer count toward its estimates.
+- A shot that gains a planned frame after its deadline is late. One that's trimmed to frames that have all ended keeps its spacing, and its owner gets no notice.
 - Reels are made one at a time, in the order that they were asked for. A reel is still made if its client leaves, or gives up after a minute.
 - A reel shows the queue as it is when the look at its frames' files ends. If one of those files then goes before it's in the reel, the reel is begun again.
 - A frame isn't usable in a reel if its name is a symbolic link, or if the daemon isn't allowed to look at it.

@@ -54,7 +54,7 @@ The pictures are hard links to the frames. So they take no room, and a reel stil
 - **reels/** has to be on the same file system as the rest of the queue's folder, and that needs hard links. Once a file has all that it can have (65,000 on ext4), held pictures are symbolic links inside their reel. A frame that can't be linked at all, for that reason or because it's another user's, is copied once for the reel, and the daemon waits for that copy.
 - **Stop the daemon** with SIGTERM. After that, a kill or a power cut, the next one renders again the frames that were running.
 
-Other programs can use the socket too. Each connection carries one line of JSON each way, as src/protocol.stet declares.
+Other programs can use the socket too. Each connection carries one line of JSON each way, as src/protocol.stet declares. A request is at most 64 KB, which lets a reel name about 630 shots with the longest names, or 9,000 like `walk`. The daemon serves 64 clients at once, so if that many are waiting for reels, other requests wait too.
 
 ## How it decides
 Each shot starts with up to eight widely spaced frames, and then the gaps are halved, so no sample is wasted if it's thinned. A shot that isn't due for days is sampled after tonight's. A frame's time is estimated from the nearest timed frames on either side. Nobody can know how long a frame will take while none of its shot's frames has been timed, so the queue guesses: it expects such a frame to keep its worker for as long again as it has run so far. Every shot is first given what it needs for review, which is every fourth frame, or all of them with `--every-frame`. The rest of the night goes to the most important shots first. The plan is made again as frames finish, so a thinned shot can get its frames back.
