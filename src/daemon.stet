@@ -147,7 +147,7 @@ fn wait_for_any(
 fn Daemon.pause(edit self) { @paused_until = Clock.monotonic() + tick }
 
 fn Daemon.note_end(edit self, job: Job, outcome: Outcome) {
-  @unsaved.push_back(:ended(job, outcome, Clock.now()))
+  @unsaved.push_back(:frame_ended(job, outcome, Clock.now()))
 }
 
 // Returns whether a render failed.
@@ -178,7 +178,7 @@ fn Daemon.advance(edit self) {
 
   while copy @unsaved.first() is some(change) {
     // A frame that ends after the deadline was still running at it.
-    if change is :ended(_, _, at) { @record_missed_reviews(at) }
+    if change is :frame_ended(_, _, at) { @record_missed_reviews(at) }
     @store.record(change)
     _ = @unsaved.pop_front()
   }
@@ -247,7 +247,7 @@ fn Daemon.start(edit self, job: Job, now: Moment) {
 
   extension = @renders.setup.extension
   if not shot.extensions.has(extension) { @store.record(:extension_used(job.name, extension)) }
-  @store.record(:started(job, now))
+  @store.record(:frame_started(job, now))
   @renders.start(@store.queue, job, sighting) catch e {
     @note_end(job, :interrupted)
     fail e

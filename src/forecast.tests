@@ -98,12 +98,12 @@ fn Night.replan(edit self, workers: Int, now: Moment) {
 fn Night.start(edit self, job: Job, workers: Int, now: Moment) {
   // No shot gets more than it needs for review out of time that another has been promised.
   shot = @queue.shots[job.name]
-  if not shot.order.needs_every_frame and job.offset % 4 != 0 {
+  if not shot.order.needs_every_frame and (job.frame - 1) % 4 != 0 {
     expect promises_fit(@queue, workers, now)
   }
 
   were_plans_waiting = is_sampling(@queue, now)
-  @queue.apply(:started(job, now))
+  @queue.apply(:frame_started(job, now))
   if were_plans_waiting { @replan(workers, now) }
 }
 
@@ -118,13 +118,13 @@ fn play(costs: [Costed], workers: Int, until: Moment = evening + 10h) -> Night {
     while running.size < workers and schedule.next_job(night.queue, now) is some(job) {
       cost = costs.first_where(one => one.order.name == job.name) else panic("it was submitted")
       night.start(job, workers, now)
-      running.push((now + cost.time_of(job.offset), cost.outcome_of(job.offset), job))
+      running.push((now + cost.time_of(job.frame - 1), cost.outcome_of(job.frame - 1), job))
     }
 
     arrivals = costs.map(cost => cost.submitted).filter(arrival => arrival > now)
     now = min(now + 10m, (arrivals + running.map(((ends, _, _)) => ends)).min() else until)
     for (ends, outcome, job) in running {
-      if ends <= now <= until { night.queue.apply(:ended(job, outcome, now)) }
+      if ends <= now <= until { night.queue.apply(:frame_ended(job, outcome, now)) }
     }
 
     running.retain(((ends, _, _)) => ends > now)
@@ -391,10 +391,10 @@ test "a running frame that the planned spacing leaves out doesn't make a shot la
   outlook = each(plans.Outlook.on_time, plans.Outlook.late)
   var queue = Queue.new()
   queue.apply(:submitted(submission(order("a", 2))))
-  first = Job { name: "a", version: 1, offset: 0 }
-  for job in [first, Job { ..first, offset: 1 }] { queue.apply(:started(job, evening)) }
+  first = Job { name: "a", version: 1, frame: 1 }
+  for job in [first, Job { ..first, frame: 2 }] { queue.apply(:frame_started(job, evening)) }
   queue.apply(:planned("a", Plan { stride: :every_second, outlook }, evening))
-  queue.apply(:ended(first, :finished(1m), evening + 1m))
+  queue.apply(:frame_ended(first, :finished(1m), evening + 1m))
   expect missed_reviews(queue, evening + 11h).is_empty()
   expect replans(queue, 2, evening + 11h).is_empty()
   expect not reports.summary(queue.shots["a"], evening + 11h).is_late

@@ -64,9 +64,9 @@ test "whatever changes a plan, there's one notice of it, which is true" (steps: 
         queue.apply(requests.amend(queue, Caller { user: ann() }, "a", amendment, evening))
       }
       :timed => {
-        job = Job { name: "a", version: 1, offset: 0 }
-        queue.apply(:started(job, evening))
-        queue.apply(:ended(job, :finished(1s), evening))
+        job = Job { name: "a", version: 1, frame: 1 }
+        queue.apply(:frame_started(job, evening))
+        queue.apply(:frame_ended(job, :finished(1s), evening))
         is_timed = true
       }
     }

@@ -50,7 +50,7 @@ pub fn Renders.start(edit self, queue: Queue, job: Job, take sighting: Sighting)
   proved require queue.is_current(job)
 
   shot = queue.shots[job.name]
-  frame = shot.frame_number(job.offset)
+  frame = job.frame
   draft = Draft.create(@setup.folder, shot, frame, @setup.extension)
   scene = scenes.path_of(@setup.scenes, shot.order.scene)
   options = exec.Start {

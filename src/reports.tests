@@ -27,8 +27,8 @@ test "the owner, and nobody else, is told of each new plan" {
 }
 
 fn failing(offset: Size, failure: Failure) -> List<Change> {
-  job = Job { name: "a", version: 1, offset }
-  [:started(job, evening), :ended(job, :failed(failure), evening)]
+  job = Job { name: "a", version: 1, frame: offset + 1 }
+  [:frame_started(job, evening), :frame_ended(job, :failed(failure), evening)]
 }
 
 test "each kind of failure is told once" {

@@ -35,10 +35,10 @@ pub fn queue_of(strips: [(Str, Str)]) -> Queue {
     version = queue.next_version(name)
     queue.apply(:submitted(submission(order(name, letters.size))))
     for offset, letter in letters.bytes {
-      job = Job { name, version, offset }
-      if letter != 'w' { queue.apply(:started(job, evening)) }
-      if letter == 'f' { queue.apply(:ended(job, :finished(1s), evening)) }
-      if letter == 'x' { queue.apply(:ended(job, :failed(:no_output), evening)) }
+      job = Job { name, version, frame: offset + 1 }
+      if letter != 'w' { queue.apply(:frame_started(job, evening)) }
+      if letter == 'f' { queue.apply(:frame_ended(job, :finished(1s), evening)) }
+      if letter == 'x' { queue.apply(:frame_ended(job, :failed(:no_output), evening)) }
     }
   }
 

@@ -1,6 +1,6 @@
 // Chooses the frame that a free worker renders next.
 import ./plans { Stride }
-import ./shots { Shot }
+import ./shots { FrameNumber, Shot }
 import ./spacing
 import ./state { Job, Queue }
 
@@ -35,6 +35,7 @@ type Turn {
   name: Text,
   version: Int,
   offset: Size,
+  frame: FrameNumber,
   is_overdue: Bool,
 }
 
@@ -59,6 +60,7 @@ fn turn_of(shot: Shot, now: Moment) -> Turn? {
     name: shot.order.name,
     version: shot.version,
     offset,
+    frame: shot.frame_number(offset),
     is_overdue: shot.order.deadline <= now,
   }
 }
@@ -86,5 +88,5 @@ pub fn next_job(queue: Queue, now: Moment, held: Set<Text> = Set()) -> Job? {
     queue.shots.filter_map((name, shot) => if held.has(name) { none } else { turn_of(shot, now) })
   next = try turns.min()
   turn = turns.filter(other => next.gives_way_to(other)).min() else next
-  Job { name: turn.name, version: turn.version, offset: turn.offset }
+  Job { name: turn.name, version: turn.version, frame: turn.frame }
 }

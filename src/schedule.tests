@@ -7,8 +7,8 @@ fn starts(orders: [Order], now: Moment = evening) -> Text {
   for each_order in orders { queue.apply(:submitted(submission(each_order))) }
 
   while next_job(queue, now) is some(job) {
-    started.push("{job.name}{job.offset}")
-    queue.apply(:started(job, now))
+    started.push("{job.name}{job.frame - 1}")
+    queue.apply(:frame_started(job, now))
   }
 
   started.join(" ")

@@ -34,6 +34,11 @@ pub data FrameRange { first: FrameNumber, last: FrameNumber } where first <= las
 
 pub fn FrameRange.size(self) -> Size { @last - @first + 1 }
 
+// How far a frame is from the first, or none if it's outside the range.
+pub fn FrameRange.offset_of(self, frame: Int) -> Size? {
+  if @first <= frame <= @last { frame - @first } else { none }
+}
+
 pub FrameRange is Shown, FromText {
   misfit = "must be a frame or a range of frames, such as 1001-1240"
 

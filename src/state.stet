@@ -1,7 +1,7 @@
 // All that the daemon knows about its shots, and the one path by which that changes.
 import bytes { Bytes }
 import ./plans { Plan }
-import ./shots { Amendment, Failure, Outcome, Shot, Submission }
+import ./shots { Amendment, Failure, FrameNumber, Outcome, Shot, Submission }
 
 pub type Queue {
   pub readonly shots: Map<Text, Shot> = Map(),
@@ -11,14 +11,19 @@ pub type Queue {
   claim every name, shot in @shots { shot.order.name == name }
 
 // One frame of one version of a shot.
-pub data Job { name: Text, version: Int, offset: Size }
+pub data Job { name: Text, version: Int, frame: FrameNumber }
+
+// A job as earlier builds saved it, when a shot's first frame couldn't change.
+pub data OffsetJob { name: Text, version: Int, offset: Size }
 
 pub data NoticeId { name: Text, version: Int, index: Size }
 
 pub type Change =
   | submitted(Submission)
-  | started(job: Job, at: Moment)
-  | ended(job: Job, outcome: Outcome, at: Moment)
+  | frame_started(job: Job, at: Moment)
+  | frame_ended(job: Job, outcome: Outcome, at: Moment)
+  | started(job: OffsetJob, at: Moment)                  // only in an earlier build's journal
+  | ended(job: OffsetJob, outcome: Outcome, at: Moment)  // likewise
   | abandoned(name: Text, failure: Failure, at: Moment)
   | planned(name: Text, plan: Plan, at: Moment)
   | notice_sent(NoticeId)
@@ -36,6 +41,7 @@ pub Change is Bytes { is_saved = true }
 pub spec fn subject(change: Change) -> Str {
   match change {
     :submitted(submission) => submission.order.name
+    :frame_started(job, _) | :frame_ended(job, _, _) => job.name
     :started(job, _) | :ended(job, _, _) => job.name
     :notice_sent(id) => id.name
     :abandoned(name, _, _) | :planned(name, _, _) | :extension_used(name, _) => name
@@ -47,8 +53,8 @@ pub spec fn subject(change: Change) -> Str {
 
 // Whether a change only records how the work on a shot is going.
 pub spec fn is_progress(change: Change) -> Bool {
-  change is :started(_, _)
-    | :ended(_, _, _)
+  change is :frame_started(_, _)
+    | :frame_ended(_, _, _)
     | :abandoned(_, _, _)
     | :planned(_, _, _)
     | :notice_sent(_)
@@ -67,21 +73,36 @@ fn Queue.last_version(self, name: Str) -> Int {
 // The version that a shot gets if it's submitted now.
 pub fn Queue.next_version(self, name: Str) -> Int { @last_version(name) + 1 }
 
-// Returns false if the job's version of its shot has been replaced.
-pub fn Queue.is_current(self, job: Job) -> Bool { @shots.get(job.name)?.version == job.version }
+fn Queue.offset_of(self, job: Job) -> Size? {
+  shot = try @shots.get(job.name)
+  if shot.version == job.version { shot.order.range.offset_of(job.frame) } else { none }
+}
+
+// Whether the job's version of its shot is queued, and has its frame.
+pub fn Queue.is_current(self, job: Job) -> Bool { @offset_of(job) is not none }
 
 spec fn is_finished(queue: Queue, job: Job) -> Bool {
   queue.shots.get(job.name) is some(shot)
     and shot.version == job.version
-    and job.offset < shot.frames.size
-    and shot.frames[job.offset] is :finished(_)
+    and shot.frames.get(job.frame - shot.order.range.first) is some(:finished(_))
+}
+
+// Whether a change says that this job's render has finished.
+spec fn finishes(change: Change, job: Job, queue: Queue) -> Bool {
+  match change {
+    :frame_ended(ended, :finished(_), _) => ended == job
+    :ended(ended, :finished(_), _) => ended.name == job.name
+      and ended.version == job.version
+      and queue.offset_of(job) == ended.offset
+    else => false
+  }
 }
 
 pub fn Queue.apply(edit self, change: Change) {
   // A frame only becomes finished when a render of that very frame and version does.
   claim every job: Job {
     if is_finished(self, job) and not is_finished(old self, job) {
-      change is :restored(_) or (change is :ended(ended, :finished(_), _) and ended == job)
+      change is :restored(_) or finishes(change, job, old self)
     }
   }
 
@@ -91,7 +112,10 @@ pub fn Queue.apply(edit self, change: Change) {
       change is :restored(_)
         or (change is :submitted(submission) and submission.order.name == job.name)
         or (change is :removed(name, _) and name == job.name)
-        or (change is :retried_with(name, lost) and name == job.name and lost.has(job.offset))
+        or (change is :retried_with(name, lost)
+          and name == job.name
+          and @offset_of(job) is some(offset)
+          and lost.has(offset))
     }
   }
 
@@ -119,8 +143,16 @@ pub fn Queue.apply(edit self, change: Change) {
       name = submission.order.name
       @shots[name] = Shot.new(submission, @next_version(name))
     }
-    :started(job, at) => if @is_current(job) { @shots[job.name].start(job.offset, at) }
-    :ended(job, outcome, at) => if @is_current(job) {
+    :frame_started(job, at) => if @offset_of(job) is some(offset) {
+      @shots[job.name].start(offset, at)
+    }
+    :frame_ended(job, outcome, at) => if @offset_of(job) is some(offset) {
+      @shots[job.name].end(offset, outcome, at)
+    }
+    :started(job, at) => if @shots.get(job.name)?.version == job.version {
+      @shots[job.name].start(job.offset, at)
+    }
+    :ended(job, outcome, at) => if @shots.get(job.name)?.version == job.version {
       @shots[job.name].end(job.offset, outcome, at)
     }
     :abandoned(name, failure, at) => if edit @shots.get(name) is some(shot) {
@@ -202,7 +234,9 @@ pub fn Queue.running_jobs(self) -> List<Job> {
   var jobs = List<Job>()
   for name, shot in @shots {
     for offset, frame in shot.frames {
-      if frame is :running(_) { jobs.push(Job { name, version: shot.version, offset }) }
+      if frame is :running(_) {
+        jobs.push(Job { name, version: shot.version, frame: shot.frame_number(offset) })
+      }
     }
   }
 

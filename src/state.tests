@@ -3,7 +3,7 @@ import ./shots { Status }
 
 fn submit(name: Str, frames: Int) -> Change { :submitted(submission(order(name, frames))) }
 
-fn job(version: Int, offset: Size) -> Job { Job { name: "a", version, offset } }
+fn job(version: Int, frame: Int) -> Job { Job { name: "a", version, frame } }
 
 fn statuses(changes: [Change]) -> List<Status> {
   var queue = Queue.new()
@@ -15,24 +15,36 @@ fn statuses(changes: [Change]) -> List<Status> {
 test "a frame waits, runs, and then finishes, fails or waits again" {
   expect statuses([
     submit("a", 5),
-    :started(job(1, 0), evening),
-    :started(job(1, 1), evening),
-    :started(job(1, 2), evening),
-    :started(job(1, 3), evening),
-    :ended(job(1, 0), :finished(1s), evening),
-    :ended(job(1, 1), :failed(:no_output), evening),
-    :ended(job(1, 2), :interrupted, evening),
+    :frame_started(job(1, 1), evening),
+    :frame_started(job(1, 2), evening),
+    :frame_started(job(1, 3), evening),
+    :frame_started(job(1, 4), evening),
+    :frame_ended(job(1, 1), :finished(1s), evening),
+    :frame_ended(job(1, 2), :failed(:no_output), evening),
+    :frame_ended(job(1, 3), :interrupted, evening),
   ]) == [:finished, :failed, :waiting, :running, :waiting]
 }
 
 test "a replaced version's frames don't count, even if they finish later" {
   expect statuses([
     submit("a", 2),
-    :started(job(1, 0), evening),
-    :started(job(1, 1), evening),
-    :ended(job(1, 0), :finished(1s), evening),
+    :frame_started(job(1, 1), evening),
+    :frame_started(job(1, 2), evening),
+    :frame_ended(job(1, 1), :finished(1s), evening),
     submit("a", 2),
-    :started(job(2, 1), evening),
-    :ended(job(1, 1), :finished(1s), evening),
+    :frame_started(job(2, 2), evening),
+    :frame_ended(job(1, 2), :finished(1s), evening),
   ]) == [:waiting, :running]
+}
+
+test "an earlier build's jobs count from the first frame, and only for their own version" {
+  second = OffsetJob { name: "a", version: 2, offset: 1 }
+  expect statuses([
+    submit("a", 3),
+    submit("a", 3),
+    :started(second, evening),
+    :started(OffsetJob { ..second, version: 1, offset: 2 }, evening),
+    :ended(OffsetJob { ..second, version: 1 }, :interrupted, evening),
+    :ended(second, :finished(1s), evening),
+  ]) == [:waiting, :finished, :waiting]
 }

@@ -13,10 +13,10 @@ fn save_a_night() -> Queue {
   for version in 2..=4 {
     store.record(:submitted(submission(order("a", 20))))
     for offset in 0..15 {
-      job = Job { name: "a", version, offset }
-      store.record(:started(job, evening))
+      job = Job { name: "a", version, frame: offset + 1 }
+      store.record(:frame_started(job, evening))
       store.record(
-        :ended(job, if offset == 3 { :failed(:exited(1)) } else { :finished(2s) }, evening)
+        :frame_ended(job, if offset == 3 { :failed(:exited(1)) } else { :finished(2s) }, evening)
       )
     }
   }
@@ -50,9 +50,9 @@ fn finish_frames() {
   var store = Store.open("q")
   store.journal.set_checkpoint_size(1)
   for offset in 0..2 {
-    job = Job { name: "a", version: 1, offset }
-    store.record(:started(job, evening))
-    store.record(:ended(job, :finished(2s), evening))
+    job = Job { name: "a", version: 1, frame: offset + 1 }
+    store.record(:frame_started(job, evening))
+    store.record(:frame_ended(job, :finished(2s), evening))
     Log.line("finished")
   }
 }
