@@ -29,13 +29,14 @@ pub fn submission(wanted: Order) -> Submission {
 
 // A queue of shots that have a letter for each frame: f is finished, r running, x failed and w
 // waiting.
-pub fn queue_of(strips: [(Str, Str)]) -> Queue {
+pub fn queue_of(strips: [(Str, Str)], first: Int = 1) -> Queue {
   var queue = Queue.new()
   for (name, letters) in strips {
     version = queue.next_version(name)
-    queue.apply(:submitted(submission(order(name, letters.size))))
+    range = FrameRange { first, last: first + letters.size - 1 }
+    queue.apply(:submitted(submission(Order { ..order(name, 1), range })))
     for offset, letter in letters.bytes {
-      job = Job { name, version, frame: offset + 1 }
+      job = Job { name, version, frame: first + offset }
       if letter != 'w' { queue.apply(:frame_started(job, evening)) }
       if letter == 'f' { queue.apply(:frame_ended(job, :finished(1s), evening)) }
       if letter == 'x' { queue.apply(:frame_ended(job, :failed(:no_output), evening)) }

@@ -39,6 +39,13 @@ pub fn FrameRange.offset_of(self, frame: Int) -> Size? {
   if @first <= frame <= @last { frame - @first } else { none }
 }
 
+// Turns a list with an item for each frame of one range into a list for another.
+pub fn carry_over<T: Copy>(items: [T], from: FrameRange, to: FrameRange, blank: T) -> List<T> {
+  List.filled_by(to.size(), offset => {
+    if from.offset_of(to.first + offset) is some(earlier) { items[earlier] } else { blank }
+  })
+}
+
 pub FrameRange is Shown, FromText {
   misfit = "must be a frame or a range of frames, such as 1001-1240"
 

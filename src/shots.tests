@@ -14,3 +14,10 @@ test "a scene can't be outside the folder of scenes" {
   expect is_scene_name(each("a.blend", "seq 1/-a.blend"))
   expect not is_scene_name(each("", "/etc/passwd", "../a", "a/../../b", "a//b", "a/", "a\0"))
 }
+
+test "a frame's item is carried over to any range that has it" {
+  (first, size) = (each(0..9), each(1..9))
+  (from, to) = (FrameRange { first: 3, last: 5 }, FrameRange { first, last: first + size - 1 })
+  by_frame = "...abc..........".bytes
+  expect carry_over("abc".bytes, from, to, '.') == by_frame[first..first + size]
+}

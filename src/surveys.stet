@@ -1,9 +1,12 @@
 // Finds out which finished frames have files that a reel can show. That can take many turns, and
 // the queue goes on changing between them.
 import ./frame_files
-import ./shots { Shot }
+import ./shots { FrameRange, Shot }
 
-pub type Survey { by_version: Map<(Text, Int), List<Look>> = Map() }
+pub type Survey { by_version: Map<(Text, Int), Findings> = Map() }
+
+// A look for each frame of the range that a shot had in the last turn.
+type Findings { range: FrameRange, looks: List<Look> }
 
 type Look = not_yet | found | not_found
 
@@ -18,10 +21,18 @@ pub fn Survey.advance(
   extension: Str,
   edit time_left: Duration,
 ) -> Bool {
-  edit looks = @by_version.get_or_insert_by(
-    (shot.order.name, shot.version),
-    () => List.filled(shot.frames.size, Look.not_yet),
-  )
+  range = shot.order.range
+  edit findings = @by_version.get_or_insert_by((shot.order.name, shot.version), () => Findings {
+    range,
+    looks: List.filled(range.size(), Look.not_yet),
+  })
+
+  if findings.range != range {
+    findings.looks = shots.carry_over(findings.looks, findings.range, range, Look.not_yet)
+    findings.range = range
+  }
+
+  edit looks = findings.looks
   var is_complete = true
   for offset, frame in shot.frames {
     if frame is not :finished(_) {
@@ -43,5 +54,6 @@ pub fn Survey.advance(
 
 // Whether a frame's file was found to be regular, and not empty.
 pub fn Survey.has_found(self, shot: Shot, offset: Size) -> Bool {
-  @by_version.get((shot.order.name, shot.version))?.get(offset) is some(:found)
+  findings = @by_version.get((shot.order.name, shot.version)) else return false
+  findings.looks.get(shot.order.range.first + offset - findings.range.first) is some(:found)
 }

@@ -17,7 +17,8 @@ fn Survey.turn(edit self, queue: Queue, length: Duration = 1s) -> List<Int>? {
   shot = queue.shots["a"]
   var time_left = length
   if not @advance("q", shot, "exr", edit time_left) { return none }
-  List.filled_by(shot.frames.size, at => at + 1).filter(frame => @has_found(shot, frame - 1))
+  found = List.filled_by(shot.frames.size, at => at).filter(offset => @has_found(shot, offset))
+  found.map(offset => Int(shot.frame_number(offset)))
 }
 
 test "only a finished frame's own file is found, if it's regular and isn't empty" {
@@ -49,4 +50,13 @@ test "a frame is looked at afresh if it's rendered again, or its shot is replace
   write(2)
   expect survey.turn(queue_of([("a", "ff")])) == [1, 2]
   expect survey.turn(queue_of([("a", "ff"), ("a", "fff")])) == []
+}
+
+test "a survey follows its shot to another range, and only looks at the frames that join it" {
+  for frame in [1, 3, 5, 6] { write(frame) }
+  var survey = Survey.new()
+  expect survey.turn(queue_of([("a", "fff")], first: 3)) == [3, 5]
+  expect survey.turn(queue_of([("a", "ff")], first: 4), 0s) == [5]
+  expect survey.turn(queue_of([("a", "fff")], first: 3), 0s) is none
+  expect survey.turn(queue_of([("a", "fffffff")])) == [1, 3, 5, 6]
 }
