@@ -88,7 +88,7 @@ fn owner_of(shot: Str) -> Text { frames("status {shot}").lines()[1].words().list
 
 test "only its owner, the daemon's user and root can change a shot, also after a power cut" {
   asker = each(Account.all)
-  request = each(submit("a"), "amend a --priority 0", "retry a", "remove a")
+  request = each(submit("a"), "amend a --priority 0", "amend a --frames 1-8", "retry a", "remove a")
   has_power_cut = each(false, true)
   with_daemon(() => {
     _ = Account.ann.frames(submit("a"))

@@ -69,13 +69,14 @@ data Submit {
 Submit is cli.Cli { frames as "--frames RANGE", by as "--by TIME" }
 
 data Amend {
+  frames: FrameRange?,  // a new range, such as 997-1248
   by: Deadline?,        // a new deadline
   priority: Priority?,  // a new priority
   every_frame: Bool,    // never thin this shot
   may_thin: Bool,       // undo --every-frame
 } where not (every_frame and may_thin), "--every-frame and --may-thin contradict each other"
 
-Amend is cli.Cli { by as "--by TIME" }
+Amend is cli.Cli { frames as "--frames RANGE", by as "--by TIME" }
 
 const exit_refused: u8 = 1
 const exit_usage: u8 = 2
@@ -167,6 +168,7 @@ fn amendment_of(options: Amend) -> Amendment {
   claim if succeeds { (result.needs_every_frame == true) == options.every_frame }
 
   Amendment {
+    range: options.frames,
     priority: options.priority,
     deadline: options.by.map(by => moment_of(by)),
     needs_every_frame: if options.every_frame or options.may_thin {

@@ -1,30 +1,9 @@
 // These tests run the real daemon and its clients on a simulated machine.
-import net
 import tasks
-import server/scenarios { CommandResult, main_host, run_command }
-import ./studio { frames, serve_arguments, start_daemon, with_machine }
+import server/scenarios { CommandResult, run_command }
+import ./studio { frames, send_raw, serve_arguments, start_daemon, with_machine }
 
 with scenarios
-
-// Sends text straight to the socket, and returns all that comes back.
-fn send_raw(pieces: [Text]) -> Text {
-  main_host().run_function(() => {
-    var received = List<u8>()
-    {
-      connection = net.connect_at("q/socket")
-      for piece in pieces {
-        connection.add(piece)
-        _ = tasks.sleep(1s)
-      }
-
-      while connection.next() is some(bytes) { received.append(bytes) }
-    } catch e {
-      panic("the connection failed: {e}")
-    }
-
-    received.utf8_lossy()
-  })
-}
 
 test "submitting a name again makes a new version" {
   with_machine(() => {

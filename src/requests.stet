@@ -43,7 +43,7 @@ fn check_owner(shot: Shot, caller: Caller) {
   }
 }
 
-// A shot that's being replaced gives up its room.
+// A shot that's being replaced or amended gives up its room.
 fn check_room(queue: Queue, order: Order) {
   var shots_after = 1, frames_after: Int = order.range.size()
   for name, shot in queue.shots {
@@ -81,8 +81,10 @@ pub fn amend(queue: Queue, caller: Caller, name: Str, amendment: Amendment, now:
   claim if succeeds { result == :amended_at(name, amendment, now) }
   claim (fails :not_yours(_)) == not may_change(queue, caller, name)
 
-  check_owner(find(queue, name), caller)
+  shot = find(queue, name)
+  check_owner(shot, caller)
   if amendment.deadline is some(deadline) and deadline <= now { fail Refusal.deadline_passed }
+  if amendment.range is some(range) { check_room(queue, Order { ..shot.order, range }) }
   :amended_at(name, amendment, now)
 }
 

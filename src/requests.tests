@@ -57,3 +57,10 @@ test "a deadline can't be moved into the past" {
     evening,
   ) fails :deadline_passed
 }
+
+test "a new range may fill the queue, and takes the room of the old one" {
+  (queue, caller) = (queue_with([order("hero", 4), order("walk", 6)]), Caller { user: ann() })
+  _ = amend(queue, caller, "walk", Amendment { range: order("walk", 999_996).range }, evening)
+  too_long = Amendment { range: order("walk", 999_997).range }
+  expect amend(queue, caller, "walk", too_long, evening) fails :too_many_frames
+}

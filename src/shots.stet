@@ -77,6 +77,7 @@ pub data Amendment {
   priority: Priority? = none,
   deadline: Moment? = none,
   needs_every_frame: Bool? = none,
+  range: FrameRange? = none,
 }
 
 // What the scene's file was like when it was submitted. Earlier builds saved no digest.
@@ -332,6 +333,11 @@ pub fn Shot.amend(edit self, amendment: Amendment, now: Moment?) {
     } else {
       old @notices
     }
+
+  if amendment.range is some(range) {
+    @frames = carry_over(@frames, @order.range, range, Frame.pending)
+    @order.range = range
+  }
 
   @order.priority = amendment.priority else @order.priority
   @order.deadline = amendment.deadline else @order.deadline

@@ -1,6 +1,7 @@
 // A simulated machine with the program and a renderer on it. Its clock starts at 09:00 UTC on
 // 2027-03-01.
 import io
+import net
 import system
 import tasks
 import time
@@ -38,11 +39,16 @@ fn render() -> u8 {
   0
 }
 
-// A renderer that copies its scene to its output, between two waits. It first adds the output's
-// name to the file "rendered".
+// Adds the name of a render's output to the file "rendered".
+fn note_render() {
+  [_, _, output] = Env.args() else return
+  io.append_lines("rendered", "{"{output}".cut_last('/').1 else ""}\n")
+}
+
+// A renderer that copies its scene to its output, between two waits.
 fn copy_scene(before: Duration, after: Duration) -> u8 {
   [scene, _, output] = Env.args() else return 2
-  io.append_lines("rendered", "{"{output}".cut_last('/').1 else ""}\n")
+  note_render()
   _ = tasks.sleep(before)
   if Fs.write("{output}", io.read("{scene}")) is not :done { return 1 }
   _ = tasks.sleep(after)
@@ -53,6 +59,7 @@ fn copy_scene(before: Duration, after: Duration) -> u8 {
 // may name frames that go wrong, as in "2s fail:1 hang:3".
 fn write_number() -> u8 {
   [scene, frame, output] = Env.args() else return 2
+  note_render()
   text = io.read_text("{scene}")
   if Fs.write("{output}", "{frame}") is not :done or text.words().has("fail:{frame}") { return 1 }
   length = time.parse_duration(text.words().first() else "") else 0s
@@ -105,6 +112,26 @@ pub fn frames(arguments: Str) -> Text {
   outcome = run_command(arguments)
   expect outcome.stderr == "" and outcome.exit_code == 0
   outcome.stdout
+}
+
+// Sends text straight to the socket, and returns all that comes back.
+pub fn send_raw(pieces: [Text]) -> Text {
+  scenarios.main_host().run_function(() => {
+    var received = List<u8>()
+    {
+      connection = net.connect_at("q/socket")
+      for piece in pieces {
+        connection.add(piece)
+        _ = tasks.sleep(1s)
+      }
+
+      while connection.next() is some(bytes) { received.append(bytes) }
+    } catch e {
+      panic("the connection failed: {e}")
+    }
+
+    received.utf8_lossy()
+  })
 }
 
 // A letter for each frame that `status` lists, where x is a failed one.

@@ -1,5 +1,6 @@
 // A queue that was saved before scenes had digests. In it, `crowd` was thinned, amended to need
 // every frame, late, finished and retried, and its notices were sent. `walk` is midway.
+import io
 import system { FileTime }
 import server/scenarios { wait, write_file }
 import ./studio { frames, start_daemon, strip }
@@ -19,6 +20,8 @@ fn with_old_queue(scene: fn()) {
     write_file("q/state/journal.0", padded)
     write_file("q/state/journal.1", journal_1)
     walk.set_modified("scenes/a", FileTime.from_seconds(1_700_000_000))
+    scenarios.main_host()
+      .run_function(() => io.sync("scenes/a") catch e { panic("it can't be synced: {e}") })
     scene()
   })
 }
@@ -53,5 +56,15 @@ test "an old queue's amendment gains no notice, and none is sent again" {
     _ = start_daemon("--notify mail", "copy")
     wait(10s)
     expect frames("notices").lines().size == 2 and scenarios.read_file("mailbox") is none
+  })
+}
+
+test "an old queue's shot can be given another range, and its journal still reads back" {
+  with_old_queue(() => {
+    _ = start_daemon(renderer: "copy")
+    _ = frames("amend walk --frames 3-8")
+    scenarios.power_loss()
+    _ = start_daemon(renderer: "copy")
+    expect strip("walk") == "rwfwww"
   })
 }

@@ -1,0 +1,123 @@
+// `amend --frames`, with the real daemon and its clients on a simulated machine.
+import io
+import server/scenarios { CommandResult, HostProcess, read_file, run_command, wait }
+import ./dailies { played, submit }
+import ./studio { frames, start_daemon, strip }
+import ./walk { rendered }
+
+with scenarios
+
+fn with_walk(terms: Str, scene: Str, test_scene: fn(HostProcess)) {
+  studio.with_machine(() => {
+    daemon = start_daemon(renderer: "number")
+    submit("walk", terms, scene)
+    test_scene(daemon)
+  })
+}
+
+// The frames that `status walk` lists with this status.
+fn listed(status: Str) -> List<Int> {
+  listing = frames("status walk")
+  listing.lines().filter_map(line => {
+    [number, word, ..] = line.words().list() else return none
+    if word == status { number.to_int() } else { none }
+  })
+}
+
+fn column(heading: Str) -> Text {
+  listing = frames("status walk")
+  at = listing.lines()[0].words().list().find(heading) else panic("it's a heading")
+  listing.lines()[1].words().list()[at]
+}
+
+// What walk's files hold. Unlike `walk.pictures`, this also finds those that a reel has linked.
+fn pictures() -> List<Text> {
+  scenarios.main_host().run_function(() => {
+    folder: Path = "q/frames/walk/v1"
+    io.list_names(folder).map(name => io.read_text("{folder}/{name}")) catch e {
+      panic("they can't be read: {e}")
+    }
+  })
+}
+
+// Runs a command that prints nothing, and returns the frames that are then rendered, sorted.
+fn rendered_after(command: Str) -> List<Int> {
+  before = rendered().size
+  expect frames(command) == ""
+  wait(20s)
+  rendered()[before..].sorted()
+}
+
+test "a longer range renders just the frames that it adds" {
+  with_walk("--frames 1001-1006 --by 8h", "0s", _ => {
+    expect rendered_after("amend walk --frames 999-1008") == [999, 1000, 1007, 1008]
+    all = List.filled_by(10, at => 999 + at)
+    for _ in 1..=2 {
+      expect column("VERSION") == "1" and listed("finished") == all and rendered().size == 10
+      expect pictures() == all.map(frame => "{frame}")
+      scenarios.kill()
+      _ = start_daemon(renderer: "number")
+      wait(2s)
+    }
+  })
+}
+
+test "frames that leave keep their files and their reels, and are rendered if they join again" {
+  with_walk("--frames 1-8 --by 8h", "0s", _ => {
+    _ = frames("reel dailies walk")
+    expect rendered_after("amend walk --frames 3-6").is_empty()
+    expect strip("walk") == "ffff" and listed("finished") == [3, 4, 5, 6] and pictures().size == 8
+    _ = frames("reel dailies walk")
+    expect read_file("q/reels/dailies/v2/cut.txt")?.starts_with("1 walk v1 3 3\n") == true
+
+    expect rendered_after("amend walk --frames 1-8") == [1, 2, 7, 8]
+    expect rendered_after("amend walk --frames 1-8").is_empty()
+    expect rendered_after("amend walk --frames 20") == [20]
+    expect strip("walk") == "f" and listed("finished") == [20] and column("VERSION") == "1"
+    expect played(1) == "1 2 3 4 5 6 7 8" and played(2) == "3 4 5 6"
+  })
+}
+
+test "a range goes with other terms on the socket, and a failed frame stays failed" {
+  with_walk("--frames 1-6 --by 8h", "0s fail:2 fail:5", _ => {
+    told = frames("notices")
+    request = `{"amend":["walk",{"range":"4-8","priority":70}]}` + "\n"
+    expect studio.send_raw([request.replace("4-8", "8-4")]).contains("can't be read")
+    expect studio.send_raw([request.replace(`"range":"4-8",`, "").replace("70", "60")])
+      == `"done"` + "\n"
+    expect column("PRIORITY") == "60" and strip("walk") == "fxffxf"
+
+    expect studio.send_raw([request]) == `"done"` + "\n"
+    expect column("PRIORITY") == "70" and frames("notices") == told
+    expect listed("failed") == [5] and listed("finished") == [4, 6, 7, 8]
+    expect rendered_after("retry walk") == [5]
+  })
+}
+
+test "spacing counts from the new first frame" {
+  with_walk("--frames 1001-1010 --by 8s", "2s", _ => {
+    wait(10s)
+    expect strip("walk") == "fsssfsssfs"
+    expect rendered_after("amend walk --frames 1003-1012") == [1003, 1007, 1011]
+    expect listed("finished") == [1003, 1005, 1007, 1009, 1011] and listed("skipped").size == 5
+    expect rendered_after("amend walk --frames 1007-1012").is_empty()
+  })
+}
+
+test "a refused amendment changes nothing" {
+  with_walk("--frames 1-6 --by 8h", "0s", _ => {
+    submit("hero", "--frames 1-4 --by 8h")
+    before = frames("status walk")
+    full = "frames: the queue holds at most 1,000,000 frames, so remove an old shot\n"
+    expect run_command("amend walk --frames 1-999997 --priority 90")
+      == CommandResult { exit_code: 1, stderr: full }
+    expect run_command("amend walk --frames 0-999999999").stderr == full
+    expect run_command("amend walk --frames 1-8 --by 2020-01-01T00:00:00Z")
+      == CommandResult { exit_code: 1, stderr: "frames: that deadline has already passed\n" }
+    expect run_command("amend walk --frames 9-3").exit_code == 2
+
+    scenarios.set_disk_fault(:full)
+    expect run_command("amend walk --frames 2-8 --priority 90").stderr.contains("can't be saved")
+    expect frames("status walk") == before
+  })
+}
