@@ -154,8 +154,6 @@ fn Daemon.note_end(edit self, job: Job, outcome: Outcome) {
 fn Daemon.collect_renders(edit self) -> Bool {
   var has_failure = false
   while @renders.next_ended(@store.queue, edit @scenes) is some(Ended { job, outcome, has_run }) {
-    if not @store.queue.is_current(job) { continue }
-
     // A render that ran was spoiled by its own scene. One that didn't is the machine's fault.
     if outcome is :interrupted {
       if has_run { @holds.add(@store.queue.shots[job.name]) } else { @pause() }

@@ -121,3 +121,51 @@ test "a refused amendment changes nothing" {
     expect frames("status walk") == before
   })
 }
+
+test "a running frame goes on if it stays in the range, and is stopped if it leaves" {
+  studio.with_machine(() => {
+    _ = start_daemon("--workers 2", "number")
+    submit("walk", "--frames 1-5 --by 8h", "10s")
+    expect listed("running") == [1, 5]
+    _ = frames("amend walk --frames 4-6")
+    wait(0.5s)
+    expect strip("walk") == "rrw"
+    wait(8s)
+    expect strip("walk") == "rfr" and pictures() == ["5"]
+    wait(20s)
+    expect rendered() == [1, 5, 4, 6]
+      and pictures() == ["4", "5", "6"]
+      and walk.notices().is_empty()
+  })
+}
+
+test "nothing comes of a render whose frame left, even if it joins again before that has ended" {
+  (workers, length) = (each(1, 2), each(4s, 20s))
+  studio.with_machine(() => {
+    _ = start_daemon("--workers {workers}", "stubborn")
+    submit("walk", "--frames 1-2 --by 8h", "{length}")
+    while strip("walk") != "ff" { wait(1s) }
+    _ = frames("amend walk --frames 0-2")
+    wait(2s)
+    for range in ["1-2", "0-2"] { _ = frames("amend walk --frames {range}") }
+    wait(length - 1s)
+    expect strip("walk") == "rff" and pictures() == ["1", "2"]
+    wait(10s)
+    expect strip("walk") == "fff" and rendered()[2..] == [0, 0] and walk.notices().is_empty()
+    expect studio.files_in("drafts").is_empty()
+  })
+}
+
+test "a frame whose end the journal hasn't yet taken is kept under its own number" {
+  with_walk("--frames 3-4 --by 8h", "10s", _ => {
+    scenarios.set_disk_fault(:full)
+    wait(10s)
+    expect strip("walk") == "rw" and pictures() == ["3"]
+    wait(1s)
+    scenarios.set_disk_fault(:ok)
+    _ = frames("amend walk --frames 1-4")
+    expect listed("finished") == [3]
+    wait(2m)
+    expect strip("walk") == "ffff" and rendered().sorted() == [1, 2, 3, 4]
+  })
+}

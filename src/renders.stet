@@ -25,21 +25,29 @@ const grace = 5s
 
 pub type Renders {
   pub readonly setup: Setup,
-  commands: Children<Job>,
-  attempts: Map<Job, Attempt> = Map(),
+  // These are by id, since a frame can start again while an outdated render of it is being stopped.
+  commands: Children<Int>,
+  attempts: Map<Int, Attempt> = Map(),
+  last_id: Int = 0,
 }
   // Each render's frame is bound for the folder of the version that it was started for.
-  claim every job, attempt in @attempts {
-    attempt.draft.is_for(@setup.folder, job.name, job.version)
+  claim every _, attempt in @attempts {
+    attempt.draft.is_for(@setup.folder, attempt.job.name, attempt.job.version)
   }
 
-type Attempt { draft: Draft, began: MonotonicTime, sighting: Sighting }
+type Attempt {
+  job: Job,
+  draft: Draft,
+  began: MonotonicTime,
+  sighting: Sighting,
+  is_outdated: Bool = false,
+}
 
 // `has_run` is false if the command couldn't be started.
 pub data Ended { job: Job, outcome: Outcome, has_run: Bool }
 
 pub fn Renders.new(take setup: Setup) -> Renders {
-  Renders { setup, commands: Children<Job>.new(max_queued_bytes: 0) }
+  Renders { setup, commands: Children<Int>.new(max_queued_bytes: 0) }
 }
 
 // A render that's being stopped keeps its worker until it has gone.
@@ -65,11 +73,12 @@ pub fn Renders.start(edit self, queue: Queue, job: Job, take sighting: Sighting)
     "{@setup.program} {exec.any_argument(scene)} {frame} {exec.any_argument(draft.file)}",
     options,
   )
-  if not @commands.add(job, started, @setup.time_limit, exec.StopOptions { grace }) {
-    panic("a frame only runs once at a time")
+  @last_id += 1
+  if not @commands.add(@last_id, started, @setup.time_limit, exec.StopOptions { grace }) {
+    panic("an id is only used once")
   }
 
-  @attempts[job] = Attempt { draft, began, sighting }
+  @attempts[@last_id] = Attempt { job, draft, began, sighting }
 }
 
 fn log_for(top: Path, shot: Shot, frame: FrameNumber) -> exec.Stdio {
@@ -84,16 +93,19 @@ fn log_for(top: Path, shot: Shot, frame: FrameNumber) -> exec.Stdio {
 // Canceling this loses nothing.
 pub fn Renders.wait(edit self) { @commands.wait() }
 
-// Stops the renders whose frames could no longer count.
+// Stops the renders whose frames could no longer count. Call it after any request and before the
+// next `start`, which could make such a frame run again.
 pub fn Renders.stop_outdated(edit self, queue: Queue) {
-  for job, _ in @attempts {
-    if not queue.is_current(job) { @commands.stop(job) }
+  for id in @attempts.keys() {
+    if queue.is_running(@attempts[id].job) { continue }
+    @attempts[id].is_outdated = true
+    @commands.stop(id)
   }
 }
 
 pub fn Renders.stop_all(edit self) { @commands.stop_all() }
 
-// Returns the next render that has ended. If it finished, its frame is in place.
+// Returns the next render that has ended and isn't outdated. If it finished, its frame is in place.
 pub fn Renders.next_ended(edit self, queue: Queue, edit sources: Scenes) -> Ended? {
   // A render only finishes if its version is still queued, and its frame is in that one's folder.
   claim if result?.outcome is some(:finished(_)) { Draft.publish returned true }
@@ -107,16 +119,17 @@ pub fn Renders.next_ended(edit self, queue: Queue, edit sources: Scenes) -> Ende
   claim before Draft.publish(_) { last Scenes.check returned :as_submitted(_) }
 
   while @commands.next() is some(event) {
-    :exited(job, run) = event else continue
-    attempt = @attempts.swap_remove(job) else panic("every command has an attempt")
-    took = Clock.monotonic() - attempt.began
-    outcome = if queue.is_current(job) {
+    :exited(id, run) = event else continue
+    attempt = @attempts.swap_remove(id) else panic("every command has an attempt")
+    (job, took) = (attempt.job, Clock.monotonic() - attempt.began)
+    judged: Outcome? = if queue.is_running(job) and not attempt.is_outdated {
       attempt.judge(run, took, queue.shots[job.name], edit sources)
     } else {
-      :interrupted
+      none
     }
 
     attempt.draft.discard() catch e { Log.line("can't remove a draft: {e}") }
+    outcome = judged else continue
     return Ended { job, outcome, has_run: run.status is not :not_runnable | :failed(_) }
   }
 

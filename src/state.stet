@@ -81,6 +81,11 @@ fn Queue.offset_of(self, job: Job) -> Size? {
 // Whether the job's version of its shot is queued, and has its frame.
 pub fn Queue.is_current(self, job: Job) -> Bool { @offset_of(job) is not none }
 
+// A frame that has left its range and joined it again isn't running, until it's started afresh.
+pub fn Queue.is_running(self, job: Job) -> Bool {
+  @offset_of(job) is some(offset) and @shots[job.name].frames[offset] is :running(_)
+}
+
 spec fn is_finished(queue: Queue, job: Job) -> Bool {
   queue.shots.get(job.name) is some(shot)
     and shot.version == job.version

@@ -2,6 +2,7 @@
 // 2027-03-01.
 import io
 import net
+import sockets
 import system
 import tasks
 import time
@@ -83,6 +84,7 @@ pub fn run_other_program(name: Str) -> u8 {
     "copy" => copy_scene(0s, 1s)
     "slow-copy" => copy_scene(2s, 2s)
     "number" => write_number()
+    "stubborn" => sockets.receive_signals([:term], _ => write_number())
     else => render()
   } catch _ {
     1
