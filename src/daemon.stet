@@ -40,8 +40,8 @@ type Daemon {
   // What has happened that the journal hasn't taken yet. Until it has, a frame is listed as
   // running.
   unsaved: Deque<Change> = Deque(),
-  // The late shots that have been given a later deadline since the plans were last made.
-  postponed: List<Text> = [],
+  // The late shots that have been given more time or fewer frames since the plans were last made.
+  eased: List<Text> = [],
   paused_until: MonotonicTime,
 }
   claim every change in @unsaved { state.is_progress(change) }
@@ -221,7 +221,7 @@ fn Daemon.replan(edit self, now: Moment) {
   @record_missed_reviews(now)
   spec planned = @store.queue
   held = @holds.names()
-  for change in forecast.replans(@store.queue, @renders.setup.workers, now, @postponed, held) {
+  for change in forecast.replans(@store.queue, @renders.setup.workers, now, @eased, held) {
     invariant every name, shot in @store.queue.shots {
       planned.shots.get(name)?.order == shot.order and not forecast.has_missed_unnoticed(shot, now)
     }
@@ -229,7 +229,7 @@ fn Daemon.replan(edit self, now: Moment) {
     @store.record(change)
   }
 
-  @postponed.clear()
+  @eased.clear()
   @notifier.send_next(@store.queue)
 }
 
@@ -328,9 +328,9 @@ fn Daemon.answer(edit self, caller: Caller, request: Request) -> Reply? {
     }
     :amend(name, amendment) => {
       change = requests.amend(@store.queue, caller, name, amendment, Clock.now())
-      is_postponed = @store.queue.shots[name].is_postponed_by(amendment)
+      is_eased = @store.queue.shots[name].is_eased_by(amendment)
       @store.record(change)
-      if is_postponed { @postponed.push_unique(name) }
+      if is_eased { @eased.push_unique(name) }
       :done
     }
     :retry(name) => {

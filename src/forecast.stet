@@ -54,14 +54,14 @@ fn plan_if_missed(shot: Shot, now: Moment) -> Plan? {
   if shot.has_planned_frames_left() { Plan { ..shot.plan, outlook: :late } } else { none }
 }
 
-// Returns a change for each shot whose plan should now be different. `postponed` names the late
-// shots that have just been given a later deadline, which are judged afresh whatever is running.
-// `held` names those that are waiting for their scenes, and so aren't in line.
+// Returns a change for each shot whose plan should now be different. `eased` names the late
+// shots that have just been given more time or fewer frames, which are judged afresh whatever is
+// running. `held` names those that are waiting for their scenes, and so aren't in line.
 pub fn replans(
   queue: Queue,
   workers: Int,
   now: Moment,
-  postponed: [Text] = [],
+  eased: [Text] = [],
   held: Set<Text> = Set(),
 ) -> List<Change> {
   // A shot that's past its deadline is never called on time again, or given another spacing.
@@ -72,7 +72,7 @@ pub fn replans(
   }
 
   waits_for_samples = is_sampling(queue, now, held)
-  if waits_for_samples and postponed.is_empty() { return [] }
+  if waits_for_samples and eased.is_empty() { return [] }
   var machine = Machine { now, workers }, demands = List<Demand>(), names = List<Text>()
   for name, shot in queue.shots {
     invariant demands.size == names.size
@@ -88,7 +88,7 @@ pub fn replans(
     times =
       estimates.frame_times(shot.frames, now) else List<RenderTime>.filled(shot.frames.size, 0s)
     machine.running.append(time_left_running(shot, times, now))
-    if is_open(shot, now) or postponed.has(name) {
+    if is_open(shot, now) or eased.has(name) {
       machine.samples.append(waiting_samples(shot, times, now))
       demands.push(demand_of(shot, times, now))
       names.push(name)
@@ -99,7 +99,7 @@ pub fn replans(
   for at, plan in planner.plan(demands, machine) {
     shot = queue.shots[names[at]]
     if plan == shot.plan { continue }
-    keeps_plan = if postponed.has(names[at]) {
+    keeps_plan = if eased.has(names[at]) {
       stays_late(shot, plan) and is_known_to_overrun(shot, now)
     } else {
       stays_late(shot, plan) or waits_for_samples or awaits_first_time(shot, machine)

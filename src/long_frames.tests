@@ -229,6 +229,7 @@ test "a late shot isn't called on time just because its last frame has started" 
 }
 
 const on_time_again = "walk v1: there's now time for every frame"
+const untimed = "walk v1: every frame is planned for now, but none has been timed yet"
 
 test "a later deadline has a shot judged afresh, when all that's left is running" {
   is_sampling = each(false, true)
@@ -249,7 +250,6 @@ test "a later deadline is acted on while the shot's own samples are waiting" {
     wait(20s)
     _ = frames("amend walk --by 8h")
     wait(2s)
-    untimed = "walk v1: every frame is planned for now, but none has been timed yet"
     expect plan_of("walk") == "every frame" and mail() == [late("walk"), untimed]
   })
 }
@@ -274,6 +274,49 @@ test "a shot stays late unless it's given a later deadline that its running fram
     expect strip("walk") == "fr" and plan_of("walk") == "every frame, late"
     wait(2m)
     expect mail() == [late("walk")]
+  })
+}
+
+test "a late shot that's trimmed is judged afresh, but stays late after its deadline" {
+  has_missed = each(false, true)
+  with_machine(() => {
+    _ = start_daemon("--notify mail")
+    _ = frames(
+      "submit walk a.scene --frames 1-9 --every-frame --by {if has_missed { 80s } else { 5m }}"
+    )
+    wait(150s)
+    expect strip("walk") == "fwwwrwwwf" and mail() == [late("walk")]
+    _ = frames("amend walk --frames 5")
+    wait(2s)
+    expect strip("walk") == "r" and plan_of("walk").ends_with("late") == has_missed
+
+    // Its timed frames have left the range.
+    expect mail() == if has_missed { [late("walk")] } else { [late("walk"), untimed] }
+  })
+}
+
+test "a longer range can thin a shot, and a shorter one give its frames back" {
+  with_machine(() => {
+    _ = start_daemon("--notify mail")
+    _ = frames("submit walk a.scene --frames 1-8 --by 20m")
+    wait(90s)
+    _ = frames("amend walk --frames 1-32")
+    wait(5m)
+    expect mail() == [thinned("walk", "second")]
+    _ = frames("amend walk --frames 2-11")
+    wait(13m)
+    expect strip("walk") == "f".repeat(10) and mail() == [thinned("walk", "second"), on_time_again]
+  })
+}
+
+test "a shot that gains a frame after its deadline is late, and its owner is told" {
+  with_machine(() => {
+    _ = start_daemon("--notify mail")
+    _ = frames("submit walk a.scene --frames 1 --by 2m")
+    wait(3m)
+    _ = frames("amend walk --frames 1-2")
+    wait(2s)
+    expect plan_of("walk") == "every frame, late" and mail() == [late("walk")]
   })
 }
 

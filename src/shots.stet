@@ -315,9 +315,11 @@ pub fn Shot.retry(edit self, lost: [Size]) {
   }
 }
 
-// Whether this gives a late shot more time.
-pub fn Shot.is_postponed_by(self, amendment: Amendment) -> Bool {
-  @plan.is_late() and amendment.deadline is some(deadline) and deadline > @order.deadline
+// Whether this gives a late shot more time, or fewer frames.
+pub fn Shot.is_eased_by(self, amendment: Amendment) -> Bool {
+  is_later = amendment.deadline is some(deadline) and deadline > @order.deadline
+  is_shorter = amendment.range is some(range) and range.size() < @frames.size
+  @plan.is_late() and (is_later or is_shorter)
 }
 
 // An earlier build's amendment has no time. It sent no notice, so reading it back mustn't add one.
