@@ -131,3 +131,28 @@ test "whatever fails, a reel is whole or not there, and one that was reported is
     expect files_in("drafts").is_empty()
   })
 }
+
+test "whatever fails, an amendment is whole or not there, and costs no frame that it keeps" {
+  set_time_limit(120s)
+  with_machine(() => {
+    write_file("scenes/a.scene", "1s")
+    scenarios.main_host().start_service(serve_arguments)
+    wait(1s)
+    _ = frames("submit a a.scene --frames 1-2 --by 8h")
+    wait(3s)
+    outcome = simulate(() => run_command("amend a --frames 2-4 --priority 90"))
+
+    wait(1m)
+    scenarios.power_loss()
+    scenarios.main_host().start()
+    listing = first_listing()
+    letters = studio.letters_of(listing)
+    if listing.lines()[1].words().get(3) == "90" {
+      expect letters.size == 3 and listing.contains("\n\n2  finished")
+    } else {
+      expect letters == "ff" and outcome.exit_code != 0
+    }
+
+    expect times_rendered(2) == 1 and read_file("q/frames/a/v1/a.0001.exr") == "frame 1 of 1s"
+  })
+}

@@ -1,5 +1,6 @@
 // `amend --frames`, with the real daemon and its clients on a simulated machine.
 import io
+import tasks
 import server/scenarios { CommandResult, HostProcess, read_file, run_command, wait }
 import ./dailies { played, submit }
 import ./studio { frames, start_daemon, strip }
@@ -167,5 +168,76 @@ test "a frame whose end the journal hasn't yet taken is kept under its own numbe
     expect listed("finished") == [3]
     wait(2m)
     expect strip("walk") == "ffff" and rendered().sorted() == [1, 2, 3, 4]
+  })
+}
+
+type Few = Int where 0 <= it <= 5
+
+// A new range, and what happens before the next one.
+data Recut { first: Few, more_frames: Few, seconds: Few, has_kill: Bool }
+
+fn times_rendered(frame: Int) -> Int { rendered().count(other => other == frame) }
+
+// How many times each frame of the range had been rendered when it joined, and when it was first
+// listed as finished or failed.
+type Witness { on_joining: Map<Int, Int>, on_ending: Map<Int, Int> = Map() }
+
+fn Witness.follow(edit self, first: Int, last: Int) {
+  @on_joining.retain((frame, _) => first <= frame <= last)
+  @on_ending.retain((frame, _) => first <= frame <= last)
+  for frame in first..=last { _ = @on_joining.get_or_insert(frame, times_rendered(frame)) }
+}
+
+fn Witness.look(edit self) {
+  (finished, failed) = (listed("finished"), listed("failed"))
+  expect failed.all(frame => frame == 3)
+  expect finished.all(frame => read_file(walk.frame_file(frame)) == "{frame}")
+  ended = finished + failed
+  expect @on_ending.all((frame, count) => ended.has(frame) and times_rendered(frame) == count)
+  for frame in ended {
+    @on_ending[frame] = times_rendered(frame)
+    expect @on_ending[frame] > @on_joining[frame]
+  }
+}
+
+test "however the range changes, a frame is rendered after it joins and is kept until it leaves" (
+  recuts: [Recut; 5],
+  more_workers: Few,
+  is_stubborn: Bool,
+) {
+  set_time_limit(120s)
+  (options, renderer) =
+    ("--workers {1 + more_workers}", if is_stubborn { "stubborn" } else { "number" })
+  studio.with_machine(() => {
+    _ = start_daemon(options, renderer)
+    submit("walk", "--frames 2 --by 8h", "2.5s fail:3")
+    var witness = Witness { on_joining: Map.of_pairs([(2, 0)]) }
+    for recut in recuts {
+      last = recut.first + recut.more_frames
+      witness.follow(recut.first, last)
+      _ = frames("amend walk --frames {recut.first}-{last}")
+      wait(1s * recut.seconds)
+      witness.look()
+      if recut.has_kill {
+        scenarios.kill()
+        _ = start_daemon(options, renderer)
+      }
+    }
+
+    wait(30s)
+    witness.look()
+    expect witness.on_ending.size == witness.on_joining.size
+  })
+}
+
+test "amendments that come at once each take effect whole, and cost no frame that they all keep" {
+  studio.with_machine(() => {
+    _ = start_daemon("--workers 3", "number")
+    submit("walk", "--frames 4-5 --by 8h", "5s")
+    terms = ["1-5 --priority 1", "5-6 --priority 5", "3-7 --priority 3"]
+    _ = simulate(only: [], () => tasks.map(terms, one => frames("amend walk --frames {one}")))
+    wait(1m)
+    expect "{listed("finished")[0]}" == column("PRIORITY") and times_rendered(5) == 1
+    expect strip("walk") == if column("PRIORITY") == "5" { "ff" } else { "fffff" }
   })
 }

@@ -2,6 +2,7 @@
 import io
 import system { FakeDisk }
 import ./samples { queue_of }
+import ./shots { Amendment, FrameRange }
 
 // A clock that gains a millisecond whenever it's read, so that little fits in a turn.
 shared type HastyClock { gained: Duration = 0s }
@@ -16,6 +17,10 @@ HastyClock is Clock {
 }
 
 with Clock = HastyClock {}, Fs, Disk, FileInfo, FileControl = FakeDisk.new()
+
+fn played() -> Text {
+  io.list_names("q/reels/r/v1")[1..].map(name => io.read_text("q/reels/r/v1/{name}")).join("")
+}
 
 test "a reel shows one moment, whenever its shot is replaced or its frames are moved away" {
   (last_quiet_turn, is_replaced) = (each(0..=9), each(false, true))
@@ -41,11 +46,34 @@ test "a reel shows one moment, whenever its shot is replaced or its frames are m
     turns += 1
   }
 
-  played =
-    io.list_names("q/reels/r/v1")[1..].map(name => io.read_text("q/reels/r/v1/{name}")).join("")
   (before, after) = ("111111111b", if is_replaced { "222b" } else { "b" })
-  expect (played == before and last_quiet_turn > 0) or (played == after and last_quiet_turn < 9)
+  expect (played() == before and last_quiet_turn > 0) or (played() == after and last_quiet_turn < 9)
 
   while reels.needs_turn() { reels.begin_turn() }
   expect io.list_names("q/drafts").is_empty() and io.list_names("q/reels/r") == ["v1"]
+}
+
+test "a reel shows one range, whenever its shot is given another" {
+  (last_quiet_turn, range) = (each(0..=9), each("1-9", "4-5", "7-9"))
+  for frame in [1, 3, 5, 6, 7, 8, 9] { Fs.write_file("q/frames/a/v1/a.000{frame}.exr", "{frame}") }
+  var queue = queue_of([("a", "fffffff")], first: 2)
+  var reels = Reels.new("q", "exr"), turns = 0
+  loop {
+    reels.begin_turn()
+    if reels.make(queue, "r", ["a"]) is not none { break }
+    if turns == last_quiet_turn {
+      queue.apply(:amended_at("a", Amendment { range: FrameRange.read(range) }, samples.evening))
+    }
+
+    turns += 1
+  }
+
+  after = match range {
+    "1-9" => "333356788"
+    "4-5" => "55"
+    else => "788"
+  }
+
+  expect (played() == "3335678" and last_quiet_turn > 0)
+    or (played() == after and last_quiet_turn < 9)
 }
