@@ -305,6 +305,17 @@ fn Daemon.answer(edit self, caller: Caller, request: Request) -> Reply? {
   // Making a reel changes no shot.
   claim if request is :reel(_, _) { identical(@store.queue, old @store.queue) }
 
+  // An amendment takes effect whole or not at all.
+  claim if request is :amend(name, terms) {
+    if succeeds and result is some(:done) {
+      (old @store.queue).shots.get(name) is some(was)
+        and @store.queue.shots.get(name) is some(shot)
+        and shots.is_amended(shot, was, terms)
+    } else {
+      identical(@store.queue, old @store.queue)
+    }
+  }
+
   // A request is only reported as carried out once it has been saved.
   claim if succeeds and result is some(:accepted(_) | :done) { Store.record returned _ }
   claim if succeeds and result is some(:accepted(version)) {

@@ -166,6 +166,7 @@ fn order_of(name: ShotName, scene: SceneName, options: Submit) -> Order {
 fn amendment_of(options: Amend) -> Amendment {
   claim if succeeds { (result.needs_every_frame == false) == options.may_thin }
   claim if succeeds { (result.needs_every_frame == true) == options.every_frame }
+  claim if succeeds { result.range == options.frames }
 
   Amendment {
     range: options.frames,

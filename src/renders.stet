@@ -115,6 +115,9 @@ pub fn Renders.next_ended(edit self, queue: Queue, edit sources: Scenes) -> Ende
       and draft.is_for(@setup.folder, job.name, job.version)
   }
 
+  // Nothing comes of a render unless its frame is in its shot's range, and running.
+  claim if result is some(ended) { queue.is_running(ended.job) }
+
   // Nor does it finish without a look at its scene.
   claim before Draft.publish(_) { last Scenes.check returned :as_submitted(_) }
 

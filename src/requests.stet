@@ -43,10 +43,17 @@ fn check_owner(shot: Shot, caller: Caller) {
   }
 }
 
+spec fn frames_besides(queued: [MapEntry<Text, Shot>], name: Str) -> Int {
+  queued.sum(entry => if entry.key == name { 0 } else { entry.value.frames.size })
+}
+
 // A shot that's being replaced or amended gives up its room.
 fn check_room(queue: Queue, order: Order) {
   var shots_after = 1, frames_after: Int = order.range.size()
   for name, shot in queue.shots {
+    invariant frames_after + frames_besides(_rest.entry_list(), order.name)
+      == order.range.size() + frames_besides(queue.shots.entry_list(), order.name)
+
     if name == order.name { continue }
     shots_after += 1
     frames_after += shot.order.range.size()
@@ -80,6 +87,13 @@ pub fn amend(queue: Queue, caller: Caller, name: Str, amendment: Amendment, now:
   claim if succeeds { may_change(queue, caller, name) }
   claim if succeeds { result == :amended_at(name, amendment, now) }
   claim (fails :not_yours(_)) == not may_change(queue, caller, name)
+
+  // A new range never overfills the queue, and isn't refused for lack of room if it fits.
+  claim if amendment.range is some(range) and (succeeds or fails :too_many_frames) {
+    succeeds
+      == (frames_besides(queue.shots.entry_list(), name) + range.last - range.first + 1
+        <= 1_000_000)
+  }
 
   shot = find(queue, name)
   check_owner(shot, caller)

@@ -322,8 +322,27 @@ pub fn Shot.is_eased_by(self, amendment: Amendment) -> Bool {
   @plan.is_late() and (is_later or is_shorter)
 }
 
+// Whether a shot has every term of an amendment, and each frame that it had and still has is as it
+// was. A frame that has joined is yet to be rendered.
+pub spec fn is_amended(shot: Shot, was: Shot, terms: Amendment) -> Bool {
+  shot.order.range == (terms.range else was.order.range)
+    and shot.order.priority == (terms.priority else was.order.priority)
+    and shot.order.deadline == (terms.deadline else was.order.deadline)
+    and shot.order.needs_every_frame == (terms.needs_every_frame else was.order.needs_every_frame)
+    and shot.order.scene == was.order.scene
+    and shot.stamp == was.stamp
+    and shot.version == was.version
+    and shot.owner == was.owner
+    and every offset, frame in shot.frames {
+      frame
+        == (was.frames.get(shot.order.range.first + offset - was.order.range.first) else :pending)
+    }
+}
+
 // An earlier build's amendment has no time. It sent no notice, so reading it back mustn't add one.
 pub fn Shot.amend(edit self, amendment: Amendment, now: Moment?) {
+  claim is_amended(self, old self, amendment)
+
   // A shot that needs every frame goes on needing them, unless the amendment says otherwise.
   claim @order.needs_every_frame
     == (amendment.needs_every_frame else (old @order).needs_every_frame)

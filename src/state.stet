@@ -111,7 +111,8 @@ pub fn Queue.apply(edit self, change: Change) {
     }
   }
 
-  // It then stays finished until its shot is replaced or removed, or a retry names it as lost.
+  // It then stays finished until its shot is replaced or removed, a retry names it as lost, or a
+  // new range leaves it out.
   claim every job: Job {
     if is_finished(old self, job) and not is_finished(self, job) {
       change is :restored(_)
@@ -121,6 +122,10 @@ pub fn Queue.apply(edit self, change: Change) {
           and name == job.name
           and @offset_of(job) is some(offset)
           and lost.has(offset))
+        or (change is :amended(name, terms) | :amended_at(name, terms, _)
+          and name == job.name
+          and terms.range is some(range)
+          and (job.frame < range.first or job.frame > range.last))
     }
   }
 

@@ -1,6 +1,7 @@
 // Keeps the queue on the disk, as a journal of its changes.
 import bytes
 import server/wal
+import ./shots
 import ./state { Change, Queue }
 
 pub type Store { pub readonly queue: Queue, journal: wal.BlockingLog }
@@ -29,6 +30,12 @@ pub fn Store.record(edit self, change: Change) {
 
   claim if succeeds and change is :planned(name, plan, _) and @queue.shots.get(name) is some(shot) {
     shot.plan.outlook == plan.outlook and shot.order == (old @queue).shots.get(name)?.order
+  }
+
+  claim if succeeds
+      and change is :amended_at(name, terms, _)
+      and (old @queue).shots.get(name) is some(was) {
+    @queue.shots.get(name) is some(shot) and shots.is_amended(shot, was, terms)
   }
 
   _ = @journal.repair()  // If it's still broken, the append says why.
