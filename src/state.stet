@@ -55,6 +55,8 @@ pub spec fn subject(change: Change) -> Str {
 pub spec fn is_progress(change: Change) -> Bool {
   change is :frame_started(_, _)
     | :frame_ended(_, _, _)
+    | :started(_, _)
+    | :ended(_, _, _)
     | :abandoned(_, _, _)
     | :planned(_, _, _)
     | :notice_sent(_)
