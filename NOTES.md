@@ -62,7 +62,7 @@ None.
 - Whoever submits a version owns it, even if that's the operator replacing someone's shot. A user who isn't in /etc/passwd is named by number.
 - A time of day is read in the client's time zone. If a change of the clocks makes it ambiguous, the earlier reading is taken.
 - Frame numbers run from 0 to 999,999,999. The queue holds 2,000 shots and 1,000,000 frames, counting finished ones until they're removed.
-- No finished frame or log is ever deleted, even of a replaced or removed shot, but a frame's log is only of its latest render.
+- No finished frame or log is ever deleted, even of a replaced or removed shot, but a frame's log is only of its latest render, and of any that was still being stopped when that began.
 - `retry` looks for a frame's file under each `--extension` that its version has been rendered with. For a shot that an earlier build queued, a file with any extension will do.
 - A running frame that stays in its shot's range goes on, even if the new spacing leaves it out. One that leaves the range is stopped, and nothing comes of that render, even if the frame joins again at once.
 - A new range doesn't restart a shot's time for samples, and the frames that leave it no longer count toward its estimates.

@@ -29,7 +29,7 @@ That's 160 one-second frames and 100 seconds to render them in, so `hero` is fin
 | `submit SHOT SCENE --frames 1001-1240 --by 09:00` | Queues a shot, or replaces it with a new version. SCENE is a path inside the daemon's folder of scenes, and the reply comes once that file has been read. `--priority` is 0 to 100, where higher is more important, and `--every-frame` rules out thinning |
 | `status`, `status SHOT` | Lists the shots, or each frame of one as finished, running, waiting, failed or skipped |
 | `notices` | Shows when your shots were thinned, restored or found to be late, and why frames failed |
-| `amend SHOT` | Changes `--by`, `--priority`, `--every-frame` or `--may-thin`, and keeps the frames. A later deadline fills in skipped ones, and has a late shot judged afresh |
+| `amend SHOT` | Changes `--frames`, `--by`, `--priority`, `--every-frame` or `--may-thin`, and keeps the frames. A later deadline fills in skipped ones, and has a late shot judged afresh, as a shorter range does |
 | `retry SHOT` | Renders its failed frames again, and the finished ones whose files are missing or empty. So to redo a bad frame, delete it and run this |
 | `remove SHOT` | Takes it off the queue, and leaves its files |
 | `reel NAME [SHOT...]` | Joins anyone's shots, in that order, into one sequence of pictures with no holes. With none named, it takes those due at most 12 hours before or after now, in the order of `status` |
@@ -39,6 +39,14 @@ Name the queue's folder with `--queue` or FRAMES_QUEUE. Frames go in frames/SHOT
 If a queued scene's contents change, its remaining frames fail. Submit it again, or put the old contents back and `retry`. Touching it only costs the frames that are running, which are rendered again. A scene that's missing or can't be read is waited for, for five minutes, while other shots use the workers. The files that a scene refers to, such as textures, aren't checked.
 
 The exit code is 1 if the daemon refused, 2 for a wrong command line, and 3 if there was no reply.
+
+### Changing a range
+`amend walk --frames 997-1248` trims, extends or moves a shot, which keeps its version, scene, owner, folders and notices. It's refused if the queue would then hold more than 1,000,000 frames.
+- A frame that's in both ranges stays finished, failed or running.
+- A frame that leaves is no longer listed or put in a new reel, and its render is stopped. Its files stay.
+- A frame that joins has yet to be rendered, even if its file is still there from before. The new render replaces that file.
+
+Plans go by the new range, and spacing counts from the new first frame. **So moving a thinned shot's start can cost new renders, unless it moves by a multiple of four.**
 
 ### Reels
 Each reel is a new folder, reels/NAME/vN/, with NAME.00001.exr and onward, up to 50,000 pictures. A frame shows itself if it's finished and its file, under the daemon's present `--extension`, is regular and isn't empty. Any other is held: it shows the nearest earlier such frame of its shot, or else the first. A shot with none is left out. In cut.txt, `6 walk v1 1002 1001` says that picture 6 is frame 1002 of `walk`, version 1, and shows frame 1001.
@@ -54,7 +62,7 @@ The pictures are hard links to the frames. So they take no room, and a reel stil
 - **reels/** has to be on the same file system as the rest of the queue's folder, and that needs hard links. Once a file has all that it can have (65,000 on ext4), held pictures are symbolic links inside their reel. A frame that can't be linked at all, for that reason or because it's another user's, is copied once for the reel, and the daemon waits for that copy.
 - **Stop the daemon** with SIGTERM. After that, a kill or a power cut, the next one renders again the frames that were running.
 
-Other programs can use the socket too. Each connection carries one line of JSON each way, as src/protocol.stet declares. A request is at most 64 KB, which lets a reel name about 630 shots with the longest names, or 9,000 like `walk`. The daemon serves 64 clients at once, so if that many are waiting for reels, other requests wait too.
+Other programs can use the socket too. Each connection carries one line of JSON each way, as src/protocol.stet declares, such as `{"amend":["walk",{"range":"4-8"}]}`. A request is at most 64 KB, which lets a reel name about 630 shots with the longest names, or 9,000 like `walk`. The daemon serves 64 clients at once, so if that many are waiting for reels, other requests wait too.
 
 ## How it decides
 Each shot starts with up to eight widely spaced frames, and then the gaps are halved, so no sample is wasted if it's thinned. A shot that isn't due for days is sampled after tonight's. A frame's time is estimated from the nearest timed frames on either side. Nobody can know how long a frame will take while none of its shot's frames has been timed, so the queue guesses: it expects such a frame to keep its worker for as long again as it has run so far. Every shot is first given what it needs for review, which is every fourth frame, or all of them with `--every-frame`. The rest of the night goes to the most important shots first. The plan is made again as frames finish, so a thinned shot can get its frames back.
@@ -74,7 +82,7 @@ The numbers are those of the rules in NOTES.md.
 5. **Thinning.** No shot skips its first frame or every fourth one after it, and the planner never changes a shot's spacing after its deadline. Which shots are thinned, and how far, is only tested.
 6. **Notices.** A shot only has skipped frames if the latest notice of its plan gives that spacing. An amendment adds a notice just if it gives a shot its frames back. A version keeps all of its notices, and the list of an owner's notices leaves none out. Their wording, and passing them to `--notify`, are only tested.
 7. **Keeping a shot.**
-   - While the daemon serves, a change is written to the journal before it's applied, and a request is only reported as carried out after that. A finished frame stays finished until its shot is replaced or removed, or a `retry` names it as lost. Which frames it names is only tested.
+   - While the daemon serves, a change is written to the journal before it's applied, and a request is only reported as carried out after that. A finished frame stays finished until its shot is replaced or removed, a new range leaves it out, or a `retry` names it as lost. Which frames it names is only tested.
    - The changes that make up a checkpoint of the journal rebuild every shot, and forget no version number. Writing a checkpoint, and reading the journal back, are only tested.
    - A request changes only the shot that it names, and nobody else's unless it's from the operator. A shot's owner is never refused as a stranger. Nothing but a request replaces, amends, retries or removes a shot.
    - A caller is the account that the kernel reports, and only root or the daemon's user is the operator. That each request stays with its own connection's caller is only tested.
@@ -88,12 +96,15 @@ The numbers are those of the rules in NOTES.md.
 12. **What a reel shows.** The list of pictures that's worked out for each shot is of its current version. It has one for each frame of the range, or none just if no finished frame's file was found, and each shows a finished frame whose file was found. A reel's lists add up to between 1 and 50,000. Holes are filled from the nearest earlier frame, or else the first. The shots that are due are just those within 12 hours. Looking for the files, joining the lists, linking the right file for each picture, cut.txt and that no reel is refused needlessly are only tested.
 13. **Whole reels.** A reel is only given its vN folder once its count of placed pictures is full, and its version is only returned after a durable rename to that name, which was free. That its files then outlast a power cut, that a refusal leaves no folder and that nothing changes it later are only tested.
 14. **Reels and shots.** Answering a request for a reel leaves every shot as it was, and writes nothing to the journal.
+15. **Ranges.** An amendment leaves each frame that's in both ranges finished, failed or running, if it was, and each that joins has yet to be rendered. A render only counts while its frame is in the range and running. A new range never takes the queue past 1,000,000 frames, and is only refused as too many frames if it would. Stopping the render of a frame that leaves, dropping it if the frame joins again, and planning by the new range are only tested.
+16. **Whole amendments.** If the daemon answers that an amendment is done, the shot has all of its terms, and the same version, scene and owner. If it refuses, the queue is as it was. That it's whole or absent after a crash is only tested.
 
 ## What's only tested
 - The estimates, the order of frames and the planner, alone and in drawn nights whose shots come at different times. What's promised fits, also beside frames that run long. A shot isn't thinned, or left thinned, needlessly or for a less important one's extra frames. The nights end with something to watch. Those nights use a copy of the daemon's loop, and a few fixed ones use the daemon. Some have a shot whose frames crash or take hours, or shots that aren't due for days. A deadline can still be missed if the estimates are wrong, or if the long frames that shots need for review don't divide evenly among the workers.
 - Accidents with files: scenes that are touched, saved over or taken away, obstacles to a log, and finished frames that are deleted, emptied or hidden before a `retry`. test/ also tries scenes of a gigabyte and more.
-- Reels whose shots are replaced or whose frames go while they're made, several asked for at once, and a failure or a power cut at each step of writing one. test/ also makes reels of 50,000 pictures, checks their time, their room and that `status` is answered meanwhile, and kills the daemon during one.
-- That a queue from before scenes had digests still opens.
+- Ranges that change in drawn orders, while frames run, between kills, from several callers at once and under disk faults. test/ also tries the longest range.
+- Reels whose shots are replaced or given other ranges, or whose frames go while they're made, several asked for at once, and a failure or a power cut at each step of writing one. test/ also makes reels of 50,000 pictures, checks their time, their room and that `status` is answered meanwhile, and kills the daemon during one.
+- That a queue from before scenes had digests still opens, and its shots can be given other ranges.
 - That notices that hang don't shut out the others.
 - That a missed deadline is told in time, and only once, and that a later deadline is judged afresh.
 - The rest of the event loop that joins the proved parts, the socket's JSON and the layout of what's printed.
