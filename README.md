@@ -70,43 +70,57 @@ Each shot starts with up to eight widely spaced frames, and then the gaps are ha
 A shot is late if a frame of its planned spacing is still running or waiting at its deadline, and sooner than that if the estimates say that the least it needs won't fit. `status` then says "late" until those frames have ended, and its owner gets a notice. No render is stopped for a deadline. NOTES.md has the finer rules.
 
 ## What's proved
-The numbers are those of the rules in NOTES.md.
+The numbers are those of the rules in NOTES.md. The journal is the file in which the daemon saves each change to the queue.
+
+The proofs are about the running daemon, and mostly say what it never does. For every rule, these are only tested:
+- That a good request is accepted, and a waiting frame gets rendered.
+- That what you type reaches the daemon as you meant it, and that its answer is printed correctly.
+- That the render command is given the right scene and frame number, and that the file is named for that frame and version.
+- What's left after a crash or a power cut.
 
 1. **Listing.** A shot's listing has each frame of its range once, in order, with one of the five statuses.
 2. **Every frame.** A shot that needs every frame has no skipped frame, and only `--may-thin` amends that need away.
-3. **Whole frames.** A render only counts as finished if it exited with 0, left no process behind and had no problem found with its scene, and its file was regular, wasn't empty and has been durably renamed. Rule 9 says more about that.
+3. **Whole frames.** A render only finishes if it exited with 0, left no process behind and wrote a regular file that isn't empty, and that file has been safely moved into place.
 4. **Versions.**
-   - A render only finishes while its version is queued, and its file is renamed into that version's folder. That the folder's name is frames/SHOT/vN, and so differs for each version, is only tested.
-   - A frame only becomes finished when a render of that frame and that version of the shot does, or when it's read back from the journal.
+   - A render only finishes while its version is queued, and its file goes in that version's folder.
+   - A frame only becomes finished when a render of that frame and version does, or when it's read back from the journal.
    - A new version has no finished frames, and a higher number than any that its name has had, even if the shot was removed.
 5. **Thinning.** No shot skips its first frame or every fourth one after it, and the planner never changes a shot's spacing after its deadline. Which shots are thinned, and how far, is only tested.
-6. **Notices.** A shot only has skipped frames if the latest notice of its plan gives that spacing. An amendment adds a notice just if it gives a shot its frames back. A version keeps all of its notices, and the list of an owner's notices leaves none out. Their wording, and passing them to `--notify`, are only tested.
+6. **Notices.** A shot only has skipped frames if the latest notice of its plan gives that spacing. Giving a thinned shot `--every-frame` adds a notice too. A version keeps all of its notices, and the list of an owner's notices leaves none out. Their wording, and passing them to `--notify`, are only tested.
 7. **Keeping a shot.**
-   - While the daemon serves, a change is written to the journal before it's applied, and a request is only reported as carried out after that. A finished frame stays finished until its shot is replaced or removed, a new range leaves it out, or a `retry` names it as lost. Which frames it names is only tested.
-   - The changes that make up a checkpoint of the journal rebuild every shot, and forget no version number. Writing a checkpoint, and reading the journal back, are only tested.
-   - A request changes only the shot that it names, and nobody else's unless it's from the operator. A shot's owner is never refused as a stranger. Nothing but a request replaces, amends, retries or removes a shot.
-   - A caller is the account that the kernel reports, and only root or the daemon's user is the operator. That each request stays with its own connection's caller is only tested.
+   - A change is written to the journal before it takes effect, and before you're told that it's done.
+   - A finished frame stays finished until its shot is replaced or removed, a new range leaves it out, or a `retry` takes it back.
+   - The summary that replaces a long journal has every shot and version number. Writing it and reading it back are only tested.
+   - Only a request replaces, amends, retries or removes a shot. It changes just the shot that it names, and nobody else's unless it's from the operator. A shot's owner is never refused as a stranger.
+   - A caller is the account that the kernel reports, and only root or the daemon's user is the operator. That two callers' requests aren't mixed up is only tested.
 8. **Deadlines.**
-   - `status` has every shot. It lists one as late just if a frame of its planned spacing is running or waiting, and either its deadline has come or its owner has been told that it's late, and hasn't since been told that it's on time.
-   - Each time that the daemon has made and saved its plans, every shot that's past its deadline with such a frame has that notice. The look for missed deadlines makes no other shot late.
-   - The daemon tries to do that before each sleep, and the sleep that it works out ends by the next deadline. That it really wakes then is only tested.
-9. **Scenes.** A render only finishes if its scene is then found to have the digest that was submitted, and the same inode, size and times as were noted for its start. A scene is only found to have changed if it has another digest. Shots that an earlier build queued have no digest, and aren't covered. Working out a digest, knowing when to do so again, and noticing a moved folder or link are only tested. NOTES.md says which changes can't be seen.
-10. **Waiting for a scene.** A render that ends while its scene can't be read neither finishes nor fails. The choice of the next frame passes over the shots that are waiting for their scenes, and finds a frame whenever any other shot has one waiting. When a shot waits, for how long, and rendering without a log are only tested.
-11. **Retry.** A file is only taken for lost if it was found to be missing or empty. Which files are looked at is only tested.
-12. **What a reel shows.** The list of pictures that's worked out for each shot is of its current version. It has one for each frame of the range, or none just if no finished frame's file was found, and each shows a finished frame whose file was found. A reel's lists add up to between 1 and 50,000. Holes are filled from the nearest earlier frame, or else the first. The shots that are due are just those within 12 hours. Looking for the files, joining the lists, linking the right file for each picture, cut.txt and that no reel is refused needlessly are only tested.
-13. **Whole reels.** A reel is only given its vN folder once its count of placed pictures is full, and its version is only returned after a durable rename to that name, which was free. That its files then outlast a power cut, that a refusal leaves no folder and that nothing changes it later are only tested.
-14. **Reels and shots.** Answering a request for a reel leaves every shot as it was, and writes nothing to the journal.
-15. **Ranges.** An amendment leaves each frame that's in both ranges finished, failed or running, if it was, and each that joins has yet to be rendered. A render only counts while its frame is in the range and running. A new range never takes the queue past 1,000,000 frames, and is only refused as too many frames if it would. Stopping the render of a frame that leaves, dropping it if the frame joins again, and planning by the new range are only tested.
-16. **Whole amendments.** If the daemon answers that an amendment is done, the shot has all of its terms, and the same version, scene and owner. If it refuses, the queue is as it was. That it's whole or absent after a crash is only tested.
+   - `status` has every shot. It says "late" just if the shot has a planned frame running or waiting, and either its deadline has come or the latest notice of its plan says that it's late.
+   - Whenever the daemon has saved its plans, each shot that's past its deadline with such a frame has that notice. **But the notice may be about an earlier deadline.** So it isn't proved that you're told of each missed review, or that "late" is still true (see REVIEWS.md).
+   - The daemon tries to make its plans before each sleep, and means to wake by the next deadline. That it really wakes then is only tested.
+9. **Scenes.** A render only finishes if its scene has the checksum that it was submitted with, and the scene's file has the same inode, size and times as when the render began. A scene is only called changed if it has another checksum. Working out the checksum, knowing when to do so again, and noticing a moved folder or link are only tested. NOTES.md says which changes can't be seen. Shots that were queued before scenes had checksums aren't covered.
+10. **Waiting for a scene.** If a scene is found to be unreadable when a render ends, that frame neither finishes nor fails. When the daemon chooses a frame, it passes over the shots that are waiting for their scenes, and finds one if any other shot has one waiting. It isn't proved that it chooses promptly (see REVIEWS.md). When a shot waits, for how long, and rendering without a log are only tested.
+11. **Retry.** The check of a single file only calls it lost if it's missing or empty. That `retry` checks the right files, and takes back only the frames whose files are lost, is only tested.
+12. **What a reel shows.**
+    - The list of pictures for a shot is of its current version, and has one for each frame of its range. Each shows a finished frame whose file was found, and the shot is left out just if there's none.
+    - A reel's lists have 1 to 50,000 pictures in all. A reel that names no shots takes just those that are due within 12 hours of now.
+    - The step that fills holes takes the nearest earlier frame, or else the first. That it's given every usable frame is only tested. So are finding the files, putting the right one in each place, and cut.txt.
+13. **Whole reels.** A reel only gets its vN folder once all of its pictures have been counted as placed, and never takes a folder that's already there. You're only told of it after that. That a refusal leaves no folder, and that nothing changes a reel later, are only tested.
+14. **Reels and shots.** Making a reel changes no shot, and writes nothing to the journal.
+15. **Ranges.**
+    - A frame that's in both ranges stays finished, failed or running, and one that joins has yet to be rendered.
+    - A render only counts while its frame is in the range and listed as running.
+    - A new range never takes the queue past 1,000,000 frames, and is only refused as too many frames if it would.
+    - Stopping the render of a frame that leaves, dropping it if the frame joins again, and planning by the new range are only tested.
+16. **Whole amendments.** If the daemon says that an amendment is done, the shot has all of its terms, and the same version, scene and owner. If it refuses, the queue is as it was. But one that's refused because the disk failed may still take effect after a restart.
 
 ## What's only tested
 - The estimates, the order of frames and the planner, alone and in drawn nights whose shots come at different times. What's promised fits, also beside frames that run long. A shot isn't thinned, or left thinned, needlessly or for a less important one's extra frames. The nights end with something to watch. Those nights use a copy of the daemon's loop, and a few fixed ones use the daemon. Some have a shot whose frames crash or take hours, or shots that aren't due for days. A deadline can still be missed if the estimates are wrong, or if the long frames that shots need for review don't divide evenly among the workers.
 - Accidents with files: scenes that are touched, saved over or taken away, obstacles to a log, and finished frames that are deleted, emptied or hidden before a `retry`. test/ also tries scenes of a gigabyte and more.
 - Ranges that change in drawn orders, while frames run, between kills, from several callers at once and under disk faults. test/ also tries the longest range.
 - Reels whose shots are replaced or given other ranges, or whose frames go while they're made, several asked for at once, and a failure or a power cut at each step of writing one. test/ also makes reels of 50,000 pictures, checks their time, their room and that `status` is answered meanwhile, and kills the daemon during one.
-- That a queue from before scenes had digests still opens, and its shots can be given other ranges.
+- That a queue from before scenes had checksums still opens, and its shots can be given other ranges.
 - That notices that hang don't shut out the others.
-- That a missed deadline is told in time, and only once, and that a later deadline is judged afresh.
+- That a missed deadline is told in time, and only once, and that a shot with frames left is judged afresh by a later deadline.
 - The rest of the event loop that joins the proved parts, the socket's JSON and the layout of what's printed.
 - Recovery from kills, power cuts and disk errors, on a simulated machine: an accepted shot is kept, and a frame that was listed as finished stays so and isn't rendered again. Nor does a frame fail for a shutdown that signals its render too, or while the folder of scenes is away. test/ also runs real processes and signals, and a full queue.
 - Several accounts on one socket, also at the same time, with a stand-in for the kernel's report of who they are. The real kernel is only tried with one account.
