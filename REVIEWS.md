@@ -48,7 +48,7 @@ Most of these are gaps that README.md or NOTES.md names. I tried each, and it co
 - **A shot whose scene is missing keeps its share of the night.** With one worker, `hero` lost its scene early in a 24-second night. `walk` ended with 18 of 24 frames skipped, though they needed 9 seconds and the worker sat idle for about 18. Is that what rule 10 allows?
 - **Next week's shots can thin tonight's.** Fourteen more important shots that were due in a week took a shot that would have fitted down to every fourth frame.
 - **Animators can't delete a bad frame,** as README.md tells them to before `retry`. Under the usual umask of 022, the frames' folders have mode 755, and the operator's instructions don't mention the umask. I only looked at the modes.
-- **A frame that leaves a range and joins again overwrites its file,** with any painting on it. So does every other frame after a slip such as `--frames 1001` for `1001-1240`, once that's put right.
+- **A frame that leaves a range and joins again overwrites its file,** with any painting on it. So undoing a slip, such as `--frames 1001` for `1001-1240`, would render all the rest of a finished shot again.
 - **Emptying a frame's file before `retry` empties it in the reels that show it, for good.** README.md warns against writing into frames, but also offers `retry` for empty files.
 - **After a restart with another `--extension`, reels leave out the earlier frames.** A shot with five finished frames showed one and held four, and `retry` didn't mend it.
 - **Frames from other contents can count as finished,** if the scene is written through a memory map, if the folder of scenes is swapped and put back within a render, or if a texture changes. The last is likelier now that a shot can be extended days later.
