@@ -54,3 +54,69 @@ Most of these are gaps that README.md or NOTES.md names. I tried each, and it co
 - **Frames from other contents can count as finished,** if the scene is written through a memory map, if the folder of scenes is swapped and put back within a render, or if a texture changes. The last is likelier now that a shot can be extended days later.
 - **Without `--timeout`, a hung frame keeps its worker.** On one worker, a shot of priority 0 left one of priority 100 with nothing at its review.
 - **A journal that's cut short from outside, as by a bad copy, is taken for a crash.** The daemon logs a line, and forgets the later shots. Submitting one again gave version 1 again, and overwrote its old frames. A journal with a changed byte is refused.
+
+## 2027-01-08, second review, of 1a36330
+The program is unchanged since the review above. I ran it where that review didn't:
+- Short nights in which one shot's frames are far longer than another's, with and without a restart.
+- Render commands that fork, stop, trap SIGTERM or write links and pipes, and a broken shot beside good ones.
+- A queue from the build before ranges (edc97e8), killed while busy and then amended.
+- A journal that can't be written for a while, by a limit on file size, and a queue's folder that's moved while in use.
+- A failing `--notify`, the full five minutes' wait for a scene, and file names that aren't UTF-8.
+- 600 submissions, up to 300 at once, and 400 workers with only 1,024 open files.
+
+The last four found nothing. I didn't try a second account, a disk that's really full or a power cut either.
+
+### Bugs
+In the first three, a render sleeps for as many seconds as its scene's first line says, and then writes its frame.
+
+**1. After a restart, a late shot of priority 0 takes every worker, and one of priority 100 misses its review.** With four workers, 10 seconds for `slow` and 1 for `quick`:
+
+    frames submit crowd slow --frames 1-200 --by 60s --priority 0
+    frames submit hero quick --frames 1-140 --by 62s --priority 100 --every-frame
+    sleep 23     # crowd is late, hero is on time, and both have been timed
+    # stop the daemon with SIGTERM or SIGKILL, and start it again at once
+
+- *Right:* `hero` finishes. It needs 133 of the 156 worker-seconds that are left, and a late shot "gets what's left after the other shots' least" (NOTES.md). That's two of `crowd`'s frames at most. Without the restart, `hero` did finish.
+- *Seen:* four of `crowd`'s frames started at once, and `hero` was listed as late within a second. It had 119 of 140 frames at its deadline, in each of three runs.
+
+**2. A heavy shot's samples go ahead of a shot that's due in the first half of its time, which then misses its review.** With one worker, 6 seconds for `slow` and 0.4 for `quick`:
+
+    frames submit crowd slow --frames 1-32 --by 40s --priority 0
+    sleep 5
+    frames submit hero quick --frames 1-24 --by 14s --priority 100 --every-frame
+
+- *Right:* `hero` finishes. The worker is free 13 seconds before its deadline, and it needs under 10. Samples don't go ahead of frames "that are due in the first half of its time" (NOTES.md), and `hero` is due at 19 seconds of 40. If `crowd` has only frames 1-12, `hero` does finish.
+- *Seen:* after six of `hero`'s frames, the worker went to `crowd`'s frame 17. `hero` was late, with 16 of 24 frames at its deadline, in each of three runs. Without `--every-frame`, it ended with 12 skipped.
+
+**3. Touching tonight's scene, or restarting when it's large, gives every worker to next week's shot.** With two workers, 30 seconds for `slow` and 1 for `quick`:
+
+    frames submit hero quick --frames 1-24 --by 25s --priority 100 --every-frame
+    sleep 1
+    frames submit crowd slow --frames 1-20 --by 168h --priority 0
+    sleep 2.5
+    touch scenes/quick
+
+- *Right:* `hero` finishes with about ten seconds to spare. README.md says that touching a scene "only costs the frames that are running", and that a shot that isn't due for days is sampled after tonight's. NOTES.md does have the shot sit out a second, or be passed over while its scene is read, but not lose its night.
+- *Seen:* both workers went to `crowd`, and `hero` had 6 of 24 frames at its deadline. It was the same with a restart in place of the `touch`, once `quick` was padded to 500 MB, which takes 0.7 seconds to read. With the small scene, `hero` finished despite the restart.
+
+**4. A half-written frame counts as finished if the process that its render left behind ends within five seconds.** Use a wrapper that forgets to wait for its renderer, which then crashes:
+
+    #!/bin/sh
+    ( echo half > "$3"; sleep 3; exit 1 ) &
+
+- *Right:* the frame fails with "the render command left a process running", as it does when a process stays for seven seconds. The wrapper is at fault, but README.md lists as proved that a render only finishes if it "left no process behind" (rule 3).
+- *Seen:* the frame was listed as finished, with no notice, and `reel` showed its half-written file.
+
+**5. While one shot's frames are crashing, other shots' scenes are read ten times more slowly, and `submit` gives up.** Queue 3,000 frames at priority 0 whose renders exit with 1 at once. Then submit a shot of priority 100 with a scene of 4 GB.
+
+- *Right:* it's queued in about seven seconds, as it was without the broken shot.
+- *Seen:* `submit` exited with 3 after a minute. The shot was queued after 73 seconds with one worker, and 80 with four. A scene of 1 GB took 17 seconds in place of 1.5.
+
+**6. A `status` can nearly double the pause after the render command wouldn't start.** Run `chmod -x render`, submit a shot, and run `chmod +x render` a second later. Run `status` at 28 seconds.
+
+- *Right:* "The daemon starts nothing for 30 seconds, and tries again" (NOTES.md).
+- *Seen:* the first render started at 58 seconds.
+
+### For the owner to decide
+- **If frames/ is a link to a folder outside the queue's, every frame is rendered and then thrown away.** The daemon starts without complaint, and each frame fails with "access is denied", even on the same disk. If one shot's folder is moved out and linked back, its new frames fail too, and `reel` says "there's no finished frame to show" of the old ones. README.md doesn't warn of this.
+- **Any file that a render writes beside OUTPUT is deleted without a word,** such as a depth pass in OUTPUT.depth.
