@@ -41,6 +41,7 @@ mkdir scenes
 echo 'echo "frame $1" > "$2"' > scenes/quick
 echo 'echo half > "$2"; echo "out of memory" >&2; kill -KILL $$' > scenes/crashes
 echo 'echo half > "$2"; sleep 100 &' > scenes/forks
+echo '( echo half > "$2"; sleep 3; exit 1 ) &' > scenes/hasty
 echo 'ln -s /etc/passwd "$2"' > scenes/links
 echo 'sleep 1; echo "frame $1" > "$2"' > scenes/second
 echo 'trap "" TERM; echo $$ > pid.new; mv pid.new pid; sleep 100' > scenes/stubborn
@@ -56,10 +57,16 @@ test "$(stat -c %a q/socket)" = 660
 if "$PROGRAM" serve --render ./render --scenes scenes; then echo "a second daemon started"; exit 1; fi
 
 # Only a whole frame is finished.
-for scene in quick crashes forks links; do "$PROGRAM" submit $scene $scene --frames 7 --by 1h; done
+for scene in quick crashes forks hasty links; do
+  "$PROGRAM" submit $scene $scene --frames 7 --by 1h
+done
 wait_for lists quick '^7 +finished'
 wait_for lists crashes '^7 +failed .*signal 9'
 wait_for lists forks '^7 +failed .*left a process'
+wait_for lists hasty '^7 +(finished|failed)'
+lists hasty '^7 +failed .*the render command left a process running'
+test "$("$PROGRAM" notices | grep -c 'hasty v1 .*left a process running')" = 1
+"$PROGRAM" reel dailies hasty 2>&1 | grep -q "no finished frame to show"
 wait_for lists links '^7 +failed .*wrote no frame'
 test "$(find q/frames ! -type d)" = q/frames/quick/v1/quick.0007.exr
 test "$(cat q/frames/quick/v1/quick.0007.exr)" = "frame 7"
