@@ -23,7 +23,7 @@ None.
 
 ## Other rules
 - Only submitting a shot's name again makes a new version. Saving over its scene doesn't.
-- The queue doesn't read pictures. A frame is whole if the render command exited with 0, left no process running, and wrote a regular file that isn't empty. One that then can't be saved fails.
+- The queue doesn't read pictures. A frame is whole if the render command exited with 0, left no process running half a second later, and wrote a regular file that isn't empty. One that then can't be saved fails.
 - A less important shot that needs every frame can cause a more important one to be thinned.
 - Skipped frames aren't rendered on an idle machine, unless the whole of the next finer spacing fits before the deadline.
 - Of two equally important shots, both get every second frame before either gets every frame, and then the one whose name was queued first is favored.

@@ -54,7 +54,7 @@ Each reel is a new folder, reels/NAME/vN/, with NAME.00001.exr and onward, up to
 The pictures are hard links to the frames. So they take no room, and a reel still plays if the queue's folder is moved, or its frames are deleted, rendered again, replaced or removed. **But writing into a frame's file changes every reel that shows it,** and writing into a picture changes its frame. To paint over one, save a new file and rename it into place.
 
 ## For the operator
-- **`--render PROGRAM`** is run as `PROGRAM SCENE FRAME OUTPUT`, as the daemon's user. It has to write OUTPUT, exit with 0 only if the frame is whole, and leave nothing running. OUTPUT ends in `--extension`, which is exr by default.
+- **`--render PROGRAM`** is run as `PROGRAM SCENE FRAME OUTPUT`, as the daemon's user. It has to write OUTPUT, exit with 0 only if the frame is whole, and leave nothing running. If any process that it started is still running half a second after it exits with 0, that process is killed and the frame fails. OUTPUT ends in `--extension`, which is exr by default.
 - **`--timeout 2h`** fails a frame that hangs. Without it, such a frame keeps its worker.
 - **`--notify PROGRAM`** is run as `PROGRAM USER MESSAGE` for each notice, to mail it or post it to a chat.
 - **A frame whose log can't be written** is rendered without one, and the daemon says so on its standard error.
@@ -80,7 +80,7 @@ The proofs are about the running daemon, and mostly say what it never does. For 
 
 1. **Listing.** A shot's listing has each frame of its range once, in order, with one of the five statuses.
 2. **Every frame.** A shot that needs every frame has no skipped frame, and only `--may-thin` amends that need away.
-3. **Whole frames.** A render only finishes if it exited with 0, left no process behind and wrote a regular file that isn't empty, and that file has been safely moved into place.
+3. **Whole frames.** A render only finishes if it exited with 0, none of its processes had to be killed, it wrote a regular file that isn't empty, and that file has been safely moved into place. That a process is killed if it's still there after half a second is only tested.
 4. **Versions.**
    - A render only finishes while its version is queued, and its file goes in that version's folder.
    - A frame only becomes finished when a render of that frame and version does, or when it's read back from the journal.

@@ -23,6 +23,10 @@ pub data Setup {
 // How long a command has to clean up, between SIGTERM and SIGKILL.
 const grace = 5s
 
+// How long a process may outlive the command, as a `tee` of its output does. Nobody checks how such
+// a process ends, so this mustn't be time enough to render in.
+const linger_limit = 500ms
+
 pub type Renders {
   pub readonly setup: Setup,
   // These are by id, since a frame can start again while an outdated render of it is being stopped.
@@ -65,7 +69,7 @@ pub fn Renders.start(edit self, queue: Queue, job: Job, take sighting: Sighting)
     output: log_for(@setup.folder, shot, frame),
     error: :same_as_output,
     // A tree has only ended once all of its processes have, so none can still be writing the draft.
-    group: :tree(grace),
+    group: :tree(linger_limit),
   }
 
   began = Clock.monotonic()
