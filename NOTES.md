@@ -20,8 +20,10 @@ None.
 14. Making a reel changes no shot, and a held frame never counts as finished for being in one.
 15. Changing my shot's range never costs me a finished frame that's in both the old range and the new one.
 16. An amendment takes effect whole or not at all.
+17. Starting a new queue never deletes a file that was already there.
 
 ## Other rules
+- A folder has held a queue if it has a journal in state/, even one with no shots. A socket named socket that nobody is listening on isn't counted as a file, and is replaced.
 - Only submitting a shot's name again makes a new version. Saving over its scene doesn't.
 - The queue doesn't read pictures. A frame is whole if the render command exited with 0, left no process running half a second later, and wrote a regular file that isn't empty. One that then can't be saved fails.
 - A less important shot that needs every frame can cause a more important one to be thinned.

@@ -59,6 +59,7 @@ The pictures are hard links to the frames. So they take no room, and a reel stil
 - **`--notify PROGRAM`** is run as `PROGRAM USER MESSAGE` for each notice, to mail it or post it to a chat.
 - **A frame whose log can't be written** is rendered without one, and the daemon says so on its standard error.
 - **The socket** is open to its group, so give the queue's folder the animators' group and mode 2750. Most renderers run code from a scene, so trust that group as you do the daemon's user. Only a shot's owner, the daemon's user and root can change a shot.
+- **drafts/** in the queue's folder is the daemon's own, and is emptied at each start. So `serve` refuses a folder that has never held a queue but has anything named drafts, except an empty folder. It exits with 1, and changes nothing.
 - **reels/** has to be on the same file system as the rest of the queue's folder, and that needs hard links. Once a file has all that it can have (65,000 on ext4), held pictures are symbolic links inside their reel. A frame that can't be linked at all, for that reason or because it's another user's, is copied once for the reel, and the daemon waits for that copy.
 - **Stop the daemon** with SIGTERM. After that, a kill or a power cut, the next one renders again the frames that were running.
 
@@ -118,6 +119,7 @@ The proofs are about the running daemon, and mostly say what it never does. For 
 - Accidents with files: scenes that are touched, saved over or taken away, obstacles to a log, and finished frames that are deleted, emptied or hidden before a `retry`. test/ also tries scenes of a gigabyte and more.
 - Ranges that change in drawn orders, while frames run, between kills, from several callers at once and under disk faults. test/ also tries the longest range.
 - Reels whose shots are replaced or given other ranges, or whose frames go while they're made, several asked for at once, and a failure or a power cut at each step of writing one. test/ also makes reels of 50,000 pictures, checks their time, their room and that `status` is answered meanwhile, and kills the daemon during one.
+- That starting a new queue deletes nothing (rule 17), in folders with drawn contents.
 - That a queue from before scenes had checksums still opens, and its shots can be given other ranges.
 - That notices that hang don't shut out the others.
 - That a missed deadline is told in time, and only once, and that a shot with frames left is judged afresh by a later deadline.

@@ -59,14 +59,19 @@ pub fn run(setup: Setup, notify_program: Setting?) {
   folder = setup.folder
   io.make_folders(folder)
 
+  // This comes before the journal is begun, or a second try would take the drafts for its own.
+  if not store.has_journal("{folder}/state") and frame_files.has_drafts(folder) {
+    fail error.other("a new queue would delete {folder.display()}/drafts, so move that away first")
+  }
+
   // The journal's lock comes first, so that a second daemon leaves the first one's files alone.
-  store = Store.open("{folder}/state") catch error.Error { cause: :busy, .. } {
+  opened = Store.open("{folder}/state") catch error.Error { cause: :busy, .. } {
     fail error.other("another daemon is using {folder.display()}")
   }
 
   reel_files.clear_drafts(folder) catch e { Log.line("can't remove the old drafts: {e}") }
   var daemon = Daemon {
-    store,
+    store: opened,
     sessions: Sessions.listen("{folder}/socket"),
     renders: Renders.new(setup),
     scenes: Scenes.new(setup.scenes),

@@ -86,6 +86,12 @@ fn is_lost(file: Path) -> Bool {
   found is not some(stat) or (stat.kind is :file and stat.size == 0)
 }
 
+// Whether `clear_drafts` would remove anything but an empty folder.
+pub fn has_drafts(top: Path) -> Bool {
+  found = io.stat_no_follow("{top}/drafts") else return false
+  found.kind is not :folder or not io.list_names("{top}/drafts").is_empty()
+}
+
 // Removes the drafts that an earlier daemon left.
 pub fn clear_drafts(top: Path) { io.remove_tree("{top}/drafts") }
 

@@ -1,10 +1,20 @@
 // Keeps the queue on the disk, as a journal of its changes.
 import bytes
+import io
 import server/wal
 import ./shots
 import ./state { Change, Queue }
 
 pub type Store { pub readonly queue: Queue, journal: wal.BlockingLog }
+
+// Whether a journal has been begun in this folder, which may also have files that aren't the
+// queue's.
+pub fn has_journal(folder: Path) -> Bool {
+  ["journal.0", "journal.1"].any(name => {
+    found = io.stat("{folder}/{name}") catch io.Error { reason: :not_folder, .. } { none }
+    found is some(stat) and stat.kind is :file and stat.size != 0
+  })
+}
 
 // Fails with the cause `busy` if another daemon has the journal open.
 pub fn Store.open(folder: Path) -> Store {
