@@ -1,0 +1,72 @@
+// When free workers wait for a shot whose scene has been touched, and when they don't.
+import server/scenarios { HostProcess, read_file, wait, write_file }
+import ./studio { frames, rename, start_daemon, strip, with_machine }
+import ./walk { touch }
+
+with scenarios
+
+// The shots that have had renders started, in that order, once for each unbroken run of them.
+fn turns() -> List<Text> {
+  rendered = read_file("rendered") else ""
+  var names = rendered.lines().map(name => Text(name.cut('.').0))
+  names.dedup()
+  names
+}
+
+// The new daemon takes a second or two to read the scene, as it would a large one.
+fn restart_with_slow_reading(daemon: HostProcess, options: Str, scene: Path) -> HostProcess {
+  walk.stop(daemon)
+  studio.write_coarsely(scene, read_file(scene.display()) else panic("the scene is there"))
+  start_daemon(options, "number")
+}
+
+test "a touch or a restart doesn't give tonight's workers to next week's shot" {
+  is_restart = each(false, true)
+  with_machine(() => {
+    write_file("scenes/slow", "30s")
+    write_file("scenes/quick", "1s")
+    daemon = start_daemon("--workers 2", "number")
+    _ = frames("submit hero quick --frames 1-24 --by 25s --priority 100 --every-frame")
+    wait(1s)
+    _ = frames("submit crowd slow --frames 1-20 --by 168h --priority 0")
+    wait(2.5s)
+    if is_restart {
+      _ = restart_with_slow_reading(daemon, "--workers 2", "scenes/quick")
+    } else {
+      touch("scenes/quick")
+    }
+
+    wait(21s)
+    expect strip("hero") == "f".repeat(24) and turns() == ["hero", "crowd"]
+  })
+}
+
+fn submit_hero_and_walk() {
+  write_file("scenes/a", "1s")
+  write_file("scenes/b", "200ms")
+  _ = start_daemon(renderer: "number")
+  _ = frames("submit hero a --frames 1-8 --by 1h --priority 100")
+  _ = frames("submit walk b --frames 1-8 --by 168h --priority 0")
+}
+
+test "a scene that keeps being touched isn't waited for again" {
+  with_machine(() => {
+    submit_hero_and_walk()
+    for _ in 0..29 {
+      touch("scenes/a")
+      wait(0.5s)
+    }
+
+    expect strip("walk") == "ffffffff" and strip("hero").bytes.all(letter => letter is 'r' | 'w')
+  })
+}
+
+test "a scene that's missing isn't waited for" {
+  with_machine(() => {
+    submit_hero_and_walk()
+    wait(0.5s)
+    rename("scenes/a", "away")
+    wait(3s)
+    expect strip("walk") == "ffffffff"
+  })
+}
