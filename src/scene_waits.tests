@@ -70,3 +70,38 @@ test "a scene that's missing isn't waited for" {
     expect strip("walk") == "ffffffff"
   })
 }
+
+type Accident = touched | replaced | restarted
+type Workers = Int where 1 <= it <= 3
+type Percent = Int where 0 <= it <= 100
+
+// One touch spoils every running frame, and with long frames they end minutes apart.
+test "whenever a scene is touched between finished frames, no worker goes to a later shot" (
+  accidents: [(Percent, Accident); 3],
+  workers: Workers,
+  is_long: Bool,
+  stagger: Percent,
+) {
+  set_time_limit(120s)
+  (options, length) = ("--workers {workers}", if is_long { 100s } else { 2s })
+  with_machine(() => {
+    write_file("scenes/poster", "{(length * stagger / 100).ms()}ms")
+    write_file("scenes/hero", "{length.ms()}ms")
+    var daemon = start_daemon(options, "number")
+    _ = frames("submit poster poster --frames 1 --by 8h")
+    _ = frames("submit hero hero --frames 1-60 --by 8h --every-frame")
+    _ = frames("submit crowd a.scene --frames 1-20 --by 168h --priority 0")
+    for (percent, accident) in accidents {
+      wait(length * percent / 100)
+      match accident {
+        :touched => touch("scenes/hero")
+        :replaced => walk.save_over("scenes/hero", "{length.ms()}ms", :by_rename)
+        :restarted => daemon = restart_with_slow_reading(daemon, options, "scenes/hero")
+      }
+
+      finished = strip("hero").count("f")
+      wait(length * 3 + 4s)
+      expect strip("hero").count("f") > finished and not turns().has("crowd")
+    }
+  })
+}
