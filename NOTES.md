@@ -13,7 +13,7 @@ None.
 7. Once the queue has accepted my shot or listed a frame as finished, a crash or a power cut doesn't lose it, and no other animator can replace or remove it.
 8. If my shot's planned frames are still running or waiting at its deadline, it's listed as late, and I'm told.
 9. A frame that was rendered from other contents than the scene that I submitted never counts as finished.
-10. Trouble with one shot's scene or logs never keeps a free worker from another shot.
+10. Trouble with one shot's scene or logs never keeps a free worker from another shot, beyond one wait of 30 seconds at most.
 11. `retry` never takes back a finished frame whose file is there and isn't empty.
 12. Every picture in a reel is a finished frame of the shot and version that it stands for, which was the current version then, and every shot in it has exactly one picture for each frame of its range.
 13. A reel is there whole or not at all, even after a kill or a power cut. Once I'm told that it's made, the queue never loses or changes it.
@@ -49,14 +49,15 @@ None.
 - A failed frame stays failed until `retry`, after which it's skipped if its shot's spacing leaves it out. Its owner is told, unless another frame that's still listed has failed in the same way.
 - If the render command won't start or the journal can't be written, no frame fails for it. The daemon starts nothing for 30 seconds, and tries again.
 - A scene is found to be missing or unreadable when one of its frames starts or ends, and is then looked for each second. Its five minutes begin afresh after a restart, and after a `retry` of a shot that had no frame left. While the folder of scenes is missing or empty they don't begin, even if that's because its only scene was removed.
-- A shot that's waiting for its scene keeps its share of the night, and can be thinned or become late. No plan waits for its samples.
+- A shot that's waiting for its scene keeps its share of the night, and can be thinned or become late. No plan waits for its samples while it's passed over.
 - A request that's refused because the disk failed may still have reached the journal, and take effect if the daemon restarts before the disk works again.
 - A shot that's thinned and late stays late after `amend --every-frame`, and its owner isn't told that again.
 - A frame has been timed if it's finished, or failed by `--timeout`. One that crashed hasn't.
-- A scene is read when it's submitted, once after a restart, and again whenever its file has been touched: written to, renamed, replaced, or given other times or permissions. A frame that was being rendered just then is rendered again, however its render ended. Its shot first sits out a second, so that it can't keep a worker from the others.
+- A scene is read when it's submitted, once after a restart, and again whenever its file has been touched: written to, renamed, replaced, or given other times or permissions. A frame that was being rendered just then is rendered again, however its render ended. Its shot first sits out a second, but not again for a touch that workers have already waited for.
 - An untouched scene isn't read again. So rule 9 relies on the file's inode, size and times, including the time of its last change, which can't be put back. It misses a write that moves none of them, as one through a memory map or on some network disks may. It also misses a name that's led to another file and back within one render, if that's done to the folder of scenes itself, behind a link, or to a folder that a file is then saved in.
 - A frame is also rendered again if a folder or a link in its scene's name seems to have been moved during its render.
-- A shot is passed over while its scene is being read, if that takes more than a quarter of a second.
+- The 30 seconds for which workers wait for a shot begin when a free one first would have taken it. All free workers wait, however few frames it has left. Shots that share a scene share the wait, and shots with different scenes each get their own.
+- A scene that's waited for is looked at each second. If it's found touched again or missing, its shot is passed over from then on, and for a second at least. A shot isn't waited for again until another of its frames finishes or the daemon restarts.
 - `submit` replies once the scene has been read, and is refused if it's touched meanwhile. Later requests to change that shot wait their turn.
 - `submit` waits a minute for a very large scene, and then exits with 3. The shot is still queued when the reading ends, if its deadline hasn't passed by then.
 - A shot that an earlier build queued, before contents were compared, is judged by its scene's size and modification time until it's submitted again.

@@ -36,7 +36,7 @@ That's 160 one-second frames and 100 seconds to render them in, so `hero` is fin
 
 Name the queue's folder with `--queue` or FRAMES_QUEUE. Frames go in frames/SHOT/vN/ there, and what each render printed in logs/SHOT/vN/.
 
-If a queued scene's contents change, its remaining frames fail. Submit it again, or put the old contents back and `retry`. Touching it only costs the frames that are running, which are rendered again. A scene that's missing or can't be read is waited for, for five minutes, while other shots use the workers. The files that a scene refers to, such as textures, aren't checked.
+If a queued scene's contents change, its remaining frames fail. Submit it again, or put the old contents back and `retry`. Touching it costs the frames that are running, which are rendered again once the shot has sat out a second and its scene has been read. If the shot would be next, free workers wait for that, or for the reading after a restart, for 30 seconds at most. But if its scene is touched again before another of its frames finishes, they go to other shots meanwhile. No worker waits for a scene that's missing or can't be read, and its frames fail after five minutes. The files that a scene refers to, such as textures, aren't checked.
 
 The exit code is 1 if the daemon refused, 2 for a wrong command line, and 3 if there was no reply.
 
@@ -99,7 +99,7 @@ The proofs are about the running daemon, and mostly say what it never does. For 
    - Whenever the daemon has saved its plans, each shot that's past its deadline with such a frame has that notice. **But the notice may be about an earlier deadline.** So it isn't proved that you're told of each missed review, or that "late" is still true (see REVIEWS.md).
    - The daemon tries to make its plans before each sleep, and means to wake by the next deadline. That it really wakes then is only tested.
 9. **Scenes.** A render only finishes if its scene has the checksum that it was submitted with, and the scene's file has the same inode, size and times as when the render began. A scene is only called changed if it has another checksum. Working out the checksum, knowing when to do so again, and noticing a moved folder or link are only tested. NOTES.md says which changes can't be seen. Shots that were queued before scenes had checksums aren't covered.
-10. **Waiting for a scene.** If a scene is found to be unreadable when a render ends, that frame neither finishes nor fails. When the daemon chooses a frame, it passes over the shots that are waiting for their scenes, and finds one if any other shot has one waiting. It isn't proved that it chooses promptly (see REVIEWS.md). When a shot waits, for how long, and rendering without a log are only tested.
+10. **Waiting for a scene.** If a scene is found to be unreadable when a render ends, that frame neither finishes nor fails. When the daemon chooses a frame, it never takes one of a shot that's passed over for its scene, and finds one if any other shot has one waiting. It isn't proved that it chooses promptly (see REVIEWS.md). Which shots are passed over, when workers wait for one instead and for how long, and rendering without a log are only tested.
 11. **Retry.** The check of a single file only calls it lost if it's missing or empty. That `retry` checks the right files, and takes back only the frames whose files are lost, is only tested.
 12. **What a reel shows.**
     - The list of pictures for a shot is of its current version, and has one for each frame of its range. Each shows a finished frame whose file was found, and the shot is left out just if there's none.

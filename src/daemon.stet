@@ -92,14 +92,14 @@ fn Daemon.serve(edit self) {
   claim before wait_for_any(_, _, _, _) { Daemon.advance.calls.size > wait_for_any.calls.size }
 
   loop {
-    began = Clock.now()
+    (began, began_monotonic) = (Clock.now(), Clock.monotonic())
     @advance() catch e {
       if not tasks.is_canceled() { Log.line("starting nothing for {tick}: {e}") }
       @pause()
     }
 
     var limit = time_to_sleep(@store.queue, began, Clock.now())
-    if not @holds.is_empty() { limit = min(limit, holds.look_interval) }
+    limit = min(limit, @holds.time_to_sleep(began_monotonic))
     if @reels.needs_turn() { limit = min(limit, reels.pause) }
     tasks.limit_waits(
       limit,
@@ -159,12 +159,17 @@ fn Daemon.note_end(edit self, job: Job, outcome: Outcome) {
 fn Daemon.collect_renders(edit self) -> Bool {
   var has_failure = false
   while @renders.next_ended(@store.queue, edit @scenes) is some(Ended { job, outcome, has_run }) {
-    // A render that ran was spoiled by its own scene. One that didn't is the machine's fault.
-    if outcome is :interrupted {
-      if has_run { @holds.add(@store.queue.shots[job.name]) } else { @pause() }
+    match outcome {
+      :finished(_) => @holds.note_finished_frame(job.name)
+      :failed(_) => has_failure = true
+      // A render that ran was spoiled by its own scene. One that didn't is the machine's fault.
+      :interrupted if has_run => {
+        shot = @store.queue.shots[job.name]
+        @holds.add(shot, @scenes.check(shot))
+      }
+      :interrupted => @pause()
     }
 
-    if outcome is :failed(_) { has_failure = true }
     @note_end(job, outcome)
   }
 
@@ -191,8 +196,13 @@ fn Daemon.advance(edit self) {
   @replan(Clock.now())
   if Clock.monotonic() < @paused_until { return }
   while @renders.has_free_worker() and not tasks.is_canceled() {
-    (now, held) = (Clock.now(), @holds.names())
+    (now, held) = (Clock.now(), @holds.passed_over())
     job = schedule.next_job(@store.queue, now, held) else return
+    if @holds.has(job.name) {
+      if @holds.wait_for(job.name) { return }
+      continue
+    }
+
     were_plans_waiting = forecast.is_sampling(@store.queue, now, held)
     @start(job, now)
     if were_plans_waiting { @replan(Clock.now()) }  // That may have been the last sample.
@@ -225,7 +235,7 @@ fn Daemon.replan(edit self, now: Moment) {
 
   @record_missed_reviews(now)
   spec planned = @store.queue
-  held = @holds.names()
+  held = @holds.passed_over()
   for change in forecast.replans(@store.queue, @renders.setup.workers, now, @eased, held) {
     invariant every name, shot in @store.queue.shots {
       planned.shots.get(name)?.order == shot.order and not forecast.has_missed_unnoticed(shot, now)
@@ -242,10 +252,11 @@ fn Daemon.start(edit self, job: Job, now: Moment) {
   proved require @store.queue.is_current(job)
 
   shot = @store.queue.shots[job.name]
-  sighting = match @scenes.check(shot) {
+  verdict = @scenes.check(shot)
+  sighting = match verdict {
     :as_submitted(found) => found
     :changed => return @store.record(:abandoned(job.name, :scene_changed, now))
-    :being_read | :unreadable(_) => return @holds.add(shot)
+    :being_read(_) | :unreadable(_) => return @holds.add(shot, verdict)
   }
 
   extension = @renders.setup.extension

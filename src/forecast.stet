@@ -56,7 +56,7 @@ fn plan_if_missed(shot: Shot, now: Moment) -> Plan? {
 
 // Returns a change for each shot whose plan should now be different. `eased` names the late
 // shots that have just been given more time or fewer frames, which are judged afresh whatever is
-// running. `held` names those that are waiting for their scenes, and so aren't in line.
+// running. `held` names those that are passed over for their scenes, and so aren't in line.
 pub fn replans(
   queue: Queue,
   workers: Int,

@@ -165,7 +165,7 @@ fn Attempt.judge(
       conclude(@draft, run, took, none)
     :changed => conclude(@draft, run, took, :scene_changed)
     // There's no telling what the render read, or whether it failed for lack of its scene.
-    :as_submitted(_) | :being_read | :unreadable(_) => :interrupted
+    :as_submitted(_) | :being_read(_) | :unreadable(_) => :interrupted
   }
 }
 

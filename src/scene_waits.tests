@@ -61,6 +61,20 @@ test "a scene that keeps being touched isn't waited for again" {
   })
 }
 
+test "a shot is passed over if its scene is touched again or taken away during the wait" {
+  is_taken = each(false, true)
+  with_machine(() => {
+    submit_hero_and_walk()
+    wait(0.5s)
+    touch("scenes/a")
+    wait(1s)
+    expect strip("hero") == "wwwwwwww" and strip("walk") == "wwwwwwww"
+    if is_taken { rename("scenes/a", "away") } else { touch("scenes/a") }
+    wait(0.8s)
+    expect turns() == ["hero", "walk"]
+  })
+}
+
 test "a scene that's missing isn't waited for" {
   with_machine(() => {
     submit_hero_and_walk()

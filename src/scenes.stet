@@ -17,7 +17,20 @@ pub type Scenes {
 type Arrival { scene: Text, mark: Mark }
 
 // What a look at a shot's scene finds.
-pub type Verdict = as_submitted(Sighting) | changed | being_read | unreadable(reason: Text)
+pub type Verdict =
+  | as_submitted(Sighting)
+  | changed
+  | being_read(Sighting?)  // none if it was touched during the look
+  | unreadable(reason: Text)
+
+// The scene's file, if that is or may turn out to be as it was submitted.
+pub fn Verdict.sighting(self) -> Sighting? {
+  match self {
+    :as_submitted(sighting) => sighting
+    :being_read(sighting) => sighting
+    :changed | :unreadable(_) => none
+  }
+}
 
 pub fn Scenes.new(take folder: Path) -> Scenes { Scenes { folder } }
 
@@ -62,7 +75,7 @@ pub fn Scenes.check(edit self, shot: Shot) -> Verdict {
   }
 
   @compare(shot.order.scene, shot.stamp) catch e {
-    if e.reason is :changed { :being_read } else { :unreadable("{e.reason}") }
+    if e.reason is :changed { :being_read(none) } else { :unreadable("{e.reason}") }
   }
 }
 
@@ -70,15 +83,15 @@ fn Scenes.compare(edit self, scene: SceneName, stamp: SceneStamp) -> Verdict {
   path = path_of(@folder, scene)
   mark = mark_of(path)
   is_same = if stamp.digest is some(submitted) {
-    submitted == (@digests.of(scene, path, mark) else return :being_read)
+    submitted == (@digests.of(scene, path, mark) else return :being_read(@sight(scene, mark)))
   } else {
     mark.size == stamp.size and mark.modified == stamp.modified
   }
 
-  if is_same { :as_submitted(Sighting { mark, route: @route_to(scene) }) } else { :changed }
+  if is_same { :as_submitted(@sight(scene, mark)) } else { :changed }
 }
 
-fn Scenes.route_to(self, scene: SceneName) -> List<Step> {
+fn Scenes.sight(self, scene: SceneName, mark: Mark) -> Sighting {
   var route: List<Step> = [Step.at(@folder, follow: true)], names = List<Str>()
   for name in scene.split('/') {
     names.push(name)
@@ -87,7 +100,7 @@ fn Scenes.route_to(self, scene: SceneName) -> List<Step> {
     route.push(Step.at(path_of(@folder, names.join("/")), follow: false))
   }
 
-  route
+  Sighting { mark, route }
 }
 
 // Reads until one of the scenes is done. Canceling this loses nothing.

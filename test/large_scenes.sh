@@ -1,6 +1,6 @@
 #!/bin/sh
-# Checks that a large scene is read once, and holds up nobody else while it is. It runs the built
-# program, $PROGRAM, in an empty folder. The scenes are sparse, and take no room.
+# Checks that a large scene is read once, and holds up nobody else for more than one wait. It runs
+# the built program, $PROGRAM, in an empty folder. The scenes are sparse, and take no room.
 set -eu
 export FRAMES_QUEUE=q
 
@@ -36,12 +36,15 @@ within 60 grep -qs listening daemon.log
 "$PROGRAM" submit walk a --frames 1-50 --by 10m
 within 10 has walk 50 finished
 
-# While one vast scene is being submitted, and a queued one is being read again, a third shot runs.
+# While one vast scene is being submitted, and a queued one is being read again, a third shot runs
+# once the worker has waited its 30 seconds.
 "$PROGRAM" submit vast vast --frames 1 --by 10m 2> refusal &
 "$PROGRAM" submit grows grows --frames 1001 --by 10m --priority 90
 within 10 grep -q "waiting for the scene of grows" daemon.log
 timeout 10 "$PROGRAM" submit hero b --frames 1-4 --by 1h
-within 10 has hero 4 finished
+sleep 15
+has hero 4 waiting
+within 20 has hero 4 finished
 has grows 1 waiting
 
 touch scenes/vast

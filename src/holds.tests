@@ -1,0 +1,73 @@
+import system { FileTime }
+import tasks
+import ./marks { Mark }
+import ./samples { order, submission }
+
+fn shot(name: Str) -> Shot { Shot.new(submission(order(name, 1)), 1) }
+
+// A scene that has been touched this many times.
+fn touched(times: Int) -> Sighting {
+  time = FileTime.from_seconds(times)
+  Sighting { mark: Mark { device: 1, inode: 1, size: 1, modified: time, changed: time }, route: [] }
+}
+
+test "workers wait for thirty seconds, however many shots have that scene" {
+  var holds = Holds.new()
+  holds.add(shot("a"), :being_read(touched(1)))
+  _ = tasks.sleep(5m)  // No worker is free.
+  expect holds.passed_over().is_empty() and holds.wait_for("a")
+  _ = tasks.sleep(29.9s)
+  expect holds.passed_over().is_empty() and holds.wait_for("a")
+  _ = tasks.sleep(0.1s)
+  expect holds.passed_over().has("a")
+
+  holds.add(shot("b"), :being_read(touched(1)))
+  holds.add(shot("c"), :being_read(touched(2)))
+  expect not holds.wait_for("b") and holds.wait_for("c")
+}
+
+type Few = Int where 0 <= it <= 3
+
+type Event =
+  | found_whole(touches: Few)
+  | found_unread(touches: Few)
+  | found_missing
+  | seconds_pass(Few)
+
+test "whatever is found of a scene, it's waited for once between finished frames" (
+  spells: [List<Event>; 2],
+) {
+  var holds = Holds.new(), touches = 0
+  for events in spells {
+    var began: MonotonicTime? = none, is_over = false
+    touches += 1
+    holds.add(shot("a"), :being_read(touched(touches)))
+    for event in events {
+      if not holds.passed_over().has("a") and holds.wait_for("a") {
+        began = began else Clock.monotonic()
+        expect not is_over and Clock.monotonic() - (began else Clock.monotonic()) < 30s
+      } else {
+        expect began is not none
+      }
+
+      match event {
+        :found_whole(more) | :found_unread(more) => {
+          touches += more
+          if more > 0 { is_over = true }
+          now_seen = touched(touches)
+          holds.add(
+            shot("a"),
+            if event is :found_whole(_) { :as_submitted(now_seen) } else { :being_read(now_seen) },
+          )
+        }
+        :found_missing => {
+          is_over = true
+          holds.add(shot("a"), :unreadable("it's missing"))
+        }
+        :seconds_pass(count) => { _ = tasks.sleep(7s * count) }
+      }
+    }
+
+    holds.note_finished_frame("a")
+  }
+}
