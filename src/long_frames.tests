@@ -437,3 +437,19 @@ test "extra frames leave an important shot time for its long frames, which worke
     expect strip("crowd").bytes.chunks(2).all(letters => letters[0] == 'f')
   })
 }
+
+test "a hopeless shot's samples don't cost an important one its review" {
+  thinning = each("--every-frame", "")
+  with_machine(() => {
+    write_file("scenes/slow", "6s")
+    write_file("scenes/quick", "400ms")
+    _ = start_daemon("--notify mail", "number")
+    _ = frames("submit crowd slow --frames 1-32 --by 40s --priority 0")
+    wait(5s)
+    _ = frames("submit hero quick --frames 1-24 --by 14s --priority 100 {thinning}")
+    wait(13.5s)
+    expect strip("hero") == "f".repeat(24) and not mail().any(line => line.starts_with("hero"))
+    rendered = read_file("rendered") else ""
+    expect rendered.lines()[..25].filter(name => name.starts_with("crowd")) == ["crowd.0001.exr"]
+  })
+}
