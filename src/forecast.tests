@@ -95,11 +95,26 @@ fn Night.replan(edit self, workers: Int, now: Moment) {
   }
 }
 
+// Whether a shot that's on time, and due by `end`, has a frame waiting that it needs for review.
+fn has_promise_waiting(queue: Queue, now: Moment, end: Moment) -> Bool {
+  queue.shots.any((_, shot) => {
+    now < shot.order.deadline <= end
+      and not shot.plan.is_late()
+      and spacing.next_frame(shot) is some(offset)
+      and (shot.order.needs_every_frame or offset % 4 == 0)
+  })
+}
+
 fn Night.start(edit self, job: Job, workers: Int, now: Moment) {
   // No shot gets more than it needs for review out of time that another has been promised.
   shot = @queue.shots[job.name]
   if not shot.order.needs_every_frame and (job.frame - 1) % 4 != 0 {
     expect promises_fit(@queue, workers, now)
+  }
+
+  // A late shot gets only what's left, once there's a frame to judge it by.
+  if shot.plan.is_late() and is_timed(shot) {
+    expect not has_promise_waiting(@queue, now, shot.order.deadline)
   }
 
   were_plans_waiting = is_sampling(@queue, now)
@@ -374,6 +389,37 @@ test "no shot loses frames to ones that are no more important, and can wait for 
 
   tonight = busy_evening(seed, workers, is_steady: true)
   check_reviews(tonight.map(cost => Costed { ..cost, submitted: evening }), workers, later)
+}
+
+test "however long a shot's samples take, they cost nothing to one that's due in its first half" (
+  seed: u32,
+  workers: Workers,
+  is_whole: Bool,
+) {
+  var dice = random.new(seed)
+  each_takes = 10m * (1 + dice.below(12))
+  var crowd = costed("crowd", 1 + dice.below(200), 0, each_takes)
+
+  // It comes while crowd's first frames are running, and fits in the time that they leave.
+  deadline = evening + 4h + 10m * dice.below(6)
+  usable = (deadline - (evening + each_takes)) * workers * (30 + dice.below(50)) / 100
+  var hero = costed("hero", 60, 100, usable / 60)
+  hero.submitted = evening + 5m
+  hero.order.deadline = deadline
+  hero.order.needs_every_frame = is_whole
+
+  // If crowd can be done at all, what it needs for review comes before hero's extra frames.
+  if not is_whole and each_takes * crowd.order.range.size() / 4 < 10h * workers {
+    crowd.order.range.last = 4 * (10h * workers).ms() / each_takes.ms() + 8
+  }
+
+  var still = costed("still", 1, [0, 100][dice.below(2)], 1m)
+  still.submitted = hero.submitted
+  still.order.deadline = evening + 5h + 30m * dice.below(14)
+
+  night =
+    play([crowd, hero, still].map(cost => Costed { ..cost, is_steady: true }), workers, deadline)
+  expect night.spacing_of("hero") == 1 and night.queue.shots["hero"].notices.is_empty()
 }
 
 test "an important shot that's due days later doesn't lose frames to tonight's extra ones" (

@@ -38,8 +38,8 @@ fn time_held(shot: Shot, now: Moment, end: Moment) -> Duration {
   held
 }
 
-// The spacing that `other` may have before `thinned` gets more, or none if it may only have
-// samples.
+// The spacing that `other` may have before `thinned` gets more, or none if it's owed
+// nothing.
 fn step_owed(other: Shot, thinned: Shot) -> Int? {
   least = if other.order.needs_every_frame { 1 } else { 4 }
 
@@ -58,8 +58,11 @@ fn time_needed(queue: Queue, thinned: Shot, now: Moment, end: Moment) -> Duratio
   for _, shot in queue.shots {
     owed = if now < shot.order.deadline <= end { step_owed(shot, thinned) } else { none }
     needed += time_held(shot, now, end)
+
+    // A late shot gets only what's left, however long its samples would take.
+    has_samples = not (shot.plan.is_late() and is_timed(shot))
     needed += time_for(shot, now, offset => {
-      spacing.is_sample(shot, offset) or (owed is some(step) and offset % step == 0)
+      (has_samples and spacing.is_sample(shot, offset)) or (owed is some(step) and offset % step == 0)
     })
   }
 
