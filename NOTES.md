@@ -33,9 +33,10 @@ None.
 - A less important shot may still get every frame, if that fits in time that's too short to be of use to a more important one.
 - A plan is kept while it leaves 5% of the time before each deadline spare. A finer one needs 10%.
 - Workers can't share a frame. So a shot's extra frames also have to leave time for the longest frame of a shot that's due later to run alone, if that shot is more important or needs the frame for review.
-- A shot's samples go ahead of other shots' frames, but not of those that are due in the first half of its time. Its first frame still goes before a less important shot's extra frames, and before a shot that has missed its deadline, so many important shots for next week can thin tonight's.
+- A shot's samples go ahead of other shots' frames, but not of those that are due in the first half of its time, however long they would take. They only thin such a shot as a part of their own shot's least, or for a more important shot that they go ahead of. Its first frame still goes before a less important shot's extra frames, and before a shot that has missed its deadline, so many important shots for next week can thin tonight's.
 - Plans don't change while samples are next in line, for at most the first quarter of a shot's time. Samples that have started hold up no other shot. In that quarter, their own shot's plan waits until one has been timed or a worker is free.
-- A shot whose least won't fit is late. It gets what's left after the other shots' least and the more important shots' extra frames.
+- A shot whose least won't fit is late. It gets what's left after the other shots' least and the more important shots' extra frames. So its samples wait like its other frames, except for its first frame while none has been timed.
+- Whether a shot's least fits doesn't depend on which samples go ahead of it. If those then use up its time, it's found to be late once they've started.
 - A shot that misses its deadline is late from that moment, even while samples are next in line. Failed frames don't make it late, and nor does a running frame that its spacing leaves out.
 - While the journal can't be written, a shot that misses its deadline is listed as late, but its notice waits until it can be saved.
 - Before its deadline, a shot isn't found to be late for its own running frames. But one that's already late stays so while they're all that's left, unless a finer spacing fits.

@@ -115,7 +115,7 @@ The proofs are about the running daemon, and mostly say what it never does. For 
 16. **Whole amendments.** If the daemon says that an amendment is done, the shot has all of its terms, and the same version, scene and owner. If it refuses, the queue is as it was. But one that's refused because the disk failed may still take effect after a restart.
 
 ## What's only tested
-- The estimates, the order of frames and the planner, alone and in drawn nights whose shots come at different times. What's promised fits, also beside frames that run long. A shot isn't thinned, or left thinned, needlessly or for a less important one's extra frames. The nights end with something to watch. Those nights use a copy of the daemon's loop, and a few fixed ones use the daemon. Some have a shot whose frames crash or take hours, or shots that aren't due for days. A deadline can still be missed if the estimates are wrong, or if the long frames that shots need for review don't divide evenly among the workers.
+- The estimates, the order of frames and the planner, alone and in drawn nights whose shots come at different times. What's promised fits, also beside frames that run long. A shot isn't thinned, or left thinned, needlessly or for a less important one's extra frames. The nights end with something to watch. Those nights use a copy of the daemon's loop, and a few fixed ones use the daemon. Some have a shot whose frames crash or take hours, one whose samples can't be done in its time, or shots that aren't due for days. A deadline can still be missed if the estimates are wrong, or if the long frames that shots need for review don't divide evenly among the workers.
 - Accidents with files: scenes that are touched, saved over or taken away, obstacles to a log, and finished frames that are deleted, emptied or hidden before a `retry`. test/ also tries scenes of a gigabyte and more.
 - Ranges that change in drawn orders, while frames run, between kills, from several callers at once and under disk faults. test/ also tries the longest range.
 - Reels whose shots are replaced or given other ranges, or whose frames go while they're made, several asked for at once, and a failure or a power cut at each step of writing one. test/ also makes reels of 50,000 pictures, checks their time, their room and that `status` is answered meanwhile, and kills the daemon during one.

@@ -89,7 +89,6 @@ pub fn replans(
       estimates.frame_times(shot.frames, now) else List<RenderTime>.filled(shot.frames.size, 0s)
     machine.running.append(time_left_running(shot, times, now))
     if is_open(shot, now) or eased.has(name) {
-      machine.samples.append(waiting_samples(shot, times, now))
       demands.push(demand_of(shot, times, now))
       names.push(name)
     }
@@ -158,7 +157,7 @@ pub fn is_sampling(queue: Queue, now: Moment, held: Set<Text> = Set()) -> Bool {
 // Samples are a shot's most widely spaced frames, so one that's waiting goes before its others.
 fn has_sample_next(shot: Shot) -> Bool {
   for offset in 0..shot.frames.size by spacing.between_samples(shot.frames.size) {
-    if shot.status(offset) is :waiting { return true }
+    if shot.status(offset) is :waiting { return schedule.may_go_ahead(shot, offset) }
   }
 
   false
@@ -204,13 +203,12 @@ fn demand_of(shot: Shot, times: [RenderTime], now: Moment) -> Demand {
     deadline: shot.order.deadline,
     needs_every_frame: shot.order.needs_every_frame,
     current: shot.plan,
+    samples: waiting_samples(shot, times, now),
   }
 
   for offset, frame in shot.frames {
     if frame is not :pending { continue }
-    edit pass = if schedule.sample_due(shot, offset, now) is not none {
-      demand.samples
-    } else if Stride.every_fourth.includes(offset) {
+    edit pass = if Stride.every_fourth.includes(offset) {
       demand.fourths
     } else if Stride.every_second.includes(offset) {
       demand.seconds

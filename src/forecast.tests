@@ -419,7 +419,13 @@ test "however long a shot's samples take, they cost nothing to one that's due in
 
   night =
     play([crowd, hero, still].map(cost => Costed { ..cost, is_steady: true }), workers, deadline)
-  expect night.spacing_of("hero") == 1 and night.queue.shots["hero"].notices.is_empty()
+  expect night.spacing_of("hero") == 1
+
+  // Until one of crowd's frames has been timed, it may seem that it can be done.
+  for notice in night.queue.shots["hero"].notices {
+    :replanned(plan) = notice.news else continue
+    expect plan == Plan {} or (not plan.is_late() and notice.at < evening + each_takes)
+  }
 }
 
 test "an important shot that's due days later doesn't lose frames to tonight's extra ones" (

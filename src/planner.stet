@@ -4,6 +4,9 @@
 // all of them if it needs that. Then the shots are filled in, most important first, for as long as
 // that leaves every deadline met. A shot that has missed its deadline keeps its stride, and gets
 // only what nobody else needs.
+//
+// Samples are a part of their own shot's least, so they make no other shot late here, and a late
+// shot's cost nobody anything. The rest leave less time for the extra frames that they go ahead of.
 import ./plans { Outlook, Plan, Stride }
 import ./shots { Priority }
 
@@ -27,28 +30,23 @@ fn Work.plus(self, other: Work) -> Work {
   }
 }
 
-// What one shot has left to do. Each frame is in the first of the four passes that has it.
+// What one shot has left to do. Each frame is in the first of the three passes that has it.
 pub data Demand {
   priority: Priority,
   deadline: Moment,
   needs_every_frame: Bool,
   current: Plan,
-  samples: Work = Work {},
   fourths: Work = Work {},
   seconds: Work = Work {},
   rest: Work = Work {},
+  samples: List<Sample> = [],  // these are among the fourths too
 }
 
-// A frame that goes ahead of all the work that's due later, whatever the plan is.
+// A frame that goes ahead of all the work that's due later, unless its shot is late.
 pub data Sample { due: Moment, time: Duration }
 
 // `running` has the time that each running frame has left.
-pub data Machine {
-  now: Moment,
-  workers: Int,
-  running: List<Duration> = [],
-  samples: List<Sample> = [],
-}
+pub data Machine { now: Moment, workers: Int, running: List<Duration> = [] }
 
 // Returns a plan for each demand. Of two that are equally important, the earlier one is favored.
 pub fn plan(demands: [Demand], machine: Machine) -> List<Plan> {
@@ -69,7 +67,10 @@ pub fn plan(demands: [Demand], machine: Machine) -> List<Plan> {
     if not budget.admit(demands[at]) { chosen[at].outlook = :crowded_out }
   }
 
-  for at in live { budget.hold_tail(demands[at], chosen[at]) }
+  for at in live {
+    budget.hold_tail(demands[at], chosen[at])
+    budget.put_samples_ahead(demands[at], chosen[at])
+  }
 
   // Equally important shots all get every second frame before any of them gets every frame.
   for equals in live.chunks_by(at => demands[at].priority) {
@@ -79,7 +80,10 @@ pub fn plan(demands: [Demand], machine: Machine) -> List<Plan> {
 
     for at in equals { budget.fill_in(demands[at], edit chosen[at], :every_fourth) }
     for at in equals { budget.fill_in(demands[at], edit chosen[at], :every_second) }
-    for at in equals { budget.hold_tail(demands[at], chosen[at]) }
+    for at in equals {
+      budget.hold_tail(demands[at], chosen[at])
+      budget.hold_sample_time(demands[at], chosen[at])
+    }
   }
 
   overdue = ranked.filter(at => demands[at].deadline <= machine.now)
@@ -99,13 +103,11 @@ fn thinnest(demand: Demand) -> Stride {
   if demand.needs_every_frame { :every_frame } else { :every_fourth }
 }
 
-// The time for a shot's samples is left out, since it's counted among the machine's.
 fn work_at(demand: Demand, stride: Stride) -> Work {
-  least = Work { ..demand.samples, time: 0s }.plus(demand.fourths)
   match stride {
-    :every_fourth => least
-    :every_second => least.plus(demand.seconds)
-    :every_frame => least.plus(demand.seconds).plus(demand.rest)
+    :every_fourth => demand.fourths
+    :every_second => demand.fourths.plus(demand.seconds)
+    :every_frame => demand.fourths.plus(demand.seconds).plus(demand.rest)
   }
 }
 
@@ -113,8 +115,16 @@ fn work_at(demand: Demand, stride: Stride) -> Work {
 fn essentials(demand: Demand) -> Work { work_at(demand, thinnest(demand)) }
 
 // All the workers' time before one deadline, and how much of it nothing has been planned for.
-// `tail` is how much may be lost at the end, while one worker is on the last frame.
-type Window { end: Moment, total: Duration, unplanned: Duration, tail: Duration = 0s }
+// `tail` is how much may be lost at the end, while one worker is on the last frame. `samples` is
+// how much will go to those of shots that are due later, which only holds up the work that's due at
+// `end`.
+type Window {
+  end: Moment,
+  total: Duration,
+  unplanned: Duration,
+  tail: Duration = 0s,
+  samples: Duration = 0s,
+}
 
 type Budget { now: Moment, workers: Int, windows: List<Window> }
 
@@ -128,9 +138,7 @@ fn Budget.new(demands: [Demand], machine: Machine) -> Budget {
     Window { end, total, unplanned }
   })
 
-  var budget = Budget { now: machine.now, workers: machine.workers, windows }
-  for sample in machine.samples { budget.spend(sample.time, sample.due) }
-  budget
+  Budget { now: machine.now, workers: machine.workers, windows }
 }
 
 // Work that's due at one deadline also uses up the time before every later one.
@@ -150,12 +158,29 @@ fn Budget.hold_tail(edit self, demand: Demand, chosen: Plan) {
   }
 }
 
+fn Budget.put_samples_ahead(edit self, demand: Demand, chosen: Plan) {
+  if chosen.is_late() { return }
+  for sample in demand.samples {
+    for edit window in @windows {
+      if sample.due <= window.end < demand.deadline { window.samples += sample.time }
+    }
+  }
+}
+
+// Whatever is planned from now on has to leave time for the samples that go ahead of this shot too.
+fn Budget.hold_sample_time(edit self, demand: Demand, chosen: Plan) {
+  if chosen.is_late() { return }
+  for edit window in @windows {
+    if window.end == demand.deadline { window.unplanned -= replace(edit window.samples, 0s) }
+  }
+}
+
 fn Budget.spare(self, deadline: Moment, percent_held: Int) -> Duration {
   var least = forever
   for window in @windows {
     if window.end < deadline { continue }
-    tail = if window.end > deadline { window.tail } else { 0s }
-    least = min(least, window.unplanned - window.total / 100 * percent_held - tail)
+    lost = if window.end > deadline { window.tail } else { window.samples }
+    least = min(least, window.unplanned - window.total / 100 * percent_held - lost)
   }
 
   least

@@ -23,13 +23,8 @@ fn whole_shot(hours: Int, priority: Int = 50) -> Demand {
   Demand { ..shot(hours, priority), needs_every_frame: true }
 }
 
-fn decide(
-  demands: [Demand],
-  workers: Int = 1,
-  running: [Duration] = [],
-  samples: [Sample] = [],
-) -> Text {
-  chosen = plan(demands, Machine { now: evening, workers, running, samples })
+fn decide(demands: [Demand], workers: Int = 1, running: [Duration] = []) -> Text {
+  chosen = plan(demands, Machine { now: evening, workers, running })
   chosen.map(one => if one.is_late() { one.outlook.name } else { "{one.stride.step}" }).join(" ")
 }
 
@@ -61,10 +56,30 @@ test "an early shot makes room for a more important one that's due later" {
   expect decide([shot(5, 10), later]) == "2 1"
 }
 
+// An unimportant shot that's due in twenty hours, and has only a sample left.
+fn sampled(time: Duration, due: Duration) -> Demand {
+  Demand {
+    ..shot(0, 0),
+    deadline: evening + 20h,
+    fourths: work(1, time),
+    samples: [Sample { due: evening + due, time }],
+  }
+}
+
 test "running frames and samples take time too" {
   expect decide([shot(9)], running: [1h]) == "2"
-  expect decide([shot(9)], samples: [Sample { due: evening + 1h, time: 1h }]) == "2"
-  expect decide([shot(9)], samples: [Sample { due: evening + 11h, time: 1h }]) == "1"
+  expect decide([shot(9), sampled(1h, due: 1h)]) == "2 1"
+  expect decide([shot(9), sampled(1h, due: 11h)]) == "1 1"
+}
+
+test "a late shot's samples take nothing from the others" {
+  expect decide([shot(9), sampled(30h, due: each(1h, 11h))]) == "1 crowded_out"
+}
+
+test "samples that wait for a shot only thin it for a more important one that they go ahead of" {
+  sooner = Demand { ..shot(4, 50), deadline: evening + 5h }
+  expect decide([sooner, whole_shot(2, 10), sampled(5h, due: 8h)]) == "1 1 1"
+  expect decide([sooner, whole_shot(2, 90), sampled(5h, due: 8h)]) == "2 1 1"
 }
 
 test "more workers don't help a frame that's longer than the night" {

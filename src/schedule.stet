@@ -1,4 +1,5 @@
 // Chooses the frame that a free worker renders next.
+import ./estimates
 import ./plans { Stride }
 import ./shots { FrameNumber, Shot }
 import ./spacing
@@ -22,6 +23,12 @@ pub fn sample_due(shot: Shot, offset: Size, now: Moment) -> Moment? {
   if not spacing.is_sample(shot, offset) or now >= cutoff { return none }
   gaps = spacing.widest(offset) / spacing.between_samples(shot.frames.size)
   samples_due(shot) - quarter(shot) + quarter(shot) / min(gaps, spacing.max_samples)
+}
+
+// A late shot gets only what's left, so its samples wait like its other frames. But it still needs
+// a first frame to be judged by.
+pub fn may_go_ahead(shot: Shot, offset: Size) -> Bool {
+  not shot.plan.is_late() or (offset == 0 and not estimates.has_timed_frame(shot.frames))
 }
 
 // A shot's next frame, and its place in line. The fields are compared in order, and less is sooner.
@@ -48,7 +55,7 @@ pub fn due(shot: Shot, now: Moment) -> Moment {
 
 fn turn_of(shot: Shot, now: Moment) -> Turn? {
   offset = try spacing.next_frame(shot)
-  due_as_sample = sample_due(shot, offset, now)
+  due_as_sample = if may_go_ahead(shot, offset) { sample_due(shot, offset, now) } else { none }
   is_essential = shot.order.needs_every_frame or Stride.every_fourth.includes(offset)
   Turn {
     is_crowded_out: shot.plan.outlook is :crowded_out and due_as_sample is none,

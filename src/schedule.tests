@@ -32,6 +32,15 @@ test "next week's first frame only goes before tonight's extra ones if it's more
   expect starts([important, order("a", 5)]) == "a0 a4 b0 a2 a1 a3 b4 b2 b1 b3"
 }
 
+test "a late shot's samples wait for another's frames, but for the first if none has been timed" {
+  (letters, first_started) = each(("fwwww", "hero"), ("wwwwf", "hero"), ("wwwww", "crowd"))
+  var queue = samples.queue_of([("crowd", letters), ("hero", "fwwwf")])
+  queue.apply(:amended_at("hero", shots.Amendment { needs_every_frame: true }, evening))
+  expect next_job(queue, evening)?.name == "crowd"
+  queue.apply(:planned("crowd", plans.Plan { outlook: each(:late, :crowded_out) }, evening))
+  expect next_job(queue, evening)?.name == first_started
+}
+
 test "shots that are equally important fill in together" {
   expect starts([order("a", 4), order("b", 4)]) == "a0 b0 a2 b2 a1 a3 b1 b3"
 }

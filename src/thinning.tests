@@ -62,7 +62,8 @@ fn time_needed(queue: Queue, thinned: Shot, now: Moment, end: Moment) -> Duratio
     // A late shot gets only what's left, however long its samples would take.
     has_samples = not (shot.plan.is_late() and is_timed(shot))
     needed += time_for(shot, now, offset => {
-      (has_samples and spacing.is_sample(shot, offset)) or (owed is some(step) and offset % step == 0)
+      (has_samples and spacing.is_sample(shot, offset))
+        or (owed is some(step) and offset % step == 0)
     })
   }
 
