@@ -1,0 +1,51 @@
+// What becomes of a shot that was late once, and has finished.
+import server/scenarios { HostProcess, read_file, wait, write_file }
+import ./studio { frames, start_daemon, strip, with_machine }
+import ./walk { notices }
+
+with scenarios
+
+const options = "--notify mail"
+const late = "every frame is planned, but won't be done by the deadline"
+
+fn is_listed_late() -> Bool { frames("status").contains(", late") }
+
+fn with_finished_late_shot(scene: fn(HostProcess)) {
+  with_machine(() => {
+    write_file("scenes/s", "2s")
+    daemon = start_daemon(options)
+    _ = frames("submit walk s --frames 5 --by 1s --every-frame")
+    wait(3s)
+    expect strip("walk") == "f" and notices() == [late]
+    scene(daemon)
+  })
+}
+
+fn restart() {
+  scenarios.kill()
+  _ = start_daemon(options)
+}
+
+test "an owner is told again if their shot gains frames and misses its new deadline" {
+  has_restart = each(false, true)
+  with_finished_late_shot(_ => {
+    _ = frames("amend walk --by 6s")
+    if has_restart { restart() }
+    _ = frames("amend walk --frames 5-12")
+    wait(7s)
+    expect is_listed_late() and notices() == [late, late]
+    expect read_file("mailbox") == "to root: walk v1: {late}\n".repeat(2)
+  })
+}
+
+test "a shot that gains a frame with hours to go isn't late" {
+  (is_sampling, is_retried) = (each(true, false), each(false, true))
+  with_finished_late_shot(_ => {
+    if is_sampling { _ = frames("submit crowd a.scene --frames 1-40 --by 4h") }
+    _ = frames("amend walk --by 8h")
+    if is_retried { scenarios.remove_file(walk.frame_file(5)) }
+    _ = frames(if is_retried { "retry walk" } else { "amend walk --frames 4-5" })
+    expect strip("walk").has(if is_sampling { 'w' } else { 'r' })
+    expect scenarios.consistently(3s, () => not is_listed_late()) and notices() == [late]
+  })
+}
