@@ -233,6 +233,13 @@ fn Daemon.replan(edit self, now: Moment) {
     every _, shot in @store.queue.shots { not forecast.has_missed_unnoticed(shot, now) }
   }
 
+  // A shot with nothing left to render and its deadline ahead is on time.
+  claim if succeeds {
+    every _, shot in @store.queue.shots {
+      shot.order.deadline <= now or shot.has_planned_frames_left() or not shot.plan.is_late()
+    }
+  }
+
   @record_missed_reviews(now)
   spec planned = @store.queue
   held = @holds.passed_over()

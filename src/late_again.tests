@@ -49,3 +49,45 @@ test "a shot that gains a frame with hours to go isn't late" {
     expect scenarios.consistently(3s, () => not is_listed_late()) and notices() == [late]
   })
 }
+
+type Few = Int where 1 <= it <= 9
+type Step = due_in(seconds: Few) | due_tomorrow | range_to(more: Few) | redone | restarted | idle
+
+test "whatever is done to a shot, its owner is told of each deadline that it was on time for" (
+  steps: [(Step, Few); 8],
+) {
+  set_time_limit(120s)
+  with_finished_late_shot(_ => {
+    var deadline = Clock.now() - 2s
+    var told_when_on_time: Size? = none
+    for (step, seconds) in steps {
+      match step {
+        :due_in(_) | :due_tomorrow => {
+          time = if step is :due_in(count) { 1s * count } else { 24h }
+          deadline = Clock.now() + time
+          _ = frames("amend walk --by {time.ms()}ms")
+        }
+        :range_to(more) => { _ = frames("amend walk --frames 5-{5 + more / 2}") }
+        :redone => {
+          if read_file(walk.frame_file(5)) is not none { scenarios.remove_file(walk.frame_file(5)) }
+          _ = frames("retry walk")
+        }
+        :restarted => restart()
+        :idle => {}
+      }
+
+      for _ in 0..seconds {
+        (told, is_late) = (notices().count(notice => notice == late), is_listed_late())
+        if is_late {
+          expect deadline - Clock.now() < 1h
+          expect told_when_on_time is not some(before)
+            or notices().count(notice => notice == late) > before
+        } else if Clock.now() < deadline {
+          told_when_on_time = told
+        }
+
+        wait(0.7s)
+      }
+    }
+  })
+}
