@@ -11,7 +11,7 @@ None.
 5. My shot is only thinned when the night looks too short, to every second or fourth frame, and never to give a less important shot more than it needs for review, going by what the queue knows at the time, whatever else is running.
 6. If my shot is thinned, I'm told.
 7. Once the queue has accepted my shot or listed a frame as finished, a crash or a power cut doesn't lose it, and no other animator can replace or remove it.
-8. If my shot's planned frames are still running or waiting at its deadline, it's listed as late, and I'm told.
+8. If my shot's planned frames are still running or waiting at its deadline, it's listed as late, and I'm told. If it has been on time since it was last late, I'm told again.
 9. A frame that was rendered from other contents than the scene that I submitted never counts as finished.
 10. Trouble with one shot's scene or logs never keeps a free worker from another shot, beyond one wait of 30 seconds at most.
 11. `retry` never takes back a finished frame whose file is there and isn't empty.
@@ -41,6 +41,7 @@ None.
 - While the journal can't be written, a shot that misses its deadline is listed as late, but its notice waits until it can be saved.
 - Before its deadline, a shot isn't found to be late for its own running frames. But one that's already late stays so while they're all that's left, unless a finer spacing fits.
 - A late shot that's given a later deadline or a shorter range is judged afresh at once, even while samples are next in line. If all that's left is running, it's on time unless its timed frames say that it will end too late.
+- There's no notice when a late shot is on time again just because it has nothing left to render. One amendment that gives it both a later deadline and more frames doesn't make it on time in between.
 - An owner is told once that a shot is late, also across a restart, unless it has been on time in between. But the notice of a late shot's new spacing says so again.
 - After its deadline a shot's spacing is fixed. Its waiting frames rank as if due in 24 hours, and get only spare time.
 - A restart forgets how long the running frames had taken. So a shot with no timed frame that was only expected to be late may be called on time again for a while.

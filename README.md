@@ -68,7 +68,7 @@ Other programs can use the socket too. Each connection carries one line of JSON 
 ## How it decides
 Each shot starts with up to eight widely spaced frames, and then the gaps are halved, so no sample is wasted if it's thinned. A shot that isn't due for days is sampled after tonight's. A frame's time is estimated from the nearest timed frames on either side. Nobody can know how long a frame will take while none of its shot's frames has been timed, so the queue guesses: it expects such a frame to keep its worker for as long again as it has run so far. Every shot is first given what it needs for review, which is every fourth frame, or all of them with `--every-frame`. The rest of the night goes to the most important shots first. The plan is made again as frames finish, so a thinned shot can get its frames back.
 
-A shot is late if a frame of its planned spacing is still running or waiting at its deadline, and sooner than that if the estimates say that the least it needs won't fit. `status` then says "late" until those frames have ended, and its owner gets a notice. No render is stopped for a deadline. NOTES.md has the finer rules.
+A shot is late if a frame of its planned spacing is still running or waiting at its deadline, and sooner than that if the estimates say that the least it needs won't fit. `status` then says "late" until those frames have ended, and its owner gets a notice. A shot with nothing left to render and its deadline ahead is on time, so if it gains frames and is late again, there's another notice. No render is stopped for a deadline. NOTES.md has the finer rules.
 
 ## What's proved
 The numbers are those of the rules in NOTES.md. The journal is the file in which the daemon saves each change to the queue.
@@ -95,8 +95,8 @@ The proofs are about the running daemon, and mostly say what it never does. For 
    - Only a request replaces, amends, retries or removes a shot. It changes just the shot that it names, and nobody else's unless it's from the operator. A shot's owner is never refused as a stranger.
    - A caller is the account that the kernel reports, and only root or the daemon's user is the operator. That two callers' requests aren't mixed up is only tested.
 8. **Deadlines.**
-   - `status` has every shot. It says "late" just if the shot has a planned frame running or waiting, and either its deadline has come or the latest notice of its plan says that it's late.
-   - Whenever the daemon has saved its plans, each shot that's past its deadline with such a frame has that notice. **But the notice may be about an earlier deadline.** So it isn't proved that you're told of each missed review, or that "late" is still true (see REVIEWS.md).
+   - `status` has every shot. It says "late" just if the shot has a planned frame running or waiting, and either its deadline has come or it's marked as late. The latest notice of a marked shot's plan says so, and there's a new one each time that it's marked.
+   - Whenever the daemon has saved its plans, each shot that's past its deadline with such a frame is marked, and none is that has no such frame and its deadline ahead. So that shot's owner is told if it's late again. That this also holds when two requests are answered together is only tested, as is judging a shot that has frames left. One that stays late through a new deadline gets no second notice.
    - The daemon tries to make its plans before each sleep, and means to wake by the next deadline. That it really wakes then is only tested.
 9. **Scenes.** A render only finishes if its scene has the checksum that it was submitted with, and the scene's file has the same inode, size and times as when the render began. A scene is only called changed if it has another checksum. Working out the checksum, knowing when to do so again, and noticing a moved folder or link are only tested. NOTES.md says which changes can't be seen. Shots that were queued before scenes had checksums aren't covered.
 10. **Waiting for a scene.** If a scene is found to be unreadable when a render ends, that frame neither finishes nor fails. When the daemon chooses a frame, it never takes one of a shot that's passed over for its scene, and finds one if any other shot has one waiting. It isn't proved that it chooses promptly (see REVIEWS.md). Which shots are passed over, when workers wait for one instead and for how long, and rendering without a log are only tested.
@@ -122,7 +122,7 @@ The proofs are about the running daemon, and mostly say what it never does. For 
 - That starting a new queue deletes nothing (rule 17), in folders with drawn contents.
 - That a queue from before scenes had checksums still opens, and its shots can be given other ranges.
 - That notices that hang don't shut out the others.
-- That a missed deadline is told in time, and only once, and that a shot with frames left is judged afresh by a later deadline.
+- That a missed deadline is told in time, and only once, and that a shot with frames left is judged afresh by a later deadline. Also a late shot that finishes and is then amended, retried and restarted in drawn orders.
 - The rest of the event loop that joins the proved parts, the socket's JSON and the layout of what's printed.
 - Recovery from kills, power cuts and disk errors, on a simulated machine: an accepted shot is kept, and a frame that was listed as finished stays so and isn't rendered again. Nor does a frame fail for a shutdown that signals its render too, or while the folder of scenes is away. test/ also runs real processes and signals, and a full queue.
 - Several accounts on one socket, also at the same time, with a stand-in for the kernel's report of who they are. The real kernel is only tried with one account.

@@ -252,7 +252,35 @@ fn Daemon.replan(edit self, now: Moment) {
   }
 
   @eased.clear()
+  @record_caught_up(now)
   @notifier.send_next(@store.queue)
+}
+
+fn Daemon.record_caught_up(edit self, now: Moment) {
+  claim before Store.record(_, change) { change is :caught_up(_) }
+
+  // No shot is overlooked, and none that has missed its review is called on time.
+  claim if succeeds {
+    every _, shot in @store.queue.shots { not shot.has_caught_up(now) }
+  }
+
+  claim if succeeds {
+    every name, shot in @store.queue.shots {
+      shot.order.deadline > now or (old @store.queue).shots.get(name) == shot
+    }
+  }
+
+  names = @store.queue.shots.keys().filter(name => @store.queue.shots[name].has_caught_up(now))
+  for at, name in names {
+    invariant every other, shot in @store.queue.shots {
+      (old @store.queue).shots.get(other) is some(was)
+        and shot.order == was.order
+        and (shot == was or (names.has(other) and not shot.plan.is_late()))
+        and (not shot.has_caught_up(now) or names[at..].has(other))
+    }
+
+    @store.record(:caught_up(name))
+  }
 }
 
 fn Daemon.start(edit self, job: Job, now: Moment) {
@@ -290,7 +318,11 @@ fn Daemon.answer_calls(edit self) {
       continue
     }
 
-    answer = @answer(call.caller, call.request) catch failure {
+    answer = {
+      // The plans may not have been made since the last request, and this one may add frames.
+      if call.request.subject() is not none { @record_caught_up(Clock.now()) }
+      @answer(call.caller, call.request)
+    } catch failure {
       :refused(match failure {
         requests.Refusal(refusal) => refusal.message()
         error.Error(e) => "the queue can't be saved: {e.operator_message()}"

@@ -7,11 +7,11 @@ import ./shots { RenderTime, Shot }
 import ./spacing
 import ./state { Change, Queue }
 
-// Whether a shot is past its deadline with planned frames to go, and its latest notice doesn't say
-// so.
+// Whether a shot is past its deadline with planned frames to go, and its owner hasn't been told so
+// since it was last on time.
 pub spec fn has_missed_unnoticed(shot: Shot, now: Moment) -> Bool {
   shot.order.deadline <= now
-    and not shots.last_told(shot.notices).is_late()
+    and not (shot.plan.is_late() and shots.last_told(shot.notices).is_late())
     and shot.has_planned_frames_left()
 }
 

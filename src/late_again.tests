@@ -1,5 +1,5 @@
 // What becomes of a shot that was late once, and has finished.
-import server/scenarios { HostProcess, read_file, wait, write_file }
+import server/scenarios { read_file, wait, write_file }
 import ./studio { frames, start_daemon, strip, with_machine }
 import ./walk { notices }
 
@@ -10,14 +10,14 @@ const late = "every frame is planned, but won't be done by the deadline"
 
 fn is_listed_late() -> Bool { frames("status").contains(", late") }
 
-fn with_finished_late_shot(scene: fn(HostProcess)) {
+fn with_finished_late_shot(scene: fn()) {
   with_machine(() => {
     write_file("scenes/s", "2s")
-    daemon = start_daemon(options)
+    _ = start_daemon(options)
     _ = frames("submit walk s --frames 5 --by 1s --every-frame")
     wait(3s)
     expect strip("walk") == "f" and notices() == [late]
-    scene(daemon)
+    scene()
   })
 }
 
@@ -28,7 +28,7 @@ fn restart() {
 
 test "an owner is told again if their shot gains frames and misses its new deadline" {
   has_restart = each(false, true)
-  with_finished_late_shot(_ => {
+  with_finished_late_shot(() => {
     _ = frames("amend walk --by 6s")
     if has_restart { restart() }
     _ = frames("amend walk --frames 5-12")
@@ -38,9 +38,31 @@ test "an owner is told again if their shot gains frames and misses its new deadl
   })
 }
 
+test "the same holds if both amendments are answered before any plan is made" {
+  with_finished_late_shot(() => {
+    // They wait behind a submission, which is refused when its scene is touched.
+    studio.write_coarsely("scenes/new", "2s")
+    commands = [
+      "submit walk new --frames 1 --by 1h",
+      "amend walk --by 6s",
+      "amend walk --frames 5-12",
+    ]
+    clients = commands.map(command => {
+      client = scenarios.start_command(command)
+      wait(0.1s)
+      client
+    })
+
+    walk.touch("scenes/new")
+    expect clients.map(client => client.wait_for_exit(3s)) == [1, 0, 0]
+    wait(7s)
+    expect notices() == [late, late]
+  })
+}
+
 test "a shot that gains a frame with hours to go isn't late" {
   (is_sampling, is_retried) = (each(true, false), each(false, true))
-  with_finished_late_shot(_ => {
+  with_finished_late_shot(() => {
     if is_sampling { _ = frames("submit crowd a.scene --frames 1-40 --by 4h") }
     _ = frames("amend walk --by 8h")
     if is_retried { scenarios.remove_file(walk.frame_file(5)) }
@@ -57,7 +79,7 @@ test "whatever is done to a shot, its owner is told of each deadline that it was
   steps: [(Step, Few); 8],
 ) {
   set_time_limit(120s)
-  with_finished_late_shot(_ => {
+  with_finished_late_shot(() => {
     var deadline = Clock.now() - 2s
     var told_when_on_time: Size? = none
     for (step, seconds) in steps {

@@ -20,7 +20,12 @@ import ./store
 import ./views
 
 // The queue only changes where there's a claim about who may change it.
-claim never uses store.Store.record except [daemon.Daemon.answer, daemon.Daemon.advance]
+claim never uses store.Store.record except [
+  daemon.Daemon.answer,
+  daemon.Daemon.advance,
+  daemon.Daemon.record_caught_up,
+]
+
 claim never uses daemon.Daemon.answer except [daemon.Daemon.answer_calls]
 claim never uses state.Queue.apply except [store.Store.record, store.Store.open]
 

@@ -26,9 +26,10 @@ pub data FrameLine {
 pub data Listing { summary: Summary, frames: List<FrameLine> }
 
 // A shot with planned frames to go is listed as late from its deadline on, and before that if its
-// owner has been told so.
+// owner has been told so since it was last on time.
 pub spec fn describes(listed: Summary, shot: Shot, now: Moment) -> Bool {
-  is_behind = shot.order.deadline <= now or shots.last_told(shot.notices).is_late()
+  is_behind =
+    shot.order.deadline <= now or (shot.plan.is_late() and shots.last_told(shot.notices).is_late())
   listed.order == shot.order
     and listed.version == shot.version
     and listed.plan == shot.plan

@@ -179,8 +179,14 @@ pub type Shot {
   claim if @order.needs_every_frame { @plan.stride is :every_frame }
   // If a shot is thinned, the latest notice of its plan says how.
   claim @plan.stride is :every_frame or last_told(@notices).stride == @plan.stride
-  // That notice says that it's late just if it is.
-  claim last_told(@notices).is_late() == @plan.is_late()
+  // If it's late, that notice says so.
+  claim if @plan.is_late() { last_told(@notices).is_late() }
+  // There's a new notice each time that it becomes late, or stops being so with frames to go.
+  claim every method {
+    @plan.is_late() == (old @plan).is_late()
+      or (@notices.size > (old @notices).size and last_told(@notices).is_late() == @plan.is_late())
+      or (not @plan.is_late() and not @has_planned_frames_left())
+  }
   // No notice is ever changed or dropped.
   claim every method { (old @notices).is_prefix_of(@notices) }
 
@@ -291,6 +297,16 @@ pub fn Shot.adopt(edit self, proposed: Plan, now: Moment) {
   }
 
   @plan = plan
+}
+
+// A late shot with nothing left to render and its deadline ahead is on time again.
+pub fn Shot.has_caught_up(self, now: Moment) -> Bool {
+  @plan.is_late() and now < @order.deadline and not @has_planned_frames_left()
+}
+
+// There's no notice, since what's left may have failed or been trimmed rather than found time for.
+pub fn Shot.catch_up(edit self) {
+  if not @has_planned_frames_left() { @plan.outlook = :on_time }
 }
 
 pub fn Shot.mark_sent(edit self, index: Size) {

@@ -26,6 +26,7 @@ pub type Change =
   | ended(job: OffsetJob, outcome: Outcome, at: Moment)  // likewise
   | abandoned(name: Text, failure: Failure, at: Moment)
   | planned(name: Text, plan: Plan, at: Moment)
+  | caught_up(name: Text)
   | notice_sent(NoticeId)
   | extension_used(name: Text, extension: Text)
   | retried(name: Text)  // only in an earlier build's journal
@@ -45,7 +46,7 @@ pub spec fn subject(change: Change) -> Str {
     :started(job, _) | :ended(job, _, _) => job.name
     :notice_sent(id) => id.name
     :abandoned(name, _, _) | :planned(name, _, _) | :extension_used(name, _) => name
-    :retried(name) | :retried_with(name, _) | :removed(name, _) => name
+    :caught_up(name) | :retried(name) | :retried_with(name, _) | :removed(name, _) => name
     :amended(name, _) | :amended_at(name, _, _) => name
     :restored(shot) => shot.order.name
   }
@@ -59,6 +60,7 @@ pub spec fn is_progress(change: Change) -> Bool {
     | :ended(_, _, _)
     | :abandoned(_, _, _)
     | :planned(_, _, _)
+    | :caught_up(_)
     | :notice_sent(_)
     | :extension_used(_, _)
 }
@@ -171,6 +173,7 @@ pub fn Queue.apply(edit self, change: Change) {
       shot.abandon(failure, at)
     }
     :planned(name, plan, at) => if edit @shots.get(name) is some(shot) { shot.adopt(plan, at) }
+    :caught_up(name) => if edit @shots.get(name) is some(shot) { shot.catch_up() }
     :notice_sent(id) => if edit @shots.get(id.name) is some(shot) and shot.version == id.version {
       shot.mark_sent(id.index)
     }

@@ -42,6 +42,12 @@ pub fn Store.record(edit self, change: Change) {
     shot.plan.outlook == plan.outlook and shot.order == (old @queue).shots.get(name)?.order
   }
 
+  claim if succeeds and change is :caught_up(name) and @queue.shots.get(name) is some(shot) {
+    (old @queue).shots.get(name) is some(was)
+      and shot.order == was.order
+      and if was.has_planned_frames_left() { shot == was } else { not shot.plan.is_late() }
+  }
+
   claim if succeeds
       and change is :amended_at(name, terms, _)
       and (old @queue).shots.get(name) is some(was) {
