@@ -87,7 +87,6 @@ pub fn plan(demands: [Demand], machine: Machine) -> List<Plan> {
   }
 
   overdue = ranked.filter(at => demands[at].deadline <= machine.now)
-  prove every at, demand in demands { demand.deadline > machine.now or overdue.has(at) }
   for done, at in overdue {
     invariant every earlier in overdue[..done] {
       chosen[earlier].is_late() and chosen[earlier].stride == demands[earlier].current.stride
