@@ -1,5 +1,7 @@
 # Reviews
 
+Bugs 1 and 2 of the first review have since been fixed, as have bugs 2, 3 and 4 of the second. The others are still open.
+
 ## 2027-01-08, of 3cd14e1
 I ran the built program with real processes:
 - About 2,800 random amendments, submissions, retries, reels and kills, on 1 to 6 workers, checking every listing, file and picture against a model. No frame was lost or wrongly finished.

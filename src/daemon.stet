@@ -64,7 +64,7 @@ pub fn run(setup: Setup, notify_program: Setting?) {
     fail error.other("a new queue would delete {folder.display()}/drafts, so move that away first")
   }
 
-  // The journal's lock comes first, so that a second daemon leaves the first one's files alone.
+  // The journal's lock comes next, so that a second daemon leaves the first one's files alone.
   opened = Store.open("{folder}/state") catch error.Error { cause: :busy, .. } {
     fail error.other("another daemon is using {folder.display()}")
   }

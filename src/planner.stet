@@ -5,8 +5,8 @@
 // that leaves every deadline met. A shot that has missed its deadline keeps its stride, and gets
 // only what nobody else needs.
 //
-// Samples are a part of their own shot's least, so they make no other shot late here, and a late
-// shot's cost nobody anything. The rest leave less time for the extra frames that they go ahead of.
+// Samples are weighed as a part of their own shot's least. If that fits, they also leave less time
+// for the extra frames of the shots that they go ahead of.
 import ./plans { Outlook, Plan, Stride }
 import ./shots { Priority }
 
@@ -115,8 +115,7 @@ fn essentials(demand: Demand) -> Work { work_at(demand, thinnest(demand)) }
 
 // All the workers' time before one deadline, and how much of it nothing has been planned for.
 // `tail` is how much may be lost at the end, while one worker is on the last frame. `samples` is
-// how much will go to those of shots that are due later, which only holds up the work that's due at
-// `end`.
+// the time for later shots' samples, which go ahead of the work that's due at `end`.
 type Window {
   end: Moment,
   total: Duration,
