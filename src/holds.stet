@@ -71,6 +71,8 @@ fn Holds.see(edit self, name: Str, verdict: Verdict, now: MonotonicTime) -> Bool
 
 // Call this when a worker is free and a held shot is next. Returns false if it's now passed over.
 pub fn Holds.wait_for(edit self, name: Str) -> Bool {
+  require @has(name)
+
   (hold, now) = (@by_name[name], Clock.monotonic())
   sighting = hold.sighting else return false
   if not @waits.has(name) {
