@@ -1,8 +1,5 @@
 # Notes
 
-## Open questions about the spec
-- Should one `amend` that gives a finished, late shot both a later deadline and more frames than fit bring a second notice? The shot is never on time in between, so today it's listed as late with no new notice. As two commands, the deadline first, it does bring one.
-
 ## Rules that must always hold
 1. Every frame of my shot is listed, as exactly one of finished, running, waiting, failed or skipped.
 2. If I said that my shot needs every frame, none of its frames is ever skipped.
@@ -42,7 +39,7 @@
 - Before its deadline, a shot isn't found to be late for its own running frames. But one that's already late stays so while they're all that's left, unless a finer spacing fits.
 - A late shot that's given a later deadline or a shorter range is judged afresh at once, even while samples are next in line. If all that's left is running, it's on time unless its timed frames say that it will end too late.
 - There's no notice when a late shot is on time again just because it has nothing left to render.
-- An owner is told once that a shot is late, also across a restart, unless it has been on time in between. But the notice of a late shot's new spacing says so again.
+- An owner is told once that a shot is late, also across a restart, unless it has been on time in between. So one `amend` that gives a finished, late shot both a later deadline and more frames than fit brings no second notice. But the notice of a late shot's new spacing says so again.
 - After its deadline a shot's spacing is fixed. Its waiting frames rank as if due in 24 hours, and get only spare time.
 - A restart forgets how long the running frames had taken. So a shot with no timed frame that was only expected to be late may be called on time again for a while.
 - A render is never stopped to make way for another, and has no time limit unless the operator sets one.
