@@ -2,6 +2,7 @@
 import server/scenarios { read_file, run_command, wait, write_file }
 import ./dailies { played, versions }
 import ./studio { files_in, frames, serve_arguments, strip, with_machine }
+import ./walk
 
 with scenarios
 
@@ -154,5 +155,26 @@ test "whatever fails, an amendment is whole or not there, and costs no frame tha
     }
 
     expect times_rendered(2) == 1 and read_file("q/frames/a/v1/a.0001.exr") == "frame 1 of 1s"
+  })
+}
+
+test "a damaged journal is refused, and it and the frames are left as they were" {
+  with_machine(() => {
+    daemon = studio.start_daemon(renderer: "number")
+    dailies.submit("walk", "--frames 1-4 --by 1h")
+    expect strip("walk") == "ffff"
+    walk.stop(daemon)
+
+    var journal = scenarios.read_file_bytes("q/state/journal.0") else panic("it has been begun")
+    last_written = journal.find_last_where(byte => byte != 0) else panic("it has records")
+    journal[last_written / 2] ^= 1
+    write_file("q/state/journal.0", journal)
+
+    paths = ["q/state/journal.0", "q/state/journal.1"] + [1, 2, 3, 4].map(walk.frame_file)
+    before = paths.filter_map(path => scenarios.read_file_bytes(path))
+    outcome = run_command(serve_arguments)
+    expect outcome.exit_code == 1 and outcome.stderr.contains("journal")
+    expect outcome.stderr.contains("damaged")
+    expect before.size == 6 and paths.filter_map(path => scenarios.read_file_bytes(path)) == before
   })
 }

@@ -60,6 +60,14 @@ test "the same holds if both amendments are answered before any plan is made" {
   })
 }
 
+test "there's no second notice if one amendment gives a shot more time and too many frames" {
+  with_finished_late_shot(() => {
+    _ = frames("amend walk --by 6s --frames 5-12")
+    wait(7s)
+    expect is_listed_late() and notices() == [late]
+  })
+}
+
 test "a shot that gains a frame with hours to go isn't late" {
   (is_sampling, is_retried) = (each(true, false), each(false, true))
   with_finished_late_shot(() => {

@@ -1,6 +1,7 @@
 // These tests run the real daemon and its clients on a simulated machine.
 import tasks
 import server/scenarios { CommandResult, run_command }
+import ./dailies
 import ./studio { frames, send_raw, serve_arguments, start_daemon, with_machine }
 
 with scenarios
@@ -21,6 +22,41 @@ test "each kind of failure has its exit code" {
     expect run_command("submit a a.scene --frames 9-1 --by 08:00").exit_code == 2
     expect run_command("submit a a.scene --frames 1-9 --by 2027-03-01T08:00:00Z")
       == CommandResult { exit_code: 1, stderr: "frames: that deadline has already passed\n" }
+  })
+}
+
+test "the queue's folder has to be named" {
+  scenarios.run(main, autostart: false, () => {
+    stderr = "frames: name the queue's folder with --queue or FRAMES_QUEUE\n"
+    expect run_command("status") == CommandResult { exit_code: 2, stderr }
+  })
+}
+
+test "--queue comes before FRAMES_QUEUE" {
+  scenarios.run(main, autostart: false, settings: ["FRAMES_QUEUE=elsewhere"], () => {
+    daemon = scenarios.start_command("--queue q {serve_arguments}")
+    scenarios.wait_for(10s, () => daemon.stderr().contains("listening"))
+    expect frames("--queue q status") == "The queue is empty.\n"
+  })
+}
+
+test "an amendment that contradicts itself, or has no terms, changes nothing" {
+  with_machine(() => {
+    _ = start_daemon(renderer: "number")
+    dailies.submit("walk", "--frames 1-4 --by 1h")
+    before = frames("status walk")
+    expect studio.letters_of(before) == "ffff"
+    outcome = run_command("amend walk --every-frame --may-thin")
+    expect outcome.exit_code == 2 and outcome.stderr.contains("contradict each other")
+    expect frames("amend walk") == "" and frames("status walk") == before
+  })
+}
+
+test "a request that ends without a newline is refused" {
+  with_machine(() => {
+    _ = start_daemon()
+    expect send_raw([`"overview"`], then_closes: true)
+      == `{"refused":"a request has to end with a newline"}` + "\n"
   })
 }
 

@@ -20,6 +20,24 @@ test "widely spaced frames come first, and a frame only gets its name when it's 
   })
 }
 
+test "frame numbers can have one to nine digits, and a scene's name a space and a dash" {
+  with_machine(() => {
+    for scene in ["s", "seq 1/-a"] { write_file("scenes/{scene}", "0s") }
+    _ = start_daemon()
+    _ = frames("submit zero s --frames 0 --by 1h")
+    _ = frames("submit last s --frames 999999999 --by 1h")
+    _ = frames(`submit walk "seq 1/-a" --frames 9999-10000 --by 1h`)
+    wait(2s)
+    expect ["zero", "last", "walk"].map(shot => strip(shot)) == ["f", "f", "ff"]
+    expect files_in("frames") == [
+      "last/v1/last.999999999.exr",
+      "walk/v1/walk.10000.exr",
+      "walk/v1/walk.9999.exr",
+      "zero/v1/zero.0000.exr",
+    ]
+  })
+}
+
 table Trouble | message: Str {
   crashes     | "exited with 7"
   hangs       | "took too long"

@@ -117,7 +117,7 @@ pub fn frames(arguments: Str) -> Text {
 }
 
 // Sends text straight to the socket, and returns all that comes back.
-pub fn send_raw(pieces: [Text]) -> Text {
+pub fn send_raw(pieces: [Text], then_closes: Bool = false) -> Text {
   scenarios.main_host().run_function(() => {
     var received = List<u8>()
     {
@@ -127,6 +127,7 @@ pub fn send_raw(pieces: [Text]) -> Text {
         _ = tasks.sleep(1s)
       }
 
+      if then_closes { Net.shutdown(connection) }
       while connection.next() is some(bytes) { received.append(bytes) }
     } catch e {
       panic("the connection failed: {e}")

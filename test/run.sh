@@ -51,6 +51,15 @@ if [ ! -e go ]; then sleep 100 & echo $! > pid.new; mv pid.new pid; wait; fi
 echo whole > "$2"
 END
 
+# A program that isn't there is refused before the queue's folder is made.
+for programs in '--render ./nothing' '--render ./render --notify ./nothing'; do
+  code=0
+  "$PROGRAM" serve $programs --scenes scenes 2> refusal || code=$?
+  test $code = 2
+  test "$(cat refusal)" = "frames: can't run ./nothing: no such file or folder"
+  test ! -e q
+done
+
 trap 'kill ${daemon:-} 2> /dev/null || true' EXIT
 start_daemon
 test "$(stat -c %a q/socket)" = 660
