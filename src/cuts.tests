@@ -1,6 +1,6 @@
 import system { FakeDisk }
 import ./frame_files
-import ./samples { evening, queue_of }
+import ./helpers/fixtures { evening, queue_of }
 
 with Fs, Disk, FileInfo, FileControl = FakeDisk.new()
 

@@ -1,4 +1,4 @@
-import ./samples { evening }
+import ./helpers/fixtures { evening }
 
 test "a frame is estimated from its neighbors, and from the nearest one at either end" {
   frames: [Frame] = [

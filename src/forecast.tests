@@ -1,7 +1,7 @@
 // Whole nights, in which the real planner and schedule are given frames of known lengths.
 import random
 import ./reports
-import ./samples { evening, order, submission }
+import ./helpers/fixtures { evening, order, submission }
 import ./shots { Order, Outcome, Submission }
 import ./state { Job }
 import ./thinning { is_needlessly_thin, is_timed }

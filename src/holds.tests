@@ -1,7 +1,7 @@
 import system { FileTime }
 import tasks
 import ./marks { Mark }
-import ./samples { order, submission }
+import ./helpers/fixtures { order, submission }
 
 fn shot(name: Str) -> Shot { Shot.new(submission(order(name, 1)), 1) }
 

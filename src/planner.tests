@@ -1,4 +1,4 @@
-import ./samples { evening }
+import ./helpers/fixtures { evening }
 
 fn work(frames: Int, each_takes: Duration) -> Work {
   var total = Work {}

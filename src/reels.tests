@@ -1,7 +1,7 @@
 // Reels that take many turns, while the queue and its files change.
 import io
 import system { FakeDisk }
-import ./samples { queue_of }
+import ./helpers/fixtures { queue_of }
 import ./shots { Amendment, FrameRange }
 
 // A clock that gains a millisecond whenever it's read, so that little fits in a turn.
@@ -62,7 +62,7 @@ test "a reel shows one range, whenever its shot is given another" {
     reels.begin_turn()
     if reels.make(queue, "r", ["a"]) is not none { break }
     if turns == last_quiet_turn {
-      queue.apply(:amended_at("a", Amendment { range: FrameRange.read(range) }, samples.evening))
+      queue.apply(:amended_at("a", Amendment { range: FrameRange.read(range) }, fixtures.evening))
     }
 
     turns += 1

@@ -1,4 +1,4 @@
-import ./samples { ann, bo, evening, order, submission }
+import ./helpers/fixtures { ann, bo, evening, order, submission }
 import ./shots { Failure }
 import ./state { Change, Job }
 

@@ -1,4 +1,4 @@
-import ./samples { ann, bo, evening, order, stamp, submission }
+import ./helpers/fixtures { ann, bo, evening, order, stamp, submission }
 
 fn queue_with(orders: [Order]) -> Queue {
   var queue = Queue.new()

@@ -1,4 +1,4 @@
-import ./samples { evening, order, submission }
+import ./helpers/fixtures { evening, order, submission }
 import ./shots { Order }
 
 // The shot and the offset of each frame, in the order that they start.
@@ -34,7 +34,7 @@ test "next week's first frame only goes before tonight's extra ones if it's more
 
 test "a late shot's samples wait for another's frames, but for the first if none has been timed" {
   (letters, first_started) = each(("fwwww", "hero"), ("wwwwf", "hero"), ("wwwww", "crowd"))
-  var queue = samples.queue_of([("crowd", letters), ("hero", "fwwwf")])
+  var queue = fixtures.queue_of([("crowd", letters), ("hero", "fwwwf")])
   queue.apply(:amended_at("hero", shots.Amendment { needs_every_frame: true }, evening))
   expect next_job(queue, evening)?.name == "crowd"
   queue.apply(:planned("crowd", plans.Plan { outlook: each(:late, :crowded_out) }, evening))

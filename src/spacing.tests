@@ -1,4 +1,4 @@
-import ./samples { evening, order, submission }
+import ./helpers/fixtures { evening, order, submission }
 
 fn render_order(frames: Int) -> List<Int> {
   var shot = Shot.new(submission(order("a", frames)), 1), offsets = List<Int>()

@@ -1,4 +1,4 @@
-import ./samples { evening, order, submission }
+import ./helpers/fixtures { evening, order, submission }
 import ./shots { Status }
 
 fn submit(name: Str, frames: Int) -> Change { :submitted(submission(order(name, frames))) }

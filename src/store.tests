@@ -1,6 +1,6 @@
 import sim
 import system { FakeDisk, FakeLog }
-import ./samples { evening, order, submission }
+import ./helpers/fixtures { evening, order, submission }
 import ./state { Job }
 
 with Fs, Disk, FileInfo, FileControl = FakeDisk.new()

@@ -1,7 +1,7 @@
 import file_details
 import io
 import system { FakeDisk }
-import ./samples { queue_of }
+import ./helpers/fixtures { queue_of }
 import ./state { Queue }
 
 with Fs, Disk, FileInfo, FileControl = FakeDisk.new()

@@ -2,14 +2,14 @@
 import io
 import tasks
 import server/scenarios { CommandResult, HostProcess, read_file, run_command, wait }
-import ./dailies { played, submit }
-import ./studio { frames, start_daemon, strip }
-import ./walk { rendered }
+import ../helpers/reel_player { played, submit }
+import ../helpers/machine { frames, start_daemon, strip }
+import ../helpers/red_scenes { rendered }
 
 with scenarios
 
 fn with_walk(terms: Str, scene: Str, test_scene: fn(HostProcess)) {
-  studio.with_machine(() => {
+  machine.with_machine(() => {
     daemon = start_daemon(renderer: "number")
     submit("walk", terms, scene)
     test_scene(daemon)
@@ -83,12 +83,12 @@ test "a range goes with other terms on the socket, and a failed frame stays fail
   with_walk("--frames 1-6 --by 8h", "0s fail:2 fail:5", _ => {
     told = frames("notices")
     request = `{"amend":["walk",{"range":"4-8","priority":70}]}` + "\n"
-    expect studio.send_raw([request.replace("4-8", "8-4")]).contains("can't be read")
-    expect studio.send_raw([request.replace(`"range":"4-8",`, "").replace("70", "60")])
+    expect machine.send_raw([request.replace("4-8", "8-4")]).contains("can't be read")
+    expect machine.send_raw([request.replace(`"range":"4-8",`, "").replace("70", "60")])
       == `"done"` + "\n"
     expect column("PRIORITY") == "60" and strip("walk") == "fxffxf"
 
-    expect studio.send_raw([request]) == `"done"` + "\n"
+    expect machine.send_raw([request]) == `"done"` + "\n"
     expect column("PRIORITY") == "70" and frames("notices") == told
     expect listed("failed") == [5] and listed("finished") == [4, 6, 7, 8]
     expect rendered_after("retry walk") == [5]
@@ -124,7 +124,7 @@ test "a refused amendment changes nothing" {
 }
 
 test "a running frame goes on if it stays in the range, and is stopped if it leaves" {
-  studio.with_machine(() => {
+  machine.with_machine(() => {
     _ = start_daemon("--workers 2", "number")
     submit("walk", "--frames 1-5 --by 8h", "10s")
     expect listed("running") == [1, 5]
@@ -136,13 +136,13 @@ test "a running frame goes on if it stays in the range, and is stopped if it lea
     wait(20s)
     expect rendered() == [1, 5, 4, 6]
       and pictures() == ["4", "5", "6"]
-      and walk.notices().is_empty()
+      and red_scenes.notices().is_empty()
   })
 }
 
 test "nothing comes of a render whose frame left, even if it joins again before that has ended" {
   (workers, length) = (each(1, 2), each(4s, 20s))
-  studio.with_machine(() => {
+  machine.with_machine(() => {
     _ = start_daemon("--workers {workers}", "stubborn")
     submit("walk", "--frames 1-2 --by 8h", "{length}")
     while strip("walk") != "ff" { wait(1s) }
@@ -152,8 +152,8 @@ test "nothing comes of a render whose frame left, even if it joins again before 
     wait(length - 1s)
     expect strip("walk") == "rff" and pictures() == ["1", "2"]
     wait(10s)
-    expect strip("walk") == "fff" and rendered()[2..] == [0, 0] and walk.notices().is_empty()
-    expect studio.files_in("drafts").is_empty()
+    expect strip("walk") == "fff" and rendered()[2..] == [0, 0] and red_scenes.notices().is_empty()
+    expect machine.files_in("drafts").is_empty()
   })
 }
 
@@ -191,7 +191,7 @@ fn Witness.follow(edit self, first: Int, last: Int) {
 fn Witness.look(edit self) {
   (finished, failed) = (listed("finished"), listed("failed"))
   expect failed.all(frame => frame == 3)
-  expect finished.all(frame => read_file(walk.frame_file(frame)) == "{frame}")
+  expect finished.all(frame => read_file(red_scenes.frame_file(frame)) == "{frame}")
   ended = finished + failed
   expect @on_ending.all((frame, count) => ended.has(frame) and times_rendered(frame) == count)
   for frame in ended {
@@ -208,7 +208,7 @@ test "however the range changes, a frame is rendered after it joins and is kept 
   set_time_limit(120s)
   (options, renderer) =
     ("--workers {1 + more_workers}", if is_stubborn { "stubborn" } else { "number" })
-  studio.with_machine(() => {
+  machine.with_machine(() => {
     _ = start_daemon(options, renderer)
     submit("walk", "--frames 2 --by 8h", "2.5s fail:3")
     var witness = Witness { on_joining: Map.of_pairs([(2, 0)]) }
@@ -231,7 +231,7 @@ test "however the range changes, a frame is rendered after it joins and is kept 
 }
 
 test "amendments that come at once each take effect whole, and cost no frame that they all keep" {
-  studio.with_machine(() => {
+  machine.with_machine(() => {
     _ = start_daemon("--workers 3", "number")
     submit("walk", "--frames 4-5 --by 8h", "5s")
     terms = ["1-5 --priority 1", "5-6 --priority 5", "3-7 --priority 3"]

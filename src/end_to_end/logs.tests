@@ -2,8 +2,8 @@
 import file_details
 import io
 import server/scenarios { main_host, wait, write_file }
-import ./studio { files_in, frames, start_daemon, strip }
-import ./walk { with_red_scenes }
+import ../helpers/machine { files_in, frames, start_daemon, strip }
+import ../helpers/red_scenes { with_red_scenes }
 
 with scenarios
 

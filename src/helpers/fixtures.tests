@@ -1,7 +1,7 @@
 // Values that the tests of several modules start from.
 import system
-import ./shots { FrameRange, Order, SceneStamp, Submission, User }
-import ./state { Job, Queue }
+import ../shots { FrameRange, Order, SceneStamp, Submission, User }
+import ../state { Job, Queue }
 
 pub const evening = Moment.epoch() + 18h
 

@@ -5,11 +5,11 @@ import sockets
 import tasks
 import unix
 import server/scenarios { CommandResult, read_file, run_command, wait, write_file }
-import ./main
-import ./protocol { Reply, Request }
-import ./samples
-import ./shots { Order }
-import ./studio { frames }
+import ../main
+import ../protocol { Reply, Request }
+import ../helpers/fixtures
+import ../shots { Order }
+import ../helpers/machine { frames }
 
 with scenarios
 
@@ -60,7 +60,7 @@ fn Account.frames(self, arguments: Str) -> Text {
   frames(arguments)
 }
 
-fn start_daemon() { _ = studio.start_daemon("--workers 2 --notify mail") }
+fn start_daemon() { _ = machine.start_daemon("--workers 2 --notify mail") }
 
 fn with_daemon(scene: fn()) {
   listed = Account.all.filter(account => account is not :unlisted)
@@ -70,7 +70,7 @@ fn with_daemon(scene: fn()) {
     autostart: false,
     settings: ["FRAMES_QUEUE=q"],
     files: [("/etc/passwd", accounts), ("scenes/bad.scene", "1m crashes")],
-    other_programs: studio.run_other_program,
+    other_programs: machine.run_other_program,
     () => {
       start_daemon()
       scene()
@@ -157,7 +157,7 @@ fn ask_at_once(calls: [(Account, Request)]) -> List<Reply> {
 test "of two animators who submit one name at once, one gets it and the other is refused" {
   with_daemon(() => {
     animators = [Account.ann, Account.bo]
-    order = Order { ..samples.order("a", 2), scene: "bad.scene", deadline: Clock.now() + 8h }
+    order = Order { ..fixtures.order("a", 2), scene: "bad.scene", deadline: Clock.now() + 8h }
     replies = ask_at_once(animators.map(animator => (animator, Request.submit(order))))
     winner = if owner_of("a") == "ann" { 0 } else { 1 }
     expect replies[winner] == :accepted(1)

@@ -1,9 +1,9 @@
-// A studio for accidents with files. The scenes `a` and `b` both hold "red", and a render copies
+// The setting for accidents with files. The scenes `a` and `b` both hold "red", and a render copies
 // its scene, so each frame shows what it was rendered from.
 import file_details
 import system { FileTime }
 import server/scenarios { HostProcess, main_host, read_file, wait, write_file }
-import ./studio { frames, rename, start_daemon, strip, with_machine }
+import ./machine { frames, rename, start_daemon, strip, with_machine }
 
 pub fn with_red_scenes(scene: fn()) {
   with_machine(() => {
@@ -30,7 +30,7 @@ pub fn frame_file(frame: Int) -> Text { "q/frames/walk/v1/walk.{frame.zero_pad(4
 
 // What the files of walk's frames hold, in order.
 pub fn pictures() -> List<Text> {
-  studio.files_in("frames/walk/v1").filter_map(name => read_file("q/frames/walk/v1/{name}"))
+  machine.files_in("frames/walk/v1").filter_map(name => read_file("q/frames/walk/v1/{name}"))
 }
 
 // The frames of `walk` whose renders have started, in that order.

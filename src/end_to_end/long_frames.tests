@@ -1,6 +1,6 @@
 // Scenes in which a frame runs long.
 import server/scenarios { HostProcess, read_file, wait, write_file }
-import ./studio { frames, start_daemon, strip, with_machine }
+import ../helpers/machine { frames, start_daemon, strip, with_machine }
 
 with scenarios
 

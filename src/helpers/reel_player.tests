@@ -1,7 +1,8 @@
-// A studio for reels. Each frame holds its own number, and `hero` has frames 1-4, all finished.
+// Makes and plays back the reel `dailies`. Each frame holds its own number, and `hero` has frames
+// 1-4, all finished.
 import io
 import server/scenarios { HostProcess, main_host, wait, write_file }
-import ./studio { frames, start_daemon, with_machine }
+import ./machine { frames, start_daemon, with_machine }
 
 pub fn submit(shot: Str, terms: Str, scene: Str = "0s") {
   write_file("scenes/{shot}", scene)

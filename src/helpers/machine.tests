@@ -8,7 +8,7 @@ import tasks
 import time
 import unix
 import server/scenarios { HostProcess, becomes_true, run_command, start_command }
-import ./main
+import ../main
 
 pub const serve_arguments = "serve --render render --scenes scenes"
 

@@ -4,9 +4,9 @@ import tasks
 import server/scenarios {
   CommandResult, main_host, read_file, remove_file, run_command, wait, write_file,
 }
-import ./dailies { played, submit, versions, with_hero }
-import ./studio { frames, start_daemon, strip }
-import ./walk { frame_file }
+import ../helpers/reel_player { played, submit, versions, with_hero }
+import ../helpers/machine { frames, start_daemon, strip }
+import ../helpers/red_scenes { frame_file }
 
 with scenarios
 
@@ -68,7 +68,7 @@ test "a replaced version isn't shown, but its reel is kept" {
     expect row(frames("reel dailies walk hero"), 1) == "walk 2 - - 0 0" and played(2) == "1 2 3 4"
 
     _ = frames("remove walk")
-    walk.stop(daemon)
+    red_scenes.stop(daemon)
     _ = start_daemon(renderer: "number")
     expect frames("reel dailies hero").ends_with(" q/reels/dailies/v3\n")
     expect played(1) == "1 2 3 4 5 6" and cut_line(6) == "6 walk v1 6 6"
@@ -86,9 +86,9 @@ test "lost frames are held, and a reel outlasts its frames and its queue's name"
     wait(2s)
     _ = frames("reel dailies walk")
 
-    walk.stop(daemon)
+    red_scenes.stop(daemon)
     main_host().run_function(() => io.remove_tree("q/frames") catch e { panic("it stays: {e}") })
-    studio.rename("q", "moved")
+    machine.rename("q", "moved")
     expect played(1, "moved") == "1 1 3 4 4 6" and played(2, "moved") == "1 2 3 4 5 6"
   })
 }
@@ -115,10 +115,10 @@ test "a refusal gives its reason, and leaves no folder" {
     write_file("q/reels", "")
     expect run_command("reel dailies hero")
       == refused("the reel can't be written: it isn't a folder")
-    expect strip("hero") == "ffff" and studio.files_in("drafts").is_empty()
+    expect strip("hero") == "ffff" and machine.files_in("drafts").is_empty()
     remove_file("q/reels")
 
-    walk.stop(daemon)
+    red_scenes.stop(daemon)
     _ = start_daemon("--extension png", "number")
     expect run_command("reel dailies hero") == refused("there's no finished frame to show")
     expect versions().is_empty()

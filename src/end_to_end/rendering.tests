@@ -2,7 +2,7 @@
 import exec { Script }
 import unix
 import server/scenarios { read_file, wait, write_file }
-import ./studio { files_in, frames, rename, start_daemon, strip, with_machine }
+import ../helpers/machine { files_in, frames, rename, start_daemon, strip, with_machine }
 
 with scenarios
 

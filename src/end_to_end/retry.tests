@@ -1,13 +1,13 @@
 // Which finished frames `retry` takes back.
 import server/scenarios { remove_file, wait, write_file }
-import ./studio { frames, start_daemon, strip }
-import ./walk { frame_file, pictures, rendered, with_red_scenes }
+import ../helpers/machine { frames, start_daemon, strip }
+import ../helpers/red_scenes { frame_file, pictures, rendered, with_red_scenes }
 
 with scenarios
 
 test "retry renders a finished frame again if its file is missing or empty" {
   with_red_scenes(() => {
-    _ = walk.start_midway()
+    _ = red_scenes.start_midway()
     wait(5s)
     remove_file(frame_file(2))
     write_file(frame_file(5), "")
@@ -25,12 +25,12 @@ test "retry renders a finished frame again if its file is missing or empty" {
 test "every frame is lost with its folder, but not if the folder just can't be looked at" {
   trouble = each("moved", "forbidden", "replaced by a file")
   with_red_scenes(() => {
-    _ = walk.start_midway()
+    _ = red_scenes.start_midway()
     wait(5s)
     if trouble == "forbidden" {
       scenarios.main_host().edit_disk(disk => disk.denied.push("q/frames/walk/v1"))
     } else {
-      studio.rename("q/frames/walk", "away")
+      machine.rename("q/frames/walk", "away")
       if trouble != "moved" { write_file("q/frames/walk", "") }
     }
 
@@ -70,7 +70,7 @@ fn Fate.befall(self, frame: Int) {
     :forbidden => scenarios.main_host().edit_disk(disk => disk.denied.push(frame_file(frame)))
     :deleted => remove_file(frame_file(frame))
     :emptied => write_file(frame_file(frame), "")
-    :set_aside => studio.rename("q/frames/walk/v1/{stem}.exr", "q/frames/walk/v1/{stem}.bad")
+    :set_aside => machine.rename("q/frames/walk/v1/{stem}.exr", "q/frames/walk/v1/{stem}.bad")
   }
 }
 
@@ -80,9 +80,9 @@ test "whatever befalls the files, retry takes back just the lost ones, and for g
 ) {
   options = if has_new_extension { "--extension png" } else { "" }
   with_red_scenes(() => {
-    daemon = walk.start_midway()
+    daemon = red_scenes.start_midway()
     wait(5s)
-    walk.stop(daemon)
+    red_scenes.stop(daemon)
     _ = start_daemon(options, "copy")
     for at, fate in fates { fate.befall(at + 1) }
     _ = frames("retry walk")

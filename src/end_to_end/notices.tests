@@ -1,13 +1,13 @@
 // What an owner is told when a shot gets its frames back.
 import server/scenarios { read_file, wait, write_file }
-import ./plans { Plan }
-import ./reports
-import ./requests { Caller }
-import ./samples { ann, evening, order, submission }
-import ./shots { Amendment }
-import ./state { Job, Queue }
-import ./studio { frames, start_daemon, with_machine }
-import ./walk { notices }
+import ../plans { Plan }
+import ../reports
+import ../requests { Caller }
+import ../helpers/fixtures { ann, evening, order, submission }
+import ../shots { Amendment }
+import ../state { Job, Queue }
+import ../helpers/machine { frames, start_daemon, with_machine }
+import ../helpers/red_scenes { notices }
 
 with scenarios
 
