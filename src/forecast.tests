@@ -1,10 +1,10 @@
 // Whole nights, in which the real planner and schedule are given frames of known lengths.
 import random
 import ./reports
-import ./helpers/fixtures { evening, order, submission }
 import ./shots { Order, Outcome, Submission }
 import ./state { Job }
 import ./thinning { is_needlessly_thin, is_timed }
+import ./helpers/fixtures { evening, order, submission }
 
 // A shot whose frames take `first` at its start and `last` at its end. Unless it's steady, each
 // takes up to 20% more or less. If it's broken, each crashes at the end of that time. But a blank

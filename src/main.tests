@@ -1,8 +1,11 @@
 // These tests run the real daemon and its clients on a simulated machine.
 import tasks
 import server/scenarios { CommandResult, run_command }
-import ./helpers/reel_player
-import ./helpers/machine { frames, send_raw, serve_arguments, start_daemon, with_machine }
+import ./helpers/disk { write_coarsely }
+import ./helpers/machine {
+  frames, send_raw, serve_arguments, start_daemon, submit_with_scene, with_machine,
+}
+import ./helpers/printed { letters_of }
 
 with scenarios
 
@@ -43,9 +46,9 @@ test "--queue comes before FRAMES_QUEUE" {
 test "an amendment that contradicts itself, or has no terms, changes nothing" {
   with_machine(() => {
     _ = start_daemon(renderer: "number")
-    reel_player.submit("walk", "--frames 1-4 --by 1h")
+    submit_with_scene("walk", "--frames 1-4 --by 1h")
     before = frames("status walk")
-    expect machine.letters_of(before) == "ffff"
+    expect letters_of(before) == "ffff"
     outcome = run_command("amend walk --every-frame --may-thin")
     expect outcome.exit_code == 2 and outcome.stderr.contains("contradict each other")
     expect frames("amend walk") == "" and frames("status walk") == before
@@ -149,7 +152,7 @@ test "while a submitted scene is being read, only the requests to change its sho
   with_machine(() => {
     _ = start_daemon()
     scenarios.write_file("scenes/b.scene", "1m")
-    machine.write_coarsely("scenes/slow.scene", "1m")
+    write_coarsely("scenes/slow.scene", "1m")
     first = scenarios.start_command("submit a slow.scene --frames 1-9 --by 8h")
     scenarios.wait(100ms)
     _ = frames("submit b b.scene --frames 1 --by 8h")

@@ -1,8 +1,8 @@
 // Reels that take many turns, while the queue and its files change.
 import io
 import system { FakeDisk }
-import ./helpers/fixtures { queue_of }
 import ./shots { Amendment, FrameRange }
+import ./helpers/fixtures { evening, queue_of }
 
 // A clock that gains a millisecond whenever it's read, so that little fits in a turn.
 shared type HastyClock { gained: Duration = 0s }
@@ -62,7 +62,7 @@ test "a reel shows one range, whenever its shot is given another" {
     reels.begin_turn()
     if reels.make(queue, "r", ["a"]) is not none { break }
     if turns == last_quiet_turn {
-      queue.apply(:amended_at("a", Amendment { range: FrameRange.read(range) }, fixtures.evening))
+      queue.apply(:amended_at("a", Amendment { range: FrameRange.read(range) }, evening))
     }
 
     turns += 1

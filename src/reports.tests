@@ -1,6 +1,6 @@
-import ./helpers/fixtures { ann, bo, evening, order, submission }
 import ./shots { Failure }
 import ./state { Change, Job }
+import ./helpers/fixtures { ann, bo, evening, order, submission }
 
 fn queue_after(changes: [Change]) -> Queue {
   var queue = Queue.new()

@@ -1,5 +1,5 @@
-import ./helpers/fixtures { evening, order, submission }
 import ./shots { Order }
+import ./helpers/fixtures { evening, order, queue_of, submission }
 
 // The shot and the offset of each frame, in the order that they start.
 fn starts(orders: [Order], now: Moment = evening) -> Text {
@@ -34,7 +34,7 @@ test "next week's first frame only goes before tonight's extra ones if it's more
 
 test "a late shot's samples wait for another's frames, but for the first if none has been timed" {
   (letters, first_started) = each(("fwwww", "hero"), ("wwwwf", "hero"), ("wwwww", "crowd"))
-  var queue = fixtures.queue_of([("crowd", letters), ("hero", "fwwwf")])
+  var queue = queue_of([("crowd", letters), ("hero", "fwwwf")])
   queue.apply(:amended_at("hero", shots.Amendment { needs_every_frame: true }, evening))
   expect next_job(queue, evening)?.name == "crowd"
   queue.apply(:planned("crowd", plans.Plan { outlook: each(:late, :crowded_out) }, evening))

@@ -1,5 +1,5 @@
-import ./helpers/fixtures { evening, order, submission }
 import ./shots { Status }
+import ./helpers/fixtures { evening, order, submission }
 
 fn submit(name: Str, frames: Int) -> Change { :submitted(submission(order(name, frames))) }
 

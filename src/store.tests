@@ -1,7 +1,7 @@
 import sim
 import system { FakeDisk, FakeLog }
-import ./helpers/fixtures { evening, order, submission }
 import ./state { Job }
+import ./helpers/fixtures { evening, order, submission }
 
 with Fs, Disk, FileInfo, FileControl = FakeDisk.new()
 

@@ -1,8 +1,8 @@
 import file_details
 import io
 import system { FakeDisk }
-import ./helpers/fixtures { queue_of }
 import ./state { Queue }
+import ./helpers/fixtures { queue_of }
 
 with Fs, Disk, FileInfo, FileControl = FakeDisk.new()
 

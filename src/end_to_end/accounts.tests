@@ -7,8 +7,9 @@ import unix
 import server/scenarios { CommandResult, read_file, run_command, wait, write_file }
 import ../main
 import ../protocol { Reply, Request }
-import ../helpers/fixtures
 import ../shots { Order }
+import ../helpers/fake_programs { run_other_program }
+import ../helpers/fixtures
 import ../helpers/machine { frames }
 
 with scenarios
@@ -70,7 +71,7 @@ fn with_daemon(scene: fn()) {
     autostart: false,
     settings: ["FRAMES_QUEUE=q"],
     files: [("/etc/passwd", accounts), ("scenes/bad.scene", "1m crashes")],
-    other_programs: machine.run_other_program,
+    other_programs: run_other_program,
     () => {
       start_daemon()
       scene()

@@ -1,10 +1,11 @@
 // What becomes of a shot whose scene is touched or saved over.
 import file_details
 import server/scenarios { wait, write_file }
-import ../helpers/machine { frames, rename, start_daemon, strip }
-import ../helpers/red_scenes {
-  Saving, notices, pictures, rendered, save_over, start_midway, touch, with_red_scenes,
-}
+import ../helpers/disk { Saving, pictures, rename, save_over, touch, write_coarsely }
+import ../helpers/fake_programs { rendered }
+import ../helpers/machine { frames, start_daemon, stop_daemon }
+import ../helpers/printed { notices, strip }
+import ../helpers/red_scenes { start_midway, with_red_scenes }
 
 with scenarios
 
@@ -12,7 +13,7 @@ test "a scene with other contents has changed, even if its size and time haven't
   (how, is_stopped) = (each(Saving.all), each(false, true))
   with_red_scenes(() => {
     daemon = start_midway()
-    if is_stopped { red_scenes.stop(daemon) }
+    if is_stopped { stop_daemon(daemon) }
     save_over("scenes/a", "tan", how)
     if is_stopped { _ = start_daemon(renderer: "copy") }
     wait(10s)
@@ -127,11 +128,11 @@ test "whatever is done to a scene, only its submitted contents finish, and only 
       match accident {
         :touched => touch("scenes/a")
         :written(color) => write_file("scenes/a", color.name)
-        :written_coarsely(color) => machine.write_coarsely("scenes/a", color.name)
+        :written_coarsely(color) => write_coarsely("scenes/a", color.name)
         :disguised(color, how) => save_over("scenes/a", color.name, how)
         :retried => { _ = frames("retry walk") }
         :restarted => {
-          red_scenes.stop(daemon)
+          stop_daemon(daemon)
           daemon = start_daemon(options, "slow-copy")
         }
       }

@@ -1,8 +1,11 @@
 // The daemon under kills, power cuts and a failing disk, at each point in its work.
 import server/scenarios { read_file, run_command, wait, write_file }
+import ../helpers/disk { files_in, frame_file }
+import ../helpers/machine {
+  frames, serve_arguments, start_daemon, stop_daemon, submit_with_scene, with_machine,
+}
+import ../helpers/printed { letters_of, strip }
 import ../helpers/reel_player { played, versions }
-import ../helpers/machine { files_in, frames, serve_arguments, strip, with_machine }
-import ../helpers/red_scenes
 
 with scenarios
 
@@ -65,7 +68,7 @@ type Witness { renders: Map<Int, Int> = Map() }
 fn times_rendered(frame: Int) -> Int { scenarios.count_writes_containing("frame {frame} of") }
 
 fn Witness.see(edit self, listing: Str) {
-  for offset, letter in machine.letters_of(listing).bytes {
+  for offset, letter in letters_of(listing).bytes {
     frame = offset + 1
     if @renders.get(frame) is some(before) {
       expect letter == 'f' and times_rendered(frame) == before
@@ -118,13 +121,13 @@ test "whatever fails, a reel is whole or not there, and one that was reported is
   with_machine(() => {
     scenarios.main_host().start_service("serve --render number --scenes scenes")
     wait(1s)
-    reel_player.submit("a", "--frames 1-3 --by 8h", "0s fail:2")
+    submit_with_scene("a", "--frames 1-3 --by 8h", "0s fail:2")
     outcome = simulate(() => run_command("reel dailies a"))
 
     wait(1m)
     scenarios.power_loss()
     scenarios.main_host().start()
-    expect machine.letters_of(first_listing()) == "fxf"
+    expect letters_of(first_listing()) == "fxf"
     kept = versions()
     expect kept == ["v1"] or (kept.is_empty() and outcome.exit_code != 0)
     _ = frames("reel dailies a")
@@ -147,7 +150,7 @@ test "whatever fails, an amendment is whole or not there, and costs no frame tha
     scenarios.power_loss()
     scenarios.main_host().start()
     listing = first_listing()
-    letters = machine.letters_of(listing)
+    letters = letters_of(listing)
     if listing.lines()[1].words().get(3) == "90" {
       expect letters.size == 3 and listing.contains("\n\n2  finished")
     } else {
@@ -160,17 +163,17 @@ test "whatever fails, an amendment is whole or not there, and costs no frame tha
 
 test "a damaged journal is refused, and it and the frames are left as they were" {
   with_machine(() => {
-    daemon = machine.start_daemon(renderer: "number")
-    reel_player.submit("walk", "--frames 1-4 --by 1h")
+    daemon = start_daemon(renderer: "number")
+    submit_with_scene("walk", "--frames 1-4 --by 1h")
     expect strip("walk") == "ffff"
-    red_scenes.stop(daemon)
+    stop_daemon(daemon)
 
     var journal = scenarios.read_file_bytes("q/state/journal.0") else panic("it has been begun")
     last_written = journal.find_last_where(byte => byte != 0) else panic("it has records")
     journal[last_written / 2] ^= 1
     write_file("q/state/journal.0", journal)
 
-    paths = ["q/state/journal.0", "q/state/journal.1"] + [1, 2, 3, 4].map(red_scenes.frame_file)
+    paths = ["q/state/journal.0", "q/state/journal.1"] + [1, 2, 3, 4].map(frame_file)
     before = paths.filter_map(path => scenarios.read_file_bytes(path))
     outcome = run_command(serve_arguments)
     expect outcome.exit_code == 1 and outcome.stderr.contains("journal")

@@ -2,7 +2,8 @@
 import file_details
 import io
 import server/scenarios { read_file, wait, write_file }
-import ../helpers/machine { files_in, frames, serve_arguments, start_daemon, with_machine }
+import ../helpers/disk { files_in, rename }
+import ../helpers/machine { frames, serve_arguments, start_daemon, with_machine }
 
 with scenarios
 
@@ -29,7 +30,7 @@ test "a folder's own drafts are refused, but a queue's are cleared away" {
       expect read_file("q/drafts/script-v3.txt") == "mine"
     }
 
-    machine.rename("q/drafts/script-v3.txt", "q/script-v3.txt")
+    rename("q/drafts/script-v3.txt", "q/script-v3.txt")
     _ = start_daemon()
     _ = frames("submit a a.scene --frames 1 --by 8h")
     wait(1s)

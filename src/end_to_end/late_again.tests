@@ -1,7 +1,8 @@
 // What becomes of a shot that was late once, and has finished.
 import server/scenarios { read_file, wait, write_file }
-import ../helpers/machine { frames, start_daemon, strip, with_machine }
-import ../helpers/red_scenes { notices }
+import ../helpers/disk { frame_file, touch, write_coarsely }
+import ../helpers/machine { frames, start_daemon, with_machine }
+import ../helpers/printed { notices, strip }
 
 with scenarios
 
@@ -41,7 +42,7 @@ test "an owner is told again if their shot gains frames and misses its new deadl
 test "the same holds if both amendments are answered before any plan is made" {
   with_finished_late_shot(() => {
     // They wait behind a submission, which is refused when its scene is touched.
-    machine.write_coarsely("scenes/new", "2s")
+    write_coarsely("scenes/new", "2s")
     commands = [
       "submit walk new --frames 1 --by 1h",
       "amend walk --by 6s",
@@ -53,7 +54,7 @@ test "the same holds if both amendments are answered before any plan is made" {
       client
     })
 
-    red_scenes.touch("scenes/new")
+    touch("scenes/new")
     expect clients.map(client => client.wait_for_exit(3s)) == [1, 0, 0]
     wait(7s)
     expect notices() == [late, late]
@@ -73,7 +74,7 @@ test "a shot that gains a frame with hours to go isn't late" {
   with_finished_late_shot(() => {
     if is_sampling { _ = frames("submit crowd a.scene --frames 1-40 --by 4h") }
     _ = frames("amend walk --by 8h")
-    if is_retried { scenarios.remove_file(red_scenes.frame_file(5)) }
+    if is_retried { scenarios.remove_file(frame_file(5)) }
     _ = frames(if is_retried { "retry walk" } else { "amend walk --frames 4-5" })
     expect strip("walk").has(if is_sampling { 'w' } else { 'r' })
     expect scenarios.consistently(3s, () => not is_listed_late()) and notices() == [late]
@@ -99,9 +100,7 @@ test "whatever is done to a shot, its owner is told of each deadline that it was
         }
         :range_to(more) => { _ = frames("amend walk --frames 5-{5 + more / 2}") }
         :redone => {
-          if read_file(red_scenes.frame_file(5)) is not none {
-            scenarios.remove_file(red_scenes.frame_file(5))
-          }
+          if read_file(frame_file(5)) is not none { scenarios.remove_file(frame_file(5)) }
 
           _ = frames("retry walk")
         }

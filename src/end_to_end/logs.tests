@@ -2,7 +2,9 @@
 import file_details
 import io
 import server/scenarios { main_host, wait, write_file }
-import ../helpers/machine { files_in, frames, start_daemon, strip }
+import ../helpers/disk { files_in }
+import ../helpers/machine { frames, start_daemon }
+import ../helpers/printed { strip }
 import ../helpers/red_scenes { with_red_scenes }
 
 with scenarios

@@ -1,14 +1,10 @@
 // Scenes in which a frame runs long.
 import server/scenarios { HostProcess, read_file, wait, write_file }
-import ../helpers/machine { frames, start_daemon, strip, with_machine }
+import ../helpers/fake_programs { mail }
+import ../helpers/machine { frames, start_daemon, with_machine }
+import ../helpers/printed { strip }
 
 with scenarios
-
-// What the notify command has been given, oldest first.
-fn mail() -> List<Text> {
-  mailbox = read_file("mailbox") else ""
-  mailbox.lines().map(line => copy line.trim_prefix("to root: "))
-}
 
 // The last column of a shot's status.
 fn plan_of(shot: Str) -> Text {

@@ -1,7 +1,9 @@
 // What becomes of a shot whose scene is out of reach, and of the others meanwhile.
-import server/scenarios { wait, write_file }
-import ../helpers/machine { frames, rename, start_daemon, strip }
-import ../helpers/red_scenes { notices, with_red_scenes }
+import server/scenarios { wait }
+import ../helpers/disk { rename, touch }
+import ../helpers/machine { frames, start_daemon }
+import ../helpers/printed { notices, strip }
+import ../helpers/red_scenes { with_red_scenes }
 
 with scenarios
 
@@ -83,7 +85,7 @@ test "a scene that's touched during every render doesn't keep the worker from an
     _ = frames("submit walk a --frames 1-6 --by 10m --priority 90")
     _ = frames("submit hero b --frames 1-4 --by 1h")
     for _ in 0..30 {
-      red_scenes.touch("scenes/a")
+      touch("scenes/a")
       wait(0.4s)
     }
 

@@ -3,11 +3,11 @@ import server/scenarios { read_file, wait, write_file }
 import ../plans { Plan }
 import ../reports
 import ../requests { Caller }
-import ../helpers/fixtures { ann, evening, order, submission }
 import ../shots { Amendment }
 import ../state { Job, Queue }
+import ../helpers/fixtures { ann, evening, order, submission }
 import ../helpers/machine { frames, start_daemon, with_machine }
-import ../helpers/red_scenes { notices }
+import ../helpers/printed { notices }
 
 with scenarios
 

@@ -2,16 +2,18 @@
 import io
 import tasks
 import server/scenarios { CommandResult, HostProcess, read_file, run_command, wait }
-import ../helpers/reel_player { played, submit }
-import ../helpers/machine { frames, start_daemon, strip }
-import ../helpers/red_scenes { rendered }
+import ../helpers/disk { files_in, frame_file }
+import ../helpers/fake_programs { rendered }
+import ../helpers/machine { frames, send_raw, start_daemon, submit_with_scene, with_machine }
+import ../helpers/printed { notices, strip }
+import ../helpers/reel_player { played }
 
 with scenarios
 
 fn with_walk(terms: Str, scene: Str, test_scene: fn(HostProcess)) {
-  machine.with_machine(() => {
+  with_machine(() => {
     daemon = start_daemon(renderer: "number")
-    submit("walk", terms, scene)
+    submit_with_scene("walk", terms, scene)
     test_scene(daemon)
   })
 }
@@ -83,12 +85,11 @@ test "a range goes with other terms on the socket, and a failed frame stays fail
   with_walk("--frames 1-6 --by 8h", "0s fail:2 fail:5", _ => {
     told = frames("notices")
     request = `{"amend":["walk",{"range":"4-8","priority":70}]}` + "\n"
-    expect machine.send_raw([request.replace("4-8", "8-4")]).contains("can't be read")
-    expect machine.send_raw([request.replace(`"range":"4-8",`, "").replace("70", "60")])
-      == `"done"` + "\n"
+    expect send_raw([request.replace("4-8", "8-4")]).contains("can't be read")
+    expect send_raw([request.replace(`"range":"4-8",`, "").replace("70", "60")]) == `"done"` + "\n"
     expect column("PRIORITY") == "60" and strip("walk") == "fxffxf"
 
-    expect machine.send_raw([request]) == `"done"` + "\n"
+    expect send_raw([request]) == `"done"` + "\n"
     expect column("PRIORITY") == "70" and frames("notices") == told
     expect listed("failed") == [5] and listed("finished") == [4, 6, 7, 8]
     expect rendered_after("retry walk") == [5]
@@ -107,7 +108,7 @@ test "spacing counts from the new first frame" {
 
 test "a refused amendment changes nothing" {
   with_walk("--frames 1-6 --by 8h", "0s", _ => {
-    submit("hero", "--frames 1-4 --by 8h")
+    submit_with_scene("hero", "--frames 1-4 --by 8h")
     before = frames("status walk")
     full = "frames: the queue holds at most 1,000,000 frames, so remove an old shot\n"
     expect run_command("amend walk --frames 1-999997 --priority 90")
@@ -124,9 +125,9 @@ test "a refused amendment changes nothing" {
 }
 
 test "a running frame goes on if it stays in the range, and is stopped if it leaves" {
-  machine.with_machine(() => {
+  with_machine(() => {
     _ = start_daemon("--workers 2", "number")
-    submit("walk", "--frames 1-5 --by 8h", "10s")
+    submit_with_scene("walk", "--frames 1-5 --by 8h", "10s")
     expect listed("running") == [1, 5]
     _ = frames("amend walk --frames 4-6")
     wait(0.5s)
@@ -134,17 +135,15 @@ test "a running frame goes on if it stays in the range, and is stopped if it lea
     wait(8s)
     expect strip("walk") == "rfr" and pictures() == ["5"]
     wait(20s)
-    expect rendered() == [1, 5, 4, 6]
-      and pictures() == ["4", "5", "6"]
-      and red_scenes.notices().is_empty()
+    expect rendered() == [1, 5, 4, 6] and pictures() == ["4", "5", "6"] and notices().is_empty()
   })
 }
 
 test "nothing comes of a render whose frame left, even if it joins again before that has ended" {
   (workers, length) = (each(1, 2), each(4s, 20s))
-  machine.with_machine(() => {
+  with_machine(() => {
     _ = start_daemon("--workers {workers}", "stubborn")
-    submit("walk", "--frames 1-2 --by 8h", "{length}")
+    submit_with_scene("walk", "--frames 1-2 --by 8h", "{length}")
     while strip("walk") != "ff" { wait(1s) }
     _ = frames("amend walk --frames 0-2")
     wait(2s)
@@ -152,8 +151,8 @@ test "nothing comes of a render whose frame left, even if it joins again before 
     wait(length - 1s)
     expect strip("walk") == "rff" and pictures() == ["1", "2"]
     wait(10s)
-    expect strip("walk") == "fff" and rendered()[2..] == [0, 0] and red_scenes.notices().is_empty()
-    expect machine.files_in("drafts").is_empty()
+    expect strip("walk") == "fff" and rendered()[2..] == [0, 0] and notices().is_empty()
+    expect files_in("drafts").is_empty()
   })
 }
 
@@ -191,7 +190,7 @@ fn Witness.follow(edit self, first: Int, last: Int) {
 fn Witness.look(edit self) {
   (finished, failed) = (listed("finished"), listed("failed"))
   expect failed.all(frame => frame == 3)
-  expect finished.all(frame => read_file(red_scenes.frame_file(frame)) == "{frame}")
+  expect finished.all(frame => read_file(frame_file(frame)) == "{frame}")
   ended = finished + failed
   expect @on_ending.all((frame, count) => ended.has(frame) and times_rendered(frame) == count)
   for frame in ended {
@@ -208,9 +207,9 @@ test "however the range changes, a frame is rendered after it joins and is kept 
   set_time_limit(120s)
   (options, renderer) =
     ("--workers {1 + more_workers}", if is_stubborn { "stubborn" } else { "number" })
-  machine.with_machine(() => {
+  with_machine(() => {
     _ = start_daemon(options, renderer)
-    submit("walk", "--frames 2 --by 8h", "2.5s fail:3")
+    submit_with_scene("walk", "--frames 2 --by 8h", "2.5s fail:3")
     var witness = Witness { on_joining: Map.of_pairs([(2, 0)]) }
     for recut in recuts {
       last = recut.first + recut.more_frames
@@ -231,9 +230,9 @@ test "however the range changes, a frame is rendered after it joins and is kept 
 }
 
 test "amendments that come at once each take effect whole, and cost no frame that they all keep" {
-  machine.with_machine(() => {
+  with_machine(() => {
     _ = start_daemon("--workers 3", "number")
-    submit("walk", "--frames 4-5 --by 8h", "5s")
+    submit_with_scene("walk", "--frames 4-5 --by 8h", "5s")
     terms = ["1-5 --priority 1", "5-6 --priority 5", "3-7 --priority 3"]
     _ = simulate(only: [], () => tasks.map(terms, one => frames("amend walk --frames {one}")))
     wait(1m)

@@ -2,13 +2,23 @@
 import io
 import tasks
 import server/scenarios {
-  CommandResult, main_host, read_file, remove_file, run_command, wait, write_file,
+  CommandResult, HostProcess, main_host, read_file, remove_file, run_command, wait, write_file,
 }
-import ../helpers/reel_player { played, submit, versions, with_hero }
-import ../helpers/machine { frames, start_daemon, strip }
-import ../helpers/red_scenes { frame_file }
+import ../helpers/disk { files_in, frame_file, rename }
+import ../helpers/machine { frames, start_daemon, stop_daemon, submit_with_scene, with_machine }
+import ../helpers/printed { strip }
+import ../helpers/reel_player { played, versions }
 
 with scenarios
+
+// Each frame holds its own number, and `hero` has frames 1-4, all finished.
+fn with_hero(scene: fn(HostProcess)) {
+  with_machine(() => {
+    daemon = start_daemon(renderer: "number")
+    submit_with_scene("hero", "--frames 1-4 --by 24h")
+    scene(daemon)
+  })
+}
 
 fn cut_line(number: Int) -> Text {
   cut = read_file("q/reels/dailies/v1/cut.txt") else panic("the reel was made")
@@ -23,7 +33,7 @@ fn refused(reason: Str) -> CommandResult {
 
 test "a thinned shot plays at its full length, and the queue is left as it was" {
   with_hero(_ => {
-    submit("walk", "--frames 1001-1010 --by 8s", "2s")
+    submit_with_scene("walk", "--frames 1001-1010 --by 8s", "2s")
     wait(10s)
     expect strip("walk") == "fsssfsssfs"
     before = ["status", "status walk", "notices"].map(command => frames(command))
@@ -44,7 +54,7 @@ test "a thinned shot plays at its full length, and the queue is left as it was" 
 
 test "failed frames are held, and a shot may be named twice" {
   with_hero(_ => {
-    submit("walk", "--frames 1-8 --by 8h", "0s fail:1 fail:2 fail:5 fail:6")
+    submit_with_scene("walk", "--frames 1-8 --by 8h", "0s fail:1 fail:2 fail:5 fail:6")
     expect row(frames("reel dailies hero walk hero"), 2) == "walk 1 5 12 4 4"
     expect played(1) == "1 2 3 4 3 3 3 4 4 4 7 8 1 2 3 4" and cut_line(5) == "5 walk v1 1 3"
   })
@@ -52,7 +62,7 @@ test "failed frames are held, and a shot may be named twice" {
 
 test "neither a running frame nor a stray file is shown" {
   with_hero(_ => {
-    submit("walk", "--frames 1-6 --by 8h", "0s hang:3")
+    submit_with_scene("walk", "--frames 1-6 --by 8h", "0s hang:3")
     write_file(frame_file(2), "2")
     _ = frames("reel dailies walk")
     expect played(1) == "1 1 1 1 5 5" and strip("walk") == "fwrwfw"
@@ -61,14 +71,14 @@ test "neither a running frame nor a stray file is shown" {
 
 test "a replaced version isn't shown, but its reel is kept" {
   with_hero(daemon => {
-    submit("walk", "--frames 1-6 --by 8h")
+    submit_with_scene("walk", "--frames 1-6 --by 8h")
     _ = frames("reel dailies walk")
-    submit("walk", "--frames 1-6 --by 8h", "0s hang:1")
+    submit_with_scene("walk", "--frames 1-6 --by 8h", "0s hang:1")
     expect run_command("reel dailies walk") == refused("there's no finished frame to show")
     expect row(frames("reel dailies walk hero"), 1) == "walk 2 - - 0 0" and played(2) == "1 2 3 4"
 
     _ = frames("remove walk")
-    red_scenes.stop(daemon)
+    stop_daemon(daemon)
     _ = start_daemon(renderer: "number")
     expect frames("reel dailies hero").ends_with(" q/reels/dailies/v3\n")
     expect played(1) == "1 2 3 4 5 6" and cut_line(6) == "6 walk v1 6 6"
@@ -77,7 +87,7 @@ test "a replaced version isn't shown, but its reel is kept" {
 
 test "lost frames are held, and a reel outlasts its frames and its queue's name" {
   with_hero(daemon => {
-    submit("walk", "--frames 1-6 --by 8h")
+    submit_with_scene("walk", "--frames 1-6 --by 8h")
     remove_file(frame_file(2))
     write_file(frame_file(5), "")
     _ = frames("reel dailies walk")
@@ -86,9 +96,9 @@ test "lost frames are held, and a reel outlasts its frames and its queue's name"
     wait(2s)
     _ = frames("reel dailies walk")
 
-    red_scenes.stop(daemon)
+    stop_daemon(daemon)
     main_host().run_function(() => io.remove_tree("q/frames") catch e { panic("it stays: {e}") })
-    machine.rename("q", "moved")
+    rename("q", "moved")
     expect played(1, "moved") == "1 1 3 4 4 6" and played(2, "moved") == "1 2 3 4 5 6"
   })
 }
@@ -98,7 +108,7 @@ test "with no shot named, it takes those that are due within 12 hours" {
     expect run_command("reel dailies")
       == refused("no shot is due within 12 hours of now, so name some")
     for (shot, due) in [("d", "1s"), ("b", "1h"), ("a", "11h"), ("c", "13h")] {
-      submit(shot, "--frames 1 --by {due}")
+      submit_with_scene(shot, "--frames 1 --by {due}")
     }
 
     printed = frames("reel dailies")
@@ -115,10 +125,10 @@ test "a refusal gives its reason, and leaves no folder" {
     write_file("q/reels", "")
     expect run_command("reel dailies hero")
       == refused("the reel can't be written: it isn't a folder")
-    expect strip("hero") == "ffff" and machine.files_in("drafts").is_empty()
+    expect strip("hero") == "ffff" and files_in("drafts").is_empty()
     remove_file("q/reels")
 
-    red_scenes.stop(daemon)
+    stop_daemon(daemon)
     _ = start_daemon("--extension png", "number")
     expect run_command("reel dailies hero") == refused("there's no finished frame to show")
     expect versions().is_empty()
@@ -141,7 +151,7 @@ test "a reel that the disk won't keep is refused, and leaves no folder" {
 
 test "animators who ask at once each get their own reel, while a shot is being replaced" {
   with_hero(_ => {
-    submit("walk", "--frames 7-8 --by 8h")
+    submit_with_scene("walk", "--frames 7-8 --by 8h")
     scenarios.set_disk_fault(:slow(100ms))  // Each reel then uses up a turn.
     commands = [
       "reel dailies hero",

@@ -2,7 +2,9 @@
 import exec { Script }
 import unix
 import server/scenarios { read_file, wait, write_file }
-import ../helpers/machine { files_in, frames, rename, start_daemon, strip, with_machine }
+import ../helpers/disk { files_in, rename }
+import ../helpers/machine { frames, start_daemon, with_machine }
+import ../helpers/printed { strip }
 
 with scenarios
 

@@ -1,13 +1,16 @@
 // Which finished frames `retry` takes back.
 import server/scenarios { remove_file, wait, write_file }
-import ../helpers/machine { frames, start_daemon, strip }
-import ../helpers/red_scenes { frame_file, pictures, rendered, with_red_scenes }
+import ../helpers/disk { frame_file, pictures, rename }
+import ../helpers/fake_programs { rendered }
+import ../helpers/machine { frames, start_daemon, stop_daemon }
+import ../helpers/printed { strip }
+import ../helpers/red_scenes { start_midway, with_red_scenes }
 
 with scenarios
 
 test "retry renders a finished frame again if its file is missing or empty" {
   with_red_scenes(() => {
-    _ = red_scenes.start_midway()
+    _ = start_midway()
     wait(5s)
     remove_file(frame_file(2))
     write_file(frame_file(5), "")
@@ -25,12 +28,12 @@ test "retry renders a finished frame again if its file is missing or empty" {
 test "every frame is lost with its folder, but not if the folder just can't be looked at" {
   trouble = each("moved", "forbidden", "replaced by a file")
   with_red_scenes(() => {
-    _ = red_scenes.start_midway()
+    _ = start_midway()
     wait(5s)
     if trouble == "forbidden" {
       scenarios.main_host().edit_disk(disk => disk.denied.push("q/frames/walk/v1"))
     } else {
-      machine.rename("q/frames/walk", "away")
+      rename("q/frames/walk", "away")
       if trouble != "moved" { write_file("q/frames/walk", "") }
     }
 
@@ -70,7 +73,7 @@ fn Fate.befall(self, frame: Int) {
     :forbidden => scenarios.main_host().edit_disk(disk => disk.denied.push(frame_file(frame)))
     :deleted => remove_file(frame_file(frame))
     :emptied => write_file(frame_file(frame), "")
-    :set_aside => machine.rename("q/frames/walk/v1/{stem}.exr", "q/frames/walk/v1/{stem}.bad")
+    :set_aside => rename("q/frames/walk/v1/{stem}.exr", "q/frames/walk/v1/{stem}.bad")
   }
 }
 
@@ -80,9 +83,9 @@ test "whatever befalls the files, retry takes back just the lost ones, and for g
 ) {
   options = if has_new_extension { "--extension png" } else { "" }
   with_red_scenes(() => {
-    daemon = red_scenes.start_midway()
+    daemon = start_midway()
     wait(5s)
-    red_scenes.stop(daemon)
+    stop_daemon(daemon)
     _ = start_daemon(options, "copy")
     for at, fate in fates { fate.befall(at + 1) }
     _ = frames("retry walk")

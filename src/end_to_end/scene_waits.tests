@@ -1,7 +1,8 @@
 // When free workers wait for a shot whose scene has been touched, and when they don't.
 import server/scenarios { HostProcess, read_file, wait, write_file }
-import ../helpers/machine { frames, rename, start_daemon, strip, with_machine }
-import ../helpers/red_scenes { touch }
+import ../helpers/disk { rename, save_over, touch, write_coarsely }
+import ../helpers/machine { frames, start_daemon, stop_daemon, with_machine }
+import ../helpers/printed { strip }
 
 with scenarios
 
@@ -15,8 +16,8 @@ fn turns() -> List<Text> {
 
 // The new daemon takes a second or two to read the scene, as it would a large one.
 fn restart_with_slow_reading(daemon: HostProcess, options: Str, scene: Path) -> HostProcess {
-  red_scenes.stop(daemon)
-  machine.write_coarsely(scene, read_file(scene.display()) else panic("the scene is there"))
+  stop_daemon(daemon)
+  write_coarsely(scene, read_file(scene.display()) else panic("the scene is there"))
   start_daemon(options, "number")
 }
 
@@ -109,7 +110,7 @@ test "whenever a scene is touched between finished frames, no worker goes to a l
       wait(length * percent / 100)
       match accident {
         :touched => touch("scenes/hero")
-        :replaced => red_scenes.save_over("scenes/hero", "{length.ms()}ms", :by_rename)
+        :replaced => save_over("scenes/hero", "{length.ms()}ms", :by_rename)
         :restarted => daemon = restart_with_slow_reading(daemon, options, "scenes/hero")
       }
 

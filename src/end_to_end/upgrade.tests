@@ -3,8 +3,10 @@
 import io
 import system { FileTime }
 import server/scenarios { wait, write_file }
-import ../helpers/machine { frames, start_daemon, strip }
-import ../helpers/red_scenes { save_over, touch, with_red_scenes }
+import ../helpers/disk { save_over, set_modified, touch }
+import ../helpers/machine { frames, start_daemon }
+import ../helpers/printed { strip }
+import ../helpers/red_scenes { with_red_scenes }
 
 with scenarios
 
@@ -19,7 +21,7 @@ fn with_old_queue(scene: fn()) {
     padded.grow_to(journal_0_size, 0)
     write_file("q/state/journal.0", padded)
     write_file("q/state/journal.1", journal_1)
-    red_scenes.set_modified("scenes/a", FileTime.from_seconds(1_700_000_000))
+    set_modified("scenes/a", FileTime.from_seconds(1_700_000_000))
     scenarios.main_host()
       .run_function(() => io.sync("scenes/a") catch e { panic("it can't be synced: {e}") })
     scene()

@@ -1,22 +1,6 @@
-// Makes and plays back the reel `dailies`. Each frame holds its own number, and `hero` has frames
-// 1-4, all finished.
+// Plays back the reels named `dailies`.
 import io
-import server/scenarios { HostProcess, main_host, wait, write_file }
-import ./machine { frames, start_daemon, with_machine }
-
-pub fn submit(shot: Str, terms: Str, scene: Str = "0s") {
-  write_file("scenes/{shot}", scene)
-  _ = frames("submit {shot} {shot} {terms}")
-  wait(2s)
-}
-
-pub fn with_hero(scene: fn(HostProcess)) {
-  with_machine(() => {
-    daemon = start_daemon(renderer: "number")
-    submit("hero", "--frames 1-4 --by 24h")
-    scene(daemon)
-  })
-}
+import server/scenarios { main_host }
 
 // The names in q/reels/dailies.
 pub fn versions() -> List<Text> {
