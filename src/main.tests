@@ -3,7 +3,7 @@ import tasks
 import server/scenarios { CommandResult, run_command }
 import ./helpers/disk { write_coarsely }
 import ./helpers/machine {
-  frames, send_raw, serve_arguments, start_daemon, submit_with_scene, with_machine,
+  frames, refused, send_raw, serve_arguments, start_daemon, submit_with_scene, with_machine,
 }
 import ./helpers/printed { letters_of }
 
@@ -24,7 +24,7 @@ test "each kind of failure has its exit code" {
     _ = start_daemon()
     expect run_command("submit a a.scene --frames 9-1 --by 08:00").exit_code == 2
     expect run_command("submit a a.scene --frames 1-9 --by 2027-03-01T08:00:00Z")
-      == CommandResult { exit_code: 1, stderr: "frames: that deadline has already passed\n" }
+      == refused("that deadline has already passed")
   })
 }
 

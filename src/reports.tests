@@ -1,6 +1,6 @@
 import ./shots { Failure }
 import ./state { Change, Job }
-import ./helpers/fixtures { ann, bo, evening, order, submission }
+import ./helpers/fixtures { bo, evening, order, submission, told_to_ann }
 
 fn queue_after(changes: [Change]) -> Queue {
   var queue = Queue.new()
@@ -9,8 +9,6 @@ fn queue_after(changes: [Change]) -> Queue {
   queue
 }
 
-fn messages(queue: Queue) -> List<Text> { notices_for(queue, ann()).map(line => line.message) }
-
 test "the owner, and nobody else, is told of each new plan" {
   queue = queue_after([
     :planned("a", Plan { stride: :every_second }, evening),
@@ -18,7 +16,7 @@ test "the owner, and nobody else, is told of each new plan" {
     :planned("a", Plan { stride: :every_fourth, outlook: :crowded_out }, evening),
     :planned("a", Plan {}, evening),
   ])
-  expect messages(queue) == [
+  expect told_to_ann(queue) == [
     "thinned to every second frame, which should be done by the deadline",
     "every fourth frame is planned, but won't be done by the deadline",
     "every frame is planned for now, but none has been timed yet",
@@ -34,7 +32,7 @@ fn failing(offset: Size, failure: Failure) -> List<Change> {
 test "each kind of failure is told once" {
   queue =
     queue_after(failing(0, :timed_out(1s)) + failing(1, :timed_out(2s)) + failing(2, :exited(3)))
-  expect messages(queue) == [
+  expect told_to_ann(queue) == [
     "frame 1 failed, and others may: the render command took too long",
     "frame 3 failed, and others may: the render command exited with 3",
   ]

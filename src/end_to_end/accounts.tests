@@ -10,7 +10,8 @@ import ../protocol { Reply, Request }
 import ../shots { Order }
 import ../helpers/fake_programs { run_other_program }
 import ../helpers/fixtures
-import ../helpers/machine { frames }
+import ../helpers/machine { frames, refused }
+import ../helpers/printed { column }
 
 with scenarios
 
@@ -81,12 +82,6 @@ fn with_daemon(scene: fn()) {
 
 fn submit(shot: Str) -> Text { "submit {shot} bad.scene --frames 1-2 --by 8h" }
 
-fn refused_for(owner: Str) -> CommandResult {
-  CommandResult { exit_code: 1, stderr: "frames: that shot belongs to {owner}\n" }
-}
-
-fn owner_of(shot: Str) -> Text { frames("status {shot}").lines()[1].words().list()[2] }
-
 test "only its owner, the daemon's user and root can change a shot, also after a power cut" {
   asker = each(Account.all)
   request = each(submit("a"), "amend a --priority 0", "amend a --frames 1-8", "retry a", "remove a")
@@ -103,7 +98,7 @@ test "only its owner, the daemon's user and root can change a shot, also after a
     (a_before, b_before) = (frames("status a"), frames("status b"))
     outcome = asker.run(request)
     if asker is :bo | :unlisted {
-      expect outcome == refused_for("ann") and frames("status a") == a_before
+      expect outcome == refused("that shot belongs to ann") and frames("status a") == a_before
     } else {
       expect outcome.exit_code == 0 and run_command("status a").stdout != a_before
     }
@@ -129,12 +124,12 @@ test "a shot belongs to whoever submitted its version" {
   with_daemon(() => {
     _ = Account.ann.frames(submit("a"))
     _ = Account.root.frames("amend a --priority 90")
-    expect owner_of("a") == "ann"
+    expect column("a", "OWNER") == "ann"
     _ = Account.ann.frames("remove a")
     expect Account.bo.frames(submit("a")) == "queued as version 2\n"
-    expect Account.ann.run("remove a") == refused_for("bo")
+    expect Account.ann.run("remove a") == refused("that shot belongs to bo")
     _ = Account.root.frames(submit("a"))
-    expect Account.bo.run("remove a") == refused_for("root")
+    expect Account.bo.run("remove a") == refused("that shot belongs to root")
   })
 }
 
@@ -160,7 +155,7 @@ test "of two animators who submit one name at once, one gets it and the other is
     animators = [Account.ann, Account.bo]
     order = Order { ..fixtures.order("a", 2), scene: "bad.scene", deadline: Clock.now() + 8h }
     replies = ask_at_once(animators.map(animator => (animator, Request.submit(order))))
-    winner = if owner_of("a") == "ann" { 0 } else { 1 }
+    winner = if column("a", "OWNER") == "ann" { 0 } else { 1 }
     expect replies[winner] == :accepted(1)
     expect replies[1 - winner] == :refused("that shot belongs to {animators[winner].name}")
   })

@@ -4,26 +4,20 @@ import ../helpers/disk { files_in, frame_file }
 import ../helpers/machine {
   frames, serve_arguments, start_daemon, stop_daemon, submit_with_scene, with_machine,
 }
-import ../helpers/printed { letters_of, strip }
+import ../helpers/printed { column_in, letters_of, strip }
 import ../helpers/reel_player { played, versions }
 
 with scenarios
 
-// The version that `status` lists, or none if the shot isn't in the queue.
-fn listed_version() -> Int? {
-  [_, version, ..] = (try frames("status").lines().get(1)).words().list() else return none
-  version.to_int()
-}
-
 // Every frame that's listed as finished has a file, and every file is a whole frame of its version.
 fn check_frames() {
-  current = listed_version() else panic("the shot was accepted")
+  current = column_in(frames("status"), "VERSION")
   letters = strip("a")
   for (version, scene) in [(1, "2s"), (2, "1s")] {
     for frame in 1..=2 {
       contents = read_file("q/frames/a/v{version}/a.000{frame}.exr")
       expect contents is none or contents == "frame {frame} of {scene}"
-      if version == current and letters[frame - 1] == 'f' { expect contents is not none }
+      if "{version}" == current and letters[frame - 1] == 'f' { expect contents is not none }
     }
   }
 }
@@ -57,7 +51,8 @@ test "whatever fails, an accepted shot is kept, and only whole frames of it are 
 
     check_frames()
     expect strip("a") == "ff"
-    expect listed_version() == 2 or (listed_version() == 1 and not is_accepted)
+    version = column_in(frames("status"), "VERSION")
+    expect version == "2" or (version == "1" and not is_accepted)
   })
 }
 
@@ -151,7 +146,7 @@ test "whatever fails, an amendment is whole or not there, and costs no frame tha
     scenarios.main_host().start()
     listing = first_listing()
     letters = letters_of(listing)
-    if listing.lines()[1].words().get(3) == "90" {
+    if column_in(listing, "PRIORITY") == "90" {
       expect letters.size == 3 and listing.contains("\n\n2  finished")
     } else {
       expect letters == "ff" and outcome.exit_code != 0

@@ -1,17 +1,10 @@
 // Scenes in which a frame runs long.
 import server/scenarios { HostProcess, read_file, wait, write_file }
-import ../helpers/fake_programs { mail }
-import ../helpers/machine { frames, start_daemon, with_machine }
-import ../helpers/printed { strip }
+import ../helpers/fake_programs { mail, rendered_files }
+import ../helpers/machine { frames, start_daemon, stop_daemon, with_machine }
+import ../helpers/printed { column, strip }
 
 with scenarios
-
-// The last column of a shot's status.
-fn plan_of(shot: Str) -> Text {
-  listing = frames("status {shot}")
-  row = listing.lines()[1]
-  row[(row.find_bytes("every ") else panic("a plan has a spacing"))..]
-}
 
 fn thinned(shot: Str, spacing: Str) -> Text {
   "{shot} v1: thinned to every {spacing} frame, which should be done by the deadline"
@@ -38,7 +31,8 @@ test "a slow still doesn't cost the important shot its frames" {
     expect mail() == [thinned("crowd", "fourth")]
     wait(45s)
     expect strip("hero") == "f".repeat(64) and strip("crowd") == "fsss".repeat(90)
-    expect plan_of("crowd") == "every fourth frame" and mail() == [thinned("crowd", "fourth")]
+    expect column("crowd", "PLAN") == "every fourth frame"
+      and mail() == [thinned("crowd", "fourth")]
     if has_poster { expect strip("poster") == "r" }
   })
 }
@@ -113,20 +107,19 @@ test "a frame that's running at the deadline makes its shot late, and the owner 
   with_machine(() => {
     daemon = start_walk("drags")
     expect mail() == [late("walk")]
-    expect strip("walk") == "fffffrffffffffffffff" and plan_of("walk") == "every frame, late"
-    daemon.signal(:term)
-    expect daemon.wait_for_exit(10s) is not none
+    expect strip("walk") == "fffffrffffffffffffff" and column("walk", "PLAN") == "every frame, late"
+    stop_daemon(daemon)
     _ = start_daemon("--workers 2 --notify mail")
     wait(1m)
     expect mail() == [late("walk")] and frames("notices").lines().size == 1
-    expect plan_of("walk") == "every frame, late"
+    expect column("walk", "PLAN") == "every frame, late"
   })
 }
 
 test "a failed frame doesn't make its shot late" {
   with_machine(() => {
     _ = start_walk("quits")
-    expect strip("walk") == "fffffxffffffffffffff" and plan_of("walk") == "every frame"
+    expect strip("walk") == "fffffxffffffffffffff" and column("walk", "PLAN") == "every frame"
     expect mail() == ["walk v1: frame 6 failed, and others may: the render command exited with 3"]
   })
 }
@@ -138,7 +131,7 @@ test "a shot whose frames are all slow is late, and still gets them" {
     _ = frames("submit jump slow --frames 1-4 --by 10s --every-frame")
     wait(50s)
     expect mail() == [late("jump")]
-    expect strip("jump") == "rrrr" and plan_of("jump") == "every frame, late"
+    expect strip("jump") == "rrrr" and column("jump", "PLAN") == "every frame, late"
     wait(50s)
     expect strip("jump") == "ffff" and mail() == [late("jump")]
   })
@@ -152,7 +145,7 @@ test "a shot is late at once, even if it misses by a second or another is being 
     _ = frames("submit jump jump --frames 1 --by 10s")
     if is_sampling { _ = frames("submit walk a.scene --frames 1-40 --by 8h") }
     wait(10.5s)
-    expect plan_of("jump") == "every frame, late"
+    expect column("jump", "PLAN") == "every frame, late"
     wait(1s)
     expect strip("jump") == "f" and mail() == [late("jump")]
   })
@@ -180,7 +173,7 @@ test "a missed deadline is listed while the disk is full, and told once there's 
     wait(5s)
     scenarios.set_disk_fault(:full)
     wait(1m)
-    expect plan_of("jump") == "every frame, late"
+    expect column("jump", "PLAN") == "every frame, late"
     scenarios.set_disk_fault(:ok)
     wait(1m)
     expect mail() == [late("jump")]
@@ -218,7 +211,7 @@ test "a late shot isn't called on time just because its last frame has started" 
     _ = start_daemon("--notify mail")
     _ = frames("submit walk walk --frames 1-8 --by 75s")
     wait(60s)
-    expect strip("walk") == "fsssrsss" and plan_of("walk") == "every fourth frame, late"
+    expect strip("walk") == "fsssrsss" and column("walk", "PLAN") == "every fourth frame, late"
     wait(1m)
     expect mail() == [late("walk", "every fourth frame")]
   })
@@ -234,7 +227,7 @@ test "a later deadline has a shot judged afresh, when all that's left is running
     if is_sampling { _ = frames("submit crowd a.scene --frames 1-40 --by 4h") }
     _ = frames("amend walk --by 8h")
     wait(2s)
-    expect plan_of("walk") == "every frame" and strip("walk") == "fffffrffffffffffffff"
+    expect column("walk", "PLAN") == "every frame" and strip("walk") == "fffffrffffffffffffff"
     expect mail() == [late("walk"), on_time_again]
   })
 }
@@ -246,7 +239,7 @@ test "a later deadline is acted on while the shot's own samples are waiting" {
     wait(20s)
     _ = frames("amend walk --by 8h")
     wait(2s)
-    expect plan_of("walk") == "every frame" and mail() == [late("walk"), untimed]
+    expect column("walk", "PLAN") == "every frame" and mail() == [late("walk"), untimed]
   })
 }
 
@@ -267,7 +260,7 @@ test "a shot stays late unless it's given a later deadline that its running fram
     wait(70s)
     _ = frames("amend walk {amendment}")
     wait(2s)
-    expect strip("walk") == "fr" and plan_of("walk") == "every frame, late"
+    expect strip("walk") == "fr" and column("walk", "PLAN") == "every frame, late"
     wait(2m)
     expect mail() == [late("walk")]
   })
@@ -284,7 +277,7 @@ test "a late shot that's trimmed is judged afresh, but stays late after its dead
     expect strip("walk") == "fwwwrwwwf" and mail() == [late("walk")]
     _ = frames("amend walk --frames 5")
     wait(2s)
-    expect strip("walk") == "r" and plan_of("walk").ends_with("late") == has_missed
+    expect strip("walk") == "r" and column("walk", "PLAN").ends_with("late") == has_missed
 
     // Its timed frames have left the range.
     expect mail() == if has_missed { [late("walk")] } else { [late("walk"), untimed] }
@@ -312,7 +305,7 @@ test "a shot that gains a frame after its deadline is late, and its owner is tol
     wait(3m)
     _ = frames("amend walk --frames 1-2")
     wait(2s)
-    expect plan_of("walk") == "every frame, late" and mail() == [late("walk")]
+    expect column("walk", "PLAN") == "every frame, late" and mail() == [late("walk")]
   })
 }
 
@@ -381,11 +374,10 @@ test "whatever else is queued, a shot is late just if it lacks a frame at its de
     for at in 1..told.size { expect told[at] != told[at - 1] }
 
     // A frame may end between two of these requests.
-    (had_left, plan, has_left) = (lists_frames_left(), plan_of("a"), lists_frames_left())
+    (had_left, plan, has_left) = (lists_frames_left(), column("a", "PLAN"), lists_frames_left())
     expect if plan.ends_with("late") { had_left } else { not has_left }
 
-    daemon.signal(:kill)
-    expect daemon.wait_for_exit(10s) is not none
+    stop_daemon(daemon, :kill)
     _ = start_daemon(options)
     wait(35s)
     expect plan_notices() == told
@@ -445,7 +437,6 @@ test "a hopeless shot's samples don't cost an important one its review" {
     _ = frames("submit hero quick --frames 1-24 --by 14s --priority 100 {thinning}")
     wait(13.5s)
     expect strip("hero") == "f".repeat(24) and not mail().any(line => line.starts_with("hero"))
-    rendered = read_file("rendered") else ""
-    expect rendered.lines()[..25].filter(name => name.starts_with("crowd")) == ["crowd.0001.exr"]
+    expect rendered_files()[..25].filter(name => name.starts_with("crowd")) == ["crowd.0001.exr"]
   })
 }

@@ -1,11 +1,10 @@
 // What an owner is told when a shot gets its frames back.
 import server/scenarios { read_file, wait, write_file }
 import ../plans { Plan }
-import ../reports
 import ../requests { Caller }
 import ../shots { Amendment }
 import ../state { Job, Queue }
-import ../helpers/fixtures { ann, evening, order, submission }
+import ../helpers/fixtures { ann, evening, order, submission, told_to_ann }
 import ../helpers/machine { frames, start_daemon, with_machine }
 import ../helpers/printed { notices }
 
@@ -50,13 +49,11 @@ test "an owner isn't told that there's time before any of their frames has been 
 
 type Step = planned(Plan) | amended(needs_every_frame: Bool?) | timed
 
-fn told(queue: Queue) -> List<Text> { reports.notices_for(queue, ann()).map(line => line.message) }
-
 test "whatever changes a plan, there's one notice of it, which is true" (steps: List<Step>) {
   var queue = Queue.new(), is_timed = false
   queue.apply(:submitted(submission(order("a", 8))))
   for step in steps {
-    (before, told_before) = (queue.shots["a"].plan, told(queue))
+    (before, told_before) = (queue.shots["a"].plan, told_to_ann(queue))
     match step {
       :planned(proposed) => queue.apply(:planned("a", proposed, evening))
       :amended(needs_every_frame) => {
@@ -73,12 +70,12 @@ test "whatever changes a plan, there's one notice of it, which is true" (steps: 
 
     plan = queue.shots["a"].plan
     if plan.stride == before.stride and plan.is_late() == before.is_late() {
-      expect told(queue) == told_before
+      expect told_to_ann(queue) == told_before
       continue
     }
 
-    expect told(queue).size == told_before.size + 1
-    notice = told(queue)[told_before.size]
+    expect told_to_ann(queue).size == told_before.size + 1
+    notice = told_to_ann(queue)[told_before.size]
     expect notice.contains(plan.stride.words) and (notice == as_asked) == (step is :amended(_))
     if step is :planned(_) and plan == Plan {} {
       expect notice == if is_timed { has_time } else { untimed }

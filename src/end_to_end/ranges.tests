@@ -1,11 +1,12 @@
 // `amend --frames`, with the real daemon and its clients on a simulated machine.
-import io
 import tasks
-import server/scenarios { CommandResult, HostProcess, read_file, run_command, wait }
-import ../helpers/disk { files_in, frame_file }
+import server/scenarios { HostProcess, read_file, run_command, wait }
+import ../helpers/disk { files_in, frame_file, pictures }
 import ../helpers/fake_programs { rendered }
-import ../helpers/machine { frames, send_raw, start_daemon, submit_with_scene, with_machine }
-import ../helpers/printed { notices, strip }
+import ../helpers/machine {
+  frames, refused, send_raw, start_daemon, submit_with_scene, with_machine,
+}
+import ../helpers/printed { column, listed, notices, strip }
 import ../helpers/reel_player { played }
 
 with scenarios
@@ -15,31 +16,6 @@ fn with_walk(terms: Str, scene: Str, test_scene: fn(HostProcess)) {
     daemon = start_daemon(renderer: "number")
     submit_with_scene("walk", terms, scene)
     test_scene(daemon)
-  })
-}
-
-// The frames that `status walk` lists with this status.
-fn listed(status: Str) -> List<Int> {
-  listing = frames("status walk")
-  listing.lines().filter_map(line => {
-    [number, word, ..] = line.words().list() else return none
-    if word == status { number.to_int() } else { none }
-  })
-}
-
-fn column(heading: Str) -> Text {
-  listing = frames("status walk")
-  at = listing.lines()[0].words().list().find(heading) else panic("it's a heading")
-  listing.lines()[1].words().list()[at]
-}
-
-// What walk's files hold. Unlike `walk.pictures`, this also finds those that a reel has linked.
-fn pictures() -> List<Text> {
-  scenarios.main_host().run_function(() => {
-    folder: Path = "q/frames/walk/v1"
-    io.list_names(folder).map(name => io.read_text("{folder}/{name}")) catch e {
-      panic("they can't be read: {e}")
-    }
   })
 }
 
@@ -56,7 +32,9 @@ test "a longer range renders just the frames that it adds" {
     expect rendered_after("amend walk --frames 999-1008") == [999, 1000, 1007, 1008]
     all = List.filled_by(10, at => 999 + at)
     for _ in 1..=2 {
-      expect column("VERSION") == "1" and listed("finished") == all and rendered().size == 10
+      expect column("walk", "VERSION") == "1"
+        and listed("finished") == all
+        and rendered().size == 10
       expect pictures() == all.map(frame => "{frame}")
       scenarios.kill()
       _ = start_daemon(renderer: "number")
@@ -76,7 +54,7 @@ test "frames that leave keep their files and their reels, and are rendered if th
     expect rendered_after("amend walk --frames 1-8") == [1, 2, 7, 8]
     expect rendered_after("amend walk --frames 1-8").is_empty()
     expect rendered_after("amend walk --frames 20") == [20]
-    expect strip("walk") == "f" and listed("finished") == [20] and column("VERSION") == "1"
+    expect strip("walk") == "f" and listed("finished") == [20] and column("walk", "VERSION") == "1"
     expect played(1) == "1 2 3 4 5 6 7 8" and played(2) == "3 4 5 6"
   })
 }
@@ -87,10 +65,10 @@ test "a range goes with other terms on the socket, and a failed frame stays fail
     request = `{"amend":["walk",{"range":"4-8","priority":70}]}` + "\n"
     expect send_raw([request.replace("4-8", "8-4")]).contains("can't be read")
     expect send_raw([request.replace(`"range":"4-8",`, "").replace("70", "60")]) == `"done"` + "\n"
-    expect column("PRIORITY") == "60" and strip("walk") == "fxffxf"
+    expect column("walk", "PRIORITY") == "60" and strip("walk") == "fxffxf"
 
     expect send_raw([request]) == `"done"` + "\n"
-    expect column("PRIORITY") == "70" and frames("notices") == told
+    expect column("walk", "PRIORITY") == "70" and frames("notices") == told
     expect listed("failed") == [5] and listed("finished") == [4, 6, 7, 8]
     expect rendered_after("retry walk") == [5]
   })
@@ -110,12 +88,11 @@ test "a refused amendment changes nothing" {
   with_walk("--frames 1-6 --by 8h", "0s", _ => {
     submit_with_scene("hero", "--frames 1-4 --by 8h")
     before = frames("status walk")
-    full = "frames: the queue holds at most 1,000,000 frames, so remove an old shot\n"
-    expect run_command("amend walk --frames 1-999997 --priority 90")
-      == CommandResult { exit_code: 1, stderr: full }
-    expect run_command("amend walk --frames 0-999999999").stderr == full
+    full = refused("the queue holds at most 1,000,000 frames, so remove an old shot")
+    expect run_command("amend walk --frames 1-999997 --priority 90") == full
+    expect run_command("amend walk --frames 0-999999999") == full
     expect run_command("amend walk --frames 1-8 --by 2020-01-01T00:00:00Z")
-      == CommandResult { exit_code: 1, stderr: "frames: that deadline has already passed\n" }
+      == refused("that deadline has already passed")
     expect run_command("amend walk --frames 9-3").exit_code == 2
 
     scenarios.set_disk_fault(:full)
@@ -236,7 +213,7 @@ test "amendments that come at once each take effect whole, and cost no frame tha
     terms = ["1-5 --priority 1", "5-6 --priority 5", "3-7 --priority 3"]
     _ = simulate(only: [], () => tasks.map(terms, one => frames("amend walk --frames {one}")))
     wait(1m)
-    expect "{listed("finished")[0]}" == column("PRIORITY") and times_rendered(5) == 1
-    expect strip("walk") == if column("PRIORITY") == "5" { "ff" } else { "fffff" }
+    expect "{listed("finished")[0]}" == column("walk", "PRIORITY") and times_rendered(5) == 1
+    expect strip("walk") == if column("walk", "PRIORITY") == "5" { "ff" } else { "fffff" }
   })
 }

@@ -2,10 +2,12 @@
 import io
 import tasks
 import server/scenarios {
-  CommandResult, HostProcess, main_host, read_file, remove_file, run_command, wait, write_file,
+  HostProcess, main_host, read_file, remove_file, run_command, wait, write_file,
 }
 import ../helpers/disk { files_in, frame_file, rename }
-import ../helpers/machine { frames, start_daemon, stop_daemon, submit_with_scene, with_machine }
+import ../helpers/machine {
+  frames, refused, start_daemon, stop_daemon, submit_with_scene, with_machine,
+}
 import ../helpers/printed { strip }
 import ../helpers/reel_player { played, versions }
 
@@ -26,10 +28,6 @@ fn cut_line(number: Int) -> Text {
 }
 
 fn row(printed: Str, number: Int) -> Text { printed.lines()[number].words().list().join(" ") }
-
-fn refused(reason: Str) -> CommandResult {
-  CommandResult { exit_code: 1, stderr: "frames: {reason}\n" }
-}
 
 test "a thinned shot plays at its full length, and the queue is left as it was" {
   with_hero(_ => {

@@ -3,7 +3,7 @@ import exec { Script }
 import unix
 import server/scenarios { read_file, wait, write_file }
 import ../helpers/disk { files_in, rename }
-import ../helpers/machine { frames, start_daemon, with_machine }
+import ../helpers/machine { frames, start_daemon, stop_daemon, with_machine }
 import ../helpers/printed { strip }
 
 with scenarios
@@ -80,8 +80,7 @@ test "a frame that was running when the daemon stopped is rendered again" {
     first = start_daemon()
     _ = frames("submit a a.scene --frames 1-3 --by 8h")
     wait(90s)
-    first.signal(signal)
-    expect first.wait_for_exit(10s) is not none
+    stop_daemon(first, signal)
     _ = start_daemon()
     wait(1s)
     expect strip("a") == "fwr" and files_in("drafts").size == 1
@@ -309,8 +308,7 @@ test "a frame doesn't fail because a shutdown reached its render just before the
     wait(90s)
     signal_render(:term)
     wait(20ms)
-    first.signal(:term)
-    expect first.wait_for_exit(10s) is not none
+    stop_daemon(first)
     _ = start_daemon()
     wait(2m)
     expect strip("a") == "ff"
@@ -333,8 +331,7 @@ test "a render that's signaled fails just if the daemon isn't stopped along with
     signal_render(signal)
     wait(1ms * lag_ms)
     if is_stopped {
-      first.signal(signal)
-      expect first.wait_for_exit(10s) is not none
+      stop_daemon(first, signal)
       _ = start_daemon()
     }
 

@@ -1,6 +1,7 @@
 // When free workers wait for a shot whose scene has been touched, and when they don't.
 import server/scenarios { HostProcess, read_file, wait, write_file }
 import ../helpers/disk { rename, save_over, touch, write_coarsely }
+import ../helpers/fake_programs { rendered_files }
 import ../helpers/machine { frames, start_daemon, stop_daemon, with_machine }
 import ../helpers/printed { strip }
 
@@ -8,8 +9,7 @@ with scenarios
 
 // The shots that have had renders started, in that order, once for each unbroken run of them.
 fn turns() -> List<Text> {
-  rendered = read_file("rendered") else ""
-  var names = rendered.lines().map(name => Text(name.cut('.').0))
+  var names = rendered_files().map(name => Text(name.cut('.').0))
   names.dedup()
   names
 }

@@ -2,7 +2,7 @@
 import file_details
 import io
 import system { FileTime }
-import server/scenarios { main_host, read_file, write_file }
+import server/scenarios { main_host, write_file }
 
 // The names in a folder of the queue's.
 pub fn files_in(folder: Str) -> List<Text> {
@@ -13,9 +13,17 @@ pub fn files_in(folder: Str) -> List<Text> {
 
 pub fn frame_file(frame: Int) -> Text { "q/frames/walk/v1/walk.{frame.zero_pad(4)}.exr" }
 
-// What the files of walk's frames hold, in order.
+// What the files of walk's frames hold, in order. `files_in` would miss any that a reel has linked.
 pub fn pictures() -> List<Text> {
-  files_in("frames/walk/v1").filter_map(name => read_file("q/frames/walk/v1/{name}"))
+  main_host().run_function(() => {
+    folder: Path = "q/frames/walk/v1"
+    {
+      if not io.exists(folder) { return [] }
+      io.list_names(folder).map(name => io.read_text("{folder}/{name}"))
+    } catch e {
+      panic("they can't be read: {e}")
+    }
+  })
 }
 
 pub fn rename(from: Path, to: Path) {

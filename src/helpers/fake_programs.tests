@@ -85,10 +85,15 @@ pub fn run_other_program(name: Str) -> u8 {
   }
 }
 
-// The frames of `walk` whose renders have started, in that order.
-pub fn rendered() -> List<Int> {
+// The names of the files whose renders have started, in that order.
+pub fn rendered_files() -> List<Text> {
   names = read_file("rendered") else ""
-  names.lines().filter_map(name => (try name.strip_prefix("walk.")).cut('.').0.to_int())
+  names.lines().map(name => Text(name))
+}
+
+// The frames of `walk` among those.
+pub fn rendered() -> List<Int> {
+  rendered_files().filter_map(name => (try name.strip_prefix("walk.")).cut('.').0.to_int())
 }
 
 // What the notify command has been given, oldest first.

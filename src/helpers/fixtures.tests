@@ -1,5 +1,6 @@
 // Values that the tests of several modules start from.
 import system
+import ../reports
 import ../shots { FrameRange, Order, SceneStamp, Submission, User }
 import ../state { Job, Queue }
 
@@ -44,4 +45,9 @@ pub fn queue_of(strips: [(Str, Str)], first: Int = 1) -> Queue {
   }
 
   queue
+}
+
+// The messages of her notices, oldest first.
+pub fn told_to_ann(queue: Queue) -> List<Text> {
+  reports.notices_for(queue, ann()).map(line => line.message)
 }

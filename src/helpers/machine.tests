@@ -2,7 +2,10 @@
 // on 2027-03-01.
 import net
 import tasks
-import server/scenarios { HostProcess, becomes_true, run_command, start_command, wait, write_file }
+import unix
+import server/scenarios {
+  CommandResult, HostProcess, becomes_true, run_command, start_command, wait, write_file,
+}
 import ../main
 import ./fake_programs { run_other_program }
 
@@ -26,8 +29,8 @@ pub fn start_daemon(options: Str = "", renderer: Str = "render") -> HostProcess 
   process
 }
 
-pub fn stop_daemon(daemon: HostProcess) {
-  daemon.signal(:term)
+pub fn stop_daemon(daemon: HostProcess, signal: unix.SignalKind = :term) {
+  daemon.signal(signal)
   expect daemon.wait_for_exit(10s) is not none
 }
 
@@ -36,6 +39,11 @@ pub fn frames(arguments: Str) -> Text {
   outcome = run_command(arguments)
   expect outcome.stderr == "" and outcome.exit_code == 0
   outcome.stdout
+}
+
+// How a command ends if the daemon refuses it.
+pub fn refused(reason: Str) -> CommandResult {
+  CommandResult { exit_code: 1, stderr: "frames: {reason}\n" }
 }
 
 // Submits a shot with a scene of its own, and gives it two seconds to get under way.
