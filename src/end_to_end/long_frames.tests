@@ -1,18 +1,11 @@
-// Scenes in which a frame runs long.
-import server/scenarios { HostProcess, read_file, wait, write_file }
-import ../helpers/fake_programs { mail, rendered_files }
-import ../helpers/machine { frames, start_daemon, stop_daemon, with_machine }
+// How the other shots are planned around a frame that runs long.
+import server/scenarios { wait, write_file }
+import ../helpers/fake_programs { mail }
+import ../helpers/machine { frames, start_daemon, with_machine }
+import ../helpers/mail_wording { thinned }
 import ../helpers/printed { column, strip }
 
 with scenarios
-
-fn thinned(shot: Str, spacing: Str) -> Text {
-  "{shot} v1: thinned to every {spacing} frame, which should be done by the deadline"
-}
-
-fn late(shot: Str, spacing: Str = "every frame") -> Text {
-  "{shot} v1: {spacing} is planned, but won't be done by the deadline"
-}
 
 test "a slow still doesn't cost the important shot its frames" {
   set_time_limit(120s)
@@ -37,26 +30,6 @@ test "a slow still doesn't cost the important shot its frames" {
   })
 }
 
-test "a shot is thinned for a later, more important one only while that's queued" {
-  with_machine(() => {
-    write_file("scenes/quick", "2s")
-    _ = start_daemon("--workers 2 --notify mail")
-    _ = frames("submit crowd quick --frames 1-80 --by 100s --priority 10")
-    wait(10s)
-    expect mail().is_empty()
-    hero = "submit hero quick --frames 1-40 --priority 90"
-    _ = frames("{hero} --by 90s")
-    wait(10s)
-    _ = frames("remove hero")
-    wait(2s)
-    _ = frames("{hero} --by 78s")
-    wait(78s)
-    expect strip("hero") == "f".repeat(40) and strip("crowd") == "fs".repeat(40)
-    restored = "crowd v1: there's now time for every frame"
-    expect mail() == [thinned("crowd", "second"), restored, thinned("crowd", "second")]
-  })
-}
-
 test "the other shots are planned as soon as a still has started" {
   with_machine(() => {
     write_file("scenes/slow", "90s")
@@ -66,16 +39,6 @@ test "the other shots are planned as soon as a still has started" {
     _ = frames("submit poster slow --frames 1 --by 9s")
     wait(3s)
     expect mail() == [thinned("walk", "second")] and strip("poster") == "r"
-  })
-}
-
-test "a shot whose samples take all the workers is thinned once, when one has been timed" {
-  with_machine(() => {
-    write_file("scenes/slow", "3m")
-    _ = start_daemon("--workers 8 --notify mail")
-    _ = frames("submit walk slow --frames 1-128 --by 14m")
-    wait(4m)
-    expect mail() == [thinned("walk", "fourth")]
   })
 }
 
@@ -94,324 +57,6 @@ test "a still that has held its worker for long isn't expected to give it up at 
   })
 }
 
-// Runs for 70 seconds with a shot that's due after 30, and whose frame 6 has this trouble.
-fn start_walk(trouble: Str) -> HostProcess {
-  write_file("scenes/walk", "1s {trouble} 6")
-  daemon = start_daemon("--workers 2 --notify mail")
-  _ = frames("submit walk walk --frames 1-20 --by 30s --every-frame")
-  wait(70s)
-  daemon
-}
-
-test "a frame that's running at the deadline makes its shot late, and the owner is told once" {
-  with_machine(() => {
-    daemon = start_walk("drags")
-    expect mail() == [late("walk")]
-    expect strip("walk") == "fffffrffffffffffffff" and column("walk", "PLAN") == "every frame, late"
-    stop_daemon(daemon)
-    _ = start_daemon("--workers 2 --notify mail")
-    wait(1m)
-    expect mail() == [late("walk")] and frames("notices").lines().size == 1
-    expect column("walk", "PLAN") == "every frame, late"
-  })
-}
-
-test "a failed frame doesn't make its shot late" {
-  with_machine(() => {
-    _ = start_walk("quits")
-    expect strip("walk") == "fffffxffffffffffffff" and column("walk", "PLAN") == "every frame"
-    expect mail() == ["walk v1: frame 6 failed, and others may: the render command exited with 3"]
-  })
-}
-
-test "a shot whose frames are all slow is late, and still gets them" {
-  with_machine(() => {
-    write_file("scenes/slow", "90s")
-    _ = start_daemon("--workers 4 --notify mail")
-    _ = frames("submit jump slow --frames 1-4 --by 10s --every-frame")
-    wait(50s)
-    expect mail() == [late("jump")]
-    expect strip("jump") == "rrrr" and column("jump", "PLAN") == "every frame, late"
-    wait(50s)
-    expect strip("jump") == "ffff" and mail() == [late("jump")]
-  })
-}
-
-test "a shot is late at once, even if it misses by a second or another is being sampled" {
-  is_sampling = each(false, true)
-  with_machine(() => {
-    write_file("scenes/jump", "11s")
-    _ = start_daemon("--notify mail")
-    _ = frames("submit jump jump --frames 1 --by 10s")
-    if is_sampling { _ = frames("submit walk a.scene --frames 1-40 --by 8h") }
-    wait(10.5s)
-    expect column("jump", "PLAN") == "every frame, late"
-    wait(1s)
-    expect strip("jump") == "f" and mail() == [late("jump")]
-  })
-}
-
-test "a shot is late even if its frame ends before the journal can take that" {
-  with_machine(() => {
-    write_file("scenes/jump", "20s")
-    _ = start_daemon("--notify mail")
-    _ = frames("submit jump jump --frames 1 --by 10s")
-    wait(5s)
-    scenarios.set_disk_fault(:full)
-    wait(10s)
-    scenarios.set_disk_fault(:ok)
-    wait(1m)
-    expect strip("jump") == "f" and mail() == [late("jump")]
-  })
-}
-
-test "a missed deadline is listed while the disk is full, and told once there's room" {
-  with_machine(() => {
-    write_file("scenes/jump", "5m")
-    _ = start_daemon("--notify mail")
-    _ = frames("submit jump jump --frames 1 --by 10s")
-    wait(5s)
-    scenarios.set_disk_fault(:full)
-    wait(1m)
-    expect column("jump", "PLAN") == "every frame, late"
-    scenarios.set_disk_fault(:ok)
-    wait(1m)
-    expect mail() == [late("jump")]
-  })
-}
-
-test "the first status after the clock has jumped past a deadline says late" {
-  command = each("status", "status jump")
-  with_machine(() => {
-    _ = start_daemon()
-    _ = frames("submit jump a.scene --frames 1 --by 1h")
-    wait(5s)
-    scenarios.move_clock(2h)
-    expect frames(command).contains("every frame, late")
-  })
-}
-
-test "every shot that missed its deadline while the daemon was down is late when it's back" {
-  with_machine(() => {
-    _ = start_daemon("--notify mail")
-    names = ["a", "b", "c"]
-    for name in names { _ = frames("submit {name} a.scene --frames 1 --by 1h") }
-    scenarios.power_loss()
-    scenarios.move_clock(2h)
-    _ = start_daemon("--notify mail")
-    wait(5s)
-    expect mail() == names.map(name => late(name))
-    expect frames("status").count("every frame, late") == 3
-  })
-}
-
-test "a late shot isn't called on time just because its last frame has started" {
-  with_machine(() => {
-    write_file("scenes/walk", "40s")
-    _ = start_daemon("--notify mail")
-    _ = frames("submit walk walk --frames 1-8 --by 75s")
-    wait(60s)
-    expect strip("walk") == "fsssrsss" and column("walk", "PLAN") == "every fourth frame, late"
-    wait(1m)
-    expect mail() == [late("walk", "every fourth frame")]
-  })
-}
-
-const on_time_again = "walk v1: there's now time for every frame"
-const untimed = "walk v1: every frame is planned for now, but none has been timed yet"
-
-test "a later deadline has a shot judged afresh, when all that's left is running" {
-  is_sampling = each(false, true)
-  with_machine(() => {
-    _ = start_walk("drags")
-    if is_sampling { _ = frames("submit crowd a.scene --frames 1-40 --by 4h") }
-    _ = frames("amend walk --by 8h")
-    wait(2s)
-    expect column("walk", "PLAN") == "every frame" and strip("walk") == "fffffrffffffffffffff"
-    expect mail() == [late("walk"), on_time_again]
-  })
-}
-
-test "a later deadline is acted on while the shot's own samples are waiting" {
-  with_machine(() => {
-    _ = start_daemon("--notify mail")
-    _ = frames("submit walk a.scene --frames 1-20 --by 10s --every-frame")
-    wait(20s)
-    _ = frames("amend walk --by 8h")
-    wait(2s)
-    expect column("walk", "PLAN") == "every frame" and mail() == [late("walk"), untimed]
-  })
-}
-
-test "an owner is told again if a shot misses its later deadline too" {
-  with_machine(() => {
-    _ = start_walk("drags")
-    _ = frames("amend walk --by 20s")
-    wait(21s)
-    expect mail() == [late("walk"), on_time_again, late("walk")]
-  })
-}
-
-test "a shot stays late unless it's given a later deadline that its running frame should meet" {
-  amendment = each("--by 30s", "--by 5s", "--priority 90")
-  with_machine(() => {
-    _ = start_daemon("--notify mail")
-    _ = frames("submit walk a.scene --frames 1-2 --by 80s --every-frame")
-    wait(70s)
-    _ = frames("amend walk {amendment}")
-    wait(2s)
-    expect strip("walk") == "fr" and column("walk", "PLAN") == "every frame, late"
-    wait(2m)
-    expect mail() == [late("walk")]
-  })
-}
-
-test "a late shot that's trimmed is judged afresh, but stays late after its deadline" {
-  has_missed = each(false, true)
-  with_machine(() => {
-    _ = start_daemon("--notify mail")
-    _ = frames(
-      "submit walk a.scene --frames 1-9 --every-frame --by {if has_missed { 80s } else { 5m }}"
-    )
-    wait(150s)
-    expect strip("walk") == "fwwwrwwwf" and mail() == [late("walk")]
-    _ = frames("amend walk --frames 5")
-    wait(2s)
-    expect strip("walk") == "r" and column("walk", "PLAN").ends_with("late") == has_missed
-
-    // Its timed frames have left the range.
-    expect mail() == if has_missed { [late("walk")] } else { [late("walk"), untimed] }
-  })
-}
-
-test "a longer range can thin a shot, and a shorter one give its frames back" {
-  with_machine(() => {
-    _ = start_daemon("--notify mail")
-    _ = frames("submit walk a.scene --frames 1-8 --by 20m")
-    wait(90s)
-    _ = frames("amend walk --frames 1-32")
-    wait(5m)
-    expect mail() == [thinned("walk", "second")]
-    _ = frames("amend walk --frames 2-11")
-    wait(13m)
-    expect strip("walk") == "f".repeat(10) and mail() == [thinned("walk", "second"), on_time_again]
-  })
-}
-
-test "a shot that gains a frame after its deadline is late, and its owner is told" {
-  with_machine(() => {
-    _ = start_daemon("--notify mail")
-    _ = frames("submit walk a.scene --frames 1 --by 2m")
-    wait(3m)
-    _ = frames("amend walk --frames 1-2")
-    wait(2s)
-    expect column("walk", "PLAN") == "every frame, late" and mail() == [late("walk")]
-  })
-}
-
-type Few = Int where 1 <= it <= 9
-type Workers = Int where 1 <= it <= 3
-type Trouble = nothing | drags | crashes
-
-data Sketch { frames: Few, length: Few, due: Few, priority: Few, trouble: Trouble, whole: Bool }
-
-fn submit(name: Str, sketch: Sketch, due: Duration) {
-  write_file("scenes/{name}", "{sketch.length * 2}s {sketch.trouble.name}")
-  terms = "--frames 1-{sketch.frames} --by {due.ms()}ms --priority {sketch.priority}"
-  _ = frames("submit {name} {name} {terms} {if sketch.whole { "--every-frame" } else { "" }}")
-}
-
-fn plan_notices() -> List<Text> {
-  mail().filter(line => line.starts_with("a v1") and not line.contains("failed"))
-}
-
-// The spacing that a's owner was last told of.
-fn told_step() -> Int {
-  told = plan_notices().last() else ""
-  if told.contains("fourth") { 4 } else if told.contains("second") { 2 } else { 1 }
-}
-
-fn lists_frames_left() -> Bool {
-  strip("a").bytes.chunks(told_step()).any(letters => letters[0] is 'r' | 'w')
-}
-
-// Whether a planned frame has neither finished nor failed. This asks the daemon nothing, since that
-// would wake it.
-fn lacks_frames(frame_count: Int) -> Bool {
-  for frame in 1..=frame_count by told_step() {
-    has_failed = mail().any(line => line.starts_with("a v1: frame {frame} failed"))
-    if not has_failed and read_file("q/frames/a/v1/a.000{frame}.exr") is none { return true }
-  }
-
-  false
-}
-
-test "whatever else is queued, a shot is late just if it lacks a frame at its deadline" (
-  sketch: Sketch,
-  other: Sketch,
-  is_other_due_soon: Bool,
-  workers: Workers,
-) {
-  with_machine(() => {
-    options = "--workers {workers} --notify mail"
-    daemon = start_daemon(options)
-    submit("b", other, if is_other_due_soon { 4s * other.due } else { 1h })
-    due = 4s * sketch.due + 0.9s
-    submit("a", sketch, due)
-
-    // The test doesn't know the deadline to the millisecond, so it looks on both sides.
-    wait(due - 0.2s)
-    (was_ready, told_before) = (not lacks_frames(sketch.frames), plan_notices())
-    wait(0.4s)
-    has_missed = lacks_frames(sketch.frames)
-    wait(34s)
-    told = plan_notices()
-    if has_missed {
-      expect told.last() is some(last) and last.contains("won't be done")
-    }
-
-    if was_ready { expect told == told_before }
-    for at in 1..told.size { expect told[at] != told[at - 1] }
-
-    // A frame may end between two of these requests.
-    (had_left, plan, has_left) = (lists_frames_left(), column("a", "PLAN"), lists_frames_left())
-    expect if plan.ends_with("late") { had_left } else { not has_left }
-
-    stop_daemon(daemon, :kill)
-    _ = start_daemon(options)
-    wait(35s)
-    expect plan_notices() == told
-  })
-}
-
-test "next week's samples don't cost tonight's shot its review" {
-  priority = each(0, 50)
-  with_machine(() => {
-    write_file("scenes/quick", "5s")
-    write_file("scenes/heavy", "20s")
-    _ = start_daemon("--notify mail")
-    _ = frames("submit hero quick --frames 1-20 --by 150s --every-frame")
-    for at in 1..=6 {
-      _ = frames("submit week{at} heavy --frames 1-9 --by 28m --priority {priority}")
-    }
-
-    wait(150s)
-    expect strip("hero") == "f".repeat(20) and mail().is_empty()
-  })
-}
-
-test "a shot whose frames all crash after a while doesn't take the important shot's night" {
-  with_machine(() => {
-    write_file("scenes/quick", "2s")
-    write_file("scenes/broken", "4s crashes all")
-    _ = start_daemon("--notify mail")
-    _ = frames("submit hero quick --frames 1-40 --by 160s --priority 90")
-    _ = frames("submit broken broken --frames 1-40 --by 150s --priority 10")
-    wait(160s)
-    expect strip("hero") == "f".repeat(40) and not mail().any(line => line.starts_with("hero"))
-  })
-}
-
 test "extra frames leave an important shot time for its long frames, which workers can't share" {
   set_time_limit(120s)
   with_machine(() => {
@@ -423,20 +68,5 @@ test "extra frames leave an important shot time for its long frames, which worke
     wait(240s)
     expect strip("hero") == "fffffff" and not mail().any(line => line.starts_with("hero"))
     expect strip("crowd").bytes.chunks(2).all(letters => letters[0] == 'f')
-  })
-}
-
-test "a hopeless shot's samples don't cost an important one its review" {
-  thinning = each("--every-frame", "")
-  with_machine(() => {
-    write_file("scenes/slow", "6s")
-    write_file("scenes/quick", "400ms")
-    _ = start_daemon("--notify mail", "number")
-    _ = frames("submit crowd slow --frames 1-32 --by 40s --priority 0")
-    wait(5s)
-    _ = frames("submit hero quick --frames 1-24 --by 14s --priority 100 {thinning}")
-    wait(13.5s)
-    expect strip("hero") == "f".repeat(24) and not mail().any(line => line.starts_with("hero"))
-    expect rendered_files()[..25].filter(name => name.starts_with("crowd")) == ["crowd.0001.exr"]
   })
 }
