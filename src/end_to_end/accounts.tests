@@ -1,4 +1,4 @@
-// Scenes in which several accounts use the socket.
+// Who may do what, when several accounts use the socket.
 import json
 import net
 import sockets

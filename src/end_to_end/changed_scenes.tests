@@ -1,13 +1,32 @@
 // What becomes of a shot whose scene is touched or saved over.
 import file_details
 import server/scenarios { wait, write_file }
-import ../helpers/disk { Saving, pictures, rename, save_over, touch, write_coarsely }
+import ../helpers/disk { Saving, files_in, pictures, rename, save_over, touch, write_coarsely }
 import ../helpers/fake_programs { rendered }
-import ../helpers/machine { frames, start_daemon, stop_daemon }
+import ../helpers/machine { frames, start_daemon, stop_daemon, with_machine }
 import ../helpers/printed { notices, strip }
 import ../helpers/red_scenes { start_midway, with_red_scenes }
 
 with scenarios
+
+test "no frame finishes once its scene has been saved over or removed" {
+  is_removed = each(false, true)
+  with_machine(() => {
+    write_file("scenes/other.scene", "1m")
+    _ = start_daemon()
+    _ = frames("submit a a.scene --frames 1-3 --by 8h")
+    wait(90s)
+    if is_removed {
+      scenarios.remove_file("scenes/a.scene")
+    } else {
+      write_file("scenes/a.scene", "2m")
+    }
+
+    wait(if is_removed { 6m } else { 1m })
+    expect strip("a") == "fxx" and files_in("frames/a/v1") == ["a.0001.exr"]
+    expect frames("status a").contains(if is_removed { "can't be read" } else { "has changed" })
+  })
+}
 
 test "a scene with other contents has changed, even if its size and time haven't" {
   (how, is_stopped) = (each(Saving.all), each(false, true))

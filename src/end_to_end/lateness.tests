@@ -105,6 +105,17 @@ test "the first status after the clock has jumped past a deadline says late" {
   })
 }
 
+test "a deadline can be thousands of years away, and the clock can be set back" {
+  with_machine(() => {
+    _ = start_daemon("--workers 1024")
+    _ = frames("submit a a.scene --frames 1-3 --by 9999-12-31T23:59:59Z")
+    wait(10s)
+    scenarios.move_clock(-48h)
+    wait(1m)
+    expect strip("a") == "fff" and frames("status a").contains("1  finished  1m00s")
+  })
+}
+
 test "every shot that missed its deadline while the daemon was down is late when it's back" {
   with_machine(() => {
     _ = start_daemon("--notify mail")

@@ -1,7 +1,7 @@
 // What becomes of a shot whose scene is out of reach, and of the others meanwhile.
 import server/scenarios { wait }
 import ../helpers/disk { rename, touch }
-import ../helpers/machine { frames, start_daemon }
+import ../helpers/machine { frames, start_daemon, with_machine }
 import ../helpers/printed { notices, strip }
 import ../helpers/red_scenes { with_red_scenes }
 
@@ -136,4 +136,65 @@ test "whenever a scene is out of reach, only its own shot waits, and fails after
       expect notices() is [notice] and notice.contains("the scene can't be read")
     }
   })
+}
+
+test "a scene has to exist when it's submitted" {
+  with_machine(() => {
+    _ = start_daemon()
+    expect scenarios.run_command("submit a typo.scene --frames 1 --by 8h").stderr
+      == "frames: the scene typo.scene can't be read: no such file or folder\n"
+  })
+}
+
+// Takes the scenes away for a while. If their folder is the mount point, it stays behind, empty.
+fn without_scenes(is_mount_point: Bool, meanwhile: fn()) {
+  rename("scenes", "away")
+  if is_mount_point {
+    scenarios.main_host().edit_disk(disk => disk.folders["scenes"] = true)
+  }
+
+  meanwhile()
+  rename("away", "scenes")
+}
+
+test "no frame fails because the volume of scenes isn't mounted yet after a power cut" {
+  with_machine(() => {
+    _ = start_daemon()
+    for name in ["a", "b"] { _ = frames("submit {name} a.scene --frames 1-3 --by 8h") }
+    wait(90s)
+    scenarios.power_loss()
+    without_scenes(is_mount_point: true, () => {
+      _ = start_daemon()
+      wait(5s)
+    })
+
+    wait(10m)
+    expect strip("a") == "fff" and strip("b") == "fff"
+  })
+}
+
+type Seconds = Int where 0 <= it <= 200
+
+fn check_outage(begins: Duration, lasts: Duration, is_mount_point: Bool) {
+  with_machine(() => {
+    _ = start_daemon("--workers 2")
+    for name in ["a", "b"] { _ = frames("submit {name} a.scene --frames 1-3 --by 8h") }
+    wait(begins)
+    without_scenes(is_mount_point, () => wait(lasts))
+    wait(6m)
+    expect strip("a") == "fff" and strip("b") == "fff"
+    expect frames("notices") == "There are no notices for you.\n"
+  })
+}
+
+test "whenever all the scenes are out of reach, and for however long, it costs only time" (
+  begins: Seconds,
+  lasts: Seconds,
+  is_mount_point: Bool,
+) {
+  check_outage(1s * begins, 1s * lasts, is_mount_point)
+}
+
+test "the scenes can come back just as the daemon is looking for one" {
+  check_outage(0s, 90s + 1ms * each(0..30), is_mount_point: false)
 }

@@ -1,12 +1,24 @@
-// Which finished frames `retry` takes back.
+// Which frames `retry` takes back.
 import server/scenarios { remove_file, wait, write_file }
 import ../helpers/disk { frame_file, pictures, rename }
 import ../helpers/fake_programs { rendered }
-import ../helpers/machine { frames, start_daemon, stop_daemon }
+import ../helpers/machine { frames, start_daemon, stop_daemon, with_machine }
 import ../helpers/printed { strip }
 import ../helpers/red_scenes { start_midway, with_red_scenes }
 
 with scenarios
+
+test "retry renders just the failed frames" {
+  with_machine(() => {
+    write_file("scenes/bad.scene", "1m crashes")
+    _ = start_daemon()
+    _ = frames("submit a bad.scene --frames 1-3 --by 8h")
+    wait(4m)
+    _ = frames("retry a")
+    wait(1s)
+    expect strip("a") == "frf"
+  })
+}
 
 test "retry renders a finished frame again if its file is missing or empty" {
   with_red_scenes(() => {

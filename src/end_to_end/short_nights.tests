@@ -7,6 +7,48 @@ import ../helpers/printed { strip }
 
 with scenarios
 
+test "a short night leaves the less important shot with evenly spaced frames" {
+  with_machine(() => {
+    _ = start_daemon()
+    _ = frames("submit crowd a.scene --frames 1-13 --by 10m --priority 10")
+    _ = frames("submit hero a.scene --frames 1-4 --by 10m --priority 90")
+    wait(10m)
+    expect strip("hero") == "ffff" and strip("crowd") == "fsssfsssfsssf"
+    expect frames("status").contains("9        every fourth frame\n")
+    expect frames("notices") == """
+      2027-03-01 09:02  crowd v1  thinned to every fourth frame, which should be done by the deadline
+
+      """
+  })
+}
+
+test "an amended shot keeps its frames, and gets the ones that were skipped" {
+  amendment = each("--by 1h", "--every-frame")
+  with_machine(() => {
+    _ = start_daemon()
+    _ = frames("submit a a.scene --frames 1-8 --by 6m")
+    wait(7m)
+    expect strip("a") == "fsfsfsfs"
+    _ = frames("amend a {amendment}")
+    wait(90s)
+    expect strip("a") == "fffrfwfw"
+  })
+}
+
+test "a shot that needs every frame is late and not thinned, until its owner allows that" {
+  with_machine(() => {
+    _ = start_daemon()
+    _ = frames("submit a a.scene --frames 1-12 --by 8m --every-frame")
+    wait(150s)
+    expect strip("a") == "fwwwrwwwfwww" and frames("status").contains("every frame, late")
+    expect frames("notices")
+      .ends_with("every frame is planned, but won't be done by the deadline\n")
+    _ = frames("amend a --may-thin")
+    wait(5m)
+    expect strip("a") == "fsfsfsfsfsfs"
+  })
+}
+
 test "a shot is thinned for a later, more important one only while that's queued" {
   with_machine(() => {
     write_file("scenes/quick", "2s")
