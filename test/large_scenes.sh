@@ -1,18 +1,7 @@
 #!/bin/sh
 # Checks that a large scene is read once, and holds up nobody else for more than one wait. It runs
 # the built program, $PROGRAM, in an empty folder. The scenes are sparse, and take no room.
-set -eu
-export FRAMES_QUEUE=q
-
-# within SECONDS TEST...: waits for the test to pass.
-within() {
-  ends=$(($(date +%s) + $1))
-  shift
-  until "$@"; do
-    if [ "$(date +%s)" -ge $ends ]; then echo "still not true: $*"; cat daemon.log; exit 1; fi
-    sleep 0.1
-  done
-}
+. "$(dirname "$0")/common.sh"
 
 # has SHOT COUNT STATUS
 has() { test "$(timeout 10 "$PROGRAM" status "$1" | grep -cE "^[0-9]+ +$3")" = "$2"; }
@@ -28,10 +17,7 @@ truncate -s 1G scenes/a
 truncate -s 500G scenes/vast
 echo red | tee scenes/b > scenes/grows
 
-"$PROGRAM" serve --render ./render --scenes scenes 2> daemon.log &
-daemon=$!
-trap 'kill -KILL $daemon' EXIT
-within 60 grep -qs listening daemon.log
+start_daemon
 
 "$PROGRAM" submit walk a --frames 1-50 --by 10m
 within 10 has walk 50 finished

@@ -1,19 +1,7 @@
 #!/bin/sh
 # Fills the queue to its limits, 2,000 shots and a million frames, and checks that it still renders,
 # lists every frame and restarts. It runs the built program, $PROGRAM, in an empty folder.
-set -eu
-export FRAMES_QUEUE=q
-
-start_daemon() {
-  : > daemon.log
-  "$PROGRAM" serve --render ./render --scenes scenes --workers 4 2>> daemon.log &
-  daemon=$!
-  for _ in $(seq 600); do
-    if grep -q listening daemon.log; then return; fi
-    sleep 0.1
-  done
-  exit 1
-}
+. "$(dirname "$0")/common.sh"
 
 cat > render <<'END'
 #!/bin/sh
@@ -24,8 +12,7 @@ chmod +x render
 mkdir scenes
 touch scenes/a
 
-trap 'kill ${daemon:-} 2> /dev/null || true' EXIT
-start_daemon
+start_daemon --workers 4
 seq 1999 | xargs -P 8 -I N "$PROGRAM" submit sN a --frames 1 --by 10hNs > /dev/null
 "$PROGRAM" submit long a --frames 1-998001 --by 8h
 if "$PROGRAM" submit more a --frames 1 --by 8h; then echo "the queue took too much"; exit 1; fi
@@ -34,7 +21,7 @@ touch go
 sleep 5
 kill -KILL $daemon
 wait $daemon || true
-start_daemon
+start_daemon --workers 4
 test "$("$PROGRAM" status | wc -l)" = 2001
 test "$("$PROGRAM" status long | grep -cE '^[0-9]+ +(finished|running|waiting|skipped)')" = 998001
 test -n "$(ls q/frames)"

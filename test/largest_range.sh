@@ -1,25 +1,7 @@
 #!/bin/sh
 # Gives a shot the longest range that fits, moves it, kills the daemon and trims it again. It runs
 # the built program, $PROGRAM, in an empty folder.
-set -eu
-export FRAMES_QUEUE=q
-
-start_daemon() {
-  : > daemon.log
-  "$PROGRAM" serve --render ./render --scenes scenes 2>> daemon.log &
-  daemon=$!
-  wait_for grep -q listening daemon.log
-}
-
-wait_for() {
-  for _ in $(seq 600); do
-    if "$@"; then return; fi
-    sleep 0.1
-  done
-  echo "still not true: $*"
-  cat daemon.log
-  exit 1
-}
+. "$(dirname "$0")/common.sh"
 
 # has_finished SHOT FRAMES
 has_finished() {
@@ -36,7 +18,6 @@ chmod +x render
 mkdir scenes
 touch scenes/a
 
-trap 'kill ${daemon:-} 2> /dev/null || true' EXIT
 start_daemon
 "$PROGRAM" submit hero a --frames 1-4 --by 8h
 "$PROGRAM" submit walk a --frames 1-6 --by 8h

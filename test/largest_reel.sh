@@ -1,25 +1,10 @@
 #!/bin/sh
 # Makes reels of 50,000 pictures from one frame, which is more links than ext4 lets a file have, and
 # kills the daemon during one. It runs the built program, $PROGRAM, in an empty folder.
-set -eu
-export FRAMES_QUEUE=q
+. "$(dirname "$0")/common.sh"
 
-start_daemon() {
-  : > daemon.log
-  "$PROGRAM" serve --render ./render --scenes scenes 2>> daemon.log &
-  daemon=$!
-  wait_for grep -q listening daemon.log
-}
-
-wait_for() {
-  for _ in $(seq 3000); do
-    if "$@"; then return; fi
-    sleep 0.02
-  done
-  echo "still not true: $*"
-  cat daemon.log
-  exit 1
-}
+# A reel has to be caught while it's being made.
+poll_interval=0.02
 
 has_finished() { test "$("$PROGRAM" status "$1" | grep -cE '^[0-9]+ +finished')" = "$2"; }
 
@@ -42,7 +27,6 @@ head -c 10000000 /dev/urandom > picture
 echo 'echo "$1" > "$2"' > scenes/hero
 echo 'if [ "$1" = 1 ]; then cp picture "$2"; else exec sleep 600; fi' > scenes/long
 
-trap 'kill ${daemon:-} 2> /dev/null || true' EXIT
 start_daemon
 "$PROGRAM" submit hero hero --frames 1-4 --by 24h
 wait_for has_finished hero 4

@@ -2,29 +2,14 @@
 # Checks that a frame finishes just if its render has no process left half a second after it exits,
 # however that process was started and however it ends. The simulated machine has no process trees,
 # so this runs the built program, $PROGRAM, in an empty folder.
-set -eu
-export FRAMES_QUEUE=q
+. "$(dirname "$0")/common.sh"
 
 # Each scene is a bash script that's given the frame and the file to write.
 printf '#!/bin/sh\nexec bash "$@"\n' > render
 chmod +x render
 mkdir scenes
 
-"$PROGRAM" serve --render ./render --scenes scenes --workers 8 2> daemon.log &
-daemon=$!
-trap 'kill $daemon' EXIT
-
-wait_for() {
-  for _ in $(seq 600); do
-    if "$@"; then return; fi
-    sleep 0.1
-  done
-  echo "still not true: $*"
-  cat daemon.log
-  exit 1
-}
-
-wait_for grep -qs listening daemon.log
+start_daemon --workers 8
 
 # submit NAME SCRIPT
 submit() {

@@ -1,31 +1,13 @@
 #!/bin/sh
 # Tests the built program, $PROGRAM, with real processes, signals and files. It runs in an empty
 # folder.
-set -eu
-export FRAMES_QUEUE=q
+. "$(dirname "$0")/common.sh"
 
-# wait_for TEST...: waits up to 60 seconds for the test to pass.
-wait_for() {
-  for _ in $(seq 600); do
-    if "$@"; then return; fi
-    sleep 0.1
-  done
-  echo "still not true: $*"
-  "$PROGRAM" status
-  cat daemon.log
-  exit 1
-}
+options='--workers 2 --notify ./notify'
 
 # lists SHOT PATTERN: whether the shot's status has a line that matches.
 lists() { "$PROGRAM" status "$1" > listing && grep -qE "$2" listing; }
 is_gone() { ! grep -qs '^State:.*[RSD] (' "/proc/$1/status"; }
-
-start_daemon() {
-  : > daemon.log
-  "$PROGRAM" serve --render ./render --scenes scenes --workers 2 --notify ./notify 2>> daemon.log &
-  daemon=$!
-  wait_for grep -q listening daemon.log
-}
 
 # Each scene is a shell script that's given the frame and the file to write.
 cat > render <<'END'
@@ -60,8 +42,7 @@ for programs in '--render ./nothing' '--render ./render --notify ./nothing'; do
   test ! -e q
 done
 
-trap 'kill ${daemon:-} 2> /dev/null || true' EXIT
-start_daemon
+start_daemon $options
 test "$(stat -c %a q/socket)" = 660
 if "$PROGRAM" serve --render ./render --scenes scenes; then echo "a second daemon started"; exit 1; fi
 
@@ -108,7 +89,7 @@ for signal in TERM KILL; do
   test ! -e q/frames/run
   rm pid
   if [ $signal = KILL ]; then touch go; fi
-  start_daemon
+  start_daemon $options
 done
 wait_for lists run '^1 +finished'
 test "$(cat q/frames/run/v1/run.0001.exr)" = whole
@@ -120,7 +101,7 @@ wait_for test -e pid
 touch back
 kill "$(cat pid)" $daemon
 wait $daemon || true
-start_daemon
+start_daemon $options
 wait_for lists cut '^1 +(finished|failed)'
 lists cut '^1 +finished'
 
