@@ -22,9 +22,12 @@ import ./shots { Outcome }
 import ./state { Change, Job, Queue }
 import ./store { Store }
 
-// The longest that the daemon sleeps, and how long it starts nothing after the machine has let it
-// down. A full disk or a missing renderer would otherwise fail the whole night's frames in seconds.
-const tick = 30s
+// Estimates go stale while frames run, so the plans are made at least this often.
+const longest_sleep = 30s
+
+// How long the daemon starts nothing after the machine has let it down. A full disk or a missing
+// renderer would otherwise fail the whole night's frames in seconds.
+const pause_after_trouble = 30s
 
 // How long after its renders the daemon may hear of a shutdown.
 const shutdown_lag = 100ms
@@ -94,7 +97,7 @@ fn Daemon.serve(edit self) {
   loop {
     (began, began_monotonic) = (Clock.now(), Clock.monotonic())
     @advance() catch e {
-      if not tasks.is_canceled() { Log.line("starting nothing for {tick}: {e}") }
+      if not tasks.is_canceled() { Log.line("starting nothing for {pause_after_trouble}: {e}") }
       @pause()
     }
 
@@ -124,7 +127,7 @@ fn time_to_sleep(queue: Queue, looked: Moment, now: Moment) -> Duration {
     if shot.order.deadline > looked { result <= max(shot.order.deadline - now, 0s) }
   }
 
-  var limit = tick
+  var limit = longest_sleep
   for _, shot in queue.shots {
     if shot.order.deadline > looked { limit = min(limit, max(shot.order.deadline - now, 0s)) }
   }
@@ -149,7 +152,7 @@ fn wait_for_any(
   )
 }
 
-fn Daemon.pause(edit self) { @paused_until = Clock.monotonic() + tick }
+fn Daemon.pause(edit self) { @paused_until = Clock.monotonic() + pause_after_trouble }
 
 fn Daemon.note_end(edit self, job: Job, outcome: Outcome) {
   @unsaved.push_back(:frame_ended(job, outcome, Clock.now()))

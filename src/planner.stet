@@ -92,7 +92,7 @@ pub fn plan(demands: [Demand], machine: Machine) -> List<Plan> {
       chosen[earlier].is_late() and chosen[earlier].stride == demands[earlier].current.stride
     }
 
-    chosen[at] = Plan { ..demands[at].current, outlook: budget.catch_up(demands[at]) }
+    chosen[at] = Plan { ..demands[at].current, outlook: budget.give_overdue(demands[at]) }
   }
 
   chosen
@@ -202,9 +202,9 @@ fn Budget.give_remainder(edit self, demand: Demand) -> Outlook {
   @set_aside(essentials(demand), demand.deadline, percent_held_to_keep)
 }
 
-fn Budget.catch_up(edit self, demand: Demand) -> Outlook {
+fn Budget.give_overdue(edit self, demand: Demand) -> Outlook {
   work = work_at(demand, demand.current.stride)
-  @set_aside(work, @now + plans.catch_up_time, percent_held_to_improve)
+  @set_aside(work, @now + plans.overdue_horizon, percent_held_to_improve)
 }
 
 // Sets aside what's left for work that will be late, unless that's too little for a frame.

@@ -16,7 +16,7 @@ pub type Outlook =
 
 // What's left of a shot that has missed its deadline is ranked as if it were due in this long. So
 // it waits for tonight's shots, but not for next week's.
-pub const catch_up_time = 24h
+pub const overdue_horizon = 24h
 
 pub data Plan { stride: Stride = :every_frame, outlook: Outlook = :on_time }
 

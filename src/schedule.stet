@@ -50,7 +50,7 @@ Turn is Ordered
 
 // A review that has been missed mustn't cost anyone else theirs.
 pub fn due(shot: Shot, now: Moment) -> Moment {
-  if now < shot.order.deadline { shot.order.deadline } else { now + plans.catch_up_time }
+  if now < shot.order.deadline { shot.order.deadline } else { now + plans.overdue_horizon }
 }
 
 fn turn_of(shot: Shot, now: Moment) -> Turn? {
