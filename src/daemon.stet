@@ -7,8 +7,8 @@ import ./cuts
 import ./forecast
 import ./frame_files
 import ./holds { Holds }
+import ./lateness { Eased }
 import ./notifier { Notifier }
-import ./plans { Plan }
 import ./protocol { Reply, Request }
 import ./reel_files
 import ./reels { Reels }
@@ -43,8 +43,7 @@ type Daemon {
   // What has happened that the journal hasn't taken yet. Until it has, a frame is listed as
   // running.
   unsaved: Deque<Change> = Deque(),
-  // The late shots that have been given more time or fewer frames since the plans were last made.
-  eased: List<Text> = [],
+  eased: Eased = Eased.new(),
   paused_until: MonotonicTime,
 }
   claim every change in @unsaved { state.is_progress(change) }
@@ -189,7 +188,7 @@ fn Daemon.advance(edit self) {
 
   while copy @unsaved.first() is some(change) {
     // A frame that ends after the deadline was still running at it.
-    if change is :frame_ended(_, _, at) { @record_missed_reviews(at) }
+    if change is :frame_ended(_, _, at) { lateness.record_missed_reviews(edit @store, at) }
     @store.record(change)
     _ = @unsaved.pop_front()
   }
@@ -212,28 +211,10 @@ fn Daemon.advance(edit self) {
   }
 }
 
-fn Daemon.record_missed_reviews(edit self, now: Moment) {
-  // No shot in the queue is overlooked.
-  claim if succeeds {
-    every _, shot in @store.queue.shots { not forecast.has_missed_unnoticed(shot, now) }
-  }
-
-  changes = forecast.missed_reviews(@store.queue, now)
-  for at, change in changes {
-    invariant every name, shot in @store.queue.shots {
-      if forecast.has_missed_unnoticed(shot, now) {
-        changes[at..].has(:planned(name, Plan { ..shot.plan, outlook: :late }, now))
-      }
-    }
-
-    @store.record(change)
-  }
-}
-
 fn Daemon.replan(edit self, now: Moment) {
   // A new plan never takes back the notice of a missed review.
   claim if succeeds {
-    every _, shot in @store.queue.shots { not forecast.has_missed_unnoticed(shot, now) }
+    every _, shot in @store.queue.shots { not lateness.has_missed_unnoticed(shot, now) }
   }
 
   // A shot with nothing left to render and its deadline ahead is on time.
@@ -243,47 +224,20 @@ fn Daemon.replan(edit self, now: Moment) {
     }
   }
 
-  @record_missed_reviews(now)
+  lateness.record_missed_reviews(edit @store, now)
   spec planned = @store.queue
   held = @holds.passed_over()
   for change in forecast.replans(@store.queue, @renders.setup.workers, now, @eased, held) {
     invariant every name, shot in @store.queue.shots {
-      planned.shots.get(name)?.order == shot.order and not forecast.has_missed_unnoticed(shot, now)
+      planned.shots.get(name)?.order == shot.order and not lateness.has_missed_unnoticed(shot, now)
     }
 
     @store.record(change)
   }
 
-  @eased.clear()
-  @record_caught_up(now)
+  @eased = Eased.new()
+  lateness.record_caught_up(edit @store, now)
   @notifier.send_next(@store.queue)
-}
-
-fn Daemon.record_caught_up(edit self, now: Moment) {
-  claim before Store.record(_, change) { change is :caught_up(_) }
-
-  // No shot is overlooked, and none that has missed its review is called on time.
-  claim if succeeds {
-    every _, shot in @store.queue.shots { not shot.has_caught_up(now) }
-  }
-
-  claim if succeeds {
-    every name, shot in @store.queue.shots {
-      shot.order.deadline > now or (old @store.queue).shots.get(name) == shot
-    }
-  }
-
-  names = @store.queue.shots.keys().filter(name => @store.queue.shots[name].has_caught_up(now))
-  for at, name in names {
-    invariant every other, shot in @store.queue.shots {
-      (old @store.queue).shots.get(other) is some(was)
-        and shot.order == was.order
-        and (shot == was or (names.has(other) and not shot.plan.is_late()))
-        and (not shot.has_caught_up(now) or names[at..].has(other))
-    }
-
-    @store.record(:caught_up(name))
-  }
 }
 
 fn Daemon.start(edit self, job: Job, now: Moment) {
@@ -321,11 +275,7 @@ fn Daemon.answer_calls(edit self) {
       continue
     }
 
-    answer = {
-      // The plans may not have been made since the last request, and this one may add frames.
-      if call.request.subject() is not none { @record_caught_up(Clock.now()) }
-      @answer(call.caller, call.request)
-    } catch failure {
+    answer = @catch_up_and_answer(call.caller, call.request) catch failure {
       :refused(match failure {
         requests.Refusal(refusal) => refusal.message()
         error.Error(e) => "the queue can't be saved: {e.operator_message()}"
@@ -334,6 +284,12 @@ fn Daemon.answer_calls(edit self) {
 
     if answer is some(reply) { @sessions.reply(call.id, reply) } else { @sessions.defer(call) }
   }
+}
+
+// The plans may not have been made since the last request, and this one may add frames.
+fn Daemon.catch_up_and_answer(edit self, caller: Caller, request: Request) -> Reply? {
+  if request.subject() is not none { lateness.record_caught_up(edit @store, Clock.now()) }
+  @answer(caller, request)
 }
 
 spec fn is_asked_for(change: Change, request: Request) -> Bool {
@@ -397,9 +353,9 @@ fn Daemon.answer(edit self, caller: Caller, request: Request) -> Reply? {
     }
     :amend(name, amendment) => {
       change = requests.amend(@store.queue, caller, name, amendment, Clock.now())
-      is_eased = @store.queue.shots[name].is_eased_by(amendment)
+      was = copy @store.queue.shots[name].order
       @store.record(change)
-      if is_eased { @eased.push_unique(name) }
+      @eased.note_amendment(@store.queue.shots[name], was)
       :done
     }
     :retry(name) => {

@@ -1,5 +1,6 @@
 // Sums up the queue's estimates for the planner, and turns its answers into changes.
 import ./estimates
+import ./lateness { Eased }
 import ./planner { Demand, Machine, Sample }
 import ./plans { Plan, Stride }
 import ./schedule
@@ -7,61 +8,13 @@ import ./shots { RenderTime, Shot }
 import ./spacing
 import ./state { Change, Queue }
 
-// Whether a shot is past its deadline with planned frames to go, and its owner hasn't been told so
-// since it was last on time.
-pub spec fn has_missed_unnoticed(shot: Shot, now: Moment) -> Bool {
-  shot.order.deadline <= now
-    and not (shot.plan.is_late() and shots.last_told(shot.notices).is_late())
-    and shot.has_planned_frames_left()
-}
-
-// Returns a change for each shot that has missed its review and isn't yet known to be late. That
-// takes no estimates, so it doesn't wait for samples.
-pub fn missed_reviews(queue: Queue, now: Moment) -> List<Change> {
-  claim every name, shot in queue.shots {
-    if has_missed_unnoticed(shot, now) {
-      result.has(:planned(name, Plan { ..shot.plan, outlook: :late }, now))
-    }
-  }
-
-  claim every change in result {
-    change is :planned(name, plan, _)
-      and queue.shots.get(name) is some(shot)
-      and has_missed_unnoticed(shot, now)
-      and plan == Plan { ..shot.plan, outlook: :late }
-  }
-
-  queue.shots.filter_map((name, shot) => {
-    plan_if_missed(shot, now).map(plan => Change.planned(name, plan, now))
-  })
-}
-
-fn plan_if_missed(shot: Shot, now: Moment) -> Plan? {
-  // Past its deadline, a shot with planned frames to go is never left as on time.
-  claim if shot.order.deadline <= now and shot.has_planned_frames_left() {
-    (result else shot.plan).is_late()
-  }
-
-  // No other shot is made late, no owner is told twice, and nothing is thinned.
-  claim if result is some(plan) {
-    shot.order.deadline <= now
-      and shot.has_planned_frames_left()
-      and not shot.plan.is_late()
-      and plan.stride == shot.plan.stride
-  }
-
-  if now < shot.order.deadline or shot.plan.is_late() { return none }
-  if shot.has_planned_frames_left() { Plan { ..shot.plan, outlook: :late } } else { none }
-}
-
-// Returns a change for each shot whose plan should now be different. `eased` names the late
-// shots that have just been given more time or fewer frames, which are judged afresh whatever is
-// running. `held` names those that are passed over for their scenes, and so aren't in line.
+// Returns a change for each shot whose plan should now be different. `held` names those that are
+// passed over for their scenes, and so aren't in line.
 pub fn replans(
   queue: Queue,
   workers: Int,
   now: Moment,
-  eased: [Text] = [],
+  eased: Eased = Eased.new(),
   held: Set<Text> = Set(),
 ) -> List<Change> {
   // A shot that's past its deadline is never called on time again, or given another spacing.
@@ -97,40 +50,15 @@ pub fn replans(
   var changes = List<Change>()
   for at, plan in planner.plan(demands, machine) {
     shot = queue.shots[names[at]]
-    if plan == shot.plan { continue }
-    keeps_plan = if eased.has(names[at]) {
-      stays_late(shot, plan) and is_known_to_overrun(shot, now)
-    } else {
-      stays_late(shot, plan) or waits_for_samples or awaits_first_time(shot, machine)
+    if plan == shot.plan or lateness.stays_late(shot, plan, eased, now) { continue }
+    if not eased.has(names[at]) and (waits_for_samples or awaits_first_time(shot, machine)) {
+      continue
     }
 
-    if not keeps_plan { changes.push(:planned(names[at], plan, now)) }
+    changes.push(:planned(names[at], plan, now))
   }
 
   changes
-}
-
-// The planner only weighs frames that haven't started, so it finds time for a late shot as soon as
-// the last of them has, however long those will take.
-fn stays_late(shot: Shot, proposed: Plan) -> Bool {
-  shot.plan.is_late()
-    and proposed.stride == shot.plan.stride
-    and shot.count(:waiting) == 0
-    and shot.has_planned_frames_left()
-}
-
-// Whether a planned frame that's running is estimated to end after the deadline. The guess that a
-// frame will run for as long again isn't reason enough to call a shot late.
-fn is_known_to_overrun(shot: Shot, now: Moment) -> Bool {
-  times = estimates.frame_times(shot.frames, now) else return false
-  for offset, frame in shot.frames {
-    :running(since) = frame else continue
-    if shot.plan.stride.includes(offset) and since + times[offset] > shot.order.deadline {
-      return true
-    }
-  }
-
-  false
 }
 
 // Whether there's anything left to decide about a shot.

@@ -76,7 +76,7 @@ fn has_waiting_sample(shot: Shot) -> Bool {
 }
 
 fn Night.replan(edit self, workers: Int, now: Moment) {
-  for change in missed_reviews(@queue, now) { @queue.apply(change) }
+  for change in lateness.missed_reviews(@queue, now) { @queue.apply(change) }
   steps_before = Map.of_pairs(@queue.shots.map((name, shot) => (copy name, shot.plan.stride.step)))
   for change in replans(@queue, workers, now) {
     @queue.apply(change)
@@ -447,7 +447,7 @@ test "a running frame that the planned spacing leaves out doesn't make a shot la
   for job in [first, Job { ..first, frame: 2 }] { queue.apply(:frame_started(job, evening)) }
   queue.apply(:planned("a", Plan { stride: :every_second, outlook }, evening))
   queue.apply(:frame_ended(first, :finished(1m), evening + 1m))
-  expect missed_reviews(queue, evening + 11h).is_empty()
+  expect lateness.missed_reviews(queue, evening + 11h).is_empty()
   expect replans(queue, 2, evening + 11h).is_empty()
   expect not reports.summary(queue.shots["a"], evening + 11h).is_late
 }

@@ -11,6 +11,7 @@ import ./client
 import ./daemon
 import ./deadlines { Deadline }
 import ./frame_files { Extension }
+import ./lateness
 import ./protocol { Request }
 import ./reel_files
 import ./renders { Setup, Workers }
@@ -23,7 +24,7 @@ import ./views
 claim never uses store.Store.record except [
   daemon.Daemon.answer,
   daemon.Daemon.advance,
-  daemon.Daemon.record_caught_up,
+  lateness.record_caught_up,
 ]
 
 claim never uses daemon.Daemon.answer except [daemon.Daemon.answer_calls]

@@ -1,5 +1,6 @@
 // What the daemon says about its shots.
 import ./estimates
+import ./lateness
 import ./plans { Plan }
 import ./shots { FrameNumber, Notice, Order, RenderTime, Shot, Status, User }
 import ./state { Queue }
@@ -63,8 +64,7 @@ pub fn summary(shot: Shot, now: Moment) -> Summary {
     owner: shot.owner.name,
     version: shot.version,
     plan: shot.plan,
-    // The plan only says so once the journal has taken that, which a full disk can hold up.
-    is_late: (shot.plan.is_late() or shot.order.deadline <= now) and shot.has_planned_frames_left(),
+    is_late: lateness.is_listed_late(shot, now),
     counts,
   }
 }

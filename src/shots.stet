@@ -299,11 +299,6 @@ pub fn Shot.adopt(edit self, proposed: Plan, now: Moment) {
   @plan = plan
 }
 
-// A late shot with nothing left to render and its deadline ahead is on time again.
-pub fn Shot.has_caught_up(self, now: Moment) -> Bool {
-  @plan.is_late() and now < @order.deadline and not @has_planned_frames_left()
-}
-
 // There's no notice, since what's left may have failed or been trimmed rather than found time for.
 pub fn Shot.catch_up(edit self) {
   if not @has_planned_frames_left() { @plan.outlook = :on_time }
@@ -329,13 +324,6 @@ pub fn Shot.retry(edit self, lost: [Size]) {
   for offset in 0..@frames.size {
     if @frames[offset].failure() is not none { @frames[offset] = :pending }
   }
-}
-
-// Whether this gives a late shot more time, or fewer frames.
-pub fn Shot.is_eased_by(self, amendment: Amendment) -> Bool {
-  is_later = amendment.deadline is some(deadline) and deadline > @order.deadline
-  is_shorter = amendment.range is some(range) and range.size() < @frames.size
-  @plan.is_late() and (is_later or is_shorter)
 }
 
 // Whether a shot has every term of an amendment, and each frame that it had and still has is as it
