@@ -3,7 +3,7 @@ part daemon/startup, daemon/answers
 
 import tasks
 import ./forecast
-import ./holds { Holds }
+import ./stalls { Stalls }
 import ./lateness { Eased }
 import ./notifier { Notifier }
 import ./reels { Reels }
@@ -30,7 +30,7 @@ type Daemon {
   sessions: Sessions,
   renders: Renders,
   scenes: Scenes,
-  holds: Holds = Holds.new(),
+  stalls: Stalls = Stalls.new(),
   notifier: Notifier,
   reels: Reels,
   // What has happened that the journal hasn't taken yet. Until it has, a frame is listed as
@@ -53,7 +53,7 @@ fn Daemon.serve(edit self) {
     }
 
     var limit = time_to_sleep(@store.queue, began, Clock.now())
-    limit = min(limit, @holds.time_to_sleep(began_monotonic))
+    limit = min(limit, @stalls.time_to_sleep(began_monotonic))
     if @reels.needs_turn() { limit = min(limit, reels.pause) }
     tasks.limit_waits(
       limit,
@@ -114,12 +114,12 @@ fn Daemon.collect_renders(edit self) -> Bool {
   var has_failure = false
   while @renders.next_ended(@store.queue, edit @scenes) is some(Ended { job, outcome, has_run }) {
     match outcome {
-      :finished(_) => @holds.note_finished_frame(job.name)
+      :finished(_) => @stalls.note_finished_frame(job.name)
       :failed(_) => has_failure = true
       // A render that ran was spoiled by its own scene. One that didn't is the machine's fault.
       :interrupted if has_run => {
         shot = @store.queue.shots[job.name]
-        @holds.add(shot, @scenes.check(shot))
+        @stalls.add(shot, @scenes.check(shot))
       }
       :interrupted => @pause()
     }
@@ -145,19 +145,19 @@ fn Daemon.advance(edit self) {
     _ = @unsaved.pop_front()
   }
 
-  for change in @holds.review(@store.queue, edit @scenes) { @store.record(change) }
+  for change in @stalls.review(@store.queue, edit @scenes) { @store.record(change) }
 
   @replan(Clock.now())
   if Clock.monotonic() < @paused_until { return }
   while @renders.has_free_worker() and not tasks.is_canceled() {
-    (now, held) = (Clock.now(), @holds.passed_over())
-    job = schedule.next_job(@store.queue, now, held) else return
-    if @holds.has(job.name) {
-      if @holds.wait_for(job.name) { return }
+    (now, passed_over) = (Clock.now(), @stalls.passed_over())
+    job = schedule.next_job(@store.queue, now, passed_over) else return
+    if @stalls.has(job.name) {
+      if @stalls.wait_for(job.name) { return }
       continue
     }
 
-    were_plans_waiting = forecast.is_sampling(@store.queue, now, held)
+    were_plans_waiting = forecast.is_sampling(@store.queue, now, passed_over)
     @start(job, now)
     if were_plans_waiting { @replan(Clock.now()) }  // That may have been the last sample.
   }
@@ -178,8 +178,8 @@ fn Daemon.replan(edit self, now: Moment) {
 
   lateness.record_missed_reviews(edit @store, now)
   spec planned = @store.queue
-  held = @holds.passed_over()
-  for change in forecast.replans(@store.queue, @renders.setup.workers, now, @eased, held) {
+  passed_over = @stalls.passed_over()
+  for change in forecast.replans(@store.queue, @renders.setup.workers, now, @eased, passed_over) {
     invariant every name, shot in @store.queue.shots {
       planned.shots.get(name)?.order == shot.order and not lateness.has_missed_unnoticed(shot, now)
     }
@@ -200,7 +200,7 @@ fn Daemon.start(edit self, job: Job, now: Moment) {
   sighting = match verdict {
     :as_submitted(found) => found
     :changed => return @store.record(:abandoned(job.name, :scene_changed, now))
-    :being_read(_) | :unreadable(_) => return @holds.add(shot, verdict)
+    :being_read(_) | :unreadable(_) => return @stalls.add(shot, verdict)
   }
 
   extension = @renders.setup.extension

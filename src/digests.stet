@@ -10,7 +10,7 @@ import ./marks { Mark }
 const slice_bytes = 1 << 20
 
 // How long a file is read for as soon as it's asked about. Most then need no waiting for, so after
-// a restart their shots are never held.
+// a restart their shots never stall.
 const head_start = 250ms
 
 pub type Digest = [u8; 32]

@@ -8,14 +8,14 @@ import ./shots { RenderTime, Shot }
 import ./spacing
 import ./state { Change, Queue }
 
-// Returns a change for each shot whose plan should now be different. `held` names those that are
-// passed over for their scenes, and so aren't in line.
+// Returns a change for each shot whose plan should now be different. The shots that are
+// `passed_over` for their scenes aren't in line, so no plan waits for their samples.
 pub fn replans(
   queue: Queue,
   workers: Int,
   now: Moment,
   eased: Eased = Eased.new(),
-  held: Set<Text> = Set(),
+  passed_over: Set<Text> = Set(),
 ) -> List<Change> {
   // A shot that's past its deadline is never called on time again, or given another spacing.
   claim every change in result {
@@ -24,7 +24,7 @@ pub fn replans(
       and (now < shot.order.deadline or (plan.is_late() and plan.stride == shot.plan.stride))
   }
 
-  waits_for_samples = is_sampling(queue, now, held)
+  waits_for_samples = is_sampling(queue, now, passed_over)
   if waits_for_samples and eased.is_empty() { return [] }
   var machine = Machine { now, workers }, demands = List<Demand>(), names = List<Text>()
   for name, shot in queue.shots {
@@ -68,14 +68,14 @@ fn is_open(shot: Shot, now: Moment) -> Bool {
 
 // While samples are next in line, a new plan would change nothing that's rendered, and each sample
 // might overturn it. So the plans wait for them, unless they're taking longer than their share.
-pub fn is_sampling(queue: Queue, now: Moment, held: Set<Text> = Set()) -> Bool {
+pub fn is_sampling(queue: Queue, now: Moment, passed_over: Set<Text> = Set()) -> Bool {
   dues = queue.shots.filter_map((name, shot) => {
-    if not held.has(name) and is_open(shot, now) { schedule.due(shot, now) } else { none }
+    if not passed_over.has(name) and is_open(shot, now) { schedule.due(shot, now) } else { none }
   })
 
   first_due = dues.min() else return false
   queue.shots.any((name, shot) => {
-    not held.has(name)
+    not passed_over.has(name)
       and now < schedule.sampling_ends(shot)
       and schedule.samples_due(shot) <= first_due
       and has_sample_next(shot)

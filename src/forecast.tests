@@ -43,15 +43,15 @@ fn least_time_needed(shot: Shot) -> Duration {
   (times.min() else 0s) * shot.count(:waiting)
 }
 
-// How much of the workers' time before `end` is held by a shot of which no frame has been timed.
-fn time_held_untimed(shot: Shot, now: Moment, end: Moment) -> Duration {
+// How much of the workers' time before `end` is taken by a shot of which no frame has been timed.
+fn time_taken_untimed(shot: Shot, now: Moment, end: Moment) -> Duration {
   if shot.count(:finished) > 0 { return 0s }
-  var held = 0s
+  var taken = 0s
   for frame in shot.frames {
-    if frame is :running(since) { held += min(now + (now - since), end) - now }
+    if frame is :running(since) { taken += min(now + (now - since), end) - now }
   }
 
-  held
+  taken
 }
 
 // Whether the workers have time for all that's listed as on time, going by what the queue knows.
@@ -66,7 +66,10 @@ fn promises_fit(queue: Queue, workers: Int, now: Moment) -> Bool {
       if other.order.deadline <= shot.order.deadline { needed += least_time_needed(other) }
     }
 
-    for _, other in queue.shots { needed += time_held_untimed(other, now, shot.order.deadline) }
+    for _, other in queue.shots {
+      needed += time_taken_untimed(other, now, shot.order.deadline)
+    }
+
     needed <= (shot.order.deadline - now) * workers
   })
 }
@@ -323,7 +326,7 @@ fn check_reviews(costs: [Costed], workers: Int, others: [Costed] = []) {
   for Costed { order: wanted, .. } in thinnable {
     night = play(costs + others, workers, wanted.deadline)
 
-    // A tenth is held back, and a twentieth covers the frames that had already started.
+    // A tenth is left spare, and a twentieth covers the frames that had already started.
     usable = (wanted.deadline - last_arrival) * workers * 85 / 100
     for step in [1, 2, 4].filter(one => time_to_give(one, wanted, costs) <= usable) {
       expect night.spacing_of(wanted.name) is some(got) and got <= step

@@ -10,10 +10,10 @@
 import ./plans { Outlook, Plan, Stride }
 import ./shots { Priority }
 
-// The share of the time before a deadline that's held back for bad estimates. A better plan needs
+// The share of the time before a deadline that's left spare for bad estimates. A better plan needs
 // more room than one that the owner already has, so that a close call doesn't flip back and forth.
-const percent_held_to_keep = 5
-const percent_held_to_improve = 10
+const percent_spare_to_keep = 5
+const percent_spare_to_improve = 10
 
 // Some frames that haven't started.
 pub data Work { frames: Size = 0, time: Duration = 0s, longest: Duration = 0s }
@@ -68,7 +68,7 @@ pub fn plan(demands: [Demand], machine: Machine) -> List<Plan> {
   }
 
   for at in live {
-    budget.hold_tail(demands[at], chosen[at])
+    budget.reserve_tail(demands[at], chosen[at])
     budget.put_samples_ahead(demands[at], chosen[at])
   }
 
@@ -81,8 +81,8 @@ pub fn plan(demands: [Demand], machine: Machine) -> List<Plan> {
     for at in equals { budget.fill_in(demands[at], edit chosen[at], :every_fourth) }
     for at in equals { budget.fill_in(demands[at], edit chosen[at], :every_second) }
     for at in equals {
-      budget.hold_tail(demands[at], chosen[at])
-      budget.hold_sample_time(demands[at], chosen[at])
+      budget.reserve_tail(demands[at], chosen[at])
+      budget.reserve_sample_time(demands[at], chosen[at])
     }
   }
 
@@ -148,7 +148,7 @@ fn Budget.spend(edit self, time: Duration, due: Moment) {
 
 // Work that's due sooner goes first. So whatever is planned from now on has to leave time for the
 // longest frame that this shot has been given to run on alone.
-fn Budget.hold_tail(edit self, demand: Demand, chosen: Plan) {
+fn Budget.reserve_tail(edit self, demand: Demand, chosen: Plan) {
   if chosen.is_late() { return }
   tail = work_at(demand, chosen.stride).longest * (@workers - 1)
   for edit window in @windows {
@@ -166,19 +166,19 @@ fn Budget.put_samples_ahead(edit self, demand: Demand, chosen: Plan) {
 }
 
 // Whatever is planned from now on has to leave time for the samples that go ahead of this shot too.
-fn Budget.hold_sample_time(edit self, demand: Demand, chosen: Plan) {
+fn Budget.reserve_sample_time(edit self, demand: Demand, chosen: Plan) {
   if chosen.is_late() { return }
   for edit window in @windows {
     if window.end == demand.deadline { window.unplanned -= replace(edit window.samples, 0s) }
   }
 }
 
-fn Budget.spare(self, deadline: Moment, percent_held: Int) -> Duration {
+fn Budget.spare(self, deadline: Moment, percent_spare: Int) -> Duration {
   var least = forever
   for window in @windows {
     if window.end < deadline { continue }
     lost = if window.end > deadline { window.tail } else { window.samples }
-    least = min(least, window.unplanned - window.total / 100 * percent_held - lost)
+    least = min(least, window.unplanned - window.total / 100 * percent_spare - lost)
   }
 
   least
@@ -188,8 +188,8 @@ fn Budget.spare(self, deadline: Moment, percent_held: Int) -> Duration {
 // too.
 fn Budget.try_spend(edit self, work: Work, deadline: Moment, is_improvement: Bool) -> Bool {
   if work.frames == 0 { return true }
-  percent_held = if is_improvement { percent_held_to_improve } else { percent_held_to_keep }
-  if work.longest > deadline - @now or work.time > @spare(deadline, percent_held) { return false }
+  percent_spare = if is_improvement { percent_spare_to_improve } else { percent_spare_to_keep }
+  if work.longest > deadline - @now or work.time > @spare(deadline, percent_spare) { return false }
   @spend(work.time, deadline)
   true
 }
@@ -199,17 +199,17 @@ fn Budget.admit(edit self, demand: Demand) -> Bool {
 }
 
 fn Budget.give_remainder(edit self, demand: Demand) -> Outlook {
-  @set_aside(essentials(demand), demand.deadline, percent_held_to_keep)
+  @set_aside(essentials(demand), demand.deadline, percent_spare_to_keep)
 }
 
 fn Budget.give_overdue(edit self, demand: Demand) -> Outlook {
   work = work_at(demand, demand.current.stride)
-  @set_aside(work, @now + plans.overdue_horizon, percent_held_to_improve)
+  @set_aside(work, @now + plans.overdue_horizon, percent_spare_to_improve)
 }
 
 // Sets aside what's left for work that will be late, unless that's too little for a frame.
-fn Budget.set_aside(edit self, work: Work, due: Moment, percent_held: Int) -> Outlook {
-  spare = @spare(due, percent_held)
+fn Budget.set_aside(edit self, work: Work, due: Moment, percent_spare: Int) -> Outlook {
+  spare = @spare(due, percent_spare)
   if spare * work.frames < work.time { return :crowded_out }
   @spend(min(spare, work.time), due)
   :late

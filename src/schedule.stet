@@ -80,19 +80,24 @@ fn Turn.gives_way_to(self, other: Turn) -> Bool {
     and (@is_overdue or (@is_optional and other.unimportance < @unimportance))
 }
 
-// The shots in `held` are passed over.
-pub fn next_job(queue: Queue, now: Moment, held: Set<Text> = Set()) -> Job? {
-  claim if result is some(job) { queue.is_current(job) and not held.has(job.name) }
+// `passed_over` names the shots that no worker takes or waits for, because of their scenes.
+pub fn next_job(queue: Queue, now: Moment, passed_over: Set<Text> = Set()) -> Job? {
+  claim if result is some(job) { queue.is_current(job) and not passed_over.has(job.name) }
 
-  // Whichever shots are held, a worker is only left free if no other has a frame waiting.
+  // Whichever shots are passed over, a worker is only left free if no other has a frame waiting.
   claim if result is none {
     every name, shot in queue.shots {
-      held.has(name) or every offset in 0..shot.frames.size { shot.status(offset) is not :waiting }
+      passed_over.has(name)
+        or every offset in 0..shot.frames.size { shot.status(offset) is not :waiting }
     }
   }
 
-  turns =
-    queue.shots.filter_map((name, shot) => if held.has(name) { none } else { turn_of(shot, now) })
+  turns = queue.shots.filter_map((name, shot) => if passed_over.has(name) {
+    none
+  } else {
+    turn_of(shot, now)
+  })
+
   next = try turns.min()
   turn = turns.filter(other => next.gives_way_to(other)).min() else next
   Job { name: turn.name, version: turn.version, frame: turn.frame }

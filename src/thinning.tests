@@ -27,15 +27,15 @@ fn time_for(shot: Shot, now: Moment, is_wanted: fn(Size) -> Bool) -> Duration {
 }
 
 // The most time before `end` that a shot's running frames can be expected to take.
-fn time_held(shot: Shot, now: Moment, end: Moment) -> Duration {
-  var held = 0s
+fn time_running(shot: Shot, now: Moment, end: Moment) -> Duration {
+  var total = 0s
   for frame in shot.frames {
     :running(since) = frame else continue
     so_far = now - since
-    held += min(max(slowest(shot, now) - so_far, so_far), end - now)
+    total += min(max(slowest(shot, now) - so_far, so_far), end - now)
   }
 
-  held
+  total
 }
 
 // The spacing that `other` may have before `thinned` gets more, or none if it's owed
@@ -57,7 +57,7 @@ fn time_needed(queue: Queue, thinned: Shot, now: Moment, end: Moment) -> Duratio
   var needed = 0s
   for _, shot in queue.shots {
     owed = if now < shot.order.deadline <= end { step_owed(shot, thinned) } else { none }
-    needed += time_held(shot, now, end)
+    needed += time_running(shot, now, end)
 
     // A late shot gets only what's left, however long its samples would take.
     has_samples = not (shot.plan.is_late() and is_timed(shot))

@@ -12,18 +12,18 @@ fn touched(times: Int) -> Sighting {
 }
 
 test "workers wait for thirty seconds, however many shots have that scene" {
-  var holds = Holds.new()
-  holds.add(shot("a"), :being_read(touched(1)))
+  var stalls = Stalls.new()
+  stalls.add(shot("a"), :being_read(touched(1)))
   _ = tasks.sleep(5m)  // No worker is free.
-  expect holds.passed_over().is_empty() and holds.wait_for("a")
+  expect stalls.passed_over().is_empty() and stalls.wait_for("a")
   _ = tasks.sleep(29.9s)
-  expect holds.passed_over().is_empty() and holds.wait_for("a")
+  expect stalls.passed_over().is_empty() and stalls.wait_for("a")
   _ = tasks.sleep(0.1s)
-  expect holds.passed_over().has("a")
+  expect stalls.passed_over().has("a")
 
-  holds.add(shot("b"), :being_read(touched(1)))
-  holds.add(shot("c"), :being_read(touched(2)))
-  expect not holds.wait_for("b") and holds.wait_for("c")
+  stalls.add(shot("b"), :being_read(touched(1)))
+  stalls.add(shot("c"), :being_read(touched(2)))
+  expect not stalls.wait_for("b") and stalls.wait_for("c")
 }
 
 type Few = Int where 0 <= it <= 3
@@ -37,13 +37,13 @@ type Event =
 test "whatever is found of a scene, it's waited for once between finished frames" (
   spells: [List<Event>; 2],
 ) {
-  var holds = Holds.new(), touches = 0
+  var stalls = Stalls.new(), touches = 0
   for events in spells {
     var began: MonotonicTime? = none, is_over = false
     touches += 1
-    holds.add(shot("a"), :being_read(touched(touches)))
+    stalls.add(shot("a"), :being_read(touched(touches)))
     for event in events {
-      if not holds.passed_over().has("a") and holds.wait_for("a") {
+      if not stalls.passed_over().has("a") and stalls.wait_for("a") {
         began = began else Clock.monotonic()
         expect not is_over and Clock.monotonic() - (began else Clock.monotonic()) < 30s
       } else {
@@ -55,19 +55,19 @@ test "whatever is found of a scene, it's waited for once between finished frames
           touches += more
           if more > 0 { is_over = true }
           now_seen = touched(touches)
-          holds.add(
+          stalls.add(
             shot("a"),
             if event is :found_whole(_) { :as_submitted(now_seen) } else { :being_read(now_seen) },
           )
         }
         :found_missing => {
           is_over = true
-          holds.add(shot("a"), :unreadable("it's missing"))
+          stalls.add(shot("a"), :unreadable("it's missing"))
         }
         :seconds_pass(count) => { _ = tasks.sleep(7s * count) }
       }
     }
 
-    holds.note_finished_frame("a")
+    stalls.note_finished_frame("a")
   }
 }

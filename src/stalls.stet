@@ -14,13 +14,13 @@ const patience = 5m
 // How long free workers are kept for a shot.
 const longest_wait = 30s
 
-pub type Holds {
-  by_name: Map<Text, Hold> = Map(),
+pub type Stalls {
+  by_name: Map<Text, Stall> = Map(),
   // The shots that workers have waited for. Each stays here until another of its frames finishes.
   waits: Map<Text, Wait> = Map(),
 }
 
-type Hold {
+type Stall {
   version: Int,
   next_look: MonotonicTime,
   sighting: Sighting?,  // none if the scene isn't worth waiting for
@@ -34,34 +34,34 @@ fn Wait.covers(self, verdict: Verdict) -> Bool {
   verdict.sighting() is some(latest) and latest.is_undisturbed_since(@sighting)
 }
 
-pub fn Holds.new() -> Holds { Holds {} }
+pub fn Stalls.new() -> Stalls { Stalls {} }
 
-pub fn Holds.has(self, name: Str) -> Bool { @by_name.has(name) }
+pub fn Stalls.has(self, name: Str) -> Bool { @by_name.has(name) }
 
-pub fn Holds.passed_over(self) -> Set<Text> {
+pub fn Stalls.passed_over(self) -> Set<Text> {
   now = Clock.monotonic()
   Set.of(@by_name.keys().filter(name => {
     @by_name[name].sighting is none or (@waits.get(name) is some(wait) and wait.ends <= now)
   }))
 }
 
-// A hold lasts until its first look at least. So a shot whose scene is touched during every render
+// A stall lasts until its first look at least. So a shot whose scene is touched during every render
 // takes turns with the others.
-pub fn Holds.add(edit self, shot: Shot, verdict: Verdict) {
+pub fn Stalls.add(edit self, shot: Shot, verdict: Verdict) {
   (name, now) = (shot.order.name, Clock.monotonic())
 
   // One touch spoils all the running frames, which may end long after the wait for it.
   if verdict is :as_submitted(_) and @waits.get(name)?.covers(verdict) == true { return }
   if @by_name.get(name)?.version != shot.version {
     Log.line("waiting for the scene of {name}")
-    @by_name[name] = Hold { version: shot.version, next_look: now + look_interval, sighting: none }
+    @by_name[name] = Stall { version: shot.version, next_look: now + look_interval, sighting: none }
   }
 
   _ = @see(name, verdict, now)
 }
 
-// Notes what a look at a held shot's scene found. Returns whether that cut a wait for it short.
-fn Holds.see(edit self, name: Str, verdict: Verdict, now: MonotonicTime) -> Bool {
+// Notes what a look at a stalled shot's scene found. Returns whether that cut a wait for it short.
+fn Stalls.see(edit self, name: Str, verdict: Verdict, now: MonotonicTime) -> Bool {
   @by_name[name].sighting = verdict.sighting()
   edit wait = @waits.get(name) else return false
   if wait.ends <= now or wait.covers(verdict) { return false }
@@ -69,12 +69,13 @@ fn Holds.see(edit self, name: Str, verdict: Verdict, now: MonotonicTime) -> Bool
   true
 }
 
-// Call this when a worker is free and a held shot is next. Returns false if it's now passed over.
-pub fn Holds.wait_for(edit self, name: Str) -> Bool {
+// Call this when a worker is free and a stalled shot is next. Returns false if it's now passed
+// over.
+pub fn Stalls.wait_for(edit self, name: Str) -> Bool {
   require @has(name)
 
-  (hold, now) = (@by_name[name], Clock.monotonic())
-  sighting = hold.sighting else return false
+  (stall, now) = (@by_name[name], Clock.monotonic())
+  sighting = stall.sighting else return false
   if not @waits.has(name) {
     // Shots that share a scene share the wait, or one vast file could idle the workers for hours.
     shared_ends = @waits.filter_map((other, wait) => {
@@ -82,23 +83,23 @@ pub fn Holds.wait_for(edit self, name: Str) -> Bool {
     })
 
     ends = shared_ends.min() else (now + longest_wait)
-    @waits[name] = Wait { version: hold.version, sighting, ends }
+    @waits[name] = Wait { version: stall.version, sighting, ends }
   }
 
   now < @waits[name].ends
 }
 
-pub fn Holds.note_finished_frame(edit self, name: Str) { _ = @waits.swap_remove(name) }
+pub fn Stalls.note_finished_frame(edit self, name: Str) { _ = @waits.swap_remove(name) }
 
 // Workers that are waiting lose no time to a late look. What fell due before the daemon last
 // `looked` is left out, or it would never sleep while the journal can't be written.
-pub fn Holds.time_to_sleep(self, looked: MonotonicTime) -> Duration {
+pub fn Stalls.time_to_sleep(self, looked: MonotonicTime) -> Duration {
   if @by_name.is_empty() { return forever }
   now = Clock.monotonic()
   var limit = look_interval
-  for name, hold in @by_name {
+  for name, stall in @by_name {
     wait = @waits.get(name) else continue
-    due = min(hold.next_look, wait.ends)
+    due = min(stall.next_look, wait.ends)
     if due > looked { limit = min(limit, max(due - now, 0s)) }
   }
 
@@ -107,13 +108,13 @@ pub fn Holds.time_to_sleep(self, looked: MonotonicTime) -> Duration {
 
 // Looks at the scenes again, and lets go of the shots that can go on. Returns a change for each one
 // that has to fail.
-pub fn Holds.review(edit self, queue: Queue, edit sources: Scenes) -> List<Change> {
+pub fn Stalls.review(edit self, queue: Queue, edit sources: Scenes) -> List<Change> {
   claim every change in result { change is :abandoned(_, _, _) }
 
   @waits.retain((name, wait) => queue.shots.get(name)?.version == wait.version)
-  @by_name.retain((name, hold) => {
+  @by_name.retain((name, stall) => {
     queue.shots.get(name) is some(shot)
-      and shot.version == hold.version
+      and shot.version == stall.version
       and shot.has_planned_frames_left()
   })
 
@@ -138,8 +139,8 @@ pub fn Holds.review(edit self, queue: Queue, edit sources: Scenes) -> List<Chang
   changes
 }
 
-// Returns the failure that ends the hold, if this look at the scene does.
-fn Hold.note(edit self, verdict: Verdict, is_folder_away: Bool, now: MonotonicTime) -> Failure? {
+// Returns the failure that ends the stall, if this look at the scene does.
+fn Stall.note(edit self, verdict: Verdict, is_folder_away: Bool, now: MonotonicTime) -> Failure? {
   @next_look = now + look_interval
   if is_folder_away { @unreadable_since = none }
   match verdict {
