@@ -119,7 +119,7 @@ fn Daemon.collect_renders(edit self) -> Bool {
       // A render that ran was spoiled by its own scene. One that didn't is the machine's fault.
       :interrupted if has_run => {
         shot = @store.queue.shots[job.name]
-        @stalls.add(shot, @scenes.check(shot))
+        @stalls.note_spoiled_render(shot, @scenes.check(shot))
       }
       :interrupted => @pause()
     }
@@ -145,16 +145,17 @@ fn Daemon.advance(edit self) {
     _ = @unsaved.pop_front()
   }
 
-  for change in @stalls.review(@store.queue, edit @scenes) { @store.record(change) }
+  for change in @stalls.look_at_scenes(@store.queue, edit @scenes) { @store.record(change) }
 
   @replan(Clock.now())
   if Clock.monotonic() < @paused_until { return }
   while @renders.has_free_worker() and not tasks.is_canceled() {
     (now, passed_over) = (Clock.now(), @stalls.passed_over())
     job = schedule.next_job(@store.queue, now, passed_over) else return
-    if @stalls.has(job.name) {
-      if @stalls.wait_for(job.name) { return }
-      continue
+    if @stalls.is_stalled(job.name) {
+      @stalls.note_free_worker(job.name)
+      if @stalls.is_passed_over(job.name) { continue }
+      return  // The free workers wait for it.
     }
 
     were_plans_waiting = forecast.is_sampling(@store.queue, now, passed_over)

@@ -23,15 +23,6 @@ pub type Verdict =
   | being_read(Sighting?)  // none if it was touched during the look
   | unreadable(reason: Text)
 
-// The scene's file, if that is or may turn out to be as it was submitted.
-pub fn Verdict.sighting(self) -> Sighting? {
-  match self {
-    :as_submitted(sighting) => sighting
-    :being_read(sighting) => sighting
-    :changed | :unreadable(_) => none
-  }
-}
-
 pub fn Scenes.new(take folder: Path) -> Scenes { Scenes { folder } }
 
 pub fn path_of(scenes: Path, scene: SceneName) -> Path {

@@ -11,6 +11,12 @@ fn touched(times: Int) -> Sighting {
   Sighting { mark: Mark { device: 1, inode: 1, size: 1, modified: time, changed: time }, route: [] }
 }
 
+// Whether a free worker waits for this stalled shot, if it's next.
+fn Stalls.wait_for(edit self, name: Str) -> Bool {
+  @note_free_worker(name)
+  not @is_passed_over(name)
+}
+
 test "workers wait for thirty seconds, however many shots have that scene" {
   var stalls = Stalls.new()
   stalls.add(shot("a"), :being_read(touched(1)))
@@ -55,7 +61,7 @@ test "whatever is found of a scene, it's waited for once between finished frames
           touches += more
           if more > 0 { is_over = true }
           now_seen = touched(touches)
-          stalls.add(
+          stalls.note_spoiled_render(
             shot("a"),
             if event is :found_whole(_) { :as_submitted(now_seen) } else { :being_read(now_seen) },
           )
