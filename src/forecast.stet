@@ -3,9 +3,9 @@ import ./estimates
 import ./lateness { Eased }
 import ./planner { Demand, Machine, Sample }
 import ./plans { Plan, Stride }
+import ./sampling
 import ./schedule
 import ./shots { RenderTime, Shot }
-import ./spacing
 import ./state { Change, Queue }
 
 // Returns a change for each shot whose plan should now be different. The shots that are
@@ -75,27 +75,15 @@ pub fn is_sampling(queue: Queue, now: Moment, passed_over: Set<Text> = Set()) ->
 
   first_due = dues.min() else return false
   queue.shots.any((name, shot) => {
-    not passed_over.has(name)
-      and now < schedule.sampling_ends(shot)
-      and schedule.samples_due(shot) <= first_due
-      and has_sample_next(shot)
+    not passed_over.has(name) and sampling.is_ahead_of(shot, first_due, now)
   })
-}
-
-// Samples are a shot's most widely spaced frames, so one that's waiting goes before its others.
-fn has_sample_next(shot: Shot) -> Bool {
-  for offset in 0..shot.frames.size by spacing.between_samples(shot.frames.size) {
-    if shot.status(offset) is :waiting { return schedule.may_go_ahead(shot, offset) }
-  }
-
-  false
 }
 
 // Until one of a shot's frames has been timed, its estimates keep growing, and it would be thinned
 // a step at a time. So its own plan waits, but not once a worker is free to act on it.
 fn awaits_first_time(shot: Shot, machine: Machine) -> Bool {
   machine.running.size >= machine.workers
-    and machine.now < schedule.sampling_ends(shot)
+    and machine.now < sampling.ends(shot)
     and shot.count(:running) > 0
     and not estimates.has_timed_frame(shot.frames)
 }
@@ -114,10 +102,11 @@ fn time_left_running(shot: Shot, times: [RenderTime], now: Moment) -> List<Durat
   left
 }
 
-fn waiting_samples(shot: Shot, times: [RenderTime], now: Moment) -> List<Sample> {
+// The waiting frames that go ahead if the planner finds that the shot is on time.
+fn samples_if_on_time(shot: Shot, times: [RenderTime], now: Moment) -> List<Sample> {
   var samples = List<Sample>()
   for offset, frame in shot.frames {
-    if frame is :pending and schedule.sample_due(shot, offset, now) is some(due) {
+    if frame is :pending and sampling.due_ahead(shot, offset, is_late: false, now) is some(due) {
       samples.push(Sample { due, time: times[offset] })
     }
   }
@@ -131,7 +120,7 @@ fn demand_of(shot: Shot, times: [RenderTime], now: Moment) -> Demand {
     deadline: shot.order.deadline,
     needs_every_frame: shot.order.needs_every_frame,
     current: shot.plan,
-    samples: waiting_samples(shot, times, now),
+    samples_if_on_time: samples_if_on_time(shot, times, now),
   }
 
   for offset, frame in shot.frames {

@@ -2,6 +2,7 @@
 import random
 import ./reports
 import ./shots { Order, Outcome, Submission }
+import ./spacing
 import ./state { Job }
 import ./thinning { is_needlessly_thin, is_timed }
 import ./helpers/fixtures { evening, order, submission }

@@ -39,10 +39,10 @@ pub data Demand {
   fourths: Work = Work {},
   seconds: Work = Work {},
   rest: Work = Work {},
-  samples: List<Sample> = [],  // these are among the fourths too
+  samples_if_on_time: List<Sample> = [],  // these are among the fourths too
 }
 
-// A frame that goes ahead of all the work that's due later, unless its shot is late.
+// A frame that goes ahead of all the work that's due later.
 pub data Sample { due: Moment, time: Duration }
 
 // `running` has the time that each running frame has left.
@@ -158,7 +158,7 @@ fn Budget.reserve_tail(edit self, demand: Demand, chosen: Plan) {
 
 fn Budget.put_samples_ahead(edit self, demand: Demand, chosen: Plan) {
   if chosen.is_late() { return }
-  for sample in demand.samples {
+  for sample in demand.samples_if_on_time {
     for edit window in @windows {
       if sample.due <= window.end < demand.deadline { window.samples += sample.time }
     }

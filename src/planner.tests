@@ -62,7 +62,7 @@ fn sampled(time: Duration, due: Duration) -> Demand {
     ..shot(0, 0),
     deadline: evening + 20h,
     fourths: work(1, time),
-    samples: [Sample { due: evening + due, time }],
+    samples_if_on_time: [Sample { due: evening + due, time }],
   }
 }
 

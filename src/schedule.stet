@@ -1,35 +1,9 @@
 // Chooses the frame that a free worker renders next.
-import ./estimates
 import ./plans { Stride }
+import ./sampling
 import ./shots { FrameNumber, Shot }
 import ./spacing
 import ./state { Job, Queue }
-
-fn quarter(shot: Shot) -> Duration { (shot.order.deadline - shot.submitted) / 4 }
-
-// A shot is sampled in the first quarter of its time. After that its frames compete by priority, so
-// that sampling many heavy shots can't use up the night.
-pub fn sampling_ends(shot: Shot) -> Moment { shot.submitted + quarter(shot) }
-
-// Samples are due in the third quarter of a shot's time. So they go ahead of the other shots for
-// the same review, but not of those for one that's over while this shot still has half of its time.
-pub fn samples_due(shot: Shot) -> Moment { shot.order.deadline - quarter(shot) }
-
-// Returns when a frame is due, if it goes ahead of the plan as a sample. The wider a sample's
-// spacing, the sooner it's due, so tonight's shots take turns. The first frame goes ahead until the
-// deadline, since a plan needs one time.
-pub fn sample_due(shot: Shot, offset: Size, now: Moment) -> Moment? {
-  cutoff = if offset == 0 { shot.order.deadline } else { sampling_ends(shot) }
-  if not spacing.is_sample(shot, offset) or now >= cutoff { return none }
-  gaps = spacing.widest(offset) / spacing.between_samples(shot.frames.size)
-  samples_due(shot) - quarter(shot) + quarter(shot) / min(gaps, spacing.max_samples)
-}
-
-// A late shot gets only what's left, so its samples wait like its other frames. But it still needs
-// a first frame to be judged by.
-pub fn may_go_ahead(shot: Shot, offset: Size) -> Bool {
-  not shot.plan.is_late() or (offset == 0 and not estimates.has_timed_frame(shot.frames))
-}
 
 // A shot's next frame, and its place in line. The fields are compared in order, and less is sooner.
 type Turn {
@@ -55,7 +29,7 @@ pub fn due(shot: Shot, now: Moment) -> Moment {
 
 fn turn_of(shot: Shot, now: Moment) -> Turn? {
   offset = try spacing.next_frame(shot)
-  due_as_sample = if may_go_ahead(shot, offset) { sample_due(shot, offset, now) } else { none }
+  due_as_sample = sampling.due_ahead(shot, offset, shot.plan.is_late(), now)
   is_essential = shot.order.needs_every_frame or Stride.every_fourth.includes(offset)
   Turn {
     is_crowded_out: shot.plan.outlook is :crowded_out and due_as_sample is none,
