@@ -67,9 +67,10 @@ pub fn plan(demands: [Demand], machine: Machine) -> List<Plan> {
     if not budget.admit(demands[at]) { chosen[at].outlook = :crowded_out }
   }
 
-  for at in live {
-    budget.reserve_tail(demands[at], chosen[at])
-    budget.put_samples_ahead(demands[at], chosen[at])
+  // A late shot gets only what's left, so nothing has to make way for its samples or its tail.
+  for at in live.filter(one => not chosen[one].is_late()) {
+    budget.reserve_tail(demands[at], chosen[at].stride)
+    budget.put_samples_ahead(demands[at])
   }
 
   // Equally important shots all get every second frame before any of them gets every frame.
@@ -80,9 +81,8 @@ pub fn plan(demands: [Demand], machine: Machine) -> List<Plan> {
 
     for at in equals { budget.fill_in(demands[at], edit chosen[at], :every_fourth) }
     for at in equals { budget.fill_in(demands[at], edit chosen[at], :every_second) }
-    for at in equals {
-      budget.reserve_tail(demands[at], chosen[at])
-      budget.reserve_sample_time(demands[at], chosen[at])
+    for at in equals.filter(one => not chosen[one].is_late()) {
+      budget.settle(demands[at], chosen[at].stride)
     }
   }
 
@@ -114,14 +114,25 @@ fn work_at(demand: Demand, stride: Stride) -> Work {
 fn essentials(demand: Demand) -> Work { work_at(demand, thinnest(demand)) }
 
 // All the workers' time before one deadline, and how much of it nothing has been planned for.
-// `tail` is how much may be lost at the end, while one worker is on the last frame. `samples` is
-// the time for later shots' samples, which go ahead of the work that's due at `end`.
 type Window {
   end: Moment,
   total: Duration,
   unplanned: Duration,
+  // what the other workers may lose at the end, while one is on the last frame
   tail: Duration = 0s,
-  samples: Duration = 0s,
+  samples_ahead: Duration = 0s,  // for later shots' samples, which go before the work due at `end`
+  has_settled_shot: Bool = false,  // one that's due at `end`, and outranks what's still to plan
+}
+
+// How much of the unplanned time is of no use to more work, which is due by the window's end.
+fn Window.lost_to(self, deadline: Moment) -> Duration {
+  // Work that's due at the end waits for the samples. It delays no long frame that outranks it,
+  // since that goes first, so it can use the tail.
+  if deadline == @end { return @samples_ahead }
+
+  // Work that's due sooner does delay the long frames. The samples are only a reason to refuse it
+  // if together they'd delay a shot that outranks it.
+  if @has_settled_shot { @tail + @samples_ahead } else { @tail }
 }
 
 type Budget { now: Moment, workers: Int, windows: List<Window> }
@@ -148,28 +159,26 @@ fn Budget.spend(edit self, time: Duration, due: Moment) {
 
 // Work that's due sooner goes first. So whatever is planned from now on has to leave time for the
 // longest frame that this shot has been given to run on alone.
-fn Budget.reserve_tail(edit self, demand: Demand, chosen: Plan) {
-  if chosen.is_late() { return }
-  tail = work_at(demand, chosen.stride).longest * (@workers - 1)
+fn Budget.reserve_tail(edit self, demand: Demand, stride: Stride) {
+  tail = work_at(demand, stride).longest * (@workers - 1)
   for edit window in @windows {
     if window.end == demand.deadline { window.tail = max(window.tail, tail) }
   }
 }
 
-fn Budget.put_samples_ahead(edit self, demand: Demand, chosen: Plan) {
-  if chosen.is_late() { return }
+fn Budget.put_samples_ahead(edit self, demand: Demand) {
   for sample in demand.samples_if_on_time {
     for edit window in @windows {
-      if sample.due <= window.end < demand.deadline { window.samples += sample.time }
+      if sample.due <= window.end < demand.deadline { window.samples_ahead += sample.time }
     }
   }
 }
 
-// Whatever is planned from now on has to leave time for the samples that go ahead of this shot too.
-fn Budget.reserve_sample_time(edit self, demand: Demand, chosen: Plan) {
-  if chosen.is_late() { return }
+// This shot has its plan, which nothing that's planned from now on may spoil.
+fn Budget.settle(edit self, demand: Demand, stride: Stride) {
+  @reserve_tail(demand, stride)
   for edit window in @windows {
-    if window.end == demand.deadline { window.unplanned -= replace(edit window.samples, 0s) }
+    if window.end == demand.deadline { window.has_settled_shot = true }
   }
 }
 
@@ -177,8 +186,8 @@ fn Budget.spare(self, deadline: Moment, percent_spare: Int) -> Duration {
   var least = forever
   for window in @windows {
     if window.end < deadline { continue }
-    lost = if window.end > deadline { window.tail } else { window.samples }
-    least = min(least, window.unplanned - window.total / 100 * percent_spare - lost)
+    margin = window.total / 100 * percent_spare
+    least = min(least, window.unplanned - margin - window.lost_to(deadline))
   }
 
   least
