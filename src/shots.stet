@@ -343,8 +343,7 @@ pub spec fn is_amended(shot: Shot, was: Shot, terms: Amendment) -> Bool {
     }
 }
 
-// An earlier build's amendment has no time. It sent no notice, so reading it back mustn't add one.
-pub fn Shot.amend(edit self, amendment: Amendment, now: Moment?) {
+pub fn Shot.amend(edit self, amendment: Amendment, now: Moment) {
   claim is_amended(self, old self, amendment)
 
   // A shot that needs every frame goes on needing them, unless the amendment says otherwise.
@@ -353,11 +352,26 @@ pub fn Shot.amend(edit self, amendment: Amendment, now: Moment?) {
 
   // The owner is told just if this gives the shot its frames back.
   claim @notices
-    == if now is some(at) and @plan.stride != (old @plan).stride {
-      old @notices + [Notice { at, news: :restored_as_asked(@plan) }]
+    == if @plan.stride != (old @plan).stride {
+      old @notices + [Notice { at: now, news: :restored_as_asked(@plan) }]
     } else {
       old @notices
     }
+
+  stride = @plan.stride
+  @amend_without_notice(amendment)
+  if @plan.stride != stride {
+    @notices.push(Notice { at: now, news: :restored_as_asked(@plan) })
+  }
+}
+
+// An earlier build's amendment sent no notice, so reading it back does only this much.
+pub fn Shot.amend_without_notice(edit self, amendment: Amendment) {
+  claim is_amended(self, old self, amendment)
+  claim @order.needs_every_frame
+    == (amendment.needs_every_frame else (old @order).needs_every_frame)
+
+  claim @notices == old @notices
 
   if amendment.range is some(range) {
     @frames = carry_over(@frames, @order.range, range, Frame.pending)
@@ -367,9 +381,5 @@ pub fn Shot.amend(edit self, amendment: Amendment, now: Moment?) {
   @order.priority = amendment.priority else @order.priority
   @order.deadline = amendment.deadline else @order.deadline
   @order.needs_every_frame = amendment.needs_every_frame else @order.needs_every_frame
-  if not @order.needs_every_frame or @plan.stride is :every_frame { return }
-  @plan.stride = :every_frame
-  if now is some(at) {
-    @notices.push(Notice { at, news: :restored_as_asked(@plan) })
-  }
+  if @order.needs_every_frame { @plan.stride = :every_frame }
 }

@@ -14,7 +14,7 @@ pub type Queue {
 pub data Job { name: Text, version: Int, frame: FrameNumber }
 
 // A job as earlier builds saved it, when a shot's first frame couldn't change.
-pub data OffsetJob { name: Text, version: Int, offset: Size }
+pub data LegacyJob { name: Text, version: Int, offset: Size }
 
 pub data NoticeId { name: Text, version: Int, index: Size }
 
@@ -22,33 +22,41 @@ pub type Change =
   | submitted(Submission)
   | frame_started(job: Job, at: Moment)
   | frame_ended(job: Job, outcome: Outcome, at: Moment)
-  | started(job: OffsetJob, at: Moment)                  // only in an earlier build's journal
-  | ended(job: OffsetJob, outcome: Outcome, at: Moment)  // likewise
   | abandoned(name: Text, failure: Failure, at: Moment)
   | planned(name: Text, plan: Plan, at: Moment)
   | caught_up(name: Text)
   | notice_sent(NoticeId)
   | extension_used(name: Text, extension: Text)
-  | retried(name: Text)  // only in an earlier build's journal
   | retried_with(name: Text, lost: List<Size>)
-  | amended(name: Text, amendment: Amendment)  // only in an earlier build's journal
   | amended_at(name: Text, amendment: Amendment, at: Moment)
   | removed(name: Text, version: Int)
   | restored(Shot)  // only in a checkpoint of the journal
+  // Earlier builds wrote these. They're still read, but never written.
+  | legacy_started(job: LegacyJob, at: Moment)
+  | legacy_ended(job: LegacyJob, outcome: Outcome, at: Moment)
+  | legacy_retried(name: Text)
+  | legacy_amended(name: Text, amendment: Amendment)
 
-pub Change is Bytes { is_saved = true }
+// A journal knows each case by the name that it was first saved under.
+pub Change is Bytes {
+  is_saved = true
+  legacy_started as "started"
+  legacy_ended as "ended"
+  legacy_retried as "retried"
+  legacy_amended as "amended"
+}
 
 // The name of the shot that a change is for.
 pub spec fn subject(change: Change) -> Str {
   match change {
     :submitted(submission) => submission.order.name
     :frame_started(job, _) | :frame_ended(job, _, _) => job.name
-    :started(job, _) | :ended(job, _, _) => job.name
     :notice_sent(id) => id.name
     :abandoned(name, _, _) | :planned(name, _, _) | :extension_used(name, _) => name
-    :caught_up(name) | :retried(name) | :retried_with(name, _) | :removed(name, _) => name
-    :amended(name, _) | :amended_at(name, _, _) => name
+    :caught_up(name) | :retried_with(name, _) | :amended_at(name, _, _) | :removed(name, _) => name
     :restored(shot) => shot.order.name
+    :legacy_started(job, _) | :legacy_ended(job, _, _) => job.name
+    :legacy_retried(name) | :legacy_amended(name, _) => name
   }
 }
 
@@ -56,13 +64,13 @@ pub spec fn subject(change: Change) -> Str {
 pub spec fn is_progress(change: Change) -> Bool {
   change is :frame_started(_, _)
     | :frame_ended(_, _, _)
-    | :started(_, _)
-    | :ended(_, _, _)
     | :abandoned(_, _, _)
     | :planned(_, _, _)
     | :caught_up(_)
     | :notice_sent(_)
     | :extension_used(_, _)
+    | :legacy_started(_, _)
+    | :legacy_ended(_, _, _)
 }
 
 pub fn Queue.new() -> Queue { Queue {} }
@@ -100,7 +108,7 @@ spec fn is_finished(queue: Queue, job: Job) -> Bool {
 spec fn finishes(change: Change, job: Job, queue: Queue) -> Bool {
   match change {
     :frame_ended(ended, :finished(_), _) => ended == job
-    :ended(ended, :finished(_), _) => ended.name == job.name
+    :legacy_ended(ended, :finished(_), _) => ended.name == job.name
       and ended.version == job.version
       and queue.offset_of(job) == ended.offset
     else => false
@@ -126,7 +134,7 @@ pub fn Queue.apply(edit self, change: Change) {
           and name == job.name
           and @offset_of(job) is some(offset)
           and lost.has(offset))
-        or (change is :amended(name, terms) | :amended_at(name, terms, _)
+        or (change is :amended_at(name, terms, _) | :legacy_amended(name, terms)
           and name == job.name
           and terms.range is some(range)
           and (job.frame < range.first or job.frame > range.last))
@@ -163,12 +171,6 @@ pub fn Queue.apply(edit self, change: Change) {
     :frame_ended(job, outcome, at) => if @offset_of(job) is some(offset) {
       @shots[job.name].end(offset, outcome, at)
     }
-    :started(job, at) => if @shots.get(job.name)?.version == job.version {
-      @shots[job.name].start(job.offset, at)
-    }
-    :ended(job, outcome, at) => if @shots.get(job.name)?.version == job.version {
-      @shots[job.name].end(job.offset, outcome, at)
-    }
     :abandoned(name, failure, at) => if edit @shots.get(name) is some(shot) {
       shot.abandon(failure, at)
     }
@@ -180,11 +182,7 @@ pub fn Queue.apply(edit self, change: Change) {
     :extension_used(name, extension) => if edit @shots.get(name) is some(shot) {
       shot.note_extension(extension)
     }
-    :retried(name) => if edit @shots.get(name) is some(shot) { shot.retry([]) }
     :retried_with(name, lost) => if edit @shots.get(name) is some(shot) { shot.retry(lost) }
-    :amended(name, amendment) => if edit @shots.get(name) is some(shot) {
-      shot.amend(amendment, none)
-    }
     :amended_at(name, amendment, at) => if edit @shots.get(name) is some(shot) {
       shot.amend(amendment, at)
     }
@@ -193,6 +191,18 @@ pub fn Queue.apply(edit self, change: Change) {
       @shots.retain((other, _) => other != name)
     }
     :restored(shot) => @shots[shot.order.name] = shot
+
+    // The rest are only in earlier builds' journals, and have to read back as they did then.
+    :legacy_started(job, at) => if @shots.get(job.name)?.version == job.version {
+      @shots[job.name].start(job.offset, at)
+    }
+    :legacy_ended(job, outcome, at) => if @shots.get(job.name)?.version == job.version {
+      @shots[job.name].end(job.offset, outcome, at)
+    }
+    :legacy_retried(name) => if edit @shots.get(name) is some(shot) { shot.retry([]) }
+    :legacy_amended(name, amendment) => if edit @shots.get(name) is some(shot) {
+      shot.amend_without_notice(amendment)
+    }
   }
 }
 

@@ -38,13 +38,13 @@ test "a replaced version's frames don't count, even if they finish later" {
 }
 
 test "an earlier build's jobs count from the first frame, and only for their own version" {
-  second = OffsetJob { name: "a", version: 2, offset: 1 }
+  second = LegacyJob { name: "a", version: 2, offset: 1 }
   expect statuses([
     submit("a", 3),
     submit("a", 3),
-    :started(second, evening),
-    :started(OffsetJob { ..second, version: 1, offset: 2 }, evening),
-    :ended(OffsetJob { ..second, version: 1 }, :interrupted, evening),
-    :ended(second, :finished(1s), evening),
+    :legacy_started(second, evening),
+    :legacy_started(LegacyJob { ..second, version: 1, offset: 2 }, evening),
+    :legacy_ended(LegacyJob { ..second, version: 1 }, :interrupted, evening),
+    :legacy_ended(second, :finished(1s), evening),
   ]) == [:waiting, :finished, :waiting]
 }
