@@ -1,7 +1,7 @@
 // Where frames are written. A render writes a draft in a folder of its own, and only a rename gives
 // the draft a finished frame's name, so nobody finds half a frame there.
-import codec
 import io
+import ./drafts
 import ./shots { FrameNumber, Shot }
 
 pub type Extension = Text
@@ -86,24 +86,8 @@ fn is_lost(file: Path) -> Bool {
   found is not some(stat) or (stat.kind is :file and stat.size == 0)
 }
 
-// Whether `clear_drafts` would remove anything but an empty folder.
-pub fn has_drafts(top: Path) -> Bool {
-  found = io.stat_no_follow("{top}/drafts") else return false
-  found.kind is not :folder or not io.list_names("{top}/drafts").is_empty()
-}
-
-// Removes the drafts that an earlier daemon left.
-pub fn clear_drafts(top: Path) { io.remove_tree("{top}/drafts") }
-
-pub fn make_draft_folder(top: Path) -> Path {
-  // The name is random, since a killed daemon's render may still be writing its own draft.
-  folder: Path = "{top}/drafts/{codec.hex(Random.bytes(16))}"
-  io.make_folders(folder, durable: false)
-  folder
-}
-
 // The files of one attempt at one frame.
-pub type Draft {
+pub type FrameDraft {
   pub readonly file: Path,
   folder: Path,
   destination: Path,
@@ -112,17 +96,22 @@ pub type Draft {
 }
 
 // Whether publishing a draft puts it in the folder of this version of a shot.
-pub spec fn Draft.is_for(self, top: Path, name: Str, version: Int) -> Bool {
+pub spec fn FrameDraft.is_for(self, top: Path, name: Str, version: Int) -> Bool {
   @destination.bytes == finished_folder(top, name, version).bytes
 }
 
-pub fn Draft.create(top: Path, shot: Shot, frame: FrameNumber, extension: Extension) -> Draft {
+pub fn FrameDraft.create(
+  top: Path,
+  shot: Shot,
+  frame: FrameNumber,
+  extension: Extension,
+) -> FrameDraft {
   claim if succeeds { result.is_for(top, shot.order.name, shot.version) }
 
-  folder = make_draft_folder(top)
+  folder = drafts.make_folder(top)
   name = shot.order.name
   file_name = name_of(name, frame, extension)
-  Draft {
+  FrameDraft {
     file: "{folder}/{file_name}",
     folder,
     destination: finished_folder(top, name, shot.version),
@@ -135,7 +124,7 @@ pub fn Draft.create(top: Path, shot: Shot, frame: FrameNumber, extension: Extens
 fn file_in(folder: Path, name: Str) -> Path { "{folder}/{name}" }
 
 // Returns false if the render wrote nothing. Otherwise the frame will now outlast a power cut.
-pub fn Draft.publish(self) -> Bool {
+pub fn FrameDraft.publish(self) -> Bool {
   claim if succeeds and result { io.rename returned _ }
   claim before io.rename(from, to, durable) {
     durable
@@ -157,4 +146,4 @@ pub fn Draft.publish(self) -> Bool {
   true
 }
 
-pub fn Draft.discard(self) { io.remove_tree(@folder, durable: false) }
+pub fn FrameDraft.discard(self) { io.remove_tree(@folder, durable: false) }

@@ -3,9 +3,10 @@
 import file_details
 import io
 import ./cuts { Picture }
+import ./drafts
 import ./frame_files
 
-pub type Draft {
+pub type ReelDraft {
   top: Path,
   folder: Path,
   name: Text,
@@ -19,24 +20,32 @@ pub type Draft {
 
 pub type Progress = unfinished | whole | frame_gone
 
-pub fn Draft.create(top: Path, name: Str, extension: Str, take pictures: List<Picture>) -> Draft {
-  Draft { top, folder: frame_files.make_draft_folder(top), name, extension, pictures }
+pub fn ReelDraft.create(
+  top: Path,
+  name: Str,
+  extension: Str,
+  take pictures: List<Picture>,
+) -> ReelDraft {
+  ReelDraft { top, folder: drafts.make_folder(top), name, extension, pictures }
 }
 
-fn versions_folder(top: Path, name: Str) -> Path { "{top}/reels/{name}" }
+// The names that reels have been made under.
+pub fn reel_names(top: Path) -> List<Text> { io.list_names("{top}/reels") }
+
+pub fn versions_folder(top: Path, name: Str) -> Path { "{top}/reels/{name}" }
 
 pub fn finished_folder(top: Path, name: Str, version: Int) -> Path {
   "{versions_folder(top, name)}/v{version}"
 }
 
-fn Draft.name_of(self, number: Int) -> Text { "{@name}.{number.zero_pad(5)}.{@extension}" }
+fn ReelDraft.name_of(self, number: Int) -> Text { "{@name}.{number.zero_pad(5)}.{@extension}" }
 
-fn Draft.file_of(self, number: Int) -> Path { "{@folder}/{@name_of(number)}" }
+fn ReelDraft.file_of(self, number: Int) -> Path { "{@folder}/{@name_of(number)}" }
 
-pub spec fn Draft.is_whole(self) -> Bool { @placed >= @pictures.size }
+pub spec fn ReelDraft.is_whole(self) -> Bool { @placed >= @pictures.size }
 
 // Places pictures until they're all there, or the time is up.
-pub fn Draft.advance(edit self, until: MonotonicTime) -> Progress {
+pub fn ReelDraft.advance(edit self, until: MonotonicTime) -> Progress {
   claim if succeeds and result is :whole { @is_whole() }
 
   while @placed < @pictures.size {
@@ -56,7 +65,7 @@ pub fn Draft.advance(edit self, until: MonotonicTime) -> Progress {
 }
 
 // Returns false if the frame is no longer usable.
-fn Draft.place(self, picture: Picture, number: Int) -> Bool {
+fn ReelDraft.place(self, picture: Picture, number: Int) -> Bool {
   frame = frame_files.finished_file(@top, picture.shot, picture.version, picture.shown, @extension)
   file = @file_of(number)
   link_or_copy(frame, file) catch e {
@@ -75,7 +84,7 @@ fn link_or_copy(frame: Path, file: Path) {
   }
 }
 
-fn Draft.repeat(self, original: Int, number: Int) {
+fn ReelDraft.repeat(self, original: Int, number: Int) {
   file_details.make_hard_link(@file_of(original), @file_of(number)) catch e {
     // On ext4 a file can have 65,000 hard links, which two long reels use up.
     if e.reason is not :invalid { fail e }
@@ -102,7 +111,7 @@ expect next_version([]) == 1
 expect next_version(["v10", "v9", "v", "v99.old", "77"]) == 11
 
 // Returns the reel's version. The reel will now outlast a power cut.
-pub fn Draft.publish(edit self) -> Int {
+pub fn ReelDraft.publish(edit self) -> Int {
   proved require @is_whole()
 
   // A reel is only reported once it has been durably renamed to a name that was free.
@@ -128,29 +137,14 @@ pub fn Draft.publish(edit self) -> Int {
 }
 
 // A rename whose sync fails has still moved the draft. If it hasn't moved, this does nothing.
-fn Draft.withdraw(edit self, destination: Path) {
+fn ReelDraft.withdraw(edit self, destination: Path) {
   io.rename_new(destination, @folder, durable: false) catch _ { return }
   @was_withdrawn = true
 }
 
-// Until this is done, a power cut could give a draft its vN folder back while it's being removed.
-fn settle_withdrawals(top: Path, names: [Text]) {
-  io.sync("{top}/drafts")
-  for name in names { io.sync(versions_folder(top, name)) }
-}
-
-// Removes the drafts that an earlier daemon left, of which any may be a reel that it withdrew.
-pub fn clear_drafts(top: Path) {
-  settle_withdrawals(top, io.list_names("{top}/reels")) catch e {
-    if e.reason is not :missing | :not_folder | :denied { fail e }
-  }
-
-  frame_files.clear_drafts(top)
-}
-
 // Removes a draft that won't be published. Returns false if the time is up first.
-pub fn Draft.discard(edit self, until: MonotonicTime) -> Bool {
-  if replace(edit @was_withdrawn, false) { settle_withdrawals(@top, [@name]) }
+pub fn ReelDraft.discard(edit self, until: MonotonicTime) -> Bool {
+  if replace(edit @was_withdrawn, false) { drafts.settle_withdrawals(@top, [@name]) }
   while @placed > 0 {
     if Clock.monotonic() >= until { return false }
     io.remove(@file_of(@placed), durable: false)

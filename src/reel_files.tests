@@ -5,7 +5,7 @@ with Fs, Disk, FileInfo, FileControl = FakeDisk.new()
 fn frame_file(frame: Int) -> Path { "q/frames/a/v1/a.000{frame}.exr" }
 
 // A draft of four pictures, from frames 1 and 3.
-fn new_draft() -> Draft {
+fn new_draft() -> ReelDraft {
   io.make_folders("q/frames/a/v1")
   for frame in [1, 3] { io.save(frame_file(frame), "{frame}") }
   pictures = [1, 2, 3, 4].map(frame => Picture {
@@ -15,10 +15,10 @@ fn new_draft() -> Draft {
     shown: frame - 1 + frame % 2,
   })
 
-  Draft.create("q", "r", "exr", pictures)
+  ReelDraft.create("q", "r", "exr", pictures)
 }
 
-fn Draft.finish(edit self) -> Int {
+fn ReelDraft.finish(edit self) -> Int {
   progress = @advance(Clock.monotonic() + 1m)
   expect progress is :whole
   @publish()
@@ -88,7 +88,7 @@ test "wherever the power is cut, a reel is whole or not there" {
   version: Int? = draft.finish() catch _ { none }
   if changes == 30 { expect version == 1 }
   Disk.restart(each(0..10))
-  clear_drafts("q")
+  drafts.clear("q")
   expect io.read_text(frame_file(1)) == "1" and io.read_text(frame_file(3)) == "3"
   expect contents("q/reels/r/v1") == whole or (version is none and contents("q/reels/r/v1") is none)
 }
@@ -99,7 +99,7 @@ test "a refused reel doesn't come back in part, if a restart clears it and the p
   expect draft.finish() fails io.Error { .. }
   Fs.syncs_before_failure = none
   Disk.power_loss_after = each(0..15)
-  clear_drafts("q") catch _ {}
+  drafts.clear("q") catch _ {}
   Disk.restart(each(0..10))
   expect contents("q/reels/r/v1") is none or contents("q/reels/r/v1") == whole
 }

@@ -1,7 +1,7 @@
 // Makes one reel at a time, in short turns between the daemon's other work.
 import system
 import ./cuts { Row }
-import ./reel_files { Draft }
+import ./reel_files { ReelDraft }
 import ./state { Queue }
 import ./surveys { Survey }
 
@@ -18,10 +18,10 @@ pub type Reels {
   extension: Text,
   turn_ends: MonotonicTime,
   stage: Stage? = none,
-  abandoned: List<Draft> = [],
+  abandoned: List<ReelDraft> = [],
 }
 
-type Stage = surveying(Survey) | writing(Draft, rows: List<Row>)
+type Stage = surveying(Survey) | writing(ReelDraft, rows: List<Row>)
 
 pub fn Reels.new(take top: Path, extension: Str) -> Reels {
   Reels { top, extension, turn_ends: Clock.monotonic() }
@@ -64,10 +64,10 @@ fn Reels.survey(edit self, take survey: Survey, queue: Queue, name: Str, named: 
 
   // This is the moment that the reel shows.
   cut = cuts.clips(queue, names, survey)
-  @write(Draft.create(@top, name, @extension, cuts.pictures(cut)), cuts.rows(cut), name)
+  @write(ReelDraft.create(@top, name, @extension, cuts.pictures(cut)), cuts.rows(cut), name)
 }
 
-fn Reels.write(edit self, take draft: Draft, take rows: List<Row>, name: Str) -> Reel? {
+fn Reels.write(edit self, take draft: ReelDraft, take rows: List<Row>, name: Str) -> Reel? {
   {
     match draft.advance(@turn_ends) {
       :whole => return Reel { name, version: draft.publish(), rows }

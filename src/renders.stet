@@ -3,7 +3,7 @@ import children { Children }
 import exec
 import system
 import tasks
-import ./frame_files { Draft, Extension }
+import ./frame_files { FrameDraft, Extension }
 import ./marks { Sighting }
 import ./scenes { Scenes }
 import ./shots { Failure, FrameNumber, Outcome, RenderTime, Shot }
@@ -41,7 +41,7 @@ pub type Renders {
 
 type Attempt {
   job: Job,
-  draft: Draft,
+  draft: FrameDraft,
   began: MonotonicTime,
   sighting: Sighting,
   is_outdated: Bool = false,
@@ -63,7 +63,7 @@ pub fn Renders.start(edit self, queue: Queue, job: Job, take sighting: Sighting)
 
   shot = queue.shots[job.name]
   frame = job.frame
-  draft = Draft.create(@setup.folder, shot, frame, @setup.extension)
+  draft = FrameDraft.create(@setup.folder, shot, frame, @setup.extension)
   scene = scenes.path_of(@setup.scenes, shot.order.scene)
   options = exec.Start {
     output: log_for(@setup.folder, shot, frame),
@@ -112,8 +112,8 @@ pub fn Renders.stop_all(edit self) { @commands.stop_all() }
 // Returns the next render that has ended and isn't outdated. If it finished, its frame is in place.
 pub fn Renders.next_ended(edit self, queue: Queue, edit sources: Scenes) -> Ended? {
   // A render only finishes if its version is still queued, and its frame is in that one's folder.
-  claim if result?.outcome is some(:finished(_)) { Draft.publish returned true }
-  claim every Draft.publish(draft) returned _ {
+  claim if result?.outcome is some(:finished(_)) { FrameDraft.publish returned true }
+  claim every FrameDraft.publish(draft) returned _ {
     result?.job is some(job)
       and queue.is_current(job)
       and draft.is_for(@setup.folder, job.name, job.version)
@@ -123,7 +123,7 @@ pub fn Renders.next_ended(edit self, queue: Queue, edit sources: Scenes) -> Ende
   claim if result is some(ended) { queue.is_running(ended.job) }
 
   // Nor does it finish without a look at its scene.
-  claim before Draft.publish(_) { last Scenes.check returned :as_submitted(_) }
+  claim before FrameDraft.publish(_) { last Scenes.check returned :as_submitted(_) }
 
   while @commands.next() is some(event) {
     :exited(id, run) = event else continue
@@ -170,18 +170,18 @@ fn Attempt.judge(
 }
 
 fn conclude(
-  draft: Draft,
+  draft: FrameDraft,
   run: exec.RunResult,
   took: RenderTime,
   scene_problem: Failure?,
 ) -> Outcome {
   // Only a render that ended cleanly, and whose scene is unchanged, can leave a finished frame.
-  claim before Draft.publish(_) {
+  claim before FrameDraft.publish(_) {
     run.status is :exited(0) and run.complete and scene_problem is none
   }
 
-  claim every Draft.publish(published) returned _ { identical(published, draft) }
-  claim (result is :finished(_)) == (Draft.publish returned true)
+  claim every FrameDraft.publish(published) returned _ { identical(published, draft) }
+  claim (result is :finished(_)) == (FrameDraft.publish returned true)
 
   match run.status {
     // A process that had to be killed may have been the one that was writing the frame.

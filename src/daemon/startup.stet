@@ -4,8 +4,7 @@ part of daemon
 import error
 import io
 import system
-import ../frame_files
-import ../reel_files
+import ../drafts
 import ../renders { Setup }
 
 // Serves until the task is canceled.
@@ -42,15 +41,13 @@ fn take_over(folder: Path) -> Store {
   io.make_folders(folder)
 
   // This comes before the journal is begun, or a second try would take the drafts for its own.
-  if not store.has_journal("{folder}/state") and frame_files.has_drafts(folder) {
-    fail error.other("a new queue would delete {folder.display()}/drafts, so move that away first")
-  }
+  if not store.has_journal("{folder}/state") { drafts.check_unused(folder) }
 
   // The journal's lock comes next, so that a second daemon leaves the first one's files alone.
   opened = Store.open("{folder}/state") catch error.Error { cause: :busy, .. } {
     fail error.other("another daemon is using {folder.display()}")
   }
 
-  reel_files.clear_drafts(folder) catch e { Log.line("can't remove the old drafts: {e}") }
+  drafts.clear(folder) catch e { Log.line("can't remove the old drafts: {e}") }
   opened
 }
