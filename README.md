@@ -93,7 +93,7 @@ These four bugs haven't been fixed:
 - A request can lengthen the 30-second pause that follows when the render command won't start.
 
 Take care of these too:
-- Start the daemon with a umask that lets animators delete a frame, such as 002. Under the usual 022, they can't delete a bad one before `retry`.
+- Start the daemon with a umask that lets animators delete a frame, such as 002. Under the usual 022, they can't delete a bad one before `retry`. Make the queue's folder yourself first, with mode 2750, since `serve` can't open its socket in a folder that the group can write to.
 - frames/ can't be a link out of the queue's folder, and nor can a shot's folder in it. Each frame would be rendered, and then fail.
 - Any file that a render writes beside OUTPUT, such as a depth pass, is deleted.
 - A journal that's cut short from outside, as by a bad copy, is taken for a crash. The daemon forgets the later shots, and submitting one again can overwrite its old frames.
