@@ -1,4 +1,5 @@
-# What the scripts share. Each sources this, and runs the built program, $PROGRAM, in an empty folder.
+# What the scripts share. Each sources this, and runs the built program, $PROGRAM, in an empty
+# folder.
 set -eu
 export FRAMES_QUEUE=q
 
